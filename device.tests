@@ -1,0 +1,28 @@
+type SmallBlock = Int where 1 <= it <= 9
+
+test "a block reaches the run as soon as it's full, and no sooner" {
+  var stream = Stream.new(4)
+  stream.write("abc")
+  expect stream.run.block_count() == 0
+  stream.write("d")
+  expect stream.run.bytes == "abcd".bytes
+  stream.write("efghijklmn")
+  expect stream.run.bytes == "abcdefghijkl".bytes
+  expect stream.finish("end").bytes == concat(["abcdefghijklmn", [0, 0, 0], "end"])
+}
+
+test "a run holds what was written, in order and in whole blocks" (
+  block_size: SmallBlock,
+  writes: List<List<u8>>,
+  last: List<u8>,
+) {
+  var stream = Stream.new(block_size), written = List<u8>()
+  for bytes in writes {
+    stream.write(bytes)
+    written.extend(bytes)
+    expect stream.run.bytes == written[..written.size / block_size * block_size]
+  }
+
+  while (written.size + last.size) % block_size != 0 { written.push(0) }
+  expect stream.finish(last).bytes == written + last
+}
