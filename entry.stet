@@ -1,0 +1,77 @@
+// The pieces that a worker writes, and the index entries that stand for them.
+
+// No file or run is larger than this, which is the largest Size.
+pub const max_size = 1 << 56
+
+pub type Length = Size where it >= 1
+pub type Sequence = Int where it >= 0
+
+// One write. Its bytes belong at `offset` in the file, and are kept at `address` in its worker's
+// run.
+pub data Piece { offset: Size, length: Length, sequence: Sequence, address: Size }
+
+// What changes from one piece of an entry to the next. Any of these may be zero or negative.
+pub data Step { offset: Int = 0, sequence: Int = 0, address: Int = 0 }
+
+pub fn Step.between(from: Piece, to: Piece) -> Step {
+  Step {
+    offset: to.offset - from.offset,
+    sequence: to.sequence - from.sequence,
+    address: to.address - from.address,
+  }
+}
+
+// Stands for `count` pieces of one length, each of which is a `step` on from the one before.
+pub data Entry { first: Piece, step: Step = Step {}, count: Length = 1 }
+
+// Returns the piece at an index, which counts from 0.
+pub fn Entry.piece(self, index: Int) -> Piece {
+  require 0 <= index < @count
+  claim @has_at(index, result)
+
+  Piece {
+    offset: @first.offset + index * @step.offset,
+    length: @first.length,
+    sequence: @first.sequence + index * @step.sequence,
+    address: @first.address + index * @step.address,
+  }
+}
+
+pub fn Entry.last(self) -> Piece { @piece(@count - 1) }
+
+// Adds a piece if the entry can reproduce it exactly, and says whether it did.
+pub fn Entry.extend(edit self, piece: Piece) -> Bool {
+  claim result
+    == if old @count == 1 {
+      piece.length == old @first.length
+    } else {
+      (old self).has_at(old @count, piece)
+    }
+
+  claim if result {
+    @count == old @count + 1 and @piece(old @count) == piece
+  } else {
+    self == old self
+  }
+
+  // No piece that was already there moves, changes its length or changes its precedence.
+  claim every index in 0..old @count {
+    every earlier: Piece { @has_at(index, earlier) == (old self).has_at(index, earlier) }
+  }
+
+  if piece.length != @first.length { return false }
+
+  step = Step.between(@last(), piece)
+  if @count > 1 and step != @step { return false }
+  @step = step
+  @count += 1
+  true
+}
+
+// What an entry means: whether its stride gives exactly this piece at this index.
+pub spec fn Entry.has_at(self, index: Int, piece: Piece) -> Bool {
+  piece.offset == @first.offset + index * @step.offset
+    and piece.length == @first.length
+    and piece.sequence == @first.sequence + index * @step.sequence
+    and piece.address == @first.address + index * @step.address
+}
