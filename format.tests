@@ -1,0 +1,76 @@
+const samples: List<Entry> = [
+  Entry {
+    first: Piece { offset: 900, length: 4, sequence: 7, address: 0 },
+    step: Step { offset: -100, sequence: 2, address: 4 },
+    count: 3,
+  },
+  Entry {
+    first: Piece { offset: max_size - 2, length: 2, sequence: Int.max_value(), address: 12 },
+  },
+  Entry { first: Piece { offset: 0, length: 1, sequence: 0, address: 14 } },
+]
+
+const sample_data_size = 15
+
+fn encode(entries: [Entry]) -> List<u8> {
+  var encoder = Encoder.new()
+  for entry in entries { encoder.add(entry) }
+  encoder.bytes
+}
+
+// Returns a run that has the right checksum, whatever its index says.
+fn run_with(index: [u8]) -> List<u8> {
+  trailer = Trailer { worker: 1, workers: 2, data_size: sample_data_size, index_size: index.size }
+  concat([List.filled(sample_data_size, u8('d')), index, encode_trailer(trailer, index)])
+}
+
+test "an index reads back as it was written" {
+  (trailer, entries) = decode(run_with(encode(samples)))
+  expect entries == samples
+  expect trailer.worker == 1 and trailer.workers == 2 and trailer.data_size == sample_data_size
+}
+
+test "an entry's bytes are as the format says" {
+  expect encode(samples[..1]) == [4, 3, 0x88, 0x0e, 14, 0, 0xc7, 0x01, 4, 8]
+}
+
+test "a run that's cut short anywhere is unfinished" {
+  run = run_with(encode(samples))
+  for size in 0..run.size { expect decode(run[..size]) fails :unfinished }
+}
+
+test "any flipped bit in the index or the trailer is noticed" {
+  run = run_with(encode(samples))
+  for at in sample_data_size..run.size {
+    for bit in 0..8 {
+      var damaged = copy run
+      damaged[at] ^= u8(1 << bit)
+      if at < run.size - magic.size {
+        expect decode(damaged) fails :damaged
+      } else {
+        expect decode(damaged) fails :unfinished
+      }
+    }
+  }
+}
+
+test "an index that's impossible is refused, even with the right checksum" {
+  stride = samples[0]
+  forged = each(
+    Entry { ..stride, step: Step { ..stride.step, offset: -451 } },
+    Entry { ..stride, step: Step { ..stride.step, offset: Int.max_value() } },
+    Entry { ..stride, step: Step { ..stride.step, sequence: -4 } },
+    Entry { ..stride, step: Step { ..stride.step, address: 6 } },
+    Entry { ..stride, step: Step { ..stride.step, address: -1 } },
+    Entry { ..stride, first: Piece { ..stride.first, offset: max_size - 3 } },
+    Entry { ..stride, count: 2 },
+    Entry { ..stride, step: Step {}, count: max_size },
+  )
+
+  expect decode(run_with(encode([forged] + samples[1..]))) fails :damaged
+}
+
+test "an index that ends inside an entry is refused" {
+  index = encode(samples)
+  for size in 0..index.size { expect decode(run_with(index[..size])) fails :damaged }
+}
