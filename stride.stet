@@ -1,0 +1,71 @@
+// Index entries in the form that opening a file works with, and the rule for which write wins.
+
+import ./entry { Entry, Piece, Step }
+
+// What decides between two pieces that overlap. In one run, a later write has a higher address.
+pub data Rank { sequence: Int, worker: Size, address: Size }
+
+pub fn Rank.of(worker: Size, piece: Piece) -> Rank {
+  Rank { sequence: piece.sequence, worker, address: piece.address }
+}
+
+pub fn Rank.beats(self, other: Rank) -> Bool {
+  claim if @sequence != other.sequence { result == (@sequence > other.sequence) }
+
+  if @sequence != other.sequence { return @sequence > other.sequence }
+  if @worker != other.worker { return @worker > other.worker }
+  @address > other.address
+}
+
+// Two different writes always have one winner, so the order of merging can't matter.
+pub proof fn ranks_are_ordered(a: Rank, b: Rank, c: Rank) {
+  claim if a != b { a.beats(b) != b.beats(a) }
+  claim if a.beats(b) and b.beats(c) { a.beats(c) }
+}
+
+// A worker's entry whose pieces go up the file, and don't overlap each other.
+pub type Stride { pub readonly worker: Size, pub readonly entry: Entry }
+  claim @entry.count == 1 or @entry.step.offset >= @entry.first.length
+
+// Adds the one or two strides that cover what an entry covers, with the same bytes.
+pub fn add_strides(edit strides: List<Stride>, worker: Size, written: Entry) {
+  entry = if written.step.offset < 0 { reversed(written) } else { written }
+  gap = entry.step.offset
+  if entry.count == 1 or gap >= entry.first.length {
+    strides.push(Stride { worker, entry })
+    return
+  }
+
+  // The pieces overlap, and their ranks rise or fall steadily. So the piece at one end is whole,
+  // and each of the others loses all but `gap` bytes to its neighbor.
+  last_wins = Rank.of(worker, entry.last()).beats(Rank.of(worker, entry.first))
+  whole = if last_wins { entry.last() } else { entry.first }
+  strides.push(Stride { worker, entry: Entry { first: whole } })
+  if gap == 0 { return }
+
+  first = if last_wins { Piece { ..entry.first, length: gap } } else { tail(entry.piece(1), gap) }
+  strides.push(Stride { worker, entry: Entry { first, step: entry.step, count: entry.count - 1 } })
+}
+
+fn reversed(entry: Entry) -> Entry {
+  last = entry.last()
+  step = Step {
+    offset: -entry.step.offset,
+    sequence: -entry.step.sequence,
+    address: -entry.step.address,
+  }
+
+  Entry { first: last, step, count: entry.count }
+}
+
+// Returns a piece's last `length` bytes.
+fn tail(piece: Piece, length: Int) -> Piece {
+  lost = piece.length - length
+  Piece { ..piece, offset: piece.offset + lost, length, address: piece.address + lost }
+}
+
+pub fn Stride.start(self) -> Int { @entry.first.offset }
+
+pub fn Stride.end(self) -> Int {
+  @start() + (@entry.count - 1) * @entry.step.offset + @entry.first.length
+}
