@@ -1,7 +1,7 @@
 // Lets many workers write scattered pieces of one file, while the device sees only appends.
 //
 // Each worker has a Writer, which shares nothing with the others. It appends the pieces to a run of
-// blocks, and ends the run with an index of where they belong.
+// blocks, and ends the run with an index of where they belong. File.open merges those indexes.
 
 pub module
 
@@ -9,6 +9,8 @@ import ./collapser { Collapser }
 import ./device { Stream }
 import ./entry { Piece }
 import ./format { Encoder, Trailer }
+import ./layout { Layout }
+import ./stride { Stride }
 
 pub type BlockSize = device.BlockSize
 
@@ -85,3 +87,90 @@ pub fn Writer.close(take self) -> Run {
 
 // All the bytes that the worker has written, in order.
 pub spec fn Writer.written(self) -> [u8] { @stream.run.bytes + @stream.buffer }
+
+// A position is a place in the list of runs, since a broken run can't say whose it is.
+pub type OpenError =
+  | unfinished_run(position: Size)
+  | damaged_index(position: Size)
+  | different_file(position: Size)
+  | repeated_worker(worker: Size)
+  | missing_worker(worker: Size)
+
+OpenError is Shown {
+  fn text(self) -> Text {
+    match self {
+      :unfinished_run(position) => "run {position} wasn't closed, or has lost its end"
+      :damaged_index(position) => "the index of run {position} is damaged"
+      :different_file(position) => "runs 0 and {position} disagree on the number of workers"
+      :repeated_worker(worker) => "worker {worker} has more than one run"
+      :missing_worker(worker) => "the run of worker {worker} is missing"
+    }
+  }
+}
+
+// The file that the workers wrote. It keeps their runs in order of worker.
+pub type File { runs: List<Run>, layout: Layout }
+
+// Merges the indexes of all the workers' runs, which may come in any order. It reads none of the
+// data.
+pub fn File.open(take runs: List<Run>) -> File fails OpenError {
+  var strides = List<Stride>(), finished = List<FinishedRun>()
+  for position, run in take runs {
+    (trailer, entries) = format.decode(run.bytes) catch fault {
+      match fault {
+        :unfinished => fail :unfinished_run(position)
+        :damaged => fail :damaged_index(position)
+      }
+    }
+
+    for each in entries { stride.add_strides(edit strides, trailer.worker, each) }
+    finished.push(FinishedRun { trailer, run })
+  }
+
+  File { runs: in_worker_order(finished), layout: Layout.merge(strides) }
+}
+
+data FinishedRun { trailer: Trailer, run: Run }
+
+// Fails unless every worker has exactly one run.
+fn in_worker_order(take finished: List<FinishedRun>) -> List<Run> fails OpenError {
+  workers = finished.first()?.trailer.workers else fail :missing_worker(0)
+  if finished.find_where(each => each.trailer.workers != workers) is some(position) {
+    fail :different_file(position)
+  }
+
+  finished.sort_by_int(each => each.trailer.worker)
+
+  var runs = List<Run>()
+  for each in take finished {
+    if each.trailer.worker < runs.size { fail :repeated_worker(each.trailer.worker) }
+    if each.trailer.worker > runs.size { fail :missing_worker(runs.size) }
+    runs.push(take each.run)
+  }
+
+  if runs.size < workers { fail :missing_worker(runs.size) }
+  runs
+}
+
+// Where the last written byte ends.
+pub fn File.size(self) -> Size { @layout.size }
+
+// Returns `size` bytes from an offset, or fewer if the file ends first.
+pub fn File.read(self, offset: Size, size: Size) -> List<u8> {
+  var out = List.filled(@available(offset, size), u8(0))
+  @layout.copy_written(@runs, offset, edit out)
+  out
+}
+
+// Fills `out` from an offset, and returns how many bytes that was. If the file ends first, the rest
+// of `out` is left as it was.
+pub fn File.read_into(self, offset: Size, edit out: [u8]) -> Size {
+  size = @available(offset, out.size)
+  out[..size].fill(0)
+  @layout.copy_written(@runs, offset, edit out[..size])
+  size
+}
+
+fn File.available(self, offset: Size, wanted: Size) -> Size {
+  min(wanted, max(@size() - offset, 0))
+}

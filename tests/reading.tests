@@ -1,0 +1,100 @@
+import manywriters { File, Writer }
+import random
+
+import ./model { Write, expect_same_as_plain, write_runs }
+
+fn text_of(writes: [Write]) -> Text {
+  file = expect_same_as_plain(writes, 2)
+  file.read(0, file.size()).utf8_lossy().replace("\0", ".")
+}
+
+fn write(worker: Size, offset: Size, text: Str, sequence: Int) -> Write {
+  Write { worker, offset, bytes: copy text.bytes, sequence }
+}
+
+test "the later sequence number wins byte by byte, whichever write came first" {
+  expect text_of([write(0, 2, "NEW", 2), write(1, 0, "oooooooo", 1)]) == "ooNEWooo"
+  expect text_of([write(0, 2, "NEW", 2), write(0, 0, "oooooooo", 1)]) == "ooNEWooo"
+  expect text_of([write(0, 0, "aaaa", 3), write(1, 2, "bbbb", 2), write(0, 4, "cccc", 1)])
+    == "aaaabbcc"
+}
+
+test "with equal sequence numbers, the higher worker wins, and then the later write" {
+  expect text_of([write(1, 0, "11", 7), write(0, 1, "00", 7)]) == "110"
+  expect text_of([write(0, 1, "aa", 7), write(0, 0, "bb", 7)]) == "bba"
+}
+
+test "gaps read as zeros, and an empty write doesn't grow the file" {
+  expect text_of([write(0, 2, "a", 0), write(1, 5, "b", 0), write(1, 99, "", 0)]) == "..a..b"
+  expect text_of([]) == ""
+}
+
+test "a read stops at the end of the file" {
+  file = File.open(write_runs([write(0, 0, "abc", 0)], 1))
+  expect file.read(1, manywriters.max_file_size) == "bc".bytes
+  expect file.read(each(3, 4, manywriters.max_file_size), 5).is_empty()
+}
+
+test "the largest offsets and sequence numbers work" {
+  last = manywriters.max_file_size - 2
+  half = Int.max_value() / 2
+  writes = [
+    write(0, 0, "ab", 1),
+    write(0, last / 2, "cd", 1 + half),
+    write(0, last, "ef", Int.max_value()),
+    write(1, last - 1, "xy", Int.max_value() - 1),
+  ]
+
+  file = File.open(write_runs(writes, 2))
+  expect file.size() == manywriters.max_file_size
+  expect file.read(last - 2, 9) == "\0xef".bytes and file.read(last / 2, 3) == "cd\0".bytes
+}
+
+type Worker = Int where 0 <= it <= 2
+type Near = Int where 0 <= it <= 30
+
+test "any few writes read back as the plain version says" (
+  drawn: List<(Worker, Near, List<u8>, Worker)>,
+  seed: u64,
+) {
+  writes =
+    drawn.map(((worker, offset, bytes, sequence)) => Write { worker, offset, bytes, sequence })
+  _ = expect_same_as_plain(writes, 3, seed)
+}
+
+// The strides go both ways, overlap themselves and each other, and have sequence numbers that
+// cross.
+test "overlapping strides read back as the plain version says" (seed: u64) {
+  var rng = random.new(seed), writes = List<Write>()
+  for _ in 0..rng.between(1, 6) {
+    worker = rng.below(3)
+    count = if rng.chance(0.2) { 1 } else { rng.between(2, 150) }
+    length = rng.between(1, if count == 1 { 900 } else { 12 })
+    stride = [0, 1, 2, 4, 6, 8, 8, 12, 12, 24, 97][rng.below(11)]
+    is_backward = rng.chance(0.3)
+    (offset, sequence, sequence_step) = (rng.below(60), rng.between(300, 340), rng.between(-2, 2))
+    for i in 0..count {
+      writes.push(Write {
+        worker,
+        offset: offset + stride * (if is_backward { count - 1 - i } else { i }),
+        bytes: rng.bytes(length),
+        sequence: sequence + i * sequence_step,
+      })
+    }
+  }
+
+  _ = expect_same_as_plain(writes, 3, seed)
+}
+
+test "a file doesn't open unless each worker has exactly one finished run" {
+  [first, second, third] = write_runs([write(1, 0, "a", 0)], 3) else panic("there are three")
+  expect File.open([]) fails :missing_worker(0)
+  expect File.open([first, third]) fails :missing_worker(1)
+  expect File.open([first, second]) fails :missing_worker(2)
+  expect File.open([first, second, second]) fails :repeated_worker(1)
+  expect File.open([first, second, Writer.new(2, 4).close()]) fails :different_file(2)
+
+  var crashed = Writer.new(2, 3, block_size: 4)
+  crashed.write(0, "x".repeat(100), 0)
+  expect File.open([first, crashed.run(), second]) fails :unfinished_run(1)
+}
