@@ -1,14 +1,22 @@
-// The merged index of an open file. It has no overlaps, so it gives each byte at most one source.
+// The merged index of an open file. It has no overlaps, so it gives each byte at most one source,
+// and it stays compressed: a stretch that repeats is kept as one period and a count.
 
 import ./device { Run }
+import ./repetition { Repetition }
 import ./stride { Stride }
-import ./sweep
+import ./sweep { Span, Sweep }
 
-// Bytes of the file that lie side by side in one worker's run.
-data Extent { offset: Int, length: Int, worker: Size, address: Int }
+const min_batch = 64
 
-// The extents are in order of offset.
-pub type Layout { pub readonly size: Size, extents: List<Extent> }
+// Bytes of the file that lie side by side in one worker's run. In each later period of its region,
+// they're `address_step` further on.
+data Extent { offset: Int, length: Int, worker: Size, address: Int, address_step: Int }
+
+// `count` periods of the file. The extents from `first` up to `last` describe the first period.
+data Region { offset: Int, period: Int, count: Int, first: Size, last: Size }
+
+// The regions follow each other from 0 to the size, and the extents are in order of offset.
+pub type Layout { pub readonly size: Size, regions: List<Region> = [], extents: List<Extent> = [] }
 
 pub fn Layout.merge(take strides: List<Stride>) -> Layout {
   strides.sort_by_int(stride => stride.start())
@@ -16,26 +24,90 @@ pub fn Layout.merge(take strides: List<Stride>) -> Layout {
   var size = 0
   for stride in strides { size = max(size, stride.end()) }
 
-  extents = sweep.winners(strides, size).map(span => Extent {
-    offset: span.offset,
-    length: span.length,
-    worker: strides[span.stride].worker,
-    address: span.address,
-  })
+  var layout = Layout { size }, sweep = Sweep.new(strides)
+  while sweep.position < size {
+    if repetition.find(sweep, size) is some(found) {
+      sweep.move_to(layout.add_region(strides, sweep.position, found))
+    }
 
-  Layout { size, extents }
+    // Looking for a repetition visits every active stride. A batch of pieces in proportion pays for
+    // that, so a file with no repetitions costs little more than its pieces do.
+    (spans, end) = sweep.some_winners(sweep.position, size, 2 * sweep.active.size + min_batch)
+    once = Repetition { period: end - sweep.position, count: 1, spans }
+    if once.period > 0 {
+      sweep.move_to(layout.add_region(strides, sweep.position, once))
+    }
+  }
+
+  layout
 }
+
+// Returns where the region ends.
+fn Layout.add_region(edit self, strides: [Stride], offset: Int, repeated: Repetition) -> Int {
+  (period, count) = (repeated.period, repeated.count)
+  first = @extents.size
+  for span in repeated.spans {
+    stride = strides[span.stride]
+    @extents.push(Extent {
+      offset: span.offset,
+      length: span.length,
+      worker: stride.worker,
+      address: span.address,
+      address_step: if count > 1 {
+        stride.address_of(span.offset + period) - span.address
+      } else {
+        0
+      },
+    })
+  }
+
+  var region = Region { offset, period, count, first, last: @extents.size }
+
+  // If the periods lie side by side in one run too, a read can copy them all at once.
+  if @extents[first..] is [only] and only.length == period and only.address_step == period {
+    @extents[first].length *= count
+    region = Region { ..region, period: period * count, count: 1 }
+  }
+
+  if edit @regions.last() is some(previous) and previous.count == 1 and region.count == 1 {
+    previous.period += region.period
+    previous.last = region.last
+  } else {
+    @regions.push(region)
+  }
+
+  region.end()
+}
+
+fn Region.end(self) -> Int { @offset + @period * @count }
+
+pub fn Layout.extent_count(self) -> Size { @extents.size }
 
 // Copies the written bytes from `offset` on into `out`, and leaves the gaps as they are. The runs
 // have to be in order of worker.
 pub fn Layout.copy_written(self, runs: [Run], offset: Int, edit out: [u8]) {
   end = offset + out.size
-  for extent in @extents[@extents.partition_point(each => each.offset + each.length <= offset)..] {
+  for region in @regions[@regions.partition_point(each => each.end() <= offset)..] {
+    if region.offset >= end { break }
+
+    extents = @extents[region.first..region.last]
+    first_period = max(offset - region.offset, 0) / region.period
+    for number in first_period..min((end - region.offset).ceil_div(region.period), region.count) {
+      copy_period(extents, number, runs, offset - number * region.period, edit out)
+    }
+  }
+}
+
+// Copies what `out` holds of one period. `offset` is where `out` would start if this were the
+// first.
+fn copy_period(extents: [Extent], number: Int, runs: [Run], offset: Int, edit out: [u8]) {
+  end = offset + out.size
+  for extent in extents[extents.partition_point(each => each.offset + each.length <= offset)..] {
     if extent.offset >= end { break }
 
     from = max(extent.offset, offset)
     length = min(extent.offset + extent.length, end) - from
-    address = extent.address + (from - extent.offset)
+    address = extent.address + number * extent.address_step + (from - extent.offset)
     out[from - offset..][..length].copy_from(runs[extent.worker].bytes[address..][..length])
   }
 }

@@ -109,12 +109,16 @@ OpenError is Shown {
 }
 
 // The file that the workers wrote. It keeps their runs in order of worker.
-pub type File { runs: List<Run>, layout: Layout }
+pub type File { runs: List<Run>, layout: Layout, pub readonly index_size: IndexSize }
+
+// The entries and bytes of all the workers' indexes on the device, and the extents that they were
+// merged into, which are most of an open file's own memory.
+pub data IndexSize { entries: Size, bytes: Size, extents: Size }
 
 // Merges the indexes of all the workers' runs, which may come in any order. It reads none of the
 // data.
 pub fn File.open(take runs: List<Run>) -> File fails OpenError {
-  var strides = List<Stride>(), finished = List<FinishedRun>()
+  var strides = List<Stride>(), finished = List<FinishedRun>(), entry_count = 0
   for position, run in take runs {
     (trailer, entries) = format.decode(run.bytes) catch fault {
       match fault {
@@ -124,10 +128,15 @@ pub fn File.open(take runs: List<Run>) -> File fails OpenError {
     }
 
     for each in entries { stride.add_strides(edit strides, trailer.worker, each) }
+    entry_count += entries.size
     finished.push(FinishedRun { trailer, run })
   }
 
-  File { runs: in_worker_order(finished), layout: Layout.merge(strides) }
+  bytes = finished.sum(each => each.trailer.index_size)
+  ordered = in_worker_order(finished)
+  merged = Layout.merge(strides)
+  index_size = IndexSize { entries: entry_count, bytes, extents: merged.extent_count() }
+  File { runs: ordered, layout: merged, index_size }
 }
 
 data FinishedRun { trailer: Trailer, run: Run }

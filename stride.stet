@@ -69,3 +69,23 @@ pub fn Stride.start(self) -> Int { @entry.first.offset }
 pub fn Stride.end(self) -> Int {
   @start() + (@entry.count - 1) * @entry.step.offset + @entry.first.length
 }
+
+// Returns the index of the first piece that ends after an offset.
+pub fn Stride.index_from(self, offset: Int) -> Int {
+  require offset < @end()
+
+  past_first = offset - (@start() + @entry.first.length)
+  if past_first < 0 { 0 } else { past_first / @entry.step.offset + 1 }
+}
+
+// Returns the first place after an offset where a piece starts or ends.
+pub fn Stride.edge_after(self, offset: Int) -> Int {
+  piece = @entry.piece(@index_from(offset))
+  if piece.offset > offset { piece.offset } else { piece.offset + piece.length }
+}
+
+// Returns where a byte of the file that this stride covers is kept in the run.
+pub fn Stride.address_of(self, offset: Int) -> Int {
+  piece = @entry.piece(@index_from(offset))
+  piece.address + (offset - piece.offset)
+}

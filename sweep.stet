@@ -11,12 +11,59 @@ data Waiting { offset: Int, stride: Size, index: Int }
 // A piece that the sweep has reached.
 data Covering { offset: Int, end: Int, stride: Size, rank: Rank }
 
-type Front { waiting: Heap<Waiting> = Heap(), covering: Heap<Covering> = Heap() }
+type Front { waiting: Heap<Waiting>, covering: Heap<Covering> = Heap(), reached: Int = 0 }
 
-// Returns the winners in order of offset. The strides have to be sorted by their starts.
-pub fn winners(strides: [Stride], to: Int) -> List<Span> {
-  var front = Front {}, spans = List<Span>(), at = 0, upcoming = 0
-  while at < to {
+// The strides are sorted by their starts. `active` lists those that have started but not ended at
+// `position`, and `upcoming` is the first that hasn't started.
+pub type Sweep {
+  pub readonly strides: [Stride],
+  pub readonly position: Int = 0,
+  pub readonly active: List<Size> = [],
+  upcoming: Size = 0,
+}
+
+pub fn Sweep.new(strides: [Stride]) -> Sweep {
+  var sweep = Sweep { strides }
+  sweep.move_to(0)
+  sweep
+}
+
+pub fn Sweep.move_to(edit self, position: Int) {
+  require position >= @position
+
+  @position = position
+  while @upcoming < @strides.size and @strides[@upcoming].start() <= position {
+    @active.push(@upcoming)
+    @upcoming += 1
+  }
+
+  strides = @strides
+  @active.retain(stride => strides[stride].end() > position)
+}
+
+// Returns the next place where a stride starts or ends, or `limit` if that's sooner.
+pub fn Sweep.next_change(self, limit: Int) -> Int {
+  var change = min(limit, @strides.get(@upcoming)?.start() else limit)
+  for stride in @active { change = min(change, @strides[stride].end()) }
+  change
+}
+
+// Returns the winners of a range in order. No stride may end between the position and `from`.
+pub fn Sweep.winners(self, from: Int, to: Int) -> List<Span> {
+  @some_winners(from, to, Int.max_value()).0
+}
+
+// The same, but stops early once it has met `max_pieces` pieces. It also returns where it stopped.
+pub fn Sweep.some_winners(self, from: Int, to: Int, max_pieces: Int) -> (List<Span>, Int) {
+  strides = @strides
+  first_pieces = @active.map(stride => {
+    index = strides[stride].index_from(from)
+    Waiting { offset: strides[stride].entry.piece(index).offset, stride, index }
+  })
+
+  var front = Front { waiting: Heap.of(first_pieces, starts_sooner) }
+  var spans = List<Span>(), at = from, upcoming = @upcoming
+  while at < to and front.reached < max_pieces {
     decreases to - at
 
     while upcoming < strides.size and strides[upcoming].start() <= at {
@@ -39,7 +86,7 @@ pub fn winners(strides: [Stride], to: Int) -> List<Span> {
     at = next
   }
 
-  spans
+  (spans, at)
 }
 
 fn add_span(edit spans: List<Span>, span: Span) {
@@ -63,6 +110,7 @@ fn Front.reach(edit self, strides: [Stride], stride: Size, index: Int) {
   rank = Rank.of(strides[stride].worker, piece)
   covering = Covering { offset: piece.offset, end: piece.offset + piece.length, stride, rank }
   @covering.push(covering, outranks)
+  @reached += 1
   if index + 1 < entry.count {
     offset = piece.offset + entry.step.offset
     @waiting.push(Waiting { offset, stride, index: index + 1 }, starts_sooner)

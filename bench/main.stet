@@ -82,6 +82,8 @@ fn run(workload: Workload, file_size: Int) {
   if file.size() < file_size { panic("the file is short") }
 
   Console.print("{workload.name}: {(file_size / workload.piece_size).with_commas()} pieces")
+  index = file.index_size
+  Console.print("  index {index.entries} entries, {index.bytes} bytes, {index.extents} extents")
   Console.print("  write {(written - start).ms()} ms, open {(opened - written).micros()} us")
   Console.print("  read {read_all(file).ms()} ms")
   Console.print("  random read {read_at_random(file).micros() * 1000 / small_reads} ns")
