@@ -6,7 +6,12 @@ import ./repetition { Repetition }
 import ./stride { Stride }
 import ./sweep { Span, Sweep }
 
+// The fewest pieces that are resolved between two searches for a repetition.
 const min_batch = 64
+
+// How many periods a large read copies together, and how many extents ahead it prefetches.
+const tile_periods = 16
+const prefetch_distance = 4
 
 // Bytes of the file that lie side by side in one worker's run. In each later period of its region,
 // they're `address_step` further on.
@@ -90,10 +95,43 @@ pub fn Layout.copy_written(self, runs: [Run], offset: Int, edit out: [u8]) {
   for region in @regions[@regions.partition_point(each => each.end() <= offset)..] {
     if region.offset >= end { break }
 
-    extents = @extents[region.first..region.last]
-    first_period = max(offset - region.offset, 0) / region.period
-    for number in first_period..min((end - region.offset).ceil_div(region.period), region.count) {
-      copy_period(extents, number, runs, offset - number * region.period, edit out)
+    copy_region(region, @extents[region.first..region.last], runs, offset, edit out)
+  }
+}
+
+fn copy_region(region: Region, extents: [Extent], runs: [Run], offset: Int, edit out: [u8]) {
+  from = max(offset - region.offset, 0)
+  to = min(offset + out.size, region.end()) - region.offset
+  var number = from / region.period
+  while number * region.period < to {
+    start = offset - number * region.period
+    whole = if number * region.period < from { 0 } else { to / region.period - number }
+    count = max(min(whole, tile_periods), 1)
+    if whole > 0 {
+      copy_tile(extents, Tile { number, count, period: region.period }, runs, start, edit out)
+    } else {
+      copy_period(extents, number, runs, start, edit out)
+    }
+
+    number += count
+  }
+}
+
+// `count` whole periods, from the one with this number on.
+data Tile { number: Int, count: Int, period: Int }
+
+// Copies one extent of every period, and then the next. Going through the file in order would visit
+// hundreds of runs for a few bytes each, and miss the cache on every one.
+fn copy_tile(extents: [Extent], tile: Tile, runs: [Run], offset: Int, edit out: [u8]) {
+  for index, extent in extents {
+    ahead = extents[min(index + prefetch_distance, extents.size - 1)]
+    source = runs[extent.worker].bytes[..]
+    for later in 0..tile.count {
+      number = tile.number + later
+      runs[ahead.worker].bytes.prefetch(ahead.address + number * ahead.address_step)
+      address = extent.address + number * extent.address_step
+      at = extent.offset - offset + later * tile.period
+      out[at..][..extent.length].copy_from(source[address..][..extent.length])
     }
   }
 }
