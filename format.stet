@@ -6,9 +6,14 @@
 //   trailer  the fields of Trailer as 64-bit numbers, a CRC-32C of the index and those fields, and
 //            the magic bytes. The numbers are little-endian.
 //
-// An entry is a series of varints: its length, its count, the step to its first piece from the
-// previous entry's first piece, and, if the count is over 1, its own step. A step is an offset, a
-// sequence number and an address, each in zigzag form.
+// An entry is stored as a Nest, which is a series of varints:
+//
+//   the length of a piece, and the count of pieces in a row
+//   the step to its first piece from the previous entry's first piece
+//   if the count is over 1, the step between pieces, and the count of rows
+//   if there's more than one row, the step between rows
+//
+// A step is an offset, a sequence number and an address, each in zigzag form.
 
 must only panic explicitly
 
@@ -17,6 +22,7 @@ import cursor { Cursor }
 import leb128
 
 import ./entry { Entry, Length, Piece, Sequence, Step, max_size }
+import ./nest { Nest }
 
 const magic = "MWF1"
 const fields_size = 4 * 8
@@ -28,16 +34,37 @@ const origin = Piece { offset: 0, length: 1, sequence: 0, address: 0 }
 pub data Trailer { worker: Size, workers: Size, data_size: Size, index_size: Size }
 pub type Fault = unfinished | damaged
 
-pub type Encoder { pub readonly bytes: List<u8> = [], previous: Piece = origin }
+// A run's index once it's read. Its `stored_count` nests have been unfolded into plain entries.
+pub data Index { trailer: Trailer, stored_count: Size, entries: List<Entry> }
+
+// `open` is the latest nest, which may still get more rows.
+pub type Encoder { bytes: List<u8> = [], previous: Piece = origin, open: Nest? = none }
 
 pub fn Encoder.new() -> Encoder { Encoder {} }
 
 pub fn Encoder.add(edit self, entry: Entry) {
-  leb128.put(edit @bytes, u64(entry.first.length))
-  leb128.put(edit @bytes, u64(entry.count))
-  put_step(edit @bytes, Step.between(@previous, entry.first))
-  if entry.count > 1 { put_step(edit @bytes, entry.step) }
-  @previous = entry.first
+  if edit @open is some(nest) and nest.extend(entry) { return }
+  @flush()
+  @open = Nest.of(entry)
+}
+
+pub fn Encoder.finish(take self) -> List<u8> {
+  @flush()
+  @bytes
+}
+
+fn Encoder.flush(edit self) {
+  nest = @open.take() else return
+  first = nest.starts.first
+  leb128.put(edit @bytes, u64(first.length))
+  leb128.put(edit @bytes, u64(nest.count))
+  put_step(edit @bytes, Step.between(@previous, first))
+  @previous = first
+  if nest.count == 1 { return }
+
+  put_step(edit @bytes, nest.step)
+  leb128.put(edit @bytes, u64(nest.starts.count))
+  if nest.starts.count > 1 { put_step(edit @bytes, nest.starts.step) }
 }
 
 fn put_step(edit out: List<u8>, step: Step) {
@@ -59,13 +86,13 @@ fn checksum(index: [u8], fields: [u8]) -> u32 { crc.crc32c(crc.crc32c(0, index),
 
 // Reads a run's trailer and its index. Anyone can make a run, so even if the checksum is right,
 // nothing here is taken on trust.
-pub fn decode(run: [u8]) -> (Trailer, List<Entry>) fails Fault {
+pub fn decode(run: [u8]) -> Index fails Fault {
   claim if succeeds {
-    result.0.worker < result.0.workers and result.0.data_size <= run.size
+    result.trailer.worker < result.trailer.workers and result.trailer.data_size <= run.size
   }
 
   claim if succeeds {
-    every entry in result.1 { is_within(entry, result.0.data_size) }
+    every entry in result.entries { is_within(entry, result.trailer.data_size) }
   }
 
   if run.size < trailer_size or not run.ends_with(magic) { fail :unfinished }
@@ -85,8 +112,7 @@ pub fn decode(run: [u8]) -> (Trailer, List<Entry>) fails Fault {
   index = run[trailer.data_size..index_end]
   if run.load_le32(body_size + fields_size) != checksum(index, fields) { fail :damaged }
 
-  entries = decode_index(index, trailer.data_size) catch cursor.Error(_) { fail Fault.damaged }
-  (trailer, entries)
+  decode_index(index, trailer) catch cursor.Error(_) { fail Fault.damaged }
 }
 
 fn field_at(fields: [u8], at: Size) -> Size fails Fault {
@@ -95,30 +121,76 @@ fn field_at(fields: [u8], at: Size) -> Size fails Fault {
   Size.of(fields.load_le64(at)) else fail :damaged
 }
 
-fn decode_index(index: [u8], data_size: Size) -> List<Entry> {
+fn decode_index(bytes: [u8], trailer: Trailer) -> Index {
+  claim if succeeds { result.trailer == trailer }
   claim if succeeds {
-    every entry in result { is_within(entry, data_size) }
+    every entry in result.entries { is_within(entry, trailer.data_size) }
   }
 
-  var input = cursor.new(index), entries = List<Entry>(), previous = origin, unclaimed = data_size
+  var input = cursor.new(bytes), entries = List<Entry>(), stored_count = 0
+  var previous = origin, unclaimed = trailer.data_size
   while not input.is_at_end() {
     decreases input.remaining()
 
-    length = Length.of(input.varint()) else fail Fault.damaged
-    count = Length.of(input.varint()) else fail Fault.damaged
-    first = moved(Piece { ..previous, length }, decode_step(edit input), 1) else fail Fault.damaged
-    step = if count > 1 { decode_step(edit input) } else { Step {} }
-    last = moved(first, step, count - 1) else fail Fault.damaged
-    if not (fits(first, data_size) and fits(last, data_size)) { fail Fault.damaged }
+    nest = decode_nest(edit input, previous)
+    previous = nest.starts.first
 
     // This keeps a short run from describing more pieces than could ever be resolved.
-    unclaimed = Size.of(i128(unclaimed) - i128(count) * i128(length)) else fail Fault.damaged
-    entries.push(Entry { first, step, count })
-    previous = first
+    size = data_size_of(nest) else fail Fault.damaged
+    unclaimed = Size.of(unclaimed - size) else fail Fault.damaged
+    unfold(nest, trailer.data_size, edit entries)
+    stored_count += 1
   }
 
   if unclaimed != 0 { fail Fault.damaged }
-  entries
+  Index { trailer, stored_count, entries }
+}
+
+fn decode_nest(edit input: Cursor, previous: Piece) -> Nest {
+  claim if succeeds { input.remaining() < (old input).remaining() }
+
+  length = Length.of(input.varint()) else fail Fault.damaged
+  count = Length.of(input.varint()) else fail Fault.damaged
+  first = moved(Piece { ..previous, length }, decode_step(edit input), 1) else fail Fault.damaged
+  if count == 1 { return Nest.of(Entry { first }) }
+
+  step = decode_step(edit input)
+  rows = Length.of(input.varint()) else fail Fault.damaged
+  row_step = if rows > 1 { decode_step(edit input) } else { Step {} }
+  Nest { starts: Entry { first, step: row_step, count: rows }, step, count }
+}
+
+fn data_size_of(nest: Nest) -> Size? {
+  pieces = try Int(nest.count).checked_mul(nest.starts.count)
+  Size.of(try pieces.checked_mul(nest.starts.first.length))
+}
+
+// Adds an entry for each of a nest's rows, or for each of its columns if there are fewer of those.
+fn unfold(nest: Nest, data_size: Size, edit entries: List<Entry>) fails Fault {
+  claim if (every entry in old entries { is_within(entry, data_size) }) {
+    every entry in entries { is_within(entry, data_size) }
+  }
+
+  row = Entry { first: nest.starts.first, step: nest.step, count: nest.count }
+  (outer, inner) = if nest.starts.count <= row.count {
+    (nest.starts, row)
+  } else {
+    (row, nest.starts)
+  }
+
+  for index in 0..outer.count {
+    first = moved(outer.first, outer.step, index) else fail :damaged
+    entries.push(checked(Entry { ..inner, first }, data_size))
+  }
+}
+
+// The pieces are evenly spaced, so if the first and the last are in range, then they all are.
+fn checked(entry: Entry, data_size: Size) -> Entry fails Fault {
+  claim if succeeds { result == entry and is_within(entry, data_size) }
+
+  last = moved(entry.first, entry.step, entry.count - 1) else fail :damaged
+  if not (fits(entry.first, data_size) and fits(last, data_size)) { fail :damaged }
+  entry
 }
 
 fn decode_step(edit input: Cursor) -> Step {

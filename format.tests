@@ -15,7 +15,7 @@ const sample_data_size = 15
 fn encode(entries: [Entry]) -> List<u8> {
   var encoder = Encoder.new()
   for entry in entries { encoder.add(entry) }
-  encoder.bytes
+  encoder.finish()
 }
 
 // Returns a run that has the right checksum, whatever its index says.
@@ -25,13 +25,13 @@ fn run_with(index: [u8]) -> List<u8> {
 }
 
 test "an index reads back as it was written" {
-  (trailer, entries) = decode(run_with(encode(samples)))
-  expect entries == samples
+  Index { trailer, stored_count, entries } = decode(run_with(encode(samples)))
+  expect entries == samples and stored_count == 3
   expect trailer.worker == 1 and trailer.workers == 2 and trailer.data_size == sample_data_size
 }
 
 test "an entry's bytes are as the format says" {
-  expect encode(samples[..1]) == [4, 3, 0x88, 0x0e, 14, 0, 0xc7, 0x01, 4, 8]
+  expect encode(samples[..1]) == [4, 3, 0x88, 0x0e, 14, 0, 0xc7, 0x01, 4, 8, 1]
 }
 
 test "a run that's cut short anywhere is unfinished" {
@@ -73,4 +73,32 @@ test "an index that's impossible is refused, even with the right checksum" {
 test "an index that ends inside an entry is refused" {
   index = encode(samples)
   for size in 0..index.size { expect decode(run_with(index[..size])) fails :damaged }
+}
+
+fn nest_of(rows: Length, count: Length, row_offset: Int) -> Nest {
+  first = Piece { offset: 100, length: 1, sequence: 0, address: 0 }
+  starts = Entry { first, step: Step { offset: row_offset, address: count }, count: rows }
+  Nest { starts, step: Step { offset: -2, address: 1 }, count }
+}
+
+fn run_of(nest: Nest) -> List<u8> { run_with(Encoder { open: nest }.finish()) }
+
+fn pieces_of(entries: [Entry]) -> List<Piece> {
+  entries
+    .flat_map(entry => List.filled_by(entry.count, index => entry.piece(index)))
+    .sorted_by(piece => piece.address)
+}
+
+test "rows of one shape are stored once, and unfold along their shorter side" {
+  nest = each(nest_of(3, 5, 20), nest_of(5, 3, 20))
+  rows = List.filled_by(nest.starts.count, index => nest.row(index))
+  index = decode(run_with(encode(rows)))
+  expect index.stored_count == 1 and index.entries.size == 3
+  expect pieces_of(index.entries) == pieces_of(rows)
+}
+
+test "a nest is refused if its far corner is out of range, or it has too many pieces" {
+  expect decode(run_of(nest_of(3, 5, -46))) succeeds
+  expect decode(run_of(nest_of(3, 5, -47))) fails :damaged
+  expect decode(run_of(nest_of(max_size, max_size, 0))) fails :damaged
 }

@@ -80,9 +80,10 @@ pub fn Writer.close(take self) -> Run {
   Writer { worker, workers, stream: open_stream, collapser, index: open_index } = take self
   var stream = open_stream, index = open_index
   collapser.finish(finished => index.add(finished))
-  trailer = Trailer { worker, workers, data_size: stream.size(), index_size: index.bytes.size }
-  stream.write(index.bytes)
-  stream.finish(format.encode_trailer(trailer, index.bytes))
+  encoded = index.finish()
+  trailer = Trailer { worker, workers, data_size: stream.size(), index_size: encoded.size }
+  stream.write(encoded)
+  stream.finish(format.encode_trailer(trailer, encoded))
 }
 
 // All the bytes that the worker has written, in order.
@@ -120,16 +121,16 @@ pub data IndexSize { entries: Size, bytes: Size, extents: Size }
 pub fn File.open(take runs: List<Run>) -> File fails OpenError {
   var strides = List<Stride>(), finished = List<FinishedRun>(), entry_count = 0
   for position, run in take runs {
-    (trailer, entries) = format.decode(run.bytes) catch fault {
+    index = format.decode(run.bytes) catch fault {
       match fault {
         :unfinished => fail :unfinished_run(position)
         :damaged => fail :damaged_index(position)
       }
     }
 
-    for each in entries { stride.add_strides(edit strides, trailer.worker, each) }
-    entry_count += entries.size
-    finished.push(FinishedRun { trailer, run })
+    for each in index.entries { stride.add_strides(edit strides, index.trailer.worker, each) }
+    entry_count += index.stored_count
+    finished.push(FinishedRun { trailer: index.trailer, run })
   }
 
   bytes = finished.sum(each => each.trailer.index_size)

@@ -29,9 +29,9 @@ test "a regular checkpoint is an entry for each worker, however many pieces it h
     workers,
   ).index_size
 
-  // Of an entry's eight numbers, the count takes up to 2 bytes, and the first offset and
+  // Of an entry's nine numbers, the count takes up to 2 bytes, and the first offset and
   // sequence 3.
-  expect index.entries == workers and index.bytes <= 13 * workers
+  expect index.entries == workers and index.bytes <= 14 * workers
   expect index.extents <= extents_for_a_stretch
 }
 
@@ -64,4 +64,32 @@ test "small writes that follow each other become one extent" {
   writes =
     List.filled_by(5000, i => Write { worker: 0, offset: 2 * i, bytes: rng.bytes(2), sequence: i })
   expect expect_same_as_plain(writes, 1).index_size.extents == 1
+}
+
+test "workers that take turns with blocks of many pieces are still an entry each" {
+  block = each(20, 70)
+  writes = checkpoint(block * each(5, 100), _ => 1)
+    .map(write => Write { ..write, worker: write.offset / piece_size / block % workers })
+
+  index = expect_same_as_plain(writes, workers).index_size
+  expect index.entries == workers and index.extents <= block * extents_for_a_stretch / 4
+}
+
+test "a worker's block of a 3D grid is one entry" {
+  side = 20
+  var rng = random.new(1), writes = List<Write>()
+  for z in 0..2 * side {
+    for y in 0..2 * side {
+      for x in 0..2 {
+        writes.push(Write {
+          worker: z / side * 4 + y / side * 2 + x,
+          offset: writes.size * side,
+          bytes: rng.bytes(side),
+          sequence: 1,
+        })
+      }
+    }
+  }
+
+  expect expect_same_as_plain(writes, workers).index_size.entries == workers
 }

@@ -86,6 +86,25 @@ test "overlapping strides read back as the plain version says" (seed: u64) {
   _ = expect_same_as_plain(writes, 3, seed)
 }
 
+test "overlapping strides of strides read back as the plain version says" (seed: u64) {
+  var rng = random.new(seed), writes = List<Write>()
+  for _ in 0..rng.between(1, 3) {
+    (worker, length, count) = (rng.below(2), rng.between(1, 4), rng.between(2, 25))
+    (stride, row_stride) = (rng.between(-4, 4), rng.between(-20, 20))
+    (sequence_step, row_sequence_step) = (rng.between(-1, 1), rng.between(-3, 3))
+    for at in 0..count * rng.between(1, 40) {
+      writes.push(Write {
+        worker,
+        offset: 1000 + at / count * row_stride + at % count * stride + Int(rng.chance(0.002)),
+        bytes: rng.bytes(length),
+        sequence: 200 + at / count * row_sequence_step + at % count * sequence_step,
+      })
+    }
+  }
+
+  _ = expect_same_as_plain(writes, 2, seed)
+}
+
 test "a file doesn't open unless each worker has exactly one finished run" {
   [first, second, third] = write_runs([write(1, 0, "a", 0)], 3) else panic("there are three")
   expect File.open([]) fails :missing_worker(0)
