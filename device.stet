@@ -5,6 +5,8 @@ must only panic explicitly
 
 pub type BlockSize = Size where it >= 1
 
+pub const default_block_size = 4096
+
 pub type Run { pub readonly block_size: BlockSize, pub readonly bytes: List<u8> }
   // A block that has been written never changes.
   claim every pub method {
@@ -15,6 +17,12 @@ pub fn Run.new(block_size: BlockSize) -> Run {
   claim result.block_size == block_size and result.bytes.is_empty()
 
   Run { block_size, bytes: [] }
+}
+
+// Puts a run that was saved elsewhere back on the device. Returns none if its last block is
+// partial.
+pub fn Run.from_bytes(take bytes: List<u8>, block_size: BlockSize = default_block_size) -> Run? {
+  if bytes.size % block_size == 0 { Run { block_size, bytes } } else { none }
 }
 
 pub fn Run.block_count(self) -> Size { @bytes.size / @block_size }

@@ -12,10 +12,9 @@ import ./format { Encoder, Trailer }
 import ./layout { Layout }
 import ./stride { Stride }
 
-pub type BlockSize = device.BlockSize
-
 // One worker's blocks on the simulated device.
 pub type Run = device.Run
+pub type BlockSize = device.BlockSize
 
 pub const max_file_size = entry.max_size
 
@@ -40,7 +39,11 @@ pub unique type Writer {
 
 // Starts the run of one of the file's workers, which are numbered from 0. Each run records how many
 // workers there are, so that a lost one can't pass for a gap in the file.
-pub fn Writer.new(worker: Size, workers: Size, block_size: device.BlockSize = 4096) -> Writer {
+pub fn Writer.new(
+  worker: Size,
+  workers: Size,
+  block_size: BlockSize = device.default_block_size,
+) -> Writer {
   require worker < workers
 
   Writer {

@@ -1,4 +1,4 @@
-import manywriters { File, Writer }
+import manywriters { File, Run, Writer }
 import random
 
 import ./model { Write, expect_same_as_plain, write_runs }
@@ -116,4 +116,25 @@ test "a file doesn't open unless each worker has exactly one finished run" {
   var crashed = Writer.new(2, 3, block_size: 4)
   crashed.write(0, "x".repeat(100), 0)
   expect File.open([first, crashed.run(), second]) fails :unfinished_run(1)
+}
+
+fn load(saved: [u8]) -> File {
+  File.open([Run.from_bytes(copy saved, 1) else panic("whole")])
+}
+
+test "a run can be saved as bytes and opened later" {
+  var writer = Writer.new(0, 1)
+  writer.write(1, "abc", 0)
+  saved = writer.close().bytes
+  expect File.open([Run.from_bytes(saved) else panic("whole")]).read(0, 9) == "\0abc".bytes
+  expect Run.from_bytes(copy saved[1..]) is none
+}
+
+test "a saved run that has lost its end, or has a damaged index, doesn't open" {
+  saved = write_runs([write(0, 1, "abc", 0)], 1)[0].bytes
+  expect load(saved[..saved.size - 16]) fails :unfinished_run(0)
+
+  var damaged = copy saved
+  damaged[5] += 1
+  expect load(damaged) fails :damaged_index(0)
 }
