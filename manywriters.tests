@@ -23,3 +23,28 @@ test "a write that's out of range is refused, and leaves nothing in the run" {
   expect writer.write(0, "a", -1) fails :negative_sequence(-1)
   expect writer.close().bytes == Writer.new(0, 1).close().bytes
 }
+
+// A checksum is no defense against a faulty or hostile writer. The forged index may be a valid one
+// for another file, so all that can be expected is that it's refused, or reads only the run's data.
+test "an index with any byte forged under a right checksum is refused or safe to read" {
+  var writer = Writer.new(0, 1, block_size: 1)
+  for at in 0..6 * 20 { writer.write(at / 20 * 30 + at % 20 * 3, "dd", at) }
+  writer.write(7, "ddd", 50)
+  run = writer.close().bytes
+  trailer = format.decode(run).trailer
+
+  var index = copy run[trailer.data_size..][..trailer.index_size]
+  index[each(0..index.size)] = each(0, 1, 2, 3, 4, 5, 9, 40, 41, 126, 127, 128, 255)
+  forged = concat([run[..trailer.data_size], index, format.encode_trailer(trailer, index)])
+  file = File.open([Run.from_bytes(forged, 1) else panic("whole")]) catch error {
+    expect error == :damaged_index(0)
+    return
+  }
+
+  expect file.read(0, 100_000).all(byte => byte == 'd' or byte == 0)
+}
+
+test "errors say what's wrong, and with which run" {
+  expect "{WriteError.negative_sequence(-3)}" == "the sequence number -3 is negative"
+  expect "{OpenError.missing_worker(7)}" == "the run of worker 7 is missing"
+}
