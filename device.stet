@@ -8,6 +8,8 @@ pub type BlockSize = Size where it >= 1
 pub const default_block_size = 4096
 
 pub type Run { pub readonly block_size: BlockSize, pub readonly bytes: List<u8> }
+  claim @bytes.size % @block_size == 0
+
   // A block that has been written never changes.
   claim every pub method {
     @block_size == old @block_size and @bytes.starts_with(old @bytes)

@@ -87,6 +87,7 @@ fn checksum(index: [u8], fields: [u8]) -> u32 { crc.crc32c(crc.crc32c(0, index),
 // Reads a run's trailer and its index. Anyone can make a run, so even if the checksum is right,
 // nothing here is taken on trust.
 pub fn decode(run: [u8]) -> Index fails Fault {
+  claim never panics
   claim if succeeds {
     result.trailer.worker < result.trailer.workers and result.trailer.data_size <= run.size
   }
