@@ -96,7 +96,7 @@ pub spec fn Writer.written(self) -> [u8] { @stream.run.bytes + @stream.buffer }
 pub type OpenError =
   | unfinished_run(position: Size)
   | damaged_index(position: Size)
-  | different_file(position: Size)
+  | different_worker_count(position: Size)
   | repeated_worker(worker: Size)
   | missing_worker(worker: Size)
 
@@ -105,7 +105,7 @@ OpenError is Shown {
     match self {
       :unfinished_run(position) => "run {position} wasn't closed, or has lost its end"
       :damaged_index(position) => "the index of run {position} is damaged"
-      :different_file(position) => "runs 0 and {position} disagree on the number of workers"
+      :different_worker_count(position) => "runs 0 and {position} disagree on the number of workers"
       :repeated_worker(worker) => "worker {worker} has more than one run"
       :missing_worker(worker) => "the run of worker {worker} is missing"
     }
@@ -149,7 +149,7 @@ data FinishedRun { trailer: Trailer, run: Run }
 fn in_worker_order(take finished: List<FinishedRun>) -> List<Run> fails OpenError {
   workers = finished.first()?.trailer.workers else fail :missing_worker(0)
   if finished.find_where(each => each.trailer.workers != workers) is some(position) {
-    fail :different_file(position)
+    fail :different_worker_count(position)
   }
 
   finished.sort_by_int(each => each.trailer.worker)

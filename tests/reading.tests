@@ -111,7 +111,7 @@ test "a file doesn't open unless each worker has exactly one finished run" {
   expect File.open([first, third]) fails :missing_worker(1)
   expect File.open([first, second]) fails :missing_worker(2)
   expect File.open([first, second, second]) fails :repeated_worker(1)
-  expect File.open([first, second, Writer.new(2, 4).close()]) fails :different_file(2)
+  expect File.open([first, second, Writer.new(2, 4).close()]) fails :different_worker_count(2)
 
   var crashed = Writer.new(2, 3, block_size: 4)
   crashed.write(0, "x".repeat(100), 0)
