@@ -42,7 +42,7 @@ Where writes overlap, the later sequence number wins, byte by byte. A tie goes t
 |-|-|
 | Three or more pieces of one length, evenly spaced, forward or backward | 1 |
 | Up to 16 such series in turn, such as x, y and z | At most 1 for each |
-| Evenly spaced rows of such pieces, such as its block of a 3D grid | 1, or up to 16 if the rows are that short |
+| Three or more evenly spaced rows of such pieces, as in its block of a 3D grid | 1 |
 | A pattern that's nested deeper, such as that block one number at a time | Some for each repeat of the outer loop |
 
 The merged index stays compressed too: where strides repeat, only one period is resolved and kept. Each stray write in the middle of a checkpoint costs about three extents, of 40 bytes, for each worker. Strides that overlap with no common period cost an extent for each piece.
