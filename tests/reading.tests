@@ -50,6 +50,29 @@ test "the largest offsets and sequence numbers work" {
   expect file.read(last - 2, 9) == "\0xef".bytes and file.read(last / 2, 3) == "cd\0".bytes
 }
 
+// A thousand frames, each of which is "HHababab".
+fn lettered_frames() -> List<Write> {
+  var writes = List<Write>()
+  for frame in 0..1000 {
+    writes.push(write(0, 8 * frame, "HH", frame))
+    for at in 2..8 {
+      writes.push(write(at % 2, 8 * frame + at, ["a", "b"][at % 2], frame))
+    }
+  }
+
+  writes
+}
+
+test "a write across frames wins or loses each byte by that frame's sequence number" {
+  text = text_of(lettered_frames() + [write(0, 3992, "X".repeat(24), 500)])
+  expect text[3992..][..24] == "XXXXXXXXXXXbXbXbHHababab" and text.size == 8000
+}
+
+test "a header that's left out of one frame reads as zeros" {
+  text = text_of(lettered_frames().filter(each => each.offset != 8 * 700))
+  expect text[5592..][..24] == "HHababab..abababHHababab"
+}
+
 type Worker = Int where 0 <= it <= 2
 type Near = Int where 0 <= it <= 30
 
