@@ -1,0 +1,90 @@
+// Trajectories of real size. Worker w has atoms w, w + workers and so on, and frame t has sequence
+// number t. Every byte is read back.
+
+import manywriters { File, IndexSize, Writer }
+import parallel
+
+const header_size = 40
+const position_size = 24
+const charge_size = 8
+const read_size = 8 * 500_009
+
+type Contents = header_first | headers_held_back | positions_and_charges
+
+data Trajectory { contents: Contents, frames: Int, workers: Int = 512, atoms: Int = 51_200 }
+
+fn Trajectory.frame_size(self) -> Int {
+  @atoms * position_size
+    + if @contents == :positions_and_charges { @atoms * charge_size } else { header_size }
+}
+
+// The file holds the 64-bit words 0, 1, 2 and so on.
+fn write_words(edit writer: Writer, offset: Int, size: Int, sequence: Int) {
+  var bytes = [u8(0); header_size]
+  for at in 0..size by 8 { bytes.store_le64(at, u64((offset + at) / 8)) }
+  writer.write(offset, bytes[..size], sequence)
+}
+
+fn Trajectory.write_array(self, edit writer: Writer, worker: Int, frame: Int, at: Int, size: Int) {
+  for atom in worker..@atoms by @workers {
+    write_words(edit writer, frame * @frame_size() + at + atom * size, size, frame)
+  }
+}
+
+fn Trajectory.write(self, worker: Int) -> manywriters.Run {
+  var writer = Writer.new(worker, @workers)
+  for frame in 0..@frames {
+    if @contents == :header_first and worker == 0 {
+      write_words(edit writer, frame * @frame_size(), header_size, frame)
+    }
+
+    if @contents == :positions_and_charges {
+      @write_array(edit writer, worker, frame, 0, position_size)
+      @write_array(edit writer, worker, frame, @atoms * position_size, charge_size)
+    } else {
+      @write_array(edit writer, worker, frame, header_size, position_size)
+    }
+  }
+
+  if @contents == :headers_held_back and worker == 0 {
+    for frame in 0..@frames {
+      write_words(edit writer, frame * @frame_size(), header_size, frame)
+    }
+  }
+
+  writer.close()
+}
+
+// Writes and opens the file, checks all its bytes, and returns the size of its index.
+fn Trajectory.index_size(self, file_size: Int) -> IndexSize {
+  file = File.open(parallel.filled_by(@workers, worker => @write(worker)))
+  if file.size() != file_size { panic("{self} has {file.size()} bytes") }
+
+  for offset in 0..file_size by read_size {
+    bytes = file.read(offset, read_size)
+    for at in 0..min(read_size, file_size - offset) by 8 {
+      if bytes.le64(at) != u64((offset + at) / 8) { panic("{self} is wrong at {offset + at}") }
+    }
+  }
+
+  Console.print("{self}: {file.index_size}")
+  file.index_size
+}
+
+fn check(trajectory: Trajectory, file_size: Int, entries: Int, extents: Int) {
+  index = trajectory.index_size(file_size)
+  if index.entries > entries or index.extents > extents { panic("the index has grown to {index}") }
+}
+
+fn main() {
+  for frames in [100, 101, 800] {
+    check(Trajectory { contents: :header_first, frames }, frames * 1_228_840, 1024, 250_000)
+  }
+
+  for frames in [200, 2000] {
+    small = Trajectory { contents: :header_first, frames, workers: 8, atoms: 800 }
+    check(small, frames * 19_240, 32, 5000)
+  }
+
+  check(Trajectory { contents: :positions_and_charges, frames: 600 }, 983_040_000, 2048, 500_000)
+}
