@@ -8,7 +8,7 @@ import ./entry { Entry, Piece, Step }
 const max_lanes = 16
 
 // Any two pieces of one length are a stride, so it takes three to show one.
-const min_stride_count = 3
+pub const min_stride_count = 3
 
 // Enough to tell the longest cycle from a stride within it. If x, y and z are evenly spaced, they
 // look like a stride until the second x arrives.
@@ -100,6 +100,6 @@ fn Collapser.pop_entry(edit self) -> Entry {
   entry
 }
 
-fn is_stride(a: Piece, b: Piece, c: Piece) -> Bool {
+pub fn is_stride(a: Piece, b: Piece, c: Piece) -> Bool {
   a.length == b.length == c.length and Step.between(a, b) == Step.between(b, c)
 }

@@ -23,6 +23,7 @@ import leb128
 
 import ./entry { Entry, Length, Piece, Sequence, Step, max_size }
 import ./nest { Nest }
+import ./nester { Nester }
 
 const magic = "MWF1"
 const fields_size = 4 * 8
@@ -37,34 +38,32 @@ pub type Fault = unfinished | damaged
 // A run's index once it's read. Its `stored_count` nests have been unfolded into plain entries.
 pub data Index { trailer: Trailer, stored_count: Size, entries: List<Entry> }
 
-// `open` is the latest nest, which may still get more rows.
-pub type Encoder { bytes: List<u8> = [], previous: Piece = origin, open: Nest? = none }
+pub type Encoder { bytes: List<u8> = [], previous: Piece = origin, nester: Nester = Nester.new() }
 
 pub fn Encoder.new() -> Encoder { Encoder {} }
 
 pub fn Encoder.add(edit self, entry: Entry) {
-  if edit @open is some(nest) and nest.extend(entry) { return }
-  @flush()
-  @open = Nest.of(entry)
+  @nester.add(entry, nest => put_nest(edit @bytes, edit @previous, nest))
 }
 
 pub fn Encoder.finish(take self) -> List<u8> {
-  @flush()
+  (take @nester).finish(nest => put_nest(edit @bytes, edit @previous, nest))
   @bytes
 }
 
-fn Encoder.flush(edit self) {
-  nest = @open.take() else return
+fn put_nest(edit out: List<u8>, edit previous: Piece, given: Nest) {
+  // Rows of one piece each are stored as one row of them all.
+  nest = if given.count == 1 { Nest.of(given.starts) } else { given }
   first = nest.starts.first
-  leb128.put(edit @bytes, u64(first.length))
-  leb128.put(edit @bytes, u64(nest.count))
-  put_step(edit @bytes, Step.between(@previous, first))
-  @previous = first
+  leb128.put(edit out, u64(first.length))
+  leb128.put(edit out, u64(nest.count))
+  put_step(edit out, Step.between(previous, first))
+  previous = first
   if nest.count == 1 { return }
 
-  put_step(edit @bytes, nest.step)
-  leb128.put(edit @bytes, u64(nest.starts.count))
-  if nest.starts.count > 1 { put_step(edit @bytes, nest.starts.step) }
+  put_step(edit out, nest.step)
+  leb128.put(edit out, u64(nest.starts.count))
+  if nest.starts.count > 1 { put_step(edit out, nest.starts.step) }
 }
 
 fn put_step(edit out: List<u8>, step: Step) {

@@ -81,7 +81,11 @@ fn nest_of(rows: Length, count: Length, row_offset: Int) -> Nest {
   Nest { starts, step: Step { offset: -2, address: 1 }, count }
 }
 
-fn run_of(nest: Nest) -> List<u8> { run_with(Encoder { open: nest }.finish()) }
+fn run_of(nest: Nest) -> List<u8> {
+  var index = List<u8>(), previous = origin
+  put_nest(edit index, edit previous, nest)
+  run_with(index)
+}
 
 fn pieces_of(entries: [Entry]) -> List<Piece> {
   entries

@@ -1,6 +1,5 @@
-// A stride of strides. A worker that owns a block of a 3D grid, or writes a few atoms and then
-// skips the other workers' share, makes a long series of entries that differ only in where they
-// start.
+// A stride of strides. A worker that owns a block of a 3D grid, or writes its atoms in frame after
+// frame, makes a long series of entries that differ only in where they start.
 
 import ./entry { Entry, Length, Piece, Step }
 
@@ -33,6 +32,5 @@ pub fn Nest.extend(edit self, entry: Entry) -> Bool {
     }
   }
 
-  // Single pieces have already been found to be in no stride.
-  entry.count > 1 and entry.count == @count and entry.step == @step and @starts.extend(entry.first)
+  entry.count == @count and entry.step == @step and @starts.extend(entry.first)
 }

@@ -63,7 +63,10 @@ pub fn orderly(edit rng: random.Rng) -> Trajectory {
     }
   }
 
-  if rng.chance(0.3) { for edit each in parts { rng.shuffle(edit each) } }
+  if rng.chance(0.3) {
+    for edit each in parts { rng.shuffle(edit each) }
+  }
+
   write_sequence_step = one_of(edit rng, [0, 0, 1])
   pieces = parts[0].sum(part => part.count)
   Trajectory {
@@ -80,11 +83,13 @@ fn deal(edit rng: random.Rng, array: Part, edit workers: [List<Part>]) {
   var offset = array.offset
   for worker in 0..workers.size {
     count = (array.count - worker).ceil_div(workers.size)
-    workers[worker].push(if is_backward {
-      Part { offset: offset + (count - 1) * step, length: array.length, count, step: -step }
-    } else {
-      Part { offset, length: array.length, count, step }
-    })
+    workers[worker].push(
+      if is_backward {
+        Part { offset: offset + (count - 1) * step, length: array.length, count, step: -step }
+      } else {
+        Part { offset, length: array.length, count, step }
+      }
+    )
 
     offset += if is_in_blocks { count * array.length } else { array.length }
   }

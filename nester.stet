@@ -1,0 +1,98 @@
+// Finds the strides in one worker's entries, as they arrive and in constant memory.
+//
+// A trajectory makes the same few entries for every frame, such as a header and then the atoms.
+// Each is then a lane, with a row for every frame. The code here only guesses where the lanes are,
+// and Nest.extend decides.
+
+import ./collapser { is_stride, min_stride_count }
+import ./entry { Entry }
+import ./nest { Nest }
+
+// A frame has up to eight parts. One of three pieces makes two entries, if its first piece happens
+// to continue the stride before it.
+const max_lanes = 16
+
+// Enough that a cycle which fills it isn't just a part of a longer one.
+const lookahead = 4 * max_lanes
+
+// Entries either extend the open lanes in turn, or wait in `pending` while there are no lanes.
+pub type Nester { lanes: List<Nest> = [], turn: Size = 0, pending: Deque<Entry> = Deque() }
+
+pub fn Nester.new() -> Nester { Nester {} }
+
+// Takes the worker's next entry, and emits any nests that can't grow further.
+pub fn Nester.add(edit self, entry: Entry, emit: fn(Nest)) {
+  if not @lanes.is_empty() {
+    if @extend_lane(entry) { return }
+    @close_lanes(emit)
+  }
+
+  @pending.push_back(entry)
+  if @pending.size == lookahead { @settle(emit) }
+}
+
+// Emits the nests for all the entries that are left.
+pub fn Nester.finish(take self, emit: fn(Nest)) {
+  while not @pending.is_empty() {
+    decreases @pending.size
+
+    @settle(emit)
+  }
+
+  @close_lanes(emit)
+}
+
+fn Nester.extend_lane(edit self, entry: Entry) -> Bool {
+  if not @lanes[@turn].extend(entry) { return false }
+  @turn = if @turn + 1 == @lanes.size { 0 } else { @turn + 1 }
+  true
+}
+
+fn Nester.close_lanes(edit self, emit: fn(Nest)) {
+  for lane in @lanes { emit(lane) }
+  @lanes.clear()
+  @turn = 0
+}
+
+// Moves the oldest pending entries into lanes, which stay open if that was all of them.
+fn Nester.settle(edit self, emit: fn(Nest)) {
+  require not @pending.is_empty()
+
+  (lane_count, reach) = @longest_cycle()
+  for at in 0..reach {
+    entry = @pending.pop_front() else panic("a cycle is made of pending entries")
+    if at < lane_count {
+      @lanes.push(Nest.of(entry))
+    } else if not @extend_lane(entry) {
+      panic("each entry of a cycle extends its lane")
+    }
+  }
+
+  if not @pending.is_empty() { @close_lanes(emit) }
+}
+
+// Returns the lanes of the cycle that takes the most of the oldest entries, and how many it takes.
+// It needn't take them all, or a correction after a short trajectory would hide its frames.
+fn Nester.longest_cycle(self) -> (Int, Int) {
+  // Two rows are worth a nest, but any two single pieces of one length would pass for one.
+  oldest = @pending[0]
+  is_pair = oldest.count > 1 and @pending.get(1) is some(next) and has_same_shape(oldest, next)
+
+  var best = (1, if is_pair { 2 } else { 1 })
+  for lanes in 1..=min(max_lanes, @pending.size / min_stride_count) {
+    var reach = 2 * lanes
+    while reach < @pending.size and @continues_cycle(reach, lanes) { reach += 1 }
+    if reach >= min_stride_count * lanes and reach > best.1 { best = (lanes, reach) }
+  }
+
+  best
+}
+
+fn Nester.continues_cycle(self, at: Int, lanes: Int) -> Bool {
+  (a, b, c) = (@pending[at - 2 * lanes], @pending[at - lanes], @pending[at])
+  is_stride(a.first, b.first, c.first) and has_same_shape(a, b) and has_same_shape(b, c)
+}
+
+fn has_same_shape(a: Entry, b: Entry) -> Bool {
+  a.first.length == b.first.length and a.count == b.count and a.step == b.step
+}
