@@ -3,7 +3,8 @@
 // A worker may take turns among several arrays, as in x, y, z, x, y, z. Each is then a lane with a
 // stride of its own. The code here only guesses where the strides are, and Entry.extend decides.
 
-import ./entry { Entry, Piece, Step }
+import hint
+import ./entry { Entry, Piece }
 
 const max_lanes = 16
 
@@ -11,11 +12,12 @@ const max_lanes = 16
 pub const min_stride_count = 3
 
 // Enough to tell the longest cycle from a stride within it. If x, y and z are evenly spaced, they
-// look like a stride until the second x arrives.
-const lookahead = 4 * max_lanes
+// look like a stride until the second x arrives. It's also enough to tell a cycle from the eight
+// short arrays of a frame, which look like one until the next frame's header arrives.
+const lookahead = 12 * max_lanes
 
 // Pieces either extend the open lanes in turn, or wait in `pending` while there are no lanes.
-pub type Collapser { lanes: List<Entry> = [], turn: Size = 0, pending: Deque<Piece> = Deque() }
+pub type Collapser { lanes: List<Entry> = [], turn: Size = 0, pending: List<Piece> = [] }
 
 pub fn Collapser.new() -> Collapser { Collapser {} }
 
@@ -27,18 +29,13 @@ pub fn Collapser.add(edit self, piece: Piece, emit: fn(Entry)) {
     @lanes.clear()
   }
 
-  @pending.push_back(piece)
-  if @pending.size == lookahead { @settle(emit) }
+  @pending.push(piece)
+  if @pending.size == 2 * lookahead { @settle(lookahead, emit) }
 }
 
 // Emits the entries for all the pieces that are left.
 pub fn Collapser.finish(take self, emit: fn(Entry)) {
-  while not @pending.is_empty() {
-    decreases @pending.size
-
-    @settle(emit)
-  }
-
+  @settle(0, emit)
   for lane in @lanes { emit(lane) }
 }
 
@@ -48,58 +45,68 @@ fn Collapser.extend_lane(edit self, piece: Piece) -> Bool {
   true
 }
 
-// Opens lanes if all the pending pieces make a cycle, and otherwise emits an entry for the oldest.
-fn Collapser.settle(edit self, emit: fn(Entry)) {
-  require not @pending.is_empty()
-  claim @pending.size < old @pending.size
+// Emits entries for the oldest pending pieces until at most `keep` are left, or opens lanes once
+// all the rest make a cycle.
+fn Collapser.settle(edit self, keep: Size, emit: fn(Entry)) {
+  hint.no_inline()  // This keeps `add` small enough to be inlined.
 
-  if @cycle_length() is some(lane_count) { @open_lanes(lane_count) } else { emit(@pop_entry()) }
+  var done = 0
+  while @pending.size - done > keep {
+    decreases @pending.size - done
+
+    if cycle_length(@pending[done..]) is some(lane_count) {
+      @lanes = List.filled_by(lane_count, at => Entry { first: @pending[done + at] })
+      @turn = 0
+      for at in done + lane_count..@pending.size {
+        if not @extend_lane(@pending[at]) { panic("each piece of a cycle extends its lane") }
+      }
+
+      done = @pending.size
+    } else {
+      entry = first_entry(@pending[done..])
+      emit(entry)
+      done += entry.count
+    }
+  }
+
+  @pending.remove_range(0, done)
 }
 
-fn Collapser.cycle_length(self) -> Int? {
-  for length in 1..=min(max_lanes, @pending.size / min_stride_count) {
-    if @has_cycle(length) { return length }
+fn cycle_length(pieces: [Piece]) -> Int? {
+  // A stride is also a cycle of any length, so the one that the pieces start with is checked once.
+  stride_end = cycle_end(pieces, 1, 0)
+  for length in 1..=min(max_lanes, pieces.size / min_stride_count) {
+    if cycle_end(pieces, length, stride_end) == pieces.size { return length }
   }
 
   none
 }
 
-fn Collapser.has_cycle(self, length: Int) -> Bool {
-  for at in 2 * length..@pending.size {
-    if not is_stride(@pending[at - 2 * length], @pending[at - length], @pending[at]) {
-      return false
-    }
+// Returns the first piece, at or after `from`, that doesn't continue a cycle.
+fn cycle_end(pieces: [Piece], length: Int, from: Int) -> Int {
+  for at in max(from, 2 * length)..pieces.size {
+    if not is_stride(pieces[at - 2 * length], pieces[at - length], pieces[at]) { return at }
   }
 
-  true
+  pieces.size
 }
 
-fn Collapser.open_lanes(edit self, lane_count: Int) {
-  @lanes = List.filled_by(lane_count, at => Entry { first: @pending[at] })
-  @turn = 0
-  for at in lane_count..@pending.size {
-    if not @extend_lane(@pending[at]) { panic("each piece of a cycle extends its lane") }
-  }
-
-  @pending.clear()
-}
-
-// Removes the oldest pending piece, along with any that follow it in a stride.
-fn Collapser.pop_entry(edit self) -> Entry {
-  claim @pending.size < old @pending.size
-
-  var entry = Entry { first: @pending.remove(0) }
-  if @pending.size >= 2 and is_stride(entry.first, @pending[0], @pending[1]) {
-    while @pending.first() is some(piece) and entry.extend(piece) {
-      decreases @pending.size
-
-      @pending.pop_front()
+// Returns the first piece, along with any that follow it in a stride.
+fn first_entry(pieces: [Piece]) -> Entry {
+  var entry = Entry { first: pieces[0] }
+  if pieces is [a, b, c, ..] and is_stride(a, b, c) {
+    for piece in pieces[1..] {
+      if not entry.extend(piece) { break }
     }
   }
 
   entry
 }
 
-pub fn is_stride(a: Piece, b: Piece, c: Piece) -> Bool {
-  a.length == b.length == c.length and Step.between(a, b) == Step.between(b, c)
+// An irregular piece is tried here dozens of times, so this stops at the first difference.
+pub inline fn is_stride(a: Piece, b: Piece, c: Piece) -> Bool {
+  b.sequence - a.sequence == c.sequence - b.sequence
+    and b.offset - a.offset == c.offset - b.offset
+    and b.address - a.address == c.address - b.address
+    and a.length == b.length == c.length
 }

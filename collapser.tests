@@ -19,7 +19,7 @@ fn collapse(writes: [Write]) -> List<Entry> {
 }
 
 test "a stride is one entry, whichever way its offsets and sequence numbers go" {
-  count = each(3, 63, 64, 65, 1000)
+  count = each(3, 63, 64, 65, 2 * lookahead - 1, 2 * lookahead, 2 * lookahead + 1, 1000)
   stride = each(800, 8, 3, 0, -800)
   sequence_step = each(0, 100, -1)
   writes = List.filled_by(count, i => Write {

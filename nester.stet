@@ -16,7 +16,7 @@ const max_lanes = 16
 const lookahead = 4 * max_lanes
 
 // Entries either extend the open lanes in turn, or wait in `pending` while there are no lanes.
-pub type Nester { lanes: List<Nest> = [], turn: Size = 0, pending: Deque<Entry> = Deque() }
+pub type Nester { lanes: List<Nest> = [], turn: Size = 0, pending: List<Entry> = [] }
 
 pub fn Nester.new() -> Nester { Nester {} }
 
@@ -27,18 +27,13 @@ pub fn Nester.add(edit self, entry: Entry, emit: fn(Nest)) {
     @close_lanes(emit)
   }
 
-  @pending.push_back(entry)
-  if @pending.size == lookahead { @settle(emit) }
+  @pending.push(entry)
+  if @pending.size == 2 * lookahead { @settle(lookahead, emit) }
 }
 
 // Emits the nests for all the entries that are left.
 pub fn Nester.finish(take self, emit: fn(Nest)) {
-  while not @pending.is_empty() {
-    decreases @pending.size
-
-    @settle(emit)
-  }
-
+  @settle(0, emit)
   @close_lanes(emit)
 }
 
@@ -54,42 +49,47 @@ fn Nester.close_lanes(edit self, emit: fn(Nest)) {
   @turn = 0
 }
 
-// Moves the oldest pending entries into lanes, which stay open if that was all of them.
-fn Nester.settle(edit self, emit: fn(Nest)) {
-  require not @pending.is_empty()
+// Moves the oldest pending entries into lanes, until at most `keep` are left. The last lanes stay
+// open if they took all the rest.
+fn Nester.settle(edit self, keep: Size, emit: fn(Nest)) {
+  var done = 0
+  while @pending.size - done > keep {
+    decreases @pending.size - done
 
-  (lane_count, reach) = @longest_cycle()
-  for at in 0..reach {
-    entry = @pending.pop_front() else panic("a cycle is made of pending entries")
-    if at < lane_count {
-      @lanes.push(Nest.of(entry))
-    } else if not @extend_lane(entry) {
-      panic("each entry of a cycle extends its lane")
+    (lane_count, reach) = longest_cycle(@pending[done..])
+    for at in done..done + lane_count { @lanes.push(Nest.of(@pending[at])) }
+    for at in done + lane_count..done + reach {
+      if not @extend_lane(@pending[at]) { panic("each entry of a cycle extends its lane") }
     }
+
+    done += reach
+    if done < @pending.size { @close_lanes(emit) }
   }
 
-  if not @pending.is_empty() { @close_lanes(emit) }
+  @pending.remove_range(0, done)
 }
 
-// Returns the lanes of the cycle that takes the most of the oldest entries, and how many it takes.
+// Returns the lanes of the cycle that takes the most of the first entries, and how many it takes.
 // It needn't take them all, or a correction after a short trajectory would hide its frames.
-fn Nester.longest_cycle(self) -> (Int, Int) {
+fn longest_cycle(entries: [Entry]) -> (Int, Int) {
   // Two rows are worth a nest, but any two single pieces of one length would pass for one.
-  oldest = @pending[0]
-  is_pair = oldest.count > 1 and @pending.get(1) is some(next) and has_same_shape(oldest, next)
+  is_pair = entries is [a, b, ..] and a.count > 1 and has_same_shape(a, b)
 
   var best = (1, if is_pair { 2 } else { 1 })
-  for lanes in 1..=min(max_lanes, @pending.size / min_stride_count) {
+  for lanes in 1..=min(max_lanes, entries.size / min_stride_count) {
     var reach = 2 * lanes
-    while reach < @pending.size and @continues_cycle(reach, lanes) { reach += 1 }
+    while reach < entries.size
+        and are_rows(entries[reach - 2 * lanes], entries[reach - lanes], entries[reach]) {
+      reach += 1
+    }
+
     if reach >= min_stride_count * lanes and reach > best.1 { best = (lanes, reach) }
   }
 
   best
 }
 
-fn Nester.continues_cycle(self, at: Int, lanes: Int) -> Bool {
-  (a, b, c) = (@pending[at - 2 * lanes], @pending[at - lanes], @pending[at])
+fn are_rows(a: Entry, b: Entry, c: Entry) -> Bool {
   is_stride(a.first, b.first, c.first) and has_same_shape(a, b) and has_same_shape(b, c)
 }
 

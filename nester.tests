@@ -24,7 +24,7 @@ fn frames(count: Int, parts: Int) -> List<Entry> {
 
 test "each part of a frame is one nest, whatever comes before and after the frames" {
   parts = each(1..17)
-  entries = [row(0, 9)] + frames(each(4, 5, 70), parts)[parts..] + [row(9_000_000, 1)]
+  entries = [row(0, 9)] + frames(each(4, 5, 70, 140), parts)[parts..] + [row(9_000_000, 1)]
   expect nested(entries).size == parts + 2
 }
 
