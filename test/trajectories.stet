@@ -11,17 +11,28 @@ const read_size = 8 * 500_009
 
 type Contents = header_first | headers_held_back | positions_and_charges
 
-data Trajectory { contents: Contents, frames: Int, workers: Int = 512, atoms: Int = 51_200 }
+// Each of the first `corrections` workers rewrites an atom at the end, with its bits flipped.
+data Trajectory {
+  contents: Contents,
+  frames: Int,
+  workers: Int = 512,
+  atoms: Int = 51_200,
+  corrections: Int = 0,
+}
 
 fn Trajectory.frame_size(self) -> Int {
   @atoms * position_size
     + if @contents == :positions_and_charges { @atoms * charge_size } else { header_size }
 }
 
+fn Trajectory.corrected_offset(self, worker: Int) -> Int {
+  (80 * worker + 1) * @frame_size() + header_size + 777 * position_size
+}
+
 // The file holds the 64-bit words 0, 1, 2 and so on.
-fn write_words(edit writer: Writer, offset: Int, size: Int, sequence: Int) {
+fn write_words(edit writer: Writer, offset: Int, size: Int, sequence: Int, flip: u64 = 0) {
   var bytes = [u8(0); header_size]
-  for at in 0..size by 8 { bytes.store_le64(at, u64((offset + at) / 8)) }
+  for at in 0..size by 8 { bytes.store_le64(at, u64((offset + at) / 8) ^ flip) }
   writer.write(offset, bytes[..size], sequence)
 }
 
@@ -52,6 +63,10 @@ fn Trajectory.write(self, worker: Int) -> manywriters.Run {
     }
   }
 
+  if worker < @corrections {
+    write_words(edit writer, @corrected_offset(worker), position_size, @frames, u64.max_value())
+  }
+
   writer.close()
 }
 
@@ -61,7 +76,12 @@ fn Trajectory.index_size(self, file_size: Int) -> IndexSize {
   if file.size() != file_size { panic("{self} has {file.size()} bytes") }
 
   for offset in 0..file_size by read_size {
-    bytes = file.read(offset, read_size)
+    var bytes = file.read(offset, read_size)
+    for worker in 0..@corrections {
+      start = @corrected_offset(worker) - offset
+      for at in max(start, 0)..min(start + position_size, bytes.size) { bytes[at] = ~bytes[at] }
+    }
+
     for at in 0..min(read_size, file_size - offset) by 8 {
       if bytes.le64(at) != u64((offset + at) / 8) { panic("{self} is wrong at {offset + at}") }
     }
@@ -87,4 +107,10 @@ fn main() {
   }
 
   check(Trajectory { contents: :positions_and_charges, frames: 600 }, 983_040_000, 2048, 500_000)
+
+  for contents in [Contents.headers_held_back, :header_first] {
+    plain = Trajectory { contents, frames: 800 }
+    extents = plain.index_size(983_072_000).extents
+    check(Trajectory { ..plain, corrections: 10 }, 983_072_000, 1024, extents + 102_400)
+  }
 }

@@ -18,6 +18,30 @@ test "a trajectory has at most 32 entries for each worker, however many frames" 
   }
 }
 
+// Four workers take turns with the atoms, and worker 0 also writes each frame's header.
+fn with_header(atoms_each: Int) -> Trajectory {
+  var workers = List.filled_by(4, worker => {
+    List.filled(1, Part { offset: 3 + 2 * worker, length: 2, count: atoms_each, step: 8 })
+  })
+
+  workers[0].insert(0, Part { offset: 0, length: 3 })
+  Trajectory { workers, spacing: 3 + 8 * atoms_each }
+}
+
+test "an open trajectory is small, whether it has more frames or more atoms" {
+  (frames, atoms_each) = each((10, 100), (40, 100), (100, 30), (300, 3))
+  drawn = with_header(atoms_each)
+  expect index_of(drawn, drawn.writes(frames)).extents <= 5 * 4
+}
+
+test "a correction costs at most 20 extents for each worker" {
+  drawn = with_header(each(3, 15, 40))
+  writes = drawn.writes(50)
+  offset = each(0, 1, 25, 48) * drawn.spacing + 13
+  correction = Write { worker: each(0, 3), offset, bytes: [1, 2], sequence: 1000 }
+  expect index_of(drawn, writes + [correction]).extents <= index_of(drawn, writes).extents + 20 * 4
+}
+
 // Four such arrays look like 16 series that are written in turn, until the fifth arrives.
 test "short arrays that are evenly spaced are still an entry each" {
   parts = List.filled_by(8, at => {
