@@ -18,6 +18,40 @@ test "a trajectory has at most 32 entries for each worker, however many frames" 
   }
 }
 
+test "three times the frames don't make a trajectory's open index larger" (seed: u64) {
+  var rng = random.new(seed)
+  drawn = trajectory.either(edit rng)
+  frames = drawn.settled_frames() + rng.below(10)
+  fewer = index_of(drawn, drawn.writes(frames))
+  expect index_of(drawn, drawn.writes(3 * frames)).extents <= fewer.extents + 4 * drawn.workers.size
+}
+
+test "an orderly trajectory has at most 100 extents for each worker" (seed: u64) {
+  var rng = random.new(seed)
+  drawn = trajectory.orderly(edit rng)
+  writes = drawn.writes(rng.between(1, 40))
+  expect index_of(drawn, writes).extents <= 100 * drawn.workers.size
+}
+
+test "each correction to any trajectory costs at most 20 extents for each worker" (seed: u64) {
+  var rng = random.new(seed)
+  drawn = trajectory.either(edit rng)
+  workers = drawn.workers.size
+  writes = drawn.writes(rng.between(1, 40))
+  corrections = List.filled_by(rng.between(1, 4), _ => {
+    piece = writes[rng.below(writes.size)]
+    Write {
+      worker: rng.below(workers),
+      offset: piece.offset,
+      bytes: rng.bytes(piece.bytes.size),
+      sequence: piece.sequence + rng.below(1000),
+    }
+  })
+
+  allowed = index_of(drawn, writes).extents + 20 * workers * corrections.size
+  expect index_of(drawn, writes + corrections).extents <= allowed
+}
+
 // Four workers take turns with the atoms, and worker 0 also writes each frame's header.
 fn with_header(atoms_each: Int) -> Trajectory {
   var workers = List.filled_by(4, worker => {

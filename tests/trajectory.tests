@@ -40,6 +40,12 @@ pub fn Trajectory.frames_for(self, pieces: Int) -> Int {
   pieces.ceil_div(@workers.sum(parts => parts.sum(part => part.count)))
 }
 
+// Enough frames for each worker to fill its lookahead, and for the first and the last to be apart.
+pub fn Trajectory.settled_frames(self) -> Int {
+  fewest = @workers.map(parts => parts.sum(part => part.count)).min() else panic("it has workers")
+  400.ceil_div(fewest) + 400 / max(@spacing.abs(), 1) + 4
+}
+
 fn one_of(edit rng: random.Rng, choices: [Int]) -> Int { choices[rng.below(choices.size)] }
 
 // Frames that follow each other up or down the file. Each holds headers, which one worker writes,
