@@ -6,8 +6,8 @@ import ./repetition { Repetition }
 import ./stride { Stride }
 import ./sweep { Span, Sweep }
 
-// The fewest pieces that are resolved between two searches for a repetition.
-const min_batch = 64
+// The fewest pieces that pay for a search for a repetition.
+const min_worthwhile = 64
 
 // How many periods a large read copies together, and how many extents ahead it prefetches.
 const tile_periods = 16
@@ -17,8 +17,9 @@ const prefetch_distance = 4
 // they're `address_step` further on.
 data Extent { offset: Int, length: Int, worker: Size, address: Int, address_step: Int }
 
-// `count` periods of the file. The extents from `first` up to `last` describe the first period.
-data Region { offset: Int, period: Int, count: Int, first: Size, last: Size }
+// Periods of the file, of which the last may be cut short. The extents from `first` up to `last`
+// describe the first.
+data Region { offset: Int, end: Int, period: Int, first: Size, last: Size }
 
 // The regions follow each other from 0 to the size, and the extents are in order of offset.
 pub type Layout { pub readonly size: Size, regions: List<Region> = [], extents: List<Extent> = [] }
@@ -29,27 +30,39 @@ pub fn Layout.merge(take strides: List<Stride>) -> Layout {
   var size = 0
   for stride in strides { size = max(size, stride.end()) }
 
-  var layout = Layout { size }, sweep = Sweep.new(strides)
+  var layout = Layout { size }, sweep = Sweep.new(strides, 0), batch = 0
   while sweep.position < size {
+    // Looking for a repetition visits every active stride. Where that doesn't pay, more and more
+    // pieces are resolved between searches, so an irregular file costs little more than they do.
+    worthwhile = 2 * sweep.active.size + min_worthwhile
     if repetition.find(sweep, size) is some(found) {
-      sweep.move_to(layout.add_region(strides, sweep.position, found))
+      layout.add_region(strides, found)
+      sweep.move_to(found.end)
+      if found.spans.size * ((found.end - found.offset) / found.period) >= worthwhile {
+        batch = 0
+        continue
+      }
     }
 
-    // Looking for a repetition visits every active stride. A batch of pieces in proportion pays for
-    // that, so a file with no repetitions costs little more than its pieces do.
-    (spans, end) = sweep.some_winners(sweep.position, size, 2 * sweep.active.size + min_batch)
-    once = Repetition { period: end - sweep.position, count: 1, spans }
-    if once.period > 0 {
-      sweep.move_to(layout.add_region(strides, sweep.position, once))
+    batch = min(2 * batch + 1, worthwhile)
+    (spans, end) = sweep.winners(size, batch)
+    if end > sweep.position {
+      layout.add_region(strides, Repetition {
+        offset: sweep.position,
+        end,
+        period: end - sweep.position,
+        spans,
+      })
+
+      sweep.move_to(end)
     }
   }
 
   layout
 }
 
-// Returns where the region ends.
-fn Layout.add_region(edit self, strides: [Stride], offset: Int, repeated: Repetition) -> Int {
-  (period, count) = (repeated.period, repeated.count)
+fn Layout.add_region(edit self, strides: [Stride], repeated: Repetition) {
+  (offset, end, period) = (repeated.offset, repeated.end, repeated.period)
   first = @extents.size
   for span in repeated.spans {
     stride = strides[span.stride]
@@ -58,7 +71,7 @@ fn Layout.add_region(edit self, strides: [Stride], offset: Int, repeated: Repeti
       length: span.length,
       worker: stride.worker,
       address: span.address,
-      address_step: if count > 1 {
+      address_step: if span.offset + period < end {
         stride.address_of(span.offset + period) - span.address
       } else {
         0
@@ -66,25 +79,22 @@ fn Layout.add_region(edit self, strides: [Stride], offset: Int, repeated: Repeti
     })
   }
 
-  var region = Region { offset, period, count, first, last: @extents.size }
+  var region = Region { offset, end, period, first, last: @extents.size }
 
   // If the periods lie side by side in one run too, a read can copy them all at once.
   if @extents[first..] is [only] and only.length == period and only.address_step == period {
-    @extents[first].length *= count
-    region = Region { ..region, period: period * count, count: 1 }
+    @extents[first].length = end - offset
+    region.period = end - offset
   }
 
-  if edit @regions.last() is some(previous) and previous.count == 1 and region.count == 1 {
-    previous.period += region.period
-    previous.last = region.last
+  if edit @regions.last() is some(previous) and previous.is_plain() and region.is_plain() {
+    previous = Region { ..previous, end, period: end - previous.offset, last: region.last }
   } else {
     @regions.push(region)
   }
-
-  region.end()
 }
 
-fn Region.end(self) -> Int { @offset + @period * @count }
+fn Region.is_plain(self) -> Bool { @period == @end - @offset }
 
 pub fn Layout.extent_count(self) -> Size { @extents.size }
 
@@ -92,16 +102,17 @@ pub fn Layout.extent_count(self) -> Size { @extents.size }
 // have to be in order of worker.
 pub fn Layout.copy_written(self, runs: [Run], offset: Int, edit out: [u8]) {
   end = offset + out.size
-  for region in @regions[@regions.partition_point(each => each.end() <= offset)..] {
+  for region in @regions[@regions.partition_point(each => each.end <= offset)..] {
     if region.offset >= end { break }
 
-    copy_region(region, @extents[region.first..region.last], runs, offset, edit out)
+    extents = @extents[region.first..region.last]
+    copy_region(region, extents, runs, offset, edit out[..min(end, region.end) - offset])
   }
 }
 
 fn copy_region(region: Region, extents: [Extent], runs: [Run], offset: Int, edit out: [u8]) {
   from = max(offset - region.offset, 0)
-  to = min(offset + out.size, region.end()) - region.offset
+  to = offset + out.size - region.offset
   var number = from / region.period
   while number * region.period < to {
     start = offset - number * region.period

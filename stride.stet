@@ -78,10 +78,39 @@ pub fn Stride.index_from(self, offset: Int) -> Int {
   if past_first < 0 { 0 } else { past_first / @entry.step.offset + 1 }
 }
 
-// Returns the first place after an offset where a piece starts or ends.
-pub fn Stride.edge_after(self, offset: Int) -> Int {
+// How far apart the pieces are, if there are several.
+pub fn Stride.step(self) -> Int? {
+  if @entry.count > 1 { @entry.step.offset } else { none }
+}
+
+// Returns how far from an offset this goes on covering the same bytes of every period.
+//
+// If its step divides the period, that's from where one more piece would end before its first, to
+// where one more would start after its last. Otherwise it has to stay inside one piece or one gap.
+pub fn Stride.repeats_until(self, offset: Int, period: Int) -> Int {
+  if @step() is some(step)
+      and period % step == 0
+      and offset >= @start() + @entry.first.length - step {
+    return @start() + @entry.count * step
+  }
+
   piece = @entry.piece(@index_from(offset))
   if piece.offset > offset { piece.offset } else { piece.offset + piece.length }
+}
+
+// Returns the pieces that touch a range, if any do.
+pub fn Stride.within(self, from: Int, to: Int) -> Stride? {
+  if from >= @end() { return none }
+
+  index = @index_from(from)
+  first = @entry.piece(index)
+  if first.offset >= to { return none }
+
+  room = if @step() is some(step) { (to - first.offset).ceil_div(step) } else { 1 }
+  Stride {
+    worker: @worker,
+    entry: Entry { first, step: @entry.step, count: min(room, @entry.count - index) },
+  }
 }
 
 // Returns where a byte of the file that this stride covers is kept in the run.

@@ -22,9 +22,9 @@ pub type Sweep {
   upcoming: Size = 0,
 }
 
-pub fn Sweep.new(strides: [Stride]) -> Sweep {
+pub fn Sweep.new(strides: [Stride], position: Int) -> Sweep {
   var sweep = Sweep { strides }
-  sweep.move_to(0)
+  sweep.move_to(position)
   sweep
 }
 
@@ -41,21 +41,40 @@ pub fn Sweep.move_to(edit self, position: Int) {
   @active.retain(stride => strides[stride].end() > position)
 }
 
-// Returns the next place where a stride starts or ends, or `limit` if that's sooner.
-pub fn Sweep.next_change(self, limit: Int) -> Int {
-  var change = min(limit, @strides.get(@upcoming)?.start() else limit)
-  for stride in @active { change = min(change, @strides[stride].end()) }
-  change
+// Returns how far each stride goes on covering the same bytes of every period, up to `limit`.
+pub fn Sweep.repeats_until(self, period: Int, limit: Int) -> Int {
+  var end = limit
+  for stride in @active {
+    end = min(end, @strides[stride].repeats_until(@position, period))
+  }
+
+  for stride in @strides[@upcoming..] {
+    if stride.start() >= end { break }
+
+    end = min(end, stride.repeats_until(@position, period))
+  }
+
+  end
 }
 
-// Returns the winners of a range in order. No stride may end between the position and `from`.
-pub fn Sweep.winners(self, from: Int, to: Int) -> List<Span> {
-  @some_winners(from, to, Int.max_value()).0
+// Returns the strides cut down to a range that's at or after the position, and the number that each
+// has here. Those that start before the range come first, and the rest are in order.
+pub fn Sweep.strides_within(self, from: Int, to: Int) -> (List<Stride>, List<Size>) {
+  started = @strides.partition_point(stride => stride.start() < to)
+  var found = List<(Stride, Size)>()
+  for origin in @active + List.filled_by(max(started - @upcoming, 0), at => @upcoming + at) {
+    if @strides[origin].within(from, to) is some(stride) { found.push((stride, origin)) }
+  }
+
+  found.sort_by_int(((stride, _)) => max(stride.start(), from))
+  (found.map(each => each.0), found.map(each => each.1))
 }
 
-// The same, but stops early once it has met `max_pieces` pieces. It also returns where it stopped.
-pub fn Sweep.some_winners(self, from: Int, to: Int, max_pieces: Int) -> (List<Span>, Int) {
+// Returns the winners from the position on, in order, and where they stop. That's at `to`, or
+// sooner once it has met `max_pieces` more pieces.
+pub fn Sweep.winners(self, to: Int, max_pieces: Int) -> (List<Span>, Int) {
   strides = @strides
+  from = @position
   first_pieces = @active.map(stride => {
     index = strides[stride].index_from(from)
     Waiting { offset: strides[stride].entry.piece(index).offset, stride, index }
