@@ -1,13 +1,10 @@
 // The merged index of an open file. It has no overlaps, so it gives each byte at most one source,
-// and it stays compressed: a stretch that repeats is kept as one period and a count.
+// and it stays compressed: a stretch that repeats is kept as one period.
 
 import ./device { Run }
-import ./repetition { Repetition }
+import ./repetition { Repetition, Stretch }
 import ./stride { Stride }
-import ./sweep { Span, Sweep }
-
-// The fewest pieces that pay for a search for a repetition.
-const min_worthwhile = 64
+import ./sweep { Span }
 
 // How many periods a large read copies together, and how many extents ahead it prefetches.
 const tile_periods = 16
@@ -15,14 +12,30 @@ const prefetch_distance = 4
 
 // Bytes of the file that lie side by side in one worker's run. In each later period of its region,
 // they're `address_step` further on.
-data Extent { offset: Int, length: Int, worker: Size, address: Int, address_step: Int }
+data Extent { offset: Int, length: Int, worker: Size, address: Int, address_step: Int = 0 }
 
 // Periods of the file, of which the last may be cut short. The extents from `first` up to `last`
 // describe the first.
-data Region { offset: Int, end: Int, period: Int, first: Size, last: Size }
+//
+// If that period has repetitions of its own, the `inner` regions share out the extents. Each extent
+// then has one more address step for this region, and those start at `first_step` in outer_steps.
+data Region {
+  offset: Int,
+  end: Int,
+  period: Int,
+  first: Size,
+  last: Size,
+  inner: List<Region> = [],
+  first_step: Size = 0,
+}
 
-// The regions follow each other from 0 to the size, and the extents are in order of offset.
-pub type Layout { pub readonly size: Size, regions: List<Region> = [], extents: List<Extent> = [] }
+// The regions and the extents are in order of offset.
+pub type Layout {
+  pub readonly size: Size,
+  regions: List<Region> = [],
+  extents: List<Extent> = [],
+  outer_steps: List<Int> = [],
+}
 
 pub fn Layout.merge(take strides: List<Stride>) -> Layout {
   strides.sort_by_int(stride => stride.start())
@@ -30,87 +43,132 @@ pub fn Layout.merge(take strides: List<Stride>) -> Layout {
   var size = 0
   for stride in strides { size = max(size, stride.end()) }
 
-  var layout = Layout { size }, sweep = Sweep.new(strides, 0), batch = 0
-  while sweep.position < size {
-    // Looking for a repetition visits every active stride. Where that doesn't pay, more and more
-    // pieces are resolved between searches, so an irregular file costs little more than they do.
-    worthwhile = 2 * sweep.active.size + min_worthwhile
-    if repetition.find(sweep, size) is some(found) {
-      layout.add_region(strides, found)
-      sweep.move_to(found.end)
-      if found.spans.size * ((found.end - found.offset) / found.period) >= worthwhile {
-        batch = 0
-        continue
-      }
-    }
-
-    batch = min(2 * batch + 1, worthwhile)
-    (spans, end) = sweep.winners(size, batch)
-    if end > sweep.position {
-      layout.add_region(strides, Repetition {
-        offset: sweep.position,
-        end,
-        period: end - sweep.position,
-        spans,
-      })
-
-      sweep.move_to(end)
-    }
-  }
-
+  var layout = Layout { size }, regions = List<Region>()
+  repetition.resolve(strides, 0, size, stretch => layout.add(edit regions, strides, stretch))
+  layout.regions = regions
   layout
 }
 
-fn Layout.add_region(edit self, strides: [Stride], repeated: Repetition) {
-  (offset, end, period) = (repeated.offset, repeated.end, repeated.period)
-  first = @extents.size
-  for span in repeated.spans {
-    stride = strides[span.stride]
-    @extents.push(Extent {
-      offset: span.offset,
-      length: span.length,
-      worker: stride.worker,
-      address: span.address,
-      address_step: if span.offset + period < end {
-        stride.address_of(span.offset + period) - span.address
-      } else {
-        0
-      },
-    })
+// Adds a stretch's extents to the layout, and its region to `regions`.
+fn Layout.add(edit self, edit regions: List<Region>, strides: [Stride], stretch: Stretch) {
+  region = match stretch {
+    :once(spans) => @add_spans(strides, spans)
+    :repeated(repeated) => @add_repetition(strides, repeated)
   }
 
-  var region = Region { offset, end, period, first, last: @extents.size }
-
-  // If the periods lie side by side in one run too, a read can copy them all at once.
-  if @extents[first..] is [only] and only.length == period and only.address_step == period {
-    @extents[first].length = end - offset
-    region.period = end - offset
-  }
-
-  if edit @regions.last() is some(previous) and previous.is_plain() and region.is_plain() {
-    previous = Region { ..previous, end, period: end - previous.offset, last: region.last }
+  if edit regions.last() is some(previous) and previous.is_plain() and region.is_plain() {
+    previous = Region.plain(previous.offset, region.end, previous.first, region.last)
   } else {
-    @regions.push(region)
+    regions.push(region)
   }
 }
 
-fn Region.is_plain(self) -> Bool { @period == @end - @offset }
+fn Layout.add_spans(edit self, strides: [Stride], spans: [Span]) -> Region {
+  first = @extents.size
+  for span in spans {
+    worker = strides[span.stride].worker
+    @extents.push(Extent {
+      offset: span.offset,
+      length: span.length,
+      worker,
+      address: span.address,
+    })
+  }
+
+  last = spans[spans.size - 1]
+  Region.plain(spans[0].offset, last.offset + last.length, first, @extents.size)
+}
+
+fn Layout.add_repetition(edit self, strides: [Stride], repeated: Repetition) -> Region {
+  (offset, end, period) = (repeated.offset, repeated.end, repeated.period)
+  first = @extents.size
+  var inner = List<Region>()
+  for stretch in repeated.first { @add(edit inner, strides, stretch) }
+
+  // A span that has no later period needs no step.
+  steps = repeated.spans().map(span => {
+    next = span.offset + period
+    if next < end { strides[span.stride].address_of(next) - span.address } else { 0 }
+  })
+
+  region = Region { offset, end, period, first, last: @extents.size }
+  if inner.any(each => not each.is_plain()) {
+    first_step = @outer_steps.size
+    @outer_steps.extend(steps)
+    return Region { ..region, inner, first_step }
+  }
+
+  // If the periods lie side by side in one run too, a read can copy them all at once.
+  if steps == [period] and @extents[first].length == period {
+    @extents[first].length = end - offset
+    return Region.plain(offset, end, first, region.last)
+  }
+
+  for at, step in steps { @extents[first + at].address_step = step }
+  region
+}
+
+// A region that has just one period, and no inner regions.
+fn Region.plain(offset: Int, end: Int, first: Size, last: Size) -> Region {
+  Region { offset, end, period: end - offset, first, last }
+}
+
+fn Region.is_plain(self) -> Bool { @period == @end - @offset and @inner.is_empty() }
 
 pub fn Layout.extent_count(self) -> Size { @extents.size }
 
 // Copies the written bytes from `offset` on into `out`, and leaves the gaps as they are. The runs
 // have to be in order of worker.
 pub fn Layout.copy_written(self, runs: [Run], offset: Int, edit out: [u8]) {
-  end = offset + out.size
-  for region in @regions[@regions.partition_point(each => each.end <= offset)..] {
-    if region.offset >= end { break }
+  var laps = List<Lap>()
+  @copy_regions(@regions, edit laps, runs, offset, edit out)
+}
 
-    extents = @extents[region.first..region.last]
-    copy_region(region, extents, runs, offset, edit out[..min(end, region.end) - offset])
+// Which period of an outer region a read is in. An extent's step for that region is `to_step` on
+// from the extent's own index.
+data Lap { number: Int, to_step: Int }
+
+// `offset` is where `out` would start if each of the laps were its region's first.
+fn Layout.copy_regions(
+  self,
+  regions: [Region],
+  edit laps: List<Lap>,
+  runs: [Run],
+  offset: Int,
+  edit out: [u8],
+) {
+  for region in regions[regions.partition_point(each => each.end <= offset)..] {
+    if region.offset >= offset + out.size { break }
+
+    size = min(out.size, region.end - offset)
+    if region.inner.is_empty() {
+      @copy_region(region, laps, runs, offset, edit out[..size])
+      continue
+    }
+
+    from = max(offset - region.offset, 0)
+    for number in from / region.period..(offset + size - region.offset).ceil_div(region.period) {
+      laps.push(Lap { number, to_step: region.first_step - region.first })
+      @copy_regions(
+        region.inner,
+        edit laps,
+        runs,
+        offset - number * region.period,
+        edit out[..size],
+      )
+      laps.pop()
+    }
   }
 }
 
-fn copy_region(region: Region, extents: [Extent], runs: [Run], offset: Int, edit out: [u8]) {
+// Returns where an extent's bytes are, in a period of its own region and of each around that.
+fn Layout.address(self, index: Size, number: Int, laps: [Lap]) -> Int {
+  var address = @extents[index].address + number * @extents[index].address_step
+  for lap in laps { address += lap.number * @outer_steps[index + lap.to_step] }
+  address
+}
+
+fn Layout.copy_region(self, region: Region, laps: [Lap], runs: [Run], offset: Int, edit out: [u8]) {
   from = max(offset - region.offset, 0)
   to = offset + out.size - region.offset
   var number = from / region.period
@@ -119,9 +177,9 @@ fn copy_region(region: Region, extents: [Extent], runs: [Run], offset: Int, edit
     whole = if number * region.period < from { 0 } else { to / region.period - number }
     count = max(min(whole, tile_periods), 1)
     if whole > 0 {
-      copy_tile(extents, Tile { number, count, period: region.period }, runs, start, edit out)
+      @copy_tile(region, Tile { number, count }, laps, runs, start, edit out)
     } else {
-      copy_period(extents, number, runs, start, edit out)
+      @copy_period(region, number, laps, runs, start, edit out)
     }
 
     number += count
@@ -129,19 +187,30 @@ fn copy_region(region: Region, extents: [Extent], runs: [Run], offset: Int, edit
 }
 
 // `count` whole periods, from the one with this number on.
-data Tile { number: Int, count: Int, period: Int }
+data Tile { number: Int, count: Int }
 
 // Copies one extent of every period, and then the next. Going through the file in order would visit
 // hundreds of runs for a few bytes each, and miss the cache on every one.
-fn copy_tile(extents: [Extent], tile: Tile, runs: [Run], offset: Int, edit out: [u8]) {
-  for index, extent in extents {
-    ahead = extents[min(index + prefetch_distance, extents.size - 1)]
+fn Layout.copy_tile(
+  self,
+  region: Region,
+  tile: Tile,
+  laps: [Lap],
+  runs: [Run],
+  offset: Int,
+  edit out: [u8],
+) {
+  for index in region.first..region.last {
+    ahead_index = min(index + prefetch_distance, region.last - 1)
+    ahead = @extents[ahead_index]
+    ahead_address = @address(ahead_index, tile.number, laps)
+    extent = @extents[index]
     source = runs[extent.worker].bytes[..]
+    first_address = @address(index, tile.number, laps)
     for later in 0..tile.count {
-      number = tile.number + later
-      runs[ahead.worker].bytes.prefetch(ahead.address + number * ahead.address_step)
-      address = extent.address + number * extent.address_step
-      at = extent.offset - offset + later * tile.period
+      runs[ahead.worker].bytes.prefetch(ahead_address + later * ahead.address_step)
+      address = first_address + later * extent.address_step
+      at = extent.offset - offset + later * region.period
       out[at..][..extent.length].copy_from(source[address..][..extent.length])
     }
   }
@@ -149,14 +218,25 @@ fn copy_tile(extents: [Extent], tile: Tile, runs: [Run], offset: Int, edit out: 
 
 // Copies what `out` holds of one period. `offset` is where `out` would start if this were the
 // first.
-fn copy_period(extents: [Extent], number: Int, runs: [Run], offset: Int, edit out: [u8]) {
+fn Layout.copy_period(
+  self,
+  region: Region,
+  number: Int,
+  laps: [Lap],
+  runs: [Run],
+  offset: Int,
+  edit out: [u8],
+) {
   end = offset + out.size
-  for extent in extents[extents.partition_point(each => each.offset + each.length <= offset)..] {
+  before =
+    @extents[region.first..region.last].partition_point(each => each.offset + each.length <= offset)
+  for index in region.first + before..region.last {
+    extent = @extents[index]
     if extent.offset >= end { break }
 
     from = max(extent.offset, offset)
     length = min(extent.offset + extent.length, end) - from
-    address = extent.address + number * extent.address_step + (from - extent.offset)
+    address = @address(index, number, laps) + (from - extent.offset)
     out[from - offset..][..length].copy_from(runs[extent.worker].bytes[address..][..length])
   }
 }

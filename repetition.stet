@@ -1,16 +1,55 @@
 // Finds stretches of the file where the same strides win the same bytes over and over, so that
-// opening only has to resolve one period of each.
+// opening only has to resolve one period of each. That period may hold repetitions of its own, as
+// a frame holds atoms.
 
+import ./stride { Stride }
 import ./sweep { Span, Sweep }
 
-// `spans` are the winners of the first period. The last period may be cut short by the end.
-pub data Repetition { offset: Int, end: Int, period: Int, spans: List<Span> }
+// The fewest pieces that pay for a search for a repetition.
+const min_worthwhile = 64
+
+pub type Stretch = once(List<Span>) | repeated(Repetition)
+
+// `first` holds the winners of the first period. The last period may be cut short by the end.
+pub data Repetition { offset: Int, end: Int, period: Int, first: List<Stretch> }
+
+// Emits the winners of a range in order. The strides have to be in the order that a Sweep needs.
+pub fn resolve(strides: [Stride], from: Int, to: Int, emit: fn(Stretch)) {
+  var sweep = Sweep.new(strides, from), batch = 0
+  while sweep.position < to {
+    // Looking for a repetition visits every active stride. Where that doesn't pay, more and more
+    // pieces are resolved between searches, so an irregular file costs little more than they do.
+    worthwhile = 2 * sweep.active.size + min_worthwhile
+    if find(sweep, to) is some(found) {
+      sweep.move_to(found.end)
+      has_paid = found.spans().size * ((found.end - found.offset) / found.period) >= worthwhile
+      emit(:repeated(found))
+      if has_paid {
+        batch = 0
+        continue
+      }
+    }
+
+    batch = min(2 * batch + 1, worthwhile)
+    (spans, end) = sweep.winners(to, batch)
+    sweep.move_to(end)
+    if not spans.is_empty() { emit(:once(spans)) }
+  }
+}
+
+// Returns the spans that describe the first period, in order.
+pub fn Repetition.spans(self) -> List<Span> {
+  @first.flat_map(stretch => match stretch {
+    :once(spans) => spans
+    :repeated(inner) => inner.spans()
+  })
+}
 
 // Returns a repetition that starts at the sweep's position. It may have just one period.
-pub fn find(sweep: Sweep, limit: Int) -> Repetition? {
+fn find(sweep: Sweep, limit: Int) -> Repetition? {
   (period, end) = try repeating_shape(sweep, limit)
   offset = sweep.position
-  spans = winners(sweep, offset, period)
+  first = winners(sweep, offset, period)
 
   // Pieces that overlap can still change places, if their sequence numbers rise at different rates.
   // But each part of a rank is linear in the period's number, so a stride that wins a byte in two
@@ -20,7 +59,7 @@ pub fn find(sweep: Sweep, limit: Int) -> Repetition? {
   while confirmed + 1 < refuted {
     decreases refuted - confirmed
 
-    if has_winners(sweep, spans, (tried - 1) * period, period) {
+    if has_winners(sweep, first, (tried - 1) * period, period) {
       confirmed = tried
     } else {
       refuted = tried
@@ -32,25 +71,50 @@ pub fn find(sweep: Sweep, limit: Int) -> Repetition? {
   whole = confirmed * period
   rest = end - offset - whole
   has_rest = confirmed == count and has_winners(sweep, winners(sweep, offset, rest), whole, rest)
-  Repetition { offset, end: if has_rest { end } else { offset + whole }, period, spans }
+  Repetition { offset, end: if has_rest { end } else { offset + whole }, period, first }
 }
 
-// Resolves some bytes that are at or after the sweep's position.
-fn winners(sweep: Sweep, from: Int, length: Int) -> List<Span> {
+// Resolves some bytes at or after the sweep's position. Only the pieces that touch them have a say,
+// so two periods with the same winners are described in the same way.
+fn winners(sweep: Sweep, from: Int, length: Int) -> List<Stretch> {
   (strides, origins) = sweep.strides_within(from, from + length)
-  var spans = Sweep.new(strides, from).winners(from + length, Int.max_value()).0
-  for edit span in spans { span.stride = origins[span.stride] }
-  spans
+  var stretches = List<Stretch>()
+  resolve(strides, from, from + length, stretch => stretches.push(stretch))
+  renumber(edit stretches, origins)
+  stretches
+}
+
+fn renumber(edit stretches: [Stretch], origins: [Size]) {
+  for edit stretch in stretches {
+    match edit stretch {
+      :once(spans) => for edit span in spans { span.stride = origins[span.stride] }
+      :repeated(inner) => renumber(edit inner.first, origins)
+    }
+  }
 }
 
 // Whether the bytes that are `shift` further on have the same winners, in the same places.
-fn has_winners(sweep: Sweep, first: [Span], shift: Int, length: Int) -> Bool {
-  later = winners(sweep, sweep.position + shift, length)
-  if later.size != first.size { return false }
-  for at, span in first {
-    if later[at] != (Span { ..span, offset: span.offset + shift, address: later[at].address }) {
-      return false
+fn has_winners(sweep: Sweep, first: [Stretch], shift: Int, length: Int) -> Bool {
+  are_alike(first, winners(sweep, sweep.position + shift, length), shift)
+}
+
+fn are_alike(first: [Stretch], later: [Stretch], shift: Int) -> Bool {
+  are_pairs(first, later, (a, b) => match (a, b) {
+    (:once(spans), :once(moved)) => are_pairs(spans, moved, (x, y) => {
+      (x.offset + shift, x.length, x.stride) == (y.offset, y.length, y.stride)
+    })
+    (:repeated(x), :repeated(y)) => {
+      (x.offset + shift, x.end + shift, x.period) == (y.offset, y.end, y.period)
+        and are_alike(x.first, y.first, shift)
     }
+    else => false
+  })
+}
+
+fn are_pairs<T>(left: [T], right: [T], matches: fn(T, T) -> Bool) -> Bool {
+  if left.size != right.size { return false }
+  for at, each in left {
+    if not matches(each, right[at]) { return false }
   }
 
   true
@@ -59,15 +123,14 @@ fn has_winners(sweep: Sweep, first: [Span], shift: Int, length: Int) -> Bool {
 // Returns a period and an end, such that each stride covers the same bytes of every period.
 //
 // The strides with the shortest steps make the period, and the next edge of any other ends the
-// stretch. Of those splits, this takes the one that repeats most. A sparse stride then interrupts a
-// dense checkpoint, and doesn't blow up its period.
+// stretch. Of those splits, this takes the one that goes furthest, since a long period can still
+// have short ones inside it.
 fn repeating_shape(sweep: Sweep, limit: Int) -> (Int, Int)? {
   start = sweep.position
-  var best: (Int, Int)? = none, most = 0
+  var best: (Int, Int)? = none, furthest = start
   for period in common_periods(sweep.active.filter_map(stride => sweep.strides[stride].step())) {
     end = sweep.repeats_until(period, limit)
-    count = (end - start - 1) / period
-    if count > most { (best, most) = ((period, end), count) }
+    if end - start > period and end > furthest { (best, furthest) = ((period, end), end) }
   }
 
   best

@@ -93,3 +93,12 @@ test "a worker's block of a 3D grid is one entry" {
 
   expect expect_same_as_plain(writes, workers).index_size.entries == workers
 }
+
+test "a sparse stride that's in step with a checkpoint costs the same however long it is" {
+  patches = List.filled_by(each(4, 40), i => {
+    Write { worker: 0, offset: 50 + i * 3200, bytes: [u8(i)], sequence: 2 }
+  })
+
+  index = expect_same_as_plain(checkpoint(4000, _ => 1) + patches, workers).index_size
+  expect index.extents <= 5 * workers
+}
