@@ -39,6 +39,13 @@ pub fn Entry.piece(self, index: Int) -> Piece {
 
 pub fn Entry.last(self) -> Piece { @piece(@count - 1) }
 
+// Returns the pieces from one index up to another.
+pub fn Entry.slice(self, from: Int, to: Int) -> Entry {
+  require 0 <= from < to <= @count
+
+  Entry { first: @piece(from), step: @step, count: to - from }
+}
+
 // Adds a piece if the entry can reproduce it exactly, and says whether it did.
 pub fn Entry.extend(edit self, piece: Piece) -> Bool {
   claim result

@@ -35,8 +35,8 @@ const origin = Piece { offset: 0, length: 1, sequence: 0, address: 0 }
 pub data Trailer { worker: Size, workers: Size, data_size: Size, index_size: Size }
 pub type Fault = unfinished | damaged
 
-// A run's index once it's read. Its `stored_count` nests have been unfolded into plain entries.
-pub data Index { trailer: Trailer, stored_count: Size, entries: List<Entry> }
+// A run's index once it's read.
+pub data Index { trailer: Trailer, nests: List<Nest> }
 
 pub type Encoder { bytes: List<u8> = [], previous: Piece = origin, nester: Nester = Nester.new() }
 
@@ -92,7 +92,7 @@ pub fn decode(run: [u8]) -> Index fails Fault {
   }
 
   claim if succeeds {
-    every entry in result.entries { is_within(entry, result.trailer.data_size) }
+    every nest in result.nests { is_within(nest, result.trailer.data_size) }
   }
 
   if run.size < trailer_size or not run.ends_with(magic) { fail :unfinished }
@@ -124,10 +124,10 @@ fn field_at(fields: [u8], at: Size) -> Size fails Fault {
 fn decode_index(bytes: [u8], trailer: Trailer) -> Index {
   claim if succeeds { result.trailer == trailer }
   claim if succeeds {
-    every entry in result.entries { is_within(entry, trailer.data_size) }
+    every nest in result.nests { is_within(nest, trailer.data_size) }
   }
 
-  var input = cursor.new(bytes), entries = List<Entry>(), stored_count = 0
+  var input = cursor.new(bytes), nests = List<Nest>()
   var previous = origin, unclaimed = trailer.data_size
   while not input.is_at_end() {
     decreases input.remaining()
@@ -138,12 +138,11 @@ fn decode_index(bytes: [u8], trailer: Trailer) -> Index {
     // This keeps a short run from describing more pieces than could ever be resolved.
     size = data_size_of(nest) else fail Fault.damaged
     unclaimed = Size.of(unclaimed - size) else fail Fault.damaged
-    unfold(nest, trailer.data_size, edit entries)
-    stored_count += 1
+    nests.push(checked(nest, trailer.data_size))
   }
 
   if unclaimed != 0 { fail Fault.damaged }
-  Index { trailer, stored_count, entries }
+  Index { trailer, nests }
 }
 
 fn decode_nest(edit input: Cursor, previous: Piece) -> Nest {
@@ -165,32 +164,17 @@ fn data_size_of(nest: Nest) -> Size? {
   Size.of(try pieces.checked_mul(nest.starts.first.length))
 }
 
-// Adds an entry for each of a nest's rows, or for each of its columns if there are fewer of those.
-fn unfold(nest: Nest, data_size: Size, edit entries: List<Entry>) fails Fault {
-  claim if (every entry in old entries { is_within(entry, data_size) }) {
-    every entry in entries { is_within(entry, data_size) }
-  }
+// The pieces are evenly spaced both ways, so if the four corners are in range, then they all are.
+fn checked(nest: Nest, data_size: Size) -> Nest fails Fault {
+  claim if succeeds { result == nest and is_within(nest, data_size) }
 
-  row = Entry { first: nest.starts.first, step: nest.step, count: nest.count }
-  (outer, inner) = if nest.starts.count <= row.count {
-    (nest.starts, row)
-  } else {
-    (row, nest.starts)
-  }
-
-  for index in 0..outer.count {
-    first = moved(outer.first, outer.step, index) else fail :damaged
-    entries.push(checked(Entry { ..inner, first }, data_size))
-  }
-}
-
-// The pieces are evenly spaced, so if the first and the last are in range, then they all are.
-fn checked(entry: Entry, data_size: Size) -> Entry fails Fault {
-  claim if succeeds { result == entry and is_within(entry, data_size) }
-
-  last = moved(entry.first, entry.step, entry.count - 1) else fail :damaged
-  if not (fits(entry.first, data_size) and fits(last, data_size)) { fail :damaged }
-  entry
+  top_left = nest.starts.first
+  top_right = moved(top_left, nest.step, nest.count - 1) else fail :damaged
+  bottom_left = moved(top_left, nest.starts.step, nest.starts.count - 1) else fail :damaged
+  bottom_right = moved(bottom_left, nest.step, nest.count - 1) else fail :damaged
+  corners = [top_left, top_right, bottom_left, bottom_right]
+  if not corners.all(corner => fits(corner, data_size)) { fail :damaged }
+  nest
 }
 
 fn decode_step(edit input: Cursor) -> Step {
@@ -213,9 +197,13 @@ fn fits(piece: Piece, data_size: Size) -> Bool {
   piece.offset + piece.length <= max_size and piece.address + piece.length <= data_size
 }
 
-// Whether all the bytes of each of an entry's pieces are in the run's data.
-pub spec fn is_within(entry: Entry, data_size: Int) -> Bool {
-  every index in 0..entry.count {
-    0 <= entry.first.address + index * entry.step.address <= data_size - entry.first.length
+// Whether all the bytes of each of a nest's pieces are in the run's data.
+pub spec fn is_within(nest: Nest, data_size: Int) -> Bool {
+  every row in 0..nest.starts.count {
+    every index in 0..nest.count {
+      0
+        <= nest.starts.first.address + row * nest.starts.step.address + index * nest.step.address
+        <= data_size - nest.starts.first.length
+    }
   }
 }

@@ -25,8 +25,8 @@ fn run_with(index: [u8]) -> List<u8> {
 }
 
 test "an index reads back as it was written" {
-  Index { trailer, stored_count, entries } = decode(run_with(encode(samples)))
-  expect entries == samples and stored_count == 3
+  Index { trailer, nests } = decode(run_with(encode(samples)))
+  expect nests == samples.map(entry => Nest.of(entry))
   expect trailer.worker == 1 and trailer.workers == 2 and trailer.data_size == sample_data_size
 }
 
@@ -87,18 +87,10 @@ fn run_of(nest: Nest) -> List<u8> {
   run_with(index)
 }
 
-fn pieces_of(entries: [Entry]) -> List<Piece> {
-  entries
-    .flat_map(entry => List.filled_by(entry.count, index => entry.piece(index)))
-    .sorted_by(piece => piece.address)
-}
-
-test "rows of one shape are stored once, and unfold along their shorter side" {
+test "rows of one shape are stored once, and read back as one nest" {
   nest = each(nest_of(3, 5, 20), nest_of(5, 3, 20))
   rows = List.filled_by(nest.starts.count, index => nest.row(index))
-  index = decode(run_with(encode(rows)))
-  expect index.stored_count == 1 and index.entries.size == 3
-  expect pieces_of(index.entries) == pieces_of(rows)
+  expect decode(run_with(encode(rows))).nests == [nest]
 }
 
 test "a nest is refused if its far corner is out of range, or it has too many pieces" {

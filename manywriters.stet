@@ -131,8 +131,8 @@ pub fn File.open(take runs: List<Run>) -> File fails OpenError {
       }
     }
 
-    for each in index.entries { stride.add_strides(edit strides, index.trailer.worker, each) }
-    entry_count += index.stored_count
+    for each in index.nests { stride.add_strides(edit strides, index.trailer.worker, each) }
+    entry_count += index.nests.size
     finished.push(FinishedRun { trailer: index.trailer, run })
   }
 

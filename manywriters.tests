@@ -6,7 +6,7 @@ test "scattered writes reach the device in order, and the index follows them" {
 
   run = writer.close()
   expect run.bytes.starts_with("abcdef") and run.bytes.size % 4 == 0
-  expect format.decode(run.bytes).entries.map(each => each.first.offset) == [900, 10]
+  expect format.decode(run.bytes).nests.map(each => each.starts.first.offset) == [900, 10]
 }
 
 test "a regular worker's data and index need no more than one block over the data" {

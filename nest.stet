@@ -16,6 +16,16 @@ pub fn Nest.row(self, index: Int) -> Entry {
   Entry { first: @starts.piece(index), step: @step, count: @count }
 }
 
+// Returns the nest that has as many rows, as far apart, but starts with this one.
+pub fn Nest.with_row(self, row: Entry) -> Nest {
+  Nest { starts: Entry { ..@starts, first: row.first }, step: row.step, count: row.count }
+}
+
+// Returns the same pieces, with a row for each column.
+pub fn Nest.transposed(self) -> Nest {
+  Nest { starts: @row(0), step: @starts.step, count: @starts.count }
+}
+
 // Adds an entry as the next row if the nest can reproduce it exactly, and says whether it did.
 pub fn Nest.extend(edit self, entry: Entry) -> Bool {
   claim if result {

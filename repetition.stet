@@ -127,8 +127,11 @@ fn are_pairs<T>(left: [T], right: [T], matches: fn(T, T) -> Bool) -> Bool {
 // have short ones inside it.
 fn repeating_shape(sweep: Sweep, limit: Int) -> (Int, Int)? {
   start = sweep.position
+  of_pieces = common_periods(sweep.active.filter_map(stride => sweep.strides[stride].piece_step()))
+  of_rows = common_periods(sweep.active.filter_map(stride => sweep.strides[stride].row_step()))
+
   var best: (Int, Int)? = none, furthest = start
-  for period in common_periods(sweep.active.filter_map(stride => sweep.strides[stride].step())) {
+  for period in of_pieces + of_rows.filter(each => not of_pieces.has(each)) {
     end = sweep.repeats_until(period, limit)
     if end - start > period and end > furthest { (best, furthest) = ((period, end), end) }
   }

@@ -1,6 +1,7 @@
 // Index entries in the form that opening a file works with, and the rule for which write wins.
 
 import ./entry { Entry, Piece, Step }
+import ./nest { Nest }
 
 // What decides between two pieces that overlap. In one run, a later write has a higher address.
 pub data Rank { sequence: Int, worker: Size, address: Size }
@@ -23,28 +24,65 @@ pub proof fn ranks_are_ordered(a: Rank, b: Rank, c: Rank) {
   claim if a.beats(b) and b.beats(c) { a.beats(c) }
 }
 
-// A worker's entry whose pieces go up the file, and don't overlap each other.
-pub type Stride { pub readonly worker: Size, pub readonly entry: Entry }
-  claim @entry.count == 1 or @entry.step.offset >= @entry.first.length
+// A worker's nest whose pieces go up the file, row after row, and don't overlap each other. A plain
+// series of pieces has one in each row.
+pub type Stride { pub readonly worker: Size, pub readonly nest: Nest }
+  claim @nest.count == 1 or @nest.step.offset >= @nest.starts.first.length
+  claim @nest.starts.count == 1 or @nest.starts.step.offset >= span_of(@nest.row(0))
 
-// Adds the one or two strides that cover what an entry covers, with the same bytes.
-pub fn add_strides(edit strides: List<Stride>, worker: Size, written: Entry) {
-  entry = if written.step.offset < 0 { reversed(written) } else { written }
+// Adds strides that cover what a nest covers, with the same bytes.
+pub fn add_strides(edit strides: List<Stride>, worker: Size, written: Nest) {
+  // Both steps go up the file, and the longer one goes from row to row.
+  upward = with_rising_rows(with_rising_rows(written).transposed())
+  nest = if upward.step.offset > upward.starts.step.offset { upward.transposed() } else { upward }
+  without_overlaps(worker, nest.row(0), row => add_rows(edit strides, worker, nest.with_row(row)))
+}
+
+// The pieces of one row don't overlap, but a row may reach into the next.
+fn add_rows(edit strides: List<Stride>, worker: Size, nest: Nest) {
+  if nest.count == 1 {
+    without_overlaps(worker, nest.starts, starts => {
+      strides.push(Stride { worker, nest: Nest { ..nest, starts } })
+    })
+
+    return
+  }
+
+  // The nest is cut into bands of as many columns as fit between two rows, or else into its rows if
+  // there are fewer of those.
+  width = (nest.starts.step.offset - nest.starts.first.length) / nest.step.offset + 1
+  if nest.count.ceil_div(width) <= nest.starts.count {
+    for column in 0..nest.count by width {
+      band = nest.row(0).slice(column, min(column + width, nest.count))
+      strides.push(Stride { worker, nest: nest.with_row(band) })
+    }
+  } else {
+    for row in 0..nest.starts.count {
+      strides.push(Stride { worker, nest: Nest.of(nest.row(row)).transposed() })
+    }
+  }
+}
+
+// Emits one or two entries that have the bytes which survive a rising entry's own overlaps.
+fn without_overlaps(worker: Size, entry: Entry, emit: fn(Entry)) {
   gap = entry.step.offset
   if entry.count == 1 or gap >= entry.first.length {
-    strides.push(Stride { worker, entry })
+    emit(entry)
     return
   }
 
   // The pieces overlap, and their ranks rise or fall steadily. So the piece at one end is whole,
   // and each of the others loses all but `gap` bytes to its neighbor.
   last_wins = Rank.of(worker, entry.last()).beats(Rank.of(worker, entry.first))
-  whole = if last_wins { entry.last() } else { entry.first }
-  strides.push(Stride { worker, entry: Entry { first: whole } })
+  emit(Entry { first: if last_wins { entry.last() } else { entry.first } })
   if gap == 0 { return }
 
   first = if last_wins { Piece { ..entry.first, length: gap } } else { tail(entry.piece(1), gap) }
-  strides.push(Stride { worker, entry: Entry { first, step: entry.step, count: entry.count - 1 } })
+  emit(Entry { first, step: entry.step, count: entry.count - 1 })
+}
+
+fn with_rising_rows(nest: Nest) -> Nest {
+  if nest.step.offset < 0 { nest.with_row(reversed(nest.row(0))) } else { nest }
 }
 
 fn reversed(entry: Entry) -> Entry {
@@ -64,57 +102,106 @@ fn tail(piece: Piece, length: Int) -> Piece {
   Piece { ..piece, offset: piece.offset + lost, length, address: piece.address + lost }
 }
 
-pub fn Stride.start(self) -> Int { @entry.first.offset }
+pub fn Stride.start(self) -> Int { @nest.starts.first.offset }
 
-pub fn Stride.end(self) -> Int {
-  @start() + (@entry.count - 1) * @entry.step.offset + @entry.first.length
+pub fn Stride.end(self) -> Int { @start() + span_of(@outline()) }
+
+// The rows as if each were one piece, gaps and all.
+fn Stride.outline(self) -> Entry {
+  row = Entry { first: @nest.starts.first, step: @nest.step, count: @nest.count }
+  Entry { ..@nest.starts, first: Piece { ..row.first, length: span_of(row) } }
+}
+
+// How far apart the rows are, and the pieces of a row, where there are several.
+pub fn Stride.row_step(self) -> Int? { step_of(@nest.starts) }
+pub fn Stride.piece_step(self) -> Int? { step_of(@nest.row(0)) else @row_step() }
+
+pub fn Stride.piece_count(self) -> Int { @nest.starts.count * @nest.count }
+
+// Returns the piece at an index, which counts up the file from 0.
+pub fn Stride.piece(self, index: Int) -> Piece {
+  @nest.row(index / @nest.count).piece(index % @nest.count)
 }
 
 // Returns the index of the first piece that ends after an offset.
 pub fn Stride.index_from(self, offset: Int) -> Int {
-  require offset < @end()
-
-  past_first = offset - (@start() + @entry.first.length)
-  if past_first < 0 { 0 } else { past_first / @entry.step.offset + 1 }
-}
-
-// How far apart the pieces are, if there are several.
-pub fn Stride.step(self) -> Int? {
-  if @entry.count > 1 { @entry.step.offset } else { none }
-}
-
-// Returns how far from an offset this goes on covering the same bytes of every period.
-//
-// If its step divides the period, that's from where one more piece would end before its first, to
-// where one more would start after its last. Otherwise it has to stay inside one piece or one gap.
-pub fn Stride.repeats_until(self, offset: Int, period: Int) -> Int {
-  if @step() is some(step)
-      and period % step == 0
-      and offset >= @start() + @entry.first.length - step {
-    return @start() + @entry.count * step
-  }
-
-  piece = @entry.piece(@index_from(offset))
-  if piece.offset > offset { piece.offset } else { piece.offset + piece.length }
-}
-
-// Returns the pieces that touch a range, if any do.
-pub fn Stride.within(self, from: Int, to: Int) -> Stride? {
-  if from >= @end() { return none }
-
-  index = @index_from(from)
-  first = @entry.piece(index)
-  if first.offset >= to { return none }
-
-  room = if @step() is some(step) { (to - first.offset).ceil_div(step) } else { 1 }
-  Stride {
-    worker: @worker,
-    entry: Entry { first, step: @entry.step, count: min(room, @entry.count - index) },
-  }
+  row = index_in(@outline(), offset)
+  row * @nest.count + index_in(@nest.row(row), offset)
 }
 
 // Returns where a byte of the file that this stride covers is kept in the run.
 pub fn Stride.address_of(self, offset: Int) -> Int {
-  piece = @entry.piece(@index_from(offset))
+  piece = @piece(@index_from(offset))
   piece.address + (offset - piece.offset)
+}
+
+// Returns how far from an offset this goes on covering the same bytes of every period. Either its
+// rows are in step with the period, or one row's pieces are, or it stays inside one piece or gap.
+pub fn Stride.repeats_until(self, offset: Int, period: Int) -> Int {
+  if in_step_until(@outline(), offset, period) is some(end) { return end }
+
+  index = index_in(@outline(), offset)
+  row = @nest.row(index)
+  if in_step_until(row, offset, period) is some(end) {
+    is_last = index + 1 == @nest.starts.count
+    return if is_last { end } else { min(end, @nest.starts.piece(index + 1).offset) }
+  }
+
+  piece = row.piece(index_in(row, offset))
+  if piece.offset > offset { piece.offset } else { piece.offset + piece.length }
+}
+
+// Returns the rows that touch a range, or if that's just one, its pieces that do.
+pub fn Stride.within(self, from: Int, to: Int) -> Stride? {
+  (first, last) = try touching(@outline(), from, to)
+  if last - first > 1 {
+    return Stride {
+      worker: @worker,
+      nest: Nest { ..@nest, starts: @nest.starts.slice(first, last) },
+    }
+  }
+
+  row = @nest.row(first)
+  (left, right) = try touching(row, from, to)
+  Stride { worker: @worker, nest: Nest.of(row.slice(left, right)).transposed() }
+}
+
+// The functions below take a series, which is an entry whose pieces go up the file and don't
+// overlap.
+
+// How far it is from the start of the first piece to the end of the last.
+fn span_of(series: Entry) -> Int {
+  (series.count - 1) * series.step.offset + series.first.length
+}
+
+fn step_of(series: Entry) -> Int? {
+  if series.count > 1 { series.step.offset } else { none }
+}
+
+// Returns the index of the first piece that ends after an offset.
+fn index_in(series: Entry, offset: Int) -> Int {
+  require offset < series.first.offset + span_of(series)
+
+  past_first = offset - (series.first.offset + series.first.length)
+  if past_first < 0 { 0 } else { past_first / series.step.offset + 1 }
+}
+
+// Returns the range of the pieces that touch a range of the file, if any do.
+fn touching(series: Entry, from: Int, to: Int) -> (Int, Int)? {
+  if from >= series.first.offset + span_of(series) { return none }
+
+  first = index_in(series, from)
+  if series.piece(first).offset >= to { return none }
+
+  step = step_of(series) else return (0, 1)
+  (first, min((to - series.first.offset).ceil_div(step), series.count))
+}
+
+// A series whose step divides a period is in step with it from where one more piece would end
+// before its first, until where one more would start after its last.
+fn in_step_until(series: Entry, offset: Int, period: Int) -> Int? {
+  step = try step_of(series)
+  if period % step != 0 or offset < series.first.offset + series.first.length - step { return none }
+
+  series.first.offset + series.count * step
 }

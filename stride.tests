@@ -5,10 +5,10 @@ test "a tie goes to the higher worker, and then to the later write" {
   expect Rank { sequence: 5, worker: 1, address: 11 }.beats(rank)
 }
 
-// Maps each offset to the sequence number and the address of the piece that was painted there last.
+// Maps each offset to the sequence number and the address of the piece that wins it.
 fn paint(pieces: [Piece]) -> Map<Int, (Int, Int)> {
   var bytes = Map<Int, (Int, Int)>()
-  for piece in pieces {
+  for piece in pieces.sorted_by(each => (each.sequence, each.address)) {
     for at in 0..piece.length {
       bytes[piece.offset + at] = (piece.sequence, piece.address + at)
     }
@@ -17,7 +17,12 @@ fn paint(pieces: [Piece]) -> Map<Int, (Int, Int)> {
   bytes
 }
 
-fn pieces_of(entry: Entry) -> List<Piece> { List.filled_by(entry.count, i => entry.piece(i)) }
+fn pieces_of(nest: Nest) -> List<Piece> {
+  List.filled_by(
+    nest.starts.count * nest.count,
+    at => nest.row(at / nest.count).piece(at % nest.count),
+  )
+}
 
 test "an entry's strides hold just the bytes that survive its own overlaps" {
   length = each(1..5)
@@ -28,9 +33,27 @@ test "an entry's strides hold just the bytes that survive its own overlaps" {
   }
 
   var strides = List<Stride>()
-  add_strides(edit strides, 0, entry)
-  pieces = strides.flat_map(stride => pieces_of(stride.entry))
-  expected = paint(pieces_of(entry).sorted_by(piece => piece.sequence))
+  add_strides(edit strides, 0, Nest.of(entry))
+  pieces = strides.flat_map(stride => pieces_of(stride.nest))
+  expected = paint(pieces_of(Nest.of(entry)))
   expect paint(pieces) == expected
   expect pieces.sum(piece => Int(piece.length)) == expected.size
+}
+
+test "a nest's strides have its winners, however its rows lie across each other" {
+  length = each(1, 3)
+  step = Step { offset: each(-3, 0, 2, 4), sequence: each(-1, 0), address: length }
+  row_step = Step {
+    offset: each(-20, -5, 0, 1, 4, 9, 15),
+    sequence: each(0, 1),
+    address: 5 * length,
+  }
+
+  first = Piece { offset: 200, length, sequence: 10, address: 0 }
+  nest = Nest { starts: Entry { first, step: row_step, count: each(2, 7) }, step, count: 5 }
+
+  var strides = List<Stride>()
+  add_strides(edit strides, 0, nest)
+  expect strides.size <= 5
+  expect paint(strides.flat_map(stride => pieces_of(stride.nest))) == paint(pieces_of(nest))
 }

@@ -77,7 +77,7 @@ pub fn Sweep.winners(self, to: Int, max_pieces: Int) -> (List<Span>, Int) {
   from = @position
   first_pieces = @active.map(stride => {
     index = strides[stride].index_from(from)
-    Waiting { offset: strides[stride].entry.piece(index).offset, stride, index }
+    Waiting { offset: strides[stride].piece(index).offset, stride, index }
   })
 
   var front = Front { waiting: Heap.of(first_pieces, starts_sooner) }
@@ -124,14 +124,13 @@ fn is_continued_by(span: Span, next: Span) -> Bool {
 
 // Enters a stride's piece in the contest, and queues the one after it.
 fn Front.reach(edit self, strides: [Stride], stride: Size, index: Int) {
-  entry = strides[stride].entry
-  piece = entry.piece(index)
+  piece = strides[stride].piece(index)
   rank = Rank.of(strides[stride].worker, piece)
   covering = Covering { offset: piece.offset, end: piece.offset + piece.length, stride, rank }
   @covering.push(covering, outranks)
   @reached += 1
-  if index + 1 < entry.count {
-    offset = piece.offset + entry.step.offset
+  if index + 1 < strides[stride].piece_count() {
+    offset = strides[stride].piece(index + 1).offset
     @waiting.push(Waiting { offset, stride, index: index + 1 }, starts_sooner)
   }
 }
