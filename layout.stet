@@ -1,5 +1,5 @@
-// The merged index of an open file. It has no overlaps, so it gives each byte at most one source,
-// and it stays compressed: a stretch that repeats is kept as one period.
+// The merged index of an open file. It stays compressed: a stretch that repeats is kept as one
+// period, and stray writes are laid over it, so that they don't cut it in two.
 
 import ./device { Run }
 import ./repetition { Repetition, Stretch }
@@ -29,10 +29,12 @@ data Region {
   first_step: Size = 0,
 }
 
-// The regions and the extents are in order of offset.
+// `regions` describe the file as it would be without its stray writes, and `patches` have the bytes
+// that those win. Each is in order of offset, and has no overlaps.
 pub type Layout {
   pub readonly size: Size,
   regions: List<Region> = [],
+  patches: List<Region> = [],
   extents: List<Extent> = [],
   outer_steps: List<Int> = [],
 }
@@ -40,13 +42,30 @@ pub type Layout {
 pub fn Layout.merge(take strides: List<Stride>) -> Layout {
   strides.sort_by_int(stride => stride.start())
 
-  var size = 0
-  for stride in strides { size = max(size, stride.end()) }
+  var size = 0, longest_step = 0
+  for stride in strides {
+    size = max(size, stride.end())
+    if stride.row_step() is some(step) { longest_step = max(longest_step, step) }
+  }
 
-  var layout = Layout { size }, regions = List<Region>()
-  repetition.resolve(strides, 0, size, stretch => layout.add(edit regions, strides, stretch))
-  layout.regions = regions
+  var layout = Layout { size }
+  layout.patches = layout.add_winners(strides, stride => is_stray(stride, longest_step))
+  strides.retain(stride => not is_stray(stride, longest_step))
+  layout.regions = layout.add_winners(strides, _ => true)
   layout
+}
+
+// A piece that's longer than any step may hide whole periods. As a patch, it would leave reads to
+// copy all of those first.
+fn is_stray(stride: Stride, longest_step: Int) -> Bool {
+  stride.piece_count() == 1 and stride.end() - stride.start() <= longest_step
+}
+
+// Adds the extents that the wanted strides win, and returns their regions.
+fn Layout.add_winners(edit self, strides: [Stride], is_wanted: fn(Stride) -> Bool) -> List<Region> {
+  var regions = List<Region>()
+  repetition.resolve(strides, 0, @size, is_wanted, stretch => @add(edit regions, strides, stretch))
+  regions
 }
 
 // Adds a stretch's extents to the layout, and its region to `regions`.
@@ -122,6 +141,7 @@ pub fn Layout.extent_count(self) -> Size { @extents.size }
 pub fn Layout.copy_written(self, runs: [Run], offset: Int, edit out: [u8]) {
   var laps = List<Lap>()
   @copy_regions(@regions, edit laps, runs, offset, edit out)
+  @copy_regions(@patches, edit laps, runs, offset, edit out)
 }
 
 // Which period of an outer region a read is in. An extent's step for that region is `to_step` on

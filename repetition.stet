@@ -13,10 +13,17 @@ pub type Stretch = once(List<Span>) | repeated(Repetition)
 // `first` holds the winners of the first period. The last period may be cut short by the end.
 pub data Repetition { offset: Int, end: Int, period: Int, first: List<Stretch> }
 
-// Emits the winners of a range in order. The strides have to be in the order that a Sweep needs.
-pub fn resolve(strides: [Stride], from: Int, to: Int, emit: fn(Stretch)) {
+// Emits the winners of a range in order. It may leave out the bytes that an unwanted stride wins.
+// The strides have to be in the order that a Sweep needs.
+pub fn resolve(
+  strides: [Stride],
+  from: Int,
+  to: Int,
+  is_wanted: fn(Stride) -> Bool,
+  emit: fn(Stretch),
+) {
   var sweep = Sweep.new(strides, from), batch = 0
-  while sweep.position < to {
+  while sweep.skip_to(is_wanted) and sweep.position < to {
     // Looking for a repetition visits every active stride. Where that doesn't pay, more and more
     // pieces are resolved between searches, so an irregular file costs little more than they do.
     worthwhile = 2 * sweep.active.size + min_worthwhile
@@ -33,7 +40,8 @@ pub fn resolve(strides: [Stride], from: Int, to: Int, emit: fn(Stretch)) {
     batch = min(2 * batch + 1, worthwhile)
     (spans, end) = sweep.winners(to, batch)
     sweep.move_to(end)
-    if not spans.is_empty() { emit(:once(spans)) }
+    wanted = spans.filter(span => is_wanted(strides[span.stride]))
+    if not wanted.is_empty() { emit(:once(wanted)) }
   }
 }
 
@@ -79,7 +87,7 @@ fn find(sweep: Sweep, limit: Int) -> Repetition? {
 fn winners(sweep: Sweep, from: Int, length: Int) -> List<Stretch> {
   (strides, origins) = sweep.strides_within(from, from + length)
   var stretches = List<Stretch>()
-  resolve(strides, from, from + length, stretch => stretches.push(stretch))
+  resolve(strides, from, from + length, _ => true, stretch => stretches.push(stretch))
   renumber(edit stretches, origins)
   stretches
 }

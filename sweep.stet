@@ -41,6 +41,16 @@ pub fn Sweep.move_to(edit self, position: Int) {
   @active.retain(stride => strides[stride].end() > position)
 }
 
+// Moves on until a wanted stride is active, and says whether there was one left.
+pub fn Sweep.skip_to(edit self, is_wanted: fn(Stride) -> Bool) -> Bool {
+  strides = @strides
+  if @active.any(stride => is_wanted(strides[stride])) { return true }
+
+  next = strides[@upcoming..].first_where(is_wanted) else return false
+  @move_to(next.start())
+  true
+}
+
 // Returns how far each stride goes on covering the same bytes of every period, up to `limit`.
 pub fn Sweep.repeats_until(self, period: Int, limit: Int) -> Int {
   var end = limit

@@ -53,6 +53,13 @@ test "a sparse stride over a checkpoint costs only the places that it touches" {
   expect index.entries == workers + 1 and index.extents <= 5 * extents_for_a_stretch
 }
 
+test "a stray write costs one extent if it wins, and none if it loses" {
+  sequence = each(0, 2)
+  strays = [777, 4001, 4007].map(offset => Write { worker: 3, offset, bytes: [1, 2], sequence })
+  index = expect_same_as_plain(checkpoint(300, _ => 1) + strays[..], workers).index_size
+  expect index.extents == workers + if sequence == 2 { 3 } else { 0 }
+}
+
 test "two checkpoints whose sequence numbers cross each win their own part" {
   writes = checkpoint(3000, at => at) + checkpoint(3001, _ => 7777)
   index = expect_same_as_plain(writes, workers).index_size
