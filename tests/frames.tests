@@ -85,3 +85,15 @@ test "short arrays that are evenly spaced are still an entry each" {
   drawn = Trajectory { workers: [parts], spacing: 1000 }
   expect index_of(drawn, drawn.writes(each(20, 60))).entries <= 16
 }
+
+// A worker's pieces make a cycle of 16, which has to be found with or without a piece after it.
+test "a correction doesn't change how a short trajectory collapses" {
+  workers = List.filled_by(3, worker => List.filled_by(4, array => {
+    Part { offset: 49 * array + worker, length: 1, count: 16 + Int(worker == 0), step: 3 }
+  }))
+
+  drawn = Trajectory { workers, spacing: 196, frame_sequence_step: 68, write_sequence_step: 1 }
+  writes = drawn.writes(3)
+  correction = Write { worker: 2, offset: 110, bytes: [1], sequence: 897 }
+  expect index_of(drawn, writes + [correction]).extents <= index_of(drawn, writes).extents + 20 * 3
+}
