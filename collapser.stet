@@ -25,8 +25,7 @@ pub fn Collapser.new() -> Collapser { Collapser {} }
 pub fn Collapser.add(edit self, piece: Piece, emit: fn(Entry)) {
   if not @lanes.is_empty() {
     if @extend_lane(piece) { return }
-    for lane in @lanes { emit(lane) }
-    @lanes.clear()
+    @close_lanes(emit)
   }
 
   @pending.push(piece)
@@ -36,7 +35,7 @@ pub fn Collapser.add(edit self, piece: Piece, emit: fn(Entry)) {
 // Emits the entries for all the pieces that are left.
 pub fn Collapser.finish(take self, emit: fn(Entry)) {
   @settle(0, emit)
-  for lane in @lanes { emit(lane) }
+  @close_lanes(emit)
 }
 
 fn Collapser.extend_lane(edit self, piece: Piece) -> Bool {
@@ -45,8 +44,14 @@ fn Collapser.extend_lane(edit self, piece: Piece) -> Bool {
   true
 }
 
-// Emits entries for the oldest pending pieces until at most `keep` are left, or opens lanes once
-// all the rest make a cycle.
+fn Collapser.close_lanes(edit self, emit: fn(Entry)) {
+  for lane in @lanes { emit(lane) }
+  @lanes.clear()
+  @turn = 0
+}
+
+// Moves the oldest pending pieces into lanes, until at most `keep` are left. The last lanes stay
+// open if they took all the rest.
 fn Collapser.settle(edit self, keep: Size, emit: fn(Entry)) {
   hint.no_inline()  // This keeps `add` small enough to be inlined.
 
@@ -54,32 +59,33 @@ fn Collapser.settle(edit self, keep: Size, emit: fn(Entry)) {
   while @pending.size - done > keep {
     decreases @pending.size - done
 
-    if cycle_length(@pending[done..]) is some(lane_count) {
-      @lanes = List.filled_by(lane_count, at => Entry { first: @pending[done + at] })
-      @turn = 0
-      for at in done + lane_count..@pending.size {
-        if not @extend_lane(@pending[at]) { panic("each piece of a cycle extends its lane") }
-      }
-
-      done = @pending.size
-    } else {
-      entry = first_entry(@pending[done..])
-      emit(entry)
-      done += entry.count
+    (lane_count, reach) = first_cycle(@pending[done..])
+    for at in done..done + lane_count { @lanes.push(Entry { first: @pending[at] }) }
+    for at in done + lane_count..done + reach {
+      if not @extend_lane(@pending[at]) { panic("each piece of a cycle extends its lane") }
     }
+
+    done += reach
+    if done < @pending.size { @close_lanes(emit) }
   }
 
   @pending.remove_range(0, done)
 }
 
-fn cycle_length(pieces: [Piece]) -> Int? {
+// Returns the lanes that the first pieces make, and how many pieces those take. Unless a cycle
+// fills the lookahead, or is all that the worker has written, that's one stride or one piece. The
+// last frames of a trajectory are then cut up like the others, whatever follows them.
+fn first_cycle(pieces: [Piece]) -> (Int, Int) {
+  needed = if pieces[0].address == 0 { min(lookahead, pieces.size) } else { lookahead }
+
   // A stride is also a cycle of any length, so the one that the pieces start with is checked once.
   stride_end = cycle_end(pieces, 1, 0)
-  for length in 1..=min(max_lanes, pieces.size / min_stride_count) {
-    if cycle_end(pieces, length, stride_end) == pieces.size { return length }
+  for lanes in 1..=min(max_lanes, pieces.size / min_stride_count) {
+    reach = cycle_end(pieces, lanes, stride_end)
+    if reach >= needed { return (lanes, reach) }
   }
 
-  none
+  (1, if stride_end >= min_stride_count { stride_end } else { 1 })
 }
 
 // Returns the first piece, at or after `from`, that doesn't continue a cycle.
@@ -89,18 +95,6 @@ fn cycle_end(pieces: [Piece], length: Int, from: Int) -> Int {
   }
 
   pieces.size
-}
-
-// Returns the first piece, along with any that follow it in a stride.
-fn first_entry(pieces: [Piece]) -> Entry {
-  var entry = Entry { first: pieces[0] }
-  if pieces is [a, b, c, ..] and is_stride(a, b, c) {
-    for piece in pieces[1..] {
-      if not entry.extend(piece) { break }
-    }
-  }
-
-  entry
 }
 
 // An irregular piece is tried here dozens of times, so this stops at the first difference.
