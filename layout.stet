@@ -10,6 +10,9 @@ import ./sweep { Span }
 const tile_periods = 16
 const prefetch_distance = 4
 
+// A single piece of up to this size is always a stray write.
+const small_piece = 4096
+
 // Bytes of the file that lie side by side in one worker's run. In each later period of its region,
 // they're `address_step` further on.
 data Extent { offset: Int, length: Int, worker: Size, address: Int, address_step: Int = 0 }
@@ -42,23 +45,23 @@ pub type Layout {
 pub fn Layout.merge(take strides: List<Stride>) -> Layout {
   strides.sort_by_int(stride => stride.start())
 
-  var size = 0, longest_step = 0
+  // A piece that's longer than any step may hide whole periods. As a patch, it would leave reads to
+  // copy all of those first.
+  var size = 0, longest_stray = small_piece
   for stride in strides {
     size = max(size, stride.end())
-    if stride.row_step() is some(step) { longest_step = max(longest_step, step) }
+    if stride.row_step() is some(step) { longest_stray = max(longest_stray, step) }
   }
 
   var layout = Layout { size }
-  layout.patches = layout.add_winners(strides, stride => is_stray(stride, longest_step))
-  strides.retain(stride => not is_stray(stride, longest_step))
+  layout.patches = layout.add_winners(strides, stride => is_stray(stride, longest_stray))
+  strides.retain(stride => not is_stray(stride, longest_stray))
   layout.regions = layout.add_winners(strides, _ => true)
   layout
 }
 
-// A piece that's longer than any step may hide whole periods. As a patch, it would leave reads to
-// copy all of those first.
-fn is_stray(stride: Stride, longest_step: Int) -> Bool {
-  stride.piece_count() == 1 and stride.end() - stride.start() <= longest_step
+fn is_stray(stride: Stride, longest: Int) -> Bool {
+  stride.piece_count() == 1 and stride.end() - stride.start() <= longest
 }
 
 // Adds the extents that the wanted strides win, and returns their regions.

@@ -8,6 +8,9 @@ import ./sweep { Span, Sweep }
 // The fewest pieces that pay for a search for a repetition.
 const min_worthwhile = 64
 
+// How many searches in a row may fail to pay. A small frame takes one or two for each part.
+const max_misses = 32
+
 pub type Stretch = once(List<Span>) | repeated(Repetition)
 
 // `first` holds the winners of the first period. The last period may be cut short by the end.
@@ -22,28 +25,33 @@ pub fn resolve(
   is_wanted: fn(Stride) -> Bool,
   emit: fn(Stretch),
 ) {
-  var sweep = Sweep.new(strides, from), batch = 0
+  var sweep = Sweep.new(strides, from), spans = List<Span>(), misses = 0
   while sweep.skip_to(is_wanted) and sweep.position < to {
-    // Looking for a repetition visits every active stride. Where that doesn't pay, more and more
-    // pieces are resolved between searches, so an irregular file costs little more than they do.
+    // Looking for a repetition visits every active stride. Where that keeps failing to pay, a batch
+    // of pieces in proportion is resolved, so an irregular file costs little more than they do.
     worthwhile = 2 * sweep.active.size + min_worthwhile
+    misses += 1
     if find(sweep, to) is some(found) {
+      if found.piece_count() >= worthwhile { misses = 0 }
       sweep.move_to(found.end)
-      has_paid = found.spans().size * ((found.end - found.offset) / found.period) >= worthwhile
+      flush(edit spans, emit)
       emit(:repeated(found))
-      if has_paid {
-        batch = 0
-        continue
-      }
+      if misses <= max_misses { continue }
     }
 
-    batch = min(2 * batch + 1, worthwhile)
-    (spans, end) = sweep.winners(to, batch)
-    sweep.move_to(end)
-    wanted = spans.filter(span => is_wanted(strides[span.stride]))
-    if not wanted.is_empty() { emit(:once(wanted)) }
+    sweep.advance(to, if misses <= max_misses { 1 } else { worthwhile }, is_wanted, edit spans)
+    if spans.size >= worthwhile { flush(edit spans, emit) }
   }
+
+  flush(edit spans, emit)
 }
+
+fn flush(edit spans: List<Span>, emit: fn(Stretch)) {
+  if not spans.is_empty() { emit(:once(replace(edit spans, []))) }
+}
+
+// At least this many pieces win bytes in the repetition.
+fn Repetition.piece_count(self) -> Int { @spans().size * ((@end - @offset) / @period) }
 
 // Returns the spans that describe the first period, in order.
 pub fn Repetition.spans(self) -> List<Span> {

@@ -80,9 +80,15 @@ pub fn Sweep.strides_within(self, from: Int, to: Int) -> (List<Stride>, List<Siz
   (found.map(each => each.0), found.map(each => each.1))
 }
 
-// Returns the winners from the position on, in order, and where they stop. That's at `to`, or
-// sooner once it has met `max_pieces` more pieces.
-pub fn Sweep.winners(self, to: Int, max_pieces: Int) -> (List<Span>, Int) {
+// Moves on to `to`, or stops sooner once it has met `max_pieces` pieces. It adds the bytes that
+// wanted strides win on the way to `spans`.
+pub fn Sweep.advance(
+  edit self,
+  to: Int,
+  max_pieces: Int,
+  is_wanted: fn(Stride) -> Bool,
+  edit spans: List<Span>,
+) {
   strides = @strides
   from = @position
   first_pieces = @active.map(stride => {
@@ -91,7 +97,7 @@ pub fn Sweep.winners(self, to: Int, max_pieces: Int) -> (List<Span>, Int) {
   })
 
   var front = Front { waiting: Heap.of(first_pieces, starts_sooner) }
-  var spans = List<Span>(), at = from, upcoming = @upcoming
+  var at = from, upcoming = @upcoming
   while at < to and front.reached < max_pieces {
     decreases to - at
 
@@ -109,13 +115,14 @@ pub fn Sweep.winners(self, to: Int, max_pieces: Int) -> (List<Span>, Int) {
     if front.winner(at) is some(winner) {
       next = min(next, winner.end)
       address = winner.rank.address + (at - winner.offset)
-      add_span(edit spans, Span { offset: at, length: next - at, stride: winner.stride, address })
+      span = Span { offset: at, length: next - at, stride: winner.stride, address }
+      if is_wanted(strides[span.stride]) { add_span(edit spans, span) }
     }
 
     at = next
   }
 
-  (spans, at)
+  @move_to(at)
 }
 
 fn add_span(edit spans: List<Span>, span: Span) {

@@ -26,11 +26,11 @@ test "three times the frames don't make a trajectory's open index larger" (seed:
   expect index_of(drawn, drawn.writes(3 * frames)).extents <= fewer.extents + 4 * drawn.workers.size
 }
 
-test "an orderly trajectory has at most 100 extents for each worker" (seed: u64) {
+test "an orderly trajectory has at most 32 extents for each worker" (seed: u64) {
   var rng = random.new(seed)
   drawn = trajectory.orderly(edit rng)
   writes = drawn.writes(rng.between(1, 40))
-  expect index_of(drawn, writes).extents <= 100 * drawn.workers.size
+  expect index_of(drawn, writes).extents <= 32 * drawn.workers.size
 }
 
 test "each correction to any trajectory costs at most 20 extents for each worker" (seed: u64) {
@@ -74,6 +74,26 @@ test "a correction costs at most 20 extents for each worker" {
   offset = each(0, 1, 25, 48) * drawn.spacing + 13
   correction = Write { worker: each(0, 3), offset, bytes: [1, 2], sequence: 1000 }
   expect index_of(drawn, writes + [correction]).extents <= index_of(drawn, writes).extents + 20 * 4
+}
+
+test "a correction among the frames, or in an even series, costs at most 20 for each worker" {
+  drawn = with_header(each(3, 15, 40))
+  writes = drawn.writes(30)
+  allowed = index_of(drawn, writes).extents + 20 * 4
+  correction = Write { worker: each(0, 3), offset: drawn.spacing + 13, bytes: [1, 2], sequence: 99 }
+  at = each(5, writes.size / 2, writes.size / 2 + 7)
+  expect index_of(drawn, writes[..at] + [correction] + writes[at..]).extents <= allowed
+
+  step = 7 * drawn.spacing + each(0, 2)
+  series = List.filled_by(4, i => Write { ..correction, offset: correction.offset + i * step })
+  expect index_of(drawn, writes + series).extents <= allowed + 3 * 20 * 4
+}
+
+test "a correction that's longer than any step of a small trajectory is still one extent" {
+  drawn = with_header(10)
+  writes = drawn.writes(1)
+  correction = Write { worker: 0, offset: 20, bytes: List.filled(30, u8(1)), sequence: 99 }
+  expect index_of(drawn, writes + [correction]).extents == index_of(drawn, writes).extents + 1
 }
 
 // Four such arrays look like 16 series that are written in turn, until the fifth arrives.
