@@ -163,24 +163,7 @@ fn Layout.copy_regions(
   for region in regions[regions.partition_point(each => each.end <= offset)..] {
     if region.offset >= offset + out.size { break }
 
-    size = min(out.size, region.end - offset)
-    if region.inner.is_empty() {
-      @copy_region(region, laps, runs, offset, edit out[..size])
-      continue
-    }
-
-    from = max(offset - region.offset, 0)
-    for number in from / region.period..(offset + size - region.offset).ceil_div(region.period) {
-      laps.push(Lap { number, to_step: region.first_step - region.first })
-      @copy_regions(
-        region.inner,
-        edit laps,
-        runs,
-        offset - number * region.period,
-        edit out[..size],
-      )
-      laps.pop()
-    }
+    @copy_region(region, edit laps, runs, offset, edit out[..min(out.size, region.end - offset)])
   }
 }
 
@@ -191,22 +174,46 @@ fn Layout.address(self, index: Size, number: Int, laps: [Lap]) -> Int {
   address
 }
 
-fn Layout.copy_region(self, region: Region, laps: [Lap], runs: [Run], offset: Int, edit out: [u8]) {
+fn Layout.copy_region(
+  self,
+  region: Region,
+  edit laps: List<Lap>,
+  runs: [Run],
+  offset: Int,
+  edit out: [u8],
+) {
   from = max(offset - region.offset, 0)
   to = offset + out.size - region.offset
   var number = from / region.period
   while number * region.period < to {
     start = offset - number * region.period
     whole = if number * region.period < from { 0 } else { to / region.period - number }
-    count = max(min(whole, tile_periods), 1)
-    if whole > 0 {
-      @copy_tile(region, Tile { number, count }, laps, runs, start, edit out)
+    is_tiled = whole > 0 and region.inner.all(each => each.is_short())
+    tile = Tile { number, count: if is_tiled { min(whole, tile_periods) } else { 1 } }
+    if region.inner.is_empty() {
+      if is_tiled {
+        @copy_tile(region, tile, laps, runs, start, edit out)
+      } else {
+        @copy_period(region, number, laps, runs, start, edit out)
+      }
     } else {
-      @copy_period(region, number, laps, runs, start, edit out)
+      laps.push(Lap { number, to_step: region.first_step - region.first })
+      if is_tiled {
+        @copy_outer_tile(region, tile.count, laps, runs, start, edit out)
+      } else {
+        @copy_regions(region.inner, edit laps, runs, start, edit out)
+      }
+
+      laps.pop()
     }
 
-    number += count
+    number += tile.count
   }
+}
+
+// Whether an inner region has too few periods to fill a tile by itself.
+fn Region.is_short(self) -> Bool {
+  @inner.is_empty() and (@end - @offset) / tile_periods < @period
 }
 
 // `count` whole periods, from the one with this number on.
@@ -235,6 +242,37 @@ fn Layout.copy_tile(
       address = first_address + later * extent.address_step
       at = extent.offset - offset + later * region.period
       out[at..][..extent.length].copy_from(source[address..][..extent.length])
+    }
+  }
+}
+
+// The same for `count` periods whose inner regions are all short. The last lap is the first of
+// them.
+fn Layout.copy_outer_tile(
+  self,
+  region: Region,
+  count: Int,
+  laps: [Lap],
+  runs: [Run],
+  offset: Int,
+  edit out: [u8],
+) {
+  for inner in region.inner {
+    for index in inner.first..inner.last {
+      extent = @extents[index]
+      source = runs[extent.worker].bytes[..]
+      outer_step = @outer_steps[region.first_step + index - region.first]
+      var start = extent.offset, address = @address(index, 0, laps)
+      while start < inner.end {
+        length = min(extent.length, inner.end - start)
+        for later in 0..count {
+          at = start - offset + later * region.period
+          out[at..][..length].copy_from(source[address + later * outer_step..][..length])
+        }
+
+        start += inner.period
+        address += extent.address_step
+      }
     }
   }
 }
