@@ -18,6 +18,7 @@ pub data Repetition { offset: Int, end: Int, period: Int, first: List<Stretch> }
 
 // Emits the winners of a range in order. It may leave out the bytes that an unwanted stride wins.
 // The strides have to be in the order that a Sweep needs.
+// allow(may-not-terminate): a period is shorter than its range, and halves every second level.
 pub fn resolve(
   strides: [Stride],
   from: Int,
@@ -115,6 +116,7 @@ fn has_winners(sweep: Sweep, first: [Stretch], shift: Int, length: Int) -> Bool 
 }
 
 fn are_alike(first: [Stretch], later: [Stretch], shift: Int) -> Bool {
+  // allow(may-not-terminate): this goes only as deep as `resolve` did.
   are_pairs(first, later, (a, b) => match (a, b) {
     (:once(spans), :once(moved)) => are_pairs(spans, moved, (x, y) => {
       (x.offset + shift, x.length, x.stride) == (y.offset, y.length, y.stride)
@@ -142,14 +144,13 @@ fn are_pairs<T>(left: [T], right: [T], matches: fn(T, T) -> Bool) -> Bool {
 // stretch. Of those splits, this takes the one that goes furthest, since a long period can still
 // have short ones inside it.
 fn repeating_shape(sweep: Sweep, limit: Int) -> (Int, Int)? {
-  start = sweep.position
   of_pieces = common_periods(sweep.active.filter_map(stride => sweep.strides[stride].piece_step()))
   of_rows = common_periods(sweep.active.filter_map(stride => sweep.strides[stride].row_step()))
 
-  var best: (Int, Int)? = none, furthest = start
+  var best: (Int, Int)? = none, furthest = 0
   for period in of_pieces + of_rows.filter(each => not of_pieces.has(each)) {
-    end = sweep.repeats_until(period, limit)
-    if end - start > period and end > furthest { (best, furthest) = ((period, end), end) }
+    end = sweep.repeats_until(period, limit) else continue
+    if end > furthest { (best, furthest) = ((period, end), end) }
   }
 
   best
@@ -161,8 +162,10 @@ fn common_periods(take steps: List<Int>) -> List<Int> {
 
   var periods = List<Int>(), period = 1
   for step in steps {
+    if period % step == 0 and not periods.is_empty() { continue }
+
     period = (period / period.gcd(step)).checked_mul(step) else break
-    if periods.last() != period { periods.push(period) }
+    periods.push(period)
   }
 
   periods

@@ -120,11 +120,15 @@ pub fn Stride.piece_count(self) -> Int { @nest.starts.count * @nest.count }
 
 // Returns the piece at an index, which counts up the file from 0.
 pub fn Stride.piece(self, index: Int) -> Piece {
+  if @nest.count == 1 { return @nest.starts.piece(index) }
+
   @nest.row(index / @nest.count).piece(index % @nest.count)
 }
 
 // Returns the index of the first piece that ends after an offset.
 pub fn Stride.index_from(self, offset: Int) -> Int {
+  if @nest.count == 1 { return index_in(@nest.starts, offset) }
+
   row = index_in(@outline(), offset)
   row * @nest.count + index_in(@nest.row(row), offset)
 }

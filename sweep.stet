@@ -51,11 +51,13 @@ pub fn Sweep.skip_to(edit self, is_wanted: fn(Stride) -> Bool) -> Bool {
   true
 }
 
-// Returns how far each stride goes on covering the same bytes of every period, up to `limit`.
-pub fn Sweep.repeats_until(self, period: Int, limit: Int) -> Int {
+// Returns how far each stride goes on covering the same bytes of every period, up to `limit`, or
+// none if that's no more than one period.
+pub fn Sweep.repeats_until(self, period: Int, limit: Int) -> Int? {
   var end = limit
   for stride in @active {
     end = min(end, @strides[stride].repeats_until(@position, period))
+    if end - @position <= period { return none }
   }
 
   for stride in @strides[@upcoming..] {
@@ -64,7 +66,7 @@ pub fn Sweep.repeats_until(self, period: Int, limit: Int) -> Int {
     end = min(end, stride.repeats_until(@position, period))
   }
 
-  end
+  if end - @position > period { end } else { none }
 }
 
 // Returns the strides cut down to a range that's at or after the position, and the number that each
