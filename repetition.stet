@@ -51,7 +51,7 @@ fn flush(edit spans: List<Span>, emit: fn(Stretch)) {
   if not spans.is_empty() { emit(:once(replace(edit spans, []))) }
 }
 
-// At least this many pieces win bytes in the repetition.
+// About how many pieces the repetition saves resolving.
 fn Repetition.piece_count(self) -> Int { @spans().size * ((@end - @offset) / @period) }
 
 // Returns the spans that describe the first period, in order.
@@ -101,6 +101,7 @@ fn winners(sweep: Sweep, from: Int, length: Int) -> List<Stretch> {
   stretches
 }
 
+// allow(may-not-terminate): it goes only as deep as `resolve` did.
 fn renumber(edit stretches: [Stretch], origins: [Size]) {
   for edit stretch in stretches {
     match edit stretch {
@@ -116,23 +117,28 @@ fn has_winners(sweep: Sweep, first: [Stretch], shift: Int, length: Int) -> Bool 
 }
 
 fn are_alike(first: [Stretch], later: [Stretch], shift: Int) -> Bool {
-  // allow(may-not-terminate): this goes only as deep as `resolve` did.
-  are_pairs(first, later, (a, b) => match (a, b) {
-    (:once(spans), :once(moved)) => are_pairs(spans, moved, (x, y) => {
-      (x.offset + shift, x.length, x.stride) == (y.offset, y.length, y.stride)
-    })
-    (:repeated(x), :repeated(y)) => {
-      (x.offset + shift, x.end + shift, x.period) == (y.offset, y.end, y.period)
-        and are_alike(x.first, y.first, shift)
+  if first.size != later.size { return false }
+  for at, stretch in first {
+    is_alike = match stretch {
+      :once(spans) => later[at] is :once(moved) and have_same_winners(spans, moved, shift)
+      :repeated(inner) => later[at] is :repeated(moved)
+        and (inner.offset + shift, inner.end + shift, inner.period)
+          == (moved.offset, moved.end, moved.period)
+        and are_alike(inner.first, moved.first, shift)
     }
-    else => false
-  })
+
+    if not is_alike { return false }
+  }
+
+  true
 }
 
-fn are_pairs<T>(left: [T], right: [T], matches: fn(T, T) -> Bool) -> Bool {
-  if left.size != right.size { return false }
-  for at, each in left {
-    if not matches(each, right[at]) { return false }
+fn have_same_winners(first: [Span], later: [Span], shift: Int) -> Bool {
+  if first.size != later.size { return false }
+  for at, span in first {
+    if later[at] != (Span { ..span, offset: span.offset + shift, address: later[at].address }) {
+      return false
+    }
   }
 
   true

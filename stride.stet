@@ -30,21 +30,33 @@ pub type Stride { pub readonly worker: Size, pub readonly nest: Nest }
   claim @nest.count == 1 or @nest.step.offset >= @nest.starts.first.length
   claim @nest.starts.count == 1 or @nest.starts.step.offset >= span_of(@nest.row(0))
 
+fn Stride.of(worker: Size, series: Entry) -> Stride {
+  proved require series.count == 1 or series.step.offset >= series.first.length
+
+  Stride { worker, nest: Nest { starts: series, step: Step {}, count: 1 } }
+}
+
 // Adds strides that cover what a nest covers, with the same bytes.
 pub fn add_strides(edit strides: List<Stride>, worker: Size, written: Nest) {
   // Both steps go up the file, and the longer one goes from row to row.
   upward = with_rising_rows(with_rising_rows(written).transposed())
   nest = if upward.step.offset > upward.starts.step.offset { upward.transposed() } else { upward }
-  without_overlaps(worker, nest.row(0), row => add_rows(edit strides, worker, nest.with_row(row)))
+  (row, whole) = without_overlaps(worker, nest.row(0))
+  add_rows(edit strides, worker, nest.with_row(row))
+  if whole is some(first) {
+    add_rows(edit strides, worker, nest.with_row(Entry { first }))
+  }
 }
 
 // The pieces of one row don't overlap, but a row may reach into the next.
 fn add_rows(edit strides: List<Stride>, worker: Size, nest: Nest) {
-  if nest.count == 1 {
-    without_overlaps(worker, nest.starts, starts => {
-      strides.push(Stride { worker, nest: Nest { ..nest, starts } })
-    })
+  proved require nest.count == 1
+    or nest.starts.first.length <= nest.step.offset <= nest.starts.step.offset
 
+  if nest.count == 1 {
+    (series, whole) = without_overlaps(worker, nest.starts)
+    strides.push(Stride.of(worker, series))
+    if whole is some(first) { strides.push(Stride.of(worker, Entry { first })) }
     return
   }
 
@@ -57,28 +69,24 @@ fn add_rows(edit strides: List<Stride>, worker: Size, nest: Nest) {
       strides.push(Stride { worker, nest: nest.with_row(band) })
     }
   } else {
-    for row in 0..nest.starts.count {
-      strides.push(Stride { worker, nest: Nest.of(nest.row(row)).transposed() })
-    }
+    for row in 0..nest.starts.count { strides.push(Stride.of(worker, nest.row(row))) }
   }
 }
 
-// Emits one or two entries that have the bytes which survive a rising entry's own overlaps.
-fn without_overlaps(worker: Size, entry: Entry, emit: fn(Entry)) {
+// Returns the bytes that survive a rising entry's own overlaps, as an entry and perhaps one more
+// piece.
+fn without_overlaps(worker: Size, entry: Entry) -> (Entry, Piece?) {
   gap = entry.step.offset
-  if entry.count == 1 or gap >= entry.first.length {
-    emit(entry)
-    return
-  }
+  if entry.count == 1 or gap >= entry.first.length { return (entry, none) }
 
   // The pieces overlap, and their ranks rise or fall steadily. So the piece at one end is whole,
   // and each of the others loses all but `gap` bytes to its neighbor.
   last_wins = Rank.of(worker, entry.last()).beats(Rank.of(worker, entry.first))
-  emit(Entry { first: if last_wins { entry.last() } else { entry.first } })
-  if gap == 0 { return }
+  whole = if last_wins { entry.last() } else { entry.first }
+  if gap == 0 { return (Entry { first: whole }, none) }
 
   first = if last_wins { Piece { ..entry.first, length: gap } } else { tail(entry.piece(1), gap) }
-  emit(Entry { first, step: entry.step, count: entry.count - 1 })
+  (Entry { first, step: entry.step, count: entry.count - 1 }, whole)
 }
 
 fn with_rising_rows(nest: Nest) -> Nest {
@@ -167,7 +175,7 @@ pub fn Stride.within(self, from: Int, to: Int) -> Stride? {
 
   row = @nest.row(first)
   (left, right) = try touching(row, from, to)
-  Stride { worker: @worker, nest: Nest.of(row.slice(left, right)).transposed() }
+  Stride.of(@worker, row.slice(left, right))
 }
 
 // The functions below take a series, which is an entry whose pieces go up the file and don't
