@@ -2,6 +2,7 @@ import manywriters { File, Run, Writer }
 import random
 
 import ./model { Write, expect_same_as_plain, write_runs }
+import ./trajectory { Trajectory }
 
 fn text_of(writes: [Write]) -> Text {
   file = expect_same_as_plain(writes, 2)
@@ -48,6 +49,23 @@ test "the largest offsets and sequence numbers work" {
   file = File.open(write_runs(writes, 2))
   expect file.size() == manywriters.max_file_size
   expect file.read(last - 2, 9) == "\0xef".bytes and file.read(last / 2, 3) == "cd\0".bytes
+}
+
+test "frames may span the largest offsets and sequence numbers" {
+  spacing = manywriters.max_file_size / 5
+  var writes = List<Write>()
+  for frame in 0..5 {
+    sequence = Int.max_value() / 4 * frame
+    writes.push(write(0, frame * spacing, "HH{frame}", sequence))
+    for atom in 1..=20 {
+      writes.push(write(0, frame * spacing + (atom << 48), "a{frame}", sequence))
+    }
+  }
+
+  file = File.open(write_runs(writes, 1))
+  expect file.index_size.entries == 2 and file.index_size.extents == 2
+  for each in writes { expect file.read(each.offset, each.bytes.size) == each.bytes }
+  expect file.read(3 * spacing - 1, 5) == "\0HH3\0".bytes
 }
 
 // A thousand frames, each of which is "HHababab".
@@ -126,6 +144,28 @@ test "overlapping strides of strides read back as the plain version says" (seed:
   }
 
   _ = expect_same_as_plain(writes, 2, seed)
+}
+
+// Their sequence numbers step at different rates, so the winners change places between frames.
+test "trajectories that cross each other read back as the plain version says" (seed: u64) {
+  var rng = random.new(seed), writes = List<Write>()
+  drawn = trajectory.either(edit rng)
+  for _ in 0..rng.between(2, 3) {
+    shape = if rng.chance(0.7) { drawn } else { trajectory.either(edit rng) }
+    crossing = Trajectory { ..shape, frame_sequence_step: rng.between(-1, 2) }
+    (offset, sequence) = (rng.below(3), rng.below(20))
+    for each in crossing.writes(rng.between(1, 25)) {
+      if rng.chance(0.0005) { continue }
+
+      writes.push(Write {
+        ..each,
+        offset: each.offset + offset,
+        sequence: each.sequence + sequence,
+      })
+    }
+  }
+
+  _ = expect_same_as_plain(writes, 3, seed)
 }
 
 test "a file doesn't open unless each worker has exactly one finished run" {
