@@ -19,6 +19,8 @@ table Workload | piece_size: Int {
   patched      | 64
   // The sequence numbers are irregular, so nothing collapses.
   jittered     | 256
+  // Frames of 100 atoms for each worker, after a header that worker 0 writes.
+  trajectory   | 24
 }
 
 // The right contents of the file are the 64-bit words 0, 1, 2 and so on.
@@ -26,7 +28,32 @@ fn fill(offset: Int, edit out: [u8]) {
   for at in 0..out.size by 8 { out.store_le64(at, u64((offset + at) / 8)) }
 }
 
+fn write_trajectory(worker: Int, file_size: Int) -> Run {
+  atom_size = Workload.trajectory.piece_size
+  var writer = Writer.new(worker, workers)
+  var header = [u8(0); 40]
+  var atom = List.filled(atom_size, u8(0))
+  frame_size = header.size + 100 * workers * atom_size
+  for frame in 0..file_size.ceil_div(frame_size) {
+    start = frame * frame_size
+    if worker == 0 {
+      fill(start, edit header)
+      writer.write(start, header, frame)
+    }
+
+    for offset in start + header.size + worker * atom_size..start + frame_size by workers
+        * atom_size {
+      fill(offset, edit atom)
+      writer.write(offset, atom, frame)
+    }
+  }
+
+  writer.close()
+}
+
 fn write_run(workload: Workload, worker: Int, file_size: Int) -> Run {
+  if workload == :trajectory { return write_trajectory(worker, file_size) }
+
   size = workload.piece_size
   var writer = Writer.new(worker, workers), rng = random.new(worker)
   var bytes = List.filled(if workload == :halo { size + 8 } else { size }, u8(0))
