@@ -43,19 +43,36 @@ Where writes overlap, the later sequence number wins, byte by byte. A tie goes t
 | Three or more pieces of one length, evenly spaced, forward or backward | 1 |
 | Up to 16 such series in turn, such as x, y and z | At most 1 for each |
 | Three or more evenly spaced rows of such pieces, as in its block of a 3D grid | 1 |
-| A pattern that's nested deeper, such as that block one number at a time | Some for each repeat of the outer loop |
+| A trajectory | Usually 1 for each part |
 
-The merged index stays compressed too: where strides repeat, only one period is resolved and kept. Each stray write in the middle of a checkpoint costs about three extents, of 40 bytes, for each worker. Strides that overlap with no common period cost an extent for each piece.
+In a **trajectory,** each worker writes the same parts, up to eight, in the same order in every frame. A part is one piece, such as a header, or three or more evenly spaced pieces of one length. The frames are evenly spaced, and their sequence numbers are the same or step evenly. A part that happens to line up with its neighbor can cost another entry or two, and so can a few short series in turn among other writes.
+
+The merged index stays compressed too. Where strides repeat, only one period is resolved and kept, and the same goes for the atoms inside that frame. So a checkpoint has about one extent for each worker, and a trajectory has one for each worker and part. Parts that overlap or cut across each other cost more, but that doesn't keep growing with the frames either. An extent takes 40 bytes, or 48 inside a frame.
+
+| A correction | Its extents |
+|-|-|
+| One piece, written after the worker's frames | 1 in all, or up to 1 for each piece under it if it wins only some bytes |
+| One of three or more that a worker spaces evenly, or one that's longer than both 4 KB and a frame | Up to about two frames' worth |
+| One that's written among the worker's frames, which moves the rest of its data | Two frames' worth, or up to five near the file's ends |
+
+A frame's worth is an extent for each worker and part. So with a header and an array, or two arrays, each of those is under 20 for each worker. With many short arrays and few workers, a broken frame may be kept piece by piece. A frame that's different, such as one with no header, costs the same as a correction among the frames.
+
+**These still don't collapse,** though they read back right:
+- Uneven sequence numbers, or frames that are unevenly spaced or change their shape, cost entries for each piece or frame.
+- A frame of more than 16 parts may cost entries for each frame. Between 9 and 16 usually collapse.
+- A pattern that's nested three deep, such as a block of a 3D grid in every frame, costs an entry for each row of one frame if there are at most 16, and otherwise some for each frame.
+- Strides that overlap with no common period cost an extent for each piece.
 
 ## Speed
 bench/main.stet has 512 workers write 1 GiB, on four cores, and reads it back on one. Build it with `stet build bench/main.stet -o tmp/bench`, and run `tmp/bench 1024`.
 
 | Checkpoint | Pieces | Index | Write | Open | Read all |
 |-|-:|-:|-:|-:|-:|
-| 64-byte pieces | 17 million | 8 KB | 0.3 s | 0.8 ms | 0.3 s |
-| 8-byte pieces | 134 million | 7 KB | 0.4 s | 0.7 ms | 0.6 s |
-| 64-byte pieces, and 1,024 stray writes | 17 million | 19 KB | 0.1 s | 170 ms | 0.3 s |
-| 256-byte pieces, with irregular sequence numbers | 4 million | 46 MB | 0.1 s | 900 ms | 0.3 s |
+| 64-byte pieces | 17 million | 8 KB | 0.1 s | 0.7 ms | 0.1 s |
+| 8-byte pieces | 134 million | 7 KB | 0.3 s | 0.7 ms | 0.4 s |
+| 64-byte pieces, and 1,024 stray writes | 17 million | 19 KB | 0.1 s | 70 ms | 0.1 s |
+| 256-byte pieces, with irregular sequence numbers | 4 million | 46 MB | 0.1 s | 860 ms | 0.3 s |
+| A trajectory of 874 frames, each with a header | 45 million | 10 KB | 0.2 s | 0.7 ms | 0.2 s |
 
 ## What's proved
 - Writing is sequential. A run holds only whole blocks, a written block never changes, and each write's bytes go right after those of the last.
@@ -66,7 +83,8 @@ bench/main.stet has 512 workers write 1 GiB, on four cores, and reads it back on
 
 ## What's only tested
 - That the file reads back right. Getting every piece into the index, storing it, merging, resolving overlaps and reading zeros in gaps are compared with a plain flat buffer, on generated writes. That code's indexes and sums are checked at run time.
-- That regular checkpoints have small indexes, up to 16 million pieces from 512 workers.
+- That regular checkpoints and trajectories have small indexes, up to 61 million pieces from 512 workers, and what corrections cost. The time to open is only measured.
+- That runs which the first version saved still read the same.
 - That a missing, repeated or unfinished run is refused, and so is an index with any bit flipped.
 
 The checksum covers the index and not the data, so that opening needn't read the data. Runs don't name their file, so keep those of different files apart. The layout of a run is at the top of format.stet.

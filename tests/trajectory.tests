@@ -1,4 +1,4 @@
-// Draws trajectories, as NOTES.md defines them. The numbers are drawn from only a few, so that
+// Draws trajectories, as README.md defines them. The numbers are drawn from only a few, so that
 // parts often line up and look like a stride that they aren't.
 
 import random
