@@ -3,7 +3,6 @@
 // A worker may take turns among several arrays, as in x, y, z, x, y, z. Each is then a lane with a
 // stride of its own. The code here only guesses where the strides are, and Entry.extend decides.
 
-import hint
 import ./entry { Entry, Piece }
 
 const max_lanes = 16
@@ -53,8 +52,6 @@ fn Collapser.close_lanes(edit self, emit: fn(Entry)) {
 // Moves the oldest pending pieces into lanes, until at most `keep` are left. The last lanes stay
 // open if they took all the rest.
 fn Collapser.settle(edit self, keep: Size, emit: fn(Entry)) {
-  hint.no_inline()  // This keeps `add` small enough to be inlined.
-
   var done = 0
   while @pending.size - done > keep {
     decreases @pending.size - done
