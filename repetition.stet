@@ -52,7 +52,14 @@ fn flush(edit spans: List<Span>, emit: fn(Stretch)) {
 }
 
 // About how many pieces the repetition saves resolving.
-fn Repetition.piece_count(self) -> Int { @spans().size * ((@end - @offset) / @period) }
+fn Repetition.piece_count(self) -> Int {
+  in_a_period = @first.sum(stretch => match stretch {
+    :once(spans) => Int(spans.size)
+    :repeated(inner) => inner.piece_count()
+  })
+
+  in_a_period * ((@end - @offset) / @period)
+}
 
 // Returns the spans that describe the first period, in order.
 pub fn Repetition.spans(self) -> List<Span> {
