@@ -51,7 +51,7 @@ The merged index stays compressed too. Where strides repeat, only one period is 
 
 | A correction | Its extents |
 |-|-|
-| One piece, written after the worker's frames | 1 in all, or up to 1 for each piece under it if it wins only some bytes |
+| One piece, written after the worker's frames | Usually 1 in all, or about 1 for each piece under it if it wins only some bytes |
 | One of three or more that a worker spaces evenly, or one that's longer than both 4 KB and a frame | Up to about two frames' worth |
 | One that's written among the worker's frames, which moves the rest of its data | Two frames' worth, or up to five near the file's ends |
 
