@@ -15,13 +15,33 @@ pub const min_stride_count = 3
 // short arrays of a frame, which look like one until the next frame's header arrives.
 const lookahead = 12 * max_lanes
 
+// Only the first two turns of a cycle can reach into a stride, so this many pieces of one show
+// where it starts, and settle all that came before.
+const decisive = 2 * max_lanes + min_stride_count
+
 // Pieces either extend the open lanes in turn, or wait in `pending` while there are no lanes.
 pub type Collapser { lanes: List<Entry> = [], turn: Size = 0, pending: List<Piece> = [] }
 
 pub fn Collapser.new() -> Collapser { Collapser {} }
 
-// Takes the worker's next piece, and emits any entries that can't grow further.
-pub fn Collapser.add(edit self, piece: Piece, emit: fn(Entry)) {
+// Takes the worker's next pieces, and emits any entries that can't grow further. The piece after
+// these mustn't continue their stride, or it may cost another entry.
+pub fn Collapser.add_stride(edit self, stride: Entry, emit: fn(Entry)) {
+  if stride.count <= decisive {
+    for index in 0..stride.count { @add(stride.piece(index), emit) }
+    return
+  }
+
+  if @lanes.is_empty() and @pending.is_empty() { return emit(stride) }
+
+  for index in 0..decisive { @add(stride.piece(index), emit) }
+  @settle(0, emit)
+  rest = stride.slice(decisive, stride.count)
+  if not @lanes[0].join(rest) { @lanes.push(rest) }
+  @close_lanes(emit)
+}
+
+inline fn Collapser.add(edit self, piece: Piece, emit: fn(Entry)) {
   if not @lanes.is_empty() {
     if @extend_lane(piece) { return }
     @close_lanes(emit)
@@ -52,11 +72,27 @@ fn Collapser.close_lanes(edit self, emit: fn(Entry)) {
 // Moves the oldest pending pieces into lanes, until at most `keep` are left. The last lanes stay
 // open if they took all the rest.
 fn Collapser.settle(edit self, keep: Size, emit: fn(Entry)) {
-  var done = 0
+  var done = 0, next_try = 0
   while @pending.size - done > keep {
     decreases @pending.size - done
 
-    (lane_count, reach) = first_cycle(@pending[done..])
+    // Where no cycle starts, the pieces are one stride or one piece.
+    var lane_count = 1
+    if done >= next_try {
+      match first_cycle(@pending[done..]) {
+        :lanes(count) => lane_count = count
+        :none_before(at) => next_try = done + at
+      }
+    }
+
+    end = cycle_end(@pending[done..], lane_count)
+    reach = if end >= min_stride_count { end } else { 1 }
+    if lane_count == 1 and done + reach < @pending.size {
+      emit(entry_of(@pending[done..][..reach]))
+      done += reach
+      continue
+    }
+
     for at in done..done + lane_count { @lanes.push(Entry { first: @pending[at] }) }
     for at in done + lane_count..done + reach {
       if not @extend_lane(@pending[at]) { panic("each piece of a cycle extends its lane") }
@@ -69,32 +105,51 @@ fn Collapser.settle(edit self, keep: Size, emit: fn(Entry)) {
   @pending.remove_range(0, done)
 }
 
-// Returns the lanes that the first pieces make, and how many pieces those take. Unless a cycle
-// fills the lookahead, or is all that the worker has written, that's one stride or one piece. The
-// last frames of a trajectory are then cut up like the others, whatever follows them.
-fn first_cycle(pieces: [Piece]) -> (Int, Int) {
-  needed = if pieces[0].address == 0 { min(lookahead, pieces.size) } else { lookahead }
-
-  // A stride is also a cycle of any length, so the one that the pieces start with is checked once.
-  stride_end = cycle_end(pieces, 1, 0)
-  for lanes in 1..=min(max_lanes, pieces.size / min_stride_count) {
-    reach = cycle_end(pieces, lanes, stride_end)
-    if reach >= needed { return (lanes, reach) }
+fn entry_of(stride: [Piece]) -> Entry {
+  var entry = Entry { first: stride[0] }
+  for piece in stride[1..] {
+    if not entry.extend(piece) { panic("each piece of a stride extends its entry") }
   }
 
-  (1, if stride_end >= min_stride_count { stride_end } else { 1 })
+  entry
 }
 
-// Returns the first piece, at or after `from`, that doesn't continue a cycle.
-fn cycle_end(pieces: [Piece], length: Int, from: Int) -> Int {
-  for at in max(from, 2 * length)..pieces.size {
-    if not is_stride(pieces[at - 2 * length], pieces[at - length], pieces[at]) { return at }
+// The number of lanes that the first pieces make, or else the first piece that could start some.
+type Cycle = lanes(Int) | none_before(Int)
+
+// A cycle has to fill the lookahead, or be all that the worker has written. The last frames of a
+// trajectory are then cut up like the others, whatever follows them.
+fn first_cycle(pieces: [Piece]) -> Cycle {
+  is_whole = pieces[0].address == 0 and pieces.size < lookahead
+  if pieces.size < lookahead and not is_whole { return :none_before(pieces.size) }
+
+  // The search goes backward, since a piece that's out of step rules out every start before it.
+  window = pieces.first_items(lookahead)
+  var soonest: Int = window.size
+  for lanes in 1..=min(max_lanes, window.size / min_stride_count) {
+    var at = window.size - 1
+    while at >= 2 * lanes and continues(window, at, lanes) { at -= 1 }
+    if at < 2 * lanes { return :lanes(lanes) }
+
+    soonest = min(soonest, at - 2 * lanes + 1)
+  }
+
+  :none_before(soonest)
+}
+
+// Returns the first piece that doesn't continue a cycle.
+fn cycle_end(pieces: [Piece], lanes: Int) -> Int {
+  for at in 2 * lanes..pieces.size {
+    if not continues(pieces, at, lanes) { return at }
   }
 
   pieces.size
 }
 
-// An irregular piece is tried here dozens of times, so this stops at the first difference.
+inline fn continues(pieces: [Piece], at: Int, lanes: Int) -> Bool {
+  is_stride(pieces[at - 2 * lanes], pieces[at - lanes], pieces[at])
+}
+
 pub inline fn is_stride(a: Piece, b: Piece, c: Piece) -> Bool {
   b.sequence - a.sequence == c.sequence - b.sequence
     and b.offset - a.offset == c.offset - b.offset

@@ -2,7 +2,8 @@ import random
 
 data Write { offset: Int, length: Int = 8, sequence: Int = 0 }
 
-// Collapses the writes, and checks that the entries stand for exactly those.
+// Collapses the writes, and checks that the entries stand for exactly those, and are the same
+// whether the pieces come one at a time or in streaks.
 fn collapse(writes: [Write]) -> List<Entry> {
   var collapser = Collapser.new(), entries = List<Entry>(), pieces = List<Piece>(), address = 0
   for write in writes {
@@ -15,6 +16,20 @@ fn collapse(writes: [Write]) -> List<Entry> {
   collapser.finish(entry => entries.push(entry))
   expanded = entries.flat_map(entry => List.filled_by(entry.count, index => entry.piece(index)))
   expect expanded.sorted_by(piece => piece.address) == pieces
+  expect collapse_streaks(pieces) == entries
+  entries
+}
+
+fn collapse_streaks(pieces: [Piece]) -> List<Entry> {
+  var streaks = List<Entry>()
+  for piece in pieces {
+    if edit streaks.last() is some(open) and open.extend(piece) { continue }
+    streaks.push(Entry { first: piece })
+  }
+
+  var collapser = Collapser.new(), entries = List<Entry>()
+  for streak in streaks { collapser.add_stride(streak, entry => entries.push(entry)) }
+  collapser.finish(entry => entries.push(entry))
   entries
 }
 
@@ -76,4 +91,12 @@ test "nearly regular pieces all come back exactly" (seed: u64) {
   }
 
   _ = collapse(writes)
+}
+
+test "a long stride starts in the same place, whatever cycle runs into it" {
+  (lanes, rounds) = (each(1, 2, 5, 16), each(1, 3, 200))
+  cycle = List.filled_by(lanes * rounds, i => Write { offset: i % lanes * 80 + i / lanes * 99_000 })
+  start = (rounds - 1) * 99_000 + lanes * 80
+  count = each(decisive, decisive + 1, 100)
+  _ = collapse(cycle + List.filled_by(count, i => Write { offset: start + i * 80 }) + cycle)
 }

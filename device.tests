@@ -26,3 +26,10 @@ test "a run holds what was written, in order and in whole blocks" (
   while (written.size + last.size) % block_size != 0 { written.push(0) }
   expect stream.finish(last).bytes == written + last
 }
+
+test "pieces of any small size are copied whole, wherever they fall in a block" {
+  var stream = Stream.new(100)
+  piece = List.filled_by(each(1..42), at => u8(at + 1))
+  for _ in 0..100 { stream.write(piece) }
+  expect stream.run.bytes == piece.repeat(100)
+}

@@ -75,6 +75,26 @@ pub fn Entry.extend(edit self, piece: Piece) -> Bool {
   true
 }
 
+// Adds the pieces of another entry if they go on in step, and says whether it did.
+pub fn Entry.join(edit self, rest: Entry) -> Bool {
+  claim if result {
+    @first == old @first and @step == old @step and @count == old @count + rest.count
+  } else {
+    self == old self
+  }
+
+  claim every index in 0..rest.count {
+    every piece: Piece {
+      not result or @has_at(old @count + index, piece) == rest.has_at(index, piece)
+    }
+  }
+
+  if rest.first.length != @first.length or rest.step != @step { return false }
+  if Step.between(@last(), rest.first) != @step { return false }
+  @count += rest.count
+  true
+}
+
 // What an entry means: whether its stride gives exactly this piece at this index.
 pub spec fn Entry.has_at(self, index: Int, piece: Piece) -> Bool {
   piece.offset == @first.offset + index * @step.offset

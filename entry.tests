@@ -34,3 +34,11 @@ test "an entry gives back any pieces that it took" (first: Piece, others: List<P
 
   expect List.filled_by(entry.count, index => entry.piece(index)) == taken
 }
+
+test "an entry joins another only if that goes on in step" {
+  var entry = two_pieces()
+  rest = Entry { first: third, step: entry.step, count: 5 }
+  expect not entry.join(Entry { ..rest, step: Step { ..rest.step, sequence: 3 } })
+  expect not entry.join(rest.slice(1, 5))
+  expect entry.join(rest) and entry.count == 7 and entry.last() == rest.last()
+}

@@ -5,10 +5,10 @@
 
 pub module
 
-import ./collapser { Collapser }
 import ./device { Stream }
 import ./entry { Piece }
-import ./format { Encoder, Trailer }
+import ./format { Trailer }
+import ./indexer { Indexer }
 import ./layout { Layout }
 import ./stride { Stride }
 
@@ -29,13 +29,7 @@ WriteError is Shown {
   }
 }
 
-pub unique type Writer {
-  worker: Size,
-  workers: Size,
-  stream: Stream,
-  collapser: Collapser,
-  index: Encoder,
-}
+pub unique type Writer { worker: Size, workers: Size, stream: Stream, indexer: Indexer }
 
 // Starts the run of one of the file's workers, which are numbered from 0. Each run records how many
 // workers there are, so that a lost one can't pass for a gap in the file.
@@ -46,20 +40,14 @@ pub fn Writer.new(
 ) -> Writer {
   require worker < workers
 
-  Writer {
-    worker,
-    workers,
-    stream: Stream.new(block_size),
-    collapser: Collapser.new(),
-    index: Encoder.new(),
-  }
+  Writer { worker, workers, stream: Stream.new(block_size), indexer: Indexer.new() }
 }
 
 // Writes bytes at an offset in the file. Where writes overlap, the higher sequence number wins. If
 // those are equal, the higher worker wins, and then the later write.
 //
 // For the smallest index, give a whole checkpoint one sequence number, or numbers that step evenly.
-pub fn Writer.write(edit self, offset: Int, bytes: [u8], sequence: Int) fails WriteError {
+pub inline fn Writer.write(edit self, offset: Int, bytes: [u8], sequence: Int) fails WriteError {
   claim succeeds == (offset >= 0 and offset + bytes.size <= 1 << 56 and sequence >= 0)
   claim if fails { identical(self, old self) } else { @written() == (old self).written() + bytes }
   claim @run().bytes.starts_with((old self).run().bytes)
@@ -70,7 +58,7 @@ pub fn Writer.write(edit self, offset: Int, bytes: [u8], sequence: Int) fails Wr
 
   piece = Piece { offset, length: bytes.size, sequence, address: @stream.size() }
   @stream.write(bytes)
-  @collapser.add(piece, finished => @index.add(finished))
+  @indexer.add(piece)
 }
 
 // The blocks that have reached the device so far. The last partial block and the index haven't.
@@ -80,17 +68,16 @@ pub fn Writer.run(self) -> read Run { @stream.run }
 pub fn Writer.close(take self) -> Run {
   claim result.bytes.starts_with((old self).written())
 
-  Writer { worker, workers, stream: open_stream, collapser, index: open_index } = take self
-  var stream = open_stream, index = open_index
-  collapser.finish(finished => index.add(finished))
-  encoded = index.finish()
+  Writer { worker, workers, stream: open_stream, indexer } = take self
+  var stream = open_stream
+  encoded = indexer.finish()
   trailer = Trailer { worker, workers, data_size: stream.size(), index_size: encoded.size }
   stream.write(encoded)
   stream.finish(format.encode_trailer(trailer, encoded))
 }
 
 // All the bytes that the worker has written, in order.
-pub spec fn Writer.written(self) -> [u8] { @stream.run.bytes + @stream.buffer }
+pub spec fn Writer.written(self) -> [u8] { @stream.written() }
 
 // A position is a place in the list of runs, since a broken run can't say whose it is.
 pub type OpenError =

@@ -76,13 +76,16 @@ fn longest_cycle(entries: [Entry]) -> (Int, Int) {
   is_pair = entries is [a, b, ..] and a.count > 1 and has_same_shape(a, b)
 
   var best = (1, if is_pair { 2 } else { 1 })
+  var stride_end = 0
   for lanes in 1..=min(max_lanes, entries.size / min_stride_count) {
-    var reach = 2 * lanes
+    // A stride is also a cycle of any length, so its entries are checked once.
+    var reach = max(2 * lanes, stride_end)
     while reach < entries.size
         and are_rows(entries[reach - 2 * lanes], entries[reach - lanes], entries[reach]) {
       reach += 1
     }
 
+    if lanes == 1 { stride_end = reach }
     if reach >= min_stride_count * lanes and reach > best.1 { best = (lanes, reach) }
   }
 
