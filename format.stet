@@ -23,7 +23,6 @@ import leb128
 
 import ./entry { Entry, Length, Piece, Sequence, Step, max_size }
 import ./nest { Nest }
-import ./nester { Nester }
 
 const magic = "MWF1"
 const fields_size = 4 * 8
@@ -38,32 +37,28 @@ pub type Fault = unfinished | damaged
 // A run's index once it's read.
 pub data Index { trailer: Trailer, nests: List<Nest> }
 
-pub type Encoder { bytes: List<u8> = [], previous: Piece = origin, nester: Nester = Nester.new() }
+pub type Encoder { bytes: List<u8> = [], previous: Piece = origin }
 
 pub fn Encoder.new() -> Encoder { Encoder {} }
 
-pub fn Encoder.add(edit self, entry: Entry) {
-  @nester.add(entry, nest => put_nest(edit @bytes, edit @previous, nest))
-}
+pub fn Encoder.finish(take self) -> List<u8> { @bytes }
 
-pub fn Encoder.finish(take self) -> List<u8> {
-  (take @nester).finish(nest => put_nest(edit @bytes, edit @previous, nest))
-  @bytes
-}
+pub fn Encoder.add(edit self, nest: Nest) {
+  require nest.count > 1 or nest.starts.count == 1
 
-fn put_nest(edit out: List<u8>, edit previous: Piece, given: Nest) {
-  // Rows of one piece each are stored as one row of them all.
-  nest = if given.count == 1 { Nest.of(given.starts) } else { given }
-  first = nest.starts.first
-  leb128.put(edit out, u64(first.length))
-  leb128.put(edit out, u64(nest.count))
-  put_step(edit out, Step.between(previous, first))
-  previous = first
+  @put_head(nest.starts.first, nest.count)
   if nest.count == 1 { return }
 
-  put_step(edit out, nest.step)
-  leb128.put(edit out, u64(nest.starts.count))
-  if nest.starts.count > 1 { put_step(edit out, nest.starts.step) }
+  put_step(edit @bytes, nest.step)
+  leb128.put(edit @bytes, u64(nest.starts.count))
+  if nest.starts.count > 1 { put_step(edit @bytes, nest.starts.step) }
+}
+
+fn Encoder.put_head(edit self, first: Piece, count: Length) {
+  leb128.put(edit @bytes, u64(first.length))
+  leb128.put(edit @bytes, u64(count))
+  put_step(edit @bytes, Step.between(@previous, first))
+  @previous = first
 }
 
 fn put_step(edit out: List<u8>, step: Step) {

@@ -1,3 +1,5 @@
+import ./nester { Nester }
+
 const samples: List<Entry> = [
   Entry {
     first: Piece { offset: 900, length: 4, sequence: 7, address: 0 },
@@ -14,7 +16,7 @@ const sample_data_size = 15
 
 fn encode(entries: [Entry]) -> List<u8> {
   var encoder = Encoder.new()
-  for entry in entries { encoder.add(entry) }
+  for entry in entries { encoder.add(Nest.of(entry)) }
   encoder.finish()
 }
 
@@ -82,15 +84,18 @@ fn nest_of(rows: Length, count: Length, row_offset: Int) -> Nest {
 }
 
 fn run_of(nest: Nest) -> List<u8> {
-  var index = List<u8>(), previous = origin
-  put_nest(edit index, edit previous, nest)
-  run_with(index)
+  var encoder = Encoder.new()
+  encoder.add(nest)
+  run_with(encoder.finish())
 }
 
 test "rows of one shape are stored once, and read back as one nest" {
   nest = each(nest_of(3, 5, 20), nest_of(5, 3, 20))
   rows = List.filled_by(nest.starts.count, index => nest.row(index))
-  expect decode(run_with(encode(rows))).nests == [nest]
+  var nester = Nester.new(), nests = List<Nest>()
+  for row in rows { nester.add(Nest.of(row), each => nests.push(each)) }
+  nester.finish(each => nests.push(each))
+  expect nests == [nest] and decode(run_of(nest)).nests == [nest]
 }
 
 test "a nest is refused if its far corner is out of range, or it has too many pieces" {

@@ -1,7 +1,6 @@
-// A stride of strides. A worker that owns a block of a 3D grid, or writes its atoms in frame after
-// frame, makes a long series of entries that differ only in where they start.
+// A stride of strides, such as a worker's block of a 3D grid, or its atoms in frame after frame.
 
-import ./entry { Entry, Length, Piece, Step }
+import ./entry { Entry, Length, Step }
 
 // Stands for a row of `count` pieces, `step` apart, from each of the pieces of `starts`.
 pub data Nest { starts: Entry, step: Step, count: Length }
@@ -26,21 +25,11 @@ pub fn Nest.transposed(self) -> Nest {
   Nest { starts: @row(0), step: @starts.step, count: @starts.count }
 }
 
-// Adds an entry as the next row if the nest can reproduce it exactly, and says whether it did.
-pub fn Nest.extend(edit self, entry: Entry) -> Bool {
-  claim if result {
-    @starts.count == old @starts.count + 1 and @row(old @starts.count) == entry
-  } else {
-    self == old self
-  }
-
-  // The rows that were already there keep their shape and their places.
-  claim @step == old @step and @count == old @count
-  claim every index in 0..old @starts.count {
-    every start: Piece {
-      @starts.has_at(index, start) == (old @starts).has_at(index, start)
-    }
-  }
-
-  entry.count == @count and entry.step == @step and @starts.extend(entry.first)
+// Whether two nests differ only in where they start.
+pub fn Nest.has_shape_of(self, other: Nest) -> Bool {
+  @starts.first.length == other.starts.first.length
+    and @count == other.count
+    and @step == other.step
+    and @starts.count == other.starts.count
+    and @starts.step == other.starts.step
 }

@@ -1,17 +1,23 @@
-import ./entry { Piece, Step }
+import ./entry { Entry, Piece, Step }
 
 fn row(offset: Int, count: Int) -> Entry {
   step = if count > 1 { Step { offset: 2 } } else { Step {} }
   Entry { first: Piece { offset, length: 1, sequence: 0, address: offset }, step, count }
 }
 
+fn pieces_of(nests: [Nest]) -> List<Piece> {
+  nests
+    .flat_map(nest => List.filled_by(nest.starts.count, index => nest.row(index)))
+    .flat_map(each => List.filled_by(each.count, index => each.piece(index)))
+    .sorted_by(piece => (piece.address, piece.offset))
+}
+
 // Nests the entries, and checks that the nests stand for exactly those.
 fn nested(entries: [Entry]) -> List<Nest> {
   var nester = Nester.new(), nests = List<Nest>()
-  for entry in entries { nester.add(entry, nest => nests.push(nest)) }
+  for entry in entries { nester.add(Nest.of(entry), nest => nests.push(nest)) }
   nester.finish(nest => nests.push(nest))
-  rows = nests.flat_map(nest => List.filled_by(nest.starts.count, index => nest.row(index)))
-  expect rows.sorted_by(each => each.first.address) == entries
+  expect pieces_of(nests) == pieces_of(entries.map(entry => Nest.of(entry)))
   nests
 }
 
@@ -36,5 +42,26 @@ test "two rows of one shape are a nest, but two single pieces aren't" {
 test "a frame that's different splits each nest in two" {
   var entries = frames(200, 2)
   entries[201].count += 1
-  expect nested(entries).map(nest => nest.starts.count) == [101, 100, 1, 99, 99]
+
+  // Single pieces make one row.
+  expect nested(entries).map(nest => if nest.count > 6 { nest.count } else { nest.starts.count })
+    == [101, 100, 1, 99, 99]
+}
+
+test "many nests of one shape are cut along their shortest side" {
+  (layers, rows, count) = (each(3, 16, 17, 30, 200), each(2, 5, 25), each(3, 20))
+  given = List.filled_by(layers, at => {
+    starts = Entry {
+      ..row(at * 10_000, rows),
+      step: Step { offset: 100, sequence: 1, address: 50 },
+    }
+
+    Nest { starts, step: Step { offset: 2, address: 1 }, count }
+  })
+
+  var nester = Nester.new(), nests = List<Nest>()
+  for each in given { nester.add(each, nest => nests.push(nest)) }
+  nester.finish(nest => nests.push(nest))
+  expect pieces_of(nests) == pieces_of(given)
+  expect nests.size == if layers <= 16 { layers } else { min(layers, min(rows, count)) }
 }

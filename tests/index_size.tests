@@ -1,8 +1,9 @@
 // Each test checks a checkpoint's bytes against the plain version, and then the size of its index.
 
+import manywriters { IndexSize }
 import random
 
-import ./model { Write, expect_same_as_plain }
+import ./model { Write, expect_same_as_plain, grids }
 
 const workers = 8
 const piece_size = 4
@@ -99,6 +100,14 @@ test "a worker's block of a 3D grid is one entry" {
   }
 
   expect expect_same_as_plain(writes, workers).index_size.entries == workers
+}
+
+test "a worker's blocks of several grids, written a row of each in turn, are an entry each" {
+  starts: List<Int> = each([0, 1], [0, 1, 2], [0, 1, 3])
+  expect expect_same_as_plain(grids(starts, 18), workers).index_size
+      is IndexSize { entries, extents, .. }
+    and entries <= starts.size * workers
+    and extents <= starts.size * workers
 }
 
 test "a sparse stride that's in step with a checkpoint costs the same however long it is" {

@@ -50,3 +50,23 @@ pub fn expect_same_as_plain(writes: [Write], workers: Size, seed: u64 = 0) -> Fi
 
   file
 }
+
+// Eight workers own a block each of some 3D grids of bytes, and write a row of each in turn. The
+// grids start at these multiples of their size.
+pub fn grids(starts: [Int], side: Int) -> List<Write> {
+  var rng = random.new(side), writes = List<Write>()
+  width = 2 * side
+  for row in 0..2 * width * width {
+    (z, y, x) = (row / 2 / width, row / 2 % width, row % 2)
+    for start in starts {
+      writes.push(Write {
+        worker: z / side * 4 + y / side * 2 + x,
+        offset: start * width * width * width + row * side,
+        bytes: rng.bytes(side),
+        sequence: 1,
+      })
+    }
+  }
+
+  writes
+}
