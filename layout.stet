@@ -1,45 +1,25 @@
-// The merged index of an open file. It stays compressed: a stretch that repeats is kept as one
-// period, and stray writes are laid over it, so that they don't cut it in two.
+// The merged index of an open file. Stray writes are laid over the rest of it, so that they don't
+// cut a repetition in two.
 
 import ./device { Run }
-import ./repetition { Repetition, Stretch }
-import ./stride { Stride }
-import ./sweep { Span }
-
-// How many periods a large read copies together, and how many extents ahead it prefetches.
-const tile_periods = 16
-const prefetch_distance = 4
+import ./entry { Piece }
+import ./layer { Layer }
+import ./stride { Rank, Stride }
+import ./sweep { Span, Sweep }
 
 // A single piece of up to this size is always a stray write.
 const small_piece = 4096
 
-// Bytes of the file that lie side by side in one worker's run. In each later period of its region,
-// they're `address_step` further on.
-data Extent { offset: Int, length: Int, worker: Size, address: Int, address_step: Int = 0 }
+// How many stray writes are resolved together.
+const stray_batch = 1024
 
-// Periods of the file, of which the last may be cut short. The extents from `first` up to `last`
-// describe the first.
-//
-// If that period has repetitions of its own, the `inner` regions share out the extents. Each extent
-// then has one more address step for this region, and those start at `first_step` in outer_steps.
-data Region {
-  offset: Int,
-  end: Int,
-  period: Int,
-  first: Size,
-  last: Size,
-  inner: List<Region> = [],
-  first_step: Size = 0,
-}
-
-// `regions` describe the file as it would be without its stray writes, and `patches` have the bytes
-// that those win. Each is in order of offset, and has no overlaps.
+// `base` describes the file as it would be without its stray writes. The bytes that those win are
+// in `patches`, or in `contested` where a write's bytes had to be shared out with the base.
 pub type Layout {
   pub readonly size: Size,
-  regions: List<Region> = [],
-  patches: List<Region> = [],
-  extents: List<Extent> = [],
-  outer_steps: List<Int> = [],
+  base: Layer,
+  patches: Layer = Layer.new(),
+  contested: Layer = Layer.new(),
 }
 
 pub fn Layout.merge(take strides: List<Stride>) -> Layout {
@@ -53,10 +33,18 @@ pub fn Layout.merge(take strides: List<Stride>) -> Layout {
     if stride.row_step() is some(step) { longest_stray = max(longest_stray, step) }
   }
 
-  var layout = Layout { size }
-  layout.patches = layout.add_winners(strides, stride => is_stray(stride, longest_stray))
-  strides.retain(stride => not is_stray(stride, longest_stray))
-  layout.regions = layout.add_winners(strides, _ => true)
+  var regular = strides.filter(stride => not is_stray(stride, longest_stray))
+  strides.retain(stride => is_stray(stride, longest_stray))
+
+  var layout = Layout { size, base: Layer.of_winners(regular, size, _ => true) }
+  undecided = layout.add_patches(regular, strides)
+  layout.base.forget_owners()
+  if undecided.is_empty() { return layout }
+
+  regular.append(undecided)
+  regular.sort_by_int(stride => stride.start())
+  layout.contested = Layer.of_winners(regular, size, stride => is_stray(stride, longest_stray))
+  layout.contested.forget_owners()
   layout
 }
 
@@ -64,240 +52,52 @@ fn is_stray(stride: Stride, longest: Int) -> Bool {
   stride.piece_count() == 1 and stride.end() - stride.start() <= longest
 }
 
-// Adds the extents that the wanted strides win, and returns their regions.
-fn Layout.add_winners(edit self, strides: [Stride], is_wanted: fn(Stride) -> Bool) -> List<Region> {
-  var regions = List<Region>()
-  repetition.resolve(strides, 0, @size, is_wanted, stretch => @add(edit regions, strides, stretch))
-  regions
-}
-
-// Adds a stretch's extents to the layout, and its region to `regions`.
-fn Layout.add(edit self, edit regions: List<Region>, strides: [Stride], stretch: Stretch) {
-  region = match stretch {
-    :once(spans) => @add_spans(strides, spans)
-    :repeated(repeated) => @add_repetition(strides, repeated)
+// Resolves the stray writes among themselves, and adds each winner that beats the base too. Returns
+// those that may beat it only in part.
+fn Layout.add_patches(edit self, regular: [Stride], strays: [Stride]) -> List<Stride> {
+  newest = regular.map(stride => stride.newest()).max() else -1
+  var sweep = Sweep.new(strays, 0), spans = List<Span>(), undecided = List<Stride>()
+  while sweep.position < @size {
+    spans.clear()
+    sweep.advance(@size, 2 * sweep.active.size + stray_batch, _ => true, edit spans)
+    for span in spans {
+      worker = strays[span.stride].worker
+      sequence = strays[span.stride].nest.starts.first.sequence
+      piece = Piece { offset: span.offset, length: span.length, sequence, address: span.address }
+      match if sequence > newest { Outcome.wins } else { @outcome(regular, worker, piece) } {
+        :wins => @patches.push(worker, span)
+        :loses => {}
+        :unknown => undecided.push(Stride.single(worker, piece))
+      }
+    }
   }
 
-  if edit regions.last() is some(previous) and previous.is_plain() and region.is_plain() {
-    previous = Region.plain(previous.offset, region.end, previous.first, region.last)
-  } else {
-    regions.push(region)
-  }
+  undecided
 }
 
-fn Layout.add_spans(edit self, strides: [Stride], spans: [Span]) -> Region {
-  first = @extents.size
-  for span in spans {
-    worker = strides[span.stride].worker
-    @extents.push(Extent {
-      offset: span.offset,
-      length: span.length,
-      worker,
-      address: span.address,
-    })
-  }
+type Outcome = wins | loses | unknown
 
-  last = spans[spans.size - 1]
-  Region.plain(spans[0].offset, last.offset + last.length, first, @extents.size)
-}
+// Compares a stray write with each piece of the base that's under it, unless it's too long for
+// that.
+fn Layout.outcome(self, regular: [Stride], worker: Size, stray: Piece) -> Outcome {
+  if stray.length > small_piece { return :unknown }
 
-fn Layout.add_repetition(edit self, strides: [Stride], repeated: Repetition) -> Region {
-  (offset, end, period) = (repeated.offset, repeated.end, repeated.period)
-  first = @extents.size
-  var inner = List<Region>()
-  for stretch in repeated.first { @add(edit inner, strides, stretch) }
-
-  // A span that has no later period needs no step.
-  steps = repeated.spans().map(span => {
-    next = span.offset + period
-    if next < end { strides[span.stride].address_of(next) - span.address } else { 0 }
+  var lost = 0
+  @base.each_piece(regular, stray.offset, stray.offset + stray.length, (from, to, rank) => {
+    if rank.beats(Rank.of(worker, stray)) { lost += to - from }
   })
 
-  region = Region { offset, end, period, first, last: @extents.size }
-  if inner.any(each => not each.is_plain()) {
-    first_step = @outer_steps.size
-    @outer_steps.extend(steps)
-    return Region { ..region, inner, first_step }
-  }
-
-  // If the periods lie side by side in one run too, a read can copy them all at once.
-  if steps == [period] and @extents[first].length == period {
-    @extents[first].length = end - offset
-    return Region.plain(offset, end, first, region.last)
-  }
-
-  for at, step in steps { @extents[first + at].address_step = step }
-  region
+  if lost == 0 { :wins } else if lost == stray.length { :loses } else { :unknown }
 }
 
-// A region that has just one period, and no inner regions.
-fn Region.plain(offset: Int, end: Int, first: Size, last: Size) -> Region {
-  Region { offset, end, period: end - offset, first, last }
+pub fn Layout.extent_count(self) -> Size {
+  @base.extent_count() + @patches.extent_count() + @contested.extent_count()
 }
-
-fn Region.is_plain(self) -> Bool { @period == @end - @offset and @inner.is_empty() }
-
-pub fn Layout.extent_count(self) -> Size { @extents.size }
 
 // Copies the written bytes from `offset` on into `out`, and leaves the gaps as they are. The runs
 // have to be in order of worker.
 pub fn Layout.copy_written(self, runs: [Run], offset: Int, edit out: [u8]) {
-  var laps = List<Lap>()
-  @copy_regions(@regions, edit laps, runs, offset, edit out)
-  @copy_regions(@patches, edit laps, runs, offset, edit out)
-}
-
-// Which period of an outer region a read is in. An extent's step for that region is `to_step` on
-// from the extent's own index.
-data Lap { number: Int, to_step: Int }
-
-// `offset` is where `out` would start if each of the laps were its region's first.
-fn Layout.copy_regions(
-  self,
-  regions: [Region],
-  edit laps: List<Lap>,
-  runs: [Run],
-  offset: Int,
-  edit out: [u8],
-) {
-  for region in regions[regions.partition_point(each => each.end <= offset)..] {
-    if region.offset >= offset + out.size { break }
-
-    @copy_region(region, edit laps, runs, offset, edit out[..min(out.size, region.end - offset)])
-  }
-}
-
-// Returns where an extent's bytes are, in a period of its own region and of each around that.
-fn Layout.address(self, index: Size, number: Int, laps: [Lap]) -> Int {
-  var address = @extents[index].address + number * @extents[index].address_step
-  for lap in laps { address += lap.number * @outer_steps[index + lap.to_step] }
-  address
-}
-
-fn Layout.copy_region(
-  self,
-  region: Region,
-  edit laps: List<Lap>,
-  runs: [Run],
-  offset: Int,
-  edit out: [u8],
-) {
-  from = max(offset - region.offset, 0)
-  to = offset + out.size - region.offset
-  var number = from / region.period
-  while number * region.period < to {
-    start = offset - number * region.period
-    whole = if number * region.period < from { 0 } else { to / region.period - number }
-    is_tiled = whole > 0 and region.inner.all(each => each.is_short())
-    tile = Tile { number, count: if is_tiled { min(whole, tile_periods) } else { 1 } }
-    if region.inner.is_empty() {
-      if is_tiled {
-        @copy_tile(region, tile, laps, runs, start, edit out)
-      } else {
-        @copy_period(region, number, laps, runs, start, edit out)
-      }
-    } else {
-      laps.push(Lap { number, to_step: region.first_step - region.first })
-      if is_tiled {
-        @copy_outer_tile(region, tile.count, laps, runs, start, edit out)
-      } else {
-        @copy_regions(region.inner, edit laps, runs, start, edit out)
-      }
-
-      laps.pop()
-    }
-
-    number += tile.count
-  }
-}
-
-// Whether an inner region has too few periods to fill a tile by itself.
-fn Region.is_short(self) -> Bool {
-  @inner.is_empty() and (@end - @offset) / tile_periods < @period
-}
-
-// `count` whole periods, from the one with this number on.
-data Tile { number: Int, count: Int }
-
-// Copies one extent of every period, and then the next. Going through the file in order would visit
-// hundreds of runs for a few bytes each, and miss the cache on every one.
-fn Layout.copy_tile(
-  self,
-  region: Region,
-  tile: Tile,
-  laps: [Lap],
-  runs: [Run],
-  offset: Int,
-  edit out: [u8],
-) {
-  for index in region.first..region.last {
-    ahead_index = min(index + prefetch_distance, region.last - 1)
-    ahead = @extents[ahead_index]
-    ahead_address = @address(ahead_index, tile.number, laps)
-    extent = @extents[index]
-    source = runs[extent.worker].bytes[..]
-    first_address = @address(index, tile.number, laps)
-    for later in 0..tile.count {
-      runs[ahead.worker].bytes.prefetch(ahead_address + later * ahead.address_step)
-      address = first_address + later * extent.address_step
-      at = extent.offset - offset + later * region.period
-      out[at..][..extent.length].copy_from(source[address..][..extent.length])
-    }
-  }
-}
-
-// The same for `count` periods whose inner regions are all short. The last lap is the first of
-// them.
-fn Layout.copy_outer_tile(
-  self,
-  region: Region,
-  count: Int,
-  laps: [Lap],
-  runs: [Run],
-  offset: Int,
-  edit out: [u8],
-) {
-  for inner in region.inner {
-    for index in inner.first..inner.last {
-      extent = @extents[index]
-      source = runs[extent.worker].bytes[..]
-      outer_step = @outer_steps[region.first_step + index - region.first]
-      var start = extent.offset, address = @address(index, 0, laps)
-      while start < inner.end {
-        length = min(extent.length, inner.end - start)
-        for later in 0..count {
-          at = start - offset + later * region.period
-          out[at..][..length].copy_from(source[address + later * outer_step..][..length])
-        }
-
-        start += inner.period
-        address += extent.address_step
-      }
-    }
-  }
-}
-
-// Copies what `out` holds of one period. `offset` is where `out` would start if this were the
-// first.
-fn Layout.copy_period(
-  self,
-  region: Region,
-  number: Int,
-  laps: [Lap],
-  runs: [Run],
-  offset: Int,
-  edit out: [u8],
-) {
-  end = offset + out.size
-  before =
-    @extents[region.first..region.last].partition_point(each => each.offset + each.length <= offset)
-  for index in region.first + before..region.last {
-    extent = @extents[index]
-    if extent.offset >= end { break }
-
-    from = max(extent.offset, offset)
-    length = min(extent.offset + extent.length, end) - from
-    address = @address(index, number, laps) + (from - extent.offset)
-    out[from - offset..][..length].copy_from(runs[extent.worker].bytes[address..][..length])
-  }
+  @base.copy_written(runs, offset, edit out)
+  @patches.copy_written(runs, offset, edit out)
+  @contested.copy_written(runs, offset, edit out)
 }

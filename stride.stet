@@ -36,6 +36,10 @@ fn Stride.of(worker: Size, series: Entry) -> Stride {
   Stride { worker, nest: Nest { starts: series, step: Step {}, count: 1 } }
 }
 
+pub fn Stride.single(worker: Size, piece: Piece) -> Stride {
+  Stride.of(worker, Entry { first: piece })
+}
+
 // Adds strides that cover what a nest covers, with the same bytes.
 pub fn add_strides(edit strides: List<Stride>, worker: Size, written: Nest) {
   // Both steps go up the file, and the longer one goes from row to row.
@@ -56,7 +60,7 @@ fn add_rows(edit strides: List<Stride>, worker: Size, nest: Nest) {
   if nest.count == 1 {
     (series, whole) = without_overlaps(worker, nest.starts)
     strides.push(Stride.of(worker, series))
-    if whole is some(first) { strides.push(Stride.of(worker, Entry { first })) }
+    if whole is some(first) { strides.push(Stride.single(worker, first)) }
     return
   }
 
@@ -125,6 +129,15 @@ pub fn Stride.row_step(self) -> Int? { step_of(@nest.starts) }
 pub fn Stride.piece_step(self) -> Int? { step_of(@nest.row(0)) else @row_step() }
 
 pub fn Stride.piece_count(self) -> Int { @nest.starts.count * @nest.count }
+
+// The latest sequence number of any of its pieces.
+pub fn Stride.newest(self) -> Int {
+  (top, bottom) = (@nest.row(0), @nest.row(@nest.starts.count - 1))
+  max(
+    max(top.first.sequence, top.last().sequence),
+    max(bottom.first.sequence, bottom.last().sequence),
+  )
+}
 
 // Returns the piece at an index, which counts up the file from 0.
 pub fn Stride.piece(self, index: Int) -> Piece {

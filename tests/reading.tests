@@ -168,6 +168,25 @@ test "trajectories that cross each other read back as the plain version says" (s
   _ = expect_same_as_plain(writes, 3, seed)
 }
 
+// Their sequence numbers are among the frames', so each may win all its bytes, some or none.
+test "stray writes over a trajectory read back as the plain version says" (seed: u64) {
+  var rng = random.new(seed)
+  drawn = trajectory.either(edit rng)
+  var writes = drawn.writes(rng.between(1, 30))
+  pieces = writes.size
+  for _ in 0..rng.between(1, 40) {
+    under = writes[rng.below(if rng.chance(0.7) { pieces } else { writes.size })]
+    writes.push(Write {
+      worker: rng.below(3),
+      offset: under.offset + rng.below(3),
+      bytes: rng.bytes(rng.between(1, if rng.chance(0.02) { 5000 } else { 12 })),
+      sequence: max(under.sequence + rng.between(-1, 1), 0),
+    })
+  }
+
+  _ = expect_same_as_plain(writes, 3, seed)
+}
+
 test "a file doesn't open unless each worker has exactly one finished run" {
   [first, second, third] = write_runs([write(1, 0, "a", 0)], 3) else panic("there are three")
   expect File.open([]) fails :missing_worker(0)
