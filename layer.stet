@@ -1,14 +1,11 @@
 // Says where some of a file's bytes are in the runs. It stays compressed: a stretch that repeats is
 // kept as one period.
 
-import ./device { Run }
+part copying
+
 import ./repetition { Repetition, Stretch }
 import ./stride { Rank, Stride }
 import ./sweep { Span }
-
-// How many periods a large read copies together, and how many extents ahead it prefetches.
-const tile_periods = 16
-const prefetch_distance = 4
 
 // Bytes of the file that lie side by side in one worker's run. In each later period of its region,
 // they're `address_step` further on.
@@ -25,6 +22,7 @@ data Region {
   period: Int,
   first: Size,
   last: Size,
+  has_gaps: Bool,
   inner: List<Region> = [],
   first_step: Size = 0,
 }
@@ -56,7 +54,8 @@ pub fn Layer.forget_owners(edit self) { @owners = [] }
 pub fn Layer.push(edit self, worker: Size, span: Span) {
   @extents.push(Extent.of(worker, span))
   end = span.offset + span.length
-  add_region(edit @regions, Region.plain(span.offset, end, @extents.size - 1, @extents.size))
+  region = Region.plain(span.offset, end, @extents.size - 1, @extents.size, has_gaps: false)
+  add_region(edit @regions, region)
 }
 
 fn Extent.of(worker: Size, span: Span) -> Extent {
@@ -75,7 +74,8 @@ fn Layer.add(edit self, edit regions: List<Region>, strides: [Stride], stretch: 
 
 fn add_region(edit regions: List<Region>, take region: Region) {
   if edit regions.last() is some(previous) and previous.is_plain() and region.is_plain() {
-    previous = Region.plain(previous.offset, region.end, previous.first, region.last)
+    has_gaps = previous.has_gaps or region.has_gaps or previous.end < region.offset
+    previous = Region.plain(previous.offset, region.end, previous.first, region.last, has_gaps)
   } else {
     regions.push(region)
   }
@@ -88,8 +88,10 @@ fn Layer.add_spans(edit self, strides: [Stride], spans: [Span]) -> Region {
     @owners.push(span.stride)
   }
 
-  last = spans[spans.size - 1]
-  Region.plain(spans[0].offset, last.offset + last.length, first, @extents.size)
+  (offset, last) = (spans[0].offset, spans[spans.size - 1])
+  end = last.offset + last.length
+  has_gaps = spans.sum(span => span.length) < end - offset
+  Region.plain(offset, end, first, @extents.size, has_gaps)
 }
 
 fn Layer.add_repetition(edit self, strides: [Stride], repeated: Repetition) -> Region {
@@ -104,7 +106,8 @@ fn Layer.add_repetition(edit self, strides: [Stride], repeated: Repetition) -> R
     if next < end { strides[span.stride].address_of(next) - span.address } else { 0 }
   })
 
-  region = Region { offset, end, period, first, last: @extents.size }
+  has_gaps = not are_solid(inner, offset, offset + period)
+  region = Region { offset, end, period, first, last: @extents.size, has_gaps }
   if inner.any(each => not each.is_plain()) {
     first_step = @outer_steps.size
     @outer_steps.extend(steps)
@@ -114,7 +117,7 @@ fn Layer.add_repetition(edit self, strides: [Stride], repeated: Repetition) -> R
   // If the periods lie side by side in one run too, a read can copy them all at once.
   if steps == [period] and @extents[first].length == period {
     @extents[first].length = end - offset
-    return Region.plain(offset, end, first, region.last)
+    return Region.plain(offset, end, first, region.last, has_gaps)
   }
 
   for at, step in steps { @extents[first + at].address_step = step }
@@ -122,11 +125,25 @@ fn Layer.add_repetition(edit self, strides: [Stride], repeated: Repetition) -> R
 }
 
 // A region that has just one period, and no inner regions.
-fn Region.plain(offset: Int, end: Int, first: Size, last: Size) -> Region {
-  Region { offset, end, period: end - offset, first, last }
+fn Region.plain(offset: Int, end: Int, first: Size, last: Size, has_gaps: Bool) -> Region {
+  Region { offset, end, period: end - offset, first, last, has_gaps }
 }
 
 fn Region.is_plain(self) -> Bool { @period == @end - @offset and @inner.is_empty() }
+
+// Whether the regions that touch a range leave no gaps, in it or in themselves.
+fn are_solid(regions: [Region], from: Int, to: Int) -> Bool {
+  var at = from
+  for region in regions[regions.partition_point(each => each.end <= from)..] {
+    if at >= to or region.offset > at or region.has_gaps { break }
+    at = region.end
+  }
+
+  at >= to
+}
+
+// If this is true, the layer has every byte of the range.
+pub fn Layer.is_solid(self, from: Int, to: Int) -> Bool { are_solid(@regions, from, to) }
 
 pub fn Layer.extent_count(self) -> Size { @extents.size }
 
@@ -171,164 +188,4 @@ fn Layer.find(self, regions: [Region], offset: Int, limit: Int) -> (Int, Size?) 
 fn Layer.first_extent_from(self, region: Region, offset: Int) -> Size {
   extents = @extents[region.first..region.last]
   region.first + extents.partition_point(each => each.offset + each.length <= offset)
-}
-
-// Copies the written bytes from `offset` on into `out`, and leaves the gaps as they are. The runs
-// have to be in order of worker.
-pub fn Layer.copy_written(self, runs: [Run], offset: Int, edit out: [u8]) {
-  var laps = List<Lap>()
-  @copy_regions(@regions, edit laps, runs, offset, edit out)
-}
-
-// Which period of an outer region a read is in. An extent's step for that region is `to_step` on
-// from the extent's own index.
-data Lap { number: Int, to_step: Int }
-
-// `offset` is where `out` would start if each of the laps were its region's first.
-fn Layer.copy_regions(
-  self,
-  regions: [Region],
-  edit laps: List<Lap>,
-  runs: [Run],
-  offset: Int,
-  edit out: [u8],
-) {
-  for region in regions[regions.partition_point(each => each.end <= offset)..] {
-    if region.offset >= offset + out.size { break }
-
-    @copy_region(region, edit laps, runs, offset, edit out[..min(out.size, region.end - offset)])
-  }
-}
-
-// Returns where an extent's bytes are, in a period of its own region and of each around that.
-fn Layer.address(self, index: Size, number: Int, laps: [Lap]) -> Int {
-  var address = @extents[index].address + number * @extents[index].address_step
-  for lap in laps { address += lap.number * @outer_steps[index + lap.to_step] }
-  address
-}
-
-fn Layer.copy_region(
-  self,
-  region: Region,
-  edit laps: List<Lap>,
-  runs: [Run],
-  offset: Int,
-  edit out: [u8],
-) {
-  from = max(offset - region.offset, 0)
-  to = offset + out.size - region.offset
-  var number = from / region.period
-  while number * region.period < to {
-    start = offset - number * region.period
-    whole = if number * region.period < from { 0 } else { to / region.period - number }
-    is_tiled = whole > 0 and region.inner.all(each => each.is_short())
-    tile = Tile { number, count: if is_tiled { min(whole, tile_periods) } else { 1 } }
-    if region.inner.is_empty() {
-      if is_tiled {
-        @copy_tile(region, tile, laps, runs, start, edit out)
-      } else {
-        @copy_period(region, number, laps, runs, start, edit out)
-      }
-    } else {
-      laps.push(Lap { number, to_step: region.first_step - region.first })
-      if is_tiled {
-        @copy_outer_tile(region, tile.count, laps, runs, start, edit out)
-      } else {
-        @copy_regions(region.inner, edit laps, runs, start, edit out)
-      }
-
-      laps.pop()
-    }
-
-    number += tile.count
-  }
-}
-
-// Whether an inner region has too few periods to fill a tile by itself.
-fn Region.is_short(self) -> Bool {
-  @inner.is_empty() and (@end - @offset) / tile_periods < @period
-}
-
-// `count` whole periods, from the one with this number on.
-data Tile { number: Int, count: Int }
-
-// Copies one extent of every period, and then the next. Going through the file in order would visit
-// hundreds of runs for a few bytes each, and miss the cache on every one.
-fn Layer.copy_tile(
-  self,
-  region: Region,
-  tile: Tile,
-  laps: [Lap],
-  runs: [Run],
-  offset: Int,
-  edit out: [u8],
-) {
-  for index in region.first..region.last {
-    ahead_index = min(index + prefetch_distance, region.last - 1)
-    ahead = @extents[ahead_index]
-    ahead_address = @address(ahead_index, tile.number, laps)
-    extent = @extents[index]
-    source = runs[extent.worker].bytes[..]
-    first_address = @address(index, tile.number, laps)
-    for later in 0..tile.count {
-      runs[ahead.worker].bytes.prefetch(ahead_address + later * ahead.address_step)
-      address = first_address + later * extent.address_step
-      at = extent.offset - offset + later * region.period
-      out[at..][..extent.length].copy_from(source[address..][..extent.length])
-    }
-  }
-}
-
-// The same for `count` periods whose inner regions are all short. The last lap is the first of
-// them.
-fn Layer.copy_outer_tile(
-  self,
-  region: Region,
-  count: Int,
-  laps: [Lap],
-  runs: [Run],
-  offset: Int,
-  edit out: [u8],
-) {
-  for inner in region.inner {
-    for index in inner.first..inner.last {
-      extent = @extents[index]
-      source = runs[extent.worker].bytes[..]
-      outer_step = @outer_steps[region.first_step + index - region.first]
-      var start = extent.offset, address = @address(index, 0, laps)
-      while start < inner.end {
-        length = min(extent.length, inner.end - start)
-        for later in 0..count {
-          at = start - offset + later * region.period
-          out[at..][..length].copy_from(source[address + later * outer_step..][..length])
-        }
-
-        start += inner.period
-        address += extent.address_step
-      }
-    }
-  }
-}
-
-// Copies what `out` holds of one period. `offset` is where `out` would start if this were the
-// first.
-fn Layer.copy_period(
-  self,
-  region: Region,
-  number: Int,
-  laps: [Lap],
-  runs: [Run],
-  offset: Int,
-  edit out: [u8],
-) {
-  end = offset + out.size
-  for index in @first_extent_from(region, offset)..region.last {
-    extent = @extents[index]
-    if extent.offset >= end { break }
-
-    from = max(extent.offset, offset)
-    length = min(extent.offset + extent.length, end) - from
-    address = @address(index, number, laps) + (from - extent.offset)
-    out[from - offset..][..length].copy_from(runs[extent.worker].bytes[address..][..length])
-  }
 }

@@ -13,6 +13,9 @@ const small_piece = 4096
 // How many stray writes are resolved together.
 const stray_batch = 1024
 
+// How much of a large read each core takes at a time.
+const share_size = 512 << 10
+
 // `base` describes the file as it would be without its stray writes. The bytes that those win are
 // in `patches`, or in `contested` where a write's bytes had to be shared out with the base.
 pub type Layout {
@@ -94,9 +97,15 @@ pub fn Layout.extent_count(self) -> Size {
   @base.extent_count() + @patches.extent_count() + @contested.extent_count()
 }
 
-// Copies the written bytes from `offset` on into `out`, and leaves the gaps as they are. The runs
-// have to be in order of worker.
-pub fn Layout.copy_written(self, runs: [Run], offset: Int, edit out: [u8]) {
+// Fills `out` from an offset. The runs have to be in order of worker.
+pub fn Layout.read(self, runs: [Run], offset: Size, edit out: [u8]) {
+  if out.size < 2 * share_size { return @read_share(runs, offset, edit out) }
+
+  out.parallel_chunks(share_size, (at, edit share) => @read_share(runs, offset + at, edit share))
+}
+
+fn Layout.read_share(self, runs: [Run], offset: Size, edit out: [u8]) {
+  if not @base.is_solid(offset, offset + out.size) { out.fill(0) }
   @base.copy_written(runs, offset, edit out)
   @patches.copy_written(runs, offset, edit out)
   @contested.copy_written(runs, offset, edit out)

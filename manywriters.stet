@@ -158,7 +158,7 @@ pub fn File.size(self) -> Size { @layout.size }
 // Returns `size` bytes from an offset, or fewer if the file ends first.
 pub fn File.read(self, offset: Size, size: Size) -> List<u8> {
   var out = List.filled(@available(offset, size), u8(0))
-  @layout.copy_written(@runs, offset, edit out)
+  @layout.read(@runs, offset, edit out)
   out
 }
 
@@ -166,8 +166,7 @@ pub fn File.read(self, offset: Size, size: Size) -> List<u8> {
 // of `out` is left as it was.
 pub fn File.read_into(self, offset: Size, edit out: [u8]) -> Size {
   size = @available(offset, out.size)
-  out[..size].fill(0)
-  @layout.copy_written(@runs, offset, edit out[..size])
+  @layout.read(@runs, offset, edit out[..size])
   size
 }
 

@@ -1,7 +1,7 @@
 import manywriters { File, Run, Writer }
 import random
 
-import ./model { Write, expect_same_as_plain, write_runs }
+import ./model { Write, expect_same_as_plain, plain_file, write_runs }
 import ./trajectory { Trajectory }
 
 fn text_of(writes: [Write]) -> Text {
@@ -219,4 +219,41 @@ test "a saved run that has lost its end, or has a damaged index, doesn't open" {
   var damaged = copy saved
   damaged[5] += 1
   expect load(damaged) fails :damaged_index(0)
+}
+
+// The pieces are narrow or wide, of one size or several, and may leave gaps.
+test "reads of many periods of any columns are as the plain version says" (seed: u64) {
+  var rng = random.new(seed), writes = List<Write>(), period = 0
+  workers = rng.between(1, 40)
+  longest = [3, 8, 32, 33, 100][rng.below(5)]
+  parts = List.filled_by(workers, _ => {
+    period += Int(rng.chance(0.02))
+    length = if rng.chance(0.7) { longest } else { rng.between(1, longest) }
+    period += length
+    (period - length, length)
+  })
+
+  rows = rng.between(3, 30)
+  is_backward = rng.chance(0.2)
+  for row in 0..rows {
+    start = period * if is_backward { rows - 1 - row } else { row }
+    for worker, (offset, length) in parts {
+      writes.push(Write { worker, offset: start + offset, bytes: rng.bytes(length), sequence: 1 })
+    }
+  }
+
+  _ = expect_same_as_plain(writes, workers, seed)
+}
+
+test "a read that's shared out among the cores has its gaps and stray writes in place" {
+  var rng = random.new(1)
+  var writes = List.filled_by(1200, at => {
+    Write { worker: at % 3, offset: 1000 * at, bytes: rng.bytes(1000), sequence: 1 }
+  })
+
+  writes.remove(700)
+  writes.push(write(0, (512 << 10) - 2, "stray", 2))
+  file = File.open(write_runs(writes, 3, 4096))
+  var out = List.filled(file.size() - 1, u8(0xee))
+  expect file.read_into(1, edit out) == out.size and out == plain_file(writes)[1..]
 }
