@@ -1,7 +1,7 @@
 // Says where some of a file's bytes are in the runs. It stays compressed: a stretch that repeats is
 // kept as one period.
 
-part copying
+part copying, regularity
 
 import ./repetition { Repetition, Stretch }
 import ./stride { Rank, Stride }
@@ -146,6 +146,20 @@ fn are_solid(regions: [Region], from: Int, to: Int) -> Bool {
 pub fn Layer.is_solid(self, from: Int, to: Int) -> Bool { are_solid(@regions, from, to) }
 
 pub fn Layer.extent_count(self) -> Size { @extents.size }
+
+// Visits the range of each extent, or of its whole region if that repeats.
+pub fn Layer.each_range(self, visit: fn(Int, Int)) {
+  for region in @regions {
+    if not region.is_plain() {
+      visit(region.offset, region.end)
+      continue
+    }
+
+    for extent in @extents[region.first..region.last] {
+      visit(extent.offset, extent.offset + extent.length)
+    }
+  }
+}
 
 // Visits the part of each piece that shows in a range, in order, with the piece's rank. The strides
 // have to be those that the layer was made of.

@@ -3,7 +3,9 @@
 
 import ./device { Run }
 import ./entry { Piece }
+import ./lattice { Lattice }
 import ./layer { Layer }
+import ./sieve { Sieve }
 import ./stride { Rank, Stride }
 import ./sweep { Span, Sweep }
 
@@ -18,11 +20,15 @@ const share_size = 512 << 10
 
 // `base` describes the file as it would be without its stray writes. The bytes that those win are
 // in `patches`, or in `contested` where a write's bytes had to be shared out with the base.
+//
+// `lattice` is a short cut into the base, for the small reads that `strays` lets through.
 pub type Layout {
   pub readonly size: Size,
   base: Layer,
   patches: Layer = Layer.new(),
   contested: Layer = Layer.new(),
+  lattice: Lattice = Lattice.empty(),
+  strays: Sieve = Sieve.new(0, 0),
 }
 
 pub fn Layout.merge(take strides: List<Stride>) -> Layout {
@@ -42,13 +48,23 @@ pub fn Layout.merge(take strides: List<Stride>) -> Layout {
   var layout = Layout { size, base: Layer.of_winners(regular, size, _ => true) }
   undecided = layout.add_patches(regular, strides)
   layout.base.forget_owners()
-  if undecided.is_empty() { return layout }
+  if not undecided.is_empty() {
+    regular.append(undecided)
+    regular.sort_by_int(stride => stride.start())
+    layout.contested = Layer.of_winners(regular, size, stride => is_stray(stride, longest_stray))
+    layout.contested.forget_owners()
+  }
 
-  regular.append(undecided)
-  regular.sort_by_int(stride => stride.start())
-  layout.contested = Layer.of_winners(regular, size, stride => is_stray(stride, longest_stray))
-  layout.contested.forget_owners()
+  layout.add_short_cut()
   layout
+}
+
+fn Layout.add_short_cut(edit self) {
+  @lattice = @base.lattice() else return
+  var strays = Sieve.new(@size, @patches.extent_count() + @contested.extent_count())
+  @patches.each_range((from, to) => strays.mark(from, to))
+  @contested.each_range((from, to) => strays.mark(from, to))
+  @strays = strays
 }
 
 fn is_stray(stride: Stride, longest: Int) -> Bool {
@@ -95,6 +111,13 @@ fn Layout.outcome(self, regular: [Stride], worker: Size, stray: Piece) -> Outcom
 
 pub fn Layout.extent_count(self) -> Size {
   @base.extent_count() + @patches.extent_count() + @contested.extent_count()
+}
+
+// Fills `out` if it's small and there's a short cut to its bytes, and says whether it did.
+pub inline fn Layout.read_small(self, runs: [Run], offset: Size, edit out: [u8]) -> Bool {
+  1 <= out.size <= sieve.max_read
+    and not @strays.may_touch(offset)
+    and @lattice.read(runs, offset, edit out)
 }
 
 // Fills `out` from an offset. The runs have to be in order of worker.

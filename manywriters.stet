@@ -5,6 +5,7 @@
 
 pub module
 
+import hint
 import ./device { Stream }
 import ./entry { Piece }
 import ./format { Trailer }
@@ -158,13 +159,19 @@ pub fn File.size(self) -> Size { @layout.size }
 // Returns `size` bytes from an offset, or fewer if the file ends first.
 pub fn File.read(self, offset: Size, size: Size) -> List<u8> {
   var out = List.filled(@available(offset, size), u8(0))
-  @layout.read(@runs, offset, edit out)
+  _ = @read_into(offset, edit out)
   out
 }
 
 // Fills `out` from an offset, and returns how many bytes that was. If the file ends first, the rest
 // of `out` is left as it was.
-pub fn File.read_into(self, offset: Size, edit out: [u8]) -> Size {
+pub inline fn File.read_into(self, offset: Size, edit out: [u8]) -> Size {
+  if @layout.read_small(@runs, offset, edit out) { out.size } else { @read_any(offset, edit out) }
+}
+
+fn File.read_any(self, offset: Size, edit out: [u8]) -> Size {
+  hint.no_inline()
+
   size = @available(offset, out.size)
   @layout.read(@runs, offset, edit out[..size])
   size

@@ -1,0 +1,31 @@
+// Tells, with one bit, that a small read is nowhere near a stray write.
+
+// The longest read that it can answer for.
+pub const max_read = 512
+
+// With this many bits for each stray write, about one read in a hundred is a false alarm.
+const bits_for_each = 128
+
+type Shift = Int where 0 <= it <= 56
+
+// Each bit stands for the reads that start in one stretch of 2^shift bytes.
+pub type Sieve { shift: Shift, words: List<u64> }
+
+pub fn Sieve.new(file_size: Size, strays: Size) -> Sieve {
+  if strays == 0 { return Sieve { shift: 0, words: [] } }
+
+  shift = u64(max(file_size / bits_for_each / strays, max_read / 2)).bit_width()
+  Sieve { shift, words: List.filled((file_size >> shift) / 64 + 1, u64(0)) }
+}
+
+pub fn Sieve.mark(edit self, from: Size, to: Size) {
+  for bit in max(from - max_read + 1, 0) >> @shift..=(to - 1) >> @shift {
+    @words[bit / 64] |= u64(1) << (bit % 64)
+  }
+}
+
+// If this is false, a read from this offset touches nothing that was marked.
+pub inline fn Sieve.may_touch(self, offset: Size) -> Bool {
+  bit = offset >> @shift
+  bit / 64 < @words.size and (@words[bit / 64] >> (bit % 64)) & 1 != 0
+}
