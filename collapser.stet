@@ -5,7 +5,7 @@
 
 import ./entry { Entry, Piece }
 
-const max_lanes = 16
+pub const max_lanes = 16
 
 // Any two pieces of one length are a stride, so it takes three to show one.
 pub const min_stride_count = 3
@@ -17,7 +17,7 @@ const lookahead = 12 * max_lanes
 
 // Only the first two turns of a cycle can reach into a stride, so this many pieces of one show
 // where it starts, and settle all that came before.
-const decisive = 2 * max_lanes + min_stride_count
+pub const decisive = 2 * max_lanes + min_stride_count
 
 // Pieces either extend the open lanes in turn, or wait in `pending` while there are no lanes.
 pub type Collapser { lanes: List<Entry> = [], turn: Size = 0, pending: List<Piece> = [] }
@@ -41,7 +41,8 @@ pub fn Collapser.add_stride(edit self, stride: Entry, emit: fn(Entry)) {
   @close_lanes(emit)
 }
 
-inline fn Collapser.add(edit self, piece: Piece, emit: fn(Entry)) {
+// The same for one piece.
+pub inline fn Collapser.add(edit self, piece: Piece, emit: fn(Entry)) {
   if not @lanes.is_empty() {
     if @extend_lane(piece) { return }
     @close_lanes(emit)

@@ -6,12 +6,18 @@
 //   trailer  the fields of Trailer as 64-bit numbers, a CRC-32C of the index and those fields, and
 //            the magic bytes. The numbers are little-endian.
 //
-// An entry is stored as a Nest, which is a series of varints:
+// An entry is a Nest or a Scatter. A nest is a series of varints:
 //
 //   the length of a piece, and the count of pieces in a row
 //   the step to its first piece from the previous entry's first piece
 //   if the count is over 1, the step between pieces, and the count of rows
 //   if there's more than one row, the step between rows
+//
+// A scatter starts with a zero, which no length is. Then it has:
+//
+//   the length of a piece, the count of pieces, and the step to its first piece, as a nest does
+//   a byte with the number of bits in each gap
+//   the gaps, packed from the lowest bit on, and zeros to the end of the last byte
 //
 // A step is an offset, a sequence number and an address, each in zigzag form.
 
@@ -23,8 +29,10 @@ import leb128
 
 import ./entry { Entry, Length, Piece, Sequence, Step, max_size }
 import ./nest { Nest }
+import ./scatter { Scatter }
 
 const magic = "MWF1"
+const scatter_mark = 0
 const fields_size = 4 * 8
 const trailer_size = fields_size + 4 + magic.size
 
@@ -35,7 +43,7 @@ pub data Trailer { worker: Size, workers: Size, data_size: Size, index_size: Siz
 pub type Fault = unfinished | damaged
 
 // A run's index once it's read.
-pub data Index { trailer: Trailer, nests: List<Nest> }
+pub data Index { trailer: Trailer, nests: List<Nest>, scatters: List<Scatter> }
 
 pub type Encoder { bytes: List<u8> = [], previous: Piece = origin }
 
@@ -52,6 +60,17 @@ pub fn Encoder.add(edit self, nest: Nest) {
   put_step(edit @bytes, nest.step)
   leb128.put(edit @bytes, u64(nest.starts.count))
   if nest.starts.count > 1 { put_step(edit @bytes, nest.starts.step) }
+}
+
+// Adds a scatter, which has a piece after each of the gaps.
+pub fn Encoder.add_scatter(edit self, first: Piece, gaps: [Size]) {
+  require gaps.size < scatter.max_count
+
+  bits = scatter.Bits.of(scatter.bits_for(gaps)) else panic("a gap is shorter than a file")
+  @bytes.push(scatter_mark)
+  @put_head(first, gaps.size + 1)
+  @bytes.push(u8(bits))
+  scatter.pack(gaps, bits, edit @bytes)
 }
 
 fn Encoder.put_head(edit self, first: Piece, count: Length) {
@@ -90,6 +109,10 @@ pub fn decode(run: [u8]) -> Index fails Fault {
     every nest in result.nests { is_within(nest, result.trailer.data_size) }
   }
 
+  claim if succeeds {
+    every each in result.scatters { is_scatter_within(each, result.trailer.data_size) }
+  }
+
   if run.size < trailer_size or not run.ends_with(magic) { fail :unfinished }
 
   body_size = run.size - trailer_size
@@ -107,7 +130,7 @@ pub fn decode(run: [u8]) -> Index fails Fault {
   index = run[trailer.data_size..index_end]
   if run.load_le32(body_size + fields_size) != checksum(index, fields) { fail :damaged }
 
-  decode_index(index, trailer) catch cursor.Error(_) { fail Fault.damaged }
+  decode_index(run, trailer) catch cursor.Error(_) { fail Fault.damaged }
 }
 
 fn field_at(fields: [u8], at: Size) -> Size fails Fault {
@@ -116,36 +139,83 @@ fn field_at(fields: [u8], at: Size) -> Size fails Fault {
   Size.of(fields.load_le64(at)) else fail :damaged
 }
 
-fn decode_index(bytes: [u8], trailer: Trailer) -> Index {
+fn decode_index(run: [u8], trailer: Trailer) -> Index {
+  require trailer.data_size + trailer.index_size + trailer_size <= run.size
   claim if succeeds { result.trailer == trailer }
   claim if succeeds {
     every nest in result.nests { is_within(nest, trailer.data_size) }
   }
 
-  var input = cursor.new(bytes), nests = List<Nest>()
+  claim if succeeds {
+    every each in result.scatters { is_scatter_within(each, trailer.data_size) }
+  }
+
+  index_end = trailer.data_size + trailer.index_size
+  var input = cursor.new(run[trailer.data_size..index_end])
+  var nests = List<Nest>(), scatters = List<Scatter>()
   var previous = origin, unclaimed = trailer.data_size
   while not input.is_at_end() {
     decreases input.remaining()
 
-    nest = decode_nest(edit input, previous)
-    previous = nest.starts.first
+    var size: Size? = none
+    if input.rest[0] == scatter_mark {
+      each = decode_scatter(edit input, previous, run[..index_end + trailer_size])
+      bytes = data_size_of(each.count, 1, each.first) else fail Fault.damaged
+      if each.first.address + bytes > trailer.data_size { fail Fault.damaged }
+
+      size = bytes
+      previous = each.first
+      scatters.push(each)
+    } else {
+      nest = decode_nest(edit input, previous)
+      size = data_size_of(nest.count, nest.starts.count, nest.starts.first)
+      previous = nest.starts.first
+      nests.push(checked(nest, trailer.data_size))
+    }
 
     // This keeps a short run from describing more pieces than could ever be resolved.
-    size = data_size_of(nest) else fail Fault.damaged
-    unclaimed = Size.of(unclaimed - size) else fail Fault.damaged
-    nests.push(checked(nest, trailer.data_size))
+    unclaimed = Size.of(unclaimed - (size else fail Fault.damaged)) else fail Fault.damaged
   }
 
   if unclaimed != 0 { fail Fault.damaged }
-  Index { trailer, nests }
+  Index { trailer, nests, scatters }
 }
 
-fn decode_nest(edit input: Cursor, previous: Piece) -> Nest {
+// Returns an entry's first piece and its count.
+fn decode_head(edit input: Cursor, previous: Piece) -> (Piece, Length) {
   claim if succeeds { input.remaining() < (old input).remaining() }
 
   length = Length.of(input.varint()) else fail Fault.damaged
   count = Length.of(input.varint()) else fail Fault.damaged
   first = moved(Piece { ..previous, length }, decode_step(edit input), 1) else fail Fault.damaged
+  (first, count)
+}
+
+// `run` goes on for a trailer's size past the end of the input.
+fn decode_scatter(edit input: Cursor, previous: Piece, run: [u8]) -> Scatter {
+  require input.remaining() + trailer_size <= run.size
+  claim if succeeds { input.remaining() < (old input).remaining() }
+
+  _ = input.u8()
+  (first, pieces) = decode_head(edit input, previous)
+  count = scatter.Count.of(pieces) else fail Fault.damaged
+  bits = scatter.Bits.of(input.u8()) else fail Fault.damaged
+  gaps_at = run.size - trailer_size - input.remaining()
+  _ = input.bytes(scatter.packed_size(count, bits))
+
+  var slots = i128(count)
+  for index in 0..count - 1 {
+    slots += i128(scatter.gap_after(run[gaps_at..], bits, index))
+  }
+
+  end = Size.of(i128(first.offset) + slots * i128(first.length)) else fail Fault.damaged
+  Scatter { first, count, bits, gaps_at, end }
+}
+
+fn decode_nest(edit input: Cursor, previous: Piece) -> Nest {
+  claim if succeeds { input.remaining() < (old input).remaining() }
+
+  (first, count) = decode_head(edit input, previous)
   if count == 1 { return Nest.of(Entry { first }) }
 
   step = decode_step(edit input)
@@ -154,9 +224,9 @@ fn decode_nest(edit input: Cursor, previous: Piece) -> Nest {
   Nest { starts: Entry { first, step: row_step, count: rows }, step, count }
 }
 
-fn data_size_of(nest: Nest) -> Size? {
-  pieces = try Int(nest.count).checked_mul(nest.starts.count)
-  Size.of(try pieces.checked_mul(nest.starts.first.length))
+fn data_size_of(count: Length, rows: Length, first: Piece) -> Size? {
+  pieces = try Int(count).checked_mul(rows)
+  Size.of(try pieces.checked_mul(first.length))
 }
 
 // The pieces are evenly spaced both ways, so if the four corners are in range, then they all are.
@@ -201,4 +271,9 @@ pub spec fn is_within(nest: Nest, data_size: Int) -> Bool {
         <= data_size - nest.starts.first.length
     }
   }
+}
+
+// The same for a scatter, whose pieces lie side by side.
+pub spec fn is_scatter_within(given: Scatter, data_size: Int) -> Bool {
+  given.first.address + given.count * given.first.length <= data_size
 }

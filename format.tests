@@ -27,7 +27,7 @@ fn run_with(index: [u8]) -> List<u8> {
 }
 
 test "an index reads back as it was written" {
-  Index { trailer, nests } = decode(run_with(encode(samples)))
+  Index { trailer, nests, .. } = decode(run_with(encode(samples)))
   expect nests == samples.map(entry => Nest.of(entry))
   expect trailer.worker == 1 and trailer.workers == 2 and trailer.data_size == sample_data_size
 }
@@ -102,4 +102,46 @@ test "a nest is refused if its far corner is out of range, or it has too many pi
   expect decode(run_of(nest_of(3, 5, -46))) succeeds
   expect decode(run_of(nest_of(3, 5, -47))) fails :damaged
   expect decode(run_of(nest_of(max_size, max_size, 0))) fails :damaged
+}
+
+const scatter_start = Piece { offset: 10, length: 3, sequence: 1, address: 0 }
+
+fn index_of_scatter(first: Piece, gaps: [Size]) -> List<u8> {
+  var encoder = Encoder.new()
+  encoder.add_scatter(first, gaps)
+  encoder.finish()
+}
+
+test "a scatter's bytes are as the format says" {
+  expect index_of_scatter(scatter_start, [5, 0, 7, 2]) == [0, 3, 5, 20, 2, 0, 3, 0xc5, 0x05]
+}
+
+test "a scatter reads back as it was written, however many bits its gaps take" {
+  wide = (1 << each(0..54)) - 1
+  run = run_with(index_of_scatter(scatter_start, [wide / 3, 0, wide, 0]))
+  [only] = decode(run).scatters else panic("there's one")
+  var pieces = List<Piece>()
+  only.each_piece(run, piece => pieces.push(piece))
+  slots = [0, wide / 3 + 1, wide / 3 + 2, wide / 3 + wide + 3, wide / 3 + wide + 4]
+  expect pieces == List.filled_by(5, at => Piece {
+    ..scatter_start,
+    offset: 10 + 3 * slots[at],
+    address: 3 * at,
+  })
+
+  expect only.end == pieces[4].offset + 3
+}
+
+test "a scatter is refused if it's cut short, or goes past the data or the largest file" {
+  index = index_of_scatter(scatter_start, [5, 0, 7, 2])
+  for size in 0..index.size { expect decode(run_with(index[..size])) fails :damaged }
+
+  last_start = max_size - 3 * 19
+  expect decode(run_with(index_of_scatter(Piece { ..scatter_start, offset: last_start }, [
+    5, 0, 7, 2,
+  ]))) succeeds
+  forged =
+    each(Piece { ..scatter_start, offset: last_start + 1 }, Piece { ..scatter_start, address: 1 })
+  expect decode(run_with(index_of_scatter(forged, [5, 0, 7, 2]))) fails :damaged
+  expect decode(run_with(index_of_scatter(scatter_start, [max_size - 1; 4]))) fails :damaged
 }

@@ -1,5 +1,5 @@
 // Turns one worker's pieces into its index. Each stage passes on what it can't collapse further:
-// the Streak, the Collapser, two Nesters and then the Encoder.
+// the Streak, the Scatterer, the Collapser, two Nesters and then the Encoder.
 
 import hint
 
@@ -8,11 +8,18 @@ import ./entry { Entry, Piece }
 import ./format { Encoder }
 import ./nest { Nest }
 import ./nester { Nester }
+import ./scatterer { Scatterer }
 import ./streak { Streak }
 
+// While the scatterer is running, the streak stays empty and pieces go straight past it.
 pub type Indexer {
   streak: Streak = Streak.new(),
+  scatterer: Scatterer = Scatterer.new(),
   collapser: Collapser = Collapser.new(),
+  nesting: Nesting = Nesting {},
+}
+
+type Nesting {
   rows: Nester = Nester.new(),
   layers: Nester = Nester.new(),
   encoder: Encoder = Encoder.new(),
@@ -28,31 +35,56 @@ pub inline fn Indexer.add(edit self, piece: Piece) {
 fn Indexer.add_out_of_step(edit self, piece: Piece) {
   hint.no_inline()
 
-  @streak.aim_at(piece)
-  if @streak.extend(piece.offset, piece.length, piece.sequence) { return }
-  @pass_on_streak()
-  @streak.restart(piece)
+  if @streak.count > 0 {
+    @streak.aim_at(piece)
+    if @streak.extend(piece.offset, piece.length, piece.sequence) { return }
+    @end_streak()
+  }
+
+  if @scatterer.is_running { @scatter(piece) } else { @streak.restart(piece) }
 }
 
-fn Indexer.pass_on_streak(edit self) {
-  if @streak.entry() is some(stride) {
-    @collapser.add_stride(stride, entry => add_row(edit @rows, edit @layers, edit @encoder, entry))
+fn Indexer.end_streak(edit self) {
+  stride = @streak.end() else return
+  if stride.count <= collapser.decisive {
+    for index in 0..stride.count { @scatter(stride.piece(index)) }
+  } else {
+    @flush_scatterer()
+    @collapser.add_stride(stride, entry => @nesting.add(entry))
   }
 }
 
-fn add_row(edit rows: Nester, edit layers: Nester, edit encoder: Encoder, row: Entry) {
-  rows.add(Nest.of(row), layer => add_layer(edit layers, edit encoder, layer))
+inline fn Indexer.scatter(edit self, piece: Piece) {
+  if @scatterer.is_broken_by(piece) { @flush_scatterer() }
+  @scatterer.add(piece)
+  if @scatterer.is_full() { @empty_scatterer() }
 }
 
-fn add_layer(edit layers: Nester, edit encoder: Encoder, layer: Nest) {
-  layers.add(layer, nest => encoder.add(nest))
+fn Indexer.flush_scatterer(edit self) {
+  @empty_scatterer()
+  @scatterer.stop()
+}
+
+fn Indexer.empty_scatterer(edit self) {
+  if @scatterer.empty_out(piece => @collapser.add(piece, entry => @nesting.add(entry))) {
+    @nesting.encoder.add_scatter(@scatterer.first, @scatterer.gaps)
+  }
+}
+
+fn Nesting.add(edit self, row: Entry) {
+  @rows.add(Nest.of(row), layer => @layers.add(layer, nest => @encoder.add(nest)))
 }
 
 // Returns the encoded index.
 pub fn Indexer.finish(take self) -> List<u8> {
-  @pass_on_streak()
-  (take @collapser).finish(entry => add_row(edit @rows, edit @layers, edit @encoder, entry))
-  (take @rows).finish(layer => add_layer(edit @layers, edit @encoder, layer))
+  @end_streak()
+  @flush_scatterer()
+  (take @collapser).finish(entry => @nesting.add(entry))
+  (take @nesting).finish()
+}
+
+fn Nesting.finish(take self) -> List<u8> {
+  (take @rows).finish(layer => @layers.add(layer, nest => @encoder.add(nest)))
   (take @layers).finish(nest => @encoder.add(nest))
   (take @encoder).finish()
 }

@@ -120,7 +120,11 @@ pub fn File.open(take runs: List<Run>) -> File fails OpenError {
     }
 
     for each in index.nests { stride.add_strides(edit strides, index.trailer.worker, each) }
-    entry_count += index.nests.size
+    for each in index.scatters {
+      each.each_piece(run.bytes, piece => strides.push(Stride.single(index.trailer.worker, piece)))
+    }
+
+    entry_count += index.nests.size + index.scatters.size
     finished.push(FinishedRun { trailer: index.trailer, run })
   }
 

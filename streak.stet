@@ -4,7 +4,7 @@
 import ./entry { Entry, Length, Piece, Sequence, Step }
 
 // Its pieces lie side by side in the run. It keeps the last one's offset and sequence number, so
-// that it needn't multiply to check the next. Its count is 0 until it's first started.
+// that it needn't multiply to check the next. While it's empty, no piece has its length.
 pub type Streak {
   pub readonly first: Piece = Piece { offset: 0, length: 1, sequence: 0, address: 0 },
   pub readonly count: Int = 0,
@@ -73,6 +73,11 @@ pub fn Streak.step(self) -> Step {
   Step { offset: @offset_step, sequence: @sequence_step, address: @length }
 }
 
-pub fn Streak.entry(self) -> Entry? {
-  if @count == 0 { none } else { Entry { first: @first, step: @step(), count: @count } }
+// Returns its pieces, if it has any, and is then empty.
+pub inline fn Streak.end(edit self) -> Entry? {
+  if @count == 0 { return none }
+
+  ended = Entry { first: @first, step: @step(), count: @count }
+  (@count, @length) = (0, 0)
+  ended
 }

@@ -8,13 +8,13 @@ fn two_pieces() -> Streak {
 
 test "a streak that hasn't started takes nothing" (offset: Size, length: Length) {
   var streak = Streak.new()
-  expect not streak.extend(offset, length, 0) and streak.entry() is none
+  expect not streak.extend(offset, length, 0) and streak.end() is none
 }
 
 test "a piece that's in step joins the streak" {
   var streak = two_pieces()
   expect streak.extend(228, 8, 9)
-  expect streak.entry()?.last() == Piece { offset: 228, length: 8, sequence: 9, address: 56 }
+  expect streak.end()?.last() == Piece { offset: 228, length: 8, sequence: 9, address: 56 }
 }
 
 test "a piece that's off by one in any way is refused, and can't change the steps" {

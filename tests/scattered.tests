@@ -1,0 +1,93 @@
+// Checkpoints in which each atom has a random owner. Each test checks the bytes against the plain
+// version.
+
+import manywriters { File }
+import random
+
+import ./model { Write, expect_same_as_plain, write_runs }
+
+const workers = 5
+
+data Checkpoint {
+  atoms: Int,
+  offset: Int = 0,
+  length: Int = 3,
+  sequence: Int = 1,
+  share: F64 = 1.0,
+}
+
+// Only a share of the atoms is written.
+fn Checkpoint.writes(self, edit rng: random.Rng) -> List<Write> {
+  var writes = List<Write>()
+  for atom in 0..@atoms {
+    if not rng.chance(@share) { continue }
+
+    writes.push(Write {
+      worker: rng.below(workers),
+      offset: @offset + atom * @length,
+      bytes: rng.bytes(@length),
+      sequence: @sequence,
+    })
+  }
+
+  writes
+}
+
+test "a scattered checkpoint takes under a byte of index for each atom" (seed: u64) {
+  var rng = random.new(seed)
+  writes = Checkpoint { atoms: rng.between(1000, 4000) }.writes(edit rng)
+  index = expect_same_as_plain(writes, workers, seed).index_size
+  expect index.entries <= writes.size / 256 + workers and index.bytes < writes.size
+}
+
+test "a pattern that follows scattered pieces still collapses" {
+  var rng = random.new(1)
+  gaps: List<Int> =
+    each([5], [1, 9], [1, 1, 7, 3, 2, 2, 9], List.filled_by(16, at => 1 + at * at % 7))
+  var writes = Checkpoint { atoms: 3000 }.writes(edit rng), offset = 9000
+  for at in 0..9000 {
+    offset += 3 * gaps[at % gaps.size]
+    writes.push(Write { worker: 0, offset, bytes: rng.bytes(3), sequence: 1 })
+  }
+
+  index = expect_same_as_plain(writes, workers).index_size
+  expect index.entries <= 20 + gaps.size and index.bytes < 3300
+}
+
+test "series with different steps that take turns up the file aren't taken for a scatter" {
+  writes = List.filled_by(2000, at => {
+    offset = at / 3 * (3000 + at % 3) + at % 3 * 7
+    Write { worker: 0, offset, bytes: [u8(1)], sequence: 1 }
+  })
+
+  expect File.open(write_runs(writes, 1)).index_size.entries == 3
+}
+
+// They overlap each other, may not line up, and have regular and stray writes over and under them.
+test "scattered checkpoints among other writes read back as the plain version says" (seed: u64) {
+  var rng = random.new(seed), writes = List<Write>()
+  for _ in 0..rng.between(1, 3) {
+    drawn = Checkpoint {
+      atoms: rng.between(300, 2000),
+      offset: [0, 0, 300, 301, 4000][rng.below(5)],
+      length: [3, 3, 3, 1, 8][rng.below(5)],
+      sequence: rng.between(1, 3),
+      share: [1.0, 1.0, 0.9, 0.3][rng.below(4)],
+    }
+
+    writes.append(drawn.writes(edit rng))
+  }
+
+  for _ in 0..rng.below(6) {
+    (worker, start, sequence) = (rng.below(workers), rng.below(3000), rng.below(5))
+    count = [1, 1, 3, 200][rng.below(4)]
+    length = rng.between(1, if count == 1 and rng.chance(0.3) { 6000 } else { 10 })
+    (step, at) = (length + rng.below(9), rng.below(writes.size + 1))
+    for index in 0..count {
+      bytes = rng.bytes(length)
+      writes.insert(at + index, Write { worker, offset: start + index * step, bytes, sequence })
+    }
+  }
+
+  _ = expect_same_as_plain(writes, workers, seed)
+}
