@@ -3,6 +3,7 @@
 
 part copying, regularity
 
+import ./entry { Piece }
 import ./repetition { Repetition, Stretch }
 import ./stride { Rank, Stride }
 import ./sweep { Span }
@@ -51,15 +52,11 @@ pub fn Layer.of_winners(strides: [Stride], size: Size, is_wanted: fn(Stride) -> 
 pub fn Layer.forget_owners(edit self) { @owners = [] }
 
 // Adds bytes that come after all the others, to a layer that has no repetitions.
-pub fn Layer.push(edit self, worker: Size, span: Span) {
-  @extents.push(Extent.of(worker, span))
-  end = span.offset + span.length
-  region = Region.plain(span.offset, end, @extents.size - 1, @extents.size, has_gaps: false)
+pub fn Layer.push(edit self, worker: Size, piece: Piece) {
+  Piece { offset, length, address, .. } = piece
+  @extents.push(Extent { offset, length, worker, address })
+  region = Region.plain(offset, offset + length, @extents.size - 1, @extents.size, has_gaps: false)
   add_region(edit @regions, region)
-}
-
-fn Extent.of(worker: Size, span: Span) -> Extent {
-  Extent { offset: span.offset, length: span.length, worker, address: span.address }
 }
 
 // Adds a stretch's extents to the layer, and its region to `regions`.
@@ -84,8 +81,9 @@ fn add_region(edit regions: List<Region>, take region: Region) {
 fn Layer.add_spans(edit self, strides: [Stride], spans: [Span]) -> Region {
   first = @extents.size
   for span in spans {
-    @extents.push(Extent.of(strides[span.stride].worker, span))
-    @owners.push(span.stride)
+    Span { offset, length, stride, address } = span
+    @extents.push(Extent { offset, length, worker: strides[stride].worker, address })
+    @owners.push(stride)
   }
 
   (offset, last) = (spans[0].offset, spans[spans.size - 1])

@@ -11,7 +11,7 @@ fn layout_of(piece_step: Int, row_step: Int) -> Layout {
     stride.add_strides(edit strides, worker, Nest { starts, step, count: 100 })
   }
 
-  Layout.merge(strides)
+  Layout.merge(strides, [], [])
 }
 
 test "rows that are filled evenly have a lattice, unless they're too far apart for its numbers" {

@@ -6,11 +6,13 @@
 pub module
 
 import hint
+import parallel
 import ./device { Stream }
 import ./entry { Piece }
-import ./format { Trailer }
+import ./format { Index, Trailer }
 import ./indexer { Indexer }
 import ./layout { Layout }
+import ./roster { Scattered }
 import ./stride { Stride }
 
 // One worker's blocks on the simulated device.
@@ -110,51 +112,52 @@ pub data IndexSize { entries: Size, bytes: Size, extents: Size }
 // Merges the indexes of all the workers' runs, which may come in any order. It reads none of the
 // data.
 pub fn File.open(take runs: List<Run>) -> File fails OpenError {
-  var strides = List<Stride>(), finished = List<FinishedRun>(), entry_count = 0
-  for position, run in take runs {
-    index = format.decode(run.bytes) catch fault {
-      match fault {
-        :unfinished => fail :unfinished_run(position)
-        :damaged => fail :damaged_index(position)
-      }
-    }
+  var indexes = parallel.filled_by(runs.size, position => decode(runs[position], position))
+  ordered = in_worker_order(runs, indexes)
+  indexes.sort_by_int(index => index.trailer.worker)
+  entries = indexes.sum(index => index.nests.size + index.scatters.size)
+  bytes = indexes.sum(index => index.trailer.index_size)
 
-    for each in index.nests { stride.add_strides(edit strides, index.trailer.worker, each) }
-    for each in index.scatters {
-      each.each_piece(run.bytes, piece => strides.push(Stride.single(index.trailer.worker, piece)))
-    }
-
-    entry_count += index.nests.size + index.scatters.size
-    finished.push(FinishedRun { trailer: index.trailer, run })
+  var strides = List<Stride>(), scatters = List<Scattered>()
+  for worker, index in take indexes {
+    for each in index.nests { stride.add_strides(edit strides, worker, each) }
+    for scatter in index.scatters { scatters.push(Scattered { worker, scatter }) }
   }
 
-  bytes = finished.sum(each => each.trailer.index_size)
-  ordered = in_worker_order(finished)
-  merged = Layout.merge(strides)
-  index_size = IndexSize { entries: entry_count, bytes, extents: merged.extent_count() }
+  merged = Layout.merge(strides, scatters, ordered)
+  index_size = IndexSize { entries, bytes, extents: merged.extent_count() }
   File { runs: ordered, layout: merged, index_size }
 }
 
-data FinishedRun { trailer: Trailer, run: Run }
+fn decode(run: Run, position: Size) -> Index fails OpenError {
+  format.decode(run.bytes) catch fault {
+    match fault {
+      :unfinished => fail :unfinished_run(position)
+      :damaged => fail :damaged_index(position)
+    }
+  }
+}
 
 // Fails unless every worker has exactly one run.
-fn in_worker_order(take finished: List<FinishedRun>) -> List<Run> fails OpenError {
-  workers = finished.first()?.trailer.workers else fail :missing_worker(0)
-  if finished.find_where(each => each.trailer.workers != workers) is some(position) {
+fn in_worker_order(take runs: List<Run>, indexes: [Index]) -> List<Run> fails OpenError {
+  workers = indexes.first()?.trailer.workers else fail :missing_worker(0)
+  if indexes.find_where(each => each.trailer.workers != workers) is some(position) {
     fail :different_worker_count(position)
   }
 
-  finished.sort_by_int(each => each.trailer.worker)
+  var numbered = List<(Size, Run)>()
+  for position, run in take runs { numbered.push((indexes[position].trailer.worker, run)) }
+  numbered.sort_by_int(each => each.0)
 
-  var runs = List<Run>()
-  for each in take finished {
-    if each.trailer.worker < runs.size { fail :repeated_worker(each.trailer.worker) }
-    if each.trailer.worker > runs.size { fail :missing_worker(runs.size) }
-    runs.push(take each.run)
+  var ordered = List<Run>()
+  for (worker, run) in take numbered {
+    if worker < ordered.size { fail :repeated_worker(worker) }
+    if worker > ordered.size { fail :missing_worker(ordered.size) }
+    ordered.push(run)
   }
 
-  if runs.size < workers { fail :missing_worker(runs.size) }
-  runs
+  if ordered.size < workers { fail :missing_worker(ordered.size) }
+  ordered
 }
 
 // Where the last written byte ends.

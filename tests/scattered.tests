@@ -4,7 +4,7 @@
 import manywriters { File }
 import random
 
-import ./model { Write, expect_same_as_plain, write_runs }
+import ./model { Write, expect_same_as_plain, expect_small_reads_same_as_plain, write_runs }
 
 const workers = 5
 
@@ -90,4 +90,38 @@ test "scattered checkpoints among other writes read back as the plain version sa
   }
 
   _ = expect_same_as_plain(writes, workers, seed)
+}
+
+test "of two writes of an atom, only the winner is an extent, whether or not it's scattered" {
+  var rng = random.new(1)
+  scattered = Checkpoint { atoms: 1500, sequence: 1 }.writes(edit rng)
+  sequence = each(0, 2)
+  other = Checkpoint { atoms: 1500, sequence }.writes(edit rng)
+  expect expect_same_as_plain(scattered + other, workers).index_size.extents == 1500
+
+  regular = other.map(write => Write { ..write, worker: write.offset / 3 % workers })
+  extents = expect_same_as_plain(scattered + regular, workers).index_size.extents
+  expect extents == workers + if sequence == 0 { 1500 } else { 0 }
+}
+
+test "small reads of scattered frames are as the plain version says" {
+  var rng = random.new(1)
+  first = Checkpoint { atoms: 450, length: each(2, 17), share: each(1.0, 0.95) }
+  second = Checkpoint { ..first, offset: first.atoms * first.length + 1, sequence: 2 }
+  stray = Write { worker: 1, offset: 700, bytes: [9, 9, 9], sequence: 1 }
+  writes = first.writes(edit rng) + second.writes(edit rng) + [stray]
+  expect_small_reads_same_as_plain(writes, workers)
+}
+
+test "scattered pieces may be far apart, and reach the largest offsets" {
+  var rng = random.new(1), offset = manywriters.max_file_size
+  widest = each(4, 1 << 46)
+  writes = List.filled_by(300, at => {
+    offset -= 2 * if at == 0 { 1 } else { rng.between(1, widest) }
+    Write { worker: 0, offset, bytes: rng.bytes(2), sequence: Int.max_value() }
+  })
+
+  file = File.open(write_runs(writes.reversed(), 1))
+  expect file.index_size.entries == 2 and file.size() == manywriters.max_file_size
+  for each in writes { expect file.read(each.offset, 2) == each.bytes }
 }

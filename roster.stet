@@ -1,0 +1,157 @@
+// The merged index for a stretch of the file that scatters cover. It's cut into slots of one
+// length, and a table says whose piece wins each.
+
+part rostering
+
+import hint
+
+import ./device { Run }
+import ./entry { Length, Piece, Sequence }
+import ./seam
+import ./stride { Rank, Stride }
+
+// How many slots ahead a large read prefetches.
+const lead = 24
+
+// Pieces of one sequence number that lie side by side in one run.
+data Source { worker: Size, address: Size, sequence: Sequence }
+
+// The high half of a slot is the number of a source, and the low half is which of its pieces.
+// Sources are numbered from 1 in order of rank, so the larger of two slots wins, and 0 is empty.
+type Slot = u32
+
+const max_half = 0xffff
+
+pub type Roster {
+  pub readonly offset: Size,
+  pub readonly end: Size,
+  pub readonly length: Length,
+  pub readonly filled: Size,
+  slots: List<Slot>,
+  sources: List<Source>,
+}
+
+inline fn Roster.source(self, slot: Slot) -> read Source { @sources[Int(slot >> 16) - 1] }
+
+inline fn Roster.address(self, slot: Slot) -> Int {
+  @source(slot).address + Int(slot & max_half) * @length
+}
+
+fn Roster.rank(self, slot: Slot) -> Rank {
+  source = @source(slot)
+  Rank { sequence: source.sequence, worker: source.worker, address: @address(slot) }
+}
+
+pub fn Roster.oldest(self) -> Int { @sources[0].sequence }
+pub fn Roster.newest(self) -> Int { @sources[@sources.size - 1].sequence }
+
+// Returns the range of the slots that touch a range of the file.
+fn Roster.touching(self, from: Int, to: Int) -> (Int, Int) {
+  (max(from - @offset, 0) / @length, (min(to, @end) - @offset).ceil_div(@length))
+}
+
+// Visits the part of a range that each slot has, if it beats a rank.
+pub fn Roster.each_better(self, from: Int, to: Int, rank: Rank, visit: fn(Int, Int)) {
+  (first, last) = @touching(from, to)
+  for index in first..last {
+    if @slots[index] == 0 or not @rank(@slots[index]).beats(rank) { continue }
+
+    start = @offset + index * @length
+    visit(max(start, from), min(start + @length, to))
+  }
+}
+
+// Empties the slots that lose bytes to a piece. Each that may still win some is added to `strays`.
+pub fn Roster.yield_to(edit self, from: Int, to: Int, rank: Rank, edit strays: List<Stride>) {
+  (first, last) = @touching(from, to)
+  for index in first..last {
+    if @slots[index] == 0 { continue }
+
+    own = @rank(@slots[index])
+    if not rank.beats(own) { continue }
+
+    @slots[index] = 0
+    @filled -= 1
+    offset = @offset + index * @length
+    if offset < from or offset + @length > to {
+      piece = Piece { offset, length: @length, sequence: own.sequence, address: own.address }
+      strays.push(Stride.single(own.worker, piece))
+    }
+  }
+}
+
+// Returns those of some rosters that touch a range. They have to be in order.
+pub fn within(rosters: [Roster], from: Int, to: Int) -> [Roster] {
+  later = rosters[rosters.partition_point(each => each.end <= from)..]
+  later[..later.partition_point(each => each.offset < to)]
+}
+
+// If this is true, the roster has every byte of the range.
+pub fn Roster.is_solid(self, from: Int, to: Int) -> Bool {
+  @filled == @slots.size and @offset <= from and to <= @end
+}
+
+// Copies the written bytes from `offset` on into `out`, and leaves the gaps as they are. The runs
+// have to be in order of worker.
+pub fn Roster.copy_written(self, runs: [Run], offset: Int, edit out: [u8]) {
+  (first, last) = @touching(offset, offset + out.size)
+  @copy_part(first, runs, offset, edit out)
+  if last - first > 2 {
+    start = @offset + (first + 1) * @length - offset
+    @copy_whole(@slots[first + 1..last - 1], runs, edit out[start..])
+  }
+
+  if last - first > 1 { @copy_part(last - 1, runs, offset, edit out) }
+}
+
+// Copies what `out` holds of one slot.
+fn Roster.copy_part(self, index: Size, runs: [Run], offset: Int, edit out: [u8]) {
+  if @slots[index] == 0 { return }
+
+  at = @offset + index * @length - offset
+  (from, to) = (max(at, 0), min(at + @length, out.size))
+  out[from..to].copy_from(@bytes(@slots[index], runs, from - at, to - from))
+}
+
+fn Roster.copy_whole(self, slots: [Slot], runs: [Run], edit out: [u8]) {
+  hint.no_inline()
+
+  for index, slot in slots {
+    if slots.get(index + lead) is some(ahead) and ahead != 0 {
+      runs[@source(ahead).worker].bytes.prefetch(@address(ahead) + @length - 1)
+    }
+
+    if slot != 0 {
+      out[index * @length..][..@length].copy_from(@bytes(slot, runs, 0, @length))
+    }
+  }
+}
+
+inline fn Roster.bytes(self, slot: Slot, runs: [Run], skipped: Size, size: Size) -> [u8] {
+  address = @address(slot) + skipped
+  runs[@source(slot).worker].bytes[address..address + size]
+}
+
+// Fills `out` if it lies in one or two slots that aren't empty, and says whether it did. Like
+// Lattice.read, it has to take few instructions.
+pub inline fn Roster.read(self, runs: [Run], offset: Size, edit out: [u8]) -> Bool {
+  require out.size >= 1
+
+  if offset < @offset or offset + out.size > @end { return false }
+
+  index = (offset - @offset) / @length
+  skipped = offset - @offset - index * @length
+  (slot, left) = (@slots[index], @length - skipped)
+  if slot == 0 { return false }
+  if out.size <= left {
+    out.copy_from(@bytes(slot, runs, skipped, out.size))
+    return true
+  }
+
+  next = @slots[index + 1]
+  if out.size > seam.max_size or out.size - left > @length or next == 0 { return false }
+
+  second = @bytes(next, runs, 0, out.size)
+  seam.join(@bytes(slot, runs, skipped, out.size), left, second, edit out)
+  true
+}

@@ -1,0 +1,140 @@
+// Merges scatters into rosters.
+
+part of roster
+
+import parallel
+
+import ./scatter { Scatter }
+
+// A roster with more slots than this for each piece would be larger than their extents.
+const max_slots_for_each = 8
+
+// A core fills about this many slots at a time, which fit in its cache.
+const share_slots = 1 << 18
+
+pub data Scattered { worker: Size, scatter: Scatter }
+
+// Returns rosters that are in order and don't overlap. The pieces that don't fit one are added to
+// `rest`. The runs have to be in order of worker, and the scatters in order of worker and address.
+pub fn merge(scatters: [Scattered], runs: [Run], edit rest: List<Stride>) -> List<Roster> {
+  var rosters = List<Roster>()
+  for group in take overlapping(scatters) {
+    var members = group
+    model = members[members.size / 2].scatter.first
+    for each in members {
+      if not lines_up(each.scatter.first, model) { each.add_pieces(runs, edit rest) }
+    }
+
+    members.retain(each => lines_up(each.scatter.first, model))
+    members.sort_by_int(each => each.scatter.first.sequence)
+    if Roster.of(members, runs) is some(roster) {
+      rosters.push(roster)
+    } else {
+      for each in members { each.add_pieces(runs, edit rest) }
+    }
+  }
+
+  rosters
+}
+
+fn lines_up(piece: Piece, model: Piece) -> Bool {
+  piece.length == model.length and (piece.offset - model.offset) % model.length == 0
+}
+
+fn Scattered.add_pieces(self, runs: [Run], edit strides: List<Stride>) {
+  @scatter.each_piece(runs[@worker].bytes, piece => strides.push(Stride.single(@worker, piece)))
+}
+
+// Groups the scatters that overlap, directly or through others. Each group keeps their order.
+fn overlapping(scatters: [Scattered]) -> List<List<Scattered>> {
+  var ranges = scatters.map(each => (each.scatter.first.offset, each.scatter.end))
+  ranges.sort_by_int(range => range.0)
+
+  var starts = List<Size>(), reached = 0
+  for (start, end) in ranges {
+    if start >= reached { starts.push(start) }
+    reached = max(reached, end)
+  }
+
+  var groups = List.filled(starts.size, List<Scattered>())
+  for each in scatters {
+    groups[starts.partition_point(start => start <= each.scatter.first.offset) - 1].push(each)
+  }
+
+  groups
+}
+
+// The scatters line up, and are in order of rank. Returns none if they're too sparse, or have too
+// many sources to number.
+fn Roster.of(scatters: [Scattered], runs: [Run]) -> Roster? {
+  length = scatters[0].scatter.first.length
+  var offset: Size = scatters[0].scatter.first.offset, end: Size = 0, pieces = 0
+  for each in scatters {
+    (offset, end) = (min(offset, each.scatter.first.offset), max(end, each.scatter.end))
+    pieces += each.scatter.count
+  }
+
+  size = (end - offset) / length
+  if size > max_slots_for_each * pieces { return none }
+
+  (sources, first_slots) = try number_pieces(scatters)
+
+  // A scatter is unpacked for each share that it touches, so most have to be shorter than one.
+  spans = scatters.sum(each => i128((each.scatter.end - each.scatter.first.offset) / length))
+  share = max(share_slots, Int(2 * spans / i128(scatters.size)))
+  var touching = List.filled(size.ceil_div(share), List<Size>())
+  for index, each in scatters {
+    (from, to) = (each.scatter.first.offset - offset, each.scatter.end - offset)
+    for number in from / length / share..=(to / length - 1) / share { touching[number].push(index) }
+  }
+
+  var slots = List.filled(size, Slot(0)), counts = List.filled(touching.size, 0)
+  parallel.each_index(touching.size, number => {
+    edit own = slots.chunk_up_to(number, share)
+
+    // Memory that's read before it's ever written costs a second page fault.
+    own.fill(0)
+    for index in touching[number] {
+      Scattered { worker, scatter } = scatters[index]
+      start = (scatter.first.offset - offset) / length - number * share
+      enter(scatter, runs[worker].bytes, start, first_slots[index], edit own)
+    }
+
+    counts[number] = own.count(slot => slot != 0)
+  })
+
+  Roster { offset, end, length, filled: counts.sum(), slots, sources }
+}
+
+// Returns the sources, and what a slot holds for each scatter's first piece.
+fn number_pieces(scatters: [Scattered]) -> (List<Source>, List<Slot>)? {
+  var sources = List<Source>(), first_slots = List<Slot>(), taken = 0
+  for each in scatters {
+    first = each.scatter.first
+    address = first.address - taken * first.length
+    goes_on = taken + each.scatter.count <= max_half + 1
+      and sources.last() is some(last)
+      and (last.worker, last.address, last.sequence) == (each.worker, address, first.sequence)
+
+    if not goes_on {
+      if sources.size == max_half { return none }
+
+      sources.push(Source { worker: each.worker, address: first.address, sequence: first.sequence })
+      taken = 0
+    }
+
+    first_slots.push(Slot(sources.size << 16 | taken))
+    taken += each.scatter.count
+  }
+
+  (sources, first_slots)
+}
+
+// Enters the pieces that fall in some slots. The first is at `start`, which may be before them.
+fn enter(scatter: Scatter, run: [u8], start: Int, first_slot: Slot, edit slots: [Slot]) {
+  hint.no_inline()
+
+  scatter.each_slot(run, (index, distance) => {
+    if edit slots.get(start + distance) is some(slot) { slot = max(slot, first_slot + u32(index)) }
+  })
+}
