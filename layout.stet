@@ -36,7 +36,11 @@ pub type Layout {
 }
 
 // The runs have to be in order of worker, and the scatters in order of worker and address.
-pub fn Layout.merge(take strides: List<Stride>, scatters: [Scattered], runs: [Run]) -> Layout {
+pub fn Layout.merge(
+  take strides: List<Stride>,
+  take scatters: List<Scattered>,
+  runs: [Run],
+) -> Layout {
   rosters = roster.merge(scatters, runs, edit strides)
 
   // A piece that's longer than any step may hide whole periods. As a patch, it would leave reads to

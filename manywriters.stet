@@ -119,6 +119,8 @@ pub fn File.open(take runs: List<Run>) -> File fails OpenError {
   bytes = indexes.sum(index => index.trailer.index_size)
 
   var strides = List<Stride>(), scatters = List<Scattered>()
+  strides.reserve_exact(indexes.sum(index => index.nests.size))
+  scatters.reserve_exact(indexes.sum(index => index.scatters.size))
   for worker, index in take indexes {
     for each in index.nests { stride.add_strides(edit strides, worker, each) }
     for scatter in index.scatters { scatters.push(Scattered { worker, scatter }) }

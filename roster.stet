@@ -11,7 +11,7 @@ import ./seam
 import ./stride { Rank, Stride }
 
 // How many slots ahead a large read prefetches.
-const lead = 24
+const lead = 48
 
 // Pieces of one sequence number that lie side by side in one run.
 data Source { worker: Size, address: Size, sequence: Sequence }
@@ -31,15 +31,17 @@ pub type Roster {
   sources: List<Source>,
 }
 
-inline fn Roster.source(self, slot: Slot) -> read Source { @sources[Int(slot >> 16) - 1] }
+inline fn source_of(slot: Slot) -> Int { Int(slot >> 16) - 1 }
 
-inline fn Roster.address(self, slot: Slot) -> Int {
-  @source(slot).address + Int(slot & max_half) * @length
+// Returns the worker and the address of a slot's piece.
+inline fn locate(slot: Slot, sources: [Source], length: Length) -> (Size, Int) {
+  source = sources[source_of(slot)]
+  (source.worker, source.address + Int(slot & max_half) * length)
 }
 
 fn Roster.rank(self, slot: Slot) -> Rank {
-  source = @source(slot)
-  Rank { sequence: source.sequence, worker: source.worker, address: @address(slot) }
+  (worker, address) = locate(slot, @sources, @length)
+  Rank { sequence: @sources[source_of(slot)].sequence, worker, address }
 }
 
 pub fn Roster.oldest(self) -> Int { @sources[0].sequence }
@@ -116,20 +118,38 @@ fn Roster.copy_part(self, index: Size, runs: [Run], offset: Int, edit out: [u8])
 fn Roster.copy_whole(self, slots: [Slot], runs: [Run], edit out: [u8]) {
   hint.no_inline()
 
+  // Each of these becomes a loop of its own, which knows how to copy that many bytes.
+  length = @length
+  match length {
+    16..=32 => copy_slots(slots, @sources, length, runs, edit out)
+    8..=15 => copy_slots(slots, @sources, length, runs, edit out)
+    else => copy_slots(slots, @sources, length, runs, edit out)
+  }
+}
+
+inline fn copy_slots(
+  slots: [Slot],
+  sources: [Source],
+  length: Length,
+  runs: [Run],
+  edit out: [u8],
+) {
   for index, slot in slots {
     if slots.get(index + lead) is some(ahead) and ahead != 0 {
-      runs[@source(ahead).worker].bytes.prefetch(@address(ahead) + @length - 1)
+      (worker, address) = locate(ahead, sources, length)
+      runs[worker].bytes.prefetch(address + length - 1)
     }
 
-    if slot != 0 {
-      out[index * @length..][..@length].copy_from(@bytes(slot, runs, 0, @length))
-    }
+    if slot == 0 { continue }
+
+    (worker, address) = locate(slot, sources, length)
+    out[index * length..][..length].copy_from(runs[worker].bytes[address..address + length])
   }
 }
 
 inline fn Roster.bytes(self, slot: Slot, runs: [Run], skipped: Size, size: Size) -> [u8] {
-  address = @address(slot) + skipped
-  runs[@source(slot).worker].bytes[address..address + size]
+  (worker, address) = locate(slot, @sources, @length)
+  runs[worker].bytes[address + skipped..address + skipped + size]
 }
 
 // Fills `out` if it lies in one or two slots that aren't empty, and says whether it did. Like

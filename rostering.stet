@@ -16,37 +16,56 @@ pub data Scattered { worker: Size, scatter: Scatter }
 
 // Returns rosters that are in order and don't overlap. The pieces that don't fit one are added to
 // `rest`. The runs have to be in order of worker, and the scatters in order of worker and address.
-pub fn merge(scatters: [Scattered], runs: [Run], edit rest: List<Stride>) -> List<Roster> {
+pub fn merge(take scatters: List<Scattered>, runs: [Run], edit rest: List<Stride>) -> List<Roster> {
+  starts = group_starts(scatters)
+  sort_if_needed(edit scatters, each => each.scatter.first.sequence)
+  sort_if_needed(edit scatters, each => group_of(each, starts))
+
   var rosters = List<Roster>()
-  for group in take overlapping(scatters) {
-    var members = group
-    model = members[members.size / 2].scatter.first
-    for each in members {
-      if not lines_up(each.scatter.first, model) { each.add_pieces(runs, edit rest) }
+  for group in scatters.chunks_by(each => group_of(each, starts)) {
+    model = group[group.size / 2].scatter.first
+    if group.all(each => each.lines_up(model)) {
+      add_roster(group, runs, edit rosters, edit rest)
+      continue
     }
 
-    members.retain(each => lines_up(each.scatter.first, model))
-    members.sort_by_int(each => each.scatter.first.sequence)
-    if Roster.of(members, runs) is some(roster) {
-      rosters.push(roster)
-    } else {
-      for each in members { each.add_pieces(runs, edit rest) }
+    add_roster(group.filter(each => each.lines_up(model)), runs, edit rosters, edit rest)
+    for each in group {
+      if not each.lines_up(model) { each.add_pieces(runs, edit rest) }
     }
   }
 
   rosters
 }
 
-fn lines_up(piece: Piece, model: Piece) -> Bool {
-  piece.length == model.length and (piece.offset - model.offset) % model.length == 0
+// A sort takes a second list, even when there's nothing to do.
+fn sort_if_needed(edit scatters: [Scattered], key: fn(Scattered) -> Int) {
+  if not scatters.is_sorted_by(key) { scatters.sort_by_int(key) }
+}
+
+fn add_roster(
+  group: [Scattered],
+  runs: [Run],
+  edit rosters: List<Roster>,
+  edit rest: List<Stride>,
+) {
+  if Roster.of(group, runs) is some(roster) { return rosters.push(roster) }
+
+  for each in group { each.add_pieces(runs, edit rest) }
+}
+
+fn Scattered.lines_up(self, model: Piece) -> Bool {
+  first = @scatter.first
+  first.length == model.length and (first.offset - model.offset) % model.length == 0
 }
 
 fn Scattered.add_pieces(self, runs: [Run], edit strides: List<Stride>) {
   @scatter.each_piece(runs[@worker].bytes, piece => strides.push(Stride.single(@worker, piece)))
 }
 
-// Groups the scatters that overlap, directly or through others. Each group keeps their order.
-fn overlapping(scatters: [Scattered]) -> List<List<Scattered>> {
+// Returns where each group of scatters starts. Those in a group overlap, directly or through
+// others.
+fn group_starts(scatters: [Scattered]) -> List<Size> {
   var ranges = scatters.map(each => (each.scatter.first.offset, each.scatter.end))
   ranges.sort_by_int(range => range.0)
 
@@ -56,12 +75,11 @@ fn overlapping(scatters: [Scattered]) -> List<List<Scattered>> {
     reached = max(reached, end)
   }
 
-  var groups = List.filled(starts.size, List<Scattered>())
-  for each in scatters {
-    groups[starts.partition_point(start => start <= each.scatter.first.offset) - 1].push(each)
-  }
+  starts
+}
 
-  groups
+fn group_of(given: Scattered, starts: [Size]) -> Int {
+  starts.partition_point(start => start <= given.scatter.first.offset)
 }
 
 // The scatters line up, and are in order of rank. Returns none if they're too sparse, or have too
@@ -79,9 +97,9 @@ fn Roster.of(scatters: [Scattered], runs: [Run]) -> Roster? {
 
   (sources, first_slots) = try number_pieces(scatters)
 
-  // A scatter is unpacked for each share that it touches, so most have to be shorter than one.
+  // A scatter is unpacked for each share that it touches, so a share is at least as long as most.
   spans = scatters.sum(each => i128((each.scatter.end - each.scatter.first.offset) / length))
-  share = max(share_slots, Int(2 * spans / i128(scatters.size)))
+  share = max(share_slots, Int(spans / i128(scatters.size)))
   var touching = List.filled(size.ceil_div(share), List<Size>())
   for index, each in scatters {
     (from, to) = (each.scatter.first.offset - offset, each.scatter.end - offset)
@@ -94,7 +112,11 @@ fn Roster.of(scatters: [Scattered], runs: [Run]) -> Roster? {
 
     // Memory that's read before it's ever written costs a second page fault.
     own.fill(0)
-    for index in touching[number] {
+    for at, index in touching[number] {
+      if touching[number].get(at + 1) is some(next) {
+        scatters[next].scatter.prefetch(runs[scatters[next].worker].bytes)
+      }
+
       Scattered { worker, scatter } = scatters[index]
       start = (scatter.first.offset - offset) / length - number * share
       enter(scatter, runs[worker].bytes, start, first_slots[index], edit own)
@@ -134,7 +156,7 @@ fn number_pieces(scatters: [Scattered]) -> (List<Source>, List<Slot>)? {
 fn enter(scatter: Scatter, run: [u8], start: Int, first_slot: Slot, edit slots: [Slot]) {
   hint.no_inline()
 
-  scatter.each_slot(run, (index, distance) => {
-    if edit slots.get(start + distance) is some(slot) { slot = max(slot, first_slot + u32(index)) }
+  scatter.each_slot(run, start, slots.size, (index, at) => {
+    slots[at] = max(slots[at], first_slot + u32(index))
   })
 }

@@ -3,9 +3,10 @@
 
 import ./entry { Piece }
 
-pub const max_count = 256
+pub const max_count = 512
 
 pub type Count = Int where 1 <= it <= max_count
+pub type Index = Int where 0 <= it < max_count
 pub type Bits = Int where 0 <= it <= 56
 
 // Stands for `count` pieces of one length and one sequence number, which lie side by side in the
@@ -21,40 +22,48 @@ pub fn packed_size(count: Count, bits: Bits) -> Size { ((count - 1) * bits + 7) 
 
 // Adds the gaps to `out`, from the lowest bit of the first byte on.
 pub fn pack(gaps: [Size], bits: Bits, edit out: List<u8>) {
+  require gaps.size < max_count
+
   start = out.size
   size = packed_size(gaps.size + 1, bits)
   out.grow_by(size + 8, 0)
   edit packed = out[start..]
-  var word: u64 = 0, at = 0, used = 0
-  for gap in gaps {
-    word |= u64(gap) << used
-    packed.store_le64(at, word)
-    whole = (used + bits) / 8
-    (word, at, used) = (word >> (8 * whole), at + whole, (used + bits) % 8)
+  var word: u64 = 0
+  for index, gap in gaps {
+    word |= u64(gap) << (index * bits % 8)
+    packed.store_le64(index * bits / 8, word)
+    word >>= (index * bits % 8 + bits) / 8 * 8
   }
 
   out.truncate(start + size)
 }
 
 // Returns the gap that follows a piece. There have to be 8 bytes to spare, as a trailer ensures.
-pub inline fn gap_after(packed: [u8], bits: Bits, index: Int) -> Size {
-  require 0 <= index < max_count, index * bits / 8 + 8 <= packed.size
+pub inline fn gap_after(packed: [u8], bits: Bits, index: Index) -> u64 {
+  proved require index * bits / 8 + 8 <= packed.size
+  claim result < 1 << 56
 
-  Size(packed.load_le64(index * bits / 8) >> (index * bits % 8) & ((u64(1) << bits) - 1))
+  (packed.load_le64(index * bits / 8) >> (index * bits % 8)) & ((u64(1) << bits) - 1)
 }
 
-// Visits each piece's index, and how many slots it is past the first.
-pub inline fn Scatter.each_slot(self, run: [u8], visit: fn(Int, Int)) {
-  packed = run[@gaps_at..]
-  var slot = 0
-  for index in 0..@count {
-    visit(index, slot)
-    slot += gap_after(packed, @bits, index) + 1
+// Visits the index and the slot of each piece that's in a slot from 0 up to `end`, if the first is
+// in `start`.
+pub inline fn Scatter.each_slot(self, run: [u8], start: Int, end: Size, visit: fn(Index, Size)) {
+  (packed, bits, count) = (run[@gaps_at..][..packed_size(@count, @bits) + 8], @bits, @count)
+  var slot = start
+  for index in 0..count {
+    if slot >= end { break }
+    if slot >= 0 { visit(index, slot) }
+    slot += Int(gap_after(packed, bits, index)) + 1
   }
 }
 
+pub fn Scatter.prefetch(self, run: [u8]) {
+  for at in 0..packed_size(@count, @bits) + 63 by 64 { run.prefetch(@gaps_at + at) }
+}
+
 pub fn Scatter.each_piece(self, run: [u8], visit: fn(Piece)) {
-  @each_slot(run, (index, slot) => {
+  @each_slot(run, 0, @end, (index, slot) => {
     offset = @first.offset + slot * @first.length
     visit(Piece { ..@first, offset, address: @first.address + index * @first.length })
   })

@@ -37,7 +37,7 @@ test "a scattered checkpoint takes under a byte of index for each atom" (seed: u
   var rng = random.new(seed)
   writes = Checkpoint { atoms: rng.between(1000, 4000) }.writes(edit rng)
   index = expect_same_as_plain(writes, workers, seed).index_size
-  expect index.entries <= writes.size / 256 + workers and index.bytes < writes.size
+  expect index.entries <= writes.size / 512 + workers and index.bytes < writes.size
 }
 
 test "a pattern that follows scattered pieces still collapses" {
@@ -115,8 +115,8 @@ test "small reads of scattered frames are as the plain version says" {
 
 test "scattered pieces may be far apart, and reach the largest offsets" {
   var rng = random.new(1), offset = manywriters.max_file_size
-  widest = each(4, 1 << 46)
-  writes = List.filled_by(300, at => {
+  widest = each(4, 1 << 45)
+  writes = List.filled_by(600, at => {
     offset -= 2 * if at == 0 { 1 } else { rng.between(1, widest) }
     Write { worker: 0, offset, bytes: rng.bytes(2), sequence: Int.max_value() }
   })
