@@ -52,13 +52,25 @@ pub inline fn Collapser.add(edit self, piece: Piece, emit: fn(Entry)) {
   if @pending.size == 2 * lookahead { @settle(lookahead, emit) }
 }
 
+// Whether it has found several series that are written in turn, which may go on.
+pub inline fn Collapser.is_cycling(self) -> Bool { @lanes.size > 1 }
+
+// Takes the worker's next piece only if it goes on with the cycle, which otherwise ends.
+pub inline fn Collapser.extend_cycle(edit self, piece: Piece, emit: fn(Entry)) -> Bool {
+  if not @is_cycling() { return false }
+  if @extend_lane(piece) { return true }
+
+  @close_lanes(emit)
+  false
+}
+
 // Emits the entries for all the pieces that are left.
 pub fn Collapser.finish(take self, emit: fn(Entry)) {
   @settle(0, emit)
   @close_lanes(emit)
 }
 
-fn Collapser.extend_lane(edit self, piece: Piece) -> Bool {
+inline fn Collapser.extend_lane(edit self, piece: Piece) -> Bool {
   if not @lanes[@turn].extend(piece) { return false }
   @turn = if @turn + 1 == @lanes.size { 0 } else { @turn + 1 }
   true
@@ -152,8 +164,9 @@ inline fn continues(pieces: [Piece], at: Int, lanes: Int) -> Bool {
 }
 
 pub inline fn is_stride(a: Piece, b: Piece, c: Piece) -> Bool {
-  b.sequence - a.sequence == c.sequence - b.sequence
-    and b.offset - a.offset == c.offset - b.offset
+  // Either of these may often hold by chance, so they share a branch.
+  (b.sequence - a.sequence == c.sequence - b.sequence)
+      & (b.offset - a.offset == c.offset - b.offset)
     and b.address - a.address == c.address - b.address
     and a.length == b.length == c.length
 }

@@ -11,7 +11,8 @@ import ./nester { Nester }
 import ./scatterer { Scatterer }
 import ./streak { Streak }
 
-// While the scatterer is running, the streak stays empty and pieces go straight past it.
+// While the scatterer is running or the collapser is cycling, pieces go straight to it, and the
+// stages before it stay empty.
 pub type Indexer {
   streak: Streak = Streak.new(),
   scatterer: Scatterer = Scatterer.new(),
@@ -19,11 +20,10 @@ pub type Indexer {
   nesting: Nesting = Nesting {},
 }
 
-type Nesting {
-  rows: Nester = Nester.new(),
-  layers: Nester = Nester.new(),
-  encoder: Encoder = Encoder.new(),
-}
+type Nesting { rows: Nester = Nester.new(), stacking: Stacking = Stacking {} }
+
+// `singles` counts the latest layers that are one piece each.
+type Stacking { layers: Nester = Nester.new(), singles: Int = 0, encoder: Encoder = Encoder.new() }
 
 pub fn Indexer.new() -> Indexer { Indexer {} }
 
@@ -39,8 +39,10 @@ fn Indexer.add_out_of_step(edit self, piece: Piece) {
     @streak.aim_at(piece)
     if @streak.extend(piece.offset, piece.length, piece.sequence) { return }
     @end_streak()
+    if @collapser.is_cycling() { @flush_scatterer() }
   }
 
+  if @collapser.extend_cycle(piece, entry => @nesting.add(entry)) { return }
   if @scatterer.is_running { @scatter(piece) } else { @streak.restart(piece) }
 }
 
@@ -55,9 +57,12 @@ fn Indexer.end_streak(edit self) {
 }
 
 inline fn Indexer.scatter(edit self, piece: Piece) {
-  if @scatterer.is_broken_by(piece) { @flush_scatterer() }
-  @scatterer.add(piece)
-  if @scatterer.is_full() { @empty_scatterer() }
+  if not @scatterer.extend(piece) {
+    @empty_scatterer()
+    @scatterer.restart(piece)
+  } else if @scatterer.is_full() {
+    @empty_scatterer()
+  }
 }
 
 fn Indexer.flush_scatterer(edit self) {
@@ -67,12 +72,18 @@ fn Indexer.flush_scatterer(edit self) {
 
 fn Indexer.empty_scatterer(edit self) {
   if @scatterer.empty_out(piece => @collapser.add(piece, entry => @nesting.add(entry))) {
-    @nesting.encoder.add_scatter(@scatterer.first, @scatterer.gaps)
+    @nesting.stacking.encoder.add_scatter(@scatterer.first, @scatterer.gaps)
   }
 }
 
-fn Nesting.add(edit self, row: Entry) {
-  @rows.add(Nest.of(row), layer => @layers.add(layer, nest => @encoder.add(nest)))
+fn Nesting.add(edit self, row: Entry) { @rows.add(Nest.of(row), layer => @stacking.add(layer)) }
+
+fn Stacking.add(edit self, layer: Nest) {
+  // If this many single pieces were part of a cycle, the first Nester would have found it.
+  @singles = if layer.is_single() { @singles + 1 } else { 0 }
+  if @singles > nester.max_lanes { return @encoder.add(layer) }
+
+  @layers.add(layer, nest => @encoder.add(nest))
 }
 
 // Returns the encoded index.
@@ -84,7 +95,11 @@ pub fn Indexer.finish(take self) -> List<u8> {
 }
 
 fn Nesting.finish(take self) -> List<u8> {
-  (take @rows).finish(layer => @layers.add(layer, nest => @encoder.add(nest)))
+  (take @rows).finish(layer => @stacking.add(layer))
+  (take @stacking).finish()
+}
+
+fn Stacking.finish(take self) -> List<u8> {
   (take @layers).finish(nest => @encoder.add(nest))
   (take @encoder).finish()
 }

@@ -11,6 +11,8 @@ pub fn Nest.of(entry: Entry) -> Nest {
   Nest { starts: Entry { first: entry.first }, step: entry.step, count: entry.count }
 }
 
+pub fn Nest.is_single(self) -> Bool { @count == 1 and @starts.count == 1 }
+
 pub fn Nest.row(self, index: Int) -> Entry {
   Entry { first: @starts.piece(index), step: @step, count: @count }
 }

@@ -10,7 +10,7 @@ import ./stack { Stack }
 
 // A frame has up to eight parts. One of three pieces makes two entries, if its first piece happens
 // to continue the stride before it.
-const max_lanes = 16
+pub const max_lanes = 16
 
 // Enough that a cycle which fills it isn't just a part of a longer one.
 const lookahead = 4 * max_lanes
@@ -57,6 +57,12 @@ fn Nester.settle(edit self, keep: Size, emit: fn(Nest)) {
     decreases @pending.size - done
 
     (lane_count, reach) = longest_cycle(@pending[done..])
+    if reach == 1 and done + 1 < @pending.size {
+      emit(@pending[done])
+      done += 1
+      continue
+    }
+
     for at in done..done + lane_count { @lanes.push(Stack.of(@pending[at])) }
     for at in done + lane_count..done + reach {
       if not @extend_lane(@pending[at]) { panic("each nest of a cycle extends its lane") }

@@ -13,68 +13,74 @@ const min_count = 64
 const probe_size = 16
 const max_pattern = 64
 
-// `offsets` has the latest pieces, which are like `first` and lie after it in the run. While it
-// `is_running`, they go on from a scatter that has been emptied out.
+// Unless it `is_empty`, it holds `first` and a piece after each of the gaps. `end` is where the
+// last piece ended. While it `is_running`, its pieces go on from a scatter that has been emptied
+// out.
 pub type Scatterer {
   pub readonly first: Piece = Piece { offset: 0, length: 1, sequence: 0, address: 0 },
-  offsets: List<Size> = [],
   pub readonly gaps: List<Size> = [],
-  end: Int = 0,
   pub readonly is_running: Bool = false,
+  is_empty: Bool = true,
+  end: Size = 0,
 }
 
 pub fn Scatterer.new() -> Scatterer { Scatterer {} }
 
-// If this is true, what it holds has to be emptied out before it takes the piece.
-pub inline fn Scatterer.is_broken_by(self, piece: Piece) -> Bool {
-  piece.offset < @end or piece.length != @first.length or piece.sequence != @first.sequence
-}
-
-pub inline fn Scatterer.is_full(self) -> Bool { @offsets.size == max_count }
-
-// Takes the piece that's next in the run.
-pub inline fn Scatterer.add(edit self, piece: Piece) {
-  if @offsets.is_empty() { @first = piece }
-  @offsets.push(piece.offset)
-  @end = piece.offset + piece.length
-}
-
-// Says whether the pieces that it holds make a scatter, which `first` and `gaps` then describe. If
-// they don't, it passes on each of them.
-pub inline fn Scatterer.empty_out(edit self, pass: fn(Piece)) -> Bool {
-  if @offsets.is_empty() { return false }
-
-  is_many = @offsets.size >= min_count
-  is_aligned = (is_many or @is_running) and find_gaps(@offsets, @first.length, edit @gaps)
-
-  // The pieces that end a scatter go with it, even if a pattern starts among them.
-  was_running = replace(edit @is_running, is_aligned and is_many and is_irregular(@gaps))
-  is_scatter = is_aligned and (was_running or @is_running)
-  if not is_scatter {
-    for index, offset in @offsets {
-      pass(Piece { ..@first, offset, address: @first.address + index * @first.length })
-    }
+// Takes the piece that's next in the run if it's like the last, and a whole number of slots past
+// it. Says whether it did.
+pub inline fn Scatterer.extend(edit self, piece: Piece) -> Bool {
+  distance = piece.offset - @end
+  if distance < 0 or piece.length != @first.length or piece.sequence != @first.sequence {
+    return false
   }
 
-  @offsets.clear()
-  is_scatter
+  gap = distance / piece.length
+  if gap * piece.length != distance { return false }
+
+  if @is_empty {
+    @hold(piece)
+  } else {
+    @gaps.push(gap)
+    @end = piece.offset + piece.length
+  }
+
+  true
+}
+
+// Takes any piece as its first. It has to have been emptied out.
+pub inline fn Scatterer.restart(edit self, piece: Piece) {
+  @stop()
+  @hold(piece)
+}
+
+inline fn Scatterer.hold(edit self, first: Piece) {
+  @gaps.clear()
+  (@first, @is_empty, @end) = (first, false, first.offset + first.length)
 }
 
 // Says that the next piece won't go on from those before.
 pub fn Scatterer.stop(edit self) { @is_running = false }
 
-// Sets `gaps` to the slots between each piece and the next, and says whether all those are whole.
-fn find_gaps(offsets: [Size], length: Size, edit gaps: List<Size>) -> Bool {
-  gaps.clear()
-  for at in 1..offsets.size {
-    distance = offsets[at] - offsets[at - 1]
-    slots = distance / length
-    if slots * length != distance { return false }
+pub inline fn Scatterer.is_full(self) -> Bool { @gaps.size == max_count - 1 }
 
-    gaps.push(slots - 1)
+// Says whether the pieces that it holds make a scatter, which `first` and `gaps` then describe. If
+// they don't, it passes on each of them.
+pub inline fn Scatterer.empty_out(edit self, pass: fn(Piece)) -> Bool {
+  if replace(edit @is_empty, true) { return false }
+
+  // The pieces that end a scatter go with it, even if a pattern starts among them.
+  was_running = replace(edit @is_running, @gaps.size >= min_count - 1 and is_irregular(@gaps))
+  if was_running or @is_running { return true }
+
+  var piece = copy @first
+  pass(piece)
+  for gap in @gaps {
+    piece.offset += (gap + 1) * piece.length
+    piece.address += piece.length
+    pass(piece)
   }
 
-  true
+  false
 }
 
 // Whether the gaps mostly differ from their neighbors, and neither end of them has a pattern.

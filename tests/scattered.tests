@@ -63,6 +63,17 @@ test "series with different steps that take turns up the file aren't taken for a
   expect File.open(write_runs(writes, 1)).index_size.entries == 3
 }
 
+test "a scatter may follow series that are written in turn, and they may follow it" {
+  var rng = random.new(1)
+  series = List.filled_by(each(200, 900), at => {
+    Write { worker: 0, offset: at % 2 * 50_000 + at / 2 * 6, bytes: rng.bytes(3), sequence: 1 }
+  })
+
+  scattered = Checkpoint { atoms: 3000, offset: 60_000 }.writes(edit rng)
+  later = series.map(write => Write { ..write, offset: write.offset + 70_000 })
+  expect expect_same_as_plain(series + scattered + later, workers).index_size.entries <= 20
+}
+
 // They overlap each other, may not line up, and have regular and stray writes over and under them.
 test "scattered checkpoints among other writes read back as the plain version says" (seed: u64) {
   var rng = random.new(seed), writes = List<Write>()
