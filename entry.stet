@@ -10,13 +10,6 @@ pub type Sequence = Int where it >= 0
 // run.
 pub data Piece { offset: Size, length: Length, sequence: Sequence, address: Size }
 
-// Returns the part of a piece that has a range of the file.
-pub fn Piece.between(self, from: Int, to: Int) -> Piece {
-  require @offset <= from < to <= @offset + @length
-
-  Piece { ..self, offset: from, length: to - from, address: @address + (from - @offset) }
-}
-
 // What changes from one piece of an entry to the next. Any of these may be zero or negative.
 pub data Step { offset: Int = 0, sequence: Int = 0, address: Int = 0 }
 

@@ -2,19 +2,16 @@
 // cut a repetition in two.
 
 import ./device { Run }
-import ./entry { Piece }
+import ./format { Index }
 import ./lattice { Lattice }
 import ./layer { Layer }
 import ./roster { Roster, Scattered }
 import ./sieve { Sieve }
-import ./stride { Rank, Stride }
-import ./sweep { Span, Sweep }
+import ./strays { Stray }
+import ./stride { Stride }
 
 // A single piece of up to this size is always a stray write.
 const small_piece = 4096
-
-// How many stray writes are resolved together.
-const stray_batch = 1024
 
 // How much of a large read each core takes at a time.
 const share_size = 512 << 10
@@ -23,8 +20,8 @@ const share_size = 512 << 10
 // scattered pieces that beat those. The bytes that stray writes win are in `patches`, or in
 // `contested` where a write's bytes had to be shared out with the base.
 //
-// `lattice` is a short cut into the base. Small reads that `strays` lets through go straight to
-// that or to a roster.
+// `lattice` is a short cut into the base. Small reads that `near_strays` lets through go straight
+// to that or to a roster.
 pub type Layout {
   pub readonly size: Size,
   base: Layer,
@@ -32,43 +29,40 @@ pub type Layout {
   patches: Layer = Layer.new(),
   contested: Layer = Layer.new(),
   lattice: Lattice = Lattice.empty(),
-  strays: Sieve = Sieve.new(0, 0),
+  near_strays: Sieve = Sieve.new(0, 0),
 }
 
-// The runs have to be in order of worker, and the scatters in order of worker and address.
-pub fn Layout.merge(
-  take strides: List<Stride>,
-  take scatters: List<Scattered>,
-  runs: [Run],
-) -> Layout {
-  rosters = roster.merge(scatters, runs, edit strides)
-
-  // A piece that's longer than any step may hide whole periods. As a patch, it would leave reads to
-  // copy all of those first.
-  var size = 0, longest_stray = small_piece
-  for each in rosters {
-    (size, longest_stray) = (each.end, max(longest_stray, each.length))
+// The runs and their indexes have to be in order of worker.
+pub fn Layout.merge(take indexes: List<Index>, runs: [Run]) -> Layout {
+  var regular = List<Stride>(), singles = List<Stray>(), scatters = List<Scattered>()
+  singles.reserve_exact(indexes.sum(index => index.nests.size))
+  scatters.reserve_exact(indexes.sum(index => index.scatters.size))
+  for worker, index in take indexes {
+    for scatter in index.scatters { scatters.push(Scattered { worker, scatter }) }
+    for nest in index.nests {
+      if nest.is_single() {
+        singles.push(Stray { worker, piece: nest.starts.first })
+      } else {
+        stride.add_strides(edit regular, worker, nest)
+      }
+    }
   }
 
-  for stride in strides {
-    size = max(size, stride.end())
-    if stride.row_step() is some(step) { longest_stray = max(longest_stray, step) }
-  }
-
-  var regular = strides.filter(stride => not is_stray(stride, longest_stray))
-  regular.sort_by_int(stride => stride.start())
-  strides.retain(stride => is_stray(stride, longest_stray))
+  rosters = roster.merge(scatters, runs, edit singles)
+  longest_stray = sort_out(edit regular, edit singles, rosters)
+  var size = rosters.last()?.end else 0
+  for each in regular { size = max(size, each.end()) }
+  for each in singles { size = max(size, each.end()) }
 
   var layout = Layout { size, base: Layer.of_winners(regular, size, _ => true), rosters }
-  newest = regular.map(stride => stride.newest()).max() else -1
-  layout.clear_beaten_slots(regular, newest, edit strides)
-  strides.sort_by_int(stride => stride.start())
-  undecided = layout.add_patches(regular, newest, strides)
+  newest = regular.map(each => each.newest()).max() else -1
+  layout.clear_beaten_slots(regular, newest, edit singles)
+  undecided = layout.add_patches(regular, newest, singles)
   layout.base.forget_owners()
   if not undecided.is_empty() {
     regular.append(undecided)
-    regular.sort_by_int(stride => stride.start())
-    layout.contested = Layer.of_winners(regular, size, stride => is_stray(stride, longest_stray))
+    regular.sort_by_int(each => each.start())
+    layout.contested = Layer.of_winners(regular, size, each => is_stray(each, longest_stray))
     layout.contested.forget_owners()
   }
 
@@ -76,77 +70,98 @@ pub fn Layout.merge(
   layout
 }
 
-fn is_stray(stride: Stride, longest: Int) -> Bool {
-  stride.piece_count() == 1 and stride.end() - stride.start() <= longest
+// Leaves the stray writes in `singles`, and all the rest in `regular`, in order. Returns the length
+// of the longest piece that counts as a stray.
+fn sort_out(edit regular: List<Stride>, edit singles: List<Stray>, rosters: [Roster]) -> Int {
+  // A piece that's longer than any step may hide whole periods. As a patch, it would leave reads to
+  // copy all of those first.
+  var longest = small_piece
+  for each in regular { longest = max(longest, each.row_step() else 0) }
+  for each in rosters { longest = max(longest, each.length) }
+
+  for each in regular {
+    if is_stray(each, longest) {
+      singles.push(Stray { worker: each.worker, piece: each.piece(0) })
+    }
+  }
+
+  regular.retain(each => not is_stray(each, longest))
+  for each in singles {
+    if each.piece.length > longest { regular.push(Stride.single(each.worker, each.piece)) }
+  }
+
+  singles.retain(each => each.piece.length <= longest)
+  regular.sort_by_int(each => each.start())
+  longest
+}
+
+fn is_stray(given: Stride, longest: Int) -> Bool {
+  given.piece_count() == 1 and given.end() - given.start() <= longest
 }
 
 // Leaves the rosters only the pieces that beat the base, whose latest sequence number is `newest`.
-fn Layout.clear_beaten_slots(edit self, regular: [Stride], newest: Int, edit strays: List<Stride>) {
+fn Layout.clear_beaten_slots(edit self, regular: [Stride], newest: Int, edit singles: List<Stray>) {
   for edit each in @rosters {
     if each.oldest() > newest { continue }
 
     @base.each_piece(regular, each.offset, each.end, (from, to, rank) => {
-      each.yield_to(from, to, rank, edit strays)
+      each.yield_to(from, to, rank, edit singles)
     })
   }
 }
 
 // Resolves the stray writes among themselves and with the rosters, and adds each winner that beats
 // the base too. Returns those that may beat it only in part.
-fn Layout.add_patches(edit self, regular: [Stride], newest: Int, strays: [Stride]) -> List<Stride> {
-  var sweep = Sweep.new(strays, 0), spans = List<Span>()
-  var parts = List<Piece>(), undecided = List<Stride>()
-  while sweep.position < @size {
-    spans.clear()
-    sweep.advance(@size, 2 * sweep.active.size + stray_batch, _ => true, edit spans)
-    for span in spans {
-      worker = strays[span.stride].worker
-      sequence = strays[span.stride].nest.starts.first.sequence
-      winner = Piece { offset: span.offset, length: span.length, sequence, address: span.address }
-      @find_parts_over_rosters(worker, winner, edit parts)
-      for piece in parts {
-        match if sequence > newest { Outcome.wins } else { @outcome(regular, worker, piece) } {
-          :wins => @patches.push(worker, piece)
-          :loses => {}
-          :unknown => undecided.push(Stride.single(worker, piece))
-        }
+fn Layout.add_patches(
+  edit self,
+  regular: [Stride],
+  newest: Int,
+  take singles: List<Stray>,
+) -> List<Stride> {
+  var parts = List<Stray>(), undecided = List<Stride>()
+  strays.each_winner(singles, winner => {
+    @find_parts_over_rosters(winner, edit parts)
+    for part in parts {
+      match if part.piece.sequence > newest { Outcome.wins } else { @outcome(regular, part) } {
+        :wins => @patches.push(part.worker, part.piece)
+        :loses => {}
+        :unknown => undecided.push(Stride.single(part.worker, part.piece))
       }
     }
-  }
+  })
 
   undecided
 }
 
 // Sets `parts` to what's left of a stray write once the rosters have taken the bytes that they win.
-fn Layout.find_parts_over_rosters(self, worker: Size, stray: Piece, edit parts: List<Piece>) {
+fn Layout.find_parts_over_rosters(self, stray: Stray, edit parts: List<Stray>) {
   parts.clear()
-  end = stray.offset + stray.length
-  var at = stray.offset
-  for each in roster.within(@rosters, stray.offset, end) {
-    if each.newest() < stray.sequence { continue }
+  var at = stray.piece.offset
+  for each in roster.within(@rosters, at, stray.end()) {
+    if each.newest() < stray.piece.sequence { continue }
 
-    each.each_better(stray.offset, end, Rank.of(worker, stray), (from, to) => {
+    each.each_better(stray.piece.offset, stray.end(), stray.rank(), (from, to) => {
       if from > at { parts.push(stray.between(at, from)) }
       at = to
     })
   }
 
-  if at < end { parts.push(stray.between(at, end)) }
+  if at < stray.end() { parts.push(stray.between(at, stray.end())) }
 }
 
 type Outcome = wins | loses | unknown
 
 // Compares a stray write with each piece of the base that's under it, unless it's too long for
 // that.
-fn Layout.outcome(self, regular: [Stride], worker: Size, stray: Piece) -> Outcome {
-  if stray.length > small_piece { return :unknown }
+fn Layout.outcome(self, regular: [Stride], stray: Stray) -> Outcome {
+  if stray.piece.length > small_piece { return :unknown }
 
   var lost = 0
-  @base.each_piece(regular, stray.offset, stray.offset + stray.length, (from, to, rank) => {
-    if rank.beats(Rank.of(worker, stray)) { lost += to - from }
+  @base.each_piece(regular, stray.piece.offset, stray.end(), (from, to, rank) => {
+    if rank.beats(stray.rank()) { lost += to - from }
   })
 
-  if lost == 0 { :wins } else if lost == stray.length { :loses } else { :unknown }
+  if lost == 0 { :wins } else if lost == stray.piece.length { :loses } else { :unknown }
 }
 
 fn Layout.add_short_cuts(edit self) {
@@ -158,10 +173,10 @@ fn Layout.add_short_cuts(edit self) {
     return
   }
 
-  var strays = Sieve.new(@size, @patches.extent_count() + @contested.extent_count())
-  @patches.each_range((from, to) => strays.mark(from, to))
-  @contested.each_range((from, to) => strays.mark(from, to))
-  @strays = strays
+  var marked = Sieve.new(@size, @patches.extent_count() + @contested.extent_count())
+  @patches.each_range((from, to) => marked.mark(from, to))
+  @contested.each_range((from, to) => marked.mark(from, to))
+  @near_strays = marked
 }
 
 // A roster's slot counts as an extent, unless it's empty.
@@ -172,7 +187,7 @@ pub fn Layout.extent_count(self) -> Size {
 
 // Fills `out` if it's small and there's a short cut to its bytes, and says whether it did.
 pub inline fn Layout.read_small(self, runs: [Run], offset: Size, edit out: [u8]) -> Bool {
-  if not (1 <= out.size <= sieve.max_read) or @strays.may_touch(offset) { return false }
+  if not (1 <= out.size <= sieve.max_read) or @near_strays.may_touch(offset) { return false }
   if @lattice.read(runs, offset, edit out) { return true }
 
   index = if @rosters.size == 1 { 0 } else { @rosters.partition_point(each => each.end <= offset) }

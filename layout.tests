@@ -1,17 +1,18 @@
-import ./entry { Entry, Step }
+import ./entry { Entry, Piece, Step }
+import ./format { Trailer }
 import ./nest { Nest }
 
 // Two workers take turns with pieces of 8 bytes, in three rows.
 fn layout_of(piece_step: Int, row_step: Int) -> Layout {
-  var strides = List<Stride>()
-  for worker in 0..2 {
+  indexes = List.filled_by(2, worker => {
     first = Piece { offset: 8 * worker, length: 8, sequence: 0, address: 0 }
     starts = Entry { first, step: Step { offset: row_step, address: 800 }, count: 3 }
-    step = Step { offset: piece_step, address: 8 }
-    stride.add_strides(edit strides, worker, Nest { starts, step, count: 100 })
-  }
+    nest = Nest { starts, step: Step { offset: piece_step, address: 8 }, count: 100 }
+    trailer = Trailer { worker, workers: 2, data_size: 2400, index_size: 0 }
+    Index { trailer, nests: [nest], scatters: [] }
+  })
 
-  Layout.merge(strides, [], [])
+  Layout.merge(indexes, [])
 }
 
 test "rows that are filled evenly have a lattice, unless they're too far apart for its numbers" {

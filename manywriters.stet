@@ -12,8 +12,6 @@ import ./entry { Piece }
 import ./format { Index, Trailer }
 import ./indexer { Indexer }
 import ./layout { Layout }
-import ./roster { Scattered }
-import ./stride { Stride }
 
 // One worker's blocks on the simulated device.
 pub type Run = device.Run
@@ -117,16 +115,7 @@ pub fn File.open(take runs: List<Run>) -> File fails OpenError {
   indexes.sort_by_int(index => index.trailer.worker)
   entries = indexes.sum(index => index.nests.size + index.scatters.size)
   bytes = indexes.sum(index => index.trailer.index_size)
-
-  var strides = List<Stride>(), scatters = List<Scattered>()
-  strides.reserve_exact(indexes.sum(index => index.nests.size))
-  scatters.reserve_exact(indexes.sum(index => index.scatters.size))
-  for worker, index in take indexes {
-    for each in index.nests { stride.add_strides(edit strides, worker, each) }
-    for scatter in index.scatters { scatters.push(Scattered { worker, scatter }) }
-  }
-
-  merged = Layout.merge(strides, scatters, ordered)
+  merged = Layout.merge(indexes, ordered)
   index_size = IndexSize { entries, bytes, extents: merged.extent_count() }
   File { runs: ordered, layout: merged, index_size }
 }

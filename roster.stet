@@ -8,7 +8,8 @@ import hint
 import ./device { Run }
 import ./entry { Length, Piece, Sequence }
 import ./seam
-import ./stride { Rank, Stride }
+import ./strays { Stray }
+import ./stride { Rank }
 
 // How many slots ahead a large read prefetches.
 const lead = 48
@@ -63,8 +64,8 @@ pub fn Roster.each_better(self, from: Int, to: Int, rank: Rank, visit: fn(Int, I
   }
 }
 
-// Empties the slots that lose bytes to a piece. Each that may still win some is added to `strays`.
-pub fn Roster.yield_to(edit self, from: Int, to: Int, rank: Rank, edit strays: List<Stride>) {
+// Empties the slots that lose bytes to a piece. Each that may still win some is added to `rest`.
+pub fn Roster.yield_to(edit self, from: Int, to: Int, rank: Rank, edit rest: List<Stray>) {
   (first, last) = @touching(from, to)
   for index in first..last {
     if @slots[index] == 0 { continue }
@@ -77,7 +78,7 @@ pub fn Roster.yield_to(edit self, from: Int, to: Int, rank: Rank, edit strays: L
     offset = @offset + index * @length
     if offset < from or offset + @length > to {
       piece = Piece { offset, length: @length, sequence: own.sequence, address: own.address }
-      strays.push(Stride.single(own.worker, piece))
+      rest.push(Stray { worker: own.worker, piece })
     }
   }
 }

@@ -16,7 +16,7 @@ pub data Scattered { worker: Size, scatter: Scatter }
 
 // Returns rosters that are in order and don't overlap. The pieces that don't fit one are added to
 // `rest`. The runs have to be in order of worker, and the scatters in order of worker and address.
-pub fn merge(take scatters: List<Scattered>, runs: [Run], edit rest: List<Stride>) -> List<Roster> {
+pub fn merge(take scatters: List<Scattered>, runs: [Run], edit rest: List<Stray>) -> List<Roster> {
   starts = group_starts(scatters)
   sort_if_needed(edit scatters, each => each.scatter.first.sequence)
   sort_if_needed(edit scatters, each => group_of(each, starts))
@@ -43,12 +43,7 @@ fn sort_if_needed(edit scatters: [Scattered], key: fn(Scattered) -> Int) {
   if not scatters.is_sorted_by(key) { scatters.sort_by_int(key) }
 }
 
-fn add_roster(
-  group: [Scattered],
-  runs: [Run],
-  edit rosters: List<Roster>,
-  edit rest: List<Stride>,
-) {
+fn add_roster(group: [Scattered], runs: [Run], edit rosters: List<Roster>, edit rest: List<Stray>) {
   if Roster.of(group, runs) is some(roster) { return rosters.push(roster) }
 
   for each in group { each.add_pieces(runs, edit rest) }
@@ -59,8 +54,8 @@ fn Scattered.lines_up(self, model: Piece) -> Bool {
   first.length == model.length and (first.offset - model.offset) % model.length == 0
 }
 
-fn Scattered.add_pieces(self, runs: [Run], edit strides: List<Stride>) {
-  @scatter.each_piece(runs[@worker].bytes, piece => strides.push(Stride.single(@worker, piece)))
+fn Scattered.add_pieces(self, runs: [Run], edit rest: List<Stray>) {
+  @scatter.each_piece(runs[@worker].bytes, piece => rest.push(Stray { worker: @worker, piece }))
 }
 
 // Returns where each group of scatters starts. Those in a group overlap, directly or through
