@@ -16,7 +16,9 @@ const min_column_periods = 4
 
 // Copies the written bytes from `offset` on into `out`, and leaves the gaps as they are. The runs
 // have to be in order of worker.
-pub fn Layer.copy_written(self, runs: [Run], offset: Int, edit out: [u8]) {
+pub inline fn Layer.copy_written(self, runs: [Run], offset: Int, edit out: [u8]) {
+  if @regions.is_empty() { return }
+
   var laps = List<Lap>()
   @copy_regions(@regions, edit laps, runs, offset, edit out)
 }

@@ -206,7 +206,8 @@ fn Layout.read_share(self, runs: [Run], offset: Size, edit out: [u8]) {
   end = offset + out.size
   rosters = roster.within(@rosters, offset, end)
   if not rosters.any(each => each.is_solid(offset, end)) {
-    if not @base.is_solid(offset, end) { out.fill(0) }
+    // Zeroing a few bytes is quicker than finding out whether they need it.
+    if out.size <= small_piece or not @base.is_solid(offset, end) { out.fill(0) }
     @base.copy_written(runs, offset, edit out)
   }
 
