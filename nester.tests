@@ -59,7 +59,7 @@ test "many nests of one shape are cut along their shortest side" {
     Nest { starts, step: Step { offset: 2, address: 1 }, count }
   })
 
-  var nester = Nester.new(), nests = List<Nest>()
+  var nester = Nester.new(min_layers: 17), nests = List<Nest>()
   for each in given { nester.add(each, nest => nests.push(nest)) }
   nester.finish(nest => nests.push(nest))
   expect pieces_of(nests) == pieces_of(given)

@@ -5,9 +5,6 @@
 import ./entry { Entry, Piece }
 import ./nest { Nest }
 
-// A few layers stay as they were written, since they may well be unrelated arrays.
-const few_layers = 16
-
 // Stands for a copy of `bottom` from each of the pieces of `starts`.
 pub data Stack { starts: Entry, bottom: Nest }
 
@@ -40,6 +37,10 @@ pub fn Stack.extend(edit self, nest: Nest) -> Bool {
   nest.has_shape_of(@bottom) and @starts.extend(nest.starts.first)
 }
 
+pub fn Stack.each_layer(self, emit: fn(Nest)) {
+  for index in 0..@starts.count { emit(@layer(index)) }
+}
+
 // Emits the same pieces as nests. An index has nothing deeper, so this cuts the stack into as few
 // slices as it can, which is just one if its layers are single rows.
 pub fn Stack.cut(self, emit: fn(Nest)) {
@@ -47,11 +48,9 @@ pub fn Stack.cut(self, emit: fn(Nest)) {
 
   // Its rows are along the longer side.
   base = if @bottom.count < @bottom.starts.count { @bottom.transposed() } else { @bottom }
-  if @starts.count <= max(base.starts.count, few_layers) {
-    for index in 0..@starts.count { emit(@layer(index)) }
-  } else {
-    for index in 0..base.starts.count { emit(@slice(base.row(index))) }
-  }
+  if @starts.count <= base.starts.count { return @each_layer(emit) }
+
+  for index in 0..base.starts.count { emit(@slice(base.row(index))) }
 }
 
 // Returns a row of the bottom layer, with the same row of all the others.
