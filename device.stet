@@ -62,7 +62,10 @@ pub inline fn Stream.write(edit self, bytes: [u8]) {
   claim @run.bytes.starts_with(old @run.bytes) and @run.block_size == old @run.block_size
 
   end = @filled + bytes.size
-  if end >= @block.size { return @write_past_block(bytes) }
+  if end >= @block.size {
+    hint.cold_path()
+    return @write_past_block(bytes)
+  }
 
   copy_piece(edit @block[@filled..end], bytes)
   @filled = end

@@ -36,7 +36,10 @@ pub fn Indexer.new() -> Indexer { Indexer {} }
 
 // Takes the worker's next piece, which lies right after the last one in the run.
 pub inline fn Indexer.add(edit self, piece: Piece) {
-  if not @streak.extend(piece.offset, piece.length, piece.sequence) { @add_out_of_step(piece) }
+  if not @streak.extend(piece.offset, piece.length, piece.sequence) {
+    hint.cold_path()
+    @add_out_of_step(piece)
+  }
 }
 
 fn Indexer.add_out_of_step(edit self, piece: Piece) {
