@@ -21,20 +21,28 @@ const cache_line = 64
 // One extent of every period in a read. In the first of them, it goes to `at` in the output.
 pub data Column { source: [u8], address: Size, step: Int, at: Int, length: Size }
 
-// The first and the last period may reach outside `out`.
-pub fn copy_columns(columns: [Column], periods: Size, period: Size, edit out: [u8]) {
+// Copies the columns that `column_at` gives. The first and the last period may reach outside `out`.
+pub fn copy_columns(
+  count: Size,
+  column_at: fn(Int) -> Column,
+  periods: Size,
+  period: Size,
+  edit out: [u8],
+) {
   require periods >= 2
 
-  is_narrow = periods - 2 >= tile_periods and columns.all(column => column.is_narrow())
-  for start in 0..columns.size by band_size {
-    band = columns[start..].first_items(band_size)
-    next = columns[start + band.size..].first_items(band_size)
-    for column in next {
+  var band = List<Column>(), next = List.filled_by(min(band_size, count), column_at)
+  for start in 0..count by band_size {
+    swap(edit band, edit next)
+    next.clear()
+    for index in start + band_size..min(start + 2 * band_size, count) {
+      column = column_at(index)
       column.source.prefetch(column.address)
       column.source.prefetch(column.address + (periods - 1) * column.step + column.length - 1)
+      next.push(column)
     }
 
-    if is_narrow {
+    if periods - 2 >= tile_periods and band.all(column => column.is_narrow()) {
       copy_narrow_band(band, next, start == 0, periods - 1, period, edit out)
     } else {
       copy_wide_band(band, next, start == 0, periods - 1, period, edit out)

@@ -89,8 +89,13 @@ fn Layer.copy_region(self, region: Region, laps: [Lap], runs: [Run], offset: Int
   first = max(offset - region.offset, 0) / period
   last = (offset + out.size - region.offset).ceil_div(period)
   if last - first >= min_column_periods {
-    first_period = @columns_of(region, first, laps, runs, offset - first * period)
-    return copy_columns(first_period, last - first, period, edit out)
+    return copy_columns(
+      region.last - region.first,
+      later => @column(region.first + later, first, laps, runs, offset - first * period),
+      last - first,
+      period,
+      edit out,
+    )
   }
 
   for number in first..last {
@@ -103,24 +108,15 @@ fn Region.is_short(self) -> Bool {
 }
 
 // `offset` is where the output would start if the period with this number were the first.
-fn Layer.columns_of(
-  self,
-  region: Region,
-  number: Int,
-  laps: [Lap],
-  runs: [Run],
-  offset: Int,
-) -> List<Column> {
-  List.filled_by(region.last - region.first, later => {
-    extent = @extents[region.first + later]
-    Column {
-      source: runs[extent.worker].bytes,
-      address: @address(region.first + later, number, laps),
-      step: extent.address_step,
-      at: extent.offset - offset,
-      length: extent.length,
-    }
-  })
+fn Layer.column(self, index: Size, number: Int, laps: [Lap], runs: [Run], offset: Int) -> Column {
+  extent = @extents[index]
+  Column {
+    source: runs[extent.worker].bytes,
+    address: @address(index, number, laps),
+    step: extent.address_step,
+    at: extent.offset - offset,
+    length: extent.length,
+  }
 }
 
 // Copies `count` periods whose inner regions are all short, one extent of every period and then the
