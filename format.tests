@@ -94,7 +94,7 @@ test "rows of one shape are stored once, and read back as one nest" {
   rows = List.filled_by(nest.starts.count, index => nest.row(index))
   var nester = Nester.new(), nests = List<Nest>()
   for row in rows { nester.add(Nest.of(row), each => nests.push(each)) }
-  nester.finish(each => nests.push(each))
+  nester.flush(each => nests.push(each))
   expect nests == [nest] and decode(run_of(nest)).nests == [nest]
 }
 

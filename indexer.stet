@@ -94,6 +94,9 @@ fn Stacking.add(edit self, layer: Nest) {
   if @singles > nester.max_lanes { return @encoder.add(layer) }
 
   @layers.add(layer, nest => @encoder.add(nest))
+
+  // Entries take fewer bytes if they stay in order.
+  if @singles == nester.max_lanes { @layers.flush(nest => @encoder.add(nest)) }
 }
 
 // Returns the encoded index.
@@ -105,11 +108,11 @@ pub fn Indexer.finish(take self) -> List<u8> {
 }
 
 fn Nesting.finish(take self) -> List<u8> {
-  (take @rows).finish(layer => @stacking.add(layer))
+  @rows.flush(layer => @stacking.add(layer))
   (take @stacking).finish()
 }
 
 fn Stacking.finish(take self) -> List<u8> {
-  (take @layers).finish(nest => @encoder.add(nest))
+  @layers.flush(nest => @encoder.add(nest))
   (take @encoder).finish()
 }

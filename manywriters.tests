@@ -26,11 +26,7 @@ test "a write that's out of range is refused, and leaves nothing in the run" {
 
 // A checksum is no defense against a faulty or hostile writer. The forged index may be a valid one
 // for another file, so all that can be expected is that it's refused, or reads only the run's data.
-test "an index with any byte forged under a right checksum is refused or safe to read" {
-  var writer = Writer.new(0, 1, block_size: 1)
-  for at in 0..6 * 20 { writer.write(at / 20 * 30 + at % 20 * 3, "dd", at) }
-  writer.write(7, "ddd", 50)
-  run = writer.close().bytes
+fn expect_safe_when_forged(run: [u8]) {
   trailer = format.decode(run).trailer
 
   var index = copy run[trailer.data_size..][..trailer.index_size]
@@ -42,6 +38,26 @@ test "an index with any byte forged under a right checksum is refused or safe to
   }
 
   expect file.read(0, 100_000).all(byte => byte == 'd' or byte == 0)
+}
+
+test "an index with any byte forged under a right checksum is refused or safe to read" {
+  var writer = Writer.new(0, 1, block_size: 1)
+  for at in 0..6 * 20 { writer.write(at / 20 * 30 + at % 20 * 3, "dd", at) }
+  writer.write(7, "ddd", 50)
+  expect_safe_when_forged(writer.close().bytes)
+}
+
+test "a scatter with any byte forged under a right checksum is refused or safe to read" {
+  var writer = Writer.new(0, 1, block_size: 1), offset = 0
+  for at in 0..70 {
+    offset += 2 * (1 + at * at * at % 71 % 4)
+    writer.write(offset, "dd", 1)
+  }
+
+  writer.write(7, "ddd", 1)
+  run = writer.close().bytes
+  expect format.decode(run).scatters.size == 1
+  expect_safe_when_forged(run)
 }
 
 test "errors say what's wrong, and with which run" {

@@ -37,8 +37,8 @@ pub fn Nester.add(edit self, nest: Nest, emit: fn(Nest)) {
   if @pending.size == 2 * lookahead { @settle(lookahead, emit) }
 }
 
-// Emits all that are left.
-pub fn Nester.finish(take self, emit: fn(Nest)) {
+// Emits all that it holds.
+pub fn Nester.flush(edit self, emit: fn(Nest)) {
   @settle(0, emit)
   @close_lanes(emit)
 }

@@ -16,7 +16,7 @@ fn pieces_of(nests: [Nest]) -> List<Piece> {
 fn nested(entries: [Entry]) -> List<Nest> {
   var nester = Nester.new(), nests = List<Nest>()
   for entry in entries { nester.add(Nest.of(entry), nest => nests.push(nest)) }
-  nester.finish(nest => nests.push(nest))
+  nester.flush(nest => nests.push(nest))
   expect pieces_of(nests) == pieces_of(entries.map(entry => Nest.of(entry)))
   nests
 }
@@ -61,7 +61,7 @@ test "many nests of one shape are cut along their shortest side" {
 
   var nester = Nester.new(min_layers: 17), nests = List<Nest>()
   for each in given { nester.add(each, nest => nests.push(nest)) }
-  nester.finish(nest => nests.push(nest))
+  nester.flush(nest => nests.push(nest))
   expect pieces_of(nests) == pieces_of(given)
   expect nests.size == if layers <= 16 { layers } else { min(layers, min(rows, count)) }
 }

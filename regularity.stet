@@ -58,8 +58,13 @@ fn Layer.nested_lattice(self, blocks: [Region]) -> Lattice? {
 fn longest_row(regions: [Region]) -> [Region]? {
   var longest: [Region]? = none, size = 0, first = 0
   for at, region in regions {
+    if region.is_plain() or (region.inner.is_empty() and region.has_gaps) {
+      first = at + 1
+      continue
+    }
+
     if at > first and not region.is_next_block(regions[at - 1]) { first = at }
-    if not region.is_plain() and region.end - regions[first].offset > size {
+    if region.end - regions[first].offset > size {
       (longest, size) = (regions[first..=at], region.end - regions[first].offset)
     }
   }
@@ -93,7 +98,6 @@ fn level_of(blocks: [Region], origin: Int, cells: Int) -> Level? {
 
 fn Layer.is_filled_evenly(self, region: Region, length: Int) -> Bool {
   region.inner.is_empty()
-    and not region.has_gaps
     and @extents[region.first..region.last].all(extent => extent.length == length)
 }
 

@@ -29,6 +29,19 @@ pub fn Scatterer.new() -> Scatterer { Scatterer {} }
 // Takes the piece that's next in the run if it's like the last, and a whole number of slots past
 // it. Says whether it did.
 pub inline fn Scatterer.extend(edit self, piece: Piece) -> Bool {
+  claim if result {
+    piece.length == @first.length and piece.sequence == @first.sequence
+  }
+
+  claim if result and not old @is_empty {
+    @first == old @first
+      and @gaps.size == old @gaps.size + 1
+      and @gaps.starts_with(old @gaps)
+      and piece.offset == old @end + @gaps[old @gaps.size] * piece.length
+  }
+
+  claim if result { @end == piece.offset + piece.length } else { self == old self }
+
   distance = piece.offset - @end
   if distance < 0 or piece.length != @first.length or piece.sequence != @first.sequence {
     return false

@@ -1,10 +1,10 @@
 // Tells, with one bit, that a small read is nowhere near a stray write.
 
 // The longest read that it can answer for.
-pub const max_read = 512
+pub const max_read = 128
 
-// With this many bits for each stray write, about one read in a hundred is a false alarm.
-const bits_for_each = 128
+// With this many bits for each stray write, under one read in a hundred is a false alarm.
+const bits_for_each = 256
 
 type Shift = Int where 0 <= it <= 56
 

@@ -75,6 +75,12 @@ pub fn Streak.step(self) -> Step {
 
 // Returns its pieces, if it has any, and is then empty.
 pub inline fn Streak.end(edit self) -> Entry? {
+  claim @count == 0
+  claim match result {
+    some(ended) => ended == Entry { first: old @first, step: (old self).step(), count: old @count }
+    none => old @count == 0
+  }
+
   if @count == 0 { return none }
 
   ended = Entry { first: @first, step: @step(), count: @count }

@@ -75,7 +75,7 @@ pub fn grids(starts: [Int], side: Int) -> List<Write> {
 pub fn expect_small_reads_same_as_plain(writes: [Write], workers: Size) {
   file = File.open(write_runs(writes, workers, block_size: 1))
   expected = plain_file(writes)
-  for size in [1, 2, 7, 24, 32, 33, 512] {
+  for size in [1, 2, 7, 24, 32, 33, 128, 129] {
     for offset in 0..=expected.size {
       var out = List.filled(size, u8(0xee))
       filled = file.read_into(offset, edit out)

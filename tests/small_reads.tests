@@ -31,7 +31,7 @@ test "small reads of grids are as the plain version says" {
 }
 
 test "a small read sees a stray write, however little of it the read touches" {
-  offset = each(0, 511, 512, 1030, 2047, 2390)
+  offset = each(0, 127, 128, 511, 512, 1030, 2047, 2390)
   stray = Write { worker: 1, offset, bytes: List.filled(each(1, 30), u8(7)), sequence: each(0, 9) }
   expect_small_reads_same_as_plain(frames(1, 0, 100, 24) + [stray], 3)
 }
