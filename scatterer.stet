@@ -13,21 +13,23 @@ const min_count = 64
 const probe_size = 16
 const max_pattern = 64
 
-// Unless it `is_empty`, it holds `first` and a piece after each of the gaps. `end` is where the
-// last piece ended. While it `is_running`, its pieces go on from a scatter that has been emptied
-// out.
+// Unless it `is_empty`, it holds `first` and a piece after each of the gaps. The last piece ended
+// at `end` in the file and `run_end` in the run. While it `is_running`, its pieces go on from a
+// scatter that has been emptied out.
 pub type Scatterer {
   pub readonly first: Piece = Piece { offset: 0, length: 1, sequence: 0, address: 0 },
   pub readonly gaps: List<Size> = [],
   pub readonly is_running: Bool = false,
   is_empty: Bool = true,
   end: Size = 0,
+  run_end: Int = 0,
 }
+  claim @is_empty or @run_end == @first.address + (@gaps.size + 1) * @first.length
 
 pub fn Scatterer.new() -> Scatterer { Scatterer {} }
 
-// Takes the piece that's next in the run if it's like the last, and a whole number of slots past
-// it. Says whether it did.
+// Takes a piece if it's like the last, next to it in the run, and a whole number of slots past it
+// in the file. Says whether it did.
 pub inline fn Scatterer.extend(edit self, piece: Piece) -> Bool {
   claim if result {
     piece.length == @first.length and piece.sequence == @first.sequence
@@ -37,15 +39,15 @@ pub inline fn Scatterer.extend(edit self, piece: Piece) -> Bool {
     @first == old @first
       and @gaps.size == old @gaps.size + 1
       and @gaps.starts_with(old @gaps)
+      and piece.address == @first.address + @gaps.size * piece.length
       and piece.offset == old @end + @gaps[old @gaps.size] * piece.length
   }
 
   claim if result { @end == piece.offset + piece.length } else { self == old self }
 
   distance = piece.offset - @end
-  if distance < 0 or piece.length != @first.length or piece.sequence != @first.sequence {
-    return false
-  }
+  if distance < 0 or piece.address != @run_end { return false }
+  if piece.length != @first.length or piece.sequence != @first.sequence { return false }
 
   gap = distance / piece.length
   if gap * piece.length != distance { return false }
@@ -54,7 +56,7 @@ pub inline fn Scatterer.extend(edit self, piece: Piece) -> Bool {
     @hold(piece)
   } else {
     @gaps.push(gap)
-    @end = piece.offset + piece.length
+    (@end, @run_end) = (piece.offset + piece.length, piece.address + piece.length)
   }
 
   true
@@ -68,7 +70,8 @@ pub inline fn Scatterer.restart(edit self, piece: Piece) {
 
 inline fn Scatterer.hold(edit self, first: Piece) {
   @gaps.clear()
-  (@first, @is_empty, @end) = (first, false, first.offset + first.length)
+  (@first, @is_empty) = (first, false)
+  (@end, @run_end) = (first.offset + first.length, first.address + first.length)
 }
 
 // Says that the next piece won't go on from those before.
