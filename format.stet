@@ -202,12 +202,7 @@ fn decode_scatter(edit input: Cursor, previous: Piece, run: [u8]) -> Scatter {
   bits = scatter.Bits.of(input.u8()) else fail Fault.damaged
   gaps_at = run.size - trailer_size - input.remaining()
   _ = input.bytes(scatter.packed_size(count, bits))
-
-  var skipped = i128(0)
-  packed = run[gaps_at..]
-  for index in 0..count - 1 { skipped += i128(scatter.gap_after(packed, bits, index)) }
-  slots = Size.of(skipped + i128(count)) else fail Fault.damaged
-  end = Size.of(i128(first.offset) + i128(slots) * i128(first.length)) else fail Fault.damaged
+  end = scatter.end_of(first, count, bits, run[gaps_at..]) else fail Fault.damaged
   Scatter { first, count, bits, gaps_at, end }
 }
 

@@ -46,6 +46,17 @@ pub inline fn gap_after(packed: [u8], bits: Bits, index: Index) -> u64 {
   (packed.load_le64(index * bits / 8) >> (index * bits % 8)) & ((u64(1) << bits) - 1)
 }
 
+// Returns where a scatter with these gaps ends in the file, or none if that's out of range or they
+// are cut short.
+pub fn end_of(first: Piece, count: Count, bits: Bits, packed: [u8]) -> Size? {
+  if packed.size < packed_size(count, bits) + 8 { return none }
+
+  var skipped = i128(0)
+  for index in 0..count - 1 { skipped += i128(gap_after(packed, bits, index)) }
+  slots = try Size.of(skipped + i128(count))
+  Size.of(i128(first.offset) + i128(slots) * i128(first.length))
+}
+
 // Visits the index and the slot of each piece that's in a slot from 0 up to `end`, if the first is
 // in `start`.
 pub inline fn Scatter.each_slot(self, run: [u8], start: Int, end: Size, visit: fn(Index, Size)) {
@@ -63,6 +74,9 @@ pub fn Scatter.prefetch(self, run: [u8]) {
 }
 
 pub fn Scatter.each_piece(self, run: [u8], visit: fn(Piece)) {
+  // This has to be the run that it was decoded from.
+  require @gaps_at <= run.size and end_of(@first, @count, @bits, run[@gaps_at..]) == @end
+
   @each_slot(run, 0, @end, (index, slot) => {
     offset = @first.offset + slot * @first.length
     visit(Piece { ..@first, offset, address: @first.address + index * @first.length })
