@@ -15,7 +15,8 @@
 9. Runs that an earlier version saved still open, and read the same.
 
 ## Other rules
-- The regular patterns are strides, strides of strides, up to 16 strides written in turn, and trajectories. Uneven sequence numbers aren't regular.
+- The regular patterns are strides, strides of strides, up to 16 strides written in turn, blocks of several grids, and trajectories. Uneven sequence numbers aren't regular.
+- `index_size` counts a scatter as one entry, and each scattered piece that shows in the open file as one extent.
 - A file ends at its last written byte. An empty write doesn't extend it, though it's still refused if it's out of range.
 - `read_into` leaves the part of its buffer that's past the end of the file as it was.
 - A run has no fixed capacity, and the workers of one file may use different block sizes.

@@ -21,7 +21,7 @@ fn main() {
 }
 ```
 
-Writers share nothing, so each can run on its own core, as in demo/main.stet. Build that with `stet build demo/main.stet -o tmp/demo`.
+Writers share nothing, so each can run on its own core, as in demo/main.stet. Build that with `stet build demo/main.stet -o tmp/demo`. Opening, and a read of 1 MiB or more, use idle cores by themselves.
 
 | Call | What it does |
 |-|-|
@@ -36,18 +36,22 @@ Writers share nothing, so each can run on its own core, as in demo/main.stet. Bu
 Where writes overlap, the later sequence number wins, byte by byte. A tie goes to the higher worker, and then to that worker's later write. Gaps read as zeros.
 
 ## What collapses
-**Give a whole checkpoint one sequence number, or numbers that step evenly.** An entry has to reproduce precedence exactly, so numbers from a clock or a raced-for counter cost an entry for each piece. So does any other irregular piece, and the file is still right.
+**Give a whole checkpoint one sequence number, or numbers that step evenly.** An entry has to reproduce precedence exactly, so numbers from a clock or a raced-for counter cost an entry for each piece. So does any other irregular piece that isn't in the table below, and the file is still right.
 
 | A worker writes | Its entries |
 |-|-|
 | Three or more pieces of one length, evenly spaced, forward or backward | 1 |
 | Up to 16 such series in turn, such as x, y and z | At most 1 for each |
 | Three or more evenly spaced rows of such pieces, as in its block of a 3D grid | 1 |
+| Its blocks of up to 16 grids, a row of each in turn | Usually 1 for each grid, if a block has over 16 planes of over 16 rows |
 | A trajectory | Usually 1 for each part |
+| A scatter | 1 for each 512 pieces, and a byte or two for each piece |
 
 In a **trajectory,** each worker writes the same parts, up to eight, in the same order in every frame. A part is one piece, such as a header, or three or more evenly spaced pieces of one length. The frames are evenly spaced, and their sequence numbers are the same or step evenly. A part that happens to line up with its neighbor can cost another entry or two, and so can a few short series in turn among other writes.
 
-The merged index stays compressed too. Where strides repeat, only one period is resolved and kept, and the same goes for the atoms inside that frame. So a checkpoint has about one extent for each worker, and a trajectory has one for each worker and part. Parts that overlap or cut across each other cost more, but that doesn't keep growing with the frames either. An extent takes 40 bytes, or 48 inside a frame.
+In a **scatter,** a worker writes 64 or more pieces of one length and one sequence number up the file, at uneven gaps that are multiples of that length. That's what it does if it owns atoms by where they are in space. Once the file is open, each such piece is an extent of only 4 bytes, as is each unwritten place among them. That holds as long as the workers' scatters line up, and fill an eighth of their stretch of the file. Otherwise each piece is an ordinary extent.
+
+The merged index stays compressed too. Where strides repeat, only one period is resolved and kept, and the same goes for the atoms inside that frame. So a checkpoint has about one extent for each worker, and a trajectory has one for each worker and part. Parts that overlap or cut across each other cost more, but that doesn't keep growing with the frames either. An extent takes 40 bytes, or 48 inside a frame, and 24 more in the most regular part of the file.
 
 | A correction | Its extents |
 |-|-|
@@ -60,31 +64,34 @@ A frame's worth is an extent for each worker and part. So with a header and an a
 **These still don't collapse,** though they read back right:
 - Uneven sequence numbers, or frames that are unevenly spaced or change their shape, cost entries for each piece or frame.
 - A frame of more than 16 parts may cost entries for each frame. Between 9 and 16 usually collapse.
-- A pattern that's nested three deep, such as a block of a 3D grid in every frame, costs an entry for each row of one frame if there are at most 16, and otherwise some for each frame.
+- A pattern that's nested three deep, such as a block of a 3D grid in every frame, costs up to an entry and an extent for each plane of the block. One that's nested deeper costs some for each frame.
+- Pieces at uneven gaps cost an entry each if they come out of order, take turns among several arrays, or differ in length.
 - Strides that overlap with no common period cost an extent for each piece.
 
 ## Speed
-bench/main.stet has 512 workers write 1 GiB, on four cores, and reads it back on one. Build it with `stet build bench/main.stet -o tmp/bench`, and run `tmp/bench 1024`.
+bench/load.stet has 512 workers write each of four files on four cores. It then opens the file, reads it whole in reads of 4 MiB, and reads 24 bytes at a million random places. Build it with `stet build bench/load.stet -o tmp/load`. These are medians on a shared machine, where one run may differ by half.
 
-| Checkpoint | Pieces | Index | Write | Open | Read all |
-|-|-:|-:|-:|-:|-:|
-| 64-byte pieces | 17 million | 8 KB | 0.1 s | 0.7 ms | 0.1 s |
-| 8-byte pieces | 134 million | 7 KB | 0.3 s | 0.7 ms | 0.4 s |
-| 64-byte pieces, and 1,024 stray writes | 17 million | 19 KB | 0.1 s | 70 ms | 0.1 s |
-| 256-byte pieces, with irregular sequence numbers | 4 million | 46 MB | 0.1 s | 860 ms | 0.3 s |
-| A trajectory of 874 frames, each with a header | 45 million | 10 KB | 0.2 s | 0.7 ms | 0.2 s |
+| File | Size | Index | Write | Open | Read all | Small reads | Peak memory |
+|-|-:|-:|-:|-:|-:|-:|-:|
+| A checkpoint of 44 million atoms | 1,007 MiB | 7 KB | 135 ms | 0.5 ms | 113 ms | 310 ms | 1,018 MiB |
+| A trajectory of 800 frames, and 10,240 corrections | 938 MiB | 102 KB | 151 ms | 2 ms | 125 ms | 339 ms | 950 MiB |
+| Three 3D grids, in blocks | 998 MiB | 36 KB | 151 ms | 2 ms | 107 ms | 389 ms | 1,011 MiB |
+| 10 million atoms with random owners | 229 MiB | 15 MB | 104 ms | 37 ms | 83 ms | 275 ms | 313 MiB |
+
+Small reads are quickest through `read_into` with an array, in a scatter or where pieces of one length repeat with no gaps. Elsewhere they take about twice as long, and ten times among millions of irregular pieces. bench/main.stet times other patterns, in a file of as many MiB as its argument says. Its 4 million pieces with irregular sequence numbers take 1.6 s to open.
 
 ## What's proved
 - Writing is sequential. A run holds only whole blocks, a written block never changes, and each write's bytes go right after those of the last.
 - A write is refused exactly when it's out of range, and then it changes nothing.
-- An entry takes a piece, or a row of them, only if it reproduces the offsets, lengths and sequence numbers exactly, and that leaves its earlier pieces as they were.
+- A stride takes a piece, or a row or a layer of them, only if it reproduces the offsets, lengths and sequence numbers exactly, and that leaves its earlier pieces as they were.
+- A scatter takes a piece only if it has the same length and sequence number, and notes the gap from the last one exactly.
 - When two writes are compared, the later sequence number wins, and ties are broken consistently.
 - Decoding a run never panics, whatever its bytes, and an index that's accepted points only into that run's data.
 
 ## What's only tested
-- That the file reads back right. Getting every piece into the index, storing it, merging, resolving overlaps and reading zeros in gaps are compared with a plain flat buffer, on generated writes. That code's indexes and sums are checked at run time.
-- That regular checkpoints and trajectories have small indexes, up to 61 million pieces from 512 workers, and what corrections cost. The time to open is only measured.
+- That the file reads back right. Getting every piece into the index, cutting layers into entries, storing those, merging, resolving overlaps, the short cuts for reading and the zeros in gaps are compared with a plain flat buffer, on generated writes. That code's indexes and sums are checked at run time.
+- That regular checkpoints, grids, trajectories and scatters have small indexes, up to 61 million pieces from 512 workers, and what corrections cost. The time to open is only measured.
 - That runs which the first version saved still read the same.
 - That a missing, repeated or unfinished run is refused, and so is an index with any bit flipped.
 
-The checksum covers the index and not the data, so that opening needn't read the data. Runs don't name their file, so keep those of different files apart. The layout of a run is at the top of format.stet.
+The checksum covers the index and not the data, so that opening needn't read the data. Runs don't name their file, so keep those of different files apart. The layout of a run is at the top of format.stet. Versions from before scatters refuse a run that has one, as damaged.

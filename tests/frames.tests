@@ -96,14 +96,15 @@ test "a correction that's longer than any step of a small trajectory is still on
   expect index_of(drawn, writes + [correction]).extents == index_of(drawn, writes).extents + 1
 }
 
-// This is nested too deep to collapse across frames, but the rows of each frame still do.
-test "a frame of many rows costs an extent for each worker, and not for each piece" {
+// This is nested too deep for one entry, but each row collapses across the frames.
+test "a frame of many rows costs an entry and an extent for each row, however many frames" {
   workers = List.filled_by(2, worker => List.filled_by(17, row => {
     Part { offset: 100 * row + 2 * worker, length: 2, count: 20, step: 4 }
   }))
 
   drawn = Trajectory { workers, spacing: 2001 }
-  expect index_of(drawn, drawn.writes(50)).extents <= 2 * 50
+  index = index_of(drawn, drawn.writes(each(25, 50)))
+  expect index.entries == 2 * 17 and index.extents == 2 * 17
 }
 
 // Four such arrays look like 16 series that are written in turn, until the fifth arrives.
