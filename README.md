@@ -69,14 +69,14 @@ A frame's worth is an extent for each worker and part. So with a header and an a
 - Strides that overlap with no common period cost an extent for each piece.
 
 ## Speed
-bench/load.stet has 512 workers write each of four files on four cores. It then opens the file, reads it whole in reads of 4 MiB, and reads 24 bytes at a million random places. Build it with `stet build bench/load.stet -o tmp/load`. These are medians on a shared machine, where one run may differ by half.
+bench/load.stet has 512 workers write each of four files on four cores. It then opens the file, reads it whole in reads of 4 MiB, and reads 24 bytes at a million random places. Build it with `stet build bench/load.stet -o tmp/load`. These are medians on a busy shared machine, and a quiet one takes about two thirds as long.
 
 | File | Size | Index | Write | Open | Read all | Small reads | Peak memory |
 |-|-:|-:|-:|-:|-:|-:|-:|
-| A checkpoint of 44 million atoms | 1,007 MiB | 7 KB | 135 ms | 0.5 ms | 113 ms | 310 ms | 1,018 MiB |
-| A trajectory of 800 frames, and 10,240 corrections | 938 MiB | 102 KB | 151 ms | 2 ms | 125 ms | 339 ms | 950 MiB |
-| Three 3D grids, in blocks | 998 MiB | 36 KB | 151 ms | 2 ms | 107 ms | 389 ms | 1,011 MiB |
-| 10 million atoms with random owners | 229 MiB | 15 MB | 104 ms | 37 ms | 83 ms | 275 ms | 313 MiB |
+| A checkpoint of 44 million atoms | 1,007 MiB | 7 KB | 194 ms | 1 ms | 195 ms | 329 ms | 1,018 MiB |
+| A trajectory of 800 frames, and 10,240 corrections | 938 MiB | 102 KB | 179 ms | 2 ms | 203 ms | 367 ms | 950 MiB |
+| Three 3D grids, in blocks | 998 MiB | 36 KB | 177 ms | 3 ms | 175 ms | 354 ms | 1,011 MiB |
+| 10 million atoms with random owners | 229 MiB | 15 MB | 81 ms | 39 ms | 89 ms | 351 ms | 313 MiB |
 
 Small reads are quickest through `read_into` with an array, in a scatter or where pieces of one length repeat with no gaps. Elsewhere they take about twice as long, and ten times among millions of irregular pieces. bench/main.stet times other patterns, in a file of as many MiB as its argument says. Its 4 million pieces with irregular sequence numbers take 1.6 s to open.
 

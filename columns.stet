@@ -4,8 +4,6 @@
 // cache and the TLB on every one. So these take a band of a few columns down through all the
 // periods, while they prefetch the next band.
 
-import hint
-
 const band_size = 16
 
 // Narrow columns are copied this many periods at a time. If a period is a multiple of 4 KB, more
@@ -78,8 +76,6 @@ fn copy_narrow_band(
 ) {
   require end > tile_periods
 
-  hint.no_inline()
-
   for start in 1..end by tile_periods {
     // The last tile overlaps the one before it, so that it's whole.
     first = min(start, end - tile_periods)
@@ -121,8 +117,6 @@ fn copy_wide_band(
   period: Size,
   edit out: [u8],
 ) {
-  hint.no_inline()
-
   for number in 1..end {
     for index, column in band {
       if is_first { column.prefetch(number + lead) }

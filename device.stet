@@ -3,8 +3,6 @@
 
 must only panic explicitly
 
-import hint
-
 pub type BlockSize = Size where it >= 1
 
 pub const default_block_size = 4096
@@ -62,10 +60,7 @@ pub inline fn Stream.write(edit self, bytes: [u8]) {
   claim @run.bytes.starts_with(old @run.bytes) and @run.block_size == old @run.block_size
 
   end = @filled + bytes.size
-  if end >= @block.size {
-    hint.cold_path()
-    return @write_past_block(bytes)
-  }
+  if end >= @block.size { return @write_past_block(bytes) }
 
   copy_piece(edit @block[@filled..end], bytes)
   @filled = end
@@ -86,8 +81,6 @@ fn Stream.write_past_block(edit self, bytes: [u8]) {
   require @filled + bytes.size >= @block.size
   claim @written() == (old self).written() + bytes
   claim @run.bytes.starts_with(old @run.bytes) and @run.block_size == old @run.block_size
-
-  hint.no_inline()
 
   room = @block.size - @filled
   @block[@filled..].copy_from(bytes[..room])

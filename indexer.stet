@@ -1,8 +1,6 @@
 // Turns one worker's pieces into its index. Each stage passes on what it can't collapse further:
 // the Streak, the Scatterer, the Collapser, two Nesters and then the Encoder.
 
-import hint
-
 import ./collapser { Collapser }
 import ./entry { Entry, Piece }
 import ./format { Encoder }
@@ -36,15 +34,10 @@ pub fn Indexer.new() -> Indexer { Indexer {} }
 
 // Takes the worker's next piece, which lies right after the last one in the run.
 pub inline fn Indexer.add(edit self, piece: Piece) {
-  if not @streak.extend(piece.offset, piece.length, piece.sequence) {
-    hint.cold_path()
-    @add_out_of_step(piece)
-  }
+  if not @streak.extend(piece.offset, piece.length, piece.sequence) { @add_out_of_step(piece) }
 }
 
 fn Indexer.add_out_of_step(edit self, piece: Piece) {
-  hint.no_inline()
-
   if @streak.count > 0 {
     @streak.aim_at(piece)
     if @streak.extend(piece.offset, piece.length, piece.sequence) { return }

@@ -5,7 +5,6 @@
 
 pub module
 
-import hint
 import parallel
 import ./device { Stream }
 import ./entry { Piece }
@@ -164,15 +163,10 @@ pub fn File.read(self, offset: Size, size: Size) -> List<u8> {
 // Fills `out` from an offset, and returns how many bytes that was. If the file ends first, the rest
 // of `out` is left as it was.
 pub inline fn File.read_into(self, offset: Size, edit out: [u8]) -> Size {
-  if @layout.read_small(@runs, offset, edit out) { return out.size }
-
-  hint.cold_path()
-  @read_any(offset, edit out)
+  if @layout.read_small(@runs, offset, edit out) { out.size } else { @read_any(offset, edit out) }
 }
 
 fn File.read_any(self, offset: Size, edit out: [u8]) -> Size {
-  hint.no_inline()
-
   size = @available(offset, out.size)
   @layout.read(@runs, offset, edit out[..size])
   size

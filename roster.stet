@@ -3,8 +3,6 @@
 
 part rostering
 
-import hint
-
 import ./device { Run }
 import ./entry { Length, Piece, Sequence }
 import ./seam
@@ -117,8 +115,6 @@ fn Roster.copy_part(self, index: Size, runs: [Run], offset: Int, edit out: [u8])
 }
 
 fn Roster.copy_whole(self, slots: [Slot], runs: [Run], edit out: [u8]) {
-  hint.no_inline()
-
   // Each of these becomes a loop of its own, which knows how to copy that many bytes.
   length = @length
   match length {

@@ -149,8 +149,6 @@ fn number_pieces(scatters: [Scattered]) -> (List<Source>, List<Slot>)? {
 
 // Enters the pieces that fall in some slots. The first is at `start`, which may be before them.
 fn enter(scatter: Scatter, run: [u8], start: Int, first_slot: Slot, edit slots: [Slot]) {
-  hint.no_inline()
-
   scatter.each_slot(run, start, slots.size, (index, at) => {
     slots[at] = max(slots[at], first_slot + u32(index))
   })
