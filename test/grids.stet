@@ -1,0 +1,99 @@
+// Grids and a matrix of real size that don't divide evenly among their workers. Every byte is read
+// back.
+
+import manywriters { File, Writer }
+import parallel
+
+const cell_size = 8
+const read_size = 8 * 500_009
+
+// Cubes that lie back to back, with `across` workers along each axis. Frame t has sequence number
+// t, unless they're written a row of each in turn.
+data Grids { side: Int, across: Int, count: Int, is_in_turn: Bool = false }
+
+// The file holds the 64-bit words 0, 1, 2 and so on.
+fn write_cells(edit writer: Writer, first: Int, sequence: Int, edit bytes: [u8]) {
+  for at in 0..bytes.size / cell_size { bytes.store_le64(cell_size * at, u64(first + at)) }
+  writer.write(cell_size * first, bytes, sequence)
+}
+
+fn Grids.share(self, place: Int) -> (Int, Int) {
+  (place * @side / @across, (place + 1) * @side / @across)
+}
+
+fn Grids.write(self, worker: Int) -> manywriters.Run {
+  (left, right) = @share(worker % @across)
+  (top, bottom) = @share(worker / @across % @across)
+  (front, back) = @share(worker / @across / @across)
+  (frames, turns) = if @is_in_turn { (1, @count) } else { (@count, 1) }
+  var writer = Writer.new(worker, @across.pow(3))
+  var row = List.filled(cell_size * (right - left), u8(0))
+  for frame in 0..frames {
+    for z in front..back {
+      for y in top..bottom {
+        for grid in frame..frame + turns {
+          write_cells(edit writer, ((grid * @side + z) * @side + y) * @side + left, frame, edit row)
+        }
+      }
+    }
+  }
+
+  writer.close()
+}
+
+fn Grids.check(self, limit: Int) {
+  runs = parallel.filled_by(@across.pow(3), worker => @write(worker))
+  check_file("{self}", runs, cell_size * @count * @side.pow(3), limit)
+}
+
+// A square matrix that's stored by columns, whose blocks are dealt cyclically both ways.
+data Matrix { order: Int, block: Int, across: Int }
+
+fn Matrix.write(self, worker: Int) -> manywriters.Run {
+  var writer = Writer.new(worker, @across * @across), bytes = List.filled(cell_size * @block, u8(0))
+  for column in 0..@order {
+    if column / @block % @across != worker / @across { continue }
+
+    for row in worker % @across * @block..@order by @across * @block {
+      size = cell_size * min(@block, @order - row)
+      write_cells(edit writer, column * @order + row, 1, edit bytes[..size])
+    }
+  }
+
+  writer.close()
+}
+
+fn Matrix.check(self, limit: Int) {
+  runs = parallel.filled_by(@across * @across, worker => @write(worker))
+  check_file("{self}", runs, cell_size * @order * @order, limit)
+}
+
+// `limit` is for both the entries and the extents.
+fn check_file(name: Str, take runs: List<manywriters.Run>, size: Int, limit: Int) {
+  start = Clock.monotonic()
+  file = File.open(runs)
+  Console.print("{name}: {file.index_size}, opened in {(Clock.monotonic() - start).ms()} ms")
+  if file.size() != size { panic("{name} has {file.size()} bytes") }
+
+  var bytes = List.filled(read_size, u8(0))
+  for offset in 0..size by read_size {
+    for at in 0..file.read_into(offset, edit bytes) by cell_size {
+      if bytes.load_le64(at) != u64((offset + at) / cell_size) {
+        panic("{name} is wrong at {offset + at}")
+      }
+    }
+  }
+
+  if max(file.index_size.entries, file.index_size.extents) > limit {
+    panic("{name} has an index of {file.index_size}")
+  }
+}
+
+fn main() {
+  for count in [22, 23, 24] { Grids { side: 180, across: 8, count }.check(23_040) }
+  for count in [1, 10, 17, 40] { Grids { side: 129, across: 8, count }.check(16_512) }
+  for count in [23, 24, 200] { Grids { side: 90, across: 4, count }.check(2880) }
+  Grids { side: 129, across: 8, count: 3, is_in_turn: true }.check(16_512)
+  Grids { side: 352, across: 8, count: 3, is_in_turn: true }.check(1536)
+  Matrix { order: 10_000, block: 32, across: 16 }.check(15_024)
+}
