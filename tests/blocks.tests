@@ -1,8 +1,9 @@
-// The writes of workers that own blocks of grids.
+// The writes of workers that own blocks of grids or of a matrix.
 
 import random
 
 import ./model { Write }
+import ./trajectory { one_of }
 
 // Each axis lists where it's cut, from 0 to its length. A cell is a byte. The grids are written one
 // after another, or a row of each in turn.
@@ -58,4 +59,85 @@ pub fn Grids.writes(self) -> List<Write> {
 // A number that steps from grid to grid, and whose least value is 0.
 fn Grids.stepped(self, grid: Int, step: Int) -> Int {
   step * if step < 0 { grid + 1 - @count } else { grid }
+}
+
+// A count that's usually small, and may be on either side of any limit in the indexer.
+fn any_count(edit rng: random.Rng, least: Int) -> Int {
+  rng.between(least, one_of(edit rng, [4, 6, 6, 18, 18, 40, 140]))
+}
+
+// The blocks are all alike, or differ by one, or by any amount. Sometimes there are many thin ones.
+fn any_cuts(edit rng: random.Rng) -> List<Int> {
+  is_thin = rng.chance(0.1)
+  blocks = if is_thin { rng.between(30, 50) } else { one_of(edit rng, [1, 2, 2, 3]) }
+  least = if is_thin { 3 } else { any_count(edit rng, 3) }
+  spread = if is_thin { 1 } else { one_of(edit rng, [0, 1, 1, 20]) }
+  var cuts: List<Int> = [0]
+  for at in 0..blocks { cuts.push(cuts[at] + least + rng.between(0, spread)) }
+  cuts
+}
+
+// Any grids that README.md calls regular, of up to some number of pieces. They go up or down the
+// file, with or without gaps, or are all written in one place.
+pub fn any_grids(edit rng: random.Rng, max_pieces: Int) -> Grids {
+  loop {
+    var xs: List<Int> = [0]
+    for at in 0..rng.between(1, 3) { xs.push(xs[at] + one_of(edit rng, [3, 3, 3, 4])) }
+    is_in_turn = rng.chance(0.5)
+    count = if is_in_turn { rng.between(1, 16) } else { any_count(edit rng, 1) }
+    grids = Grids.of(xs, any_cuts(edit rng), any_cuts(edit rng), count)
+    if (xs.size - 1) * length_of(grids.ys) * length_of(grids.zs) * count > max_pieces { continue }
+
+    size = grids.spacing
+    return Grids {
+      ..grids,
+      spacing: one_of(edit rng, [size, size, size, size + 1, size + length_of(xs), -size, 0]),
+      sequence_step: one_of(edit rng, [0, 0, 1, 1, -1, 5]),
+      is_in_turn,
+    }
+  }
+}
+
+// One way of a matrix: its cells, those of a block, and the workers that the blocks are dealt to.
+pub data Dealt { cells: Int, block: Int, workers: Int }
+
+// A block-cyclic matrix of bytes, stored by columns.
+pub data Matrix { down: Dealt, across: Dealt }
+
+pub fn Matrix.workers(self) -> Int { @down.workers * @across.workers }
+
+// Every worker's columns of blocks.
+pub fn Matrix.block_columns(self) -> Int { @down.workers * @across.cells.ceil_div(@across.block) }
+
+pub fn Matrix.writes(self) -> List<Write> {
+  var rng = random.new(@down.cells), writes = List<Write>()
+  for column in 0..@across.cells {
+    for row in 0..@down.cells by @down.block {
+      writes.push(Write {
+        worker: column / @across.block % @across.workers * @down.workers
+          + row / @down.block % @down.workers,
+        offset: column * @down.cells + row,
+        bytes: rng.bytes(min(@down.block, @down.cells - row)),
+        sequence: 1,
+      })
+    }
+  }
+
+  writes
+}
+
+// Each worker has at least four blocks, and the last may be short.
+fn any_deal(edit rng: random.Rng, block: Int) -> Dealt {
+  workers = one_of(edit rng, [1, 1, 2, 2, 2, 3, 4, 35])
+  blocks = workers * any_count(edit rng, 4) + rng.below(workers)
+  Dealt { cells: blocks * block - rng.below(block), block, workers }
+}
+
+// Any matrix that README.md calls regular, of up to some number of pieces.
+pub fn any_matrix(edit rng: random.Rng, max_pieces: Int) -> Matrix {
+  loop {
+    (height, width) = (rng.between(1, 4), any_count(edit rng, 1))
+    (down, across) = (any_deal(edit rng, height), any_deal(edit rng, width))
+    if down.cells / down.block * across.cells <= max_pieces { return Matrix { down, across } }
+  }
 }

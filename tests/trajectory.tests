@@ -46,7 +46,7 @@ pub fn Trajectory.settled_frames(self) -> Int {
   400.ceil_div(fewest) + 400 / max(@spacing.abs(), 1) + 4
 }
 
-fn one_of(edit rng: random.Rng, choices: [Int]) -> Int { choices[rng.below(choices.size)] }
+pub fn one_of(edit rng: random.Rng, choices: [Int]) -> Int { choices[rng.below(choices.size)] }
 
 // Frames that follow each other up or down the file. Each holds headers, which one worker writes,
 // and arrays, whose atoms are dealt out to the workers in turn or in blocks.
