@@ -46,6 +46,12 @@ pub fn Entry.slice(self, from: Int, to: Int) -> Entry {
   Entry { first: @piece(from), step: @step, count: to - from }
 }
 
+// Returns the same pieces, from the last to the first.
+pub fn Entry.reversed(self) -> Entry {
+  step = Step { offset: -@step.offset, sequence: -@step.sequence, address: -@step.address }
+  Entry { first: @last(), step, count: @count }
+}
+
 // Adds a piece if the entry can reproduce it exactly, and says whether it did.
 pub fn Entry.extend(edit self, piece: Piece) -> Bool {
   claim result

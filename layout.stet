@@ -76,7 +76,10 @@ fn sort_out(edit regular: List<Stride>, edit singles: List<Stray>, rosters: [Ros
   // A piece that's longer than any step may hide whole periods. As a patch, it would leave reads to
   // copy all of those first.
   var longest = small_piece
-  for each in regular { longest = max(longest, each.row_step() else 0) }
+  for each in regular {
+    longest = max(longest, each.layer_step() else each.row_step() else 0)
+  }
+
   for each in rosters { longest = max(longest, each.length) }
 
   for each in regular {

@@ -27,6 +27,17 @@ pub fn Nest.transposed(self) -> Nest {
   Nest { starts: @row(0), step: @starts.step, count: @starts.count }
 }
 
+// Returns the same pieces, with rows that don't go down the file.
+fn Nest.with_rising_rows(self) -> Nest {
+  if @step.offset < 0 { @with_row(@row(0).reversed()) } else { self }
+}
+
+// Returns the same pieces, with no step that goes down the file, and the longer one between rows.
+pub fn Nest.in_file_order(self) -> Nest {
+  upward = @with_rising_rows().transposed().with_rising_rows()
+  if upward.step.offset > upward.starts.step.offset { upward.transposed() } else { upward }
+}
+
 // Whether two nests differ only in where they start.
 pub fn Nest.has_shape_of(self, other: Nest) -> Bool {
   @starts.first.length == other.starts.first.length

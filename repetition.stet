@@ -159,9 +159,10 @@ fn have_same_winners(first: [Span], later: [Span], shift: Int) -> Bool {
 fn repeating_shape(sweep: Sweep, limit: Int) -> (Int, Int)? {
   of_pieces = common_periods(sweep.active.filter_map(stride => sweep.strides[stride].piece_step()))
   of_rows = common_periods(sweep.active.filter_map(stride => sweep.strides[stride].row_step()))
+  of_layers = common_periods(sweep.active.filter_map(stride => sweep.strides[stride].layer_step()))
 
   var best: (Int, Int)? = none, furthest = 0
-  for period in of_pieces + of_rows.filter(each => not of_pieces.has(each)) {
+  for period in of_pieces + of_rows.filter(each => not of_pieces.has(each)) + of_layers {
     end = sweep.repeats_until(period, limit) else continue
     if end > furthest { (best, furthest) = ((period, end), end) }
   }

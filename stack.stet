@@ -41,6 +41,18 @@ pub fn Stack.each_layer(self, emit: fn(Nest)) {
   for index in 0..@starts.count { emit(@layer(index)) }
 }
 
+// Returns the same pieces, with no step that goes down the file. The longest is between layers, and
+// the shortest is along a row.
+pub fn Stack.in_file_order(self) -> Stack {
+  is_falling = @starts.step.offset < 0
+  bottom = @layer(if is_falling { @starts.count - 1 } else { 0 }).in_file_order()
+  rising = if is_falling { @starts.reversed() } else { @starts }
+  starts = Entry { ..rising, first: bottom.starts.first }
+  if starts.step.offset >= bottom.starts.step.offset { return Stack { starts, bottom } }
+
+  Stack { starts: bottom.starts, bottom: Nest { ..bottom, starts }.in_file_order() }
+}
+
 // Emits the same pieces as nests. An index has nothing deeper, so this cuts the stack into as few
 // slices as it can, which is just one if its layers are single rows.
 pub fn Stack.cut(self, emit: fn(Nest)) {

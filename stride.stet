@@ -1,7 +1,8 @@
 // Index entries in the form that opening a file works with, and the rule for which write wins.
 
-import ./entry { Entry, Piece, Step }
+import ./entry { Entry, Length, Piece, Step }
 import ./nest { Nest }
+import ./stack { Stack }
 
 // What decides between two pieces that overlap. In one run, a later write has a higher address.
 pub data Rank { sequence: Int, worker: Size, address: Size }
@@ -25,10 +26,17 @@ pub proof fn ranks_are_ordered(a: Rank, b: Rank, c: Rank) {
 }
 
 // A worker's nest whose pieces go up the file, row after row, and don't overlap each other. A plain
-// series of pieces has one in each row.
-pub type Stride { pub readonly worker: Size, pub readonly nest: Nest }
+// series of pieces has one in each row. The nest may be the first of several layers, each of which
+// comes after the last.
+pub type Stride {
+  pub readonly worker: Size,
+  nest: Nest,
+  layers: Length = 1,
+  between_layers: Step = Step {},
+}
   claim @nest.count == 1 or @nest.step.offset >= @nest.starts.first.length
   claim @nest.starts.count == 1 or @nest.starts.step.offset >= span_of(@nest.row(0))
+  claim @layers == 1 or @between_layers.offset >= span_of(outline_of(@nest))
 
 fn Stride.of(worker: Size, series: Entry) -> Stride {
   proved require series.count == 1 or series.step.offset >= series.first.length
@@ -42,13 +50,31 @@ pub fn Stride.single(worker: Size, piece: Piece) -> Stride {
 
 // Adds strides that cover what a nest covers, with the same bytes.
 pub fn add_strides(edit strides: List<Stride>, worker: Size, written: Nest) {
-  // Both steps go up the file, and the longer one goes from row to row.
-  upward = with_rising_rows(with_rising_rows(written).transposed())
-  nest = if upward.step.offset > upward.starts.step.offset { upward.transposed() } else { upward }
+  nest = written.in_file_order()
   (row, whole) = without_overlaps(worker, nest.row(0))
   add_rows(edit strides, worker, nest.with_row(row))
   if whole is some(first) {
     add_rows(edit strides, worker, nest.with_row(Entry { first }))
+  }
+}
+
+// The same for a stack, which is one stride unless its pieces overlap or its rows interleave.
+pub fn add_stack(edit strides: List<Stride>, worker: Size, written: Stack) {
+  stack = written.in_file_order()
+  (nest, starts) = (stack.bottom, stack.starts)
+  if nest.step.offset == 0 {
+    // Each row is written over and over in one place, so only the piece at one end of it shows.
+    first = without_overlaps(worker, nest.row(0)).0.first
+    row = Entry { ..nest.starts, first }
+    return add_strides(edit strides, worker, Nest { ..nest, starts }.with_row(row))
+  }
+
+  if nest.step.offset >= nest.starts.first.length
+      and nest.starts.step.offset >= span_of(nest.row(0))
+      and starts.step.offset >= span_of(outline_of(nest)) {
+    strides.push(Stride { worker, nest, layers: starts.count, between_layers: starts.step })
+  } else {
+    written.each_layer(layer => add_strides(edit strides, worker, layer))
   }
 }
 
@@ -93,21 +119,6 @@ fn without_overlaps(worker: Size, entry: Entry) -> (Entry, Piece?) {
   (Entry { first, step: entry.step, count: entry.count - 1 }, whole)
 }
 
-fn with_rising_rows(nest: Nest) -> Nest {
-  if nest.step.offset < 0 { nest.with_row(reversed(nest.row(0))) } else { nest }
-}
-
-fn reversed(entry: Entry) -> Entry {
-  last = entry.last()
-  step = Step {
-    offset: -entry.step.offset,
-    sequence: -entry.step.sequence,
-    address: -entry.step.address,
-  }
-
-  Entry { first: last, step, count: entry.count }
-}
-
 // Returns a piece's last `length` bytes.
 fn tail(piece: Piece, length: Int) -> Piece {
   lost = piece.length - length
@@ -116,31 +127,53 @@ fn tail(piece: Piece, length: Int) -> Piece {
 
 pub fn Stride.start(self) -> Int { @nest.starts.first.offset }
 
-pub fn Stride.end(self) -> Int { @start() + span_of(@outline()) }
+pub fn Stride.end(self) -> Int { @start() + span_of(@layer_outline()) }
 
 // The rows as if each were one piece, gaps and all.
-fn Stride.outline(self) -> Entry {
-  row = Entry { first: @nest.starts.first, step: @nest.step, count: @nest.count }
-  Entry { ..@nest.starts, first: Piece { ..row.first, length: span_of(row) } }
+fn outline_of(nest: Nest) -> Entry {
+  row = Entry { first: nest.starts.first, step: nest.step, count: nest.count }
+  Entry { ..nest.starts, first: Piece { ..row.first, length: span_of(row) } }
 }
 
-// How far apart the rows are, and the pieces of a row, where there are several.
+// The same for the layers.
+fn Stride.layer_outline(self) -> Entry {
+  first = Piece { ..@nest.starts.first, length: span_of(outline_of(@nest)) }
+  Entry { first, step: @between_layers, count: @layers }
+}
+
+fn Stride.layer(self, index: Int) -> Stride {
+  starts = Entry { first: @nest.starts.first, step: @between_layers, count: @layers }
+  Stride { worker: @worker, nest: Stack { starts, bottom: @nest }.layer(index) }
+}
+
+// How far apart the layers are, the rows, and the pieces of a row, where there are several.
+pub fn Stride.layer_step(self) -> Int? { step_of(@layer_outline()) }
 pub fn Stride.row_step(self) -> Int? { step_of(@nest.starts) }
 pub fn Stride.piece_step(self) -> Int? { step_of(@nest.row(0)) else @row_step() }
 
-pub fn Stride.piece_count(self) -> Int { @nest.starts.count * @nest.count }
+pub fn Stride.piece_count(self) -> Int { @layers * @layer_size() }
+
+fn Stride.layer_size(self) -> Int { @nest.starts.count * @nest.count }
 
 // The latest sequence number of any of its pieces.
 pub fn Stride.newest(self) -> Int {
   (top, bottom) = (@nest.row(0), @nest.row(@nest.starts.count - 1))
-  max(
+  in_first_layer = max(
     max(top.first.sequence, top.last().sequence),
     max(bottom.first.sequence, bottom.last().sequence),
   )
+
+  in_first_layer + max((@layers - 1) * @between_layers.sequence, 0)
 }
 
 // Returns the piece at an index, which counts up the file from 0.
 pub fn Stride.piece(self, index: Int) -> Piece {
+  if @layers == 1 { return @piece_in_layer(index) }
+
+  @layer(index / @layer_size()).piece_in_layer(index % @layer_size())
+}
+
+fn Stride.piece_in_layer(self, index: Int) -> Piece {
   if @nest.count == 1 { return @nest.starts.piece(index) }
 
   @nest.row(index / @nest.count).piece(index % @nest.count)
@@ -148,9 +181,16 @@ pub fn Stride.piece(self, index: Int) -> Piece {
 
 // Returns the index of the first piece that ends after an offset.
 pub fn Stride.index_from(self, offset: Int) -> Int {
+  if @layers == 1 { return @index_in_layer(offset) }
+
+  layer = index_in(@layer_outline(), offset)
+  layer * @layer_size() + @layer(layer).index_in_layer(offset)
+}
+
+fn Stride.index_in_layer(self, offset: Int) -> Int {
   if @nest.count == 1 { return index_in(@nest.starts, offset) }
 
-  row = index_in(@outline(), offset)
+  row = index_in(outline_of(@nest), offset)
   row * @nest.count + index_in(@nest.row(row), offset)
 }
 
@@ -161,11 +201,21 @@ pub fn Stride.address_of(self, offset: Int) -> Int {
 }
 
 // Returns how far from an offset this goes on covering the same bytes of every period. Either its
-// rows are in step with the period, or one row's pieces are, or it stays inside one piece or gap.
+// layers are in step with the period, or one layer's rows are, or one row's pieces are, or it stays
+// inside one piece or gap.
 pub fn Stride.repeats_until(self, offset: Int, period: Int) -> Int {
-  if in_step_until(@outline(), offset, period) is some(end) { return end }
+  if @layers == 1 { return @layer_repeats_until(offset, period) }
+  if in_step_until(@layer_outline(), offset, period) is some(end) { return end }
 
-  index = index_in(@outline(), offset)
+  index = index_in(@layer_outline(), offset)
+  end = @layer(index).layer_repeats_until(offset, period)
+  if index + 1 == @layers { end } else { min(end, @layer(index + 1).start()) }
+}
+
+fn Stride.layer_repeats_until(self, offset: Int, period: Int) -> Int {
+  if in_step_until(outline_of(@nest), offset, period) is some(end) { return end }
+
+  index = index_in(outline_of(@nest), offset)
   row = @nest.row(index)
   if in_step_until(row, offset, period) is some(end) {
     is_last = index + 1 == @nest.starts.count
@@ -176,9 +226,18 @@ pub fn Stride.repeats_until(self, offset: Int, period: Int) -> Int {
   if piece.offset > offset { piece.offset } else { piece.offset + piece.length }
 }
 
-// Returns the rows that touch a range, or if that's just one, its pieces that do.
+// Returns the layers that touch a range. If that's just one, it returns its rows that do, and if
+// that's just one, its pieces.
 pub fn Stride.within(self, from: Int, to: Int) -> Stride? {
-  (first, last) = try touching(@outline(), from, to)
+  if @layers == 1 { return @layer_within(from, to) }
+
+  (first, last) = try touching(@layer_outline(), from, to)
+  if last - first == 1 { return @layer(first).layer_within(from, to) }
+  Stride { ..self, nest: @layer(first).nest, layers: last - first }
+}
+
+fn Stride.layer_within(self, from: Int, to: Int) -> Stride? {
+  (first, last) = try touching(outline_of(@nest), from, to)
   if last - first > 1 {
     return Stride {
       worker: @worker,

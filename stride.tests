@@ -57,3 +57,43 @@ test "a nest's strides have its winners, however its rows lie across each other"
   expect strides.size <= 5
   expect paint(strides.flat_map(stride => pieces_of(stride.nest))) == paint(pieces_of(nest))
 }
+
+// Three layers of three rows of three pieces, with these steps in the file.
+fn stack_of(piece_step: Int, row_step: Int, layer_step: Int, sequence_step: Int) -> Stack {
+  first = Piece { offset: 500, length: 2, sequence: 10, address: 0 }
+  rows = Entry { first, step: Step { offset: row_step, sequence: 1, address: 6 }, count: 3 }
+  Stack {
+    starts: Entry {
+      ..rows,
+      step: Step { offset: layer_step, sequence: sequence_step, address: 18 },
+    },
+    bottom: Nest { starts: rows, step: Step { offset: piece_step, address: 2 }, count: 3 },
+  }
+}
+
+test "a stack's strides have its winners, whichever way its steps go" {
+  steps = [-40, -10, 0, 1, 3, 10, 26, 28]
+  stack = stack_of(each(steps), each(steps), each(steps), each(-1, 0))
+  var strides = List<Stride>(), written = List<Piece>()
+  add_stack(edit strides, 0, stack)
+  stack.each_layer(layer => written.append(pieces_of(layer)))
+
+  var kept = List<Piece>()
+  for stride in strides {
+    pieces = List.filled_by(stride.piece_count(), index => stride.piece(index))
+    for index, piece in pieces { expect stride.index_from(piece.offset) == index }
+    expect pieces.map(piece => Int(piece.sequence)).max() == stride.newest()
+    expect pieces.map(piece => piece.offset + piece.length).max() == stride.end()
+    kept.append(pieces)
+  }
+
+  expect paint(kept) == paint(written)
+}
+
+test "a block in several frames is one stride, in whichever order it was written" {
+  frame = each(28, -40, 0)
+  (a, b, c) = each((3, 10, frame), (3, frame, 10), (frame, 3, 10), (-10, frame, -3))
+  var strides = List<Stride>()
+  add_stack(edit strides, 0, stack_of(a, b, c, 1))
+  expect strides.size == 1
+}
