@@ -5,6 +5,7 @@ import ./device { Run }
 import ./format { Index }
 import ./lattice { Lattice }
 import ./layer { Layer }
+import ./restacking
 import ./roster { Roster, Scattered }
 import ./sieve { Sieve }
 import ./strays { Stray }
@@ -37,15 +38,14 @@ pub fn Layout.merge(take indexes: List<Index>, runs: [Run]) -> Layout {
   var regular = List<Stride>(), singles = List<Stray>(), scatters = List<Scattered>()
   singles.reserve_exact(indexes.sum(index => index.nests.size))
   scatters.reserve_exact(indexes.sum(index => index.scatters.size))
+  steps = restacking.steps_of(indexes)
   for worker, index in take indexes {
     for scatter in index.scatters { scatters.push(Scattered { worker, scatter }) }
     for nest in index.nests {
-      if nest.is_single() {
-        singles.push(Stray { worker, piece: nest.starts.first })
-      } else {
-        stride.add_strides(edit regular, worker, nest)
-      }
+      if nest.is_single() { singles.push(Stray { worker, piece: nest.starts.first }) }
     }
+
+    restacking.add_strides(edit regular, worker, index.nests, steps)
   }
 
   rosters = roster.merge(scatters, runs, edit singles)

@@ -4,7 +4,7 @@
 import random
 
 import ./blocks { Grids, Matrix }
-import ./model { Write, expect_same_as_plain }
+import ./model { Write, expect_same_as_plain, expect_small_reads_same_as_plain }
 
 const max_pieces = 20_000
 
@@ -41,4 +41,54 @@ test "six frames of side 33 stay small, with or without a correction that wins h
   expect file.read(71_886, 8) == "aaXXbbbb".bytes
   expect file.size() == 215_622 and file.read(215_602, 20) == "ggg{"h".repeat(17)}".bytes
   expect file.index_size.extents <= 424
+}
+
+// Some blocks have fewer rows than planes or frames, some fewer planes, and some fewer frames.
+fn mixed_grids() -> Grids { Grids.of([0, 3, 7], [0, 17, 36], [0, 17, 36], 18) }
+
+test "blocks that are stored along different sides open with an extent each" {
+  grids = Grids { ..mixed_grids(), sequence_step: each(0, 1) }
+  expect expect_same_as_plain(grids.writes(), 8).index_size.extents == 8
+}
+
+test "small reads of such blocks are as the plain version says" {
+  expect_small_reads_same_as_plain(Grids.of([0, 2], [0, 3, 7], [0, 4, 7], 17).writes(), 4)
+}
+
+// Their sequence numbers step at different rates, so the winners change places between frames.
+test "grids that overlap and cross each other read back as the plain version says" (seed: u64) {
+  var rng = random.new(seed), writes = List<Write>()
+  drawn = blocks.any_grids(edit rng, max_pieces / 4)
+  for _ in 0..rng.between(1, 3) {
+    spacing = if rng.chance(0.7) { drawn.spacing } else { rng.below(drawn.spacing.abs() + 2) }
+    crossing = Grids { ..drawn, spacing, sequence_step: rng.between(-1, 2) }
+    (offset, sequence) = (rng.below(3), rng.below(drawn.count))
+    for each in crossing.writes() {
+      writes.push(Write {
+        ..each,
+        offset: each.offset + offset,
+        sequence: each.sequence + sequence,
+      })
+    }
+  }
+
+  _ = expect_same_as_plain(writes, drawn.workers(), seed)
+}
+
+// Their sequence numbers are among the grids', so each may win all its bytes, some or none.
+test "stray writes over grids read back as the plain version says" (seed: u64) {
+  var rng = random.new(seed)
+  drawn = blocks.any_grids(edit rng, max_pieces / 2)
+  var writes = drawn.writes()
+  for _ in 0..rng.between(1, 400) {
+    under = writes[rng.below(writes.size)]
+    writes.push(Write {
+      worker: rng.below(drawn.workers()),
+      offset: under.offset + rng.below(3),
+      bytes: rng.bytes(rng.between(1, if rng.chance(0.002) { 5000 } else { 12 })),
+      sequence: max(under.sequence + rng.between(-1, 1), 0),
+    })
+  }
+
+  _ = expect_same_as_plain(writes, drawn.workers(), seed)
 }
