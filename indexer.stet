@@ -9,9 +9,6 @@ import ./nester { Nester }
 import ./scatterer { Scatterer }
 import ./streak { Streak }
 
-// Fewer layers than this may be the parts of a trajectory, which open better if they stay apart.
-const min_layers = nester.max_lanes + 1
-
 // While the scatterer is running or the collapser is cycling, pieces go straight to it, and the
 // stages before it stay empty.
 pub type Indexer {
@@ -24,11 +21,7 @@ pub type Indexer {
 type Nesting { rows: Nester = Nester.new(), stacking: Stacking = Stacking {} }
 
 // `singles` counts the latest layers that are one piece each.
-type Stacking {
-  layers: Nester = Nester.new(min_layers),
-  singles: Int = 0,
-  encoder: Encoder = Encoder.new(),
-}
+type Stacking { layers: Nester = Nester.new(), singles: Int = 0, encoder: Encoder = Encoder.new() }
 
 pub fn Indexer.new() -> Indexer { Indexer {} }
 

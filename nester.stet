@@ -16,15 +16,9 @@ pub const max_lanes = 16
 const lookahead = 4 * max_lanes
 
 // Nests either extend the open lanes in turn, or wait in `pending` while there are no lanes.
-pub type Nester {
-  min_layers: Size,
-  lanes: List<Stack> = [],
-  turn: Size = 0,
-  pending: List<Nest> = [],
-}
+pub type Nester { lanes: List<Stack> = [], turn: Size = 0, pending: List<Nest> = [] }
 
-// A lane with fewer than `min_layers` is emitted as it came.
-pub fn Nester.new(min_layers: Size = 1) -> Nester { Nester { min_layers } }
+pub fn Nester.new() -> Nester { Nester {} }
 
 // Takes the worker's next nest, and emits any that can't grow further.
 pub fn Nester.add(edit self, nest: Nest, emit: fn(Nest)) {
@@ -50,10 +44,7 @@ fn Nester.extend_lane(edit self, nest: Nest) -> Bool {
 }
 
 fn Nester.close_lanes(edit self, emit: fn(Nest)) {
-  for lane in @lanes {
-    if lane.starts.count < @min_layers { lane.each_layer(emit) } else { lane.cut(emit) }
-  }
-
+  for lane in @lanes { lane.cut(emit) }
   @lanes.clear()
   @turn = 0
 }

@@ -59,9 +59,9 @@ test "many nests of one shape are cut along their shortest side" {
     Nest { starts, step: Step { offset: 2, address: 1 }, count }
   })
 
-  var nester = Nester.new(min_layers: 17), nests = List<Nest>()
+  var nester = Nester.new(), nests = List<Nest>()
   for each in given { nester.add(each, nest => nests.push(nest)) }
   nester.flush(nest => nests.push(nest))
   expect pieces_of(nests) == pieces_of(given)
-  expect nests.size == if layers <= 16 { layers } else { min(layers, min(rows, count)) }
+  expect nests.size == min(layers, min(rows, count))
 }

@@ -3,7 +3,7 @@
 
 import random
 
-import ./blocks { Grids, Matrix }
+import ./blocks { Dealt, Grids, Matrix }
 import ./model { Write, expect_same_as_plain, expect_small_reads_same_as_plain }
 
 const max_pieces = 20_000
@@ -41,6 +41,18 @@ test "six frames of side 33 stay small, with or without a correction that wins h
   expect file.read(71_886, 8) == "aaXXbbbb".bytes
   expect file.size() == 215_622 and file.read(215_602, 20) == "ggg{"h".repeat(17)}".bytes
   expect file.index_size.extents <= 424
+}
+
+test "blocks of three planes stay small, however many grids are written in turn" {
+  rows = each(3, 20, 100)
+  grids = Grids.of([0, 3, 6], [0, rows, 2 * rows], [0, 3, 6], each(2, 7, 16))
+  expect_small_grids(Grids { ..grids, is_in_turn: true })
+}
+
+test "a matrix with few columns of blocks stays small, though its blocks are wider" {
+  block = each(8, 15, 16)
+  dealt = Dealt { cells: 8 * block + each(-1, 0, 1), block, workers: 2 }
+  expect_small_matrix(Matrix { down: dealt, across: dealt })
 }
 
 // Some blocks have fewer rows than planes or frames, some fewer planes, and some fewer frames.
