@@ -2,6 +2,7 @@
 // opening only has to resolve one period of each. That period may hold repetitions of its own, as
 // a frame holds atoms.
 
+import ./collapser { min_stride_count }
 import ./stride { Stride }
 import ./sweep { Span, Sweep }
 
@@ -33,7 +34,14 @@ pub fn resolve(
     worthwhile = 2 * sweep.active.size + min_worthwhile
     misses += 1
     if find(sweep, to) is some(found) {
-      if found.piece_count() >= worthwhile { misses = 0 }
+      if found.piece_count() >= worthwhile {
+        misses = 0
+      } else if found.periods() >= min_stride_count and found.piece_count() >= sweep.active.size {
+        // The rows of a thin block are few, but a regular file may have nothing else. They pay for
+        // this search and one more, such as for a short piece after them.
+        misses = max(misses - 2, 0)
+      }
+
       sweep.move_to(found.end)
       flush(edit spans, emit)
       emit(:repeated(found))
@@ -58,8 +66,11 @@ fn Repetition.piece_count(self) -> Int {
     :repeated(inner) => inner.piece_count()
   })
 
-  in_a_period * ((@end - @offset) / @period)
+  in_a_period * @periods()
 }
+
+// How many whole periods it has.
+fn Repetition.periods(self) -> Int { (@end - @offset) / @period }
 
 // Returns the spans that describe the first period, in order.
 pub fn Repetition.spans(self) -> List<Span> {

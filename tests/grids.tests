@@ -55,6 +55,12 @@ test "a matrix with few columns of blocks stays small, though its blocks are wid
   expect_small_matrix(Matrix { down: dealt, across: dealt })
 }
 
+test "many thin blocks stay small, though each has only a few pieces in a plane" {
+  thin = List.filled_by(201, at => 3 * at)
+  expect_small_grids(Grids.of([0, 3, 6], thin, [0, 3], each(1, 4)))
+  expect_small_grids(Grids.of([0, 3, 6], [0, 3], thin, 1))
+}
+
 // Some blocks have fewer rows than planes or frames, some fewer planes, and some fewer frames.
 fn mixed_grids() -> Grids { Grids.of([0, 3, 7], [0, 17, 36], [0, 17, 36], 18) }
 
