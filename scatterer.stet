@@ -13,6 +13,9 @@ const min_count = 64
 const probe_size = 16
 const max_pattern = 64
 
+// The most pieces that a row can have, if half of its gaps differ from their neighbors.
+const short_row = 4
+
 // Unless it `is_empty`, it holds `first` and a piece after each of the gaps. The last piece ended
 // at `end` in the file and `run_end` in the run. While it `is_running`, its pieces go on from a
 // scatter that has been emptied out.
@@ -107,6 +110,12 @@ fn is_irregular(gaps: [Size]) -> Bool {
 
   for lag in 2..=min(max_pattern, gaps.size - probe_size) {
     if repeats(gaps, 0, lag) or repeats(gaps, gaps.size - probe_size - lag, lag) { return false }
+  }
+
+  // Short rows may go on to their next frame at both ends. If that's too far apart to be a pattern
+  // itself, it can't happen again just after the first probe.
+  for lag in 2..=short_row {
+    if repeats(gaps, probe_size + lag, lag) { return false }
   }
 
   // Series that are written in turn may have different steps, and then their gaps drift.

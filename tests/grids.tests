@@ -61,6 +61,12 @@ test "many thin blocks stay small, though each has only a few pieces in a plane"
   expect_small_grids(Grids.of([0, 3, 6], [0, 3], thin, 1))
 }
 
+// Every gap is a whole number of pieces, and most differ from the last.
+test "blocks of three rows aren't taken for scatters" {
+  grids = Grids.of([0, 3], [0, 3, 6], [0, each(23, 25, 33)], 133)
+  expect_small_grids(Grids { ..grids, spacing: grids.spacing + 3, sequence_step: 0 })
+}
+
 // Some blocks have fewer rows than planes or frames, some fewer planes, and some fewer frames.
 fn mixed_grids() -> Grids { Grids.of([0, 3, 7], [0, 17, 36], [0, 17, 36], 18) }
 
