@@ -116,3 +116,18 @@ test "stray writes over grids read back as the plain version says" (seed: u64) {
 
   _ = expect_same_as_plain(writes, drawn.workers(), seed)
 }
+
+// Adds a piece where a worker's next row would be, and like the others, so that it goes on with the
+// last stride. Returns how many extents that costs.
+fn cost_of_another_row(grids: Grids, worker: Size) -> Int {
+  writes = grids.writes()
+  last = writes.last_where(write => write.worker == worker) else panic("each worker has a block")
+  correction = Write { ..last, offset: last.offset + grids.xs[grids.xs.size - 1] }
+  expect_same_as_plain(writes + [correction], grids.workers()).index_size.extents
+    - expect_same_as_plain(writes, grids.workers()).index_size.extents
+}
+
+test "a correction that goes on with a worker's last stride costs at most 20 for each worker" {
+  grids = Grids.of([0, 3, 6], [0, 20, 40], List.filled_by(21, at => 4 * at), 5)
+  expect cost_of_another_row(grids, 0) <= 20 * grids.workers()
+}
