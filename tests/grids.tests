@@ -131,3 +131,15 @@ test "a correction that goes on with a worker's last stride costs at most 20 for
   grids = Grids.of([0, 3, 6], [0, 20, 40], List.filled_by(21, at => 4 * at), 5)
   expect cost_of_another_row(grids, 0) <= 20 * grids.workers()
 }
+
+// Blocks of up to eight planes make a trajectory, which may have many workers.
+test "any such correction to frames of thin blocks costs at most 20 for each worker" (seed: u64) {
+  var rng = random.new(seed)
+  (rows, planes) = (rng.between(3, 30), rng.between(3, 7))
+  var zs: List<Int> = [0]
+  for at in 0..rng.between(1, 12) { zs.push(zs[at] + planes + rng.below(2)) }
+  rising = Grids.of([0, 3, 6], [0, rows, 2 * rows + rng.below(2)], zs, rng.between(1, 10))
+  spacing = if rng.chance(0.5) { rising.spacing } else { -rising.spacing }
+  grids = Grids { ..rising, spacing, sequence_step: rng.between(-1, 1) }
+  expect cost_of_another_row(grids, rng.below(grids.workers())) <= 20 * grids.workers()
+}
