@@ -19,7 +19,7 @@ pub data Repetition { offset: Int, end: Int, period: Int, first: List<Stretch> }
 
 // Emits the winners of a range in order. It may leave out the bytes that an unwanted stride wins.
 // The strides have to be in the order that a Sweep needs.
-// allow(may-not-terminate): a period is shorter than its range, and halves every second level.
+// allow(may-not-terminate): a period, or a lone frame, is shorter than its range.
 pub fn resolve(
   strides: [Stride],
   from: Int,
@@ -46,6 +46,13 @@ pub fn resolve(
       flush(edit spans, emit)
       emit(:repeated(found))
       if misses <= max_misses { continue }
+    }
+
+    if misses > max_misses and lone_frame(sweep, from, to, is_wanted) is some(frame) {
+      sweep.move_to(frame.end)
+      flush(edit spans, emit)
+      emit(:repeated(frame))
+      continue
     }
 
     sweep.advance(to, if misses <= max_misses { 1 } else { worthwhile }, is_wanted, edit spans)
@@ -107,6 +114,22 @@ fn find(sweep: Sweep, limit: Int) -> Repetition? {
   rest = end - offset - whole
   has_rest = confirmed == count and has_winners(sweep, winners(sweep, offset, rest), whole, rest)
   Repetition { offset, end: if has_rest { end } else { offset + whole }, period, first }
+}
+
+// Resolves the next frame as a period by itself, if most of the active strides have frames and the
+// range is longer than one. A stride is then only active where its row lies, and not all through
+// the frame, so that searches can pay again.
+fn lone_frame(sweep: Sweep, from: Int, to: Int, is_wanted: fn(Stride) -> Bool) -> Repetition? {
+  // A period keeps every winner, so it would lay unwanted bytes over what's under this layer.
+  if not sweep.active.all(stride => is_wanted(sweep.strides[stride])) { return none }
+
+  var steps = sweep.active.filter_map(stride => sweep.strides[stride].frame_step())
+  steps.sort_by_int(step => step)
+  step = try steps.get(sweep.active.size / 2)
+  if step >= to - from or sweep.position == to { return none }
+
+  (offset, period) = (sweep.position, min(step, to - sweep.position))
+  Repetition { offset, end: offset + period, period, first: winners(sweep, offset, period) }
 }
 
 // Resolves some bytes at or after the sweep's position. Only the pieces that touch them have a say,

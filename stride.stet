@@ -1,5 +1,6 @@
 // Index entries in the form that opening a file works with, and the rule for which write wins.
 
+import ./collapser { min_stride_count }
 import ./entry { Entry, Length, Piece, Step }
 import ./nest { Nest }
 import ./stack { Stack }
@@ -150,6 +151,12 @@ fn Stride.layer(self, index: Int) -> Stride {
 pub fn Stride.layer_step(self) -> Int? { step_of(@layer_outline()) }
 pub fn Stride.row_step(self) -> Int? { step_of(@nest.starts) }
 pub fn Stride.piece_step(self) -> Int? { step_of(@nest.row(0)) else @row_step() }
+
+// The longest of those, if three or more rows or layers are that far apart.
+pub fn Stride.frame_step(self) -> Int? {
+  if @layers >= min_stride_count { return @layer_step() }
+  if @nest.count > 1 and @nest.starts.count >= min_stride_count { @row_step() } else { none }
+}
 
 pub fn Stride.piece_count(self) -> Int { @layers * @layer_size() }
 
