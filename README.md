@@ -43,28 +43,33 @@ Where writes overlap, the later sequence number wins, byte by byte. A tie goes t
 | Three or more pieces of one length, evenly spaced, forward or backward | 1 |
 | Up to 16 such series in turn, such as x, y and z | At most 1 for each |
 | Three or more evenly spaced rows of such pieces, as in its block of a 3D grid | 1 |
-| Its blocks of up to 16 grids, a row of each in turn | Usually 1 for each grid, if a block has over 16 planes of over 16 rows |
+| Its blocks of several grids or frames | Usually 1 for each grid, each plane or each row of a plane, whichever are fewest |
+| Its part of a block-cyclic matrix | Usually at most 1 for each column of blocks, and a few more |
 | A trajectory | Usually 1 for each part |
 | A scatter | 1 for each 512 pieces, and a byte or two for each piece |
+
+**Grids in blocks** are regular wherever the cuts fall, if each block is at least three cells each way and its worker writes it in order, a row as one piece. There can be any number of grids or frames one after another, or up to 16 that are written a row of each in turn. They're evenly spaced and don't overlap, unless they're all in one place, and their sequence numbers are the same or step evenly. Count the planes of every worker's block in one grid. The file has at most twice that many entries, and at most twice that many extents. So 23 frames of side 180 from 512 workers, which have 11,520 planes, take 11,392 entries and 512 extents.
+
+A **block-cyclic matrix** is regular if each worker has at least four blocks each way, and writes them down its columns in order, with one sequence number. Count every worker's columns of blocks. The file has at most three times that many entries, and as many extents. One of order 10,000, in blocks of 32 by 32 among 16 by 16 workers, has 5,008 such columns, and takes 4,961 entries and 289 extents.
 
 In a **trajectory,** each worker writes the same parts, up to eight, in the same order in every frame. A part is one piece, such as a header, or three or more evenly spaced pieces of one length. The frames are evenly spaced, and their sequence numbers are the same or step evenly. A part that happens to line up with its neighbor can cost another entry or two, and so can a few short series in turn among other writes.
 
 In a **scatter,** a worker writes 64 or more pieces of one length and one sequence number up the file, at uneven gaps that are multiples of that length. That's what it does if it owns atoms by where they are in space. Once the file is open, each such piece is an extent of only 4 bytes, as is each unwritten place among them. That holds as long as the workers' scatters line up, and fill an eighth of their stretch of the file. Otherwise each piece is an ordinary extent.
 
-The merged index stays compressed too. Where strides repeat, only one period is resolved and kept, and the same goes for the atoms inside that frame. So a checkpoint has about one extent for each worker, and a trajectory has one for each worker and part. Parts that overlap or cut across each other cost more, but that doesn't keep growing with the frames either. An extent takes 40 bytes, or 48 inside a frame, and 24 more in the most regular part of the file.
+The merged index stays compressed too. Where strides repeat, only one period is resolved and kept, and the same goes for the atoms inside that frame. So a checkpoint has about one extent for each worker, and a trajectory has one for each worker and part. Parts that overlap or cut across each other cost more, but that doesn't keep growing with the frames either. An extent takes 40 bytes, or 48 inside a frame and 56 inside a frame's plane, and 24 more in the most regular part of the file.
 
 | A correction | Its extents |
 |-|-|
 | One piece, written after the worker's frames | Usually 1 in all, or about 1 for each piece under it if it wins only some bytes |
-| One of three or more that a worker spaces evenly, or one that's longer than both 4 KB and a frame | Up to about two frames' worth |
+| One that happens to go on with the worker's last stride, one of three or more that a worker spaces evenly, or one that's longer than both 4 KB and a frame | Up to about two frames' worth |
 | One that's written among the worker's frames, which moves the rest of its data | Two frames' worth, or up to five near the file's ends |
 
-A frame's worth is an extent for each worker and part. So with a header and an array, or two arrays, each of those is under 20 for each worker. With many short arrays and few workers, a broken frame may be kept piece by piece. A frame that's different, such as one with no header, costs the same as a correction among the frames.
+A frame's worth is an extent for each worker and part, and each plane of a block is a part. So with a header and an array, or two arrays, each of those is under 20 for each worker. In any trajectory, a single piece after the worker's frames costs at most 20 for each worker. The one known exception has just three frames, whose parts overlap, and has cost up to 30. With many short arrays and few workers, a broken frame may be kept piece by piece. A frame that's different, such as one with no header, costs the same as a correction among the frames.
 
 **These still don't collapse,** though they read back right:
 - Uneven sequence numbers, or frames that are unevenly spaced or change their shape, cost entries for each piece or frame.
 - A frame of more than 16 parts may cost entries for each frame. Between 9 and 16 usually collapse.
-- A pattern that's nested three deep, such as a block of a 3D grid in every frame, costs up to an entry and an extent for each plane of the block. One that's nested deeper costs some for each frame.
+- A pattern that's nested four deep, such as several grids written in turn in every frame, may cost some for each frame. If those grids don't divide evenly, that can be an extent for almost every piece.
 - Pieces at uneven gaps cost an entry each if they come out of order, take turns among several arrays, or differ in length.
 - Strides that overlap with no common period cost an extent for each piece.
 
@@ -78,7 +83,7 @@ bench/load.stet has 512 workers write each of four files on four cores. It then 
 | Three 3D grids, in blocks | 998 MiB | 36 KB | 177 ms | 3 ms | 175 ms | 354 ms | 1,011 MiB |
 | 10 million atoms with random owners | 229 MiB | 15 MB | 81 ms | 39 ms | 89 ms | 351 ms | 313 MiB |
 
-Small reads are quickest through `read_into` with an array, in a scatter or where pieces of one length repeat with no gaps. Elsewhere they take about twice as long, and ten times among millions of irregular pieces. bench/main.stet times other patterns, in a file of as many MiB as its argument says. Its 4 million pieces with irregular sequence numbers take 1.6 s to open.
+Small reads are quickest through `read_into` with an array, in a scatter or where pieces of one length repeat with no gaps. Elsewhere, as in a grid that doesn't divide evenly, they take two or more times as long, and ten times among millions of irregular pieces. bench/main.stet times other patterns, in a file of as many MiB as its argument says. Its 4 million pieces with irregular sequence numbers take 1.6 s to open.
 
 ## What's proved
 - Writing is sequential. A run holds only whole blocks, a written block never changes, and each write's bytes go right after those of the last.
@@ -89,8 +94,8 @@ Small reads are quickest through `read_into` with an array, in a scatter or wher
 - Decoding a run never panics, whatever its bytes, and an index that's accepted points only into that run's data.
 
 ## What's only tested
-- That the file reads back right. Getting every piece into the index, cutting layers into entries, storing those, merging, resolving overlaps, the short cuts for reading and the zeros in gaps are compared with a plain flat buffer, on generated writes. That code's indexes and sums are checked at run time.
-- That regular checkpoints, grids, trajectories and scatters have small indexes, up to 61 million pieces from 512 workers, and what corrections cost. The time to open is only measured.
+- That the file reads back right. Getting every piece into the index, cutting layers into entries, storing those, putting them back together, merging, resolving overlaps, the short cuts for reading and the zeros in gaps are compared with a plain flat buffer, on generated writes. That code's indexes and sums are checked at run time.
+- That regular checkpoints, grids, matrices, trajectories and scatters have small indexes, up to 61 million pieces from 512 workers, and what corrections cost. The bounds for grids and matrices are also tested on drawn shapes. The time to open is only measured.
 - That runs which the first version saved still read the same.
 - That a missing, repeated or unfinished run is refused, and so is an index with any bit flipped.
 
