@@ -1,5 +1,5 @@
-// Grids and a matrix of real size that don't divide evenly among their workers. Every byte is read
-// back.
+// Grids, frames of them and a matrix, of real size. Most don't divide evenly among their workers.
+// Every byte is read back.
 
 import manywriters { File, Writer }
 import parallel
@@ -7,9 +7,17 @@ import parallel
 const cell_size = 8
 const read_size = 8 * 500_009
 
-// Cubes that lie back to back, with `across` workers along each axis. Frame t has sequence number
-// t, unless they're written a row of each in turn.
-data Grids { side: Int, across: Int, count: Int, is_in_turn: Bool = false }
+// Frames that lie back to back, each with a header of some cells and then `count` cubes. There are
+// `across` workers along each axis, and the first writes the headers. Frame t has sequence
+// number t.
+data Grids {
+  side: Int,
+  across: Int,
+  frames: Int = 1,
+  header: Int = 0,
+  count: Int = 1,
+  is_in_turn: Bool = false,
+}
 
 // The file holds the 64-bit words 0, 1, 2 and so on.
 fn write_cells(edit writer: Writer, first: Int, sequence: Int, edit bytes: [u8]) {
@@ -25,14 +33,20 @@ fn Grids.write(self, worker: Int) -> manywriters.Run {
   (left, right) = @share(worker % @across)
   (top, bottom) = @share(worker / @across % @across)
   (front, back) = @share(worker / @across / @across)
-  (frames, turns) = if @is_in_turn { (1, @count) } else { (@count, 1) }
+  (passes, turns) = if @is_in_turn { (1, @count) } else { (@count, 1) }
   var writer = Writer.new(worker, @across.pow(3))
+  var header = List.filled(cell_size * @header, u8(0))
   var row = List.filled(cell_size * (right - left), u8(0))
-  for frame in 0..frames {
-    for z in front..back {
-      for y in top..bottom {
-        for grid in frame..frame + turns {
-          write_cells(edit writer, ((grid * @side + z) * @side + y) * @side + left, frame, edit row)
+  for frame in 0..@frames {
+    start = frame * @frame_cells()
+    if worker == 0 { write_cells(edit writer, start, frame, edit header) }
+    for pass in 0..passes {
+      for z in front..back {
+        for y in top..bottom {
+          for grid in pass..pass + turns {
+            cell = ((grid * @side + z) * @side + y) * @side + left
+            write_cells(edit writer, start + @header + cell, frame, edit row)
+          }
         }
       }
     }
@@ -41,9 +55,11 @@ fn Grids.write(self, worker: Int) -> manywriters.Run {
   writer.close()
 }
 
+fn Grids.frame_cells(self) -> Int { @header + @count * @side.pow(3) }
+
 fn Grids.check(self, limit: Int) {
   runs = parallel.filled_by(@across.pow(3), worker => @write(worker))
-  check_file("{self}", runs, cell_size * @count * @side.pow(3), limit)
+  check_file("{self}", runs, cell_size * @frames * @frame_cells(), limit)
 }
 
 // A square matrix that's stored by columns, whose blocks are dealt cyclically both ways.
@@ -90,10 +106,19 @@ fn check_file(name: Str, take runs: List<manywriters.Run>, size: Int, limit: Int
 }
 
 fn main() {
-  for count in [22, 23, 24] { Grids { side: 180, across: 8, count }.check(23_040) }
-  for count in [1, 10, 17, 40] { Grids { side: 129, across: 8, count }.check(16_512) }
-  for count in [23, 24, 200] { Grids { side: 90, across: 4, count }.check(2880) }
+  for frames in [22, 23, 24] { Grids { side: 180, across: 8, frames }.check(23_040) }
+  for frames in [1, 10, 17, 40] { Grids { side: 129, across: 8, frames }.check(16_512) }
+  for frames in [23, 24, 200] { Grids { side: 90, across: 4, frames }.check(2880) }
   Grids { side: 129, across: 8, count: 3, is_in_turn: true }.check(16_512)
   Grids { side: 352, across: 8, count: 3, is_in_turn: true }.check(1536)
   Matrix { order: 10_000, block: 32, across: 16 }.check(15_024)
+
+  for frames in [4, 10, 40] {
+    Grids { side: 100, across: 6, frames, header: 5, count: 3 }.check(21_600)
+    Grids { side: 100, across: 6, frames, count: 3, is_in_turn: true }.check(21_600)
+  }
+
+  Grids { side: 128, across: 8, frames: 20, header: 5, count: 3 }.check(49_152)
+  Grids { side: 129, across: 8, frames: 20, header: 5, count: 3 }.check(49_536)
+  Grids { side: 80, across: 3, frames: 100, count: 3, is_in_turn: true }.check(4320)
 }

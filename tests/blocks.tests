@@ -41,11 +41,11 @@ pub fn Grids.writes(self) -> List<Write> {
           for grid in frame..frame + turns {
             writes.push(Write {
               worker,
-              offset: @stepped(grid, @spacing)
+              offset: stepped(grid, @count, @spacing)
                 + (plane * length_of(@ys) + row) * length_of(@xs)
                 + @xs[x],
               bytes: rng.bytes(@xs[x + 1] - @xs[x]),
-              sequence: @stepped(grid, @sequence_step),
+              sequence: stepped(grid, @count, @sequence_step),
             })
           }
         }
@@ -56,9 +56,53 @@ pub fn Grids.writes(self) -> List<Write> {
   writes
 }
 
-// A number that steps from grid to grid, and whose least value is 0.
-fn Grids.stepped(self, grid: Int, step: Int) -> Int {
-  step * if step < 0 { grid + 1 - @count } else { grid }
+// One of `count` numbers that step evenly, of which the least is 0.
+fn stepped(index: Int, count: Int, step: Int) -> Int {
+  step * if step < 0 { index + 1 - count } else { index }
+}
+
+// The piece that begins a frame. Its worker writes it before its rows.
+pub data Header { worker: Size, length: Int }
+
+// Frames that each hold the same grids, from `grids_at` on, and have one sequence number.
+pub data Frames {
+  header: Header?,
+  grids: Grids,
+  grids_at: Int,
+  count: Int,
+  spacing: Int,
+  sequence_step: Int = 1,
+}
+
+// Frames that lie back to back, and whose grids come right after any header.
+pub fn Frames.of(header: Header?, grids: Grids, count: Int) -> Frames {
+  grids_at = header?.length else 0
+  grid_size = length_of(grids.xs) * length_of(grids.ys) * length_of(grids.zs)
+  spacing = grids_at + (grids.count - 1) * grids.spacing.abs() + grid_size
+  Frames { header, grids, grids_at, count, spacing }
+}
+
+pub fn Frames.workers(self) -> Int { @grids.workers() }
+
+// The planes of every worker's block, in all the grids of one frame.
+pub fn Frames.planes(self) -> Int { @grids.count * @grids.planes() }
+
+pub fn Frames.writes(self) -> List<Write> {
+  rows = @grids.writes()
+  var rng = random.new(@count), writes = List<Write>()
+  for frame in 0..@count {
+    (start, sequence) = (stepped(frame, @count, @spacing), stepped(frame, @count, @sequence_step))
+    if @header is some(Header { worker, length }) {
+      writes.push(Write { worker, offset: start, bytes: rng.bytes(length), sequence })
+    }
+
+    for row in rows {
+      offset = start + @grids_at + row.offset
+      writes.push(Write { worker: row.worker, offset, bytes: rng.bytes(row.bytes.size), sequence })
+    }
+  }
+
+  writes
 }
 
 // A count that's usually small, and may be on either side of any limit in the indexer.

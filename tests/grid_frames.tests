@@ -1,0 +1,33 @@
+// Each test checks the bytes of frames that hold several grids against the plain version, and then
+// the size of their index.
+
+import ./blocks { Frames, Grids, Header }
+import ./model { Write, expect_same_as_plain }
+
+// Eight workers write ten frames of three grids of side 33. Each fills its rows with its letter.
+fn lettered_frames(is_in_turn: Bool) -> List<Write> {
+  halves = [0, 16, 33]
+  grids = Grids { ..Grids.of(halves, halves, halves, 3), is_in_turn }
+  Frames.of(Header { worker: 0, length: 4 }, grids, 10).writes().map(write => {
+    letter = if write.bytes.size == 4 { u8('H') } else { u8('a') + u8(write.worker) }
+    Write { ..write, bytes: List.filled(write.bytes.size, letter) }
+  })
+}
+
+test "ten frames of a header and three grids of side 33 stay small, in either order" {
+  file = expect_same_as_plain(lettered_frames(each(false, true)), 8)
+  expect file.size() == 1_078_150
+  expect file.index_size.entries <= 792 and file.index_size.extents <= 792
+}
+
+test "those frames stay small with two corrections that each win half their bytes" {
+  corrections = [
+    Write { worker: 0, offset: 251_585, bytes: copy "XXXX".bytes, sequence: 2 },
+    Write { worker: 7, offset: 323_443, bytes: copy "YYYY".bytes, sequence: 2 },
+  ]
+
+  file = expect_same_as_plain(lettered_frames(each(false, true)) + corrections[..], 8)
+  expect file.read(251_583, 8) == "aaXXbbbb".bytes
+  expect file.read(323_441, 10) == "hhYYHHHHaa".bytes
+  expect file.index_size.extents <= 1112
+}
