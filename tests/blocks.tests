@@ -29,21 +29,30 @@ pub fn Grids.workers(self) -> Int { (@xs.size - 1) * (@ys.size - 1) * (@zs.size 
 // The planes of every worker's block in one grid.
 pub fn Grids.planes(self) -> Int { (@xs.size - 1) * (@ys.size - 1) * length_of(@zs) }
 
-pub fn Grids.writes(self) -> List<Write> {
+fn Grids.pieces(self) -> Int { (@xs.size - 1) * length_of(@ys) * length_of(@zs) * @count }
+
+// Which block a worker has, along each axis.
+fn Grids.block_of(self, worker: Int) -> (Int, Int, Int) {
   (across, down) = (@xs.size - 1, @ys.size - 1)
+  (worker % across, worker / across % down, worker / across / down)
+}
+
+fn Grids.offset_of(self, grid: Int, plane: Int, row: Int) -> Int {
+  stepped(grid, @count, @spacing) + (plane * length_of(@ys) + row) * length_of(@xs)
+}
+
+pub fn Grids.writes(self) -> List<Write> {
   (frames, turns) = if @is_in_turn { (1, @count) } else { (@count, 1) }
   var rng = random.new(@count), writes = List<Write>()
   for worker in 0..@workers() {
-    (x, y, z) = (worker % across, worker / across % down, worker / across / down)
+    (x, y, z) = @block_of(worker)
     for frame in 0..frames {
       for plane in @zs[z]..@zs[z + 1] {
         for row in @ys[y]..@ys[y + 1] {
           for grid in frame..frame + turns {
             writes.push(Write {
               worker,
-              offset: stepped(grid, @count, @spacing)
-                + (plane * length_of(@ys) + row) * length_of(@xs)
-                + @xs[x],
+              offset: @offset_of(grid, plane, row) + @xs[x],
               bytes: rng.bytes(@xs[x + 1] - @xs[x]),
               sequence: stepped(grid, @count, @sequence_step),
             })
@@ -121,16 +130,22 @@ fn any_cuts(edit rng: random.Rng) -> List<Int> {
   cuts
 }
 
+// The cuts along a row.
+fn any_columns(edit rng: random.Rng) -> List<Int> {
+  var xs: List<Int> = [0]
+  for at in 0..rng.between(1, 3) { xs.push(xs[at] + one_of(edit rng, [3, 3, 3, 4])) }
+  xs
+}
+
 // Any grids that README.md calls regular, of up to some number of pieces. They go up or down the
 // file, with or without gaps, or are all written in one place.
 pub fn any_grids(edit rng: random.Rng, max_pieces: Int) -> Grids {
   loop {
-    var xs: List<Int> = [0]
-    for at in 0..rng.between(1, 3) { xs.push(xs[at] + one_of(edit rng, [3, 3, 3, 4])) }
+    xs = any_columns(edit rng)
     is_in_turn = rng.chance(0.5)
     count = if is_in_turn { rng.between(1, 16) } else { any_count(edit rng, 1) }
     grids = Grids.of(xs, any_cuts(edit rng), any_cuts(edit rng), count)
-    if (xs.size - 1) * length_of(grids.ys) * length_of(grids.zs) * count > max_pieces { continue }
+    if grids.pieces() > max_pieces { continue }
 
     size = grids.spacing
     return Grids {
@@ -140,6 +155,62 @@ pub fn any_grids(edit rng: random.Rng, max_pieces: Int) -> Grids {
       is_in_turn,
     }
   }
+}
+
+// Often it's as long as its worker's rows, so that it may pass for one.
+fn any_header(edit rng: random.Rng, grids: Grids) -> Header? {
+  if rng.chance(0.25) { return none }
+
+  (workers, across) = (grids.workers(), grids.xs.size - 1)
+  worker = one_of(edit rng, [0, workers - across, rng.below(workers)])
+  row = grids.xs[worker % across + 1] - grids.xs[worker % across]
+  Header { worker, length: one_of(edit rng, [row, row, row, 1, 5]) }
+}
+
+// Returns where one of a worker's rows would be, from the start of the grids, if its block or the
+// grids went on one further in some directions.
+fn any_place_in_line(edit rng: random.Rng, grids: Grids, worker: Int) -> Int {
+  (x, y, z) = grids.block_of(worker)
+  row = any_end(edit rng, grids.ys[y], grids.ys[y + 1])
+  plane = any_end(edit rng, grids.zs[z], grids.zs[z + 1])
+  grids.offset_of(any_end(edit rng, 0, grids.count), plane, row) + grids.xs[x]
+}
+
+fn any_end(edit rng: random.Rng, from: Int, to: Int) -> Int {
+  one_of(edit rng, [from - 1, from, to - 1, to])
+}
+
+// Any frames of grids that README.md calls regular, of up to some number of pieces. The gaps are
+// drawn so that a header, a grid or a frame often lines up with a stride beside it.
+pub fn any_frames(edit rng: random.Rng, max_pieces: Int) -> Frames {
+  grid_count = one_of(edit rng, [1, 2, 3, rng.between(4, 8), rng.between(4, 8)])
+  loop {
+    bare = Grids.of(any_columns(edit rng), any_cuts(edit rng), any_cuts(edit rng), grid_count)
+    count = any_count(edit rng, 1)
+    if bare.pieces() * count > max_pieces { continue }
+
+    header = any_header(edit rng, bare)
+    (worker, length) = (header?.worker else 0, header?.length else 0)
+    (row, plane) = (bare.offset_of(0, 0, 1), bare.offset_of(0, 1, 0))
+    apart = bare.spacing + one_of(edit rng, [0, 0, 0, 0, 1, length, row, plane])
+    grids = Grids { ..bare, spacing: either_way(edit rng, apart), is_in_turn: rng.chance(0.5) }
+    grids_at = max(length, -any_place_in_line(edit rng, grids, worker))
+    used = grids_at + (grid_count - 1) * apart + bare.spacing
+    in_line = grids_at + any_place_in_line(edit rng, grids, worker)
+    spacing = one_of(edit rng, [used, used, used + 1, used + row, used.round_up(apart)])
+    return Frames {
+      header,
+      grids,
+      grids_at,
+      count,
+      spacing: if in_line.abs() >= used { in_line } else { either_way(edit rng, spacing) },
+      sequence_step: one_of(edit rng, [0, 0, 0, 1, 1, -1, 5]),
+    }
+  }
+}
+
+fn either_way(edit rng: random.Rng, step: Int) -> Int {
+  if rng.chance(0.2) { -step } else { step }
 }
 
 // One way of a matrix: its cells, those of a block, and the workers that the blocks are dealt to.

@@ -1,8 +1,22 @@
 // Each test checks the bytes of frames that hold several grids against the plain version, and then
 // the size of their index.
 
+import random
+
 import ./blocks { Frames, Grids, Header }
 import ./model { Write, expect_same_as_plain }
+
+const max_pieces = 20_000
+
+fn expect_small_frames(frames: Frames) {
+  index = expect_same_as_plain(frames.writes(), frames.workers()).index_size
+  expect index.entries <= 2 * frames.planes() and index.extents <= 2 * frames.planes()
+}
+
+test "any frames of grids have at most two entries and two extents for each plane" (seed: u64) {
+  var rng = random.new(seed)
+  expect_small_frames(blocks.any_frames(edit rng, max_pieces))
+}
 
 // Eight workers write ten frames of three grids of side 33. Each fills its rows with its letter.
 fn lettered_frames(is_in_turn: Bool) -> List<Write> {
