@@ -4,6 +4,7 @@
 // stride of its own. The code here only guesses where the strides are, and Entry.extend decides.
 
 import ./entry { Entry, Piece }
+import ./nest { Nest }
 
 pub const max_lanes = 16
 
@@ -62,6 +63,19 @@ pub inline fn Collapser.extend_cycle(edit self, piece: Piece, emit: fn(Entry)) -
 
   @close_lanes(emit)
   false
+}
+
+// Takes all of a nest if each of its rows is the next round of the cycle, and says whether it did.
+pub inline fn Collapser.join_cycle(edit self, rounds: Nest) -> Bool {
+  if not @is_cycling() or rounds.count != @lanes.size { return false }
+
+  var lanes = copy @lanes
+  for at in 0..lanes.size {
+    if not lanes[(@turn + at) % lanes.size].join(rounds.transposed().row(at)) { return false }
+  }
+
+  @lanes = lanes
+  true
 }
 
 // Emits the entries for all the pieces that are left.

@@ -1,18 +1,20 @@
 // Turns one worker's pieces into its index. Each stage passes on what it can't collapse further:
-// the Streak, the Scatterer, the Collapser, two Nesters and then the Encoder.
+// the Streak, the Framer, the Scatterer, the Collapser, two Nesters and then the Encoder.
 
 import ./collapser { Collapser }
 import ./entry { Entry, Piece }
 import ./format { Encoder }
+import ./framer { Framer }
 import ./nest { Nest }
 import ./nester { Nester }
 import ./scatterer { Scatterer }
 import ./streak { Streak }
 
 // While the scatterer is running or the collapser is cycling, pieces go straight to it, and the
-// stages before it stay empty.
+// stages before it stay empty. While there's a framer, the stages after it do.
 pub type Indexer {
   streak: Streak = Streak.new(),
+  framer: Framer? = Framer.new(),
   scatterer: Scatterer = Scatterer.new(),
   collapser: Collapser = Collapser.new(),
   nesting: Nesting = Nesting {},
@@ -31,6 +33,45 @@ pub inline fn Indexer.add(edit self, piece: Piece) {
 }
 
 fn Indexer.add_out_of_step(edit self, piece: Piece) {
+  edit open = @framer else return @collapse(piece)
+  @streak.aim_at(piece)
+  if @streak.extend(piece.offset, piece.length, piece.sequence) { return }
+
+  if @streak.end() is some(row) and not open.add(row) {
+    @end_framer()
+    @add_row(Entry { first: piece })
+  } else {
+    @streak.restart(piece)
+  }
+}
+
+fn Indexer.end_framer(edit self) {
+  var ended = @framer.take() else return
+  ended.close(@streak.end())
+  ended.each_kept(nest => @nesting.stacking.encoder.add(nest))
+  ended.each_other(nest => @add_rows(nest))
+}
+
+// Takes pieces that the framer handed back, with the same result as if there had never been one.
+fn Indexer.add_rows(edit self, nest: Nest) {
+  for index in 0..nest.starts.count {
+    if @collapser.join_cycle(nest.rows_from(index)) { return }
+    @add_row(nest.row(index))
+  }
+}
+
+fn Indexer.add_row(edit self, row: Entry) {
+  for index in 0..row.count {
+    rest = row.slice(index, row.count)
+    if @streak.join(rest) { return }
+
+    Piece { offset, length, sequence, .. } = rest.first
+    if not @streak.extend(offset, length, sequence) { @collapse(rest.first) }
+  }
+}
+
+// Takes a piece that's out of step with the streak, once there's no framer.
+inline fn Indexer.collapse(edit self, piece: Piece) {
   if @streak.count > 0 {
     @streak.aim_at(piece)
     if @streak.extend(piece.offset, piece.length, piece.sequence) { return }
@@ -87,6 +128,7 @@ fn Stacking.add(edit self, layer: Nest) {
 
 // Returns the encoded index.
 pub fn Indexer.finish(take self) -> List<u8> {
+  @end_framer()
   @end_streak()
   @flush_scatterer()
   (take @collapser).finish(entry => @nesting.add(entry))

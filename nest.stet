@@ -1,6 +1,6 @@
 // A stride of strides, such as a worker's block of a 3D grid, or its atoms in frame after frame.
 
-import ./entry { Entry, Length, Step }
+import ./entry { Entry, Length, Piece, Step }
 
 // Stands for a row of `count` pieces, `step` apart, from each of the pieces of `starts`.
 pub data Nest { starts: Entry, step: Step, count: Length }
@@ -15,6 +15,36 @@ pub fn Nest.is_single(self) -> Bool { @count == 1 and @starts.count == 1 }
 
 pub fn Nest.row(self, index: Int) -> Entry {
   Entry { first: @starts.piece(index), step: @step, count: @count }
+}
+
+pub fn Nest.piece_count(self) -> Int { @starts.count * @count }
+
+// Returns a piece and the rest of its row. The pieces are numbered row after row.
+pub fn Nest.row_from(self, number: Int) -> Entry {
+  @row(number / @count).slice(number % @count, @count)
+}
+
+pub fn Nest.rows_from(self, index: Int) -> Nest {
+  Nest { ..self, starts: @starts.slice(index, @starts.count) }
+}
+
+// Adds a row if the nest can reproduce it exactly, and says whether it did.
+pub inline fn Nest.extend(edit self, row: Entry) -> Bool {
+  claim if result {
+    @starts.count == old @starts.count + 1 and @row(old @starts.count) == row
+  } else {
+    self == old self
+  }
+
+  // The rows that were already there keep their shape and their places.
+  claim @count == old @count and @step == old @step
+  claim every index in 0..old @starts.count {
+    every start: Piece {
+      @starts.has_at(index, start) == (old @starts).has_at(index, start)
+    }
+  }
+
+  row.count == @count and row.step == @step and @starts.extend(row.first)
 }
 
 // Returns the nest that has as many rows, as far apart, but starts with this one.

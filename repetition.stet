@@ -123,13 +123,23 @@ fn lone_frame(sweep: Sweep, from: Int, to: Int, is_wanted: fn(Stride) -> Bool) -
   // A period keeps every winner, so it would lay unwanted bytes over what's under this layer.
   if not sweep.active.all(stride => is_wanted(sweep.strides[stride])) { return none }
 
-  var steps = sweep.active.filter_map(stride => sweep.strides[stride].frame_step())
-  steps.sort_by_int(step => step)
-  step = try steps.get(sweep.active.size / 2)
+  step = try usual_frame_step(sweep)
   if step >= to - from or sweep.position == to { return none }
 
   (offset, period) = (sweep.position, min(step, to - sweep.position))
   Repetition { offset, end: offset + period, period, first: winners(sweep, offset, period) }
+}
+
+fn usual_frame_step(sweep: Sweep) -> Int? {
+  var steps = sweep.active.filter_map(stride => sweep.strides[stride].frame_step())
+  steps.sort_by_int(step => step)
+  if steps.get(sweep.active.size / 2) is some(step) { return step }
+
+  // Any two rows of one shape make a pair, so pairs are only frames if they share a step.
+  pairs = sweep.active.filter_map(stride => sweep.strides[stride].pair_step())
+  if pairs.size < 2 or pairs.any(step => step != pairs[0]) { return none }
+
+  pairs.get(sweep.active.size / 2)
 }
 
 // Resolves some bytes at or after the sweep's position. Only the pieces that touch them have a say,

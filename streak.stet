@@ -60,6 +60,27 @@ pub inline fn Streak.extend(edit self, offset: Size, length: Length, sequence: S
   true
 }
 
+// The same for several pieces, of which it adds all or none.
+pub inline fn Streak.join(edit self, rest: Entry) -> Bool {
+  claim @first == old @first and @step() == (old self).step()
+  claim if result {
+    @count == old @count + rest.count
+      and rest.step == @step()
+      and rest.first.offset == @first.offset + old @count * @step().offset
+      and rest.first.length == @first.length
+      and rest.first.sequence == @first.sequence + old @count * @step().sequence
+  } else {
+    self == old self
+  }
+
+  Piece { offset, length, sequence, .. } = rest.first
+  if rest.step != @step() or not @extend(offset, length, sequence) { return false }
+
+  last = rest.last()
+  (@count, @last_offset, @last_sequence) = (@count + rest.count - 1, last.offset, last.sequence)
+  true
+}
+
 // If there's just one piece so far, takes the steps that lead from it to another.
 pub inline fn Streak.aim_at(edit self, piece: Piece) {
   claim @first == old @first and @count == old @count

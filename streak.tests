@@ -24,3 +24,12 @@ test "a piece that's off by one in any way is refused, and can't change the step
   expect not streak.extend(offset, length, sequence)
   expect streak == two_pieces()
 }
+
+test "a streak takes several pieces at once only if they're all in step" {
+  var streak = two_pieces()
+  first = Piece { offset: 228, length: 8, sequence: 9, address: 56 }
+  rest = Entry { first, step: streak.step(), count: 5 }
+  expect not streak.join(Entry { ..rest, step: Step { ..rest.step, sequence: 3 } })
+  expect not streak.join(rest.slice(1, 5))
+  expect streak.join(rest) and streak.extend(548, 8, 19) and streak.count == 8
+}

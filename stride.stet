@@ -158,6 +158,11 @@ pub fn Stride.frame_step(self) -> Int? {
   if @nest.count > 1 and @nest.starts.count >= min_stride_count { @row_step() } else { none }
 }
 
+// How far apart its rows are, if it's just two of them.
+pub fn Stride.pair_step(self) -> Int? {
+  if @layers == 1 and @nest.count > 1 and @nest.starts.count == 2 { @row_step() } else { none }
+}
+
 pub fn Stride.piece_count(self) -> Int { @layers * @layer_size() }
 
 fn Stride.layer_size(self) -> Int { @nest.starts.count * @nest.count }

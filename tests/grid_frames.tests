@@ -45,3 +45,28 @@ test "those frames stay small with two corrections that each win half their byte
   expect file.read(323_441, 10) == "hhYYHHHHaa".bytes
   expect file.index_size.extents <= 1112
 }
+
+test "the smallest blocks stay small, however many grids and frames, and whoever has the header" {
+  count = each(1, 2, 3, 8)
+  grids = Grids { ..Grids.of([0, 3], [0, 3, 6], [0, 3], count), is_in_turn: each(false, true) }
+  frames = Frames.of(Header { worker: each(0, 1), length: 3 }, grids, each(1, 2, 3, 8, 50))
+  expect_small_frames(Frames { ..frames, sequence_step: each(0, 1) })
+}
+
+// The first row of a frame is just where a third grid would have the last row of the one before.
+test "frames stay small though each lines up with the last one's grids" {
+  grids = Grids { ..Grids.of([0, 4, 7], [0, 6, 12], [0, 3, 6], 2), is_in_turn: true }
+  expect_small_frames(Frames { ..Frames.of(none, grids, 21), spacing: 1211, sequence_step: 0 })
+}
+
+// Every gap is a whole number of pieces, and most differ from the last.
+test "frames of blocks with four rows aren't taken for scatters" {
+  grids = Grids { ..Grids.of([0, 3, 6, 9], [0, 4, 8], [0, 3], 7), spacing: 225 }
+  frames = Frames.of(Header { worker: 0, length: 3 }, grids, 15)
+  expect_small_frames(Frames { ..frames, grids_at: 72, spacing: 1647, sequence_step: 0 })
+}
+
+test "just two frames of many thin slabs stay small, though their headers don't make a stride" {
+  slabs = Grids.of([0, 3, 6], [0, 5], List.filled_by(61, at => 3 * at), 1)
+  expect_small_frames(Frames.of(Header { worker: 0, length: 5 }, slabs, 2))
+}
