@@ -128,3 +128,20 @@ test "a correction doesn't change how a short trajectory collapses" {
   correction = Write { worker: 2, offset: 110, bytes: [1], sequence: 897 }
   expect index_of(drawn, writes + [correction]).extents <= index_of(drawn, writes).extents + 20 * 3
 }
+
+test "a correction that goes on with the last part costs at most 20 where frames overlap too" {
+  parts: List<Part> = [
+    Part { offset: 86, length: 5, count: 3, step: -4 },
+    Part { offset: 84, length: 2, count: 20, step: 1 },
+    Part { offset: 102, length: 1, count: 3, step: -2 },
+    Part { offset: 90, length: 1, count: 12, step: 3 },
+    Part { offset: 94, length: 1 },
+    Part { offset: 90, length: 2 },
+    Part { offset: 80, length: 2, count: 12, step: 3 },
+  ]
+
+  drawn = Trajectory { workers: [parts], spacing: -24 }
+  writes = drawn.writes(24)
+  correction = Write { ..writes[writes.size - 1], offset: 80 + 12 * 3 }
+  expect index_of(drawn, writes + [correction]).extents <= index_of(drawn, writes).extents + 20
+}
