@@ -145,3 +145,23 @@ test "a correction that goes on with the last part costs at most 20 where frames
   correction = Write { ..writes[writes.size - 1], offset: 80 + 12 * 3 }
   expect index_of(drawn, writes + [correction]).extents <= index_of(drawn, writes).extents + 20
 }
+
+test "any such correction to a tangled trajectory costs at most 20 for each worker" (seed: u64) {
+  var rng = random.new(seed)
+  for _ in 0..3 {
+    drawn = trajectory.tangled(edit rng)
+    writes = drawn.writes(rng.between(2, 20))
+    worker = rng.below(drawn.workers.size)
+    [before, last] = writes.filter(write => write.worker == worker).last_items(2).list()
+      else panic("each worker writes in each frame")
+
+    correction = Write {
+      ..last,
+      offset: max(2 * last.offset - before.offset, 0),
+      sequence: max(2 * last.sequence - before.sequence, 0),
+    }
+
+    allowed = index_of(drawn, writes).extents + 20 * drawn.workers.size
+    expect index_of(drawn, writes + [correction]).extents <= allowed
+  }
+}
