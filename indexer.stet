@@ -75,7 +75,7 @@ inline fn Indexer.collapse(edit self, piece: Piece) {
   if @streak.count > 0 {
     @streak.aim_at(piece)
     if @streak.extend(piece.offset, piece.length, piece.sequence) { return }
-    @end_streak()
+    if @streak.end() is some(stride) { @add_stride(stride) }
     if @collapser.is_cycling() { @flush_scatterer() }
   }
 
@@ -83,8 +83,7 @@ inline fn Indexer.collapse(edit self, piece: Piece) {
   if @scatterer.is_running { @scatter(piece) } else { @streak.restart(piece) }
 }
 
-fn Indexer.end_streak(edit self) {
-  stride = @streak.end() else return
+fn Indexer.add_stride(edit self, stride: Entry) {
   if stride.count <= collapser.decisive {
     for index in 0..stride.count { @scatter(stride.piece(index)) }
   } else {
@@ -129,18 +128,38 @@ fn Stacking.add(edit self, layer: Nest) {
 // Returns the encoded index.
 pub fn Indexer.finish(take self) -> List<u8> {
   @end_framer()
-  @end_streak()
+  last = @streak.end() else return @drain().finish()
+  corrected = @ending_with_correction(last)
+  @add_stride(last)
+  whole = @drain().finish()
+  if corrected is some(index) and index.size < whole.size { index } else { whole }
+}
+
+// The last piece may be a correction that just happens to go on with a stride, and would make the
+// last frame differ from the others. This returns the index that keeps it apart.
+fn Indexer.ending_with_correction(self, last: Entry) -> List<u8>? {
+  if last.count == 1 { return none }
+
+  var indexer = copy self
+  indexer.add_stride(last.slice(0, last.count - 1))
+  var encoder = indexer.drain()
+  encoder.add(Nest.of(Entry { first: last.last() }))
+  encoder.finish()
+}
+
+// Empties the stages after the framer into the encoder.
+fn Indexer.drain(take self) -> Encoder {
   @flush_scatterer()
   (take @collapser).finish(entry => @nesting.add(entry))
-  (take @nesting).finish()
+  (take @nesting).drain()
 }
 
-fn Nesting.finish(take self) -> List<u8> {
+fn Nesting.drain(take self) -> Encoder {
   @rows.flush(layer => @stacking.add(layer))
-  (take @stacking).finish()
+  (take @stacking).drain()
 }
 
-fn Stacking.finish(take self) -> List<u8> {
+fn Stacking.drain(take self) -> Encoder {
   @layers.flush(nest => @encoder.add(nest))
-  (take @encoder).finish()
+  take @encoder
 }
