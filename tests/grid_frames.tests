@@ -70,3 +70,23 @@ test "just two frames of many thin slabs stay small, though their headers don't 
   slabs = Grids.of([0, 3, 6], [0, 5], List.filled_by(61, at => 3 * at), 1)
   expect_small_frames(Frames.of(Header { worker: 0, length: 5 }, slabs, 2))
 }
+
+// It may win all its bytes, some or none, or go on with its worker's last stride.
+test "a correction after any frames of grids costs at most 20 extents for each worker" (seed: u64) {
+  var rng = random.new(seed)
+  frames = blocks.any_frames(edit rng, max_pieces / 4)
+  (writes, workers) = (frames.writes(), frames.workers())
+  worker = rng.below(workers)
+  [before, last] = writes.filter(write => write.worker == worker).last_items(2).list()
+    else panic("each worker has a block")
+
+  under = writes[rng.below(writes.size)]
+  correction = if rng.chance(0.5) {
+    Write { ..last, offset: max(2 * last.offset - before.offset, 0) }
+  } else {
+    Write { ..last, offset: under.offset + rng.below(3), sequence: under.sequence }
+  }
+
+  allowed = expect_same_as_plain(writes, workers).index_size.extents + 20 * workers
+  expect expect_same_as_plain(writes + [correction], workers).index_size.extents <= allowed
+}
