@@ -1,7 +1,7 @@
 # Notes
 
 ## Open questions about the spec
-- **Are frames regular if each has several grids that are written a row of each in turn?** Here they aren't: the bound covers grids one after another, or one set in turn. Both at once read back right, but can cost an extent for almost every piece, as README.md says.
+- **Are frames of several grids still regular if a worker writes something else before or among them,** such as a header for the whole file? Here they aren't: the bound covers frames that are each worker's first writes. Others read back right, but can cost an extent for almost every piece, as README.md says.
 
 ## Rules that must always hold
 1. Each byte that I read is from the write with the latest sequence number that covered it.
@@ -11,14 +11,15 @@
 5. A regular checkpoint's index stays tiny however many pieces it has, on the device and once it's open.
 6. If a worker's run is missing or unfinished, or its index is damaged, I get an error and not a wrong file.
 7. Adding more frames of the same shape doesn't keep growing the index, on the device or once it's open, or the time to open it.
-8. A correction of one piece to a trajectory, written after the worker's frames, costs at most 20 extents for each worker, whatever its number of frames or atoms.
+8. A correction of one piece to a trajectory or to frames of grids, written after the worker's frames, costs at most 20 extents for each worker, whatever its number of frames or atoms.
 9. Runs that an earlier version saved still open, and read the same.
 10. How evenly a grid divides among its workers, and how many frames it has, never take its index past two entries and two extents for each plane of the workers' blocks in one grid.
 11. A block-cyclic matrix has at most three entries and three extents for each of the workers' columns of blocks.
 12. Keeping an index small never changes a byte that I read, or which write wins it.
+13. However many frames of up to eight grids I write, with or without headers, and wherever the cuts fall, the index has at most two entries and two extents for each plane of the workers' blocks in one frame.
 
 ## Other rules
-- The regular patterns are strides, strides of strides, up to 16 strides written in turn, grids in blocks, block-cyclic matrices and trajectories. Uneven sequence numbers aren't regular.
+- The regular patterns are strides, strides of strides, up to 16 strides written in turn, grids in blocks, frames of grids, block-cyclic matrices and trajectories. Uneven sequence numbers aren't regular.
 - `index_size` counts a scatter as one entry, and each scattered piece that shows in the open file as one extent.
 - A file ends at its last written byte. An empty write doesn't extend it, though it's still refused if it's out of range.
 - `read_into` leaves the part of its buffer that's past the end of the file as it was.

@@ -44,11 +44,16 @@ Where writes overlap, the later sequence number wins, byte by byte. A tie goes t
 | Up to 16 such series in turn, such as x, y and z | At most 1 for each |
 | Three or more evenly spaced rows of such pieces, as in its block of a 3D grid | 1 |
 | Its blocks of several grids or frames | Usually 1 for each grid, each plane or each row of a plane, whichever are fewest |
+| Its blocks of several grids in every frame | At most 1 for each of its planes in one frame, and 1 for the headers |
 | Its part of a block-cyclic matrix | Usually at most 1 for each column of blocks, and a few more |
 | A trajectory | Usually 1 for each part |
 | A scatter | 1 for each 512 pieces, and a byte or two for each piece |
 
 **Grids in blocks** are regular wherever the cuts fall, if each block is at least three cells each way and its worker writes it in order, a row as one piece. There can be any number of grids or frames one after another, or up to 16 that are written a row of each in turn. They're evenly spaced and don't overlap, unless they're all in one place, and their sequence numbers are the same or step evenly. Count the planes of every worker's block in one grid. The file has at most twice that many entries, and at most twice that many extents. So 23 frames of side 180 from 512 workers, which have 11,520 planes, take 11,392 entries and 512 extents.
+
+**Frames of grids** are regular if each has the same one to eight grids in such blocks, with one cell size and the same cuts. The grids are evenly spaced, and so are the frames, and nothing overlaps. The workers all write a frame's grids one after another, or all write a row of each in turn. A frame has one sequence number, and those are the same or step evenly. Every frame may begin with a header: one piece of a fixed length, which the same worker always writes before its rows. **The frames have to be each worker's first writes,** and it may follow them with up to half as many other pieces.
+
+Count the planes of every worker's block, in all the grids of one frame. However many frames there are, the file has at most twice that many entries, and at most twice that many extents. So 40 frames of a header and three grids of side 100 from 216 workers, which have 10,800 planes, take 10,657 entries and 649 extents, and open in 3 ms. Grids that divide evenly can take an extent for each plane: 20 such frames of side 128 from 512 workers have 24,577, and open in about 50 ms.
 
 A **block-cyclic matrix** is regular if each worker has at least four blocks each way, and writes them down its columns in order, with one sequence number. Count every worker's columns of blocks. The file has at most three times that many entries, and as many extents. One of order 10,000, in blocks of 32 by 32 among 16 by 16 workers, has 5,008 such columns, and takes 4,961 entries and 289 extents.
 
@@ -64,38 +69,39 @@ The merged index stays compressed too. Where strides repeat, only one period is 
 | One that happens to go on with the worker's last stride, one of three or more that a worker spaces evenly, or one that's longer than both 4 KB and a frame | Up to about two frames' worth |
 | One that's written among the worker's frames, which moves the rest of its data | Two frames' worth, or up to five near the file's ends |
 
-A frame's worth is an extent for each worker and part, and each plane of a block is a part. So with a header and an array, or two arrays, each of those is under 20 for each worker. In any trajectory, a single piece after the worker's frames costs at most 20 for each worker. The one known exception has just three frames, whose parts overlap, and has cost up to 30. With many short arrays and few workers, a broken frame may be kept piece by piece. A frame that's different, such as one with no header, costs the same as a correction among the frames.
+A frame's worth is an extent for each worker and part, and each plane of a block is a part. So with a header and an array, or two arrays, each of those is under 20 for each worker. In any trajectory, a single piece after the worker's frames costs at most 20 for each worker. The same goes for frames of grids. The only known exceptions are a few trajectories in a million drawn, whose parts overlap, and they have cost up to 30. With many short arrays and few workers, a broken frame may be kept piece by piece. A frame that's different, such as one with no header, costs the same as a correction among the frames. Among frames of several grids, either can cost far more, as the list below says.
 
 **These still don't collapse,** though they read back right:
 - Uneven sequence numbers, or frames that are unevenly spaced or change their shape, cost entries for each piece or frame.
 - A frame of more than 16 parts may cost entries for each frame. Between 9 and 16 usually collapse.
-- A pattern that's nested four deep, such as several grids written in turn in every frame, may cost some for each frame. If those grids don't divide evenly, that can be an extent for almost every piece.
+- Any other frames of several grids may cost entries and extents for each frame, up to an extent for almost every piece. That includes frames with more than eight grids or with a footer, and those that a worker writes something else before or among, even one piece. The same goes for any other pattern that's nested four deep.
 - Pieces at uneven gaps cost an entry each if they come out of order, take turns among several arrays, or differ in length.
 - Strides that overlap with no common period cost an extent for each piece.
 
 ## Speed
-bench/load.stet has 512 workers write each of four files on four cores. It then opens the file, reads it whole in reads of 4 MiB, and reads 24 bytes at a million random places. Build it with `stet build bench/load.stet -o tmp/load`. These are medians on a busy shared machine, and a quiet one takes about two thirds as long.
+bench/load.stet has 512 workers write each of four files on four cores. It then opens the file, reads it whole in reads of 4 MiB, and reads 24 bytes at a million random places. Build it with `stet build bench/load.stet -o tmp/load`. These are medians on a shared machine, which can take twice as long when it's busy.
 
 | File | Size | Index | Write | Open | Read all | Small reads | Peak memory |
 |-|-:|-:|-:|-:|-:|-:|-:|
-| A checkpoint of 44 million atoms | 1,007 MiB | 7 KB | 194 ms | 1 ms | 195 ms | 329 ms | 1,018 MiB |
-| A trajectory of 800 frames, and 10,240 corrections | 938 MiB | 102 KB | 179 ms | 2 ms | 203 ms | 367 ms | 950 MiB |
-| Three 3D grids, in blocks | 998 MiB | 36 KB | 177 ms | 3 ms | 175 ms | 354 ms | 1,011 MiB |
-| 10 million atoms with random owners | 229 MiB | 15 MB | 81 ms | 39 ms | 89 ms | 351 ms | 313 MiB |
+| A checkpoint of 44 million atoms | 1,007 MiB | 7 KB | 187 ms | 1 ms | 102 ms | 219 ms | 1,018 MiB |
+| A trajectory of 800 frames, and 10,240 corrections | 938 MiB | 102 KB | 95 ms | 2 ms | 105 ms | 225 ms | 950 MiB |
+| Three 3D grids, in blocks | 998 MiB | 36 KB | 64 ms | 3 ms | 84 ms | 217 ms | 1,011 MiB |
+| 10 million atoms with random owners | 229 MiB | 15 MB | 80 ms | 26 ms | 42 ms | 222 ms | 313 MiB |
 
 Small reads are quickest through `read_into` with an array, in a scatter or where pieces of one length repeat with no gaps. Elsewhere, as in a grid that doesn't divide evenly, they take two or more times as long, and ten times among millions of irregular pieces. bench/main.stet times other patterns, in a file of as many MiB as its argument says. Its 4 million pieces with irregular sequence numbers take 1.6 s to open.
 
 ## What's proved
 - Writing is sequential. A run holds only whole blocks, a written block never changes, and each write's bytes go right after those of the last.
 - A write is refused exactly when it's out of range, and then it changes nothing.
-- A stride takes a piece, or a row or a layer of them, only if it reproduces the offsets, lengths and sequence numbers exactly, and that leaves its earlier pieces as they were.
+- A stride takes a piece, or a row or a layer of them, only if it reproduces the offsets, lengths and sequence numbers exactly, and that leaves its earlier pieces as they were. The nested loops that a worker begins with, such as its frames of grids, are followed another way. There it's proved that a row which is compared with the loops fits only if they give exactly its pieces, and the rest is only tested.
 - A scatter takes a piece only if it has the same length and sequence number, and notes the gap from the last one exactly.
 - When two writes are compared, the later sequence number wins, and ties are broken consistently.
 - Decoding a run never panics, whatever its bytes, and an index that's accepted points only into that run's data.
 
 ## What's only tested
 - That the file reads back right. Getting every piece into the index, cutting layers into entries, storing those, putting them back together, merging, resolving overlaps, the short cuts for reading and the zeros in gaps are compared with a plain flat buffer, on generated writes. That code's indexes and sums are checked at run time.
-- That regular checkpoints, grids, matrices, trajectories and scatters have small indexes, up to 61 million pieces from 512 workers, and what corrections cost. The bounds for grids and matrices are also tested on drawn shapes. The time to open is only measured.
+- That a worker's first loops keep every piece's offset, length and precedence. Counting through them, taking the rest of a plane at once, cutting them into entries and handing back those that aren't regular are compared with the pieces that were written, on drawn loops.
+- That regular checkpoints, grids, frames of grids, matrices, trajectories and scatters have small indexes, up to 61 million pieces from 512 workers, and what corrections cost. The bounds for grids, frames of grids and matrices are also tested on drawn shapes. The time to open is only measured.
 - That runs which the first version saved still read the same.
 - That a missing, repeated or unfinished run is refused, and so is an index with any bit flipped.
 
