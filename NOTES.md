@@ -11,7 +11,7 @@
 5. A regular checkpoint's index stays tiny however many pieces it has, on the device and once it's open.
 6. If a worker's run is missing or unfinished, or its index is damaged, I get an error and not a wrong file.
 7. Adding more frames of the same shape doesn't keep growing the index, on the device or once it's open, or the time to open it.
-8. A correction of one piece to a trajectory or to frames of grids, written after the worker's frames, costs at most 20 extents for each worker, whatever its number of frames or atoms.
+8. A correction of one piece to a trajectory, written after the worker's frames, costs at most 20 extents for each worker, whatever its number of frames or atoms.
 9. Runs that an earlier version saved still open, and read the same.
 10. How evenly a grid divides among its workers, and how many frames it has, never take its index past two entries and two extents for each plane of the workers' blocks in one grid.
 11. A block-cyclic matrix has at most three entries and three extents for each of the workers' columns of blocks.

@@ -51,7 +51,7 @@ Where writes overlap, the later sequence number wins, byte by byte. A tie goes t
 
 **Grids in blocks** are regular wherever the cuts fall, if each block is at least three cells each way and its worker writes it in order, a row as one piece. There can be any number of grids or frames one after another, or up to 16 that are written a row of each in turn. They're evenly spaced and don't overlap, unless they're all in one place, and their sequence numbers are the same or step evenly. Count the planes of every worker's block in one grid. The file has at most twice that many entries, and at most twice that many extents. So 23 frames of side 180 from 512 workers, which have 11,520 planes, take 11,392 entries and 512 extents.
 
-**Frames of grids** are regular if each has the same one to eight grids in such blocks, with one cell size and the same cuts. The grids are evenly spaced, and so are the frames, and nothing overlaps. The workers all write a frame's grids one after another, or all write a row of each in turn. A frame has one sequence number, and those are the same or step evenly. Every frame may begin with a header: one piece of a fixed length, which the same worker always writes before its rows. **The frames have to be each worker's first writes,** and it may follow them with up to half as many other pieces.
+**Frames of grids** are regular if each has the same one to eight grids in such blocks, with one cell size and the same cuts. The grids are evenly spaced, and so are the frames, and nothing overlaps. The workers all write a frame's grids one after another, or all write a row of each in turn. A frame has one sequence number, and those are the same or step evenly. Every frame may begin with a header: one piece of a fixed length, which the same worker always writes before its rows. **The frames have to be each worker's first writes,** and they stay regular if it follows them with up to half as many other pieces, which have their own cost.
 
 Count the planes of every worker's block, in all the grids of one frame. However many frames there are, the file has at most twice that many entries, and at most twice that many extents. So 40 frames of a header and three grids of side 100 from 216 workers, which have 10,800 planes, take 10,657 entries and 649 extents, and open in 3 ms. Grids that divide evenly can take an extent for each plane: 20 such frames of side 128 from 512 workers have 24,577, and open in about 50 ms.
 
@@ -69,7 +69,7 @@ The merged index stays compressed too. Where strides repeat, only one period is 
 | One that happens to go on with the worker's last stride, one of three or more that a worker spaces evenly, or one that's longer than both 4 KB and a frame | Up to about two frames' worth |
 | One that's written among the worker's frames, which moves the rest of its data | Two frames' worth, or up to five near the file's ends |
 
-A frame's worth is an extent for each worker and part, and each plane of a block is a part. So with a header and an array, or two arrays, each of those is under 20 for each worker. In any trajectory, a single piece after the worker's frames costs at most 20 for each worker. The same goes for frames of grids. The only known exceptions are a few trajectories in a million drawn, whose parts overlap, and they have cost up to 30. With many short arrays and few workers, a broken frame may be kept piece by piece. A frame that's different, such as one with no header, costs the same as a correction among the frames. Among frames of several grids, either can cost far more, as the list below says.
+A frame's worth is an extent for each worker and part, and each plane of a block is a part. So with a header and an array, or two arrays, each of those is under 20 for each worker. In any trajectory, a single piece after the worker's frames costs at most 20 for each worker. So does one as long as a row, after frames of grids. The only known exceptions are a few trajectories in a million drawn, whose parts overlap, and they have cost up to 30. With many short arrays and few workers, a broken frame may be kept piece by piece. A frame that's different, such as one with no header, costs the same as a correction among the frames. Among frames of several grids, either can cost far more, as the list below says.
 
 **These still don't collapse,** though they read back right:
 - Uneven sequence numbers, or frames that are unevenly spaced or change their shape, cost entries for each piece or frame.

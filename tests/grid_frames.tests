@@ -72,7 +72,7 @@ test "just two frames of many thin slabs stay small, though their headers don't 
 }
 
 // It may win all its bytes, some or none, or go on with its worker's last stride.
-test "a correction after any frames of grids costs at most 20 extents for each worker" (seed: u64) {
+test "a row's correction after any frames of grids costs at most 20 for each worker" (seed: u64) {
   var rng = random.new(seed)
   frames = blocks.any_frames(edit rng, max_pieces / 4)
   (writes, workers) = (frames.writes(), frames.workers())
