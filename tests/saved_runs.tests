@@ -1,13 +1,14 @@
-// Runs that the first version of the package saved. They have to open for as long as it's used.
+// Runs that earlier versions of the package saved. They have to open for as long as it's used.
 
 import codec
 import manywriters { File, Run }
 
 import ./model { Write, plain_file }
+import ./saved_writes { writes_of }
 
-// Worker 0 writes frames with a header, which that version stored as two entries each. Worker 1
+// Worker 0 writes frames with a header, which version 1 stored as two entries each. Worker 1
 // writes them backward, as a stride of strides, and then makes a correction.
-fn saved_writes() -> List<Write> {
+fn first_writes() -> List<Write> {
   var writes = List<Write>()
   for frame in 0..5 {
     writes.push(Write { worker: 0, offset: 42 * frame, bytes: [1, u8(frame)], sequence: frame })
@@ -43,6 +44,44 @@ fn load(hex: Str) -> Run {
 
 test "runs that an earlier version saved still read the same" {
   file = File.open([load(first_run), load(second_run)])
-  expect file.read(0, 1000) == plain_file(saved_writes())
+  expect file.read(0, 1000) == plain_file(first_writes())
   expect file.index_size.entries == 12
+}
+
+// Each was written by that version's own code, and is named for its version, its kind and its
+// worker. Version 2 added trajectories, 3 scatters, 4 uneven grids and 5 frames of grids. A version
+// has no runs here if it saved the same bytes as the one before.
+const saved = embed "saved/"
+
+fn saved_run(name: Str) -> Run {
+  (_, bytes) = saved.first_where(each => each.0 == name) else panic("it was saved")
+  Run.from_bytes(copy bytes, 16) else panic("whole")
+}
+
+test "each kind of file that each version saved still reads the same" {
+  (version, kind, entries) = each(
+    (1, "strides", 3),
+    (5, "strides", 3),
+    (1, "trajectory", 61),
+    (2, "trajectory", 6),
+    (1, "scatter", 697),
+    (2, "scatter", 665),
+    (3, "scatter", 5),
+    (1, "grids", 9),
+    (2, "grids", 8),
+    (5, "grids", 8),
+    (1, "frames", 44),
+    (2, "frames", 26),
+    (3, "frames", 26),
+    (5, "frames", 23),
+  )
+
+  file = File.open(List.filled_by(2, worker => saved_run("v{version}-{kind}-{worker}.run")))
+  expected = plain_file(writes_of(kind))
+  expect file.read(0, expected.size + 1) == expected
+  for offset in 0..expected.size {
+    expect file.read(offset, 3) == expected[offset..].first_items(3)
+  }
+
+  expect file.index_size.entries == entries
 }

@@ -1,0 +1,61 @@
+// The files that each version saved in saved/. These writes can't change, since the runs can't.
+
+import ./model { Write }
+
+const workers = 2
+
+pub fn writes_of(kind: Str) -> List<Write> {
+  var writes = List<Write>()
+  match kind {
+    "strides" => add_strides(edit writes)
+    "trajectory" => add_trajectory(edit writes)
+    "scatter" => add_scatters(edit writes)
+    "grids" => for grid in 0..18 { add_grid(edit writes, 90 * grid, grid) }
+    "frames" => add_frames(edit writes)
+    else => panic("no version saved such a file")
+  }
+
+  // The correction ties with some of the pieces under it.
+  add(edit writes, 0, 125, 9, 1)
+  writes
+}
+
+fn add(edit writes: List<Write>, worker: Size, offset: Size, length: Size, sequence: Int) {
+  bytes = List.filled_by(length, at => u8(1 + (7 * writes.size + at) % 251))
+  writes.push(Write { worker, offset, bytes, sequence })
+}
+
+// One goes backward and overlaps itself, and three others are written in turn.
+fn add_strides(edit writes: List<Write>) {
+  for at in 0..60 {
+    add(edit writes, 0, 200 - 2 * at, 3, at % 20)
+    add(edit writes, 1, at % 3 * 100 + at / 3 * 4, 2, 1)
+  }
+}
+
+fn add_trajectory(edit writes: List<Write>) {
+  for frame in 0..12 {
+    add(edit writes, 0, 90 * frame, 3, frame)
+    for atom in 0..24 { add(edit writes, atom % 2, 90 * frame + 3 + 2 * atom, 2, frame) }
+    for atom in 0..24 { add(edit writes, atom % 2, 90 * frame + 60 + atom, 1, frame) }
+  }
+}
+
+// Each worker has more pieces than one entry holds.
+fn add_scatters(edit writes: List<Write>) {
+  for atom in 0..1700 {
+    owner = atom * atom * atom % 1709 % 3
+    if owner < workers { add(edit writes, owner, 2 * atom, 2, 1) }
+  }
+}
+
+fn add_grid(edit writes: List<Write>, start: Size, sequence: Int) {
+  for row in 0..4 * 7 { add(edit writes, Int(row % 7 >= 3), start + 3 * row, 2, sequence) }
+}
+
+fn add_frames(edit writes: List<Write>) {
+  for frame in 0..6 {
+    add(edit writes, 0, 280 * frame, 4, frame + 1)
+    for grid in 0..3 { add_grid(edit writes, 280 * frame + 4 + 90 * grid, frame + 1) }
+  }
+}
