@@ -19,6 +19,8 @@
 //   a byte with the number of bits in each gap
 //   the gaps, packed from the lowest bit on, and zeros to the end of the last byte
 //
+// Each scatter's data comes after that of the scatters before it.
+//
 // A step is an offset, a sequence number and an address, each in zigzag form.
 
 must only panic explicitly
@@ -153,7 +155,7 @@ fn decode_index(run: [u8], trailer: Trailer) -> Index {
   index_end = trailer.data_size + trailer.index_size
   var input = cursor.new(run[trailer.data_size..index_end])
   var nests = List<Nest>(), scatters = List<Scatter>()
-  var previous = origin, unclaimed = trailer.data_size
+  var previous = origin, unclaimed = trailer.data_size, scattered_end = 0
   while not input.is_at_end() {
     decreases input.remaining()
 
@@ -161,7 +163,12 @@ fn decode_index(run: [u8], trailer: Trailer) -> Index {
     if input.rest[0] == scatter_mark {
       each = decode_scatter(edit input, previous, run[..index_end + trailer_size])
       bytes = data_size_of(each.count, 1, each.first) else fail Fault.damaged
-      if each.first.address + bytes > trailer.data_size { fail Fault.damaged }
+
+      // A roster gives a tie to the later scatter, so that has to be the later write.
+      if each.first.address < scattered_end { fail Fault.damaged }
+
+      scattered_end = each.first.address + bytes
+      if scattered_end > trailer.data_size { fail Fault.damaged }
 
       size = bytes
       previous = each.first

@@ -145,3 +145,12 @@ test "a scatter is refused if it's cut short, or goes past the data or the large
   expect decode(run_with(index_of_scatter(forged, [5, 0, 7, 2]))) fails :damaged
   expect decode(run_with(index_of_scatter(scatter_start, [max_size - 1; 4]))) fails :damaged
 }
+
+test "scatters are refused unless each one's data comes after the last one's" {
+  (first, second) = each((0, 6), (0, 3), (9, 0))
+  var encoder = Encoder.new()
+  encoder.add_scatter(Piece { ..scatter_start, address: first }, [0])
+  encoder.add_scatter(Piece { ..scatter_start, address: second }, [0, 0])
+  run = run_with(encoder.finish())
+  if second == 6 { expect decode(run) succeeds } else { expect decode(run) fails :damaged }
+}

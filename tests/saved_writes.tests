@@ -36,7 +36,10 @@ fn add_strides(edit writes: List<Write>) {
 fn add_trajectory(edit writes: List<Write>) {
   for frame in 0..12 {
     add(edit writes, 0, 90 * frame, 3, frame)
-    for atom in 0..24 { add(edit writes, atom % 2, 90 * frame + 3 + 2 * atom, 2, frame) }
+    for atom in 0..24 {
+      add(edit writes, atom % 2, 90 * frame + 3 + 2 * atom, 2, frame)
+    }
+
     for atom in 0..24 { add(edit writes, atom % 2, 90 * frame + 60 + atom, 1, frame) }
   }
 }
@@ -50,12 +53,16 @@ fn add_scatters(edit writes: List<Write>) {
 }
 
 fn add_grid(edit writes: List<Write>, start: Size, sequence: Int) {
-  for row in 0..4 * 7 { add(edit writes, Int(row % 7 >= 3), start + 3 * row, 2, sequence) }
+  for row in 0..4 * 7 {
+    add(edit writes, Int(row % 7 >= 3), start + 3 * row, 2, sequence)
+  }
 }
 
 fn add_frames(edit writes: List<Write>) {
   for frame in 0..6 {
     add(edit writes, 0, 280 * frame, 4, frame + 1)
-    for grid in 0..3 { add_grid(edit writes, 280 * frame + 4 + 90 * grid, frame + 1) }
+    for grid in 0..3 {
+      add_grid(edit writes, 280 * frame + 4 + 90 * grid, frame + 1)
+    }
   }
 }
