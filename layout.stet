@@ -48,6 +48,7 @@ pub fn Layout.merge(take indexes: List<Index>, runs: [Run]) -> Layout {
     restacking.add_strides(edit regular, worker, index.nests, steps)
   }
 
+  for at, edit each in regular { each.number = at + 1 }
   rosters = roster.merge(scatters, runs, edit singles)
   longest_stray = sort_out(edit regular, edit singles, rosters)
   var size = rosters.last()?.end else 0

@@ -182,3 +182,24 @@ fn expect_made_up_file(seed: u64) {
 test "made-up runs whose entries are in range open, and read as those entries say" (seed: u64) {
   for later in 0..10 { expect_made_up_file(seed +% u64(later)) }
 }
+
+// The two entries have the very same piece at offset 10. Which of them was taken to win it used to
+// depend on the range that was resolved, and so the byte a period later went to the loser.
+test "two entries that share a piece don't change who wins the other bytes" {
+  rising = Entry {
+    first: Piece { offset: 0, length: 1, sequence: 1, address: 0 },
+    step: Step { offset: 2, sequence: 2, address: 1 },
+    count: 30,
+  }
+
+  var entries: List<Made> = [:nest(Nest.of(rising))]
+  for layer in 0..4 {
+    first = Piece { offset: 170 - 48 * layer, length: 1, sequence: 11 + layer, address: 1 }
+    starts = Entry { first, step: Step { offset: -24, sequence: 1 }, count: 2 }
+    step = Step { offset: 2, sequence: -1, address: 1 }
+    entries.push(:nest(Nest { starts, step, count: 12 }))
+  }
+
+  file = File.open([run_of(0, 1, List.filled_by(126, at => u8(at)), entries)])
+  for at in 5..30 { expect file.read(2 * at, 1) == [u8(at)] }
+}

@@ -29,8 +29,12 @@ pub proof fn ranks_are_ordered(a: Rank, b: Rank, c: Rank) {
 // A worker's nest whose pieces go up the file, row after row, and don't overlap each other. A plain
 // series of pieces has one in each row. The nest may be the first of several layers, each of which
 // comes after the last.
+//
+// In a made-up run, two strides may have pieces of the very same rank. `number` then decides, so
+// that the same one wins however they've been cut.
 pub type Stride {
   pub readonly worker: Size,
+  pub number: Size = 0,
   nest: Nest,
   layers: Length = 1,
   between_layers: Step = Step {},

@@ -9,7 +9,7 @@ pub data Span { offset: Int, length: Int, stride: Size, address: Int }
 data Waiting { offset: Int, stride: Size, index: Int }
 
 // A piece that the sweep has reached.
-data Covering { offset: Int, end: Int, stride: Size, rank: Rank }
+data Covering { offset: Int, end: Int, stride: Size, rank: Rank, number: Size }
 
 type Front { waiting: Heap<Waiting>, covering: Heap<Covering> = Heap(), reached: Int = 0 }
 
@@ -75,7 +75,9 @@ pub fn Sweep.strides_within(self, from: Int, to: Int) -> (List<Stride>, List<Siz
   started = @strides.partition_point(stride => stride.start() < to)
   var found = List<(Stride, Size)>()
   for origin in @active + List.filled_by(max(started - @upcoming, 0), at => @upcoming + at) {
-    if @strides[origin].within(from, to) is some(stride) { found.push((stride, origin)) }
+    var stride = @strides[origin].within(from, to) else continue
+    stride.number = @strides[origin].number
+    found.push((stride, origin))
   }
 
   found.sort_by_int(((stride, _)) => max(stride.start(), from))
@@ -145,8 +147,8 @@ fn is_continued_by(span: Span, next: Span) -> Bool {
 fn Front.reach(edit self, strides: [Stride], stride: Size, index: Int) {
   piece = strides[stride].piece(index)
   rank = Rank.of(strides[stride].worker, piece)
-  covering = Covering { offset: piece.offset, end: piece.offset + piece.length, stride, rank }
-  @covering.push(covering, outranks)
+  (end, number) = (piece.offset + piece.length, strides[stride].number)
+  @covering.push(Covering { offset: piece.offset, end, stride, rank, number }, outranks)
   @reached += 1
   if index + 1 < strides[stride].piece_count() {
     offset = strides[stride].piece(index + 1).offset
@@ -171,4 +173,6 @@ fn Front.winner(edit self, at: Int) -> Covering? {
 
 fn starts_sooner(a: Waiting, b: Waiting) -> Bool { a.offset < b.offset }
 
-fn outranks(a: Covering, b: Covering) -> Bool { a.rank.beats(b.rank) }
+fn outranks(a: Covering, b: Covering) -> Bool {
+  if a.rank == b.rank { a.number > b.number } else { a.rank.beats(b.rank) }
+}
