@@ -2,6 +2,7 @@
 // cut a repetition in two.
 
 import ./device { Run }
+import ./disputes { Disputes }
 import ./format { Index }
 import ./lattice { Lattice }
 import ./layer { Layer }
@@ -14,12 +15,16 @@ import ./stride { Stride }
 // A single piece of up to this size is always a stray write.
 const small_piece = 4096
 
+// A single piece that would cost more extents than this for each worker is kept whole.
+const max_cost = 10
+
 // How much of a large read each core takes at a time.
 const share_size = 512 << 10
 
 // Each part is laid over those before it. `base` has the regular strides, and `rosters` the
 // scattered pieces that beat those. The bytes that stray writes win are in `patches`, or in
-// `contested` where a write's bytes had to be shared out with the base.
+// `contested` where a write's bytes had to be shared out with the base. If that would take too many
+// extents, those writes are in `disputes` instead.
 //
 // `lattice` is a short cut into the base. Small reads that `near_strays` lets through go straight
 // to that or to a roster.
@@ -29,6 +34,7 @@ pub type Layout {
   rosters: List<Roster>,
   patches: Layer = Layer.new(),
   contested: Layer = Layer.new(),
+  disputes: Disputes = Disputes {},
   lattice: Lattice = Lattice.empty(),
   near_strays: Sieve = Sieve.new(0, 0),
 }
@@ -39,6 +45,7 @@ pub fn Layout.merge(take indexes: List<Index>, runs: [Run]) -> Layout {
   singles.reserve_exact(indexes.sum(index => index.nests.size))
   scatters.reserve_exact(indexes.sum(index => index.scatters.size))
   steps = restacking.steps_of(indexes)
+  allowance = max_cost * indexes.size
   for worker, index in take indexes {
     for scatter in index.scatters { scatters.push(Scattered { worker, scatter }) }
     for nest in index.nests {
@@ -50,39 +57,51 @@ pub fn Layout.merge(take indexes: List<Index>, runs: [Run]) -> Layout {
 
   for at, edit each in regular { each.number = at + 1 }
   rosters = roster.merge(scatters, runs, edit singles)
-  longest_stray = sort_out(edit regular, edit singles, rosters)
+  var longest_stray = longest_step(regular, rosters)
+  sort_out(edit regular, edit singles, longest_stray)
   var size = rosters.last()?.end else 0
   for each in regular { size = max(size, each.end()) }
   for each in singles { size = max(size, each.end()) }
 
-  var layout = Layout { size, base: Layer.of_winners(regular, size, _ => true), rosters }
+  var base = Layer.of_winners(regular, size, _ => true)
+  if without_long_pieces(base, regular, size, allowance) is some(smaller) {
+    (base, longest_stray) = (smaller, size)
+    sort_out(edit regular, edit singles, longest_stray)
+  }
+
+  var layout = Layout { size, base, rosters }
   newest = regular.map(each => each.newest()).max() else -1
   layout.clear_beaten_slots(regular, newest, edit singles)
   undecided = layout.add_patches(regular, newest, singles)
-  layout.base.forget_owners()
-  if not undecided.is_empty() {
-    regular.append(undecided)
-    regular.sort_by_int(each => each.start())
-    layout.contested = Layer.of_winners(regular, size, each => is_stray(each, longest_stray))
-    layout.contested.forget_owners()
-  }
-
+  layout.add_undecided(regular, undecided, longest_stray, allowance)
+  if layout.disputes.strays.is_empty() { layout.base.forget_owners() }
   layout.add_short_cuts()
   layout
 }
 
-// Leaves the stray writes in `singles`, and all the rest in `regular`, in order. Returns the length
-// of the longest piece that counts as a stray.
-fn sort_out(edit regular: List<Stride>, edit singles: List<Stray>, rosters: [Roster]) -> Int {
-  // A piece that's longer than any step may hide whole periods. As a patch, it would leave reads to
-  // copy all of those first.
+// A piece that's longer than this may hide whole periods. As a patch, it would leave reads to copy
+// all of those first.
+fn longest_step(regular: [Stride], rosters: [Roster]) -> Int {
   var longest = small_piece
   for each in regular {
     longest = max(longest, each.layer_step() else each.row_step() else 0)
   }
 
   for each in rosters { longest = max(longest, each.length) }
+  longest
+}
 
+// Returns the base without its single pieces, if those cost it more than their allowance each.
+fn without_long_pieces(base: Layer, regular: [Stride], size: Size, allowance: Int) -> Layer? {
+  pieces = regular.count(each => each.piece_count() == 1)
+  if pieces == 0 or base.extent_count() / pieces <= allowance { return none }
+
+  rest = Layer.of_winners(regular.filter(each => each.piece_count() > 1), size, _ => true)
+  if (base.extent_count() - rest.extent_count()) / pieces > allowance { rest } else { none }
+}
+
+// Leaves the single pieces up to the longest in `singles`, and all the rest in `regular`, in order.
+fn sort_out(edit regular: List<Stride>, edit singles: List<Stray>, longest: Int) {
   for each in regular {
     if is_stray(each, longest) {
       singles.push(Stray { worker: each.worker, piece: each.piece(0) })
@@ -96,7 +115,6 @@ fn sort_out(edit regular: List<Stride>, edit singles: List<Stray>, rosters: [Ros
 
   singles.retain(each => each.piece.length <= longest)
   regular.sort_by_int(each => each.start())
-  longest
 }
 
 fn is_stray(given: Stride, longest: Int) -> Bool {
@@ -121,20 +139,45 @@ fn Layout.add_patches(
   regular: [Stride],
   newest: Int,
   take singles: List<Stray>,
-) -> List<Stride> {
-  var parts = List<Stray>(), undecided = List<Stride>()
+) -> List<Stray> {
+  var parts = List<Stray>(), undecided = List<Stray>()
   strays.each_winner(singles, winner => {
     @find_parts_over_rosters(winner, edit parts)
     for part in parts {
       match if part.piece.sequence > newest { Outcome.wins } else { @outcome(regular, part) } {
         :wins => @patches.push(part.worker, part.piece)
         :loses => {}
-        :unknown => undecided.push(Stride.single(part.worker, part.piece))
+        :unknown => undecided.push(part)
       }
     }
   })
 
   undecided
+}
+
+// Shares out the bytes of some stray writes with the base, unless that takes more than their
+// allowance of extents. No single piece of the base is as short as `longest`.
+fn Layout.add_undecided(
+  edit self,
+  take regular: List<Stride>,
+  take undecided: List<Stray>,
+  longest: Int,
+  allowance: Int,
+) {
+  if undecided.is_empty() { return }
+
+  var strides = regular + undecided.map(each => Stride.single(each.worker, each.piece))
+  strides.sort_by_int(each => each.start())
+  var contested = Layer.of_winners(strides, @size, each => is_stray(each, longest))
+  contested.forget_owners()
+
+  // The small ones share an allowance, since a trajectory's own overlaps may leave a few.
+  shares = max(undecided.count(each => each.piece.length > small_piece), 1)
+  if (contested.extent_count() - undecided.size) / shares <= allowance {
+    @contested = contested
+  } else {
+    @disputes = Disputes { strays: undecided, rivals: regular }
+  }
 }
 
 // Sets `parts` to what's left of a stray write once the rosters have taken the bytes that they win.
@@ -177,16 +220,20 @@ fn Layout.add_short_cuts(edit self) {
     return
   }
 
-  var marked = Sieve.new(@size, @patches.extent_count() + @contested.extent_count())
+  var marked = Sieve.new(@size, @stray_extents())
   @patches.each_range((from, to) => marked.mark(from, to))
   @contested.each_range((from, to) => marked.mark(from, to))
+  for each in @disputes.strays { marked.mark(each.piece.offset, each.end()) }
   @near_strays = marked
 }
 
 // A roster's slot counts as an extent, unless it's empty.
 pub fn Layout.extent_count(self) -> Size {
-  in_layers = @base.extent_count() + @patches.extent_count() + @contested.extent_count()
-  in_layers + @rosters.sum(each => each.filled)
+  @base.extent_count() + @rosters.sum(each => each.filled) + @stray_extents()
+}
+
+fn Layout.stray_extents(self) -> Size {
+  @patches.extent_count() + @contested.extent_count() + @disputes.strays.size
 }
 
 // Fills `out` if it's small and there's a short cut to its bytes, and says whether it did.
@@ -218,4 +265,5 @@ fn Layout.read_share(self, runs: [Run], offset: Size, edit out: [u8]) {
   for each in rosters { each.copy_written(runs, offset, edit out) }
   @patches.copy_written(runs, offset, edit out)
   @contested.copy_written(runs, offset, edit out)
+  if not @disputes.strays.is_empty() { @disputes.copy_won(@base, runs, offset, edit out) }
 }

@@ -3,7 +3,7 @@
 import manywriters { IndexSize }
 import random
 
-import ./model { Write, expect_same_as_plain }
+import ./model { Write, expect_same_as_plain, expect_small_reads_same_as_plain }
 import ./trajectory { Part, Trajectory }
 
 fn index_of(drawn: Trajectory, writes: [Write]) -> IndexSize {
@@ -164,4 +164,42 @@ test "any such correction to a tangled trajectory costs at most 20 for each work
     allowed = index_of(drawn, writes).extents + 20 * drawn.workers.size
     expect index_of(drawn, writes + [correction]).extents <= allowed
   }
+}
+
+// Each write has the next sequence number, so the correction loses a different part of each frame.
+test "a long correction that wins some of every frame costs at most 20 for each worker" {
+  drawn = Trajectory { ..with_header(each(10, 60)), write_sequence_step: 1 }
+  writes = drawn.writes(each(10, 60))
+  bytes = random.new(1).bytes(each(4000, 30_000))
+  correction = Write {
+    worker: 2,
+    offset: 50,
+    bytes,
+    sequence: writes[writes.size / 2].sequence + 5,
+  }
+
+  expect index_of(drawn, writes + [correction]).extents <= index_of(drawn, writes).extents + 20 * 4
+}
+
+test "small reads see just the bytes that such a correction wins" {
+  writes = Trajectory { ..with_header(30), write_sequence_step: 1 }.writes(16)
+  correction = Write { worker: 2, offset: 700, bytes: random.new(1).bytes(2500), sequence: 36 }
+  expect_small_reads_same_as_plain(writes + [correction], 4)
+}
+
+test "a correction of any length to any trajectory costs at most 20 for each worker" (seed: u64) {
+  var rng = random.new(seed)
+  drawn = trajectory.either(edit rng)
+  writes = drawn.writes(rng.between(1, 40))
+  under = writes[rng.below(writes.size)]
+  length = trajectory.one_of(edit rng, [10, 50, 300, 5000])
+  correction = Write {
+    worker: rng.below(drawn.workers.size),
+    offset: under.offset,
+    bytes: rng.bytes(length),
+    sequence: max(under.sequence + rng.between(-1, 1), 0),
+  }
+
+  allowed = index_of(drawn, writes).extents + 20 * drawn.workers.size
+  expect index_of(drawn, writes + [correction]).extents <= allowed
 }
