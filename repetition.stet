@@ -9,8 +9,9 @@ import ./sweep { Span, Sweep }
 // The fewest pieces that pay for a search for a repetition.
 const min_worthwhile = 64
 
-// How many searches in a row may fail to pay. A small frame takes one or two for each part.
-const max_misses = 32
+// How many searches in a row may fail to pay. A small frame takes one or two for each part, or
+// several if the parts overlap, and two such frames are searched as one.
+const max_misses = 128
 
 pub type Stretch = once(List<Span>) | repeated(Repetition)
 

@@ -203,3 +203,23 @@ test "a correction of any length to any trajectory costs at most 20 for each wor
   allowed = index_of(drawn, writes).extents + 20 * drawn.workers.size
   expect index_of(drawn, writes + [correction]).extents <= allowed
 }
+
+// Two frames don't make a stride, so each place where a part starts or ends takes a search. The
+// correction used to add the one after which opening gave up searching.
+test "a correction that goes on with two tangled frames costs at most 20" {
+  parts: List<Part> = [
+    Part { offset: 84, length: 5, count: 20, step: 3 },
+    Part { offset: 86, length: 1, count: 3, step: 2 },
+    Part { offset: 82, length: 1, count: 3 },
+    Part { offset: 80, length: 5, count: 12 },
+    Part { offset: 92, length: 1, count: 20, step: 2 },
+    Part { offset: 102, length: 1, count: 20, step: 3 },
+    Part { offset: 84, length: 1, count: 4, step: 3 },
+    Part { offset: 96, length: 1, count: 4, step: 2 },
+  ]
+
+  drawn = Trajectory { workers: [parts], spacing: 200 }
+  writes = drawn.writes(2)
+  correction = Write { worker: 0, offset: 304, bytes: [1], sequence: 3 }
+  expect index_of(drawn, writes + [correction]).extents <= index_of(drawn, writes).extents + 20
+}
