@@ -1,5 +1,7 @@
 // The pieces that a worker writes, and the index entries that stand for them.
 
+import ./tally { in_row, point }
+
 // No file or run is larger than this, which is the largest Size.
 pub const max_size = 1 << 56
 
@@ -48,7 +50,10 @@ pub fn Entry.slice(self, from: Int, to: Int) -> Entry {
 
 // Returns the same pieces, from the last to the first.
 pub fn Entry.reversed(self) -> Entry {
+  claim every piece: Piece { result.tally(piece) == @tally(piece) }
+
   step = Step { offset: -@step.offset, sequence: -@step.sequence, address: -@step.address }
+  proof tally.row_reverses(point(@first), @step, step, @count)
   Entry { first: @last(), step, count: @count }
 }
 
@@ -70,6 +75,10 @@ pub fn Entry.extend(edit self, piece: Piece) -> Bool {
   // No piece that was already there moves, changes its length or changes its precedence.
   claim every index in 0..old @count {
     every earlier: Piece { @has_at(index, earlier) == (old self).has_at(index, earlier) }
+  }
+
+  claim every each: Piece {
+    @tally(each) == (old self).tally(each) + Int(result and each == piece)
   }
 
   if piece.length != @first.length { return false }
@@ -95,8 +104,13 @@ pub fn Entry.join(edit self, rest: Entry) -> Bool {
     }
   }
 
+  claim if result {
+    every piece: Piece { @tally(piece) == (old self).tally(piece) + rest.tally(piece) }
+  }
+
   if rest.first.length != @first.length or rest.step != @step { return false }
   if Step.between(@last(), rest.first) != @step { return false }
+  proof tally.row_splits(point(@first), @step, @count, @count + rest.count)
   @count += rest.count
   true
 }
@@ -108,3 +122,6 @@ pub spec fn Entry.has_at(self, index: Int, piece: Piece) -> Bool {
     and piece.sequence == @first.sequence + index * @step.sequence
     and piece.address == @first.address + index * @step.address
 }
+
+// How many times it stands for a piece.
+pub spec fn Entry.tally(self, piece: Piece) -> Int { in_row(piece, point(@first), @step, @count) }

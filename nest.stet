@@ -1,11 +1,31 @@
 // A stride of strides, such as a worker's block of a 3D grid, or its atoms in frame after frame.
 
 import ./entry { Entry, Length, Piece, Step }
+import ./tally { in_block, in_plane, point }
 
 // Stands for a row of `count` pieces, `step` apart, from each of the pieces of `starts`.
 pub data Nest { starts: Entry, step: Step, count: Length }
 
+// How many times it stands for a piece.
+pub spec fn Nest.tally(self, piece: Piece) -> Int {
+  in_plane(piece, point(@starts.first), @step, @count, @starts.step, @starts.count)
+}
+
+// The same for several copies of it, each of which is a step on from the last.
+pub spec fn Nest.stacked_tally(self, step: Step, layers: Int, piece: Piece) -> Int {
+  in_block(piece, point(@starts.first), @step, @count, @starts.step, @starts.count, step, layers)
+}
+
+// Whether two nests stand for the same pieces, alone and as the bottom of any stack.
+pub spec fn Nest.has_pieces_of(self, other: Nest) -> Bool {
+  is_same_alone = every piece: Piece { @tally(piece) == other.tally(piece) }
+  is_same_alone and every step: Step, layers: Int, piece: Piece {
+    @stacked_tally(step, layers, piece) == other.stacked_tally(step, layers, piece)
+  }
+}
+
 pub fn Nest.of(entry: Entry) -> Nest {
+  claim every piece: Piece { result.tally(piece) == entry.tally(piece) }
   claim result.starts.count == 1 and result.row(0) == entry
 
   Nest { starts: Entry { first: entry.first }, step: entry.step, count: entry.count }
@@ -44,6 +64,10 @@ pub inline fn Nest.extend(edit self, row: Entry) -> Bool {
     }
   }
 
+  claim if result {
+    every piece: Piece { @tally(piece) == (old self).tally(piece) + row.tally(piece) }
+  }
+
   row.count == @count and row.step == @step and @starts.extend(row.first)
 }
 
@@ -54,16 +78,30 @@ pub fn Nest.with_row(self, row: Entry) -> Nest {
 
 // Returns the same pieces, with a row for each column.
 pub fn Nest.transposed(self) -> Nest {
+  claim result.has_pieces_of(self)
+
+  proof tally.transposes(point(@starts.first), @step, @count, @starts.step, @starts.count)
+
   Nest { starts: @row(0), step: @starts.step, count: @starts.count }
 }
 
 // Returns the same pieces, with rows that don't go down the file.
 fn Nest.with_rising_rows(self) -> Nest {
-  if @step.offset < 0 { @with_row(@row(0).reversed()) } else { self }
+  claim result.has_pieces_of(self)
+
+  if @step.offset >= 0 { return self }
+
+  row = @row(0).reversed()
+  spec first = point(@starts.first)
+  proof tally.reverses_rows(first, @step, row.step, @count, @starts.step, @starts.count)
+  @with_row(row)
 }
 
 // Returns the same pieces, with no step that goes down the file, and the longer one between rows.
 pub fn Nest.in_file_order(self) -> Nest {
+  claim result.has_pieces_of(self)
+  claim 0 <= result.step.offset <= result.starts.step.offset
+
   upward = @with_rising_rows().transposed().with_rising_rows()
   if upward.step.offset > upward.starts.step.offset { upward.transposed() } else { upward }
 }

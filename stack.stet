@@ -4,11 +4,30 @@
 
 import ./entry { Entry, Piece }
 import ./nest { Nest }
+import ./tally { in_block, point }
 
 // Stands for a copy of `bottom` from each of the pieces of `starts`.
 pub data Stack { starts: Entry, bottom: Nest }
 
+// How many times it stands for a piece.
+pub spec fn Stack.tally(self, piece: Piece) -> Int { @tally_below(@starts.count, piece) }
+
+pub spec fn Stack.tally_below(self, layer: Int, piece: Piece) -> Int {
+  (row, rows) = (@bottom, @bottom.starts)
+  in_block(
+    piece,
+    point(@starts.first),
+    row.step,
+    row.count,
+    rows.step,
+    rows.count,
+    @starts.step,
+    layer,
+  )
+}
+
 pub fn Stack.of(bottom: Nest) -> Stack {
+  claim every piece: Piece { result.tally(piece) == bottom.tally(piece) }
   claim result.starts.count == 1 and result.layer(0) == bottom
 
   Stack { starts: Entry { first: bottom.starts.first }, bottom }
@@ -34,6 +53,10 @@ pub fn Stack.extend(edit self, nest: Nest) -> Bool {
     }
   }
 
+  claim if result {
+    every piece: Piece { @tally(piece) == (old self).tally(piece) + nest.tally(piece) }
+  }
+
   nest.has_shape_of(@bottom) and @starts.extend(nest.starts.first)
 }
 
@@ -44,12 +67,44 @@ pub fn Stack.each_layer(self, emit: fn(Nest)) {
 // Returns the same pieces, with no step that goes down the file. The longest is between layers, and
 // the shortest is along a row.
 pub fn Stack.in_file_order(self) -> Stack {
+  claim every piece: Piece { result.tally(piece) == @tally(piece) }
+  claim 0
+    <= result.bottom.step.offset
+    <= result.bottom.starts.step.offset
+    <= result.starts.step.offset
+  claim result.starts.first == result.bottom.starts.first
+
   is_falling = @starts.step.offset < 0
   bottom = @layer(if is_falling { @starts.count - 1 } else { 0 }).in_file_order()
   rising = if is_falling { @starts.reversed() } else { @starts }
   starts = Entry { ..rising, first: bottom.starts.first }
+  prove every piece: Piece { Stack { starts, bottom }.tally(piece) == @tally(piece) } by {
+    (row, rows) = (@bottom, @bottom.starts)
+    if is_falling {
+      tally.block_reverses(
+        point(@starts.first),
+        row.step,
+        row.count,
+        rows.step,
+        rows.count,
+        @starts.step,
+        rising.step,
+        rising.count,
+      )
+    }
+  }
+
   if starts.step.offset >= bottom.starts.step.offset { return Stack { starts, bottom } }
 
+  proof tally.block_swaps_outer(
+    point(starts.first),
+    bottom.step,
+    bottom.count,
+    bottom.starts.step,
+    bottom.starts.count,
+    starts.step,
+    starts.count,
+  )
   Stack { starts: bottom.starts, bottom: Nest { ..bottom, starts }.in_file_order() }
 }
 

@@ -16,8 +16,7 @@ pub fn Rank.beats(self, other: Rank) -> Bool {
   claim if @sequence != other.sequence { result == (@sequence > other.sequence) }
 
   // A tie goes to the higher worker, and then to that worker's later write.
-  claim result
-    == ((@sequence, @worker, @address) > (other.sequence, other.worker, other.address))
+  claim result == ((@sequence, @worker, @address) > (other.sequence, other.worker, other.address))
 
   if @sequence != other.sequence { return @sequence > other.sequence }
   if @worker != other.worker { return @worker > other.worker }
