@@ -82,7 +82,9 @@ fn Framer.kept(self) -> read Pattern? {
 
 // Emits the entries for the pieces that it keeps, once it's closed.
 pub fn Framer.each_kept(self, emit: fn(Nest)) {
-  if @kept() is some(kept) { kept.cut(emit) }
+  if @kept() is some(kept) {
+    for nest in kept.cut() { emit(nest) }
+  }
 }
 
 // Passes on all the other pieces, in order.

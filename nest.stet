@@ -11,7 +11,9 @@ pub spec fn Nest.tally(self, piece: Piece) -> Int {
   in_plane(piece, point(@starts.first), @step, @count, @starts.step, @starts.count)
 }
 
-// The same for several copies of it, each of which is a step on from the last.
+pub spec fn in_nests(nests: [Nest], piece: Piece) -> Int { nests.sum(nest => nest.tally(piece)) }
+
+// The tally in several copies of it, each of which is a step on from the last.
 pub spec fn Nest.stacked_tally(self, step: Step, layers: Int, piece: Piece) -> Int {
   in_block(piece, point(@starts.first), @step, @count, @starts.step, @starts.count, step, layers)
 }

@@ -44,7 +44,9 @@ fn Nester.extend_lane(edit self, nest: Nest) -> Bool {
 }
 
 fn Nester.close_lanes(edit self, emit: fn(Nest)) {
-  for lane in @lanes { lane.cut(emit) }
+  var nests = List<Nest>()
+  for lane in @lanes { lane.cut(edit nests) }
+  for nest in nests { emit(nest) }
   @lanes.clear()
   @turn = 0
 }

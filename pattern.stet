@@ -145,10 +145,12 @@ pub fn Pattern.is_worth_keeping(self) -> Bool {
     and @count - @whole_count() < @pile.sides[0].count
 }
 
-// Emits its whole layers and their headers, as nests.
-pub fn Pattern.cut(self, emit: fn(Nest)) {
-  if @whole_headers() is some(headers) { emit(Nest.of(headers)) }
-  @pile.cut(emit)
+// Returns its whole layers and their headers, as nests.
+pub fn Pattern.cut(self) -> List<Nest> {
+  var nests = List<Nest>()
+  if @whole_headers() is some(headers) { nests.push(Nest.of(headers)) }
+  @pile.cut(edit nests)
+  nests
 }
 
 // Returns one of the pieces that it took, by its number, with those after it up to `end`. It stops

@@ -1,10 +1,13 @@
 // Pieces that are evenly spaced in up to four ways, such as a worker's rows of each plane, of each
 // grid, of each frame.
 
+part proofs/pile
+
 import ./collapser { min_stride_count }
 import ./entry { Entry, Length, Piece, Step }
-import ./nest { Nest }
+import ./nest { Nest, in_nests }
 import ./stack { Stack }
+import ./tally { Point, in_block, point }
 
 pub const max_sides = 4
 
@@ -15,6 +18,20 @@ pub data Side { step: Step = Step {}, count: Length = 1 }
 // The sides go from the innermost of the worker's loops to the outermost, so a row is along the
 // first. Any that aren't used come last, and have a count of 1.
 pub data Pile { first: Piece, sides: [Side; max_sides] = [Side {}; max_sides] }
+
+// How many times it stands for a piece.
+pub spec fn Pile.tally(self, piece: Piece) -> Int { in_sides(piece, point(@first), @sides) }
+
+pub spec fn in_sides(piece: Piece, first: Point, sides: [Side; max_sides]) -> Int {
+  in_pile(piece, first, sides[0], sides[1], sides[2], sides[3].step, sides[3].count)
+}
+
+pub spec fn in_pile(piece: Piece, first: Point, a: Side, b: Side, c: Side, d: Step, n: Int) -> Int {
+  if n <= 0 { return 0 }
+
+  in_pile(piece, first, a, b, c, d, n - 1)
+    + in_block(piece, first.moved(d, n - 1), a.step, a.count, b.step, b.count, c.step, c.count)
+}
 
 // How many steps a piece is from the first, along each side.
 pub type Place = [Size; max_sides]
@@ -42,6 +59,8 @@ pub fn Pile.piece_count(self) -> Int {
 }
 
 fn Pile.sides_by_step(self) -> [Side; max_sides] {
+  claim is_permutation(result, @sides)
+
   var sides = @sides
   sides.sort_by(side => side.step.offset.abs())
   sides
@@ -56,22 +75,33 @@ pub fn Pile.is_frames_of_grids(self) -> Bool {
     and grids.count <= max_grids
 }
 
-// Emits the same pieces as nests.
+// Adds the same pieces to `out` as nests.
 //
 // Opening can only put three sides back together, so all the workers have to cut a fourth the same
 // way. They all have as many grids and as many frames, so it's whichever of those are fewer.
-pub fn Pile.cut(self, emit: fn(Nest)) {
+pub fn Pile.cut(self, edit out: List<Nest>) {
+  claim every piece: Piece {
+    in_nests(out, piece) == in_nests(old out, piece) + @tally(piece)
+  }
+
   var sides = @sides
   if @used_sides() == max_sides {
     sides = @sides_by_step()
     if sides[2].count <= sides[3].count { sides.swap(2, 3) }
   }
 
+  proof sides_commute(point(@first), @sides, sides)
   [row, rows, layers, stacks] = sides
   for index in 0..stacks.count {
+    invariant every piece: Piece {
+      in_nests(out, piece)
+        == in_nests(old out, piece)
+          + in_pile(piece, point(@first), row, rows, layers, stacks.step, index)
+    }
+
     first = stacks.from(@first).piece(index)
     bottom = Nest { starts: rows.from(first), step: row.step, count: row.count }
-    Stack { starts: layers.from(first), bottom }.cut(emit)
+    Stack { starts: layers.from(first), bottom }.cut(edit out)
   }
 }
 

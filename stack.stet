@@ -3,8 +3,8 @@
 // blocks of several grids, or in every frame, makes such a series of nests.
 
 import ./entry { Entry, Piece }
-import ./nest { Nest }
-import ./tally { in_block, point }
+import ./nest { Nest, in_nests }
+import ./tally { in_block, in_plane, point }
 
 // Stands for a copy of `bottom` from each of the pieces of `starts`.
 pub data Stack { starts: Entry, bottom: Nest }
@@ -96,32 +96,69 @@ pub fn Stack.in_file_order(self) -> Stack {
 
   if starts.step.offset >= bottom.starts.step.offset { return Stack { starts, bottom } }
 
-  proof tally.block_swaps_outer(
-    point(starts.first),
-    bottom.step,
-    bottom.count,
-    bottom.starts.step,
-    bottom.starts.count,
-    starts.step,
-    starts.count,
-  )
+  proof swaps_outer_sides(Stack { starts, bottom })
   Stack { starts: bottom.starts, bottom: Nest { ..bottom, starts }.in_file_order() }
 }
 
-// Emits the same pieces as nests. An index has nothing deeper, so this cuts the stack into as few
-// slices as it can, which is just one if its layers are single rows.
-pub fn Stack.cut(self, emit: fn(Nest)) {
-  if @bottom.starts.count == 1 { return emit(@slice(@bottom.row(0))) }
+// Adds the same pieces to `out` as nests. An index has nothing deeper, so this cuts the stack into
+// as few slices as it can, which is just one if its layers are single rows.
+pub fn Stack.cut(self, edit out: List<Nest>) {
+  require @starts.first == @bottom.starts.first
+  claim every piece: Piece {
+    in_nests(out, piece) == in_nests(old out, piece) + @tally(piece)
+  }
 
   // Its rows are along the longer side.
+  is_flat = @bottom.starts.count == 1
   base = if @bottom.count < @bottom.starts.count { @bottom.transposed() } else { @bottom }
-  if @starts.count <= base.starts.count { return @each_layer(emit) }
+  if not is_flat and @starts.count <= base.starts.count {
+    for index in 0..@starts.count {
+      invariant every piece: Piece {
+        in_nests(out, piece) == in_nests(old out, piece) + @tally_below(index, piece)
+      }
 
-  for index in 0..base.starts.count { emit(@slice(base.row(index))) }
+      out.push(@layer(index))
+    }
+
+    return
+  }
+
+  spec sliced = Stack { starts: base.starts, bottom: Nest { ..base, starts: @starts } }
+  proof swaps_outer_sides(sliced)
+  for index in 0..base.starts.count {
+    invariant every piece: Piece {
+      in_nests(out, piece) == in_nests(old out, piece) + sliced.tally_below(index, piece)
+    }
+
+    out.push(@slice(base.row(index)))
+  }
 }
 
 // Returns a row of the bottom layer, with the same row of all the others.
 fn Stack.slice(self, row: Entry) -> Nest {
+  claim every piece: Piece {
+    result.tally(piece)
+      == in_plane(piece, point(row.first), row.step, row.count, @starts.step, @starts.count)
+  }
+
   starts = Entry { ..@starts, first: row.first }
+  proof tally.plane_transposes(point(row.first), row.step, row.count, @starts.step, @starts.count)
   if row.count == 1 { Nest.of(starts) } else { Nest { starts, step: row.step, count: row.count } }
+}
+
+proof fn swaps_outer_sides(stack: Stack) {
+  spec swapped = Stack {
+    starts: stack.bottom.starts,
+    bottom: Nest { ..stack.bottom, starts: stack.starts },
+  }
+
+  require stack.starts.first == stack.bottom.starts.first
+
+  claim every piece: Piece { swapped.tally(piece) == stack.tally(piece) }
+
+  (row, rows, layers) = (stack.bottom, stack.bottom.starts, stack.starts)
+  first = point(layers.first)
+  tally.block_swaps_outer(
+    first, row.step, row.count, rows.step, rows.count, layers.step, layers.count,
+  )
 }
