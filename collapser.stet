@@ -3,7 +3,7 @@
 // A worker may take turns among several arrays, as in x, y, z, x, y, z. Each is then a lane with a
 // stride of its own. The code here only guesses where the strides are, and Entry.extend decides.
 
-import ./entry { Entry, Piece }
+import ./entry { Entry, Piece, in_entries }
 import ./nest { Nest }
 
 pub const max_lanes = 16
@@ -23,85 +23,158 @@ pub const decisive = 2 * max_lanes + min_stride_count
 // Pieces either extend the open lanes in turn, or wait in `pending` while there are no lanes.
 pub type Collapser { lanes: List<Entry> = [], turn: Size = 0, pending: List<Piece> = [] }
 
-pub fn Collapser.new() -> Collapser { Collapser {} }
+// How many times it holds a piece.
+pub spec fn Collapser.tally(self, piece: Piece) -> Int {
+  in_entries(@lanes, piece) + @pending.count_of(piece)
+}
 
-// Takes the worker's next pieces, and emits any entries that can't grow further. The piece after
-// these mustn't continue their stride, or it may cost another entry.
-pub fn Collapser.add_stride(edit self, stride: Entry, emit: fn(Entry)) {
-  if stride.count <= decisive {
-    for index in 0..stride.count { @add(stride.piece(index), emit) }
-    return
+// The same, with the entries that it has passed on.
+pub spec fn Collapser.tally_with(self, out: [Entry], piece: Piece) -> Int {
+  @tally(piece) + in_entries(out, piece)
+}
+
+pub fn Collapser.new() -> Collapser {
+  claim every piece: Piece { result.tally(piece) == 0 }
+
+  Collapser {}
+}
+
+// Takes the worker's next pieces, and adds any entries that can't grow further to `out`. The piece
+// after these mustn't continue their stride, or it may cost another entry.
+pub fn Collapser.add_stride(edit self, stride: Entry, edit out: List<Entry>) {
+  claim every piece: Piece {
+    @tally_with(out, piece) == (old self).tally_with(old out, piece) + stride.tally(piece)
   }
 
-  if @lanes.is_empty() and @pending.is_empty() { return emit(stride) }
+  if stride.count <= decisive { return @add_first(stride, stride.count, edit out) }
+  if @lanes.is_empty() and @pending.is_empty() { return out.push(stride) }
 
-  for index in 0..decisive { @add(stride.piece(index), emit) }
-  @settle(0, emit)
+  @add_first(stride, decisive, edit out)
+  @settle(0, edit out)
   rest = stride.slice(decisive, stride.count)
   if not @lanes[0].join(rest) { @lanes.push(rest) }
-  @close_lanes(emit)
+  @close_lanes(edit out)
 }
 
 // The same for one piece.
-pub inline fn Collapser.add(edit self, piece: Piece, emit: fn(Entry)) {
+pub inline fn Collapser.add(edit self, piece: Piece, edit out: List<Entry>) {
+  claim every each: Piece {
+    @tally_with(out, each) == (old self).tally_with(old out, each) + Int(each == piece)
+  }
+
   if not @lanes.is_empty() {
     if @extend_lane(piece) { return }
-    @close_lanes(emit)
+    @close_lanes(edit out)
   }
 
   @pending.push(piece)
-  if @pending.size == 2 * lookahead { @settle(lookahead, emit) }
+  if @pending.size == 2 * lookahead { @settle(lookahead, edit out) }
+}
+
+fn Collapser.add_first(edit self, stride: Entry, count: Size, edit out: List<Entry>) {
+  claim every piece: Piece {
+    @tally_with(out, piece)
+      == (old self).tally_with(old out, piece) + stride.tally_before(count, piece)
+  }
+
+  for index in 0..count {
+    invariant every piece: Piece {
+      @tally_with(out, piece)
+        == (old self).tally_with(old out, piece) + stride.tally_before(index, piece)
+    }
+
+    @add(stride.piece(index), edit out)
+  }
 }
 
 // Whether it has found several series that are written in turn, which may go on.
 pub inline fn Collapser.is_cycling(self) -> Bool { @lanes.size > 1 }
 
 // Takes the worker's next piece only if it goes on with the cycle, which otherwise ends.
-pub inline fn Collapser.extend_cycle(edit self, piece: Piece, emit: fn(Entry)) -> Bool {
+pub inline fn Collapser.extend_cycle(edit self, piece: Piece, edit out: List<Entry>) -> Bool {
+  claim every each: Piece {
+    @tally_with(out, each) == (old self).tally_with(old out, each) + Int(result and each == piece)
+  }
+
   if not @is_cycling() { return false }
   if @extend_lane(piece) { return true }
 
-  @close_lanes(emit)
+  @close_lanes(edit out)
   false
 }
 
 // Takes all of a nest if each of its rows is the next round of the cycle, and says whether it did.
 pub inline fn Collapser.join_cycle(edit self, rounds: Nest) -> Bool {
+  claim if result {
+    every piece: Piece {
+      @tally(piece) == (old self).tally(piece) + rounds.tally(piece)
+    }
+  } else {
+    self == old self
+  }
+
   if not @is_cycling() or rounds.count != @lanes.size { return false }
 
   var lanes = copy @lanes
+  columns = rounds.transposed()
   for at in 0..lanes.size {
-    if not lanes[(@turn + at) % lanes.size].join(rounds.transposed().row(at)) { return false }
+    invariant every piece: Piece {
+      in_entries(lanes, piece) == in_entries(@lanes, piece) + columns.tally_above(at, piece)
+    }
+
+    if not lanes[(@turn + at) % lanes.size].join(columns.row(at)) { return false }
   }
 
   @lanes = lanes
   true
 }
 
-// Emits the entries for all the pieces that are left.
-pub fn Collapser.finish(take self, emit: fn(Entry)) {
-  @settle(0, emit)
-  @close_lanes(emit)
+// Adds the entries for all the pieces that are left to `out`.
+pub fn Collapser.finish(take self, edit out: List<Entry>) {
+  claim every piece: Piece {
+    in_entries(out, piece) == (old self).tally_with(old out, piece)
+  }
+
+  @settle(0, edit out)
+  @close_lanes(edit out)
 }
 
 inline fn Collapser.extend_lane(edit self, piece: Piece) -> Bool {
+  claim every each: Piece {
+    in_entries(@lanes, each) == in_entries(old @lanes, each) + Int(result and each == piece)
+  }
+
   if not @lanes[@turn].extend(piece) { return false }
   @turn = if @turn + 1 == @lanes.size { 0 } else { @turn + 1 }
   true
 }
 
-fn Collapser.close_lanes(edit self, emit: fn(Entry)) {
-  for lane in @lanes { emit(lane) }
+fn Collapser.close_lanes(edit self, edit out: List<Entry>) {
+  claim @lanes.is_empty()
+  claim every piece: Piece {
+    @tally_with(out, piece) == (old self).tally_with(old out, piece)
+  }
+
+  out.extend(@lanes)
   @lanes.clear()
   @turn = 0
 }
 
 // Moves the oldest pending pieces into lanes, until at most `keep` are left. The last lanes stay
 // open if they took all the rest.
-fn Collapser.settle(edit self, keep: Size, emit: fn(Entry)) {
+fn Collapser.settle(edit self, keep: Size, edit out: List<Entry>) {
+  claim @pending.size <= keep
+  claim every piece: Piece {
+    @tally_with(out, piece) == (old self).tally_with(old out, piece)
+  }
+
   var done = 0, next_try = 0
   while @pending.size - done > keep {
     decreases @pending.size - done
+    invariant every piece: Piece {
+      @tally_with(out, piece)
+        == (old self).tally_with(old out, piece) + @pending[..done].count_of(piece)
+    }
 
     // Where no cycle starts, the pieces are one stride or one piece.
     var lane_count = 1
@@ -115,27 +188,44 @@ fn Collapser.settle(edit self, keep: Size, emit: fn(Entry)) {
     end = cycle_end(@pending[done..], lane_count)
     reach = if end >= min_stride_count { end } else { 1 }
     if lane_count == 1 and done + reach < @pending.size {
-      emit(entry_of(@pending[done..][..reach]))
+      out.push(entry_of(@pending[done..][..reach]))
       done += reach
       continue
     }
 
-    for at in done..done + lane_count { @lanes.push(Entry { first: @pending[at] }) }
+    for at in done..done + lane_count {
+      invariant every piece: Piece {
+        @tally_with(out, piece)
+          == (old self).tally_with(old out, piece) + @pending[..at].count_of(piece)
+      }
+
+      @lanes.push(Entry { first: @pending[at] })
+    }
+
     for at in done + lane_count..done + reach {
+      invariant every piece: Piece {
+        @tally_with(out, piece)
+          == (old self).tally_with(old out, piece) + @pending[..at].count_of(piece)
+      }
+
       if not @extend_lane(@pending[at]) { panic("each piece of a cycle extends its lane") }
     }
 
     done += reach
-    if done < @pending.size { @close_lanes(emit) }
+    if done < @pending.size { @close_lanes(edit out) }
   }
 
   @pending.remove_range(0, done)
 }
 
 fn entry_of(stride: [Piece]) -> Entry {
+  claim every piece: Piece { result.tally(piece) == stride.count_of(piece) }
+
   var entry = Entry { first: stride[0] }
-  for piece in stride[1..] {
-    if not entry.extend(piece) { panic("each piece of a stride extends its entry") }
+  for at in 1..stride.size {
+    invariant every piece: Piece { entry.tally(piece) == stride[..at].count_of(piece) }
+
+    if not entry.extend(stride[at]) { panic("each piece of a stride extends its entry") }
   }
 
   entry
@@ -147,6 +237,8 @@ type Cycle = lanes(Int) | none_before(Int)
 // A cycle has to fill the lookahead, or be all that the worker has written. The last frames of a
 // trajectory are then cut up like the others, whatever follows them.
 fn first_cycle(pieces: [Piece]) -> Cycle {
+  claim if result is :lanes(count) { 1 <= count <= pieces.size / min_stride_count }
+
   is_whole = pieces[0].address == 0 and pieces.size < lookahead
   if pieces.size < lookahead and not is_whole { return :none_before(pieces.size) }
 
@@ -166,6 +258,8 @@ fn first_cycle(pieces: [Piece]) -> Cycle {
 
 // Returns the first piece that doesn't continue a cycle.
 fn cycle_end(pieces: [Piece], lanes: Int) -> Int {
+  claim min(2 * lanes, pieces.size) <= result <= pieces.size
+
   for at in 2 * lanes..pieces.size {
     if not continues(pieces, at, lanes) { return at }
   }

@@ -8,12 +8,12 @@ fn collapse(writes: [Write]) -> List<Entry> {
   var collapser = Collapser.new(), entries = List<Entry>(), pieces = List<Piece>(), address = 0
   for write in writes {
     piece = Piece { offset: write.offset, length: write.length, sequence: write.sequence, address }
-    collapser.add(piece, entry => entries.push(entry))
+    collapser.add(piece, edit entries)
     pieces.push(piece)
     address += write.length
   }
 
-  collapser.finish(entry => entries.push(entry))
+  collapser.finish(edit entries)
   expanded = entries.flat_map(entry => List.filled_by(entry.count, index => entry.piece(index)))
   expect expanded.sorted_by(piece => piece.address) == pieces
   expect collapse_streaks(pieces) == entries
@@ -28,8 +28,8 @@ fn collapse_streaks(pieces: [Piece]) -> List<Entry> {
   }
 
   var collapser = Collapser.new(), entries = List<Entry>()
-  for streak in streaks { collapser.add_stride(streak, entry => entries.push(entry)) }
-  collapser.finish(entry => entries.push(entry))
+  for streak in streaks { collapser.add_stride(streak, edit entries) }
+  collapser.finish(edit entries)
   entries
 }
 

@@ -44,7 +44,11 @@ pub fn Entry.last(self) -> Piece { @piece(@count - 1) }
 // Returns the pieces from one index up to another.
 pub fn Entry.slice(self, from: Int, to: Int) -> Entry {
   require 0 <= from < to <= @count
+  claim every piece: Piece {
+    result.tally(piece) == @tally_before(to, piece) - @tally_before(from, piece)
+  }
 
+  proof tally.row_splits(point(@first), @step, from, to)
   Entry { first: @piece(from), step: @step, count: to - from }
 }
 
@@ -124,4 +128,12 @@ pub spec fn Entry.has_at(self, index: Int, piece: Piece) -> Bool {
 }
 
 // How many times it stands for a piece.
-pub spec fn Entry.tally(self, piece: Piece) -> Int { in_row(piece, point(@first), @step, @count) }
+pub spec fn Entry.tally(self, piece: Piece) -> Int { @tally_before(@count, piece) }
+
+pub spec fn Entry.tally_before(self, index: Int, piece: Piece) -> Int {
+  in_row(piece, point(@first), @step, index)
+}
+
+pub spec fn in_entries(entries: [Entry], piece: Piece) -> Int {
+  entries.sum(entry => entry.tally(piece))
+}

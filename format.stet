@@ -64,6 +64,12 @@ pub fn Encoder.add(edit self, nest: Nest) {
   if nest.starts.count > 1 { put_step(edit @bytes, nest.starts.step) }
 }
 
+pub fn Encoder.add_all(edit self, nests: [Nest]) {
+  require nests.all(nest => nest.count > 1 or nest.starts.count == 1)
+
+  for nest in nests { @add(nest) }
+}
+
 // Adds a scatter, which has a piece after each of the gaps.
 pub fn Encoder.add_scatter(edit self, first: Piece, gaps: [Size]) {
   require gaps.size < scatter.max_count

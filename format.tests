@@ -93,8 +93,8 @@ test "rows of one shape are stored once, and read back as one nest" {
   nest = each(nest_of(3, 5, 20), nest_of(5, 3, 20))
   rows = List.filled_by(nest.starts.count, index => nest.row(index))
   var nester = Nester.new(), nests = List<Nest>()
-  for row in rows { nester.add(Nest.of(row), each => nests.push(each)) }
-  nester.flush(each => nests.push(each))
+  for row in rows { nester.add(Nest.of(row), edit nests) }
+  nester.flush(edit nests)
   expect nests == [nest] and decode(run_of(nest)).nests == [nest]
 }
 

@@ -20,10 +20,20 @@ pub type Indexer {
   nesting: Nesting = Nesting {},
 }
 
-type Nesting { rows: Nester = Nester.new(), stacking: Stacking = Stacking {} }
+// The stage before each of these adds to its `waiting`, which it then catches up with.
+type Nesting {
+  waiting: List<Entry> = [],
+  rows: Nester = Nester.new(),
+  stacking: Stacking = Stacking {},
+}
 
 // `singles` counts the latest layers that are one piece each.
-type Stacking { layers: Nester = Nester.new(), singles: Int = 0, encoder: Encoder = Encoder.new() }
+type Stacking {
+  waiting: List<Nest> = [],
+  layers: Nester = Nester.new(),
+  singles: Int = 0,
+  encoder: Encoder = Encoder.new(),
+}
 
 pub fn Indexer.new() -> Indexer { Indexer {} }
 
@@ -79,7 +89,9 @@ inline fn Indexer.collapse(edit self, piece: Piece) {
     if @collapser.is_cycling() { @flush_scatterer() }
   }
 
-  if @collapser.extend_cycle(piece, entry => @nesting.add(entry)) { return }
+  if @collapser.extend_cycle(piece, edit @nesting.waiting) { return }
+
+  @nesting.catch_up()
   if @scatterer.is_running { @scatter(piece) } else { @streak.restart(piece) }
 }
 
@@ -88,7 +100,8 @@ fn Indexer.add_stride(edit self, stride: Entry) {
     for index in 0..stride.count { @scatter(stride.piece(index)) }
   } else {
     @flush_scatterer()
-    @collapser.add_stride(stride, entry => @nesting.add(entry))
+    @collapser.add_stride(stride, edit @nesting.waiting)
+    @nesting.catch_up()
   }
 }
 
@@ -107,22 +120,37 @@ fn Indexer.flush_scatterer(edit self) {
 }
 
 fn Indexer.empty_scatterer(edit self) {
-  if @scatterer.empty_out(piece => @collapser.add(piece, entry => @nesting.add(entry))) {
+  if @scatterer.empty_out(piece => @collapser.add(piece, edit @nesting.waiting)) {
     @nesting.stacking.encoder.add_scatter(@scatterer.first, @scatterer.gaps)
   }
+
+  @nesting.catch_up()
 }
 
-fn Nesting.add(edit self, row: Entry) { @rows.add(Nest.of(row), layer => @stacking.add(layer)) }
+inline fn Nesting.catch_up(edit self) {
+  if @waiting.is_empty() { return }
+
+  for row in @waiting { @rows.add(Nest.of(row), edit @stacking.waiting) }
+  @waiting.clear()
+  @stacking.catch_up()
+}
+
+fn Stacking.catch_up(edit self) {
+  for at in 0..@waiting.size { @add(@waiting[at]) }
+  @waiting.clear()
+}
 
 fn Stacking.add(edit self, layer: Nest) {
   // If this many single pieces were part of a cycle, the first Nester would have found it.
   @singles = if layer.is_single() { @singles + 1 } else { 0 }
   if @singles > nester.max_lanes { return @encoder.add(layer) }
 
-  @layers.add(layer, nest => @encoder.add(nest))
+  var nests = List<Nest>()
+  @layers.add(layer, edit nests)
 
   // Entries take fewer bytes if they stay in order.
-  if @singles == nester.max_lanes { @layers.flush(nest => @encoder.add(nest)) }
+  if @singles == nester.max_lanes { @layers.flush(edit nests) }
+  @encoder.add_all(nests)
 }
 
 // Returns the encoded index.
@@ -150,16 +178,20 @@ fn Indexer.ending_with_correction(self, last: Entry) -> List<u8>? {
 // Empties the stages after the framer into the encoder.
 fn Indexer.drain(take self) -> Encoder {
   @flush_scatterer()
-  (take @collapser).finish(entry => @nesting.add(entry))
+  (take @collapser).finish(edit @nesting.waiting)
   (take @nesting).drain()
 }
 
 fn Nesting.drain(take self) -> Encoder {
-  @rows.flush(layer => @stacking.add(layer))
+  @catch_up()
+  @rows.flush(edit @stacking.waiting)
   (take @stacking).drain()
 }
 
 fn Stacking.drain(take self) -> Encoder {
-  @layers.flush(nest => @encoder.add(nest))
+  @catch_up()
+  var nests = List<Nest>()
+  @layers.flush(edit nests)
+  @encoder.add_all(nests)
   take @encoder
 }

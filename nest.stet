@@ -7,8 +7,10 @@ import ./tally { in_block, in_plane, point }
 pub data Nest { starts: Entry, step: Step, count: Length }
 
 // How many times it stands for a piece.
-pub spec fn Nest.tally(self, piece: Piece) -> Int {
-  in_plane(piece, point(@starts.first), @step, @count, @starts.step, @starts.count)
+pub spec fn Nest.tally(self, piece: Piece) -> Int { @tally_above(@starts.count, piece) }
+
+pub spec fn Nest.tally_above(self, row: Int, piece: Piece) -> Int {
+  in_plane(piece, point(@starts.first), @step, @count, @starts.step, row)
 }
 
 pub spec fn in_nests(nests: [Nest], piece: Piece) -> Int { nests.sum(nest => nest.tally(piece)) }

@@ -5,7 +5,8 @@
 // are, and Stack.extend decides.
 
 import ./collapser { is_stride, min_stride_count }
-import ./nest { Nest }
+import ./entry { Piece }
+import ./nest { Nest, in_nests }
 import ./stack { Stack }
 
 // A frame has up to eight parts. One of three pieces makes two entries, if its first piece happens
@@ -18,60 +19,121 @@ const lookahead = 4 * max_lanes
 // Nests either extend the open lanes in turn, or wait in `pending` while there are no lanes.
 pub type Nester { lanes: List<Stack> = [], turn: Size = 0, pending: List<Nest> = [] }
 
-pub fn Nester.new() -> Nester { Nester {} }
+// How many times it holds a piece.
+pub spec fn Nester.tally(self, piece: Piece) -> Int {
+  in_lanes(@lanes, piece) + in_nests(@pending, piece)
+}
 
-// Takes the worker's next nest, and emits any that can't grow further.
-pub fn Nester.add(edit self, nest: Nest, emit: fn(Nest)) {
+// The same, with the nests that it has passed on.
+pub spec fn Nester.tally_with(self, out: [Nest], piece: Piece) -> Int {
+  @tally(piece) + in_nests(out, piece)
+}
+
+spec fn in_lanes(lanes: [Stack], piece: Piece) -> Int { lanes.sum(lane => lane.tally(piece)) }
+
+pub fn Nester.new() -> Nester {
+  claim every piece: Piece { result.tally(piece) == 0 }
+
+  Nester {}
+}
+
+// Takes the worker's next nest, and adds any that can't grow further to `out`.
+pub fn Nester.add(edit self, nest: Nest, edit out: List<Nest>) {
+  claim every piece: Piece {
+    @tally_with(out, piece) == (old self).tally_with(old out, piece) + nest.tally(piece)
+  }
+
   if not @lanes.is_empty() {
     if @extend_lane(nest) { return }
-    @close_lanes(emit)
+    @close_lanes(edit out)
   }
 
   @pending.push(nest)
-  if @pending.size == 2 * lookahead { @settle(lookahead, emit) }
+  if @pending.size == 2 * lookahead { @settle(lookahead, edit out) }
 }
 
-// Emits all that it holds.
-pub fn Nester.flush(edit self, emit: fn(Nest)) {
-  @settle(0, emit)
-  @close_lanes(emit)
+// Adds all that it holds to `out`.
+pub fn Nester.flush(edit self, edit out: List<Nest>) {
+  claim every piece: Piece {
+    @tally_with(out, piece) == (old self).tally_with(old out, piece) and @tally(piece) == 0
+  }
+
+  @settle(0, edit out)
+  @close_lanes(edit out)
 }
 
 fn Nester.extend_lane(edit self, nest: Nest) -> Bool {
+  claim every piece: Piece {
+    in_lanes(@lanes, piece)
+      == in_lanes(old @lanes, piece) + if result { nest.tally(piece) } else { 0 }
+  }
+
   if not @lanes[@turn].extend(nest) { return false }
   @turn = if @turn + 1 == @lanes.size { 0 } else { @turn + 1 }
   true
 }
 
-fn Nester.close_lanes(edit self, emit: fn(Nest)) {
-  var nests = List<Nest>()
-  for lane in @lanes { lane.cut(edit nests) }
-  for nest in nests { emit(nest) }
+fn Nester.close_lanes(edit self, edit out: List<Nest>) {
+  claim @lanes.is_empty()
+  claim every piece: Piece {
+    @tally_with(out, piece) == (old self).tally_with(old out, piece)
+  }
+
+  for at, lane in @lanes {
+    invariant every piece: Piece {
+      in_nests(out, piece) == in_nests(old out, piece) + in_lanes(@lanes[..at], piece)
+    }
+
+    lane.cut(edit out)
+  }
+
   @lanes.clear()
   @turn = 0
 }
 
 // Moves the oldest pending nests into lanes, until at most `keep` are left. The last lanes stay
 // open if they took all the rest.
-fn Nester.settle(edit self, keep: Size, emit: fn(Nest)) {
+fn Nester.settle(edit self, keep: Size, edit out: List<Nest>) {
+  claim @pending.size <= keep
+  claim every piece: Piece {
+    @tally_with(out, piece) == (old self).tally_with(old out, piece)
+  }
+
   var done = 0
   while @pending.size - done > keep {
     decreases @pending.size - done
+    invariant every piece: Piece {
+      @tally_with(out, piece)
+        == (old self).tally_with(old out, piece) + in_nests(@pending[..done], piece)
+    }
 
     (lane_count, reach) = longest_cycle(@pending[done..])
     if reach == 1 and done + 1 < @pending.size {
-      emit(@pending[done])
+      out.push(@pending[done])
       done += 1
       continue
     }
 
-    for at in done..done + lane_count { @lanes.push(Stack.of(@pending[at])) }
+    for at in done..done + lane_count {
+      invariant every piece: Piece {
+        @tally_with(out, piece)
+          == (old self).tally_with(old out, piece) + in_nests(@pending[..at], piece)
+      }
+
+      @lanes.push(Stack.of(@pending[at]))
+    }
+
     for at in done + lane_count..done + reach {
+      invariant every piece: Piece {
+        @tally_with(out, piece)
+          == (old self).tally_with(old out, piece) + in_nests(@pending[..at], piece)
+      }
+
       if not @extend_lane(@pending[at]) { panic("each nest of a cycle extends its lane") }
     }
 
     done += reach
-    if done < @pending.size { @close_lanes(emit) }
+    if done < @pending.size { @close_lanes(edit out) }
   }
 
   @pending.remove_range(0, done)
@@ -80,6 +142,8 @@ fn Nester.settle(edit self, keep: Size, emit: fn(Nest)) {
 // Returns the lanes of the cycle that takes the most of the first nests, and how many it takes.
 // It needn't take them all, or a correction after a short trajectory would hide its frames.
 fn longest_cycle(nests: [Nest]) -> (Int, Int) {
+  claim 1 <= result.0 <= result.1 <= max(nests.size, 1)
+
   // Two rows are worth a nest, but any two single pieces of one length would pass for one.
   is_pair = nests is [a, b, ..] and a.count > 1 and a.has_shape_of(b)
 

@@ -15,8 +15,8 @@ fn pieces_of(nests: [Nest]) -> List<Piece> {
 // Nests the entries, and checks that the nests stand for exactly those.
 fn nested(entries: [Entry]) -> List<Nest> {
   var nester = Nester.new(), nests = List<Nest>()
-  for entry in entries { nester.add(Nest.of(entry), nest => nests.push(nest)) }
-  nester.flush(nest => nests.push(nest))
+  for entry in entries { nester.add(Nest.of(entry), edit nests) }
+  nester.flush(edit nests)
   expect pieces_of(nests) == pieces_of(entries.map(entry => Nest.of(entry)))
   nests
 }
@@ -60,8 +60,8 @@ test "many nests of one shape are cut along their shortest side" {
   })
 
   var nester = Nester.new(), nests = List<Nest>()
-  for each in given { nester.add(each, nest => nests.push(nest)) }
-  nester.flush(nest => nests.push(nest))
+  for each in given { nester.add(each, edit nests) }
+  nester.flush(edit nests)
   expect pieces_of(nests) == pieces_of(given)
   expect nests.size == min(layers, min(rows, count))
 }
