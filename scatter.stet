@@ -1,6 +1,10 @@
 // An index entry for pieces that go up the file at uneven gaps, as a worker's atoms do when it owns
 // them by where they are in space.
 
+part proofs/scatter
+
+import cursor/low_bits { bit_at, number_at, word_matches }
+
 import ./entry { Piece }
 
 pub const max_count = 512
@@ -16,32 +20,78 @@ pub type Bits = Int where 0 <= it <= 56
 // piece ends in the file.
 pub data Scatter { first: Piece, count: Count, bits: Bits, gaps_at: Size, end: Size }
 
-pub fn bits_for(gaps: [Size]) -> Int { u64(gaps.max() else 0).bit_width() }
+pub fn bits_for(gaps: [Size]) -> Int {
+  claim every gap in gaps { gap < 1 << result }
+
+  u64(gaps.max() else 0).bit_width()
+}
 
 pub fn packed_size(count: Count, bits: Bits) -> Size { ((count - 1) * bits + 7) / 8 }
+
+// The first gaps that some bytes hold.
+pub spec fn unpacked(packed: [u8], bits: Int, count: Int) -> [Int] {
+  range_list(0, count).map(index => number_at(packed, index * bits, bits))
+}
 
 // Adds the gaps to `out`, from the lowest bit of the first byte on.
 pub fn pack(gaps: [Size], bits: Bits, edit out: List<u8>) {
   require gaps.size < max_count
+  proved require every gap in gaps { gap < 1 << bits }
+  claim out.starts_with(old out) and out.size == old out.size + packed_size(gaps.size + 1, bits)
+  claim unpacked(out[old out.size..], bits, gaps.size) == gaps
 
   start = out.size
   size = packed_size(gaps.size + 1, bits)
   out.grow_by(size + 8, 0)
-  edit packed = out[start..]
+  store_gaps(gaps, bits, edit out[start..])
+  spec packed = out[start..]
+  out.truncate(start + size)
+  proof spare_bytes_are_ignored(out[start..], packed, bits, gaps.size)
+}
+
+inline fn store_gaps(gaps: [Size], bits: Bits, edit packed: [u8]) {
+  require gaps.size < max_count, packed.size == packed_size(gaps.size + 1, bits) + 8
+  proved require every gap in gaps { gap < 1 << bits }
+  claim every index, gap in gaps { number_at(packed, index * bits, bits) == gap }
+
   var word: u64 = 0
   for index, gap in gaps {
-    word |= u64(gap) << (index * bits % 8)
-    packed.store_le64(index * bits / 8, word)
-    word >>= (index * bits % 8 + bits) / 8 * 8
-  }
+    invariant is_last_byte(word, packed, index * bits)
+    invariant every done in 0..index { number_at(packed, done * bits, bits) == gaps[done] }
 
-  out.truncate(start + size)
+    spec earlier = packed
+    store_gap(gap, bits, index * bits, edit word, edit packed)
+    prove every done in 0..index { number_at(packed, done * bits, bits) == gaps[done] } by {
+      mul_monotonic(done + 1, index, bits)
+      low_bits.same_bits_give_same_number(earlier, done * bits, packed, done * bits, bits)
+    }
+  }
+}
+
+inline fn store_gap(gap: Size, bits: Bits, position: Size, edit word: u64, edit packed: [u8]) {
+  proved require position / 8 + 8 <= packed.size
+  proved require gap < 1 << bits and is_last_byte(word, packed, position)
+  claim number_at(packed, position, bits) == gap
+  claim every at in 0..position { bit_at(packed, at) == bit_at(old packed, at) }
+  claim is_last_byte(word, packed, position + bits)
+
+  word |= u64(gap) << (position % 8)
+  packed.store_le64(position / 8, word)
+  proof low_bits.stored_word_matches(word, packed, position / 8)
+  proof low_bits.field_is_number(word, packed, position / 8 * 8, position % 8, bits)
+  proof gap_fits_word(old word, u64(gap), position % 8, bits)
+  word >>= (position % 8 + bits) / 8 * 8
 }
 
 // Returns the gap that follows a piece. There have to be 8 bytes to spare, as a trailer ensures.
 pub inline fn gap_after(packed: [u8], bits: Bits, index: Index) -> u64 {
   proved require index * bits / 8 + 8 <= packed.size
   claim result < 1 << 56
+  claim result == number_at(packed, index * bits, bits) by {
+    at = index * bits / 8
+    low_bits.load_matches(packed, at)
+    low_bits.field_is_number(packed.load_le64(at), packed, 8 * at, index * bits % 8, bits)
+  }
 
   (packed.load_le64(index * bits / 8) >> (index * bits % 8)) & ((u64(1) << bits) - 1)
 }
