@@ -25,13 +25,16 @@
 
 must only panic explicitly
 
+part proofs/format
+
 import crc
 import cursor { Cursor }
 import leb128
 
 import ./entry { Entry, Length, Piece, Sequence, Step, max_size }
-import ./nest { Nest }
-import ./scatter { Scatter }
+import ./nest { Nest, in_nests }
+import ./scatter { Scatter, in_scatter }
+import ./tally { in_plane, point }
 
 const magic = "MWF1"
 const scatter_mark = 0
@@ -47,60 +50,131 @@ pub type Fault = unfinished | damaged
 // A run's index once it's read.
 pub data Index { trailer: Trailer, nests: List<Nest>, scatters: List<Scatter> }
 
-pub type Encoder { bytes: List<u8> = [], previous: Piece = origin }
+// How many times the index of a run stands for a piece.
+pub spec fn Index.tally(self, run: [u8], piece: Piece) -> Int {
+  in_nests(@nests, piece) + @scatters.sum(each => each.tally(run, piece))
+}
 
-pub fn Encoder.new() -> Encoder { Encoder {} }
+pub type Encoder {
+  pub readonly bytes: List<u8> = [],
+  previous: Piece = origin,
+  stored: ProofOnly<List<Stored>> = proof_only([]),
+}
+  claim @bytes == index_bytes(@stored) and @previous == last_start(@stored)
+  claim every each in @stored { each.is_well_formed() }
+
+// How many times the entries that it was given stand for a piece.
+pub spec fn Encoder.tally(self, piece: Piece) -> Int { in_stored(@stored, piece) }
+
+pub fn Encoder.new() -> Encoder {
+  claim every piece: Piece { result.tally(piece) == 0 }
+
+  Encoder {}
+}
 
 pub fn Encoder.finish(take self) -> List<u8> { @bytes }
 
 pub fn Encoder.add(edit self, nest: Nest) {
   require nest.count > 1 or nest.starts.count == 1
+  claim every piece: Piece { @tally(piece) == (old self).tally(piece) + nest.tally(piece) }
 
-  @put_head(nest.starts.first, nest.count)
-  if nest.count == 1 { return }
-
-  put_step(edit @bytes, nest.step)
-  leb128.put(edit @bytes, u64(nest.starts.count))
-  if nest.starts.count > 1 { put_step(edit @bytes, nest.starts.step) }
+  put_nest(edit @bytes, @previous, nest)
+  @previous = nest.starts.first
+  @stored = proof_only(@stored + [:nest(nest)])
 }
 
 pub fn Encoder.add_all(edit self, nests: [Nest]) {
   require nests.all(nest => nest.count > 1 or nest.starts.count == 1)
+  claim every piece: Piece {
+    @tally(piece) == (old self).tally(piece) + in_nests(nests, piece)
+  }
 
-  for nest in nests { @add(nest) }
+  for at, nest in nests {
+    invariant every piece: Piece {
+      @tally(piece) == (old self).tally(piece) + in_nests(nests[..at], piece)
+    }
+
+    @add(nest)
+  }
 }
 
 // Adds a scatter, which has a piece after each of the gaps.
 pub fn Encoder.add_scatter(edit self, first: Piece, gaps: [Size]) {
   require gaps.size < scatter.max_count
+  claim every piece: Piece {
+    @tally(piece) == (old self).tally(piece) + in_scatter(piece, first, gaps)
+  }
 
   bits = scatter.Bits.of(scatter.bits_for(gaps)) else panic("a gap is shorter than a file")
   @bytes.push(scatter_mark)
-  @put_head(first, gaps.size + 1)
+  put_head(edit @bytes, @previous, first, gaps.size + 1)
   @bytes.push(u8(bits))
+  spec gaps_at = @bytes.size
   scatter.pack(gaps, bits, edit @bytes)
+  @previous = first
+  spec packed = Packed { first, count: gaps.size + 1, bits, gaps: @bytes[gaps_at..] }
+  @stored = proof_only(@stored + [:scatter(packed)])
 }
 
-fn Encoder.put_head(edit self, first: Piece, count: Length) {
-  leb128.put(edit @bytes, u64(first.length))
-  leb128.put(edit @bytes, u64(count))
-  put_step(edit @bytes, Step.between(@previous, first))
-  @previous = first
+fn put_nest(edit out: List<u8>, previous: Piece, nest: Nest) {
+  claim out == old out + nest_bytes(previous, nest)
+
+  put_head(edit out, previous, nest.starts.first, nest.count)
+  if nest.count == 1 { return }
+
+  put_step(edit out, nest.step)
+  leb128.put(edit out, u64(nest.starts.count))
+  if nest.starts.count > 1 { put_step(edit out, nest.starts.step) }
+}
+
+fn put_head(edit out: List<u8>, previous: Piece, first: Piece, count: Length) {
+  claim out == old out + head_bytes(previous, first, count)
+
+  leb128.put(edit out, u64(first.length))
+  leb128.put(edit out, u64(count))
+  put_step(edit out, Step.between(previous, first))
 }
 
 fn put_step(edit out: List<u8>, step: Step) {
-  for number in [step.offset, step.sequence, step.address] { leb128.put_zigzag(edit out, number) }
+  claim out == old out + step_bytes(step.offset, step.sequence, step.address)
+
+  put_signed(edit out, step.offset)
+  put_signed(edit out, step.sequence)
+  put_signed(edit out, step.address)
+}
+
+fn put_signed(edit out: List<u8>, number: Int) {
+  claim out == old out + signed_bytes(number)
+
+  leb128.put_zigzag(edit out, number)
 }
 
 pub fn encode_trailer(trailer: Trailer, index: [u8]) -> List<u8> {
-  var out = List<u8>()
-  for field in [trailer.worker, trailer.workers, trailer.data_size, trailer.index_size] {
-    out.put_le64(u64(field))
-  }
+  claim result.size == trailer_size and has_fields(result, trailer)
 
+  var out = List<u8>()
+  out.put_le64(u64(trailer.worker))
+  out.put_le64(u64(trailer.workers))
+  out.put_le64(u64(trailer.data_size))
+  out.put_le64(u64(trailer.index_size))
   out.put_le32(checksum(index, out))
   out.extend(magic)
   out
+}
+
+pub spec fn has_fields(bytes: [u8], trailer: Trailer) -> Bool {
+  bytes.size >= fields_size
+    and bytes.load_le64(0) == trailer.worker
+    and bytes.load_le64(8) == trailer.workers
+    and bytes.load_le64(16) == trailer.data_size
+    and bytes.load_le64(24) == trailer.index_size
+}
+
+// Whether a run ends with this trailer, and has this index where that says.
+pub spec fn is_run_of(run: [u8], trailer: Trailer, index: [u8]) -> Bool {
+  run.size >= trailer_size
+    and has_fields(run[run.size - trailer_size..], trailer)
+    and index_in(run, trailer) == index
 }
 
 fn checksum(index: [u8], fields: [u8]) -> u32 { crc.crc32c(crc.crc32c(0, index), fields) }
@@ -119,6 +193,14 @@ pub fn decode(run: [u8]) -> Index fails Fault {
 
   claim if succeeds {
     every each in result.scatters { is_scatter_within(each, result.trailer.data_size) }
+  }
+
+  // Decoding gives back the pieces that were encoded.
+  claim every written: Trailer, encoder: Encoder {
+    if succeeds and is_run_of(run, written, encoder.bytes) {
+      result.trailer == written
+        and every piece: Piece { result.tally(run, piece) == encoder.tally(piece) }
+    }
   }
 
   if run.size < trailer_size or not run.ends_with(magic) { fail :unfinished }
@@ -149,6 +231,12 @@ fn field_at(fields: [u8], at: Size) -> Size fails Fault {
 
 fn decode_index(run: [u8], trailer: Trailer) -> Index {
   require trailer.data_size + trailer.index_size + trailer_size <= run.size
+  claim every encoder: Encoder {
+    if succeeds and index_in(run, trailer) == encoder.bytes {
+      every piece: Piece { result.tally(run, piece) == encoder.tally(piece) }
+    }
+  }
+
   claim if succeeds { result.trailer == trailer }
   claim if succeeds {
     every nest in result.nests { is_within(nest, trailer.data_size) }
@@ -162,12 +250,20 @@ fn decode_index(run: [u8], trailer: Trailer) -> Index {
   var input = cursor.new(run[trailer.data_size..index_end])
   var nests = List<Nest>(), scatters = List<Scatter>()
   var previous = origin, unclaimed = trailer.data_size, scattered_end = 0
+  proof nothing_is_read(run, index_end, input.rest)
   while not input.is_at_end() {
     decreases input.remaining()
+    invariant Progress { nests, scatters, previous, rest: input.rest }.is_right(
+      run,
+      index_end,
+      index_in(run, trailer),
+    )
 
+    spec before = Progress { nests, scatters, previous, rest: input.rest }
     var size: Size? = none
     if input.rest[0] == scatter_mark {
       each = decode_scatter(edit input, previous, run[..index_end + trailer_size])
+      proof scatter_is_read(before, run, index_end, index_in(run, trailer), each, input.rest)
       bytes = data_size_of(each.count, 1, each.first) else fail Fault.damaged
 
       // A roster gives a tie to the later scatter, so that has to be the later write.
@@ -181,6 +277,7 @@ fn decode_index(run: [u8], trailer: Trailer) -> Index {
       scatters.push(each)
     } else {
       nest = decode_nest(edit input, previous)
+      proof nest_is_read(before, run, index_end, index_in(run, trailer), nest, input.rest)
       size = data_size_of(nest.count, nest.starts.count, nest.starts.first)
       previous = nest.starts.first
       nests.push(checked(nest, trailer.data_size))
@@ -196,10 +293,18 @@ fn decode_index(run: [u8], trailer: Trailer) -> Index {
 
 // Returns an entry's first piece and its count.
 fn decode_head(edit input: Cursor, previous: Piece) -> (Piece, Length) {
+  claim every first: Piece, count: Length {
+    if (old input.rest).starts_with(head_bytes(previous, first, count)) {
+      succeeds
+        and result == (first, count)
+        and old input.rest == head_bytes(previous, first, count) + input.rest
+    }
+  }
+
   claim if succeeds { input.remaining() < (old input).remaining() }
 
-  length = Length.of(input.varint()) else fail Fault.damaged
-  count = Length.of(input.varint()) else fail Fault.damaged
+  length = decode_length(edit input)
+  count = decode_length(edit input)
   first = moved(Piece { ..previous, length }, decode_step(edit input), 1) else fail Fault.damaged
   (first, count)
 }
@@ -207,6 +312,10 @@ fn decode_head(edit input: Cursor, previous: Piece) -> (Piece, Length) {
 // `run` goes on for a trailer's size past the end of the input.
 fn decode_scatter(edit input: Cursor, previous: Piece, run: [u8]) -> Scatter {
   require input.remaining() + trailer_size <= run.size
+  claim if succeeds {
+    reads_scatter(previous, old input.rest, input.rest, run.size - trailer_size, result)
+  }
+
   claim if succeeds { input.remaining() < (old input).remaining() }
 
   _ = input.u8()
@@ -220,13 +329,14 @@ fn decode_scatter(edit input: Cursor, previous: Piece, run: [u8]) -> Scatter {
 }
 
 fn decode_nest(edit input: Cursor, previous: Piece) -> Nest {
+  claim if succeeds { reads_nest(previous, old input.rest, input.rest, result) }
   claim if succeeds { input.remaining() < (old input).remaining() }
 
   (first, count) = decode_head(edit input, previous)
   if count == 1 { return Nest.of(Entry { first }) }
 
   step = decode_step(edit input)
-  rows = Length.of(input.varint()) else fail Fault.damaged
+  rows = decode_length(edit input)
   row_step = if rows > 1 { decode_step(edit input) } else { Step {} }
   Nest { starts: Entry { first, step: row_step, count: rows }, step, count }
 }
@@ -250,9 +360,37 @@ fn checked(nest: Nest, data_size: Size) -> Nest fails Fault {
 }
 
 fn decode_step(edit input: Cursor) -> Step {
-  offset = input.zigzag_varint()
-  sequence = input.zigzag_varint()
-  Step { offset, sequence, address: input.zigzag_varint() }
+  claim every step: Step {
+    if (old input.rest).starts_with(step_bytes(step.offset, step.sequence, step.address)) {
+      succeeds
+        and result == step
+        and old input.rest == step_bytes(step.offset, step.sequence, step.address) + input.rest
+    }
+  }
+
+  offset = decode_signed(edit input)
+  sequence = decode_signed(edit input)
+  Step { offset, sequence, address: decode_signed(edit input) }
+}
+
+fn decode_signed(edit input: Cursor) -> Int {
+  claim every number: Int {
+    if (old input.rest).starts_with(signed_bytes(number)) {
+      succeeds and result == number and old input.rest == signed_bytes(number) + input.rest
+    }
+  }
+
+  input.zigzag_varint()
+}
+
+fn decode_length(edit input: Cursor) -> Length {
+  claim every length: Length {
+    if (old input.rest).starts_with(leb128.encoding(length)) {
+      succeeds and result == length and old input.rest == leb128.encoding(length) + input.rest
+    }
+  }
+
+  Length.of(input.varint()) else fail Fault.damaged
 }
 
 // Returns the piece that's some steps on, or none if one of its numbers is out of range.

@@ -6,6 +6,7 @@ part proofs/scatter
 import cursor/low_bits { bit_at, number_at, word_matches }
 
 import ./entry { Piece }
+import ./tally { Point, point }
 
 pub const max_count = 512
 
@@ -19,6 +20,29 @@ pub type Bits = Int where 0 <= it <= 56
 // The gaps stay in the run, from `gaps_at` on, packed into `bits` each. `end` is where the last
 // piece ends in the file.
 pub data Scatter { first: Piece, count: Count, bits: Bits, gaps_at: Size, end: Size }
+
+pub spec fn Scatter.gaps(self, run: [u8]) -> [Int] {
+  unpacked(run[min(@gaps_at, run.size)..], @bits, @count - 1)
+}
+
+// How many times it stands for a piece.
+pub spec fn Scatter.tally(self, run: [u8], piece: Piece) -> Int {
+  in_scatter(piece, @first, @gaps(run))
+}
+
+// The same for a first piece, and one after each of some gaps.
+pub spec fn in_scatter(piece: Piece, first: Piece, gaps: [Int]) -> Int {
+  earlier = if gaps.size == 0 { 0 } else { in_scatter(piece, first, gaps[..gaps.size - 1]) }
+  earlier + Int(after_gaps(first, gaps) == point(piece))
+}
+
+pub spec fn after_gaps(first: Piece, gaps: [Int]) -> Point {
+  Point {
+    ..point(first),
+    offset: first.offset + (gaps.size + gaps.sum()) * first.length,
+    address: first.address + gaps.size * first.length,
+  }
+}
 
 pub fn bits_for(gaps: [Size]) -> Int {
   claim every gap in gaps { gap < 1 << result }
