@@ -58,8 +58,15 @@ fn Indexer.add_out_of_step(edit self, piece: Piece) {
 fn Indexer.end_framer(edit self) {
   var ended = @framer.take() else return
   ended.close(@streak.end())
-  ended.each_kept(nest => @nesting.stacking.encoder.add(nest))
-  ended.each_other(nest => @add_rows(nest))
+  var (kept, others) = ended.finish() else return
+  @nesting.stacking.encoder.add_all(kept)
+  while others.next_followed() is some(nest) {
+    decreases others.end - others.done
+
+    @add_rows(nest)
+  }
+
+  for nest in others.after { @add_rows(nest) }
 }
 
 // Takes pieces that the framer handed back, with the same result as if there had never been one.

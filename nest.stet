@@ -1,7 +1,7 @@
 // A stride of strides, such as a worker's block of a 3D grid, or its atoms in frame after frame.
 
 import ./entry { Entry, Length, Piece, Step }
-import ./tally { in_block, in_plane, point }
+import ./tally { Point, in_block, in_plane, point }
 
 // Stands for a row of `count` pieces, `step` apart, from each of the pieces of `starts`.
 pub data Nest { starts: Entry, step: Step, count: Length }
@@ -43,12 +43,35 @@ pub fn Nest.row(self, index: Int) -> Entry {
 
 pub fn Nest.piece_count(self) -> Int { @starts.count * @count }
 
+pub spec fn Nest.size(self) -> Int { @starts.count * @count }
+
+// A piece by its number.
+pub spec fn Nest.nth(self, number: Int) -> Point {
+  opaque
+
+  point(@starts.first).moved(@starts.step, number / @count).moved(@step, number % @count)
+}
+
 // Returns a piece and the rest of its row. The pieces are numbered row after row.
 pub fn Nest.row_from(self, number: Int) -> Entry {
+  require number >= 0
+  claim number + result.count <= @size() and point(result.first) == @nth(number)
+  claim every index in 0..result.count {
+    @nth(number + index) == point(result.first).moved(result.step, index)
+  } by {
+    index_splits(number / @count, number % @count + index, @count)
+  }
+
   @row(number / @count).slice(number % @count, @count)
 }
 
 pub fn Nest.rows_from(self, index: Int) -> Nest {
+  claim every piece: Piece {
+    result.tally(piece) == @tally(piece) - @tally_above(index, piece)
+  } by {
+    tally.plane_splits(point(@starts.first), @step, @count, @starts.step, index, @starts.count)
+  }
+
   Nest { ..self, starts: @starts.slice(index, @starts.count) }
 }
 
