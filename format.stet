@@ -72,8 +72,6 @@ pub fn Encoder.new() -> Encoder {
   Encoder {}
 }
 
-pub fn Encoder.finish(take self) -> List<u8> { @bytes }
-
 pub fn Encoder.add(edit self, nest: Nest) {
   require nest.count > 1 or nest.starts.count == 1
   claim every piece: Piece { @tally(piece) == (old self).tally(piece) + nest.tally(piece) }

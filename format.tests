@@ -17,7 +17,7 @@ const sample_data_size = 15
 fn encode(entries: [Entry]) -> List<u8> {
   var encoder = Encoder.new()
   for entry in entries { encoder.add(Nest.of(entry)) }
-  encoder.finish()
+  encoder.bytes
 }
 
 // Returns a run that has the right checksum, whatever its index says.
@@ -86,7 +86,7 @@ fn nest_of(rows: Length, count: Length, row_offset: Int) -> Nest {
 fn run_of(nest: Nest) -> List<u8> {
   var encoder = Encoder.new()
   encoder.add(nest)
-  run_with(encoder.finish())
+  run_with(encoder.bytes)
 }
 
 test "rows of one shape are stored once, and read back as one nest" {
@@ -109,7 +109,7 @@ const scatter_start = Piece { offset: 10, length: 3, sequence: 1, address: 0 }
 fn index_of_scatter(first: Piece, gaps: [Size]) -> List<u8> {
   var encoder = Encoder.new()
   encoder.add_scatter(first, gaps)
-  encoder.finish()
+  encoder.bytes
 }
 
 test "a scatter's bytes are as the format says" {
@@ -151,6 +151,6 @@ test "scatters are refused unless each one's data comes after the last one's" {
   var encoder = Encoder.new()
   encoder.add_scatter(Piece { ..scatter_start, address: first }, [0])
   encoder.add_scatter(Piece { ..scatter_start, address: second }, [0, 0])
-  run = run_with(encoder.finish())
+  run = run_with(encoder.bytes)
   if second == 6 { expect decode(run) succeeds } else { expect decode(run) fails :damaged }
 }

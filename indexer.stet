@@ -2,10 +2,10 @@
 // the Streak, the Framer, the Scatterer, the Collapser, two Nesters and then the Encoder.
 
 import ./collapser { Collapser }
-import ./entry { Entry, Piece }
+import ./entry { Entry, Piece, in_entries }
 import ./format { Encoder }
 import ./framer { Framer }
-import ./nest { Nest }
+import ./nest { Nest, in_nests }
 import ./nester { Nester }
 import ./scatterer { Scatterer }
 import ./streak { Streak }
@@ -35,14 +35,47 @@ type Stacking {
   encoder: Encoder = Encoder.new(),
 }
 
-pub fn Indexer.new() -> Indexer { Indexer {} }
+// How many times its stages hold a piece.
+pub spec fn Indexer.tally(self, piece: Piece) -> Int {
+  @streak.tally(piece)
+    + (@framer?.tally(piece) else 0)
+    + @scatterer.tally(piece)
+    + @collapser.tally(piece)
+    + @nesting.tally(piece)
+}
+
+spec fn Nesting.tally(self, piece: Piece) -> Int {
+  in_entries(@waiting, piece) + @rows.tally(piece) + @stacking.tally(piece)
+}
+
+spec fn Stacking.tally(self, piece: Piece) -> Int {
+  in_nests(@waiting, piece) + @layers.tally(piece) + @encoder.tally(piece)
+}
+
+// Whether the worker's next piece can be at this address in the run.
+pub spec fn Indexer.expects(self, address: Int) -> Bool { @streak.ends_at(address) }
+
+pub fn Indexer.new() -> Indexer {
+  claim result.expects(0)
+  claim every piece: Piece { result.tally(piece) == 0 }
+
+  Indexer {}
+}
 
 // Takes the worker's next piece, which lies right after the last one in the run.
 pub inline fn Indexer.add(edit self, piece: Piece) {
+  proved require @expects(piece.address)
+  claim @expects(piece.address + piece.length)
+  claim every each: Piece { @tally(each) == (old self).tally(each) + Int(each == piece) }
+
   if not @streak.extend(piece.offset, piece.length, piece.sequence) { @add_out_of_step(piece) }
 }
 
 fn Indexer.add_out_of_step(edit self, piece: Piece) {
+  proved require @expects(piece.address)
+  claim @expects(piece.address + piece.length)
+  claim every each: Piece { @tally(each) == (old self).tally(each) + Int(each == piece) }
+
   edit open = @framer else return @collapse(piece)
   @streak.aim_at(piece)
   if @streak.extend(piece.offset, piece.length, piece.sequence) { return }
@@ -56,30 +89,57 @@ fn Indexer.add_out_of_step(edit self, piece: Piece) {
 }
 
 fn Indexer.end_framer(edit self) {
+  claim @framer is none
+  claim every piece: Piece { @tally(piece) == (old self).tally(piece) }
+
   var ended = @framer.take() else return
   ended.close(@streak.end())
   var (kept, others) = ended.finish() else return
   @nesting.stacking.encoder.add_all(kept)
   while others.next_followed() is some(nest) {
     decreases others.end - others.done
+    invariant every piece: Piece {
+      @tally(piece) + others.tally(piece) == (old self).tally(piece)
+    }
 
     @add_rows(nest)
   }
 
-  for nest in others.after { @add_rows(nest) }
+  for at, nest in others.after {
+    invariant every piece: Piece {
+      @tally(piece) + in_nests(others.after[at..], piece) == (old self).tally(piece)
+    }
+
+    @add_rows(nest)
+  }
 }
 
 // Takes pieces that the framer handed back, with the same result as if there had never been one.
 fn Indexer.add_rows(edit self, nest: Nest) {
+  claim every piece: Piece { @tally(piece) == (old self).tally(piece) + nest.tally(piece) }
+
   for index in 0..nest.starts.count {
+    invariant every piece: Piece {
+      @tally(piece) == (old self).tally(piece) + nest.tally_above(index, piece)
+    }
+
     if @collapser.join_cycle(nest.rows_from(index)) { return }
     @add_row(nest.row(index))
   }
 }
 
 fn Indexer.add_row(edit self, row: Entry) {
+  claim row.count > 1 or @expects(row.first.address + row.first.length)
+  claim every piece: Piece { @tally(piece) == (old self).tally(piece) + row.tally(piece) }
+
   for index in 0..row.count {
+    invariant index != 1 or @expects(row.first.address + row.first.length)
+    invariant every piece: Piece {
+      @tally(piece) == (old self).tally(piece) + row.tally_before(index, piece)
+    }
+
     rest = row.slice(index, row.count)
+    if not @streak.leads_to(rest.first.address) { panic("the framer hands pieces back in order") }
     if @streak.join(rest) { return }
 
     Piece { offset, length, sequence, .. } = rest.first
@@ -89,6 +149,10 @@ fn Indexer.add_row(edit self, row: Entry) {
 
 // Takes a piece that's out of step with the streak, once there's no framer.
 inline fn Indexer.collapse(edit self, piece: Piece) {
+  proved require @expects(piece.address)
+  claim @expects(piece.address + piece.length)
+  claim every each: Piece { @tally(each) == (old self).tally(each) + Int(each == piece) }
+
   if @streak.count > 0 {
     @streak.aim_at(piece)
     if @streak.extend(piece.offset, piece.length, piece.sequence) { return }
@@ -103,8 +167,18 @@ inline fn Indexer.collapse(edit self, piece: Piece) {
 }
 
 fn Indexer.add_stride(edit self, stride: Entry) {
+  claim every piece: Piece {
+    @tally(piece) == (old self).tally(piece) + stride.tally(piece)
+  }
+
   if stride.count <= collapser.decisive {
-    for index in 0..stride.count { @scatter(stride.piece(index)) }
+    for index in 0..stride.count {
+      invariant every piece: Piece {
+        @tally(piece) == (old self).tally(piece) + stride.tally_before(index, piece)
+      }
+
+      @scatter(stride.piece(index))
+    }
   } else {
     @flush_scatterer()
     @collapser.add_stride(stride, edit @nesting.waiting)
@@ -113,6 +187,8 @@ fn Indexer.add_stride(edit self, stride: Entry) {
 }
 
 inline fn Indexer.scatter(edit self, piece: Piece) {
+  claim every each: Piece { @tally(each) == (old self).tally(each) + Int(each == piece) }
+
   if not @scatterer.extend(piece) {
     @empty_scatterer()
     @scatterer.restart(piece)
@@ -122,12 +198,20 @@ inline fn Indexer.scatter(edit self, piece: Piece) {
 }
 
 fn Indexer.flush_scatterer(edit self) {
+  claim every piece: Piece {
+    @tally(piece) == (old self).tally(piece) and @scatterer.tally(piece) == 0
+  }
+
   @empty_scatterer()
   @scatterer.stop()
 }
 
 fn Indexer.empty_scatterer(edit self) {
-  if @scatterer.empty_out(piece => @collapser.add(piece, edit @nesting.waiting)) {
+  claim every piece: Piece {
+    @tally(piece) == (old self).tally(piece) and @scatterer.tally(piece) == 0
+  }
+
+  if @scatterer.empty_out(edit @collapser, edit @nesting.waiting) {
     @nesting.stacking.encoder.add_scatter(@scatterer.first, @scatterer.gaps)
   }
 
@@ -135,19 +219,43 @@ fn Indexer.empty_scatterer(edit self) {
 }
 
 inline fn Nesting.catch_up(edit self) {
+  claim @waiting.is_empty()
+  claim every piece: Piece { @tally(piece) == (old self).tally(piece) }
+
   if @waiting.is_empty() { return }
 
-  for row in @waiting { @rows.add(Nest.of(row), edit @stacking.waiting) }
+  for at, row in @waiting {
+    invariant every piece: Piece {
+      @tally(piece) == (old self).tally(piece) + in_entries(@waiting[..at], piece)
+    }
+
+    @rows.add(Nest.of(row), edit @stacking.waiting)
+  }
+
   @waiting.clear()
   @stacking.catch_up()
 }
 
 fn Stacking.catch_up(edit self) {
-  for at in 0..@waiting.size { @add(@waiting[at]) }
+  claim @waiting.is_empty()
+  claim every piece: Piece { @tally(piece) == (old self).tally(piece) }
+
+  for at in 0..@waiting.size {
+    invariant every piece: Piece {
+      @tally(piece) == (old self).tally(piece) + in_nests(@waiting[..at], piece)
+    }
+
+    @add(@waiting[at])
+  }
+
   @waiting.clear()
 }
 
 fn Stacking.add(edit self, layer: Nest) {
+  claim every piece: Piece {
+    @tally(piece) == (old self).tally(piece) + layer.tally(piece)
+  }
+
   // If this many single pieces were part of a cycle, the first Nester would have found it.
   @singles = if layer.is_single() { @singles + 1 } else { 0 }
   if @singles > nester.max_lanes { return @encoder.add(layer) }
@@ -160,42 +268,56 @@ fn Stacking.add(edit self, layer: Nest) {
   @encoder.add_all(nests)
 }
 
-// Returns the encoded index.
-pub fn Indexer.finish(take self) -> List<u8> {
+// Returns the encoder, once it has the whole index.
+pub fn Indexer.finish(take self) -> Encoder {
+  claim every piece: Piece { result.tally(piece) == (old self).tally(piece) }
+
   @end_framer()
-  last = @streak.end() else return @drain().finish()
+  last = @streak.end() else return @drain()
   corrected = @ending_with_correction(last)
   @add_stride(last)
-  whole = @drain().finish()
-  if corrected is some(index) and index.size < whole.size { index } else { whole }
+  whole = @drain()
+  if corrected is some(index) and index.bytes.size < whole.bytes.size { index } else { whole }
 }
 
 // The last piece may be a correction that just happens to go on with a stride, and would make the
 // last frame differ from the others. This returns the index that keeps it apart.
-fn Indexer.ending_with_correction(self, last: Entry) -> List<u8>? {
+fn Indexer.ending_with_correction(self, last: Entry) -> Encoder? {
+  require @framer is none and @streak.count == 0
+  claim if result is some(index) {
+    every piece: Piece { index.tally(piece) == @tally(piece) + last.tally(piece) }
+  }
+
   if last.count == 1 { return none }
 
   var indexer = copy self
   indexer.add_stride(last.slice(0, last.count - 1))
   var encoder = indexer.drain()
   encoder.add(Nest.of(Entry { first: last.last() }))
-  encoder.finish()
+  encoder
 }
 
 // Empties the stages after the framer into the encoder.
 fn Indexer.drain(take self) -> Encoder {
+  require @framer is none and @streak.count == 0
+  claim every piece: Piece { result.tally(piece) == (old self).tally(piece) }
+
   @flush_scatterer()
   (take @collapser).finish(edit @nesting.waiting)
   (take @nesting).drain()
 }
 
 fn Nesting.drain(take self) -> Encoder {
+  claim every piece: Piece { result.tally(piece) == (old self).tally(piece) }
+
   @catch_up()
   @rows.flush(edit @stacking.waiting)
   (take @stacking).drain()
 }
 
 fn Stacking.drain(take self) -> Encoder {
+  claim every piece: Piece { result.tally(piece) == (old self).tally(piece) }
+
   @catch_up()
   var nests = List<Nest>()
   @layers.flush(edit nests)

@@ -14,7 +14,7 @@ fn indexed(writes: [Write]) -> List<Nest> {
     address += length
   }
 
-  encoded = indexer.finish()
+  encoded = indexer.finish().bytes
   trailer = Trailer { worker: 0, workers: 1, data_size: address, index_size: encoded.size }
   run = concat([List.filled(address, u8(0)), encoded, format.encode_trailer(trailer, encoded)])
   index = format.decode(run)

@@ -115,7 +115,7 @@ fn run_of(worker: Size, workers: Size, data: [u8], entries: [Made]) -> Run {
     }
   }
 
-  index = encoder.finish()
+  index = encoder.bytes
   trailer = Trailer { worker, workers, data_size: data.size, index_size: index.size }
   Run.from_bytes(concat([data, index, format.encode_trailer(trailer, index)]), 1)
     else panic("whole")

@@ -30,6 +30,7 @@ WriteError is Shown {
 }
 
 pub unique type Writer { worker: Size, workers: Size, stream: Stream, indexer: Indexer }
+  claim @indexer.expects(@stream.size())
 
 // Starts the run of one of the file's workers, which are numbered from 0. Each run records how many
 // workers there are, so that a lost one can't pass for a gap in the file.
@@ -39,6 +40,7 @@ pub fn Writer.new(
   block_size: BlockSize = device.default_block_size,
 ) -> Writer {
   require worker < workers
+  claim every piece: Piece { result.tally(piece) == 0 }
 
   Writer { worker, workers, stream: Stream.new(block_size), indexer: Indexer.new() }
 }
@@ -51,6 +53,19 @@ pub inline fn Writer.write(edit self, offset: Int, bytes: [u8], sequence: Int) f
   claim succeeds == (offset >= 0 and offset + bytes.size <= 1 << 56 and sequence >= 0)
   claim if fails { identical(self, old self) } else { @written() == (old self).written() + bytes }
   claim @run().bytes.starts_with((old self).run().bytes)
+
+  // The index gains this piece, and nothing else.
+  claim if succeeds {
+    every each: Piece {
+      @tally(each)
+        == (old self).tally(each) + Int(
+          each.offset == offset
+            and each.length == bytes.size
+            and each.sequence == sequence
+            and each.address == (old self).written().size
+        )
+    }
+  }
 
   if offset < 0 or offset > max_file_size - bytes.size { fail :offset_out_of_range(offset) }
   if sequence < 0 { fail :negative_sequence(sequence) }
@@ -68,16 +83,29 @@ pub fn Writer.run(self) -> read Run { @stream.run }
 pub fn Writer.close(take self) -> Run {
   claim result.bytes.starts_with((old self).written())
 
+  // The run's index has each piece that was written exactly once, and no others.
+  claim if format.decode(result.bytes) returns index {
+    index.trailer.worker == old @worker
+      and index.trailer.workers == old @workers
+      and every piece: Piece { index.tally(result.bytes, piece) == (old self).tally(piece) }
+  }
+
   Writer { worker, workers, stream: open_stream, indexer } = take self
   var stream = open_stream
-  encoded = indexer.finish()
+  encoder = indexer.finish()
+  encoded = encoder.bytes
   trailer = Trailer { worker, workers, data_size: stream.size(), index_size: encoded.size }
   stream.write(encoded)
-  stream.finish(format.encode_trailer(trailer, encoded))
+  run = stream.finish(format.encode_trailer(trailer, encoded))
+  prove format.is_run_of(run.bytes, trailer, encoder.bytes)
+  run
 }
 
 // All the bytes that the worker has written, in order.
 pub spec fn Writer.written(self) -> [u8] { @stream.written() }
+
+// How many times its index has a piece.
+spec fn Writer.tally(self, piece: Piece) -> Int { @indexer.tally(piece) }
 
 // A position is a place in the list of runs, since a broken run can't say whose it is.
 pub type OpenError =

@@ -1,9 +1,10 @@
 // Picks out a worker's pieces that go up the file with no pattern, as they arrive and in constant
 // memory. It passes on all the others, in order.
 
-import ./collapser
-import ./entry { Piece }
-import ./scatter { max_count }
+import ./collapser { Collapser }
+import ./entry { Entry, Piece }
+import ./scatter { after_gaps, in_scatter, max_count }
+import ./tally { point }
 
 // Fewer pieces than this could be one frame of a trajectory.
 const min_count = 64
@@ -28,8 +29,18 @@ pub type Scatterer {
   run_end: Int = 0,
 }
   claim @is_empty or @run_end == @first.address + (@gaps.size + 1) * @first.length
+  claim @is_empty or @end == after_gaps(@first, @gaps).offset + @first.length
 
-pub fn Scatterer.new() -> Scatterer { Scatterer {} }
+// How many times it holds a piece.
+pub spec fn Scatterer.tally(self, piece: Piece) -> Int {
+  if @is_empty { 0 } else { in_scatter(piece, @first, @gaps) }
+}
+
+pub fn Scatterer.new() -> Scatterer {
+  claim every piece: Piece { result.tally(piece) == 0 }
+
+  Scatterer {}
+}
 
 // Takes a piece if it's like the last, next to it in the run, and a whole number of slots past it
 // in the file. Says whether it did.
@@ -47,6 +58,9 @@ pub inline fn Scatterer.extend(edit self, piece: Piece) -> Bool {
   }
 
   claim if result { @end == piece.offset + piece.length } else { self == old self }
+  claim every each: Piece {
+    @tally(each) == (old self).tally(each) + Int(result and each == piece)
+  }
 
   distance = piece.offset - @end
   if distance < 0 or piece.address != @run_end { return false }
@@ -67,6 +81,8 @@ pub inline fn Scatterer.extend(edit self, piece: Piece) -> Bool {
 
 // Takes any piece as its first. It has to have been emptied out.
 pub inline fn Scatterer.restart(edit self, piece: Piece) {
+  claim every each: Piece { @tally(each) == Int(each == piece) }
+
   @stop()
   @hold(piece)
 }
@@ -83,8 +99,14 @@ pub fn Scatterer.stop(edit self) { @is_running = false }
 pub inline fn Scatterer.is_full(self) -> Bool { @gaps.size == max_count - 1 }
 
 // Says whether the pieces that it holds make a scatter, which `first` and `gaps` then describe. If
-// they don't, it passes on each of them.
-pub inline fn Scatterer.empty_out(edit self, pass: fn(Piece)) -> Bool {
+// they don't, it passes each of them on to the next stage.
+pub inline fn Scatterer.empty_out(edit self, edit next: Collapser, edit out: List<Entry>) -> Bool {
+  claim every each: Piece {
+    @tally(each) == 0
+      and next.tally_with(out, each) + (if result { in_scatter(each, @first, @gaps) } else { 0 })
+        == (old next).tally_with(old out, each) + (old self).tally(each)
+  }
+
   if replace(edit @is_empty, true) { return false }
 
   // The pieces that end a scatter go with it, even if a pattern starts among them.
@@ -92,11 +114,17 @@ pub inline fn Scatterer.empty_out(edit self, pass: fn(Piece)) -> Bool {
   if was_running or @is_running { return true }
 
   var piece = copy @first
-  pass(piece)
-  for gap in @gaps {
+  next.add(piece, edit out)
+  for at, gap in @gaps {
+    invariant point(piece) == after_gaps(@first, @gaps[..at])
+    invariant every each: Piece {
+      next.tally_with(out, each)
+        == (old next).tally_with(old out, each) + in_scatter(each, @first, @gaps[..at])
+    }
+
     piece.offset += (gap + 1) * piece.length
     piece.address += piece.length
-    pass(piece)
+    next.add(piece, edit out)
   }
 
   false

@@ -2,6 +2,7 @@
 // few instructions, and the rest of the index hears of it once, when it ends.
 
 import ./entry { Entry, Length, Piece, Sequence, Step }
+import ./tally { in_row, point }
 
 // Its pieces lie side by side in the run. It keeps the last one's offset and sequence number, so
 // that it needn't multiply to check the next. While it's empty, no piece has its length.
@@ -21,6 +22,22 @@ pub type Streak {
       and @last_offset == @first.offset + (@count - 1) * @offset_step
       and @last_sequence == @first.sequence + (@count - 1) * @sequence_step
   }
+
+// How many times it holds a piece.
+pub spec fn Streak.tally(self, piece: Piece) -> Int {
+  in_row(piece, point(@first), @step(), @count)
+}
+
+// Whether a piece at this address would be right after its own in the run.
+pub fn Streak.leads_to(self, address: Size) -> Bool {
+  claim result == @ends_at(address)
+
+  @count == 0 or @first.address + @count * @length == address
+}
+
+pub spec fn Streak.ends_at(self, address: Int) -> Bool {
+  @count == 0 or point(@first).moved(@step(), @count).address == address
+}
 
 pub fn Streak.new() -> Streak { Streak {} }
 
@@ -73,6 +90,11 @@ pub inline fn Streak.join(edit self, rest: Entry) -> Bool {
     self == old self
   }
 
+  claim if result and (old self).ends_at(rest.first.address) {
+    every piece: Piece { @tally(piece) == (old self).tally(piece) + rest.tally(piece) }
+  }
+
+  proof tally.row_splits(point(@first), @step(), @count, @count + rest.count)
   Piece { offset, length, sequence, .. } = rest.first
   if rest.step != @step() or not @extend(offset, length, sequence) { return false }
 
