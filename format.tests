@@ -120,8 +120,7 @@ test "a scatter reads back as it was written, however many bits its gaps take" {
   wide = (1 << each(0..54)) - 1
   run = run_with(index_of_scatter(scatter_start, [wide / 3, 0, wide, 0]))
   [only] = decode(run).scatters else panic("there's one")
-  var pieces = List<Piece>()
-  only.each_piece(run, piece => pieces.push(piece))
+  pieces = only.pieces(run)
   slots = [0, wide / 3 + 1, wide / 3 + 2, wide / 3 + wide + 3, wide / 3 + wide + 4]
   expect pieces == List.filled_by(5, at => Piece {
     ..scatter_start,

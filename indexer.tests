@@ -22,7 +22,7 @@ fn indexed(writes: [Write]) -> List<Nest> {
     List.filled_by(nest.piece_count(), number => nest.row_from(number).first)
   })
 
-  for each in index.scatters { each.each_piece(run, piece => found.push(piece)) }
+  for each in index.scatters { found.append(each.pieces(run)) }
   expect found.sorted_by(piece => piece.address) == pieces
   index.nests
 }

@@ -5,6 +5,7 @@ part rostering
 
 import ./device { Run }
 import ./entry { Length, Piece, Sequence }
+import ./location { Location, shown }
 import ./seam
 import ./strays { Stray }
 import ./stride { Rank }
@@ -28,6 +29,43 @@ pub type Roster {
   pub readonly filled: Size,
   slots: List<Slot>,
   sources: List<Source>,
+}
+  claim @end == @offset + @slots.size * @length
+  claim @filled == @slots.count(slot => slot != 0)
+  claim every slot in @slots { slot == 0 or 1 <= Int(slot) / 0x1_0000 <= @sources.size }
+
+// Where it has a byte of the file, if it does.
+pub spec fn Roster.location(self, offset: Int) -> Location? {
+  opaque
+
+  if not (@offset <= offset < @end) { return none }
+
+  @location_in((offset - @offset) / @length, (offset - @offset) % @length)
+}
+
+spec fn Roster.location_in(self, index: Int, skipped: Int) -> Location? {
+  location_of(try @slots.get(index), @sources, @length, skipped)
+}
+
+spec fn location_of(slot: Slot, sources: [Source], length: Int, skipped: Int) -> Location? {
+  source = try sources.get(Int(slot) / 0x1_0000 - 1)
+  Location {
+    worker: source.worker,
+    address: source.address + Int(slot) % 0x1_0000 * length + skipped,
+  }
+}
+
+proof fn slot_has_bytes(given: Roster, index: Int) {
+  spec start = given.offset + index * given.length
+
+  require 0 <= index < given.slots.size
+
+  claim every at in start..start + given.length {
+    given.location(at) == given.location_in(index, at - start)
+  } by {
+    index_splits(index, at - start, given.length)
+    mul_monotonic(index + 1, given.slots.size, given.length)
+  }
 }
 
 inline fn source_of(slot: Slot) -> Int { Int(slot >> 16) - 1 }
@@ -89,39 +127,86 @@ pub fn within(rosters: [Roster], from: Int, to: Int) -> [Roster] {
 
 // If this is true, the roster has every byte of the range.
 pub fn Roster.is_solid(self, from: Int, to: Int) -> Bool {
+  claim if result {
+    every at in from..to { @location(at) is not none }
+  }
+
   @filled == @slots.size and @offset <= from and to <= @end
 }
 
 // Copies the written bytes from `offset` on into `out`, and leaves the gaps as they are. The runs
 // have to be in order of worker.
 pub fn Roster.copy_written(self, runs: [Run], offset: Int, edit out: [u8]) {
-  (first, last) = @touching(offset, offset + out.size)
-  @copy_part(first, runs, offset, edit out)
-  if last - first > 2 {
-    start = @offset + (first + 1) * @length - offset
-    @copy_whole(@slots[first + 1..last - 1], runs, edit out[start..])
+  require offset < @end and @offset < offset + out.size and out.size > 0
+  claim every at in 0..out.size {
+    out[at] == shown(runs, @location(offset + at), (old out)[at])
   }
 
+  (first, last) = @touching(offset, offset + out.size)
+  @copy_part(first, runs, offset, edit out)
+  if last - first > 2 { @copy_whole(first + 1, last - 1, runs, offset, edit out) }
   if last - first > 1 { @copy_part(last - 1, runs, offset, edit out) }
+}
+
+// Whether `out` is `under` with the bytes of a range of slots laid over it.
+spec fn Roster.are_copied(
+  self,
+  first: Int,
+  last: Int,
+  runs: [Run],
+  offset: Int,
+  under: [u8],
+  out: [u8],
+) -> Bool {
+  out.size == under.size and every at in 0..out.size {
+    out[at]
+      == if first * @length <= offset + at - @offset < last * @length {
+        shown(runs, @location(offset + at), under[at])
+      } else {
+        under[at]
+      }
+  }
 }
 
 // Copies what `out` holds of one slot.
 fn Roster.copy_part(self, index: Size, runs: [Run], offset: Int, edit out: [u8]) {
-  if @slots[index] == 0 { return }
+  claim @are_copied(index, index + 1, runs, offset, old out, out)
+
+  slot = @slots[index]
+  proof slot_has_bytes(self, index)
+  if slot == 0 { return }
 
   at = @offset + index * @length - offset
   (from, to) = (max(at, 0), min(at + @length, out.size))
-  out[from..to].copy_from(@bytes(@slots[index], runs, from - at, to - from))
+  out[from..to].copy_from(@bytes(slot, runs, from - at, to - from))
 }
 
-fn Roster.copy_whole(self, slots: [Slot], runs: [Run], edit out: [u8]) {
+fn Roster.copy_whole(self, first: Size, last: Size, runs: [Run], offset: Int, edit out: [u8]) {
+  claim @are_copied(first, last, runs, offset, old out, out)
+
+  (slots, start, length) = (@slots[first..last], @offset + first * @length - offset, @length)
+
   // Each of these becomes a loop of its own, which knows how to copy that many bytes.
-  length = @length
   match length {
-    16..=32 => copy_slots(slots, @sources, length, runs, edit out)
-    8..=15 => copy_slots(slots, @sources, length, runs, edit out)
-    else => copy_slots(slots, @sources, length, runs, edit out)
+    16..=32 => copy_slots(slots, @sources, length, runs, edit out[start..])
+    8..=15 => copy_slots(slots, @sources, length, runs, edit out[start..])
+    else => copy_slots(slots, @sources, length, runs, edit out[start..])
   }
+
+  prove every at in start..start + slots.size * length {
+    @location(offset + at) == location_among(slots, @sources, length, at - start)
+  } by {
+    quotient_bound(at - start, length, slots.size)
+    slot_has_bytes(self, first + (at - start) / length)
+  }
+}
+
+spec fn location_among(slots: [Slot], sources: [Source], length: Length, at: Int) -> Location? {
+  opaque
+
+  claim at < slots.size * length or result is none
+
+  location_of(try slots.get(at / length), sources, length, at % length)
 }
 
 inline fn copy_slots(
@@ -131,7 +216,27 @@ inline fn copy_slots(
   runs: [Run],
   edit out: [u8],
 ) {
+  claim every at in 0..out.size {
+    out[at] == shown(runs, location_among(slots, sources, length, at), (old out)[at])
+  }
+
   for index, slot in slots {
+    invariant every at in 0..out.size {
+      out[at]
+        == if at < index * length {
+          shown(runs, location_among(slots, sources, length, at), (old out)[at])
+        } else {
+          (old out)[at]
+        }
+    }
+
+    prove every at in index * length..index * length + length {
+      location_among(slots, sources, length, at)
+        == location_of(slot, sources, length, at - index * length)
+    } by {
+      index_splits(index, at - index * length, length)
+    }
+
     if slots.get(index + lead) is some(ahead) and ahead != 0 {
       (worker, address) = locate(ahead, sources, length)
       runs[worker].bytes.prefetch(address + length - 1)
@@ -153,12 +258,20 @@ inline fn Roster.bytes(self, slot: Slot, runs: [Run], skipped: Size, size: Size)
 // Lattice.read, it has to take few instructions.
 pub inline fn Roster.read(self, runs: [Run], offset: Size, edit out: [u8]) -> Bool {
   require out.size >= 1
+  claim if result {
+    every at in 0..out.size {
+      @location(offset + at) is some(found) and out[at] == shown(runs, found, 0)
+    }
+  } else {
+    out == old out
+  }
 
   if offset < @offset or offset + out.size > @end { return false }
 
   index = (offset - @offset) / @length
   skipped = offset - @offset - index * @length
   (slot, left) = (@slots[index], @length - skipped)
+  proof slot_has_bytes(self, index)
   if slot == 0 { return false }
   if out.size <= left {
     out.copy_from(@bytes(slot, runs, skipped, out.size))
@@ -166,6 +279,7 @@ pub inline fn Roster.read(self, runs: [Run], offset: Size, edit out: [u8]) -> Bo
   }
 
   next = @slots[index + 1]
+  proof slot_has_bytes(self, index + 1)
   if out.size > seam.max_size or out.size - left > @length or next == 0 { return false }
 
   second = @bytes(next, runs, 0, out.size)

@@ -4,7 +4,7 @@ part of roster
 
 import parallel
 
-import ./scatter { Scatter }
+import ./scatter { Scatter, gap_after, slot_of, slots_rise }
 
 // A roster with more slots than this for each piece would be larger than their extents.
 const max_slots_for_each = 8
@@ -55,7 +55,7 @@ fn Scattered.lines_up(self, model: Piece) -> Bool {
 }
 
 fn Scattered.add_pieces(self, runs: [Run], edit rest: List<Stray>) {
-  @scatter.each_piece(runs[@worker].bytes, piece => rest.push(Stray { worker: @worker, piece }))
+  for piece in @scatter.pieces(runs[@worker].bytes) { rest.push(Stray { worker: @worker, piece }) }
 }
 
 // Returns where each group of scatters starts. Those in a group overlap, directly or through
@@ -80,6 +80,8 @@ fn group_of(given: Scattered, starts: [Size]) -> Int {
 // The scatters line up, and are in order of rank. Returns none if they're too sparse, or have too
 // many sources to number.
 fn Roster.of(scatters: [Scattered], runs: [Run]) -> Roster? {
+  require are_in_rank_order(scatters)
+
   length = scatters[0].scatter.first.length
   var offset: Size = scatters[0].scatter.first.offset, end: Size = 0, pieces = 0
   for each in scatters {
@@ -103,6 +105,10 @@ fn Roster.of(scatters: [Scattered], runs: [Run]) -> Roster? {
 
   var slots = List.filled(size, Slot(0)), counts = List.filled(touching.size, 0)
   parallel.each_index(touching.size, number => {
+    invariant counts[..number].sum() == slots[..min(number * share, size)].count(slot => slot != 0)
+    invariant every slot in slots { slot == 0 or 1 <= Int(slot) / 0x1_0000 <= sources.size }
+
+    spec (earlier, from) = (slots, number * share)
     edit own = slots.chunk_up_to(number, share)
 
     // Memory that's read before it's ever written costs a second page fault.
@@ -118,15 +124,25 @@ fn Roster.of(scatters: [Scattered], runs: [Run]) -> Roster? {
     }
 
     counts[number] = own.count(slot => slot != 0)
+    spec entered = own
+    prove slots[..min(from + share, size)] == earlier[..from] + entered
   })
 
-  Roster { offset, end, length, filled: counts.sum(), slots, sources }
+  Roster { offset, end: offset + size * length, length, filled: counts.sum(), slots, sources }
 }
 
 // Returns the sources, and what a slot holds for each scatter's first piece.
 fn number_pieces(scatters: [Scattered]) -> (List<Source>, List<Slot>)? {
+  claim if result is some((found, slots)) { are_numbered(scatters, found, slots) }
+
   var sources = List<Source>(), first_slots = List<Slot>(), taken = 0
-  for each in scatters {
+  for at, each in scatters {
+    invariant are_numbered(scatters[..at], sources, first_slots)
+    invariant 0 <= taken <= max_half + 1 and sources.size <= max_half
+    invariant every done in 0..at {
+      Int(first_slots[done]) + scatters[done].scatter.count <= sources.size * 0x1_0000 + taken
+    }
+
     first = each.scatter.first
     address = first.address - taken * first.length
     goes_on = taken + each.scatter.count <= max_half + 1
@@ -147,9 +163,111 @@ fn number_pieces(scatters: [Scattered]) -> (List<Source>, List<Slot>)? {
   (sources, first_slots)
 }
 
+// Whether each scatter's slots lead back to its pieces, and are larger than all those before.
+spec fn are_numbered(scatters: [Scattered], sources: [Source], first_slots: [Slot]) -> Bool {
+  first_slots.size == scatters.size
+    and (every at, each in scatters { each.starts_at(first_slots[at], sources) })
+    and every later in 0..scatters.size, at in 0..later {
+      Int(first_slots[at]) + scatters[at].scatter.count <= first_slots[later]
+    }
+}
+
+spec fn Scattered.starts_at(self, slot: Slot, sources: [Source]) -> Bool {
+  (first, number) = (@scatter.first, Int(slot) % 0x1_0000)
+  source = sources.get(Int(slot) / 0x1_0000 - 1) else return false
+  number + @scatter.count <= 0x1_0000
+    and (source.worker, source.sequence) == (@worker, first.sequence)
+    and source.address + number * first.length == first.address
+}
+
 // Enters the pieces that fall in some slots. The first is at `start`, which may be before them.
 fn enter(scatter: Scatter, run: [u8], start: Int, first_slot: Slot, edit slots: [Slot]) {
-  scatter.each_slot(run, start, slots.size, (index, at) => {
-    slots[at] = max(slots[at], first_slot + u32(index))
-  })
+  // Each slot ends up with the largest of what it had and the piece that falls in it.
+  claim are_entered(scatter.gaps(run), scatter.count, start, first_slot, old slots, slots)
+
+  (packed, bits, count) = (scatter.packed(run), scatter.bits, scatter.count)
+  spec gaps = scatter.gaps(run)
+  var at = start
+  for index in 0..count {
+    invariant index == count or at == start + slot_of(gaps, index)
+    invariant are_entered(gaps, index, start, first_slot, old slots, slots)
+
+    if at >= slots.size {
+      prove every later in index..count { slot_of(gaps, later) >= slot_of(gaps, index) } by {
+        slots_rise(gaps, index, later)
+      }
+
+      break
+    }
+
+    if at >= 0 { slots[at] = max(slots[at], first_slot + u32(index)) }
+    at += Int(gap_after(packed, bits, index)) + 1
+  }
+}
+
+spec fn are_entered(
+  gaps: [Int],
+  count: Int,
+  start: Int,
+  first_slot: Int,
+  before: [Slot],
+  after: [Slot],
+) -> Bool {
+  if after.size != before.size { return false }
+
+  none_is_missed = every index in 0..count {
+    (after.get(start + slot_of(gaps, index)) is not some(_))
+      or after[start + slot_of(gaps, index)] >= first_slot + index
+  }
+
+  none_is_missed and every at, slot in after {
+    slot == before[at]
+      or slot > before[at]
+        and 0 <= slot - first_slot < count
+        and at == start + slot_of(gaps, slot - first_slot)
+  }
+}
+
+// Of two pieces that fall in one slot, the larger number has the better rank.
+pub proof fn larger_slot_wins(scatters: [Scattered], a: Int, a_piece: Int, b: Int, b_piece: Int) {
+  require 0 <= a < scatters.size, 0 <= a_piece < scatters[a].scatter.count
+  require 0 <= b < scatters.size, 0 <= b_piece < scatters[b].scatter.count
+  require every at in 1..scatters.size { scatters[at].follows(scatters[at - 1]) }
+  claim if number_pieces(scatters) returns some((_, slots)) {
+    (Int(slots[a]) + a_piece > Int(slots[b]) + b_piece)
+      == (scatters[a].rank_of(a_piece) > scatters[b].rank_of(b_piece))
+  }
+
+  if a != b { ranks_rise(scatters, min(a, b), max(a, b)) }
+}
+
+proof fn ranks_rise(scatters: [Scattered], at: Int, later: Int) {
+  require 0 <= at < later < scatters.size
+  require every each in 1..scatters.size { scatters[each].follows(scatters[each - 1]) }
+  claim scatters[later].follows(scatters[at])
+
+  if at + 1 < later { ranks_rise(scatters, at, later - 1) }
+}
+
+spec fn Scattered.rank_of(self, piece: Int) -> (Int, Int, Int) {
+  (@scatter.first.sequence, @worker, @scatter.first.address + piece * @scatter.first.length)
+}
+
+spec fn Scattered.follows(self, earlier: Scattered) -> Bool {
+  @rank_of(0) > earlier.rank_of(earlier.scatter.count - 1)
+}
+
+fn are_in_rank_order(scatters: [Scattered]) -> Bool {
+  claim if result {
+    every at in 1..scatters.size { scatters[at].follows(scatters[at - 1]) }
+  }
+
+  every at in 1..scatters.size {
+    scatters[at].rank(0).beats(scatters[at - 1].rank(scatters[at - 1].scatter.count - 1))
+  }
+}
+
+fn Scattered.rank(self, piece: Int) -> Rank {
+  first = @scatter.first
+  Rank { sequence: first.sequence, worker: @worker, address: first.address + piece * first.length }
 }

@@ -131,28 +131,37 @@ pub fn end_of(first: Piece, count: Count, bits: Bits, packed: [u8]) -> Size? {
   Size.of(i128(first.offset) + i128(slots) * i128(first.length))
 }
 
-// Visits the index and the slot of each piece that's in a slot from 0 up to `end`, if the first is
-// in `start`.
-pub inline fn Scatter.each_slot(self, run: [u8], start: Int, end: Size, visit: fn(Index, Size)) {
-  (packed, bits, count) = (run[@gaps_at..][..packed_size(@count, @bits) + 8], @bits, @count)
-  var slot = start
-  for index in 0..count {
-    if slot >= end { break }
-    if slot >= 0 { visit(index, slot) }
-    slot += Int(gap_after(packed, bits, index)) + 1
+// Returns its packed gaps, with 8 bytes to spare.
+pub inline fn Scatter.packed(self, run: [u8]) -> [u8] {
+  claim result.size == packed_size(@count, @bits) + 8
+  claim unpacked(result, @bits, @count - 1) == @gaps(run) by {
+    spare_bytes_are_ignored(result, run[@gaps_at..], @bits, @count - 1)
   }
+
+  run[@gaps_at..][..packed_size(@count, @bits) + 8]
 }
 
 pub fn Scatter.prefetch(self, run: [u8]) {
   for at in 0..packed_size(@count, @bits) + 63 by 64 { run.prefetch(@gaps_at + at) }
 }
 
-pub fn Scatter.each_piece(self, run: [u8], visit: fn(Piece)) {
+pub fn Scatter.pieces(self, run: [u8]) -> List<Piece> {
   // This has to be the run that it was decoded from.
   require @gaps_at <= run.size and end_of(@first, @count, @bits, run[@gaps_at..]) == @end
+  claim every piece: Piece { result.count_of(piece) == @tally(run, piece) }
 
-  @each_slot(run, 0, @end, (index, slot) => {
-    offset = @first.offset + slot * @first.length
-    visit(Piece { ..@first, offset, address: @first.address + index * @first.length })
-  })
+  packed = @packed(run)
+  var last = @first, pieces: List<Piece> = [@first]
+  for index in 0..@count - 1 {
+    invariant point(last) == after_gaps(@first, @gaps(run)[..index])
+    invariant every piece: Piece {
+      pieces.count_of(piece) == in_scatter(piece, @first, @gaps(run)[..index])
+    }
+
+    last.offset += (Int(gap_after(packed, @bits, index)) + 1) * last.length
+    last.address += last.length
+    pieces.push(last)
+  }
+
+  pieces
 }

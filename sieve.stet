@@ -19,13 +19,27 @@ pub fn Sieve.new(file_size: Size, strays: Size) -> Sieve {
 }
 
 pub fn Sieve.mark(edit self, from: Size, to: Size) {
-  for bit in max(from - max_read + 1, 0) >> @shift..=(to - 1) >> @shift {
-    @words[bit / 64] |= u64(1) << (bit % 64)
+  claim every offset: Size {
+    if (old self).may_touch(offset) or from - max_read < offset < to { @may_touch(offset) }
+  }
+
+  first = max(from - max_read + 1, 0) >> @shift
+  for bit in first..((to - 1) >> @shift) + 1 {
+    invariant every each: Size { @has(each) == ((old self).has(each) or first <= each < bit) }
+
+    @set(bit)
   }
 }
 
-// If this is false, a read from this offset touches nothing that was marked.
-pub inline fn Sieve.may_touch(self, offset: Size) -> Bool {
-  bit = offset >> @shift
+inline fn Sieve.set(edit self, bit: Size) {
+  claim every each: Size { @has(each) == ((old self).has(each) or each == bit) }
+
+  @words[bit / 64] |= u64(1) << (bit % 64)
+}
+
+inline fn Sieve.has(self, bit: Size) -> Bool {
   bit / 64 < @words.size and (@words[bit / 64] >> (bit % 64)) & 1 != 0
 }
+
+// If this is false, a read from this offset touches nothing that was marked.
+pub inline fn Sieve.may_touch(self, offset: Size) -> Bool { @has(offset >> @shift) }

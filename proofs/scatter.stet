@@ -32,3 +32,16 @@ pub proof fn spare_bytes_are_ignored(packed: [u8], longer: [u8], bits: Bits, cou
     low_bits.slice_has_same_number(longer, 0, packed.size, at * bits, bits)
   }
 }
+
+// How many slots a piece is from the first.
+pub spec fn slot_of(gaps: [Int], index: Int) -> Int {
+  if index <= 0 { 0 } else { slot_of(gaps, index - 1) + (gaps.get(index - 1) else 0) + 1 }
+}
+
+pub proof fn slots_rise(gaps: [Int], index: Int, later: Int) {
+  require index <= later, every gap in gaps { gap >= 0 }
+  decreases later - index
+  claim slot_of(gaps, index) <= slot_of(gaps, later)
+
+  if index < later { slots_rise(gaps, index, later - 1) }
+}
