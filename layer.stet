@@ -1,9 +1,10 @@
 // Says where some of a file's bytes are in the runs. It stays compressed: a stretch that repeats is
 // kept as one period.
 
-part copying, regularity
+part copying, regularity, soundness
 
 import ./entry { Piece }
+import ./location { Location }
 import ./repetition { Repetition, Stretch }
 import ./stride { Rank, Stride }
 import ./sweep { Span }
@@ -36,6 +37,11 @@ pub type Layer {
   outer_steps: List<Int> = [],
   owners: List<Size> = [],
 }
+  claim Contents { extents: @extents, outer_steps: @outer_steps }.are_sound(
+    @regions,
+    0,
+    entry.max_size,
+  )
 
 pub fn Layer.new() -> Layer { Layer {} }
 
@@ -46,21 +52,30 @@ pub fn Layer.of_winners(strides: [Stride], size: Size, is_wanted: fn(Stride) -> 
     layer.add(edit regions, strides, stretch)
   })
 
-  Layer { ..layer, regions }
+  layer.with_regions(regions)
 }
 
 pub fn Layer.forget_owners(edit self) { @owners = [] }
 
-// Adds bytes that come after all the others, to a layer that has no repetitions.
+// Adds bytes that come after all the others. The layer can't be read until it's `finished`.
 pub fn Layer.push(edit self, worker: Size, piece: Piece) {
+  require @regions.is_empty()
+
   Piece { offset, length, address, .. } = piece
   @extents.push(Extent { offset, length, worker, address })
-  region = Region.plain(offset, offset + length, @extents.size - 1, @extents.size, has_gaps: false)
-  add_region(edit @regions, region)
+}
+
+pub fn Layer.finished(take self) -> Layer {
+  last = @extents.last() else return self
+  region =
+    Region.plain(@extents[0].offset, last.offset + last.length, 0, @extents.size, has_gaps: true)
+  @with_regions([region])
 }
 
 // Adds a stretch's extents to the layer, and its region to `regions`.
 fn Layer.add(edit self, edit regions: List<Region>, strides: [Stride], stretch: Stretch) {
+  require @regions.is_empty()
+
   region = match stretch {
     :once(spans) => @add_spans(strides, spans)
     :repeated(repeated) => @add_repetition(strides, repeated)
@@ -79,6 +94,8 @@ fn add_region(edit regions: List<Region>, take region: Region) {
 }
 
 fn Layer.add_spans(edit self, strides: [Stride], spans: [Span]) -> Region {
+  require @regions.is_empty()
+
   first = @extents.size
   for span in spans {
     Span { offset, length, stride, address } = span
@@ -93,6 +110,8 @@ fn Layer.add_spans(edit self, strides: [Stride], spans: [Span]) -> Region {
 }
 
 fn Layer.add_repetition(edit self, strides: [Stride], repeated: Repetition) -> Region {
+  require @regions.is_empty()
+
   (offset, end, period) = (repeated.offset, repeated.end, repeated.period)
   first = @extents.size
   var inner = List<Region>()
@@ -104,7 +123,7 @@ fn Layer.add_repetition(edit self, strides: [Stride], repeated: Repetition) -> R
     if next < end { strides[span.stride].address_of(next) - span.address } else { 0 }
   })
 
-  has_gaps = not are_solid(inner, offset, offset + period)
+  has_gaps = not @are_solid(inner, offset, offset + period)
   region = Region { offset, end, period, first, last: @extents.size, has_gaps }
   if inner.any(each => not each.is_plain()) {
     first_step = @outer_steps.size
@@ -130,10 +149,26 @@ fn Region.plain(offset: Int, end: Int, first: Size, last: Size, has_gaps: Bool) 
 fn Region.is_plain(self) -> Bool { @period == @end - @offset and @inner.is_empty() }
 
 // Whether the regions that touch a range leave no gaps, in it or in themselves.
-fn are_solid(regions: [Region], from: Int, to: Int) -> Bool {
+fn Layer.are_solid(self, regions: [Region], from: Int, to: Int) -> Bool {
+  spec is_sound = @contents().are_sound(regions, Int.min_value(), Int.max_value())
+
+  claim if result and is_sound {
+    every offset in from..to { @contents().place(regions, offset) is not none }
+  }
+
   var at = from
-  for region in regions[regions.partition_point(each => each.end <= from)..] {
+  for index in regions.partition_point(each => each.end <= from)..regions.size {
+    invariant if is_sound {
+      every offset in from..at { @contents().place(regions, offset) is not none }
+    }
+
+    region = regions[index]
     if at >= to or region.offset > at or region.has_gaps { break }
+
+    proof {
+      if is_sound { region_has_places(@contents(), regions, index) }
+    }
+
     at = region.end
   }
 
@@ -141,7 +176,13 @@ fn are_solid(regions: [Region], from: Int, to: Int) -> Bool {
 }
 
 // If this is true, the layer has every byte of the range.
-pub fn Layer.is_solid(self, from: Int, to: Int) -> Bool { are_solid(@regions, from, to) }
+pub fn Layer.is_solid(self, from: Int, to: Int) -> Bool {
+  claim if result {
+    every offset in from..to { @location(offset) is not none }
+  }
+
+  @are_solid(@regions, from, to)
+}
 
 pub fn Layer.extent_count(self) -> Size { @extents.size }
 

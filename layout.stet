@@ -140,18 +140,19 @@ fn Layout.add_patches(
   newest: Int,
   take singles: List<Stray>,
 ) -> List<Stray> {
-  var parts = List<Stray>(), undecided = List<Stray>()
+  var parts = List<Stray>(), undecided = List<Stray>(), patches = Layer.new()
   strays.each_winner(singles, winner => {
     @find_parts_over_rosters(winner, edit parts)
     for part in parts {
       match if part.piece.sequence > newest { Outcome.wins } else { @outcome(regular, part) } {
-        :wins => @patches.push(part.worker, part.piece)
+        :wins => patches.push(part.worker, part.piece)
         :loses => {}
         :unknown => undecided.push(part)
       }
     }
   })
 
+  @patches = patches.finished()
   undecided
 }
 
