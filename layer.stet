@@ -1,10 +1,10 @@
 // Says where some of a file's bytes are in the runs. It stays compressed: a stretch that repeats is
 // kept as one period.
 
-part copying, regularity, soundness
+part copying, regularity, soundness, proofs/copying
 
 import ./entry { Piece }
-import ./location { Location }
+import ./location { Location, shown }
 import ./repetition { Repetition, Stretch }
 import ./stride { Rank, Stride }
 import ./sweep { Span }
@@ -150,7 +150,7 @@ fn Region.is_plain(self) -> Bool { @period == @end - @offset and @inner.is_empty
 
 // Whether the regions that touch a range leave no gaps, in it or in themselves.
 fn Layer.are_solid(self, regions: [Region], from: Int, to: Int) -> Bool {
-  spec is_sound = @contents().are_sound(regions, Int.min_value(), Int.max_value())
+  spec is_sound = @contents().are_all_sound(regions)
 
   claim if result and is_sound {
     every offset in from..to { @contents().place(regions, offset) is not none }
@@ -239,6 +239,13 @@ fn Layer.find(self, regions: [Region], offset: Int, limit: Int) -> (Int, Size?) 
 
 // Returns the first of a region's extents that ends after an offset in its first period.
 fn Layer.first_extent_from(self, region: Region, offset: Int) -> Size {
+  claim region.first <= result <= region.last
+  claim if @contents().is_sound(region) and region.inner.is_empty() {
+    every index in region.first..result {
+      @extents[index].offset + @extents[index].length <= offset
+    }
+  }
+
   extents = @extents[region.first..region.last]
   region.first + extents.partition_point(each => each.offset + each.length <= offset)
 }

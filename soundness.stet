@@ -8,8 +8,7 @@ spec data Place { extent: Int, address: Int }
 
 // Where it has a byte of the file, if it does.
 pub spec fn Layer.location(self, offset: Int) -> Location? {
-  place = try @contents().place(@regions, offset)
-  Location { worker: @extents.get(place.extent)?.worker else 0, address: place.address }
+  @contents().located(@contents().place(@regions, offset), [])
 }
 
 // All that a layer's regions refer to.
@@ -18,6 +17,20 @@ spec data Contents { extents: List<Extent>, outer_steps: List<Int> }
 spec fn Layer.contents(self) -> Contents {
   Contents { extents: @extents, outer_steps: @outer_steps }
 }
+
+spec fn Contents.located(self, found: Place?, laps: [Lap]) -> Location? {
+  Place { extent, address } = try found
+  Location { worker: @extents.get(extent)?.worker else 0, address: address + @shift(extent, laps) }
+}
+
+spec fn Contents.shift(self, extent: Int, laps: [Lap]) -> Int {
+  lap = laps.last() else return 0
+  @shift(extent, laps[..laps.size - 1]) + lap.number * @outer_step(extent + lap.to_step)
+}
+
+// Which period an offset is in, and the same place in the first period.
+spec fn Region.number_at(self, offset: Int) -> Int { (offset - @offset) / max(@period, 1) }
+spec fn Region.in_first(self, offset: Int) -> Int { offset - @number_at(offset) * @period }
 
 spec fn Contents.place(self, regions: [Region], offset: Int) -> Place? {
   opaque
@@ -28,8 +41,7 @@ spec fn Contents.place(self, regions: [Region], offset: Int) -> Place? {
 spec fn Contents.place_in(self, region: Region, offset: Int) -> Place? {
   opaque
 
-  number = (offset - region.offset) / max(region.period, 1)
-  in_first = offset - number * region.period
+  (number, in_first) = (region.number_at(offset), region.in_first(offset))
   if not region.inner.is_empty() {
     return @lapped(try @place(region.inner, in_first), region, number)
   }
@@ -78,6 +90,10 @@ spec fn Contents.are_sound(self, regions: [Region], from: Int, to: Int) -> Bool 
   }
 
   are_apart and every each in regions { from <= each.offset < each.end <= to and @is_sound(each) }
+}
+
+spec fn Contents.are_all_sound(self, regions: [Region]) -> Bool {
+  @are_sound(regions, Int.min_value(), Int.max_value())
 }
 
 // Whether what a region holds is in order within its first period, and `has_gaps` isn't wrong.
