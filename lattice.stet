@@ -5,6 +5,7 @@
 // why the numbers are narrow. A file whose numbers don't fit just has no lattice.
 
 import ./device { Run }
+import ./location { Location, shown }
 import ./seam
 
 pub type Count = Int where 0 <= it < 1 << 31
@@ -29,6 +30,50 @@ pub data Lattice {
   cells: List<Cell>,
 }
 
+// The period of a level that an offset is in, the block that has it, and the offset within it.
+pub spec data Part { number: Int, block: Int, rest: Int }
+
+pub spec fn Level.part(self, offset: Int) -> Part? {
+  if not (0 <= offset - @start < @size) { return none }
+
+  number = (offset - @start) / @period
+  Part { number, block: number / @periods, rest: (offset - @start) % @period }
+}
+
+// The cell that has a byte, the byte's period in each level, and how far into its piece it is.
+pub spec data Hit { cell: Int, frame: Int, row: Int, skipped: Int }
+
+pub spec fn hit(outer: Level, inner: Level?, length: Width, offset: Int) -> Hit? {
+  opaque
+
+  frame = try outer.part(offset)
+  row = if inner is some(level) {
+    try level.part(frame.rest)
+  } else {
+    Part { number: 0, block: 0, rest: frame.rest }
+  }
+
+  cell = frame.block * outer.cells + row.block * (inner?.cells else 0) + row.rest / length
+  Hit { cell, frame: frame.number, row: row.number, skipped: row.rest % length }
+}
+
+// Where it has a byte of the file, if it does.
+pub spec fn Lattice.location(self, offset: Int) -> Location? {
+  found = try hit(@outer, @inner, @length, offset)
+  (try @cells.get(found.cell)).location(found, @inner_step)
+}
+
+pub spec fn Cell.location(self, found: Hit, inner_step: Int) -> Location {
+  address = @address + found.frame * @outer_step + found.row * inner_step + found.skipped
+  Location { worker: @worker, address }
+}
+
+// Whether whole pieces fill its innermost periods, and any inner level fits in an outer period.
+pub spec fn Lattice.is_even(self) -> Bool {
+  inner = @inner else return @outer.period % @length == 0
+  inner.period % @length == 0 and inner.start + inner.size <= @outer.period
+}
+
 // A lattice that has no bytes.
 pub fn Lattice.empty() -> Lattice {
   outer = Level { start: 0, size: 0, period: 1, periods: 1, cells: 0 }
@@ -47,6 +92,14 @@ inline fn Level.first_cell(self, number: Count) -> Int {
 // Fills `out` if it lies in one or two pieces of one period, and says whether it did.
 pub inline fn Lattice.read(self, runs: [Run], offset: Size, edit out: [u8]) -> Bool {
   require out.size >= 1
+  proved require @is_even()
+  claim if result {
+    every at in 0..out.size {
+      @location(offset + at) is some(found) and out[at] == shown(runs, found, 0)
+    }
+  } else {
+    out == old out
+  }
 
   in_outer = offset - @outer.start
   if in_outer < 0 or in_outer + out.size > @outer.size { return false }
@@ -66,6 +119,11 @@ pub inline fn Lattice.read(self, runs: [Run], offset: Size, edit out: [u8]) -> B
   (piece, skipped) = divide(rest, @length)
   index = first_cell + piece
   left = @length - skipped
+  prove hit(@outer, @inner, @length, offset) is some(first)
+    and (first.cell, first.frame, first.skipped) == (index, frame, skipped)
+    and first.row * @inner_step == shift
+  proof piece_is_in_period(rest, period, @length)
+  proof next_bytes_are_near(self, offset, rest, out.size)
   if out.size <= left {
     out.copy_from(@cells[index].bytes(runs, frame, shift + skipped, out.size))
     return true
@@ -81,4 +139,61 @@ pub inline fn Lattice.read(self, runs: [Run], offset: Size, edit out: [u8]) -> B
 inline fn Cell.bytes(self, runs: [Run], frame: Count, shift: Int, size: Size) -> [u8] {
   address = @address + shift + frame * @outer_step
   runs[@worker].bytes[address..address + size]
+}
+
+proof fn piece_is_in_period(rest: Int, period: Width, length: Width) {
+  spec end = rest + length - rest % length
+
+  require 0 <= rest < period and period % length == 0
+
+  claim end == period or end + length <= period
+
+  quotient_bound(rest, length, period / length)
+  if rest / length + 1 < period / length {
+    mul_monotonic(rest / length + 2, period / length, length)
+  }
+}
+
+// The bytes after one that's `rest` into its period are in its piece, and then in the next cell's.
+proof fn next_bytes_are_near(given: Lattice, offset: Int, rest: Int, size: Int) {
+  spec period = given.inner?.period else given.outer.period
+
+  require offset + size <= given.outer.start + given.outer.size
+  require given.outer.part(offset) is some(frame)
+    and if given.inner is some(level) {
+      level.part(frame.rest)?.rest == rest and frame.rest + size <= level.start + level.size
+    } else {
+      frame.rest == rest
+    }
+
+  require given.is_even()
+
+  claim every at in 0..min(size, period - rest) {
+    hit(given.outer, given.inner, given.length, offset) is some(first)
+      and (first.skipped + at >= 2 * given.length
+        or hit(given.outer, given.inner, given.length, offset + at)
+          == first.later(at, given.length))
+  } by {
+    (outer, length) = (given.outer, given.length)
+    in_frame = (offset - outer.start) % outer.period
+    index_splits((offset - outer.start) / outer.period, in_frame + at, outer.period)
+    if given.inner is some(inner) {
+      index_splits((in_frame - inner.start) / inner.period, rest + at, inner.period)
+    }
+
+    if rest % length + at < length {
+      index_splits(rest / length, rest % length + at, length)
+    } else if rest % length + at < 2 * length {
+      index_splits(rest / length + 1, rest % length + at - length, length)
+    }
+  }
+}
+
+spec fn Hit.later(self, bytes: Int, length: Int) -> Hit {
+  skipped = @skipped + bytes
+  if skipped < length {
+    Hit { ..self, skipped }
+  } else {
+    Hit { ..self, cell: @cell + 1, skipped: skipped - length }
+  }
 }

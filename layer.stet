@@ -1,11 +1,12 @@
 // Says where some of a file's bytes are in the runs. It stays compressed: a stretch that repeats is
 // kept as one period.
 
-part copying, regularity, soundness, proofs/copying
+part copying, regularity, soundness, proofs/copying, proofs/regularity
 
 import ./entry { Piece }
 import ./location { Location, shown }
 import ./repetition { Repetition, Stretch }
+import ./sieve { Sieve }
 import ./stride { Rank, Stride }
 import ./sweep { Span }
 
@@ -186,17 +187,39 @@ pub fn Layer.is_solid(self, from: Int, to: Int) -> Bool {
 
 pub fn Layer.extent_count(self) -> Size { @extents.size }
 
-// Visits the range of each extent, or of its whole region if that repeats.
-pub fn Layer.each_range(self, visit: fn(Int, Int)) {
-  for region in @regions {
-    if not region.is_plain() {
-      visit(region.offset, region.end)
-      continue
+// Marks the range of each extent, or of its whole region if that repeats.
+pub fn Layer.mark(self, edit marked: Sieve) {
+  claim marked.includes(old marked)
+  claim every offset in 0..1 << 64 { @location(offset) is none or marked.guards(offset) }
+
+  for at, region in @regions {
+    invariant marked.includes(old marked)
+    invariant every done in 0..at { @is_marked(@regions[done], marked) }
+
+    @mark_region(region, edit marked)
+  }
+}
+
+fn Layer.mark_region(self, region: Region, edit marked: Sieve) {
+  claim marked.includes(old marked) and @is_marked(region, marked)
+
+  if not region.is_plain() { return marked.mark(region.offset, region.end) }
+
+  for index in region.first..region.last {
+    invariant marked.includes(old marked)
+    invariant every done in region.first..index, offset in region.offset..region.end {
+      not @contents().has(done, offset) or marked.guards(offset)
     }
 
-    for extent in @extents[region.first..region.last] {
-      visit(extent.offset, extent.offset + extent.length)
-    }
+    marked.mark(@extents[index].offset, @extents[index].offset + @extents[index].length)
+  }
+
+  prove every offset in region.offset..region.end { region.in_first(offset) == offset }
+}
+
+spec fn Layer.is_marked(self, region: Region, marked: Sieve) -> Bool {
+  every offset in region.offset..region.end {
+    @contents().place_in(region, offset) is none or marked.guards(offset)
   }
 }
 

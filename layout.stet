@@ -6,6 +6,7 @@ import ./disputes { Disputes }
 import ./format { Index }
 import ./lattice { Lattice }
 import ./layer { Layer }
+import ./location { Location, shown }
 import ./restacking
 import ./roster { Roster, Scattered }
 import ./sieve { Sieve }
@@ -39,8 +40,41 @@ pub type Layout {
   near_strays: Sieve = Sieve.new(0, 0),
 }
 
+// Where a byte of the file is, unless nobody wrote it or it's in dispute.
+spec fn Layout.location(self, offset: Int) -> Location? {
+  @stray_location(offset) else roster.location_in(@rosters, offset) else @base.location(offset)
+}
+
+spec fn Layout.stray_location(self, offset: Int) -> Location? {
+  @contested.location(offset) else @patches.location(offset)
+}
+
+// Whether these are its bytes from an offset on, with zeros where it has none.
+pub spec fn Layout.gives(self, runs: [Run], offset: Int, bytes: [u8]) -> Bool {
+  every at, byte in bytes {
+    @disputes.cover(offset + at) or byte == shown(runs, @location(offset + at), 0)
+  }
+}
+
+// Whether each byte that a short cut has is the one that shows, or else the sieve keeps reads off
+// it.
+pub spec fn Layout.is_sound(self) -> Bool {
+  roster.are_in_order(@rosters) and @lattice.is_even() and every offset in 0..1 << 64 {
+    @is_safe(offset, @lattice.location(offset))
+      and @is_safe(offset, roster.location_in(@rosters, offset))
+  }
+}
+
+spec fn Layout.is_safe(self, offset: Int, found: Location?) -> Bool {
+  found is none
+    or @near_strays.guards(offset)
+    or found == @location(offset) and not @disputes.cover(offset)
+}
+
 // The runs and their indexes have to be in order of worker.
 pub fn Layout.merge(take indexes: List<Index>, runs: [Run]) -> Layout {
+  claim result.is_sound()
+
   var regular = List<Stride>(), singles = List<Stray>(), scatters = List<Scattered>()
   singles.reserve_exact(indexes.sum(index => index.nests.size))
   scatters.reserve_exact(indexes.sum(index => index.scatters.size))
@@ -123,6 +157,8 @@ fn is_stray(given: Stride, longest: Int) -> Bool {
 
 // Leaves the rosters only the pieces that beat the base, whose latest sequence number is `newest`.
 fn Layout.clear_beaten_slots(edit self, regular: [Stride], newest: Int, edit singles: List<Stray>) {
+  claim if roster.are_in_order(old @rosters) { roster.are_in_order(@rosters) }
+
   for edit each in @rosters {
     if each.oldest() > newest { continue }
 
@@ -213,6 +249,9 @@ fn Layout.outcome(self, regular: [Stride], stray: Stray) -> Outcome {
 }
 
 fn Layout.add_short_cuts(edit self) {
+  proved require roster.are_in_order(@rosters) and @lattice == Lattice.empty()
+  claim @is_sound()
+
   if @base.lattice() is some(found)
       and roster.within(@rosters, found.outer.start, found.outer.start + found.outer.size)
         .is_empty() {
@@ -222,9 +261,16 @@ fn Layout.add_short_cuts(edit self) {
   }
 
   var marked = Sieve.new(@size, @stray_extents())
-  @patches.each_range((from, to) => marked.mark(from, to))
-  @contested.each_range((from, to) => marked.mark(from, to))
-  for each in @disputes.strays { marked.mark(each.piece.offset, each.end()) }
+  for at, each in @disputes.strays {
+    invariant every done in @disputes.strays[..at], byte in done.piece.offset..done.end() {
+      marked.guards(byte)
+    }
+
+    marked.mark(each.piece.offset, each.end())
+  }
+
+  @patches.mark(edit marked)
+  @contested.mark(edit marked)
   @near_strays = marked
 }
 
@@ -239,6 +285,9 @@ fn Layout.stray_extents(self) -> Size {
 
 // Fills `out` if it's small and there's a short cut to its bytes, and says whether it did.
 pub inline fn Layout.read_small(self, runs: [Run], offset: Size, edit out: [u8]) -> Bool {
+  proved require @is_sound()
+  claim if result { @gives(runs, offset, out) } else { out == old out }
+
   if not (1 <= out.size <= sieve.max_read) or @near_strays.may_touch(offset) { return false }
   if @lattice.read(runs, offset, edit out) { return true }
 
@@ -248,13 +297,23 @@ pub inline fn Layout.read_small(self, runs: [Run], offset: Size, edit out: [u8])
 
 // Fills `out` from an offset. The runs have to be in order of worker.
 pub fn Layout.read(self, runs: [Run], offset: Size, edit out: [u8]) {
+  proved require @is_sound()
+  claim @gives(runs, offset, out)
+
   if out.is_empty() { return }
   if out.size < 2 * share_size { return @read_share(runs, offset, edit out) }
 
-  out.parallel_chunks(share_size, (at, edit share) => @read_share(runs, offset + at, edit share))
+  out.parallel_chunks(share_size, (at, edit share) => {
+    invariant @gives(runs, offset, out[..min(at, out.size)])
+
+    @read_share(runs, offset + at, edit share)
+  })
 }
 
 fn Layout.read_share(self, runs: [Run], offset: Size, edit out: [u8]) {
+  proved require @is_sound()
+  claim @gives(runs, offset, out)
+
   end = offset + out.size
   rosters = roster.within(@rosters, offset, end)
   if not rosters.any(each => each.is_solid(offset, end)) {
@@ -263,7 +322,20 @@ fn Layout.read_share(self, runs: [Run], offset: Size, edit out: [u8]) {
     @base.copy_written(runs, offset, edit out)
   }
 
-  for each in rosters { each.copy_written(runs, offset, edit out) }
+  spec under = out
+  prove every at, byte in out {
+    roster.location_in(rosters, offset + at) is not none
+      or byte == shown(runs, @base.location(offset + at), 0)
+  }
+
+  for index, each in rosters {
+    invariant every at, byte in out {
+      byte == shown(runs, roster.location_in(rosters[..index], offset + at), under[at])
+    }
+
+    each.copy_written(runs, offset, edit out)
+  }
+
   @patches.copy_written(runs, offset, edit out)
   @contested.copy_written(runs, offset, edit out)
   if not @disputes.strays.is_empty() { @disputes.copy_won(@base, runs, offset, edit out) }

@@ -129,6 +129,10 @@ OpenError is Shown {
 
 // The file that the workers wrote. It keeps their runs in order of worker.
 pub type File { runs: List<Run>, layout: Layout, pub readonly index_size: IndexSize }
+  claim @layout.is_sound()
+
+// Whether these are the bytes that its merged index has from an offset on, with zeros in the gaps.
+spec fn File.has(self, offset: Int, bytes: [u8]) -> Bool { @layout.gives(@runs, offset, bytes) }
 
 // The entries and bytes of all the workers' indexes on the device, and the extents that they were
 // merged into, which are most of an open file's own memory.
@@ -183,6 +187,8 @@ pub fn File.size(self) -> Size { @layout.size }
 
 // Returns `size` bytes from an offset, or fewer if the file ends first.
 pub fn File.read(self, offset: Size, size: Size) -> List<u8> {
+  claim result.size == min(size, max(@size() - offset, 0)) and @has(offset, result)
+
   var out = List.filled(@available(offset, size), u8(0))
   _ = @read_into(offset, edit out)
   out
@@ -191,10 +197,16 @@ pub fn File.read(self, offset: Size, size: Size) -> List<u8> {
 // Fills `out` from an offset, and returns how many bytes that was. If the file ends first, the rest
 // of `out` is left as it was.
 pub inline fn File.read_into(self, offset: Size, edit out: [u8]) -> Size {
+  claim min(out.size, @size() - offset) <= result <= out.size
+  claim @has(offset, out[..result]) and out[result..] == (old out)[result..]
+
   if @layout.read_small(@runs, offset, edit out) { out.size } else { @read_any(offset, edit out) }
 }
 
 fn File.read_any(self, offset: Size, edit out: [u8]) -> Size {
+  claim min(out.size, @size() - offset) <= result <= out.size
+  claim @has(offset, out[..result]) and out[result..] == (old out)[result..]
+
   size = @available(offset, out.size)
   @layout.read(@runs, offset, edit out[..size])
   size

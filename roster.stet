@@ -38,6 +38,8 @@ pub type Roster {
 pub spec fn Roster.location(self, offset: Int) -> Location? {
   opaque
 
+  claim result is none or @offset <= offset < @end
+
   if not (@offset <= offset < @end) { return none }
 
   @location_in((offset - @offset) / @length, (offset - @offset) % @length)
@@ -119,8 +121,27 @@ pub fn Roster.yield_to(edit self, from: Int, to: Int, rank: Rank, edit rest: Lis
   }
 }
 
+pub spec fn are_in_order(rosters: [Roster]) -> Bool {
+  every later in 0..rosters.size, at in 0..later { rosters[at].end <= rosters[later].offset }
+}
+
+// Where any of some rosters has a byte of the file.
+pub spec fn location_in(rosters: [Roster], offset: Int) -> Location? {
+  claim if result is none {
+    every each in rosters { each.location(offset) is none }
+  } else {
+    any each in rosters { each.location(offset) == result }
+  }
+
+  (try rosters.last()).location(offset) else location_in(rosters[..rosters.size - 1], offset)
+}
+
 // Returns those of some rosters that touch a range. They have to be in order.
 pub fn within(rosters: [Roster], from: Int, to: Int) -> [Roster] {
+  claim if are_in_order(rosters) {
+    every offset in from..to { location_in(result, offset) == location_in(rosters, offset) }
+  }
+
   later = rosters[rosters.partition_point(each => each.end <= from)..]
   later[..later.partition_point(each => each.offset < to)]
 }

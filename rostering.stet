@@ -17,12 +17,16 @@ pub data Scattered { worker: Size, scatter: Scatter }
 // Returns rosters that are in order and don't overlap. The pieces that don't fit one are added to
 // `rest`. The runs have to be in order of worker, and the scatters in order of worker and address.
 pub fn merge(take scatters: List<Scattered>, runs: [Run], edit rest: List<Stray>) -> List<Roster> {
+  claim are_in_order(result)
+
   starts = group_starts(scatters)
   sort_if_needed(edit scatters, each => each.scatter.first.sequence)
   sort_if_needed(edit scatters, each => group_of(each, starts))
 
   var rosters = List<Roster>()
   for group in scatters.chunks_by(each => group_of(each, starts)) {
+    invariant are_in_order(rosters)
+
     model = group[group.size / 2].scatter.first
     if group.all(each => each.lines_up(model)) {
       add_roster(group, runs, edit rosters, edit rest)
@@ -44,7 +48,12 @@ fn sort_if_needed(edit scatters: [Scattered], key: fn(Scattered) -> Int) {
 }
 
 fn add_roster(group: [Scattered], runs: [Run], edit rosters: List<Roster>, edit rest: List<Stray>) {
-  if Roster.of(group, runs) is some(roster) { return rosters.push(roster) }
+  claim if are_in_order(old rosters) { are_in_order(rosters) }
+
+  if Roster.of(group, runs) is some(roster) {
+    if (rosters.last()?.end else 0) > roster.offset { panic("groups of scatters don't overlap") }
+    return rosters.push(roster)
+  }
 
   for each in group { each.add_pieces(runs, edit rest) }
 }

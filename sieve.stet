@@ -11,6 +11,17 @@ type Shift = Int where 0 <= it <= 56
 // Each bit stands for the reads that start in one stretch of 2^shift bytes.
 pub type Sieve { shift: Shift, words: List<u64> }
 
+// Whether it stops every small read that would reach a byte.
+pub spec fn Sieve.guards(self, byte: Int) -> Bool {
+  every offset: Size {
+    not (offset <= byte < offset + max_read) or @may_touch(offset)
+  }
+}
+
+pub spec fn Sieve.includes(self, earlier: Sieve) -> Bool {
+  every offset: Size { not earlier.may_touch(offset) or @may_touch(offset) }
+}
+
 pub fn Sieve.new(file_size: Size, strays: Size) -> Sieve {
   if strays == 0 { return Sieve { shift: 0, words: [] } }
 
@@ -19,9 +30,7 @@ pub fn Sieve.new(file_size: Size, strays: Size) -> Sieve {
 }
 
 pub fn Sieve.mark(edit self, from: Size, to: Size) {
-  claim every offset: Size {
-    if (old self).may_touch(offset) or from - max_read < offset < to { @may_touch(offset) }
-  }
+  claim @includes(old self) and every byte in from..to { @guards(byte) }
 
   first = max(from - max_read + 1, 0) >> @shift
   for bit in first..((to - 1) >> @shift) + 1 {
