@@ -50,6 +50,8 @@ pub fn Layer.new() -> Layer { Layer {} }
 pub fn Layer.of_winners(strides: [Stride], size: Size, is_wanted: fn(Stride) -> Bool) -> Layer {
   var layer = Layer {}, regions = List<Region>()
   repetition.resolve(strides, 0, size, is_wanted, stretch => {
+    claim terminates
+
     layer.add(edit regions, strides, stretch)
   })
 

@@ -20,7 +20,7 @@ pub data Repetition { offset: Int, end: Int, period: Int, first: List<Stretch> }
 
 // Emits the winners of a range in order. It may leave out the bytes that an unwanted stride wins.
 // The strides have to be in the order that a Sweep needs.
-// allow(may-not-terminate): a period, or a lone frame, is shorter than its range.
+// allow(deep-input): a stride has only three steps, so the period at least halves every few levels.
 pub fn resolve(
   strides: [Stride],
   from: Int,
@@ -28,8 +28,15 @@ pub fn resolve(
   is_wanted: fn(Stride) -> Bool,
   emit: fn(Stretch),
 ) {
+  // A period, or a lone frame, is shorter than its range.
+  decreases 4 * max(to - from, 0) + 1
+  claim terminates
+
   var sweep = Sweep.new(strides, from), spans = List<Span>(), misses = 0
   while sweep.skip_to(is_wanted) and sweep.position < to {
+    decreases to - sweep.position
+    invariant sweep.position >= from
+
     // Looking for a repetition visits every active stride. Where that keeps failing to pay, a batch
     // of pieces in proportion is resolved, so an irregular file costs little more than they do.
     worthwhile = 2 * sweep.active.size + min_worthwhile
@@ -90,7 +97,11 @@ pub fn Repetition.spans(self) -> List<Span> {
 
 // Returns a repetition that starts at the sweep's position. It may have just one period.
 fn find(sweep: Sweep, limit: Int) -> Repetition? {
+  decreases 4 * max(limit - sweep.position, 0)
+  claim if result is some(found) { found.end > sweep.position }
+
   (period, end) = try repeating_shape(sweep, limit)
+  prove 0 < period < end - sweep.position and end <= limit
   offset = sweep.position
   first = winners(sweep, offset, period)
 
@@ -121,6 +132,10 @@ fn find(sweep: Sweep, limit: Int) -> Repetition? {
 // range is longer than one. A stride is then only active where its row lies, and not all through
 // the frame, so that searches can pay again.
 fn lone_frame(sweep: Sweep, from: Int, to: Int, is_wanted: fn(Stride) -> Bool) -> Repetition? {
+  require sweep.position <= to
+  decreases 4 * max(to - from, 0)
+  claim if result is some(found) { found.end > sweep.position }
+
   // A period keeps every winner, so it would lay unwanted bytes over what's under this layer.
   if not sweep.active.all(stride => is_wanted(sweep.strides[stride])) { return none }
 
@@ -132,6 +147,8 @@ fn lone_frame(sweep: Sweep, from: Int, to: Int, is_wanted: fn(Stride) -> Bool) -
 }
 
 fn usual_frame_step(sweep: Sweep) -> Int? {
+  claim (result else 1) > 0
+
   var steps = sweep.active.filter_map(stride => sweep.strides[stride].frame_step())
   steps.sort_by_int(step => step)
   if steps.get(sweep.active.size / 2) is some(step) { return step }
@@ -146,25 +163,27 @@ fn usual_frame_step(sweep: Sweep) -> Int? {
 // Resolves some bytes at or after the sweep's position. Only the pieces that touch them have a say,
 // so two periods with the same winners are described in the same way.
 fn winners(sweep: Sweep, from: Int, length: Int) -> List<Stretch> {
+  decreases 4 * max(length, 0) + 2
+
   (strides, origins) = sweep.strides_within(from, from + length)
   var stretches = List<Stretch>()
   resolve(strides, from, from + length, _ => true, stretch => stretches.push(stretch))
-  renumber(edit stretches, origins)
-  stretches
+  renumbered(stretches, origins)
 }
 
-// allow(may-not-terminate): it goes only as deep as `resolve` did.
-fn renumber(edit stretches: [Stretch], origins: [Size]) {
-  for edit stretch in stretches {
-    match edit stretch {
-      :once(spans) => for edit span in spans { span.stride = origins[span.stride] }
-      :repeated(inner) => renumber(edit inner.first, origins)
+fn renumbered(stretches: [Stretch], origins: [Size]) -> List<Stretch> {
+  stretches.map(stretch => match stretch {
+    :once(spans) => Stretch.once(spans.map(span => Span { ..span, stride: origins[span.stride] }))
+    :repeated(Repetition { offset, end, period, first }) => {
+      :repeated(Repetition { offset, end, period, first: renumbered(first, origins) })
     }
-  }
+  })
 }
 
 // Whether the bytes that are `shift` further on have the same winners, in the same places.
 fn has_winners(sweep: Sweep, first: [Stretch], shift: Int, length: Int) -> Bool {
+  decreases 4 * max(length, 0) + 3
+
   are_alike(first, winners(sweep, sweep.position + shift, length), shift)
 }
 
@@ -202,6 +221,8 @@ fn have_same_winners(first: [Span], later: [Span], shift: Int) -> Bool {
 // stretch. Of those splits, this takes the one that goes furthest, since a long period can still
 // have short ones inside it.
 fn repeating_shape(sweep: Sweep, limit: Int) -> (Int, Int)? {
+  claim if result is some((length, end)) { 0 < length < end - sweep.position and end <= limit }
+
   of_pieces = common_periods(sweep.active.filter_map(stride => sweep.strides[stride].piece_step()))
   of_rows = common_periods(sweep.active.filter_map(stride => sweep.strides[stride].row_step()))
   of_layers = common_periods(sweep.active.filter_map(stride => sweep.strides[stride].layer_step()))

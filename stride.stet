@@ -172,6 +172,8 @@ pub fn Stride.pair_step(self) -> Int? {
 
 pub fn Stride.piece_count(self) -> Int { @layers * @layer_size() }
 
+pub spec fn Stride.size(self) -> Int { @layers * @nest.size() }
+
 fn Stride.layer_size(self) -> Int { @nest.starts.count * @nest.count }
 
 // The latest sequence number of any of its pieces.

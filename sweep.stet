@@ -54,6 +54,9 @@ pub fn Sweep.skip_to(edit self, is_wanted: fn(Stride) -> Bool) -> Bool {
 // Returns how far each stride goes on covering the same bytes of every period, up to `limit`, or
 // none if that's no more than one period.
 pub fn Sweep.repeats_until(self, period: Int, limit: Int) -> Int? {
+  require period > 0
+  claim if result is some(end) { @position + period < end <= limit }
+
   var end = limit
   for stride in @active {
     end = min(end, @strides[stride].repeats_until(@position, period))
@@ -93,6 +96,8 @@ pub fn Sweep.advance(
   is_wanted: fn(Stride) -> Bool,
   edit spans: List<Span>,
 ) {
+  claim @position >= old @position + Int(old @position < to and max_pieces > 0)
+
   strides = @strides
   from = @position
   first_pieces = @active.map(stride => {
@@ -110,7 +115,11 @@ pub fn Sweep.advance(
       upcoming += 1
     }
 
-    while front.pop_due(at) is some(due) { front.reach(strides, due.stride, due.index) }
+    while front.pop_due(at) is some(due) {
+      decreases front.pieces_left(strides)
+
+      front.reach(strides, due.stride, due.index)
+    }
 
     // The winner can only change where it ends, or where another piece starts.
     var next = to
@@ -143,8 +152,19 @@ fn is_continued_by(span: Span, next: Span) -> Bool {
     and next.address == span.address + span.length
 }
 
+spec fn Front.pieces_left(self, strides: [Stride]) -> Int {
+  @waiting.items().sum(each => pieces_from(strides, each.stride, each.index))
+}
+
+spec fn pieces_from(strides: [Stride], stride: Int, index: Int) -> Int {
+  max((strides.get(stride)?.size() else 0) - index, 1)
+}
+
 // Enters a stride's piece in the contest, and queues the one after it.
 fn Front.reach(edit self, strides: [Stride], stride: Size, index: Int) {
+  claim @pieces_left(strides)
+    < (old self).pieces_left(strides) + pieces_from(strides, stride, index)
+
   piece = strides[stride].piece(index)
   rank = Rank.of(strides[stride].worker, piece)
   (end, number) = (piece.offset + piece.length, strides[stride].number)
