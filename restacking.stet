@@ -6,8 +6,9 @@
 // stack has to be whole, or it would break their repetition at every step.
 
 import ./collapser { min_stride_count }
+import ./entry { Piece }
 import ./format { Index }
-import ./nest { Nest }
+import ./nest { Nest, in_nests }
 import ./stack { Stack }
 import ./stride { Stride }
 
@@ -43,10 +44,19 @@ pub fn add_strides(edit strides: List<Stride>, worker: Size, nests: [Nest], step
 
 // Returns the stack that the first nests are slices of, if it has one of the steps between them.
 fn first_stack(nests: [Nest], steps: Set<Int>) -> Stack? {
+  claim if result is some(found) {
+    found.starts.count <= nests.size and every piece: Piece {
+      found.tally(piece) == in_nests(nests[..found.starts.count], piece)
+    }
+  }
+
   if nests[0].starts.count == 1 { return none }
 
   var stack = Stack.of(nests[0])
-  for nest in nests[1..] {
+  for at, nest in nests[1..] {
+    invariant stack.starts.count == at + 1
+    invariant every piece: Piece { stack.tally(piece) == in_nests(nests[..at + 1], piece) }
+
     if not stack.extend(nest) or not steps.has(stack.starts.step.offset.abs()) { break }
   }
 

@@ -60,10 +60,6 @@ pub fn Stack.extend(edit self, nest: Nest) -> Bool {
   nest.has_shape_of(@bottom) and @starts.extend(nest.starts.first)
 }
 
-pub fn Stack.each_layer(self, emit: fn(Nest)) {
-  for index in 0..@starts.count { emit(@layer(index)) }
-}
-
 // Returns the same pieces, with no step that goes down the file. The longest is between layers, and
 // the shortest is along a row.
 pub fn Stack.in_file_order(self) -> Stack {

@@ -1,9 +1,12 @@
 // Index entries in the form that opening a file works with, and the rule for which write wins.
 
+part proofs/stride
+
 import ./collapser { min_stride_count }
 import ./entry { Entry, Length, Piece, Step }
 import ./nest { Nest }
 import ./stack { Stack }
+import ./tally { Point, in_plane, point }
 
 // What decides between two pieces that overlap. In one run, a later write has a higher address.
 pub data Rank { sequence: Int, worker: Size, address: Size }
@@ -48,6 +51,9 @@ pub type Stride {
 
 fn Stride.of(worker: Size, series: Entry) -> Stride {
   proved require series.count == 1 or series.step.offset >= series.first.length
+  claim every piece: Piece { result.tally(piece) == series.tally(piece) } by {
+    tally.plane_transposes(point(series.first), Step {}, 1, series.step, series.count)
+  }
 
   Stride { worker, nest: Nest { starts: series, step: Step {}, count: 1 } }
 }
@@ -58,6 +64,12 @@ pub fn Stride.single(worker: Size, piece: Piece) -> Stride {
 
 // Adds strides that cover what a nest covers, with the same bytes.
 pub fn add_strides(edit strides: List<Stride>, worker: Size, written: Nest) {
+  claim if is_spread_out(written) {
+    every piece: Piece {
+      in_strides(strides, piece) == in_strides(old strides, piece) + written.tally(piece)
+    }
+  }
+
   nest = written.in_file_order()
   (row, whole) = without_overlaps(worker, nest.row(0))
   add_rows(edit strides, worker, nest.with_row(row))
@@ -68,6 +80,14 @@ pub fn add_strides(edit strides: List<Stride>, worker: Size, written: Nest) {
 
 // The same for a stack, which is one stride unless its pieces overlap or its rows interleave.
 pub fn add_stack(edit strides: List<Stride>, worker: Size, written: Stack) {
+  spec is_spread = is_stack_spread_out(written)
+
+  claim if is_spread {
+    every piece: Piece {
+      in_strides(strides, piece) == in_strides(old strides, piece) + written.tally(piece)
+    }
+  }
+
   stack = written.in_file_order()
   (nest, starts) = (stack.bottom, stack.starts)
   if nest.step.offset == 0 {
@@ -82,7 +102,16 @@ pub fn add_stack(edit strides: List<Stride>, worker: Size, written: Stack) {
       and starts.step.offset >= span_of(outline_of(nest)) {
     strides.push(Stride { worker, nest, layers: starts.count, between_layers: starts.step })
   } else {
-    written.each_layer(layer => add_strides(edit strides, worker, layer))
+    for index in 0..written.starts.count {
+      invariant if is_spread {
+        every piece: Piece {
+          in_strides(strides, piece)
+            == in_strides(old strides, piece) + written.tally_below(index, piece)
+        }
+      }
+
+      add_strides(edit strides, worker, written.layer(index))
+    }
   }
 }
 
@@ -90,6 +119,11 @@ pub fn add_stack(edit strides: List<Stride>, worker: Size, written: Stack) {
 fn add_rows(edit strides: List<Stride>, worker: Size, nest: Nest) {
   proved require nest.count == 1
     or nest.starts.first.length <= nest.step.offset <= nest.starts.step.offset
+  claim if nest.count > 1 or is_spread_out(nest) {
+    every piece: Piece {
+      in_strides(strides, piece) == in_strides(old strides, piece) + nest.tally(piece)
+    }
+  }
 
   if nest.count == 1 {
     (series, whole) = without_overlaps(worker, nest.starts)
@@ -102,18 +136,43 @@ fn add_rows(edit strides: List<Stride>, worker: Size, nest: Nest) {
   // there are fewer of those.
   width = (nest.starts.step.offset - nest.starts.first.length) / nest.step.offset + 1
   if nest.count.ceil_div(width) <= nest.starts.count {
-    for column in 0..nest.count by width {
-      band = nest.row(0).slice(column, min(column + width, nest.count))
-      strides.push(Stride { worker, nest: nest.with_row(band) })
+    var column = 0
+    proof columns_split(nest, 0, 0)
+    while column < nest.count {
+      invariant column <= nest.count and every piece: Piece {
+        in_strides(strides, piece)
+          == in_strides(old strides, piece) + in_columns(nest, 0, column, piece)
+      }
+
+      end = min(column + width, nest.count)
+      strides.push(Stride { worker, nest: nest.with_row(nest.row(0).slice(column, end)) })
+      proof columns_split(nest, column, end)
+      column = end
     }
   } else {
-    for row in 0..nest.starts.count { strides.push(Stride.of(worker, nest.row(row))) }
+    for row in 0..nest.starts.count {
+      invariant every piece: Piece {
+        in_strides(strides, piece) == in_strides(old strides, piece) + nest.tally_above(row, piece)
+      }
+
+      strides.push(Stride.of(worker, nest.row(row)))
+    }
   }
 }
 
 // Returns the bytes that survive a rising entry's own overlaps, as an entry and perhaps one more
 // piece.
 fn without_overlaps(worker: Size, entry: Entry) -> (Entry, Piece?) {
+  require entry.step.offset >= 0
+
+  // It makes up no byte, and drops only those that another piece has with as good a rank.
+  claim every index in 0..result.0.count { is_part_of(nth(result.0, index), entry) }
+  claim if result.1 is some(piece) { is_part_of(point(piece), entry) }
+  claim every index in 0..entry.count, skipped in 0..entry.first.length {
+    is_kept(result, byte_of(entry, index, skipped)) or is_beaten(entry, index, skipped)
+  }
+
+  proof neighbors_are_rivals(entry)
   gap = entry.step.offset
   if entry.count == 1 or gap >= entry.first.length { return (entry, none) }
 

@@ -76,7 +76,7 @@ test "a stack's strides have its winners, whichever way its steps go" {
   stack = stack_of(each(steps), each(steps), each(steps), each(-1, 0))
   var strides = List<Stride>(), written = List<Piece>()
   add_stack(edit strides, 0, stack)
-  stack.each_layer(layer => written.append(pieces_of(layer)))
+  for index in 0..stack.starts.count { written.append(pieces_of(stack.layer(index))) }
 
   var kept = List<Piece>()
   for stride in strides {
