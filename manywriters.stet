@@ -141,6 +141,10 @@ pub data IndexSize { entries: Size, bytes: Size, extents: Size }
 // Merges the indexes of all the workers' runs, which may come in any order. It reads none of the
 // data.
 pub fn File.open(take runs: List<Run>) -> File fails OpenError {
+  claim if succeeds {
+    every run in old runs { format.decode(run.bytes) succeeds }
+  }
+
   var indexes = parallel.filled_by(runs.size, position => decode(runs[position], position))
   ordered = in_worker_order(runs, indexes)
   indexes.sort_by_int(index => index.trailer.worker)
@@ -162,17 +166,43 @@ fn decode(run: Run, position: Size) -> Index fails OpenError {
 
 // Fails unless every worker has exactly one run.
 fn in_worker_order(take runs: List<Run>, indexes: [Index]) -> List<Run> fails OpenError {
+  require runs.size == indexes.size
+  claim if succeeds {
+    result.size == indexes.size and every position, each in indexes {
+      each.trailer.workers <= result.size
+        and result.get(each.trailer.worker) == (old runs)[position]
+    }
+  }
+
+  claim if succeeds {
+    every worker in 0..indexes.size {
+      any each in indexes { each.trailer.worker == worker }
+    }
+  }
+
   workers = indexes.first()?.trailer.workers else fail :missing_worker(0)
   if indexes.find_where(each => each.trailer.workers != workers) is some(position) {
     fail :different_worker_count(position)
   }
 
   var numbered = List<(Size, Run)>()
-  for position, run in take runs { numbered.push((indexes[position].trailer.worker, run)) }
+  for position, run in take runs {
+    invariant numbered.size == position
+    invariant every at, each in numbered {
+      each.0 == indexes[at].trailer.worker and each.1 == (old runs)[at]
+    }
+
+    numbered.push((indexes[position].trailer.worker, run))
+  }
+
   numbered.sort_by_int(each => each.0)
 
   var ordered = List<Run>()
-  for (worker, run) in take numbered {
+  spec sorted = numbered
+  for at, (worker, run) in take numbered {
+    invariant ordered.size == at
+      and every done in 0..at { sorted[done].0 == done and sorted[done].1 == ordered[done] }
+
     if worker < ordered.size { fail :repeated_worker(worker) }
     if worker > ordered.size { fail :missing_worker(ordered.size) }
     ordered.push(run)
