@@ -20,3 +20,18 @@ test "rows that are filled evenly have a lattice, unless they're too far apart f
   expect layout_of(17, 1700).lattice.cells.is_empty()
   expect layout_of(16, 1 << 31).lattice.cells.is_empty()
 }
+
+// Merging reads no data, so these needn't be written.
+test "a checkpoint of any size has an extent for each worker, and a lattice if its numbers fit" {
+  count = each((1 << 31) - 1, 1 << 31, 1 << 52)
+  indexes = List.filled_by(2, worker => {
+    first = Piece { offset: 8 * worker, length: 8, sequence: 0, address: 0 }
+    nest = Nest.of(Entry { first, step: Step { offset: 16, sequence: 1, address: 8 }, count })
+    trailer = Trailer { worker, workers: 2, data_size: 8 * count, index_size: 0 }
+    Index { trailer, nests: [nest], scatters: [] }
+  })
+
+  layout = Layout.merge(indexes, [])
+  expect layout.size == 16 * count and layout.extent_count() == 2
+  expect layout.lattice.cells.size == if count < 1 << 31 { 2 } else { 0 }
+}
