@@ -81,10 +81,8 @@ pub fn copy_band(
     copy_wide_band(band, next, is_first, periods - 1, period, edit out, goal)
   }
 
-  for index, column in band {
-    invariant goal.improves(old out, out)
+  for column in band {
     invariant every each in band { goal.is_met(out, each, 1, periods - 1) }
-    invariant every done in 0..index { goal.is_met(out, band[done], 0, periods) }
 
     column.copy_part(0, period, edit out, goal)
     column.copy_part(periods - 1, period, edit out, goal)
@@ -98,15 +96,8 @@ pub inline fn Column.copy_periods(self, count: Size, period: Size, edit out: [u8
 
   (source, length) = (@source, @length)
   for later in 0..count {
-    invariant @is_copied(later, period, old out, out)
-
     start = @at + later * period
     out[start..][..length].copy_from(source[@address + later * @step..][..length])
-    prove every at in start..start + period {
-      (at - @at) / period == later and (at - @at) % period == at - start
-    } by {
-      index_splits(later, at - start, period)
-    }
   }
 }
 
@@ -164,13 +155,9 @@ fn copy_narrow_band(
 
   var start = 1
   while start < end {
-    invariant goal.improves(old out, out)
-    invariant every each in band { goal.is_met(out, each, 1, start) }
-
     // The last tile overlaps the one before it, so that it's whole.
     first = min(start, end - tile_periods)
     for index, column in band {
-      invariant goal.improves(old out, out)
       invariant every each in band { goal.is_met(out, each, 1, start) }
       invariant every done in 0..index { goal.is_met(out, band[done], 1, first + tile_periods) }
 
@@ -224,12 +211,7 @@ fn copy_wide_band(
   claim goal.improves(old out, out) and every column in band { goal.is_met(out, column, 1, end) }
 
   for number in 1..end {
-    invariant goal.improves(old out, out)
-    invariant every each in band { goal.is_met(out, each, 1, number) }
-
     for index, column in band {
-      invariant goal.improves(old out, out)
-      invariant every each in band { goal.is_met(out, each, 1, number) }
       invariant every done in 0..index { goal.is_met_in(out, band[done], number) }
 
       prove goal.has_period(column, number)

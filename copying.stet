@@ -46,7 +46,6 @@ fn Layer.copy_regions(
   claim laps == old laps and job.has_copied_regions(regions, offset + out.size, out)
 
   first = regions.partition_point(each => each.end <= offset)
-  proof gap_has_no_places(@contents(), regions, first)
   for index in first..regions.size {
     invariant laps == old laps
     invariant job.has_copied_regions(
@@ -58,8 +57,6 @@ fn Layer.copy_regions(
     region = regions[index]
     if region.offset >= offset + out.size { break }
 
-    proof region_has_places(@contents(), regions, index)
-    proof gap_has_no_places(@contents(), regions, index + 1)
     edit reached = out[..min(out.size, region.end - offset)]
     if region.inner.is_empty() {
       @copy_region(region, laps, runs, offset, edit reached)
@@ -78,12 +75,7 @@ fn Layer.address(self, index: Size, number: Int, laps: [Lap]) -> Int {
         + @contents().shift(index, laps)
 
   var address = @extents[index].address + number * @extents[index].address_step
-  spec unlapped = address
-  for at, lap in laps {
-    invariant address == unlapped + @contents().shift(index, laps[..at])
-
-    address += lap.number * @outer_steps[index + lap.to_step]
-  }
+  for lap in laps { address += lap.number * @outer_steps[index + lap.to_step] }
 
   address
 }
@@ -128,7 +120,7 @@ fn Layer.copy_outer_region(
 
 // Copies a region that has no inner ones.
 fn Layer.copy_region(self, region: Region, laps: [Lap], runs: [Run], offset: Int, edit out: [u8]) {
-  spec job = Job { contents: @contents(), laps: laps, runs, offset, under: old out }
+  spec job = Job { contents: @contents(), laps, runs, offset, under: old out }
 
   proved require @contents().is_sound(region) and region.inner.is_empty()
   claim job.has_copied(region, offset + out.size, out)
@@ -159,7 +151,7 @@ inline fn Layer.copy_columns(
   offset: Int,
   edit out: [u8],
 ) {
-  spec job = Job { contents: @contents(), laps: laps, runs, offset, under: old out }
+  spec job = Job { contents: @contents(), laps, runs, offset, under: old out }
 
   proved require @contents().is_sound(region) and region.inner.is_empty()
   proved require first * region.period <= max(offset - region.offset, 0)
@@ -177,14 +169,10 @@ inline fn Layer.copy_columns(
     }
 
     invariant every each in done { goal.is_met(out, each, 0, periods) }
-    invariant goal.improves(old out, out) and every each in band { goal.has(each) }
 
     next.clear()
     for index in start..min(start + band_size, region.last) {
       invariant next.size == index - start
-      invariant every at, each in next {
-        job.is_column(each, region, start + at, first) and goal.has(each)
-      }
 
       column = @column(index, first, laps, runs, offset - first * region.period)
       proof goal_has_column(job, column, region, index, first, periods)
@@ -232,27 +220,20 @@ fn Layer.copy_outer_tile(
   offset: Int,
   edit out: [u8],
 ) {
-  spec job = Job { contents: @contents(), laps: laps, runs, offset, under: old out }
+  spec job = Job { contents: @contents(), laps, runs, offset, under: old out }
 
   proved require @contents().can_tile(region)
   claim job.has_copied(region, region.offset + count * region.period, out)
 
   for which, inner in region.inner {
-    invariant job.has_tiled(region, count, Stage { which }, out)
-
     for index in inner.first..inner.last {
-      invariant job.has_tiled(region, count, Stage { which, extent: index - inner.first }, out)
-
       extent = @extents[index]
       source = runs[extent.worker].bytes[..]
       step = @outer_steps[region.first_step + index - region.first]
       var start = extent.offset, address = @address(index, 0, laps)
       spec var stage = Stage { which, extent: index - inner.first }
       while start < inner.end {
-        invariant stage.which == which and stage.extent == index - inner.first and stage.row >= 0
-        invariant start == extent.offset + stage.row * inner.period
-        invariant address
-          == extent.address + stage.row * extent.address_step + @contents().shift(index, laps)
+        // The stages before this one have put their bytes in place, and changed no others.
         invariant job.has_tiled(region, count, stage, out)
 
         length = min(extent.length, inner.end - start)
@@ -283,7 +264,7 @@ fn Layer.copy_period(
   offset: Int,
   edit out: [u8],
 ) {
-  spec job = Job { contents: @contents(), laps: laps, runs, offset, under: old out }
+  spec job = Job { contents: @contents(), laps, runs, offset, under: old out }
 
   proved require @contents().is_sound(region) and region.inner.is_empty()
   claim job.has_copied_extents(region.first, region.last, number, out)

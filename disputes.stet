@@ -22,8 +22,6 @@ pub fn Disputes.copy_won(self, base: Layer, runs: [Run], offset: Size, edit out:
 
   end = offset + out.size
   for stray in @strays[@strays.partition_point(each => each.end() <= offset)..] {
-    invariant every each in 0..out.size { @cover(offset + each) or out[each] == (old out)[each] }
-
     if stray.piece.offset >= end { break }
 
     part = stray.between(max(stray.piece.offset, offset), min(stray.end(), end))

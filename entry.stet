@@ -48,7 +48,6 @@ pub fn Entry.slice(self, from: Int, to: Int) -> Entry {
     result.tally(piece) == @tally_before(to, piece) - @tally_before(from, piece)
   }
 
-  proof tally.row_splits(point(@first), @step, from, to)
   Entry { first: @piece(from), step: @step, count: to - from }
 }
 
@@ -114,7 +113,6 @@ pub fn Entry.join(edit self, rest: Entry) -> Bool {
 
   if rest.first.length != @first.length or rest.step != @step { return false }
   if Step.between(@last(), rest.first) != @step { return false }
-  proof tally.row_splits(point(@first), @step, @count, @count + rest.count)
   @count += rest.count
   true
 }

@@ -87,13 +87,7 @@ pub fn Encoder.add_all(edit self, nests: [Nest]) {
     @tally(piece) == (old self).tally(piece) + in_nests(nests, piece)
   }
 
-  for at, nest in nests {
-    invariant every piece: Piece {
-      @tally(piece) == (old self).tally(piece) + in_nests(nests[..at], piece)
-    }
-
-    @add(nest)
-  }
+  for nest in nests { @add(nest) }
 }
 
 // Adds a scatter, which has a piece after each of the gaps.

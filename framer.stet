@@ -108,7 +108,6 @@ fn follow_all(edit patterns: List<Pattern>, nest: Nest, start: Size) {
 
   var at = 0
   while at < patterns.size {
-    invariant not patterns.is_empty()
     invariant every each in patterns { each.goes_on_from((old patterns)[0], nest, start) }
 
     var forks = List<Pattern>()

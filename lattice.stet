@@ -147,11 +147,6 @@ proof fn piece_is_in_period(rest: Int, period: Width, length: Width) {
   require 0 <= rest < period and period % length == 0
 
   claim end == period or end + length <= period
-
-  quotient_bound(rest, length, period / length)
-  if rest / length + 1 < period / length {
-    mul_monotonic(rest / length + 2, period / length, length)
-  }
 }
 
 // The bytes after one that's `rest` into its period are in its piece, and then in the next cell's.
@@ -177,13 +172,8 @@ proof fn next_bytes_are_near(given: Lattice, offset: Int, rest: Int, size: Int) 
     (outer, length) = (given.outer, given.length)
     in_frame = (offset - outer.start) % outer.period
     index_splits((offset - outer.start) / outer.period, in_frame + at, outer.period)
-    if given.inner is some(inner) {
-      index_splits((in_frame - inner.start) / inner.period, rest + at, inner.period)
-    }
 
-    if rest % length + at < length {
-      index_splits(rest / length, rest % length + at, length)
-    } else if rest % length + at < 2 * length {
+    if length <= rest % length + at < 2 * length {
       index_splits(rest / length + 1, rest % length + at - length, length)
     }
   }

@@ -168,10 +168,6 @@ fn Layer.are_solid(self, regions: [Region], from: Int, to: Int) -> Bool {
     region = regions[index]
     if at >= to or region.offset > at or region.has_gaps { break }
 
-    proof {
-      if is_sound { region_has_places(@contents(), regions, index) }
-    }
-
     at = region.end
   }
 
@@ -195,7 +191,6 @@ pub fn Layer.mark(self, edit marked: Sieve) {
   claim every offset in 0..1 << 64 { @location(offset) is none or marked.guards(offset) }
 
   for at, region in @regions {
-    invariant marked.includes(old marked)
     invariant every done in 0..at { @is_marked(@regions[done], marked) }
 
     @mark_region(region, edit marked)
@@ -208,15 +203,12 @@ fn Layer.mark_region(self, region: Region, edit marked: Sieve) {
   if not region.is_plain() { return marked.mark(region.offset, region.end) }
 
   for index in region.first..region.last {
-    invariant marked.includes(old marked)
     invariant every done in region.first..index, offset in region.offset..region.end {
       not @contents().has(done, offset) or marked.guards(offset)
     }
 
     marked.mark(@extents[index].offset, @extents[index].offset + @extents[index].length)
   }
-
-  prove every offset in region.offset..region.end { region.in_first(offset) == offset }
 }
 
 spec fn Layer.is_marked(self, region: Region, marked: Sieve) -> Bool {

@@ -304,8 +304,6 @@ pub fn Layout.read(self, runs: [Run], offset: Size, edit out: [u8]) {
   if out.size < 2 * share_size { return @read_share(runs, offset, edit out) }
 
   out.parallel_chunks(share_size, (at, edit share) => {
-    invariant @gives(runs, offset, out[..min(at, out.size)])
-
     @read_share(runs, offset + at, edit share)
   })
 }

@@ -102,6 +102,8 @@ fn Nester.settle(edit self, keep: Size, edit out: List<Nest>) {
   var done = 0
   while @pending.size - done > keep {
     decreases @pending.size - done
+
+    // The nests that are done count twice, until they're removed from `pending`.
     invariant every piece: Piece {
       @tally_with(out, piece)
         == (old self).tally_with(old out, piece) + in_nests(@pending[..done], piece)

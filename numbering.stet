@@ -77,8 +77,6 @@ pub proof fn counter_is_unique(value: Int, limit: Int, lap: Int) {
   require is_counter(value, limit, lap)
   claim counter(value + limit * lap, limit) == value and laps(value + limit * lap, limit) == lap
   claim value + limit * lap >= 0
-
-  if limit > 0 { index_splits(lap, value, limit) }
 }
 
 pub proof fn steps_split(steps: Int, limit: Int) {
@@ -93,19 +91,12 @@ pub proof fn spot_has_number(loops: Loops, spot: Spot) {
 
   counter_is_unique(spot.x, loops.x_limit, loops.row_number(spot))
   counter_is_unique(spot.y, loops.y_limit, loops.plane_number(spot))
-  counter_is_unique(spot.z, loops.z_limit, spot.t)
-  prove loops.spot(loops.number(spot)) == spot
 }
 
 pub proof fn number_has_spot(loops: Loops, number: Int) {
   require number >= 0
   claim loops.reach(loops.spot(number)) and loops.number(loops.spot(number)) == number
   claim loops.nth(number) == loops.at(loops.spot(number))
-
-  row = laps(number, loops.x_limit)
-  steps_split(number, loops.x_limit)
-  steps_split(row, loops.y_limit)
-  steps_split(laps(row, loops.y_limit), loops.z_limit)
 }
 
 // The tally among the `count` pieces from a spot on.
@@ -140,8 +131,6 @@ pub proof fn plane_is_in_order(loops: Loops, spot: Spot, width: Int, rows: Int, 
 
   if rows > 0 {
     last = Spot { ..spot, y: spot.y + rows - 1 }
-    prove loops.number(last) == loops.number(spot) + width * (rows - 1)
-    prove loops.at(last) == loops.at(spot).moved(loops.b, rows - 1)
     plane_is_in_order(loops, spot, width, rows - 1, piece)
     row_is_in_order(loops, last, width, piece)
   }
@@ -164,8 +153,6 @@ proof fn block_is_in_order(loops: Loops, t: Int, a: Side, b: Side, planes: Int, 
 
   if planes > 0 {
     last = Spot { z: planes - 1, t }
-    prove loops.number(last) == loops.number(Spot { t }) + a.count * b.count * (planes - 1)
-    prove loops.at(last) == loops.at(Spot { t }).moved(loops.c, planes - 1)
     block_is_in_order(loops, t, a, b, planes - 1, piece)
     plane_is_in_order(loops, last, a.count, b.count, piece)
   }
@@ -181,7 +168,6 @@ pub proof fn pile_is_in_order(loops: Loops, a: Side, b: Side, c: Side, blocks: I
   if blocks > 0 {
     last = Spot { t: blocks - 1 }
     prove loops.number(last) == a.count * b.count * c.count * (blocks - 1)
-    prove loops.at(last) == loops.first.moved(loops.d, blocks - 1)
     pile_is_in_order(loops, a, b, c, blocks - 1, piece)
     block_is_in_order(loops, blocks - 1, a, b, c.count, piece)
   }

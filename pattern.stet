@@ -305,7 +305,6 @@ pub fn Pattern.pieces_from(self, number: Int, end: Int) -> Nest {
     rest /= side.count
   }
 
-  prove point(first) == loops.at(spot)
   proof plane_has_next_pieces(self, spot, count, row_count)
   Nest { starts: Entry { first, step: rows.step, count: row_count }, step: row.step, count }
 }

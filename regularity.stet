@@ -27,15 +27,11 @@ fn Layer.flat_lattice(self, blocks: [Region]) -> Lattice? {
   length = try Width.of(@extents[blocks[0].first].length)
   var built = Lattice { outer, length, cells: [] }
   for number, block in blocks {
-    invariant (built.outer, built.inner, built.length) == (outer, none, length)
-    invariant number == 0 or outer.period == outer.cells * length
     invariant built.cells.size == number * outer.cells and @agrees_with(built)
 
     if not @is_filled_evenly(block, outer.cells, length) { return none }
 
     for at, extent in @extents[block.first..block.last] {
-      invariant built.cells.size == number * outer.cells + at and @agrees_with(built)
-
       cell = try cell_of(extent, extent.address_step, number * outer.periods, 0)
       proof flat_cell_agrees(self, built, blocks, number, at, cell)
       built.cells.push(cell)
@@ -60,7 +56,6 @@ fn Layer.nested_lattice(self, blocks: [Region]) -> Lattice? {
   var built = Lattice { outer, inner, inner_step, length, cells: [] }
   for number, block in blocks {
     invariant number == 0 or inner.period == inner.cells * length
-    invariant built.cells.size == number * outer.cells and @agrees_with(built)
 
     rows = try longest_row(block.inner)
     if rows.size != model.size or level_of(rows, block.offset, row_cells) != inner { return none }
@@ -96,7 +91,6 @@ fn longest_row(regions: [Region]) -> [Region]? {
 
   var longest: [Region]? = none, size = 0, first = 0
   for at, region in regions {
-    invariant if longest is some(row) { is_row(row, regions) }
     invariant 0 <= first <= at and (first == at or is_row(regions[first..at], regions))
 
     if region.is_plain() or (region.inner.is_empty() and region.has_gaps) {

@@ -55,7 +55,6 @@ fn first_stack(nests: [Nest], steps: Set<Int>) -> Stack? {
   var stack = Stack.of(nests[0])
   for at, nest in nests[1..] {
     invariant stack.starts.count == at + 1
-    invariant every piece: Piece { stack.tally(piece) == in_nests(nests[..at + 1], piece) }
 
     if not stack.extend(nest) or not steps.has(stack.starts.step.offset.abs()) { break }
   }

@@ -57,19 +57,6 @@ spec fn location_of(slot: Slot, sources: [Source], length: Int, skipped: Int) ->
   }
 }
 
-proof fn slot_has_bytes(given: Roster, index: Int) {
-  spec start = given.offset + index * given.length
-
-  require 0 <= index < given.slots.size
-
-  claim every at in start..start + given.length {
-    given.location(at) == given.location_in(index, at - start)
-  } by {
-    index_splits(index, at - start, given.length)
-    mul_monotonic(index + 1, given.slots.size, given.length)
-  }
-}
-
 inline fn source_of(slot: Slot) -> Int { Int(slot >> 16) - 1 }
 
 // Returns the worker and the address of a slot's piece.
@@ -194,7 +181,6 @@ fn Roster.copy_part(self, index: Size, runs: [Run], offset: Int, edit out: [u8])
   claim @are_copied(index, index + 1, runs, offset, old out, out)
 
   slot = @slots[index]
-  proof slot_has_bytes(self, index)
   if slot == 0 { return }
 
   at = @offset + index * @length - offset
@@ -216,9 +202,6 @@ fn Roster.copy_whole(self, first: Size, last: Size, runs: [Run], offset: Int, ed
 
   prove every at in start..start + slots.size * length {
     @location(offset + at) == location_among(slots, @sources, length, at - start)
-  } by {
-    quotient_bound(at - start, length, slots.size)
-    slot_has_bytes(self, first + (at - start) / length)
   }
 }
 
@@ -242,22 +225,6 @@ inline fn copy_slots(
   }
 
   for index, slot in slots {
-    invariant every at in 0..out.size {
-      out[at]
-        == if at < index * length {
-          shown(runs, location_among(slots, sources, length, at), (old out)[at])
-        } else {
-          (old out)[at]
-        }
-    }
-
-    prove every at in index * length..index * length + length {
-      location_among(slots, sources, length, at)
-        == location_of(slot, sources, length, at - index * length)
-    } by {
-      index_splits(index, at - index * length, length)
-    }
-
     if slots.get(index + lead) is some(ahead) and ahead != 0 {
       (worker, address) = locate(ahead, sources, length)
       runs[worker].bytes.prefetch(address + length - 1)
@@ -292,7 +259,6 @@ pub inline fn Roster.read(self, runs: [Run], offset: Size, edit out: [u8]) -> Bo
   index = (offset - @offset) / @length
   skipped = offset - @offset - index * @length
   (slot, left) = (@slots[index], @length - skipped)
-  proof slot_has_bytes(self, index)
   if slot == 0 { return false }
   if out.size <= left {
     out.copy_from(@bytes(slot, runs, skipped, out.size))
@@ -300,7 +266,6 @@ pub inline fn Roster.read(self, runs: [Run], offset: Size, edit out: [u8]) -> Bo
   }
 
   next = @slots[index + 1]
-  proof slot_has_bytes(self, index + 1)
   if out.size > seam.max_size or out.size - left > @length or next == 0 { return false }
 
   second = @bytes(next, runs, 0, out.size)

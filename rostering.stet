@@ -25,8 +25,6 @@ pub fn merge(take scatters: List<Scattered>, runs: [Run], edit rest: List<Stray>
 
   var rosters = List<Roster>()
   for group in scatters.chunks_by(each => group_of(each, starts)) {
-    invariant are_in_order(rosters)
-
     model = group[group.size / 2].scatter.first
     if group.all(each => each.lines_up(model)) {
       add_roster(group, runs, edit rosters, edit rest)
@@ -199,15 +197,8 @@ fn enter(scatter: Scatter, run: [u8], start: Int, first_slot: Slot, edit slots: 
   var at = start
   for index in 0..count {
     invariant index == count or at == start + slot_of(gaps, index)
-    invariant are_entered(gaps, index, start, first_slot, old slots, slots)
 
-    if at >= slots.size {
-      prove every later in index..count { slot_of(gaps, later) >= slot_of(gaps, index) } by {
-        slots_rise(gaps, index, later)
-      }
-
-      break
-    }
+    if at >= slots.size { break }
 
     if at >= 0 { slots[at] = max(slots[at], first_slot + u32(index)) }
     at += Int(gap_after(packed, bits, index)) + 1
@@ -225,7 +216,7 @@ spec fn are_entered(
   if after.size != before.size { return false }
 
   none_is_missed = every index in 0..count {
-    (after.get(start + slot_of(gaps, index)) is not some(_))
+    after.get(start + slot_of(gaps, index)) is none
       or after[start + slot_of(gaps, index)] >= first_slot + index
   }
 

@@ -68,9 +68,7 @@ pub fn pack(gaps: [Size], bits: Bits, edit out: List<u8>) {
   size = packed_size(gaps.size + 1, bits)
   out.grow_by(size + 8, 0)
   store_gaps(gaps, bits, edit out[start..])
-  spec packed = out[start..]
   out.truncate(start + size)
-  proof spare_bytes_are_ignored(out[start..], packed, bits, gaps.size)
 }
 
 inline fn store_gaps(gaps: [Size], bits: Bits, edit packed: [u8]) {
@@ -80,15 +78,9 @@ inline fn store_gaps(gaps: [Size], bits: Bits, edit packed: [u8]) {
 
   var word: u64 = 0
   for index, gap in gaps {
-    invariant is_last_byte(word, packed, index * bits)
     invariant every done in 0..index { number_at(packed, done * bits, bits) == gaps[done] }
 
-    spec earlier = packed
     store_gap(gap, bits, index * bits, edit word, edit packed)
-    prove every done in 0..index { number_at(packed, done * bits, bits) == gaps[done] } by {
-      mul_monotonic(done + 1, index, bits)
-      low_bits.same_bits_give_same_number(earlier, done * bits, packed, done * bits, bits)
-    }
   }
 }
 
@@ -113,7 +105,6 @@ pub inline fn gap_after(packed: [u8], bits: Bits, index: Index) -> u64 {
   claim result < 1 << 56
   claim result == number_at(packed, index * bits, bits) by {
     at = index * bits / 8
-    low_bits.load_matches(packed, at)
     low_bits.field_is_number(packed.load_le64(at), packed, 8 * at, index * bits % 8, bits)
   }
 

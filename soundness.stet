@@ -155,12 +155,6 @@ fn Layer.is_sound(self, region: Region) -> Bool {
     @are_sound(region.inner, from, to) and (region.has_gaps or @are_solid(region.inner, from, to))
   }
 
-  prove every at in from..region.end {
-    if is_sound and not region.has_gaps { @contents().place_in(region, at) is not none }
-  } by {
-    prove from <= at - (at - from) / region.period * region.period < to
-  }
-
   is_sound
 }
 
@@ -191,19 +185,9 @@ fn Layer.has_extents_in_order(self, region: Region) -> Bool {
     Extent { offset, length, .. } = @extents[index]
     if length < 1 or offset < reached or (offset > reached and not region.has_gaps) { return false }
 
-    prove every at in offset..offset + length { contents.has(index, at) }
     reached = offset + length
   }
 
   reached <= region.offset + region.period
     and (region.has_gaps or reached == region.offset + region.period)
-}
-
-// Regions don't overlap, so any that has an offset is the one that has it.
-proof fn region_has_places(contents: Contents, regions: [Region], index: Int) {
-  require 0 <= index < regions.size
-  require every at in 0..index { regions[at].end <= regions[index].offset }
-  claim every at in regions[index].offset..regions[index].end {
-    contents.place(regions, at) == contents.place_in(regions[index], at)
-  }
 }

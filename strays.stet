@@ -30,7 +30,6 @@ pub fn each_winner(take strays: List<Stray>, visit: fn(Stray)) {
 
     spec visited = at
     if covering.size == 0 { at = strays[upcoming].piece.offset }
-    prove every each in strays { visited == at or not each.touches(visited, at) }
     while upcoming < strays.size and strays[upcoming].piece.offset <= at {
       invariant are_queued(covering, strays, upcoming, at)
         and every each in strays[..upcoming] { each.piece.offset <= at }

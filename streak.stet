@@ -94,7 +94,6 @@ pub inline fn Streak.join(edit self, rest: Entry) -> Bool {
     every piece: Piece { @tally(piece) == (old self).tally(piece) + rest.tally(piece) }
   }
 
-  proof tally.row_splits(point(@first), @step(), @count, @count + rest.count)
   Piece { offset, length, sequence, .. } = rest.first
   if rest.step != @step() or not @extend(offset, length, sequence) { return false }
 

@@ -51,9 +51,7 @@ pub type Stride {
 
 fn Stride.of(worker: Size, series: Entry) -> Stride {
   proved require series.count == 1 or series.step.offset >= series.first.length
-  claim every piece: Piece { result.tally(piece) == series.tally(piece) } by {
-    tally.plane_transposes(point(series.first), Step {}, 1, series.step, series.count)
-  }
+  claim every piece: Piece { result.tally(piece) == series.tally(piece) }
 
   Stride { worker, nest: Nest { starts: series, step: Step {}, count: 1 } }
 }

@@ -36,27 +36,6 @@ spec fn Contents.in_extents(self, first: Int, last: Int, number: Int, offset: In
   @in_extent(try @extent_at(first, last, offset), number, offset)
 }
 
-// The gap is the one before a region, or after the last.
-proof fn gap_has_no_places(contents: Contents, regions: [Region], index: Int) {
-  require contents.are_all_sound(regions) and 0 <= index <= regions.size
-  claim every at in (regions.get(index - 1)?.end else -(1 << 64))..(regions.get(index)?.offset
-      else (1 << 64)) {
-    contents.place(regions, at) is none
-  }
-}
-
-proof fn period_has_number(region: Region, number: Int, offset: Int) {
-  require region.period > 0 and offset >= region.offset
-  claim region.number_at(offset) >= 0
-    and 0 <= region.in_first(offset) - region.offset < region.period
-  claim (region.number_at(offset) < number) == (offset - region.offset < number * region.period)
-  claim (region.number_at(offset) <= number)
-    == (offset - region.offset < (number + 1) * region.period)
-
-  quotient_bound(offset - region.offset, region.period, number)
-  quotient_bound(offset - region.offset, region.period, number + 1)
-}
-
 proof fn period_has_places(contents: Contents, region: Region, number: Int) {
   spec shift = number * region.period
 
@@ -65,8 +44,6 @@ proof fn period_has_places(contents: Contents, region: Region, number: Int) {
   claim every at in region.offset + shift..region.offset + shift + region.period {
     contents.place_in(region, at)
       == contents.in_extents(region.first, region.last, number, at - shift)
-  } by {
-    period_has_number(region, number, at)
   }
 
   claim contents.are_in_order(
@@ -83,8 +60,6 @@ proof fn first_period_is_inner(contents: Contents, region: Region) {
   claim every at in -(1 << 64)..1 << 64 {
     contents.place(region.inner, at)
       == if 0 <= at - region.offset < region.period { contents.place_in(region, at) } else { none }
-  } by {
-    if at >= region.offset { period_has_number(region, 0, at) }
   }
 }
 
@@ -99,11 +74,6 @@ proof fn lap_is_later_period(contents: Contents, region: Region, laps: [Lap], nu
   claim every at in region.offset + shift..1 << 64 {
     contents.located(contents.place_in(region, at), laps[..laps.size - 1])
       == contents.located(contents.place_in(region, at - shift), laps)
-  } by {
-    period_has_number(region, 0, at - shift)
-    period_has_number(region, region.number_at(at - shift) + number, at)
-    prove region.number_at(at) == region.number_at(at - shift) + number
-    prove region.in_first(at) == region.in_first(at - shift)
   }
 }
 
@@ -176,8 +146,6 @@ proof fn columns_meet_goal(
     offset = job.offset + at
     found = job.contents.extent_at(region.first, region.last, region.in_first(offset))
     if offset >= region.offset and found is some(index) {
-      period_has_number(region, first, offset)
-      period_has_number(region, first + periods, offset)
       prove goal.is_met_in(out, done[index - region.first], region.number_at(offset) - first)
     }
   }
@@ -240,12 +208,6 @@ proof fn stage_has_bytes(contents: Contents, region: Region, stage: Stage, offse
   claim if contents.stage_of(region, offset) == stage {
     contents.place(region.inner, offset) == contents.in_extent(index, stage.row, in_first)
   }
-
-  prove contents.is_sound(inner)
-  region_has_places(contents, region.inner, stage.which)
-  period_has_places(contents, inner, stage.row)
-  mul_nonnegative(stage.row, inner.period)
-  if offset >= inner.offset { period_has_number(inner, stage.row, offset) }
 }
 
 proof fn row_is_tiled(
@@ -272,23 +234,12 @@ proof fn row_is_tiled(
 
   claim job.has_tiled(region, count, next, after)
 
-  prove job.contents.is_sound(inner)
   period_has_places(job.contents, inner, stage.row)
   mul_nonnegative(stage.row, inner.period)
   prove region.offset <= start and start + column.length <= region.offset + region.period
   prove every at in 0..after.size { after[at] == job.tiled_byte(region, count, next, at) } by {
     (number, in_first) = (region.number_at(job.offset + at), region.in_first(job.offset + at))
     stage_has_bytes(job.contents, region, stage, in_first)
-    if job.offset + at >= region.offset {
-      period_has_number(region, count, job.offset + at)
-      if start <= in_first < start + column.length {
-        index_splits(number, in_first - start, region.period)
-        quotient_bound(at - column.at, region.period, count)
-      } else if at >= column.at {
-        period_has_number(region, (at - column.at) / region.period, job.offset + at)
-        prove (at - column.at) % region.period >= column.length
-      }
-    }
   }
 }
 
@@ -303,15 +254,6 @@ proof fn extent_is_tiled(job: Job, region: Region, count: Int, stage: Stage, out
   require job.has_tiled(region, count, stage, out)
 
   claim job.has_tiled(region, count, next, out)
-
-  prove job.contents.is_sound(inner)
-  prove every at in 0..out.size { out[at] == job.tiled_byte(region, count, next, at) } by {
-    in_first = region.in_first(job.offset + at)
-    if job.contents.stage_of(region, in_first) is some(own) and own.row >= stage.row {
-      stage_has_bytes(job.contents, region, own, in_first)
-      mul_monotonic(stage.row, own.row, inner.period)
-    }
-  }
 }
 
 proof fn region_is_tiled(job: Job, region: Region, count: Int, out: [u8]) {
@@ -321,10 +263,4 @@ proof fn region_is_tiled(job: Job, region: Region, count: Int, out: [u8]) {
   require job.has_tiled(region, count, Stage { which: region.inner.size }, out)
 
   claim job.has_copied(region, end, out)
-
-  prove every at in 0..out.size { out[at] == job.byte_of(region, end, at) } by {
-    in_first = region.in_first(job.offset + at)
-    prove job.contents.stage_of(region, in_first) is not none
-      or job.contents.place(region.inner, in_first) is none
-  }
 }

@@ -214,13 +214,7 @@ proof fn nest_is_read(before: Progress, run: [u8], end: Int, index: [u8], found:
     if before.follows(run, end, encoder.stored) { after.follows(run, end, encoder.stored) }
   } by {
     (stored, done) = (encoder.stored, before.nests.size + before.scatters.size)
-    prove done < stored.size and stored[done] is :nest(_)
-    if stored[done] is :nest(nest) {
-      prove before.rest == nest_bytes(before.previous, nest) + bytes_from(stored, done + 1)
-      prove found == without_unused_steps(nest) and rest == bytes_from(stored, done + 1)
-      unused_steps_are_ignored(nest)
-      prove stored[..done + 1] == stored[..done] + [stored[done]]
-    }
+    if stored[done] is :nest(nest) { unused_steps_are_ignored(nest) }
   }
 }
 

@@ -98,13 +98,7 @@ proof fn spot_is_in_its_frame(given: Pattern, spot: Spot) {
   claim 0 <= loops.number(spot) - given.layer_size() * frame < given.layer_size() and frame >= 0
 
   (a, b, c) = (loops.x_limit, loops.y_limit, loops.z_limit)
-  if given.outer == 2 {
-    mul_monotonic(spot.y + 1, b, a)
-  } else {
-    mul_monotonic(spot.z + 1, c, b)
-    mul_monotonic(spot.y + b * spot.z + 1, b * c, a)
-    mul_nonnegative(spot.y + b * spot.z, a)
-  }
+  if given.outer == 3 { mul_monotonic(spot.y + b * spot.z + 1, b * c, a) }
 }
 
 proof fn spot_has_piece(given: Pattern, spot: Spot) {
@@ -121,7 +115,6 @@ proof fn spot_has_piece(given: Pattern, spot: Spot) {
     spot_is_in_its_frame(given, spot)
     size = given.layer_size()
     in_frame = loops.number(spot) - size * (headers - 1)
-    numbering.counter_is_unique(in_frame, size + 1, headers - 1)
     numbering.counter_is_unique(in_frame + 1, size + 1, headers - 1)
   }
 }
@@ -137,8 +130,6 @@ proof fn piece_is_ahead(given: Pattern, x: Int, y: Int) {
   claim given.nth(given.count + x - next.x + loops.x_limit * (y - next.y))
     == loops.at(next).moved(loops.b, y - next.y).moved(loops.a, x - next.x)
 
-  mul_nonnegative(loops.z_limit, next.t)
-  mul_nonnegative(loops.y_limit, loops.plane_number(next))
   spot_has_piece(given, Spot { ..next, x, y })
 }
 
@@ -152,16 +143,8 @@ proof fn row_follows_last(given: Pattern, rows: Int, ahead: Int) {
     == given.nth(given.count + ahead - width).moved(between.step, 1)
 
   (x, y) = ((given.next[0] + ahead) % width, given.next[1] + (given.next[0] + ahead) / width)
-  quotient_bound(given.next[0] + ahead, width, rows + 1)
   piece_is_ahead(given, x, y)
   piece_is_ahead(given, x, y - 1)
-}
-
-proof fn nest_row_follows_last(nest: Nest, number: Int) {
-  require number >= nest.count
-  claim nest.nth(number) == nest.nth(number - nest.count).moved(nest.starts.step, 1)
-
-  index_splits(number / nest.count - 1, number % nest.count, nest.count)
 }
 
 proof fn rows_repeat(given: Pattern, nest: Nest, done: Int, rows: Int, pieces: Int) {
@@ -179,7 +162,6 @@ proof fn rows_repeat(given: Pattern, nest: Nest, done: Int, rows: Int, pieces: I
   if pieces > 0 {
     rows_repeat(given, nest, done, rows, pieces - 1)
     row_follows_last(given, rows, pieces - 1)
-    nest_row_follows_last(nest, done + pieces - 1)
   }
 }
 
@@ -197,9 +179,7 @@ proof fn header_is_next(before: Pattern, after: Pattern) {
   (period, frames) = (before.layer_size() + 1, before.next[before.outer])
   prove before.count == period * frames and period > 1
   numbering.counter_is_unique(0, period, frames)
-  prove every number in 0..before.count { after.nth(number) == before.nth(number) } by {
-    quotient_bound(number, period, frames)
-  }
+  prove every number in 0..before.count { after.nth(number) == before.nth(number) }
 }
 
 proof fn first_frame_is_unchanged(before: Pattern, after: Pattern) {
@@ -209,9 +189,6 @@ proof fn first_frame_is_unchanged(before: Pattern, after: Pattern) {
   claim after.starts_like(before, before.count)
 
   prove before.count == after.order().period
-  prove every number in 0..before.count { after.nth(number) == before.nth(number) } by {
-    numbering.counter_is_unique(number, before.count, 0)
-  }
 }
 
 // A piece before the start of a layer is in an earlier layer.
@@ -227,9 +204,6 @@ proof fn is_in_earlier_layer(given: Pattern, spot: Spot) {
     2 => spot.z < next.z and spot.t == 0
     else => spot.t < next.t
   }
-
-  prove given.outer < 1 or loops.row_number(spot) < loops.row_number(next)
-  prove given.outer < 2 or loops.plane_number(spot) < loops.plane_number(next)
 }
 
 // Patterns whose piles start alike do so with their headers too.
@@ -242,10 +216,6 @@ proof fn piles_start_alike(before: Pattern, after: Pattern, count: Int) {
   require every number in 0..count { these.loops.nth(number) == those.loops.nth(number) }
 
   claim after.starts_like(before, before.count)
-
-  prove every number in 0..before.count { after.nth(number) == before.nth(number) } by {
-    if number < these.period { numbering.counter_is_unique(number, these.period, 0) }
-  }
 }
 
 proof fn first_layer_is_unchanged(before: Pattern, after: Pattern) {
@@ -279,12 +249,9 @@ proof fn new_side_changes_nothing(before: Pattern, after: Pattern) {
   (these, those) = (before.order().loops, after.order().loops)
   count = these.number(spot_of(before.next))
   prove every number in 0..count { these.nth(number) == those.nth(number) } by {
-    numbering.number_has_spot(these, number)
     is_in_earlier_layer(before, these.spot(number))
     numbering.spot_has_number(those, these.spot(number))
   }
-
-  piles_start_alike(before, after, count)
 }
 
 // ## Handing pieces back
@@ -344,12 +311,10 @@ proof fn number_has_piece(given: Pattern, number: Int, in_pile: Int) {
   claim in_pile >= 0 and order.loops.reach(spot) and given.nth(number) == order.loops.at(spot)
   claim order.loops.number(spot) + given.headers_before(spot) == number
 
-  numbering.steps_split(number, order.period)
   numbering.number_has_spot(order.loops, in_pile)
   spot_has_piece(given, spot)
   if given.is_framed {
     (size, frame) = (given.layer_size(), given.headers_before(spot) - 1)
-    spot_is_in_its_frame(given, spot)
     numbering.counter_is_unique(in_pile - size * frame, size, frame)
     numbering.counter_is_unique(counter(number, size + 1) - 1, size, laps(number, size + 1))
   }
@@ -359,14 +324,6 @@ proof fn header_starts_frame(order: Order, number: Int) {
   require number >= 0 and order.headers is not none
   claim order.headers_in(number + 1)
     == order.headers_in(number) + Int(counter(number, order.period) == 0)
-
-  (place, frame) = (counter(number, order.period), laps(number, order.period))
-  numbering.steps_split(number, order.period)
-  if place > 0 {
-    numbering.counter_is_unique(place - 1, order.period, frame)
-  } else if number > 0 {
-    numbering.counter_is_unique(order.period - 1, order.period, frame - 1)
-  }
 }
 
 proof fn headers_come_apart(given: Pattern, count: Int, piece: Piece) {
@@ -382,7 +339,6 @@ proof fn headers_come_apart(given: Pattern, count: Int, piece: Piece) {
   if count > 0 {
     headers_come_apart(given, count - 1, piece)
     if order.headers is not none { header_starts_frame(order, count - 1) }
-    numbering.steps_split(count - 1, order.period)
     prove counter(count - 1, order.period) == 0 or headers < count
   }
 }
@@ -404,7 +360,6 @@ proof fn plane_has_next_pieces(given: Pattern, spot: Spot, width: Int, rows: Int
 
   last = Spot { ..spot, x: spot.x + width - 1, y: spot.y + rows - 1 }
   prove loops.number(last) + 1 == loops.number(spot) + rows * width
-  numbering.spot_has_number(loops, spot)
   spot_has_piece(given, spot)
   spot_has_piece(given, last)
 }
@@ -420,7 +375,6 @@ proof fn whole_layers_have_first_pieces(given: Pattern, piece: Piece) {
     numbering.counter_is_unique(order.period - 1, order.period, given.next[given.outer] - 1)
   }
 
-  prove order.headers_in(given.whole_size()) == given.whole_header_count()
   headers_come_apart(given, given.whole_size(), piece)
   numbering.pile_is_in_order(order.loops, sides[0], sides[1], sides[2], sides[3].count, piece)
 }
@@ -450,8 +404,6 @@ pub proof fn nest_is_in_tally(given: Pattern, nest: Nest, start: Int, row: Int, 
   if column > 0 {
     nest_is_in_tally(given, nest, start, row, column - 1)
     index_splits(row, column - 1, nest.count)
-    prove given.nth(count - 1)
-      == point(nest.starts.first).moved(nest.starts.step, row).moved(nest.step, column - 1)
   } else if row > 0 {
     nest_is_in_tally(given, nest, start, row - 1, nest.count)
   }

@@ -54,7 +54,6 @@ proof fn inner_sides_commute(first: Point, a: Side, b: Side, c: Side, those: [Si
   claim are_alike(first, [a, b, c, those[3]], those)
 
   (d, n) = (those[3].step, those[3].count)
-  prove every side in [a, b, c] { those.count_of(side) == [a, b, c, those[3]].count_of(side) }
   inner_sides_swap(first, a, b, c, d, n)
   inner_sides_swap(first, b, c, a, d, n)
   inner_sides_swap(first, c, a, b, d, n)

@@ -36,9 +36,6 @@ spec fn Contents.is_even(self, region: Region, cells: Int, length: Int) -> Bool 
 proof fn row_is_in_period(layer: Layer, block: Region, rows: [Region]) {
   require layer.regions.has(block) and is_row(rows, block.inner)
   claim rows[0].offset + rows.size * (rows[0].end - rows[0].offset) <= block.offset + block.period
-
-  prove layer.contents().is_sound(block)
-  prove block.inner.has(rows[rows.size - 1])
 }
 
 // A level finds the block that has an offset, and the offset's period and place in that block.
@@ -63,20 +60,16 @@ proof fn level_finds_block(
   if level.part(offset - origin) is some(own) {
     (size, period, periods) = (blocks[0].end - blocks[0].offset, level.period, level.periods)
     if blocks.size == 1 {
-      quotient_bound(offset - blocks[0].offset, period, periods)
       prove own.block == 0
     } else {
       prove size == periods * period
       quotient_bound(offset - blocks[0].offset, period, blocks.size * periods)
-      quotient_bound(own.number, periods, blocks.size)
       mul_monotonic(own.number % periods + 1, periods, period)
     }
 
     region = blocks[own.block]
     prove offset - region.offset == own.number % periods * period + own.rest
     index_splits(own.number % periods, own.rest, period)
-    prove region.offset <= offset < region.end
-    if regions.find(region) is some(index) { region_has_places(contents, regions, index) }
   }
 }
 
@@ -97,9 +90,6 @@ proof fn even_region_has_place(
     region.number_at(offset),
     region.in_first(offset),
   )
-
-  quotient_bound(rest, length, cells)
-  prove contents.has(region.first + rest / length, region.in_first(offset))
 }
 
 // Whether a cell would have its bytes where the layer does, as a lattice's next.

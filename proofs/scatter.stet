@@ -28,7 +28,6 @@ pub proof fn spare_bytes_are_ignored(packed: [u8], longer: [u8], bits: Bits, cou
   prove every at in 0..count {
     number_at(longer, at * bits, bits) == number_at(packed, at * bits, bits)
   } by {
-    mul_monotonic(at + 1, count, bits)
     low_bits.slice_has_same_number(longer, 0, packed.size, at * bits, bits)
   }
 }

@@ -42,7 +42,6 @@ proof fn columns_split(nest: Nest, from: Int, to: Int) {
 
   (first, rows) = (point(nest.starts.first), nest.starts)
   tally.plane_transposes(first, nest.step, to, rows.step, rows.count)
-  tally.plane_transposes(first, nest.step, from, rows.step, rows.count)
   tally.plane_transposes(first.moved(nest.step, from), nest.step, to - from, rows.step, rows.count)
   tally.plane_splits(first, rows.step, rows.count, nest.step, from, to)
 }

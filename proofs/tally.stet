@@ -138,8 +138,6 @@ pub proof fn transposes(first: Point, a: Step, l: Int, b: Step, m: Int) {
   } by {
     block_swaps_inner(first, a, l, b, m, c, n)
   }
-
-  plane_transposes(first, a, l, b, m)
 }
 
 pub proof fn reverses_rows(first: Point, a: Step, back: Step, l: Int, b: Step, m: Int) {
