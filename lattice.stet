@@ -4,6 +4,8 @@
 // the processor gets on to the caller's next reads while it waits, so every one here counts. That's
 // why the numbers are narrow. A file whose numbers don't fit just has no lattice.
 
+part proofs/lattice
+
 import ./device { Run }
 import ./location { Location, shown }
 import ./seam
@@ -139,51 +141,4 @@ pub inline fn Lattice.read(self, runs: [Run], offset: Size, edit out: [u8]) -> B
 inline fn Cell.bytes(self, runs: [Run], frame: Count, shift: Int, size: Size) -> [u8] {
   address = @address + shift + frame * @outer_step
   runs[@worker].bytes[address..address + size]
-}
-
-proof fn piece_is_in_period(rest: Int, period: Width, length: Width) {
-  spec end = rest + length - rest % length
-
-  require 0 <= rest < period and period % length == 0
-
-  claim end == period or end + length <= period
-}
-
-// The bytes after one that's `rest` into its period are in its piece, and then in the next cell's.
-proof fn next_bytes_are_near(given: Lattice, offset: Int, rest: Int, size: Int) {
-  spec period = given.inner?.period else given.outer.period
-
-  require offset + size <= given.outer.start + given.outer.size
-  require given.outer.part(offset) is some(frame)
-    and if given.inner is some(level) {
-      level.part(frame.rest)?.rest == rest and frame.rest + size <= level.start + level.size
-    } else {
-      frame.rest == rest
-    }
-
-  require given.is_even()
-
-  claim every at in 0..min(size, period - rest) {
-    hit(given.outer, given.inner, given.length, offset) is some(first)
-      and (first.skipped + at >= 2 * given.length
-        or hit(given.outer, given.inner, given.length, offset + at)
-          == first.later(at, given.length))
-  } by {
-    (outer, length) = (given.outer, given.length)
-    in_frame = (offset - outer.start) % outer.period
-    index_splits((offset - outer.start) / outer.period, in_frame + at, outer.period)
-
-    if length <= rest % length + at < 2 * length {
-      index_splits(rest / length + 1, rest % length + at - length, length)
-    }
-  }
-}
-
-spec fn Hit.later(self, bytes: Int, length: Int) -> Hit {
-  skipped = @skipped + bytes
-  if skipped < length {
-    Hit { ..self, skipped }
-  } else {
-    Hit { ..self, cell: @cell + 1, skipped: skipped - length }
-  }
 }

@@ -1,7 +1,7 @@
 // The merged index for a stretch of the file that scatters cover. It's cut into slots of one
 // length, and a table says whose piece wins each.
 
-part rostering
+part rostering, proofs/rostering
 
 import ./device { Run }
 import ./entry { Length, Piece, Sequence }
