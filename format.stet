@@ -57,6 +57,7 @@ pub spec fn Index.tally(self, run: [u8], piece: Piece) -> Int {
 
 pub type Encoder {
   pub readonly bytes: List<u8> = [],
+  pub readonly count: Int = 0,
   previous: Piece = origin,
   stored: ProofOnly<List<Stored>> = proof_only([]),
 }
@@ -78,6 +79,7 @@ pub fn Encoder.add(edit self, nest: Nest) {
 
   put_nest(edit @bytes, @previous, nest)
   @previous = nest.starts.first
+  @count += 1
   @stored = proof_only(@stored + [:nest(nest)])
 }
 
@@ -105,6 +107,7 @@ pub fn Encoder.add_scatter(edit self, first: Piece, gaps: [Size]) {
   scatter.pack(gaps, bits, edit @bytes)
   @previous = first
   spec packed = Packed { first, count: gaps.size + 1, bits, gaps: @bytes[gaps_at..] }
+  @count += 1
   @stored = proof_only(@stored + [:scatter(packed)])
 }
 

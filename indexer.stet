@@ -277,21 +277,18 @@ pub fn Indexer.finish(take self) -> Encoder {
   corrected = @ending_with_correction(last)
   @add_stride(last)
   whole = @drain()
-  if corrected is some(index) and index.bytes.size < whole.bytes.size { index } else { whole }
+  is_better = corrected.count <= whole.count or corrected.bytes.size < whole.bytes.size
+  if is_better { corrected } else { whole }
 }
 
-// The last piece may be a correction that just happens to go on with a stride, and would make the
-// last frame differ from the others. This returns the index that keeps it apart.
-fn Indexer.ending_with_correction(self, last: Entry) -> Encoder? {
+// The last piece may be a correction that hides a short cycle, or just happens to go on with a
+// stride and makes the last frame differ. This returns the index that keeps it apart.
+fn Indexer.ending_with_correction(self, last: Entry) -> Encoder {
   require @framer is none and @streak.count == 0
-  claim if result is some(index) {
-    every piece: Piece { index.tally(piece) == @tally(piece) + last.tally(piece) }
-  }
-
-  if last.count == 1 { return none }
+  claim every piece: Piece { result.tally(piece) == @tally(piece) + last.tally(piece) }
 
   var indexer = copy self
-  indexer.add_stride(last.slice(0, last.count - 1))
+  if last.count > 1 { indexer.add_stride(last.slice(0, last.count - 1)) }
   var encoder = indexer.drain()
   encoder.add(Nest.of(Entry { first: last.last() }))
   encoder

@@ -223,3 +223,49 @@ test "a correction that goes on with two tangled frames costs at most 20" {
   correction = Write { worker: 0, offset: 304, bytes: [1], sequence: 3 }
   expect index_of(drawn, writes + [correction]).extents <= index_of(drawn, writes).extents + 20
 }
+
+// So few pieces only count as a cycle if they're all that the worker has written.
+test "a correction of another length doesn't hide the cycle of three short frames" {
+  first: List<Part> = [
+    Part { offset: 0, length: 1, count: 5, step: 2 },
+    Part { offset: 9, length: 1 },
+    Part { offset: 12, length: 2 },
+    Part { offset: 14, length: 2, count: 4, step: 4 },
+    Part { offset: 29, length: 1, count: 4, step: 2 },
+  ]
+
+  second: List<Part> = [
+    Part { offset: 1, length: 1, count: 4, step: 2 },
+    Part { offset: 10, length: 2 },
+    Part { offset: 16, length: 2, count: 3, step: 4 },
+    Part { offset: 30, length: 1, count: 3, step: 2 },
+  ]
+
+  drawn = Trajectory {
+    workers: [first, second],
+    spacing: 37,
+    frame_sequence_step: 15,
+    write_sequence_step: 1,
+  }
+
+  writes = drawn.writes(3)
+  correction = Write { worker: 0, offset: 26, bytes: List.filled(300, u8(1)), sequence: 14 }
+  expect index_of(drawn, writes + [correction]).extents <= index_of(drawn, writes).extents + 20 * 2
+}
+
+test "a correction is kept apart if that takes more bytes but no more entries" {
+  parts: List<Part> = [
+    Part { offset: 94, length: 1, count: 3, step: 2 },
+    Part { offset: 84, length: 1 },
+    Part { offset: 98, length: 1, count: 3, step: 3 },
+    Part { offset: 82, length: 1 },
+    Part { offset: 94, length: 1, count: 4, step: 2 },
+    Part { offset: 102, length: 1, count: 3, step: 3 },
+    Part { offset: 80, length: 1 },
+  ]
+
+  drawn = Trajectory { workers: [parts], spacing: 24 }
+  writes = drawn.writes(4)
+  correction = Write { worker: 0, offset: 124, bytes: [1], sequence: 7 }
+  expect index_of(drawn, writes + [correction]).extents <= index_of(drawn, writes).extents + 20
+}
