@@ -25,3 +25,4 @@
 - `read_into` leaves the part of its buffer that's past the end of the file as it was.
 - A run has no fixed capacity, and the workers of one file may use different block sizes.
 - Nothing can be read from a run until its worker closes it, and a closed run can't be reopened for more writes.
+- A made-up run whose scatters aren't in the order of their data is refused as damaged. Its other pieces may share data, and then a tie between two of those may go to either.

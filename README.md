@@ -65,11 +65,13 @@ The merged index stays compressed too. Where strides repeat, only one period is 
 
 | A correction | Its extents |
 |-|-|
-| One piece, written after the worker's frames | Usually 1 in all, or about 1 for each piece under it if it wins only some bytes |
-| One that happens to go on with the worker's last stride, one of three or more that a worker spaces evenly, or one that's longer than both 4 KB and a frame | Up to about two frames' worth |
+| One piece, written after the worker's frames | Usually 1 in all, or up to about 10 for each worker if it wins only some bytes, or is longer than both 4 KB and a frame |
+| One that happens to go on with the worker's last stride, or one of three or more that a worker spaces evenly | Up to about two frames' worth |
 | One that's written among the worker's frames, which moves the rest of its data | Two frames' worth, or up to five near the file's ends |
 
-A frame's worth is an extent for each worker and part, and each plane of a block is a part. So with a header and an array, or two arrays, each of those is under 20 for each worker. In any trajectory, a single piece after the worker's frames costs at most 20 for each worker. So does one as long as a row, after frames of grids. The only known exceptions are a few trajectories in a million drawn, whose parts overlap, and they have cost up to 30. With many short arrays and few workers, a broken frame may be kept piece by piece. A frame that's different, such as one with no header, costs the same as a correction among the frames. Among frames of several grids, either can cost far more, as the list below says.
+A frame's worth is an extent for each worker and part, and each plane of a block is a part. So with a header and an array, or two arrays, each of those is under 20 for each worker. In any trajectory, a single piece after the worker's frames costs at most 20 for each worker. So does one as long as a row, after frames of grids. That's tested and not proved, and no exception is known. With many short arrays and few workers, a broken frame may be kept piece by piece. A frame that's different, such as one with no header, costs the same as a correction among the frames. Among frames of several grids, either can cost far more, as the list below says.
+
+If sharing out the bytes of corrections would take more than 10 extents for each worker, they're **kept whole**, as one extent each, and every read compares them with the pieces under them. The file then keeps its entries in memory too. Reading 100 MB of such a correction, over pieces of 24 bytes, takes about 140 ms, which is 15 times as long as usual.
 
 **These still don't collapse,** though they read back right:
 - Uneven sequence numbers, or frames that are unevenly spaced or change their shape, cost entries for each piece or frame.
@@ -91,18 +93,37 @@ bench/load.stet has 512 workers write each of four files on four cores. It then 
 Small reads are quickest through `read_into` with an array, in a scatter or where pieces of one length repeat with no gaps. Elsewhere, as in a grid that doesn't divide evenly, they take two or more times as long, and ten times among millions of irregular pieces. bench/main.stet times other patterns, in a file of as many MiB as its argument says. Its 4 million pieces with irregular sequence numbers take 1.6 s to open.
 
 ## What's proved
+These are about calls that return. Only decoding is proved not to panic.
+
+**Writing**
 - Writing is sequential. A run holds only whole blocks, a written block never changes, and each write's bytes go right after those of the last.
 - A write is refused exactly when it's out of range, and then it changes nothing.
-- A stride takes a piece, or a row or a layer of them, only if it reproduces the offsets, lengths and sequence numbers exactly, and that leaves its earlier pieces as they were. The nested loops that a worker begins with, such as its frames of grids, are followed another way. There it's proved that a row which is compared with the loops fits only if they give exactly its pieces, and the rest is only tested.
-- A scatter takes a piece only if it has the same length and sequence number, and notes the gap from the last one exactly.
-- When two writes are compared, the later sequence number wins, and ties are broken consistently.
+- If a closed run's index is accepted, it has each piece that was written exactly once, with its offset, length, sequence number and place in the run, and it has no others. That covers every stage from `write` to decoding: frames and their headers, strides, cycles, scatters and their packed gaps, cutting, and the second index that closing tries. That it's accepted is only tested.
+
+**Opening**
 - Decoding a run never panics, whatever its bytes, and an index that's accepted points only into that run's data.
+- A file opens only if every run decodes. The check of their trailers passes only if each worker has exactly one run.
+- When two writes are compared, the later sequence number wins, then the higher worker, and then that worker's later write.
+- Reversing or transposing an entry keeps its pieces, and so does putting a stack back together or in file order. So does cutting either into strides, if no piece overlaps the next along any side. Trimming a series that overlaps itself makes up no byte, and drops only those that another of its pieces has with as good a rank.
+- Among single pieces, each byte goes to the best one that covers it.
+- Scattered pieces that line up are numbered in the order of who wins, and entering one in its slot leaves the larger number there.
+- Resolving overlaps among strides always ends.
+
+**Reading**
+- Every read gives the bytes that the merged index points to, and zeros where it has none. That holds for every way of reading: the short cuts for small reads, columns, tiles, several cores, and skipping the zeroing. It leaves out the bytes under a correction that's kept whole.
+- `read` stops at the file's size, and `read_into` leaves the part of its buffer that it didn't fill as it was.
+
+## What's checked at run time
+A bug in any of these would panic, and not give a wrong file.
+- Pieces that are handed back from a worker's first loops come in order, wherever a stride is made of them.
+- The merged index is in order, and has no gaps where it says that it has none. Scatters are in order of precedence before they're numbered. Each open checks these.
+- The indexes and sums that the compiler couldn't prove.
 
 ## What's only tested
-- That the file reads back right. Getting every piece into the index, cutting layers into entries, storing those, putting them back together, merging, resolving overlaps, the short cuts for reading and the zeros in gaps are compared with a plain flat buffer, on generated writes. That code's indexes and sums are checked at run time.
-- That a worker's first loops keep every piece's offset, length and precedence. Counting through them, taking the rest of a plane at once, cutting them into entries and handing back those that aren't regular are compared with the pieces that were written, on drawn loops.
-- That regular checkpoints, grids, frames of grids, matrices, trajectories and scatters have small indexes, up to 61 million pieces from 512 workers, and what corrections cost. The bounds for grids, frames of grids and matrices are also tested on drawn shapes. The time to open is only measured.
-- That runs which the first version saved still read the same.
-- That a missing, repeated or unfinished run is refused, and so is an index with any bit flipped.
+- **That the merged index has the winner of each byte, and the file's size.** The steps above are proved, but not the whole. Sweeping through strides, finding their repetitions, trimming every row of an entry alike, sharing scatters among cores, weighing strides, scatters and single pieces against each other, and reading a correction that's kept whole are compared with a plain flat buffer, on generated writes.
+- That regular checkpoints, grids, frames of grids, matrices, trajectories and scatters have small indexes, up to 61 million pieces from 512 workers, and what corrections cost. The bounds for corrections, grids, frames of grids and matrices are also tested on drawn shapes. The time to open is only measured.
+- That runs which each of five earlier versions saved still read the same. tests/saved/ has their strides, trajectories, scatters, grids and frames of grids.
+- That an unfinished run is refused, and so is an index with any bit flipped.
+- That a made-up run with a right checksum is refused, or else opens without a panic and reads as its entries say. The drawn ones share data among their pieces, and reach the largest offsets and sequence numbers.
 
 The checksum covers the index and not the data, so that opening needn't read the data. Runs don't name their file, so keep those of different files apart. The layout of a run is at the top of format.stet. Versions from before scatters refuse a run that has one, as damaged.
