@@ -2,6 +2,7 @@
 
 ## Open questions about the spec
 - **Are frames of several grids still regular if a worker writes something else before or among them,** such as a header for the whole file? Here they aren't: the bound covers frames that are each worker's first writes. Others read back right, but can cost an extent for almost every piece, as README.md says.
+- **Does rule 8 cover a correction that's many frames long, even if that slows reading it?** Here it does. One that wins a different part of each frame is kept whole, and its bytes take about 15 times as long to read.
 
 ## Rules that must always hold
 1. Each byte that I read is from the write with the latest sequence number that covered it.
