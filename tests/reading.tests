@@ -221,6 +221,19 @@ test "a saved run that has lost its end, or has a damaged index, doesn't open" {
   expect load(damaged) fails :damaged_index(0)
 }
 
+test "an unfinished run doesn't open, though its last write was an idle worker's saved run" {
+  var crashed = Writer.new(0, 1, block_size: 16)
+  crashed.write(0, "x".repeat(32), 0)
+  crashed.write(32, write_runs([], 1)[0].bytes, 0)
+  expect File.open([crashed.run()]) fails :damaged_index(0)
+}
+
+test "a run that was saved after an older one doesn't open as the older one" {
+  older = write_runs([write(0, 0, "old", 0)], 1)[0].bytes
+  newer = write_runs([write(0, 0, "new", 0)], 1)[0].bytes
+  expect load(older + newer) fails :damaged_index(0)
+}
+
 // The pieces are narrow or wide, of one size or several, and may leave gaps.
 test "reads of many periods of any columns are as the plain version says" (seed: u64) {
   var rng = random.new(seed), writes = List<Write>(), period = 0
