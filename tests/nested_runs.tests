@@ -1,0 +1,39 @@
+// Runs whose data has other runs in it, as an archive of checkpoints does.
+
+import manywriters { File, Run, Writer }
+import random
+
+import ./model { Write, write_runs }
+
+// The runs have only a few shapes, so that one's index often fits another's trailer.
+fn any_saved_run(edit rng: random.Rng, block_size: Int) -> List<u8> {
+  writes = List.filled_by(rng.below(3), at => {
+    Write { worker: 0, offset: 5 * at, bytes: rng.bytes(3), sequence: 1 }
+  })
+
+  write_runs(writes, 1, block_size)[0].bytes
+}
+
+test "a run that holds other runs opens whole, and not when it's cut short" (seed: u64) {
+  var rng = random.new(seed), contents = List<u8>(), inner_end: Int? = none
+  block_size = [1, 4, 16][rng.below(3)]
+  var writer = Writer.new(0, 1, block_size)
+  for at in 0..rng.between(1, 4) {
+    is_run = rng.chance(0.7)
+    bytes = if is_run { any_saved_run(edit rng, block_size) } else { List.filled(16, u8('x')) }
+    writer.write(contents.size, bytes, 1)
+    contents.extend(bytes)
+
+    // Cut here, it has the very bytes of the run that it begins with. No reader can tell those
+    // apart.
+    if is_run and at == 0 { inner_end = contents.size }
+  }
+
+  closed = writer.close()
+  expect File.open([closed]).read(0, contents.size + 1) == contents
+
+  for size in 0..closed.bytes.size by block_size {
+    cut = Run.from_bytes(copy closed.bytes[..size], block_size) else panic("whole")
+    if size != inner_end { expect File.open([cut]) fails _ }
+  }
+}
