@@ -215,6 +215,10 @@ pub fn decode(run: [u8]) -> Index fails Fault {
   index = run[trailer.data_size..index_end]
   if run.load_le32(body_size + fields_size) != checksum(index, fields) { fail :damaged }
 
+  // Another run's trailer may fit this one's index, and an idle worker's fits any run. Then the
+  // bytes that it doesn't account for are here.
+  if (run[index_end..body_size].max() else 0) != 0 { fail :damaged }
+
   decode_index(run, trailer) catch cursor.Error(_) { fail Fault.damaged }
 }
 
