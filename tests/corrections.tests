@@ -33,3 +33,36 @@ test "atoms that are corrected as x, y and z cost an extent for each of those" {
 
   expect extents_of(writes, 32) <= 32 + 3 * 200
 }
+
+// Each starts in a row of its own. Its pieces are neighbors, or a row, a frame or any distance
+// apart, and they go up or down the file. They may win, tie or lose.
+fn any_corrections(edit rng: random.Rng, drawn: Trajectory, frames: Int) -> List<Write> {
+  workers = drawn.workers.size
+  (atoms, usual) = (frames * drawn.spacing / atom_size, rng.between(3, 6))
+  var rows = List.filled_by(atoms / workers - 6, row => row), writes = List<Write>()
+  rng.shuffle(edit rows)
+  for row in rows[..300] {
+    first = row * workers + rng.below(workers)
+    count = if rng.chance(0.9) { usual } else { rng.between(3, 6) }
+    widest = (atoms - 1 - first) / (count - 1)
+    step = min(trajectory.one_of(edit rng, [1, 1, workers, atoms / frames, atoms]), widest)
+    (worker, sequence) = (rng.below(workers), frames + rng.below(2 * frames))
+    var pieces = List.filled_by(count, at => {
+      Write { worker, offset: (first + at * step) * atom_size, bytes: rng.bytes(3), sequence }
+    })
+
+    if rng.chance(0.2) { pieces.reverse() }
+    writes.append(pieces)
+  }
+
+  writes
+}
+
+test "hundreds of short corrections cost at most an extent for each of their pieces" (seed: u64) {
+  var rng = random.new(seed)
+  (workers, frames) = (rng.between(2, 24), trajectory.one_of(edit rng, [1, 2, 5, 30]))
+  drawn = dealt(workers, rng.between(600, 800) / frames)
+  (writes, corrections) = (drawn.writes(frames), any_corrections(edit rng, drawn, frames))
+  allowed = extents_of(writes, workers) + corrections.size
+  expect extents_of(writes + corrections, workers) <= allowed
+}
