@@ -235,6 +235,20 @@ pub fn Layer.each_piece(self, strides: [Stride], from: Int, to: Int, visit: fn(I
   }
 }
 
+// Returns where the innermost period around a byte starts, if the layer has that byte and repeats
+// there.
+pub fn Layer.period_start(self, offset: Int) -> Int? {
+  if @find(@regions, offset, offset + 1).1 is none { none } else { start_in(@regions, offset) }
+}
+
+fn start_in(regions: [Region], offset: Int) -> Int? {
+  region = try regions.get(regions.partition_point(each => each.end <= offset))
+  if region.is_plain() { return none }
+
+  shift = (offset - region.offset) / region.period * region.period
+  (start_in(region.inner, offset - shift) else region.offset) + shift
+}
+
 // Returns how far the extent or the gap at an offset goes on, up to `limit`, and which it is.
 fn Layer.find(self, regions: [Region], offset: Int, limit: Int) -> (Int, Size?) {
   region = regions.get(regions.partition_point(each => each.end <= offset))

@@ -1,6 +1,7 @@
 // The merged index of an open file. Stray writes are laid over the rest of it, so that they don't
 // cut a repetition in two.
 
+import ./corrections
 import ./device { Run }
 import ./disputes { Disputes }
 import ./format { Index }
@@ -79,7 +80,8 @@ pub fn Layout.merge(take indexes: List<Index>, runs: [Run]) -> Layout {
   singles.reserve_exact(indexes.sum(index => index.nests.size))
   scatters.reserve_exact(indexes.sum(index => index.scatters.size))
   steps = restacking.steps_of(indexes)
-  allowance = max_cost * indexes.size
+  workers = indexes.size
+  allowance = max_cost * workers
   for worker, index in take indexes {
     for scatter in index.scatters { scatters.push(Scattered { worker, scatter }) }
     for nest in index.nests {
@@ -90,6 +92,7 @@ pub fn Layout.merge(take indexes: List<Index>, runs: [Run]) -> Layout {
   }
 
   for at, edit each in regular { each.number = at + 1 }
+  corrections.take_out(edit regular, edit singles, workers)
   rosters = roster.merge(scatters, runs, edit singles)
   var longest_stray = longest_step(regular, rosters)
   sort_out(edit regular, edit singles, longest_stray)

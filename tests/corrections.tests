@@ -66,3 +66,27 @@ test "hundreds of short corrections cost at most an extent for each of their pie
   allowed = extents_of(writes, workers) + corrections.size
   expect extents_of(writes + corrections, workers) <= allowed
 }
+
+// They cut across the atoms, so each piece may win all its bytes, some or none.
+test "short corrections that don't line up read back as the plain version says" (seed: u64) {
+  var rng = random.new(seed)
+  (workers, frames) = (rng.between(2, 12), rng.between(1, 5))
+  drawn = dealt(workers, 600 / frames)
+  corrections = any_corrections(edit rng, drawn, frames).map(write => {
+    Write { ..write, offset: write.offset + 1, bytes: write.bytes + write.bytes }
+  })
+
+  _ = expect_same_as_plain(drawn.writes(frames) + corrections, workers, seed)
+}
+
+test "rows that every worker writes again cost two extents for each worker, not one a piece" {
+  var writes = dealt(8, 3000).writes(1)
+  for at in 0..70 {
+    start = (30 * at + at * at % 7) * 8 * atom_size
+    for write in dealt(8, 10 + at % 5).writes(1) {
+      writes.push(Write { ..write, offset: start + write.offset, sequence: 2 + at * at })
+    }
+  }
+
+  expect extents_of(writes, 8) <= 8 + 70 * 2 * 8
+}

@@ -1,0 +1,67 @@
+// Finds corrections that were written as a few evenly spaced pieces, such as an atom's x, y and z.
+//
+// Each is a stride, and one that's left among the others cuts their repetition in two. That takes
+// an extent for each of them, where laying it over them takes one for each of its own pieces.
+
+import ./entry
+import ./layer { Layer }
+import ./strays { Stray }
+import ./stride { Stride }
+
+// Fewer cuts than this cost too little to look for.
+const min_cuts = 64
+
+// A cut costs about an extent for each worker. With few workers it's still worth this many pieces,
+// since a correction's pieces may be far apart, and every search between them has to visit it.
+const min_worth = 32
+
+// How many times shorter than the longest stride a correction is, at least.
+const min_ratio = 16
+
+// How many short strides are looked at, to see whether any lie over the others at all.
+const samples = 16
+
+// Moves the pieces of such corrections from `strides` to `singles`.
+pub fn take_out(edit strides: List<Stride>, edit singles: List<Stray>, workers: Size) {
+  longest = strides.map(each => each.piece_count()).max() else return
+  worth = min(max(workers, min_worth), longest / min_ratio)
+  cuts = find_cuts(strides, worth)
+  if cuts.size < min_cuts { return }
+
+  taken = Set.of(cuts.join([]))
+  var kept = List<Stride>()
+  for at, each in strides {
+    if not taken.has(at) {
+      kept.push(each)
+      continue
+    }
+
+    for index in 0..each.piece_count() {
+      singles.push(Stray { worker: each.worker, piece: each.piece(index) })
+    }
+  }
+
+  strides = kept
+}
+
+// Returns the positions of the short strides that start in each period of the long ones, unless
+// they have more than `worth` pieces between them. Then they're cheaper as they are, as when every
+// worker writes its part of a frame again.
+fn find_cuts(strides: [Stride], worth: Int) -> List<List<Int>> {
+  short = List.filled_by(strides.size, at => at).filter(at => strides[at].piece_count() <= worth)
+  if short.size < min_cuts { return [] }
+
+  var long = strides.filter(each => each.piece_count() > worth)
+  starts = List.filled_by(samples, at => strides[short[at * short.size / samples]].start())
+  if not starts.any(at => long.any(each => each.within(at, at + 1) is not none)) { return [] }
+
+  long.sort_by_int(each => each.start())
+  under = Layer.of_winners(long, entry.max_size, _ => true)
+  var by_period = Map<Int, List<Int>>()
+  for at in short {
+    period = under.period_start(strides[at].start()) else continue
+    by_period.get_or_insert(period, []).push(at)
+  }
+
+  by_period.values().filter(cut => cut.sum(at => strides[at].piece_count()) <= worth)
+}
