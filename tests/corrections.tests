@@ -90,3 +90,20 @@ test "rows that every worker writes again cost two extents for each worker, not 
 
   expect extents_of(writes, 8) <= 8 + 70 * 2 * 8
 }
+
+// The index stores them in pairs, whose two rows may be most of the file apart.
+test "hundreds of longer corrections cost at most two extents for each worker" (seed: u64) {
+  var rng = random.new(seed)
+  (workers, count) = (rng.between(4, 6), rng.between(33, 40))
+  var writes = dealt(workers, 10_000).writes(1), rows = List.filled_by(400, at => 25 * at)
+  rng.shuffle(edit rows)
+  for at, row in rows {
+    first = row * workers + rng.below(10 * workers)
+    for atom in first..first + count {
+      offset = atom * atom_size
+      writes.push(Write { worker: at % workers, offset, bytes: rng.bytes(3), sequence: 2 + at })
+    }
+  }
+
+  expect extents_of(writes, workers) <= workers + 400 * 2 * workers
+}
