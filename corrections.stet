@@ -65,3 +65,22 @@ fn find_cuts(strides: [Stride], worth: Int) -> List<List<Int>> {
 
   by_period.values().filter(cut => cut.sum(at => strides[at].piece_count()) <= worth)
 }
+
+// An index stores any two rows of one shape as a pair, however far apart they are, and every search
+// between them has to visit it. If there are many, this parts those that have a step of their own.
+// Two frames would share theirs.
+pub fn part_pairs(edit strides: List<Stride>) {
+  var uses = Map<Int, Int>()
+  for each in strides {
+    if each.pair_step() is some(step) { uses.increment(step) }
+  }
+
+  if uses.size < min_cuts { return }
+
+  for at in 0..strides.size {
+    if strides[at].pair_step() is some(step) and uses.get(step) == 1 {
+      strides.push(strides[at].row(1))
+      strides[at] = strides[at].row(0)
+    }
+  }
+}

@@ -91,6 +91,7 @@ pub fn Layout.merge(take indexes: List<Index>, runs: [Run]) -> Layout {
     restacking.add_strides(edit regular, worker, index.nests, steps)
   }
 
+  corrections.part_pairs(edit regular)
   for at, edit each in regular { each.number = at + 1 }
   corrections.take_out(edit regular, edit singles, workers)
   rosters = roster.merge(scatters, runs, edit singles)

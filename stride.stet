@@ -211,6 +211,9 @@ fn Stride.layer(self, index: Int) -> Stride {
   Stride { worker: @worker, nest: Stack { starts, bottom: @nest }.layer(index) }
 }
 
+// Returns a row of its first layer.
+pub fn Stride.row(self, index: Int) -> Stride { Stride.of(@worker, @nest.row(index)) }
+
 // How far apart the layers are, the rows, and the pieces of a row, where there are several.
 pub fn Stride.layer_step(self) -> Int? { step_of(@layer_outline()) }
 pub fn Stride.row_step(self) -> Int? { step_of(@nest.starts) }
