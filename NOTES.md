@@ -1,6 +1,9 @@
 # Notes
 
 ## Open questions about the spec
+- **Should a run begin with a header that names its file?** Here it doesn't, so rule 6 has a hole: an unfinished run whose only data is another saved run has that run's very bytes, and opens as it. Runs of two files with as many workers also open as one. A header would stop both, but `Writer.new` would need the name, and earlier versions couldn't open new runs.
+- **Should damaged data be noticed?** Here only the index has a checksum, so a flipped bit in the data reads back wrong with no error. A checksum for each block would slow writes and reads, and change the format.
+- **Should molecules of four or more atoms, with uneven owners, be a scatter?** Here they aren't, and open about 40 times slower than single atoms. As a scatter, large molecules would take more index than they do now.
 - **Are frames of several grids still regular if a worker writes something else before or among them,** such as a header for the whole file? Here they aren't: the bound covers frames that are each worker's first writes. Others read back right, but can cost an extent for almost every piece, as README.md says.
 - **Does rule 8 cover a correction that's many frames long, even if that slows reading it?** Here it does. One that wins a different part of each frame is kept whole, and its bytes take about 15 times as long to read.
 
@@ -26,4 +29,5 @@
 - `read_into` leaves the part of its buffer that's past the end of the file as it was.
 - A run has no fixed capacity, and the workers of one file may use different block sizes.
 - Nothing can be read from a run until its worker closes it, and a closed run can't be reopened for more writes.
+- A run that has anything but zeros between its index and its trailer is refused as damaged, as when one run is saved on the end of another.
 - A made-up run whose scatters aren't in the order of their data is refused as damaged. Its other pieces may share data, and then a tie between two of those may go to either.

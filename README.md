@@ -59,7 +59,7 @@ A **block-cyclic matrix** is regular if each worker has at least four blocks eac
 
 In a **trajectory,** each worker writes the same parts, up to eight, in the same order in every frame. A part is one piece, such as a header, or three or more evenly spaced pieces of one length. The frames are evenly spaced, and their sequence numbers are the same or step evenly. A part that happens to line up with its neighbor can cost another entry or two, and so can a few short series in turn among other writes.
 
-In a **scatter,** a worker writes 64 or more pieces of one length and one sequence number up the file, at uneven gaps that are multiples of that length. That's what it does if it owns atoms by where they are in space. Once the file is open, each such piece is an extent of only 4 bytes, as is each unwritten place among them. That holds as long as the workers' scatters line up, and fill an eighth of their stretch of the file. Otherwise each piece is an ordinary extent.
+In a **scatter,** a worker writes 64 or more pieces of one length and one sequence number up the file, at gaps that are multiples of that length, and that mostly differ from the one before. That's what it does if it owns single atoms, or molecules of up to three, by where they are in space. Once the file is open, each such piece is an extent of only 4 bytes, as is each unwritten place among them. That holds as long as the workers' scatters line up, fill an eighth of their stretch of the file, and don't write over it too often: 512 workers can do that up to 127 times. Otherwise each piece is an ordinary extent.
 
 The merged index stays compressed too. Where strides repeat, only one period is resolved and kept, and the same goes for the atoms inside that frame. So a checkpoint has about one extent for each worker, and a trajectory has one for each worker and part. Parts that overlap or cut across each other cost more, but that doesn't keep growing with the frames either. An extent takes 40 bytes, or 48 inside a frame and 56 inside a frame's plane, and 24 more in the most regular part of the file.
 
@@ -67,9 +67,12 @@ The merged index stays compressed too. Where strides repeat, only one period is 
 |-|-|
 | One piece, written after the worker's frames | Usually 1 in all, or up to about 10 for each worker if it wins only some bytes, or is longer than both 4 KB and a frame |
 | One that happens to go on with the worker's last stride, or one of three or more that a worker spaces evenly | Up to about two frames' worth |
+| A few evenly spaced pieces, such as an atom's x, y and z, in a file that has well over 100 such corrections | Usually 1 for each piece |
 | One that's written among the worker's frames, which moves the rest of its data | Two frames' worth, or up to five near the file's ends |
 
 A frame's worth is an extent for each worker and part, and each plane of a block is a part. So with a header and an array, or two arrays, each of those is under 20 for each worker. In any trajectory, a single piece after the worker's frames costs at most 20 for each worker. So does one as long as a row, after frames of grids. That's tested and not proved, and no exception is known. With many short arrays and few workers, a broken frame may be kept piece by piece. A frame that's different, such as one with no header, costs the same as a correction among the frames. Among frames of several grids, either can cost far more, as the list below says.
+
+A correction of a few pieces has up to 32, or one for each worker if that's more, and at most a sixteenth as many as the longest stride. So 10,240 atoms that are corrected as x, y and z, among 44 million from 512 workers, add 30,720 extents, and the file opens in about 10 ms. With as many corrections of 600 atoms each, it has 5 million extents and takes 8 s. **Write a correction as one piece where you can.**
 
 If sharing out the bytes of corrections would take more than 10 extents for each worker, they're **kept whole**, as one extent each, and every read compares them with the pieces under them. The file then keeps its entries in memory too. Reading 100 MB of such a correction, over pieces of 24 bytes, takes about 140 ms, which is 15 times as long as usual.
 
@@ -78,7 +81,8 @@ If sharing out the bytes of corrections would take more than 10 extents for each
 - A frame of more than 16 parts may cost entries for each frame. Between 9 and 16 usually collapse.
 - Any other frames of several grids may cost entries and extents for each frame, up to an extent for almost every piece. That includes frames with more than eight grids or with a footer, and those that a worker writes something else before or among, even one piece. The same goes for any other pattern that's nested four deep.
 - Pieces at uneven gaps cost an entry each if they come out of order, take turns among several arrays, or differ in length.
-- Strides that overlap with no common period cost an extent for each piece.
+- Molecules of four or more neighboring atoms at uneven gaps aren't a scatter. Each costs an extent and half an entry, so 10 million atoms in fours take 2.5 s to open.
+- Strides that overlap with no common period cost an extent for each piece. That includes zeroing the file in chunks before writing its frames.
 
 ## Speed
 bench/load.stet has 512 workers write each of four files on four cores. It then opens the file, reads it whole in reads of 4 MiB, and reads 24 bytes at a million random places. Build it with `stet build bench/load.stet -o tmp/load`. These are medians on a shared machine, which can take twice as long when it's busy.
@@ -102,16 +106,16 @@ These are about calls that return. Only decoding is proved not to panic.
 
 **Opening**
 - Decoding a run never panics, whatever its bytes, and an index that's accepted points only into that run's data.
-- A file opens only if every run decodes. The check of their trailers passes only if each worker has exactly one run.
+- A file opens only if every run decodes. The check of their trailers passes only if each worker has exactly one run. That a whole set of runs does open is only tested.
 - When two writes are compared, the later sequence number wins, then the higher worker, and then that worker's later write.
 - Reversing or transposing an entry keeps its pieces, and so does putting a stack back together or in file order. So does cutting either into strides, if no piece overlaps the next along any side. Trimming a series that overlaps itself makes up no byte, and drops only those that another of its pieces has with as good a rank.
-- Among single pieces, each byte goes to the best one that covers it.
+- Among single pieces, the one that's chosen for each byte is the best that covers it.
 - Scattered pieces that line up are numbered in the order of who wins, and entering one in its slot leaves the larger number there.
 - Resolving overlaps among strides always ends.
 
 **Reading**
 - Every read gives the bytes that the merged index points to, and zeros where it has none. That holds for every way of reading: the short cuts for small reads, columns, tiles, several cores, and skipping the zeroing. It leaves out the bytes under a correction that's kept whole.
-- `read` stops at the file's size, and `read_into` leaves the part of its buffer that it didn't fill as it was.
+- `read` stops at the file's size, and `read_into` leaves the part of its buffer that it didn't fill as it was. That `read_into` stops there too is only tested.
 
 ## What's checked at run time
 A bug in any of these would panic, and not give a wrong file.
@@ -120,10 +124,16 @@ A bug in any of these would panic, and not give a wrong file.
 - The indexes and sums that the compiler couldn't prove.
 
 ## What's only tested
-- **That the merged index has the winner of each byte, and the file's size.** The steps above are proved, but not the whole. Sweeping through strides, finding their repetitions, trimming every row of an entry alike, sharing scatters among cores, weighing strides, scatters and single pieces against each other, and reading a correction that's kept whole are compared with a plain flat buffer, on generated writes.
+- **That the merged index has the winner of each byte, and the file's size.** The steps above are proved, but not the whole. Sweeping through strides, finding their repetitions, trimming every row of an entry alike, sharing scatters among cores, cutting a piece down to the bytes that it wins, taking corrections apart, weighing strides, scatters and single pieces against each other, and reading a correction that's kept whole are compared with a plain flat buffer, on generated writes.
 - That regular checkpoints, grids, frames of grids, matrices, trajectories and scatters have small indexes, up to 61 million pieces from 512 workers, and what corrections cost. The bounds for corrections, grids, frames of grids and matrices are also tested on drawn shapes. The time to open is only measured.
 - That runs which each of five earlier versions saved still read the same. tests/saved/ has their strides, trajectories, scatters, grids and frames of grids.
-- That an unfinished run is refused, and so is an index with any bit flipped.
+- That an unfinished run is refused, apart from the case below, and so is an index with any bit flipped.
 - That a made-up run with a right checksum is refused, or else opens without a panic and reads as its entries say. The drawn ones share data among their pieces, and reach the largest offsets and sequence numbers.
 
-The checksum covers the index and not the data, so that opening needn't read the data. Runs don't name their file, so keep those of different files apart. The layout of a run is at the top of format.stet. Versions from before scatters refuse a run that has one, as damaged.
+## What opening can't notice
+Each of these gives wrong bytes and no error.
+- **Damaged data.** The checksum covers the index and not the data, so that opening needn't read the data.
+- **A run of another file** that has as many workers. Runs don't name their file, so keep those of different files apart.
+- **An unfinished run that holds just another saved run.** If a worker's first writes are the bytes of a closed run, and its own run ends right there, it opens as that one. If you archive runs, have each worker write a few bytes first that aren't zeros.
+
+The layout of a run is at the top of format.stet. Versions from before scatters refuse a run that has one, as damaged.
