@@ -2,10 +2,6 @@
 
 ## Open questions about the spec
 - **Should a run begin with a header that names its file?** Here it doesn't, so rule 6 has a hole: an unfinished run whose only data is another saved run has that run's very bytes, and opens as it. Runs of two files with as many workers also open as one. A header would stop both, but `Writer.new` would need the name, and earlier versions couldn't open new runs.
-- **Should damaged data be noticed?** Here only the index has a checksum, so a flipped bit in the data reads back wrong with no error. A checksum for each block would slow writes and reads, and change the format.
-- **Should molecules of four or more atoms, with uneven owners, be a scatter?** Here they aren't, and open about 40 times slower than single atoms. As a scatter, large molecules would take more index than they do now.
-- **Are frames of several grids still regular if a worker writes something else before or among them,** such as a header for the whole file? Here they aren't: the bound covers frames that are each worker's first writes. Others read back right, but can cost an extent for almost every piece, as README.md says.
-- **Does rule 8 cover a correction that's many frames long, even if that slows reading it?** Here it does. One that wins a different part of each frame is kept whole, and its bytes take about 15 times as long to read.
 
 ## Rules that must always hold
 1. Each byte that I read is from the write with the latest sequence number that covered it.
@@ -15,12 +11,12 @@
 5. A regular checkpoint's index stays tiny however many pieces it has, on the device and once it's open.
 6. If a worker's run is missing or unfinished, or its index is damaged, I get an error and not a wrong file.
 7. Adding more frames of the same shape doesn't keep growing the index, on the device or once it's open, or the time to open it.
-8. A correction of one piece to a trajectory, written after the worker's frames, costs at most 20 extents for each worker, whatever its number of frames or atoms.
+8. A correction of one piece to a trajectory, written after the worker's frames, costs at most 20 extents for each worker, whatever its length, and however many frames or atoms there are.
 9. Runs that an earlier version saved still open, and read the same.
 10. How evenly a grid divides among its workers, and how many frames it has, never take its index past two entries and two extents for each plane of the workers' blocks in one grid.
 11. A block-cyclic matrix has at most three entries and three extents for each of the workers' columns of blocks.
 12. Keeping an index small never changes a byte that I read, or which write wins it.
-13. However many frames of up to eight grids I write, with or without headers, and wherever the cuts fall, the index has at most two entries and two extents for each plane of the workers' blocks in one frame.
+13. However many frames of up to eight grids I write, with or without headers, and wherever the cuts fall, the index has at most two entries and two extents for each plane of the workers' blocks in one frame. This covers only frames that are each worker's first writes.
 
 ## Other rules
 - The regular patterns are strides, strides of strides, up to 16 strides written in turn, grids in blocks, frames of grids, block-cyclic matrices and trajectories. Uneven sequence numbers aren't regular.

@@ -81,7 +81,7 @@ If sharing out the bytes of corrections would take more than 10 extents for each
 - A frame of more than 16 parts may cost entries for each frame. Between 9 and 16 usually collapse.
 - Any other frames of several grids may cost entries and extents for each frame, up to an extent for almost every piece. That includes frames with more than eight grids or with a footer, and those that a worker writes something else before or among, even one piece. The same goes for any other pattern that's nested four deep.
 - Pieces at uneven gaps cost an entry each if they come out of order, take turns among several arrays, or differ in length.
-- Molecules of four or more neighboring atoms at uneven gaps aren't a scatter. Each costs an extent and half an entry, so 10 million atoms in fours take 2.5 s to open.
+- Molecules of four or more neighboring atoms at uneven gaps aren't a scatter. Each costs an extent and half an entry, so 10 million atoms in fours take 2.5 s to open. **If your molecules are all one size, write each as one piece,** and they're a scatter again.
 - Strides that overlap with no common period cost an extent for each piece. That includes zeroing the file in chunks before writing its frames.
 
 ## Speed
