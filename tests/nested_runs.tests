@@ -4,6 +4,27 @@ import manywriters { File, Run, Writer }
 import random
 
 import ./model { Write, write_runs }
+import ./saved_writes { saved_run }
+
+fn expect_to_open_only_whole(closed: Run, contents: [u8]) {
+  expect File.open([closed]).read(0, contents.size + 1) == contents
+
+  for size in 0..closed.bytes.size by closed.block_size {
+    cut = Run.from_bytes(copy closed.bytes[..size], closed.block_size) else panic("whole")
+    expect File.open([cut]) fails :unfinished_run(0) | :damaged_index(0)
+  }
+}
+
+test "an unfinished run doesn't open as the saved run that it holds" {
+  block_size = each(4096, 1)
+  var first = Writer.new(0, 1, block_size), second = Writer.new(0, 1, block_size)
+  first.write(0, "old", 1)
+  held = each(first.close(), saved_run("v5-old-in-blocks-of-{block_size}.run", block_size))
+  expect File.open([held]).read(0, 9) == "old".bytes
+
+  second.write(0, held.bytes, 1)
+  expect_to_open_only_whole(second.close(), held.bytes)
+}
 
 // The runs have only a few shapes, so that one's index often fits another's trailer.
 fn any_saved_run(edit rng: random.Rng, block_size: Int) -> List<u8> {

@@ -4,7 +4,7 @@ import codec
 import manywriters { File, Run }
 
 import ./model { Write, plain_file }
-import ./saved_writes { writes_of }
+import ./saved_writes { saved_run, writes_of }
 
 // Worker 0 writes frames with a header, which version 1 stored as two entries each. Worker 1
 // writes them backward, as a stride of strides, and then makes a correction.
@@ -46,16 +46,6 @@ test "runs that an earlier version saved still read the same" {
   file = File.open([load(first_run), load(second_run)])
   expect file.read(0, 1000) == plain_file(first_writes())
   expect file.index_size.entries == 12
-}
-
-// Each was written by that version's own code, and is named for its version, its kind and its
-// worker. Version 2 added trajectories, 3 scatters, 4 uneven grids and 5 frames of grids. A version
-// has no runs here if it saved the same bytes as the one before.
-const saved = embed "saved/"
-
-fn saved_run(name: Str) -> Run {
-  (_, bytes) = saved.first_where(each => each.0 == name) else panic("it was saved")
-  Run.from_bytes(copy bytes, 16) else panic("whole")
 }
 
 test "each kind of file that each version saved still reads the same" {

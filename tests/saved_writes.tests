@@ -1,6 +1,18 @@
 // The files that each version saved in saved/. These writes can't change, since the runs can't.
 
+import manywriters { Run }
+
 import ./model { Write }
+
+// Each was written by that version's own code, and is named for its version, its kind and its
+// worker. Version 2 added trajectories, 3 scatters, 4 uneven grids and 5 frames of grids. A version
+// has no runs here if it saved the same bytes as the one before.
+pub const saved = embed "saved/"
+
+pub fn saved_run(name: Str, block_size: Int = 16) -> Run {
+  (_, bytes) = saved.first_where(each => each.0 == name) else panic("it was saved")
+  Run.from_bytes(copy bytes, block_size) else panic("whole")
+}
 
 const workers = 2
 
