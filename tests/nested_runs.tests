@@ -4,7 +4,7 @@ import manywriters { File, Run, Writer }
 import random
 
 import ./model { Write, write_runs }
-import ./saved_writes { saved_run }
+import ./saved_writes { saved, saved_run }
 
 fn expect_to_open_only_whole(closed: Run, contents: [u8]) {
   expect File.open([closed]).read(0, contents.size + 1) == contents
@@ -35,26 +35,32 @@ fn any_saved_run(edit rng: random.Rng, block_size: Int) -> List<u8> {
   write_runs(writes, 1, block_size)[0].bytes
 }
 
-test "a run that holds other runs opens whole, and not when it's cut short" (seed: u64) {
-  var rng = random.new(seed), contents = List<u8>(), inner_end: Int? = none
-  block_size = [1, 4, 16][rng.below(3)]
-  var writer = Writer.new(0, 1, block_size)
-  for at in 0..rng.between(1, 4) {
+// One of any version, or an archive of them.
+fn any_held_run(edit rng: random.Rng, block_size: Int) -> List<u8> {
+  match rng.below(6) {
+    0 => copy saved[rng.below(saved.size)].1
+    1 => saved_run("v5-idle-0.run").bytes
+    2 => any_archive(edit rng, block_size).0.bytes
+    else => any_saved_run(edit rng, block_size)
+  }
+}
+
+// Returns the closed run of a file that's mostly other runs, and that file's bytes.
+fn any_archive(edit rng: random.Rng, block_size: Int) -> (Run, List<u8>) {
+  var writer = Writer.new(0, 1, block_size), contents = List<u8>()
+  for _ in 0..rng.between(1, 4) {
     is_run = rng.chance(0.7)
-    bytes = if is_run { any_saved_run(edit rng, block_size) } else { List.filled(16, u8('x')) }
+    bytes = if is_run { any_held_run(edit rng, block_size) } else { List.filled(16, u8('x')) }
     writer.write(contents.size, bytes, 1)
     contents.extend(bytes)
-
-    // Cut here, it has the very bytes of the run that it begins with. No reader can tell those
-    // apart.
-    if is_run and at == 0 { inner_end = contents.size }
   }
 
-  closed = writer.close()
-  expect File.open([closed]).read(0, contents.size + 1) == contents
+  (writer.close(), contents)
+}
 
-  for size in 0..closed.bytes.size by block_size {
-    cut = Run.from_bytes(copy closed.bytes[..size], block_size) else panic("whole")
-    if size != inner_end { expect File.open([cut]) fails _ }
-  }
+test "a run that holds other runs opens whole, and not when it's cut short" (seed: u64) {
+  var rng = random.new(seed)
+  block_size = [1, 4, 16][rng.below(3)]
+  (closed, contents) = any_archive(edit rng, block_size)
+  expect_to_open_only_whole(closed, contents)
 }
