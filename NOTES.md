@@ -9,7 +9,7 @@
 3. Collapsing pieces into a stride, or frames into a nest, never changes a piece's offset, length or precedence.
 4. A worker only ever adds whole blocks to the end of its own run. No block is written twice.
 5. A regular checkpoint's index stays tiny however many pieces it has, on the device and once it's open.
-6. If a worker's run is missing or unfinished, or its index is damaged, I get an error and not a wrong file.
+6. If a worker's run is missing or unfinished, or its index is damaged, I get an error and not a wrong file. An unfinished run whose writes are whole saved runs, of any version, is refused wherever it's cut.
 7. Adding more frames of the same shape doesn't keep growing the index, on the device or once it's open, or the time to open it.
 8. A correction of one piece to a trajectory, written after the worker's frames, costs at most 20 extents for each worker, whatever its length, and however many frames or atoms there are.
 9. Runs that an earlier version saved still open, and read the same.

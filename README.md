@@ -127,13 +127,14 @@ A bug in any of these would panic, and not give a wrong file.
 - **That the merged index has the winner of each byte, and the file's size.** The steps above are proved, but not the whole. Sweeping through strides, finding their repetitions, trimming every row of an entry alike, sharing scatters among cores, cutting a piece down to the bytes that it wins, taking corrections apart, weighing strides, scatters and single pieces against each other, and reading a correction that's kept whole are compared with a plain flat buffer, on generated writes.
 - That regular checkpoints, grids, frames of grids, matrices, trajectories and scatters have small indexes, up to 61 million pieces from 512 workers, and what corrections cost. The bounds for corrections, grids, frames of grids and matrices are also tested on drawn shapes. The time to open is only measured.
 - That runs which each of five earlier versions saved still read the same. tests/saved/ has their strides, trajectories, scatters, grids and frames of grids.
-- That an unfinished run is refused, apart from the case below, and so is an index with any bit flipped.
+- That an unfinished run is refused, even one that holds saved runs of any version, apart from the cases below. So is a header or an index with any bit flipped.
 - That a made-up run with a right checksum is refused, or else opens without a panic and reads as its entries say. The drawn ones share data among their pieces, and reach the largest offsets and sequence numbers.
 
 ## What opening can't notice
 Each of these gives wrong bytes and no error.
 - **Damaged data.** The checksum covers the index and not the data, so that opening needn't read the data.
 - **A run of another file** that has as many workers. Runs don't name their file, so keep those of different files apart.
-- **An unfinished run that holds just another saved run.** If a worker's first writes are the bytes of a closed run, and its own run ends right there, it opens as that one. If you archive runs, have each worker write a few bytes first that aren't zeros.
+- **An unfinished run that has the very bytes of a closed one.** A run begins with a header of 8 bytes, so writing whole saved runs doesn't do that. It takes data that was made to pass for the rest of a run, such as a saved run with its header cut off, and a crash just where that ends. Data can be forged to do so from inside a saved run too.
+- **An unfinished run that an earlier version left,** if all that it holds is another saved run. It has no header, and opens as that one.
 
-The layout of a run is at the top of format.stet. Versions from before scatters refuse a run that has one, as damaged.
+The layout of a run is at the top of format.stet. Earlier versions refuse today's runs, as unfinished.

@@ -20,8 +20,14 @@ const lookahead = 12 * max_lanes
 // where it starts, and settle all that came before.
 pub const decisive = 2 * max_lanes + min_stride_count
 
-// Pieces either extend the open lanes in turn, or wait in `pending` while there are no lanes.
-pub type Collapser { lanes: List<Entry> = [], turn: Size = 0, pending: List<Piece> = [] }
+// Pieces either extend the open lanes in turn, or wait in `pending` while there are no lanes. The
+// first piece that it's given is at `start` in the run.
+pub type Collapser {
+  start: Size,
+  lanes: List<Entry> = [],
+  turn: Size = 0,
+  pending: List<Piece> = [],
+}
 
 // How many times it holds a piece.
 pub spec fn Collapser.tally(self, piece: Piece) -> Int {
@@ -33,10 +39,10 @@ pub spec fn Collapser.tally_with(self, out: [Entry], piece: Piece) -> Int {
   @tally(piece) + in_entries(out, piece)
 }
 
-pub fn Collapser.new() -> Collapser {
+pub fn Collapser.new(start: Size) -> Collapser {
   claim every piece: Piece { result.tally(piece) == 0 }
 
-  Collapser {}
+  Collapser { start }
 }
 
 // Takes the worker's next pieces, and adds any entries that can't grow further to `out`. The piece
@@ -179,7 +185,7 @@ fn Collapser.settle(edit self, keep: Size, edit out: List<Entry>) {
     // Where no cycle starts, the pieces are one stride or one piece.
     var lane_count = 1
     if done >= next_try {
-      match first_cycle(@pending[done..]) {
+      match first_cycle(@pending[done..], @start) {
         :lanes(count) => lane_count = count
         :none_before(at) => next_try = done + at
       }
@@ -236,10 +242,10 @@ type Cycle = lanes(Int) | none_before(Int)
 
 // A cycle has to fill the lookahead, or be all that the worker has written. The last frames of a
 // trajectory are then cut up like the others, whatever follows them.
-fn first_cycle(pieces: [Piece]) -> Cycle {
+fn first_cycle(pieces: [Piece], start: Size) -> Cycle {
   claim if result is :lanes(count) { 1 <= count <= pieces.size / min_stride_count }
 
-  is_whole = pieces[0].address == 0 and pieces.size < lookahead
+  is_whole = pieces[0].address == start and pieces.size < lookahead
   if pieces.size < lookahead and not is_whole { return :none_before(pieces.size) }
 
   // The search goes backward, since a piece that's out of step rules out every start before it.

@@ -5,7 +5,7 @@ data Write { offset: Int, length: Int = 8, sequence: Int = 0 }
 // Collapses the writes, and checks that the entries stand for exactly those, and are the same
 // whether the pieces come one at a time or in streaks.
 fn collapse(writes: [Write]) -> List<Entry> {
-  var collapser = Collapser.new(), entries = List<Entry>(), pieces = List<Piece>(), address = 0
+  var collapser = Collapser.new(0), entries = List<Entry>(), pieces = List<Piece>(), address = 0
   for write in writes {
     piece = Piece { offset: write.offset, length: write.length, sequence: write.sequence, address }
     collapser.add(piece, edit entries)
@@ -27,7 +27,7 @@ fn collapse_streaks(pieces: [Piece]) -> List<Entry> {
     streaks.push(Entry { first: piece })
   }
 
-  var collapser = Collapser.new(), entries = List<Entry>()
+  var collapser = Collapser.new(0), entries = List<Entry>()
   for streak in streaks { collapser.add_stride(streak, edit entries) }
   collapser.finish(edit entries)
   entries

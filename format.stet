@@ -1,10 +1,14 @@
 // How a worker's run is laid out:
 //
+//   header   eight fixed bytes
 //   data     the pieces' bytes, in the order that they were written
 //   index    the entries, one after another
 //   padding  zeros, so that the trailer ends a block
 //   trailer  the fields of Trailer as 64-bit numbers, a CRC-32C of the index and those fields, and
 //            the magic bytes. The numbers are little-endian.
+//
+// The header keeps an unfinished run from having the very bytes of a run that it holds. Runs that
+// end with the old magic bytes have none. An address counts from the start of the run.
 //
 // An entry is a Nest or a Scatter. A nest is a series of varints:
 //
@@ -36,7 +40,10 @@ import ./nest { Nest, in_nests }
 import ./scatter { Scatter, in_scatter }
 import ./tally { in_plane, point }
 
-const magic = "MWF1"
+pub const header = "MWF2-RUN"
+
+const magic = "MWF2"
+const old_magic = "MWF1"
 const scatter_mark = 0
 const fields_size = 4 * 8
 const trailer_size = fields_size + 4 + magic.size
@@ -44,7 +51,7 @@ const trailer_size = fields_size + 4 + magic.size
 // What the first entry's first piece is measured from.
 const origin = Piece { offset: 0, length: 1, sequence: 0, address: 0 }
 
-pub data Trailer { worker: Size, workers: Size, data_size: Size, index_size: Size }
+pub data Trailer { worker: Size, workers: Size, data_end: Size, index_size: Size }
 pub type Fault = unfinished | damaged
 
 // A run's index once it's read.
@@ -150,7 +157,7 @@ pub fn encode_trailer(trailer: Trailer, index: [u8]) -> List<u8> {
   var out = List<u8>()
   out.put_le64(u64(trailer.worker))
   out.put_le64(u64(trailer.workers))
-  out.put_le64(u64(trailer.data_size))
+  out.put_le64(u64(trailer.data_end))
   out.put_le64(u64(trailer.index_size))
   out.put_le32(checksum(index, out))
   out.extend(magic)
@@ -161,7 +168,7 @@ pub spec fn has_fields(bytes: [u8], trailer: Trailer) -> Bool {
   bytes.size >= fields_size
     and bytes.load_le64(0) == trailer.worker
     and bytes.load_le64(8) == trailer.workers
-    and bytes.load_le64(16) == trailer.data_size
+    and bytes.load_le64(16) == trailer.data_end
     and bytes.load_le64(24) == trailer.index_size
 }
 
@@ -174,20 +181,30 @@ pub spec fn is_run_of(run: [u8], trailer: Trailer, index: [u8]) -> Bool {
 
 fn checksum(index: [u8], fields: [u8]) -> u32 { crc.crc32c(crc.crc32c(0, index), fields) }
 
+// An old run's data may begin with anything, even a header, so only its end tells it from a new
+// one.
+fn is_old(run: [u8]) -> Bool { run.ends_with(old_magic) }
+
+pub fn data_start(run: [u8]) -> Size {
+  if is_old(run) { 0 } else { header.size }
+}
+
 // Reads a run's trailer and its index. Anyone can make a run, so even if the checksum is right,
 // nothing here is taken on trust.
 pub fn decode(run: [u8]) -> Index fails Fault {
   claim never panics
   claim if succeeds {
-    result.trailer.worker < result.trailer.workers and result.trailer.data_size <= run.size
+    result.trailer.worker < result.trailer.workers and result.trailer.data_end <= run.size
   }
 
   claim if succeeds {
-    every nest in result.nests { is_within(nest, result.trailer.data_size) }
+    every nest in result.nests { is_within(nest, data_start(run), result.trailer.data_end) }
   }
 
   claim if succeeds {
-    every each in result.scatters { is_scatter_within(each, result.trailer.data_size) }
+    every each in result.scatters {
+      is_scatter_within(each, data_start(run), result.trailer.data_end)
+    }
   }
 
   // Decoding gives back the pieces that were encoded.
@@ -198,21 +215,22 @@ pub fn decode(run: [u8]) -> Index fails Fault {
     }
   }
 
-  if run.size < trailer_size or not run.ends_with(magic) { fail :unfinished }
+  if run.size < trailer_size or not (run.ends_with(magic) or is_old(run)) { fail :unfinished }
+  if not (run.starts_with(header) or is_old(run)) { fail :damaged }
 
   body_size = run.size - trailer_size
   fields = run[body_size..body_size + fields_size]
   trailer = Trailer {
     worker: field_at(fields, 0),
     workers: field_at(fields, 8),
-    data_size: field_at(fields, 16),
+    data_end: field_at(fields, 16),
     index_size: field_at(fields, 24),
   }
 
-  index_end = trailer.data_size + trailer.index_size
+  index_end = trailer.data_end + trailer.index_size
   if index_end > body_size or trailer.worker >= trailer.workers { fail :damaged }
 
-  index = run[trailer.data_size..index_end]
+  index = run[trailer.data_end..index_end]
   if run.load_le32(body_size + fields_size) != checksum(index, fields) { fail :damaged }
 
   // Another run's trailer may fit this one's index, and an idle worker's fits any run. Then the
@@ -229,7 +247,7 @@ fn field_at(fields: [u8], at: Size) -> Size fails Fault {
 }
 
 fn decode_index(run: [u8], trailer: Trailer) -> Index {
-  require trailer.data_size + trailer.index_size + trailer_size <= run.size
+  require trailer.data_end + trailer.index_size + trailer_size <= run.size
   claim every encoder: Encoder {
     if succeeds and index_in(run, trailer) == encoder.bytes {
       every piece: Piece { result.tally(run, piece) == encoder.tally(piece) }
@@ -238,17 +256,19 @@ fn decode_index(run: [u8], trailer: Trailer) -> Index {
 
   claim if succeeds { result.trailer == trailer }
   claim if succeeds {
-    every nest in result.nests { is_within(nest, trailer.data_size) }
+    every nest in result.nests { is_within(nest, data_start(run), trailer.data_end) }
   }
 
   claim if succeeds {
-    every each in result.scatters { is_scatter_within(each, trailer.data_size) }
+    every each in result.scatters { is_scatter_within(each, data_start(run), trailer.data_end) }
   }
 
-  index_end = trailer.data_size + trailer.index_size
-  var input = cursor.new(run[trailer.data_size..index_end])
+  index_end = trailer.data_end + trailer.index_size
+  var input = cursor.new(run[trailer.data_end..index_end])
   var nests = List<Nest>(), scatters = List<Scatter>()
-  var previous = origin, unclaimed = trailer.data_size, scattered_end = 0
+  start = data_start(run)
+  var previous = origin, scattered_end: Int = start
+  var unclaimed = Size.of(trailer.data_end - start) else fail Fault.damaged
   proof nothing_is_read(run, index_end, input.rest)
   while not input.is_at_end() {
     decreases input.remaining()
@@ -269,7 +289,7 @@ fn decode_index(run: [u8], trailer: Trailer) -> Index {
       if each.first.address < scattered_end { fail Fault.damaged }
 
       scattered_end = each.first.address + bytes
-      if scattered_end > trailer.data_size { fail Fault.damaged }
+      if scattered_end > trailer.data_end { fail Fault.damaged }
 
       size = bytes
       previous = each.first
@@ -279,7 +299,7 @@ fn decode_index(run: [u8], trailer: Trailer) -> Index {
       proof nest_is_read(before, run, index_end, index_in(run, trailer), nest, input.rest)
       size = data_size_of(nest.count, nest.starts.count, nest.starts.first)
       previous = nest.starts.first
-      nests.push(checked(nest, trailer.data_size))
+      nests.push(checked(nest, start, trailer.data_end))
     }
 
     // This keeps a short run from describing more pieces than could ever be resolved.
@@ -346,15 +366,15 @@ fn data_size_of(count: Length, rows: Length, first: Piece) -> Size? {
 }
 
 // The pieces are evenly spaced both ways, so if the four corners are in range, then they all are.
-fn checked(nest: Nest, data_size: Size) -> Nest fails Fault {
-  claim if succeeds { result == nest and is_within(nest, data_size) }
+fn checked(nest: Nest, start: Size, end: Size) -> Nest fails Fault {
+  claim if succeeds { result == nest and is_within(nest, start, end) }
 
   top_left = nest.starts.first
   top_right = moved(top_left, nest.step, nest.count - 1) else fail :damaged
   bottom_left = moved(top_left, nest.starts.step, nest.starts.count - 1) else fail :damaged
   bottom_right = moved(bottom_left, nest.step, nest.count - 1) else fail :damaged
   corners = [top_left, top_right, bottom_left, bottom_right]
-  if not corners.all(corner => fits(corner, data_size)) { fail :damaged }
+  if not corners.all(corner => fits(corner, start, end)) { fail :damaged }
   nest
 }
 
@@ -402,22 +422,22 @@ fn moved(piece: Piece, step: Step, times: Size) -> Piece? {
   }
 }
 
-fn fits(piece: Piece, data_size: Size) -> Bool {
-  piece.offset + piece.length <= max_size and piece.address + piece.length <= data_size
+fn fits(piece: Piece, start: Size, end: Size) -> Bool {
+  piece.offset + piece.length <= max_size and start <= piece.address <= end - piece.length
 }
 
-// Whether all the bytes of each of a nest's pieces are in the run's data.
-pub spec fn is_within(nest: Nest, data_size: Int) -> Bool {
+// Whether all the bytes of each of a nest's pieces are in a range of the run.
+pub spec fn is_within(nest: Nest, start: Int, end: Int) -> Bool {
   every row in 0..nest.starts.count {
     every index in 0..nest.count {
-      0
+      start
         <= nest.starts.first.address + row * nest.starts.step.address + index * nest.step.address
-        <= data_size - nest.starts.first.length
+        <= end - nest.starts.first.length
     }
   }
 }
 
 // The same for a scatter, whose pieces lie side by side.
-pub spec fn is_scatter_within(given: Scatter, data_size: Int) -> Bool {
-  given.first.address + given.count * given.first.length <= data_size
+pub spec fn is_scatter_within(given: Scatter, start: Int, end: Int) -> Bool {
+  start <= given.first.address <= end - given.count * given.first.length
 }

@@ -2,17 +2,23 @@ import ./nester { Nester }
 
 const samples: List<Entry> = [
   Entry {
-    first: Piece { offset: 900, length: 4, sequence: 7, address: 0 },
+    first: Piece { offset: 900, length: 4, sequence: 7, address: header.size },
     step: Step { offset: -100, sequence: 2, address: 4 },
     count: 3,
   },
   Entry {
-    first: Piece { offset: max_size - 2, length: 2, sequence: Int.max_value(), address: 12 },
+    first: Piece {
+      offset: max_size - 2,
+      length: 2,
+      sequence: Int.max_value(),
+      address: header.size + 12,
+    },
   },
-  Entry { first: Piece { offset: 0, length: 1, sequence: 0, address: 14 } },
+  Entry { first: Piece { offset: 0, length: 1, sequence: 0, address: header.size + 14 } },
 ]
 
 const sample_data_size = 15
+const sample_data_end = header.size + sample_data_size
 
 fn encode(entries: [Entry]) -> List<u8> {
   var encoder = Encoder.new()
@@ -22,18 +28,18 @@ fn encode(entries: [Entry]) -> List<u8> {
 
 // Returns a run that has the right checksum, whatever its index says.
 fn run_with(index: [u8]) -> List<u8> {
-  trailer = Trailer { worker: 1, workers: 2, data_size: sample_data_size, index_size: index.size }
-  concat([List.filled(sample_data_size, u8('d')), index, encode_trailer(trailer, index)])
+  trailer = Trailer { worker: 1, workers: 2, data_end: sample_data_end, index_size: index.size }
+  concat([header, List.filled(sample_data_size, u8('d')), index, encode_trailer(trailer, index)])
 }
 
 test "an index reads back as it was written" {
   Index { trailer, nests, .. } = decode(run_with(encode(samples)))
   expect nests == samples.map(entry => Nest.of(entry))
-  expect trailer.worker == 1 and trailer.workers == 2 and trailer.data_size == sample_data_size
+  expect trailer.worker == 1 and trailer.workers == 2 and trailer.data_end == sample_data_end
 }
 
 test "an entry's bytes are as the format says" {
-  expect encode(samples[..1]) == [4, 3, 0x88, 0x0e, 14, 0, 0xc7, 0x01, 4, 8, 1]
+  expect encode(samples[..1]) == [4, 3, 0x88, 0x0e, 14, 16, 0xc7, 0x01, 4, 8, 1]
 }
 
 test "a run that's cut short anywhere is unfinished" {
@@ -41,9 +47,11 @@ test "a run that's cut short anywhere is unfinished" {
   for size in 0..run.size { expect decode(run[..size]) fails :unfinished }
 }
 
-test "any flipped bit in the index or the trailer is noticed" {
+test "any flipped bit in the header, the index or the trailer is noticed" {
   run = run_with(encode(samples))
-  for at in sample_data_size..run.size {
+  for at in 0..run.size {
+    if header.size <= at < sample_data_end { continue }
+
     for bit in 0..8 {
       var damaged = copy run
       damaged[at] ^= u8(1 << bit)
@@ -65,6 +73,7 @@ test "an index that's impossible is refused, even with the right checksum" {
     Entry { ..stride, step: Step { ..stride.step, address: 6 } },
     Entry { ..stride, step: Step { ..stride.step, address: -1 } },
     Entry { ..stride, first: Piece { ..stride.first, offset: max_size - 3 } },
+    Entry { ..stride, first: Piece { ..stride.first, address: header.size - 1 } },
     Entry { ..stride, count: 2 },
     Entry { ..stride, step: Step {}, count: max_size },
   )
@@ -78,7 +87,7 @@ test "an index that ends inside an entry is refused" {
 }
 
 fn nest_of(rows: Length, count: Length, row_offset: Int) -> Nest {
-  first = Piece { offset: 100, length: 1, sequence: 0, address: 0 }
+  first = Piece { offset: 100, length: 1, sequence: 0, address: header.size }
   starts = Entry { first, step: Step { offset: row_offset, address: count }, count: rows }
   Nest { starts, step: Step { offset: -2, address: 1 }, count }
 }
@@ -104,7 +113,7 @@ test "a nest is refused if its far corner is out of range, or it has too many pi
   expect decode(run_of(nest_of(max_size, max_size, 0))) fails :damaged
 }
 
-const scatter_start = Piece { offset: 10, length: 3, sequence: 1, address: 0 }
+const scatter_start = Piece { offset: 10, length: 3, sequence: 1, address: header.size }
 
 fn index_of_scatter(first: Piece, gaps: [Size]) -> List<u8> {
   var encoder = Encoder.new()
@@ -113,7 +122,7 @@ fn index_of_scatter(first: Piece, gaps: [Size]) -> List<u8> {
 }
 
 test "a scatter's bytes are as the format says" {
-  expect index_of_scatter(scatter_start, [5, 0, 7, 2]) == [0, 3, 5, 20, 2, 0, 3, 0xc5, 0x05]
+  expect index_of_scatter(scatter_start, [5, 0, 7, 2]) == [0, 3, 5, 20, 2, 16, 3, 0xc5, 0x05]
 }
 
 test "a scatter reads back as it was written, however many bits its gaps take" {
@@ -125,7 +134,7 @@ test "a scatter reads back as it was written, however many bits its gaps take" {
   expect pieces == List.filled_by(5, at => Piece {
     ..scatter_start,
     offset: 10 + 3 * slots[at],
-    address: 3 * at,
+    address: header.size + 3 * at,
   })
 
   expect only.end == pieces[4].offset + 3
@@ -139,8 +148,11 @@ test "a scatter is refused if it's cut short, or goes past the data or the large
   expect decode(run_with(index_of_scatter(Piece { ..scatter_start, offset: last_start }, [
     5, 0, 7, 2,
   ]))) succeeds
-  forged =
-    each(Piece { ..scatter_start, offset: last_start + 1 }, Piece { ..scatter_start, address: 1 })
+  forged = each(
+    Piece { ..scatter_start, offset: last_start + 1 },
+    Piece { ..scatter_start, address: header.size + 1 },
+    Piece { ..scatter_start, address: header.size - 1 },
+  )
   expect decode(run_with(index_of_scatter(forged, [5, 0, 7, 2]))) fails :damaged
   expect decode(run_with(index_of_scatter(scatter_start, [max_size - 1; 4]))) fails :damaged
 }
@@ -148,8 +160,8 @@ test "a scatter is refused if it's cut short, or goes past the data or the large
 test "scatters are refused unless each one's data comes after the last one's" {
   (first, second) = each((0, 6), (0, 3), (9, 0))
   var encoder = Encoder.new()
-  encoder.add_scatter(Piece { ..scatter_start, address: first }, [0])
-  encoder.add_scatter(Piece { ..scatter_start, address: second }, [0, 0])
+  encoder.add_scatter(Piece { ..scatter_start, address: header.size + first }, [0])
+  encoder.add_scatter(Piece { ..scatter_start, address: header.size + second }, [0, 0])
   run = run_with(encoder.bytes)
   if second == 6 { expect decode(run) succeeds } else { expect decode(run) fails :damaged }
 }

@@ -16,7 +16,7 @@ pub type Indexer {
   streak: Streak = Streak.new(),
   framer: Framer? = Framer.new(),
   scatterer: Scatterer = Scatterer.new(),
-  collapser: Collapser = Collapser.new(),
+  collapser: Collapser = Collapser.new(format.header.size),
   nesting: Nesting = Nesting {},
 }
 
@@ -56,7 +56,7 @@ spec fn Stacking.tally(self, piece: Piece) -> Int {
 pub spec fn Indexer.expects(self, address: Int) -> Bool { @streak.ends_at(address) }
 
 pub fn Indexer.new() -> Indexer {
-  claim result.expects(0)
+  claim result.expects(format.header.size)
   claim every piece: Piece { result.tally(piece) == 0 }
 
   Indexer {}

@@ -6,7 +6,7 @@ data Write { offset: Int, length: Int = 1, sequence: Int }
 
 // Returns the nests of the writes' index, and checks that it stands for exactly those writes.
 fn indexed(writes: [Write]) -> List<Nest> {
-  var indexer = Indexer.new(), pieces = List<Piece>(), address = 0
+  var indexer = Indexer.new(), pieces = List<Piece>(), address: Int = format.header.size
   for Write { offset, length, sequence } in writes {
     piece = Piece { offset, length, sequence, address }
     indexer.add(piece)
@@ -15,8 +15,9 @@ fn indexed(writes: [Write]) -> List<Nest> {
   }
 
   encoded = indexer.finish().bytes
-  trailer = Trailer { worker: 0, workers: 1, data_size: address, index_size: encoded.size }
-  run = concat([List.filled(address, u8(0)), encoded, format.encode_trailer(trailer, encoded)])
+  trailer = Trailer { worker: 0, workers: 1, data_end: address, index_size: encoded.size }
+  data = List.filled(address - format.header.size, u8(0))
+  run = concat([format.header, data, encoded, format.encode_trailer(trailer, encoded)])
   index = format.decode(run)
   var found = index.nests.flat_map(nest => {
     List.filled_by(nest.piece_count(), number => nest.row_from(number).first)

@@ -8,7 +8,7 @@ fn layout_of(piece_step: Int, row_step: Int) -> Layout {
     first = Piece { offset: 8 * worker, length: 8, sequence: 0, address: 0 }
     starts = Entry { first, step: Step { offset: row_step, address: 800 }, count: 3 }
     nest = Nest { starts, step: Step { offset: piece_step, address: 8 }, count: 100 }
-    trailer = Trailer { worker, workers: 2, data_size: 2400, index_size: 0 }
+    trailer = Trailer { worker, workers: 2, data_end: 2400, index_size: 0 }
     Index { trailer, nests: [nest], scatters: [] }
   })
 
@@ -27,7 +27,7 @@ test "a checkpoint of any size has an extent for each worker, and a lattice if i
   indexes = List.filled_by(2, worker => {
     first = Piece { offset: 8 * worker, length: 8, sequence: 0, address: 0 }
     nest = Nest.of(Entry { first, step: Step { offset: 16, sequence: 1, address: 8 }, count })
-    trailer = Trailer { worker, workers: 2, data_size: 8 * count, index_size: 0 }
+    trailer = Trailer { worker, workers: 2, data_end: 8 * count, index_size: 0 }
     Index { trailer, nests: [nest], scatters: [] }
   })
 

@@ -5,7 +5,7 @@ import random
 import ./manywriters { File, Run, max_file_size }
 
 import ./entry { Entry, Piece, Step }
-import ./format { Encoder, Trailer }
+import ./format { Encoder, Trailer, header }
 import ./nest { Nest }
 
 type Made = nest(Nest) | scatter(Piece, List<Size>)
@@ -65,7 +65,7 @@ fn Shape.any_entries(self, edit rng: random.Rng, data_size: Int, is_far: Bool) -
       offset: min(offset.first, max_file_size - @data_size() - gaps.sum() * @length),
       length: @length,
       sequence: sequence.first,
-      address: min(address.first, data_size - @data_size()),
+      address: header.size + min(address.first, data_size - @data_size()),
     }
 
     return [:scatter(first, gaps)]
@@ -79,7 +79,7 @@ fn Shape.any_entries(self, edit rng: random.Rng, data_size: Int, is_far: Bool) -
     offset: offset.first,
     length: @length,
     sequence: sequence.first,
-    address: address.first,
+    address: header.size + address.first,
   }
 
   layers = Entry { first, step: steps[2], count: @counts[2] }
@@ -116,8 +116,9 @@ fn run_of(worker: Size, workers: Size, data: [u8], entries: [Made]) -> Run {
   }
 
   index = encoder.bytes
-  trailer = Trailer { worker, workers, data_size: data.size, index_size: index.size }
-  Run.from_bytes(concat([data, index, format.encode_trailer(trailer, index)]), 1)
+  trailer = Trailer { worker, workers, data_end: header.size + data.size, index_size: index.size }
+
+  Run.from_bytes(concat([header, data, index, format.encode_trailer(trailer, index)]), 1)
     else panic("whole")
 }
 
@@ -129,7 +130,9 @@ fn paint(edit file: Map<Int, Best>, worker: Int, piece: Piece, data: [u8]) {
   for at in 0..piece.length {
     edit best = file.get_or_insert(piece.offset + at, Best { rank })
     if rank > best.rank { best = Best { rank } }
-    if rank == best.rank { best.tied.push((piece, data[piece.address + at])) }
+    if rank == best.rank {
+      best.tied.push((piece, data[piece.address - header.size + at]))
+    }
   }
 }
 
@@ -187,14 +190,20 @@ test "made-up runs whose entries are in range open, and read as those entries sa
 // depend on the range that was resolved, and so the byte a period later went to the loser.
 test "two entries that share a piece don't change who wins the other bytes" {
   rising = Entry {
-    first: Piece { offset: 0, length: 1, sequence: 1, address: 0 },
+    first: Piece { offset: 0, length: 1, sequence: 1, address: header.size },
     step: Step { offset: 2, sequence: 2, address: 1 },
     count: 30,
   }
 
   var entries: List<Made> = [:nest(Nest.of(rising))]
   for layer in 0..4 {
-    first = Piece { offset: 170 - 48 * layer, length: 1, sequence: 11 + layer, address: 1 }
+    first = Piece {
+      offset: 170 - 48 * layer,
+      length: 1,
+      sequence: 11 + layer,
+      address: header.size + 1,
+    }
+
     starts = Entry { first, step: Step { offset: -24, sequence: 1 }, count: 2 }
     step = Step { offset: 2, sequence: -1, address: 1 }
     entries.push(:nest(Nest { starts, step, count: 12 }))

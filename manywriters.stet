@@ -41,8 +41,11 @@ pub fn Writer.new(
 ) -> Writer {
   require worker < workers
   claim every piece: Piece { result.tally(piece) == 0 }
+  claim result.written() == format.header.bytes
 
-  Writer { worker, workers, stream: Stream.new(block_size), indexer: Indexer.new() }
+  var stream = Stream.new(block_size)
+  stream.write(format.header)
+  Writer { worker, workers, stream, indexer: Indexer.new() }
 }
 
 // Writes bytes at an offset in the file. Where writes overlap, the higher sequence number wins. If
@@ -94,14 +97,14 @@ pub fn Writer.close(take self) -> Run {
   var stream = open_stream
   encoder = indexer.finish()
   encoded = encoder.bytes
-  trailer = Trailer { worker, workers, data_size: stream.size(), index_size: encoded.size }
+  trailer = Trailer { worker, workers, data_end: stream.size(), index_size: encoded.size }
   stream.write(encoded)
   run = stream.finish(format.encode_trailer(trailer, encoded))
   prove format.is_run_of(run.bytes, trailer, encoder.bytes)
   run
 }
 
-// All the bytes that the worker has written, in order.
+// The run's header, and then all the bytes that the worker has written, in order.
 pub spec fn Writer.written(self) -> [u8] { @stream.written() }
 
 // How many times its index has a piece.

@@ -2,10 +2,10 @@ test "scattered writes reach the device in order, and the index follows them" {
   var writer = Writer.new(0, 1, block_size: 4)
   writer.write(900, "abc", 0)
   writer.write(10, "def", 1)
-  expect writer.run().bytes == "abcd".bytes
+  expect writer.run().bytes == "MWF2-RUNabcd".bytes
 
   run = writer.close()
-  expect run.bytes.starts_with("abcdef") and run.bytes.size % 4 == 0
+  expect run.bytes.starts_with("MWF2-RUNabcdef") and run.bytes.size % 4 == 0
   expect format.decode(run.bytes).nests.map(each => each.starts.first.offset) == [900, 10]
 }
 
@@ -29,9 +29,9 @@ test "a write that's out of range is refused, and leaves nothing in the run" {
 fn expect_safe_when_forged(run: [u8]) {
   trailer = format.decode(run).trailer
 
-  var index = copy run[trailer.data_size..][..trailer.index_size]
+  var index = copy run[trailer.data_end..][..trailer.index_size]
   index[each(0..index.size)] = each(0, 1, 2, 3, 4, 5, 9, 40, 41, 126, 127, 128, 255)
-  forged = concat([run[..trailer.data_size], index, format.encode_trailer(trailer, index)])
+  forged = concat([run[..trailer.data_end], index, format.encode_trailer(trailer, index)])
   file = File.open([Run.from_bytes(forged, 1) else panic("whole")]) catch error {
     expect error == :damaged_index(0)
     return

@@ -132,8 +132,8 @@ proof fn unused_steps_are_ignored(nest: Nest) {
 }
 
 spec fn index_in(run: [u8], trailer: Trailer) -> [u8] {
-  end = trailer.data_size + trailer.index_size
-  if end <= run.size { run[trailer.data_size..end] } else { [] }
+  end = trailer.data_end + trailer.index_size
+  if end <= run.size { run[trailer.data_end..end] } else { [] }
 }
 
 // Whether a reader that moved from `before` to `after` found whatever nest was stored there.

@@ -217,14 +217,14 @@ test "a saved run that has lost its end, or has a damaged index, doesn't open" {
   expect load(saved[..saved.size - 16]) fails :unfinished_run(0)
 
   var damaged = copy saved
-  damaged[5] += 1
+  damaged[8 + 5] += 1
   expect load(damaged) fails :damaged_index(0)
 }
 
 test "an unfinished run doesn't open, though its last write was an idle worker's saved run" {
   var crashed = Writer.new(0, 1, block_size: 16)
-  crashed.write(0, "x".repeat(32), 0)
-  crashed.write(32, write_runs([], 1)[0].bytes, 0)
+  crashed.write(0, "x".repeat(24), 0)  // With the header, that's two blocks.
+  crashed.write(24, write_runs([], 1)[0].bytes, 0)
   expect File.open([crashed.run()]) fails :damaged_index(0)
 }
 
