@@ -4,11 +4,12 @@
 //   data     the pieces' bytes, in the order that they were written
 //   index    the entries, one after another
 //   padding  zeros, so that the trailer ends a block
-//   trailer  the fields of Trailer as 64-bit numbers, a CRC-32C of the index and those fields, and
-//            the magic bytes. The numbers are little-endian.
+//   trailer  the file's name, its size and the other fields of Trailer as 64-bit numbers, a CRC-32C
+//            of the index and all of those, and the magic bytes. The numbers are little-endian.
 //
 // The header keeps an unfinished run from having the very bytes of a run that it holds. Runs that
-// end with the old magic bytes have none. An address counts from the start of the run.
+// end with the old magic bytes have no header, name or name's size. An address counts from the
+// start of the run.
 //
 // An entry is a Nest or a Scatter. A nest is a series of varints:
 //
@@ -46,12 +47,14 @@ const magic = "MWF2"
 const old_magic = "MWF1"
 const scatter_mark = 0
 const fields_size = 4 * 8
-const trailer_size = fields_size + 4 + magic.size
+
+// The end of a trailer, which every version has.
+const fixed_size = fields_size + 4 + magic.size
 
 // What the first entry's first piece is measured from.
 const origin = Piece { offset: 0, length: 1, sequence: 0, address: 0 }
 
-pub data Trailer { worker: Size, workers: Size, data_end: Size, index_size: Size }
+pub data Trailer { worker: Size, workers: Size, data_end: Size, index_size: Size, name: Text = "" }
 pub type Fault = unfinished | damaged
 
 // A run's index once it's read.
@@ -152,9 +155,10 @@ fn put_signed(edit out: List<u8>, number: Int) {
 }
 
 pub fn encode_trailer(trailer: Trailer, index: [u8]) -> List<u8> {
-  claim result.size == trailer_size and has_fields(result, trailer)
+  claim ends_with_trailer(result, trailer)
 
-  var out = List<u8>()
+  var out = copy trailer.name.bytes
+  out.put_le64(u64(trailer.name.size))
   out.put_le64(u64(trailer.worker))
   out.put_le64(u64(trailer.workers))
   out.put_le64(u64(trailer.data_end))
@@ -172,11 +176,22 @@ pub spec fn has_fields(bytes: [u8], trailer: Trailer) -> Bool {
     and bytes.load_le64(24) == trailer.index_size
 }
 
+spec fn ends_with_name(bytes: [u8], name: [u8]) -> Bool {
+  bytes.size >= name.size + 8
+    and bytes.load_le64(bytes.size - 8) == name.size
+    and bytes[bytes.size - 8 - name.size..bytes.size - 8] == name
+}
+
+pub spec fn ends_with_trailer(bytes: [u8], trailer: Trailer) -> Bool {
+  bytes.size >= fixed_size
+    and ends_with_name(bytes[..bytes.size - fixed_size], trailer.name.bytes)
+    and has_fields(bytes[bytes.size - fixed_size..], trailer)
+    and bytes.ends_with(magic)
+}
+
 // Whether a run ends with this trailer, and has this index where that says.
 pub spec fn is_run_of(run: [u8], trailer: Trailer, index: [u8]) -> Bool {
-  run.size >= trailer_size
-    and has_fields(run[run.size - trailer_size..], trailer)
-    and index_in(run, trailer) == index
+  ends_with_trailer(run, trailer) and index_in(run, trailer) == index
 }
 
 fn checksum(index: [u8], fields: [u8]) -> u32 { crc.crc32c(crc.crc32c(0, index), fields) }
@@ -215,29 +230,41 @@ pub fn decode(run: [u8]) -> Index fails Fault {
     }
   }
 
-  if run.size < trailer_size or not (run.ends_with(magic) or is_old(run)) { fail :unfinished }
+  if run.size < fixed_size or not (run.ends_with(magic) or is_old(run)) { fail :unfinished }
   if not (run.starts_with(header) or is_old(run)) { fail :damaged }
 
-  body_size = run.size - trailer_size
-  fields = run[body_size..body_size + fields_size]
+  fields_at = run.size - fixed_size
+  (body_size, name) = if is_old(run) { (fields_at, "") } else { cut_name(run[..fields_at]) }
+  fields = run[fields_at..fields_at + fields_size]
   trailer = Trailer {
     worker: field_at(fields, 0),
     workers: field_at(fields, 8),
     data_end: field_at(fields, 16),
     index_size: field_at(fields, 24),
+    name,
   }
 
   index_end = trailer.data_end + trailer.index_size
   if index_end > body_size or trailer.worker >= trailer.workers { fail :damaged }
 
   index = run[trailer.data_end..index_end]
-  if run.load_le32(body_size + fields_size) != checksum(index, fields) { fail :damaged }
+  checksum_at = fields_at + fields_size
+  if run.load_le32(checksum_at) != checksum(index, run[body_size..checksum_at]) { fail :damaged }
 
   // Another run's trailer may fit this one's index, and an idle worker's fits any run. Then the
   // bytes that it doesn't account for are here.
   if (run[index_end..body_size].max() else 0) != 0 { fail :damaged }
 
   decode_index(run, trailer) catch cursor.Error(_) { fail Fault.damaged }
+}
+
+// Takes bytes that end with a name and its size, and returns where the name starts and what it is.
+fn cut_name(bytes: [u8]) -> (Int, Str) fails Fault {
+  if bytes.size < 8 { fail :damaged }
+
+  end = bytes.size - 8
+  start = Size.of(end - field_at(bytes, end)) else fail :damaged
+  (start, bytes[start..end].utf8() else fail :damaged)
 }
 
 fn field_at(fields: [u8], at: Size) -> Size fails Fault {
@@ -247,7 +274,7 @@ fn field_at(fields: [u8], at: Size) -> Size fails Fault {
 }
 
 fn decode_index(run: [u8], trailer: Trailer) -> Index {
-  require trailer.data_end + trailer.index_size + trailer_size <= run.size
+  require trailer.data_end + trailer.index_size + fixed_size <= run.size
   claim every encoder: Encoder {
     if succeeds and index_in(run, trailer) == encoder.bytes {
       every piece: Piece { result.tally(run, piece) == encoder.tally(piece) }
@@ -281,7 +308,7 @@ fn decode_index(run: [u8], trailer: Trailer) -> Index {
     spec before = Progress { nests, scatters, previous, rest: input.rest }
     var size: Size? = none
     if input.rest[0] == scatter_mark {
-      each = decode_scatter(edit input, previous, run[..index_end + trailer_size])
+      each = decode_scatter(edit input, previous, run[..index_end + fixed_size])
       proof scatter_is_read(before, run, index_end, index_in(run, trailer), each, input.rest)
       bytes = data_size_of(each.count, 1, each.first) else fail Fault.damaged
 
@@ -330,9 +357,9 @@ fn decode_head(edit input: Cursor, previous: Piece) -> (Piece, Length) {
 
 // `run` goes on for a trailer's size past the end of the input.
 fn decode_scatter(edit input: Cursor, previous: Piece, run: [u8]) -> Scatter {
-  require input.remaining() + trailer_size <= run.size
+  require input.remaining() + fixed_size <= run.size
   claim if succeeds {
-    reads_scatter(previous, old input.rest, input.rest, run.size - trailer_size, result)
+    reads_scatter(previous, old input.rest, input.rest, run.size - fixed_size, result)
   }
 
   claim if succeeds { input.remaining() < (old input).remaining() }
@@ -341,7 +368,7 @@ fn decode_scatter(edit input: Cursor, previous: Piece, run: [u8]) -> Scatter {
   (first, pieces) = decode_head(edit input, previous)
   count = scatter.Count.of(pieces) else fail Fault.damaged
   bits = scatter.Bits.of(input.u8()) else fail Fault.damaged
-  gaps_at = run.size - trailer_size - input.remaining()
+  gaps_at = run.size - fixed_size - input.remaining()
   _ = input.bytes(scatter.packed_size(count, bits))
   end = scatter.end_of(first, count, bits, run[gaps_at..]) else fail Fault.damaged
   Scatter { first, count, bits, gaps_at, end }

@@ -29,23 +29,25 @@ WriteError is Shown {
   }
 }
 
-pub unique type Writer { worker: Size, workers: Size, stream: Stream, indexer: Indexer }
+pub unique type Writer { worker: Size, workers: Size, name: Text, stream: Stream, indexer: Indexer }
   claim @indexer.expects(@stream.size())
 
 // Starts the run of one of the file's workers, which are numbered from 0. Each run records how many
-// workers there are, so that a lost one can't pass for a gap in the file.
+// workers there are, so that a lost one can't pass for a gap in the file. It records the file's
+// name too, which is any text, so that it can't pass for a run of another file.
 pub fn Writer.new(
   worker: Size,
   workers: Size,
   block_size: BlockSize = device.default_block_size,
+  name: Str = "",
 ) -> Writer {
   require worker < workers
   claim every piece: Piece { result.tally(piece) == 0 }
-  claim result.written() == format.header.bytes
+  claim result.written() == format.header.bytes and result.name == name
 
   var stream = Stream.new(block_size)
   stream.write(format.header)
-  Writer { worker, workers, stream, indexer: Indexer.new() }
+  Writer { worker, workers, name, stream, indexer: Indexer.new() }
 }
 
 // Writes bytes at an offset in the file. Where writes overlap, the higher sequence number wins. If
@@ -90,14 +92,15 @@ pub fn Writer.close(take self) -> Run {
   claim if format.decode(result.bytes) returns index {
     index.trailer.worker == old @worker
       and index.trailer.workers == old @workers
+      and index.trailer.name == old @name
       and every piece: Piece { index.tally(result.bytes, piece) == (old self).tally(piece) }
   }
 
-  Writer { worker, workers, stream: open_stream, indexer } = take self
+  Writer { worker, workers, name, stream: open_stream, indexer } = take self
   var stream = open_stream
   encoder = indexer.finish()
   encoded = encoder.bytes
-  trailer = Trailer { worker, workers, data_end: stream.size(), index_size: encoded.size }
+  trailer = Trailer { worker, workers, data_end: stream.size(), index_size: encoded.size, name }
   stream.write(encoded)
   run = stream.finish(format.encode_trailer(trailer, encoded))
   prove format.is_run_of(run.bytes, trailer, encoder.bytes)
@@ -131,7 +134,12 @@ OpenError is Shown {
 }
 
 // The file that the workers wrote. It keeps their runs in order of worker.
-pub type File { runs: List<Run>, layout: Layout, pub readonly index_size: IndexSize }
+pub type File {
+  pub readonly name: Text,
+  runs: List<Run>,
+  layout: Layout,
+  pub readonly index_size: IndexSize,
+}
   claim @layout.is_sound()
 
 // Whether these are the bytes that its merged index has from an offset on, with zeros in the gaps.
@@ -153,9 +161,10 @@ pub fn File.open(take runs: List<Run>) -> File fails OpenError {
   indexes.sort_by_int(index => index.trailer.worker)
   entries = indexes.sum(index => index.nests.size + index.scatters.size)
   bytes = indexes.sum(index => index.trailer.index_size)
+  name = copy indexes[0].trailer.name
   merged = Layout.merge(indexes, ordered)
   index_size = IndexSize { entries, bytes, extents: merged.extent_count() }
-  File { runs: ordered, layout: merged, index_size }
+  File { name, runs: ordered, layout: merged, index_size }
 }
 
 fn decode(run: Run, position: Size) -> Index fails OpenError {

@@ -10,9 +10,9 @@ test "scattered writes reach the device in order, and the index follows them" {
 }
 
 test "a regular worker's data and index need no more than one block over the data" {
-  var writer = Writer.new(3, 500, block_size: 64)
+  var writer = Writer.new(3, 500, block_size: 80)
   for row in 0..8000 { writer.write((row * 500 + 3) * 8, "12345678", row * 500 + 3) }
-  expect writer.close().block_count() == 1000 + 1
+  expect writer.close().block_count() == 800 + 1
 }
 
 test "a write that's out of range is refused, and leaves nothing in the run" {

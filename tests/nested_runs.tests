@@ -17,7 +17,8 @@ fn expect_to_open_only_whole(closed: Run, contents: [u8]) {
 
 test "an unfinished run doesn't open as the saved run that it holds" {
   block_size = each(4096, 1)
-  var first = Writer.new(0, 1, block_size), second = Writer.new(0, 1, block_size)
+  var first = Writer.new(0, 1, block_size, each("", "step 100"))
+  var second = Writer.new(0, 1, block_size, each("", "step 100"))
   first.write(0, "old", 1)
   held = each(first.close(), saved_run("v5-old-in-blocks-of-{block_size}.run", block_size))
   expect File.open([held]).read(0, 9) == "old".bytes
@@ -47,7 +48,8 @@ fn any_held_run(edit rng: random.Rng, block_size: Int) -> List<u8> {
 
 // Returns the closed run of a file that's mostly other runs, and that file's bytes.
 fn any_archive(edit rng: random.Rng, block_size: Int) -> (Run, List<u8>) {
-  var writer = Writer.new(0, 1, block_size), contents = List<u8>()
+  name = ["", "archive", "\0"][rng.below(3)]
+  var writer = Writer.new(0, 1, block_size, name), contents = List<u8>()
   for _ in 0..rng.between(1, 4) {
     is_run = rng.chance(0.7)
     bytes = if is_run { any_held_run(edit rng, block_size) } else { List.filled(16, u8('x')) }
@@ -63,4 +65,10 @@ test "a run that holds other runs opens whole, and not when it's cut short" (see
   block_size = [1, 4, 16][rng.below(3)]
   (closed, contents) = any_archive(edit rng, block_size)
   expect_to_open_only_whole(closed, contents)
+}
+
+test "a run that an earlier version saved still opens, though it begins with one of today's" {
+  held = File.open([saved_run("v5-archive-0.run")]).read(0, 1000)
+  inner = File.open([Run.from_bytes(held, 16) else panic("whole")])
+  expect inner.read(0, 9) == "new".bytes and inner.name == "step 100"
 }
