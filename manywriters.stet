@@ -117,6 +117,7 @@ spec fn Writer.tally(self, piece: Piece) -> Int { @indexer.tally(piece) }
 pub type OpenError =
   | unfinished_run(position: Size)
   | damaged_index(position: Size)
+  | different_name(position: Size)
   | different_worker_count(position: Size)
   | repeated_worker(worker: Size)
   | missing_worker(worker: Size)
@@ -126,6 +127,7 @@ OpenError is Shown {
     match self {
       :unfinished_run(position) => "run {position} wasn't closed, or has lost its end"
       :damaged_index(position) => "the index of run {position} is damaged"
+      :different_name(position) => "runs 0 and {position} are of files with different names"
       :different_worker_count(position) => "runs 0 and {position} disagree on the number of workers"
       :repeated_worker(worker) => "worker {worker} has more than one run"
       :missing_worker(worker) => "the run of worker {worker} is missing"

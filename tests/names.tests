@@ -12,6 +12,7 @@ fn run_of(name: Str, worker: Size, text: Str) -> Run {
 }
 
 fn step_100(worker: Size) -> Run { run_of("step 100", worker, ["aa", "bb"][worker]) }
+fn step_200(worker: Size) -> Run { run_of("step 200", worker, ["cc", "dd"][worker]) }
 
 test "a file's runs open in either order, and tell its name" {
   first = each(0, 1)
@@ -53,4 +54,30 @@ test "a name with any bit flipped is refused, even if that's so in every run" {
   expect File.open([first, step_100(1)]) fails :damaged_index(0)
   expect File.open([step_100(0), second]) fails :damaged_index(1)
   expect File.open([first, second]) fails :damaged_index(0)
+}
+
+test "runs of two checkpoints don't open as one" {
+  expect File.open([step_100(0), step_200(1)]) fails :different_name(1)
+  expect File.open([step_200(0), step_100(1)]) fails :different_name(1)
+  expect File.open([saved_run("v5-aabb-0.run", 4096), step_100(1)]) fails :different_name(1)
+}
+
+test "names have to be exactly the same" {
+  other = each("Step 100", "step 100 ", "step 100\0", "step 10", "")
+  expect File.open([step_100(0), run_of(other, 1, "bb")]) fails :different_name(1)
+}
+
+test "a different name is reported before any fault in the set of workers" {
+  expect File.open([step_100(0), step_200(0)]) fails :different_name(1)
+  expect File.open([step_100(0), step_100(1), step_200(each(0, 1))]) fails :different_name(2)
+
+  of_nine = Writer.new(5, 9, name: "step 100").close()
+  expect File.open([of_nine, step_100(0), step_200(1), step_200(0)]) fails :different_name(2)
+}
+
+test "an unfinished or damaged run is reported before a different name" {
+  expect File.open([step_100(0), step_200(1), Writer.new(0, 2).run()]) fails :unfinished_run(2)
+
+  damaged = with_name_flipped(step_100(1), 0)
+  expect File.open([step_100(0), step_200(1), damaged]) fails :damaged_index(2)
 }
