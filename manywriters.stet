@@ -158,6 +158,13 @@ pub fn File.open(take runs: List<Run>) -> File fails OpenError {
     every run in old runs { format.decode(run.bytes) succeeds }
   }
 
+  // Runs with different names never open as one file.
+  claim if succeeds {
+    every run in old runs {
+      format.decode(run.bytes) returns index and index.trailer.name == result.name
+    }
+  }
+
   var indexes = parallel.filled_by(runs.size, position => decode(runs[position], position))
   ordered = in_worker_order(runs, indexes)
   indexes.sort_by_int(index => index.trailer.worker)
