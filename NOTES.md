@@ -1,7 +1,7 @@
 # Notes
 
 ## Open questions about the spec
-- **Should a run begin with a header that names its file?** Here it doesn't, so rule 6 has a hole: an unfinished run whose only data is another saved run has that run's very bytes, and opens as it. Runs of two files with as many workers also open as one. A header would stop both, but `Writer.new` would need the name, and earlier versions couldn't open new runs.
+None.
 
 ## Rules that must always hold
 1. Each byte that I read is from the write with the latest sequence number that covered it.
@@ -9,7 +9,7 @@
 3. Collapsing pieces into a stride, or frames into a nest, never changes a piece's offset, length or precedence.
 4. A worker only ever adds whole blocks to the end of its own run. No block is written twice.
 5. A regular checkpoint's index stays tiny however many pieces it has, on the device and once it's open.
-6. If a worker's run is missing or unfinished, or its index is damaged, I get an error and not a wrong file. An unfinished run whose writes are whole saved runs, of any version, is refused wherever it's cut.
+6. If a worker's run is missing or unfinished, or its index or its name is damaged, I get an error and not a wrong file. An unfinished run whose writes are whole saved runs, of any version, is refused wherever it's cut.
 7. Adding more frames of the same shape doesn't keep growing the index, on the device or once it's open, or the time to open it.
 8. A correction of one piece to a trajectory, written after the worker's frames, costs at most 20 extents for each worker, whatever its length, and however many frames or atoms there are.
 9. Runs that an earlier version saved still open, and read the same.
@@ -17,6 +17,7 @@
 11. A block-cyclic matrix has at most three entries and three extents for each of the workers' columns of blocks.
 12. Keeping an index small never changes a byte that I read, or which write wins it.
 13. However many frames of up to eight grids I write, with or without headers, and wherever the cuts fall, the index has at most two entries and two extents for each plane of the workers' blocks in one frame. This covers only frames that are each worker's first writes.
+14. Runs with different names never open as one file.
 
 ## Other rules
 - The regular patterns are strides, strides of strides, up to 16 strides written in turn, grids in blocks, frames of grids, block-cyclic matrices and trajectories. Uneven sequence numbers aren't regular.

@@ -7,7 +7,8 @@ Add it to a program with `stet add PATH_TO_THIS_FOLDER lab/manywriters`. Then:
 import lab/manywriters { File, Writer }
 
 fn main() {
-  var even = Writer.new(worker: 0, workers: 2), odd = Writer.new(worker: 1, workers: 2)
+  var even = Writer.new(worker: 0, workers: 2, name: "step 100")
+  var odd = Writer.new(worker: 1, workers: 2, name: "step 100")
   for row in 0..1000 {
     even.write(4 * row, "aa", sequence: 1)
     odd.write(4 * row + 2, "bb", sequence: 1)
@@ -16,6 +17,7 @@ fn main() {
   even.write(3, "XX", sequence: 2)
 
   file = File.open([even.close(), odd.close()])
+  Console.print(file.name)  // step 100
   Console.print(file.read(0, 8).utf8_lossy())  // aabXXabb
   Console.print("{file.index_size.entries} entries")  // 3 entries
 }
@@ -25,13 +27,16 @@ Writers share nothing, so each can run on its own core, as in demo/main.stet. Bu
 
 | Call | What it does |
 |-|-|
-| `Writer.new(worker, workers, block_size = 4096)` | Starts the run of one worker. They're numbered from 0. |
+| `Writer.new(worker, workers, block_size = 4096, name = "")` | Starts the run of one worker. They're numbered from 0. The name is the file's, and is any text. |
 | `writer.write(offset, bytes, sequence)` | Appends a piece. Fails if the offset or the sequence number is negative, or the piece would end past 2^56. |
 | `writer.close()` | Appends the index, and returns the `Run`. Every worker has to close, even if it wrote nothing. |
 | `run.bytes`, `Run.from_bytes(bytes, block_size = 4096)` | The device is in memory. These take a run off it to save, and put it back. |
-| `File.open(runs)` | Takes the runs in any order. Fails if one is missing, repeated or unfinished, or its index is damaged. |
+| `File.open(runs)` | Takes the runs in any order. Fails if one is missing, repeated or unfinished, its index or its name is damaged, or their names differ. |
+| `file.name` | The name that its writers were given. It's empty if they had none, or were of an earlier version. |
 | `file.read(offset, size)`, `file.read_into(offset, edit out)` | Read up to the end of the file, which is `file.size()`. |
-| `file.index_size` | The entries and bytes of the indexes on the device, and the extents of the merged one. |
+| `file.index_size` | The entries and bytes of the indexes on the device, and the extents of the merged one. The name doesn't count. |
+
+**Give each checkpoint a name of its own, since runs with one name can still be mixed,** and so can runs with none. If a job may save one step twice, put the attempt in the name too. Names have to be exactly the same, or `different_name` gives the position of the first run whose name isn't the first run's. An unfinished or damaged run is reported before that. A different number of workers, or a repeated or missing worker, is reported after it.
 
 Where writes overlap, the later sequence number wins, byte by byte. A tie goes to the higher worker, and then to that worker's later write. Gaps read as zeros.
 
@@ -106,7 +111,8 @@ These are about calls that return. Only decoding is proved not to panic.
 
 **Opening**
 - Decoding a run never panics, whatever its bytes, and an index that's accepted points only into that run's data.
-- A file opens only if every run decodes. The check of their trailers passes only if each worker has exactly one run. That a whole set of runs does open is only tested.
+- A file opens only if every run decodes, and has the name that the file tells. A closed run that decodes has the name that its writer was given. So runs with different names never open as one.
+- The check of the runs' trailers passes only if each worker has exactly one run. That a whole set of runs does open is only tested.
 - When two writes are compared, the later sequence number wins, then the higher worker, and then that worker's later write.
 - Reversing or transposing an entry keeps its pieces, and so does putting a stack back together or in file order. So does cutting either into strides, if no piece overlaps the next along any side. Trimming a series that overlaps itself makes up no byte, and drops only those that another of its pieces has with as good a rank.
 - Among single pieces, the one that's chosen for each byte is the best that covers it.
@@ -127,13 +133,13 @@ A bug in any of these would panic, and not give a wrong file.
 - **That the merged index has the winner of each byte, and the file's size.** The steps above are proved, but not the whole. Sweeping through strides, finding their repetitions, trimming every row of an entry alike, sharing scatters among cores, cutting a piece down to the bytes that it wins, taking corrections apart, weighing strides, scatters and single pieces against each other, and reading a correction that's kept whole are compared with a plain flat buffer, on generated writes.
 - That regular checkpoints, grids, frames of grids, matrices, trajectories and scatters have small indexes, up to 61 million pieces from 512 workers, and what corrections cost. The bounds for corrections, grids, frames of grids and matrices are also tested on drawn shapes. The time to open is only measured.
 - That runs which each of five earlier versions saved still read the same. tests/saved/ has their strides, trajectories, scatters, grids and frames of grids.
-- That an unfinished run is refused, even one that holds saved runs of any version, apart from the cases below. So is a header or an index with any bit flipped.
+- That an unfinished run is refused, even one that holds saved runs of any version, apart from the cases below. So is a header, an index or a name with any bit flipped.
 - That a made-up run with a right checksum is refused, or else opens without a panic and reads as its entries say. The drawn ones share data among their pieces, and reach the largest offsets and sequence numbers.
 
 ## What opening can't notice
 Each of these gives wrong bytes and no error.
-- **Damaged data.** The checksum covers the index and not the data, so that opening needn't read the data.
-- **A run of another file** that has as many workers. Runs don't name their file, so keep those of different files apart.
+- **Damaged data.** The checksum covers the index and the name, and not the data, so that opening needn't read the data.
+- **A run of another file** that has the same name and as many workers.
 - **An unfinished run that has the very bytes of a closed one.** A run begins with a header of 8 bytes, so writing whole saved runs doesn't do that. It takes data that was made to pass for the rest of a run, such as a saved run with its header cut off, and a crash just where that ends. Data can be forged to do so from inside a saved run too.
 - **An unfinished run that an earlier version left,** if all that it holds is another saved run. It has no header, and opens as that one.
 

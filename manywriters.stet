@@ -154,35 +154,67 @@ pub data IndexSize { entries: Size, bytes: Size, extents: Size }
 // Merges the indexes of all the workers' runs, which may come in any order. It reads none of the
 // data.
 pub fn File.open(take runs: List<Run>) -> File fails OpenError {
-  claim if succeeds {
-    every run in old runs { format.decode(run.bytes) succeeds }
-  }
-
-  // Runs with different names never open as one file.
+  // Every run has to decode, and runs with different names never open as one file.
   claim if succeeds {
     every run in old runs {
       format.decode(run.bytes) returns index and index.trailer.name == result.name
     }
   }
 
-  var indexes = parallel.filled_by(runs.size, position => decode(runs[position], position))
+  var indexes = decode_all(runs)
+  name = shared_name(indexes)
   ordered = in_worker_order(runs, indexes)
   indexes.sort_by_int(index => index.trailer.worker)
   entries = indexes.sum(index => index.nests.size + index.scatters.size)
   bytes = indexes.sum(index => index.trailer.index_size)
-  name = copy indexes[0].trailer.name
   merged = Layout.merge(indexes, ordered)
   index_size = IndexSize { entries, bytes, extents: merged.extent_count() }
   File { name, runs: ordered, layout: merged, index_size }
 }
 
-fn decode(run: Run, position: Size) -> Index fails OpenError {
-  format.decode(run.bytes) catch fault {
-    match fault {
-      :unfinished => fail :unfinished_run(position)
-      :damaged => fail :damaged_index(position)
+// A fault is a result here, since a proof can't follow a parallel closure that fails.
+type Decoded = accepted(Index) | refused(format.Fault)
+
+fn decode(run: Run) -> Decoded {
+  :accepted(format.decode(run.bytes) catch fault { return :refused(fault) })
+}
+
+fn decode_all(runs: [Run]) -> List<Index> fails OpenError {
+  claim if succeeds {
+    result.size == runs.size and every position, run in runs {
+      format.decode(run.bytes) returns index and index == result[position]
     }
   }
+
+  decoded = parallel.filled_by(runs.size, position => decode(runs[position]))
+  spec all = decoded
+  var indexes = List<Index>()
+  for position, each in take decoded {
+    invariant indexes.size == position
+      and every at, index in indexes { all[at] == :accepted(index) }
+
+    match take each {
+      :accepted(index) => indexes.push(index)
+      :refused(:unfinished) => fail :unfinished_run(position)
+      :refused(:damaged) => fail :damaged_index(position)
+    }
+  }
+
+  indexes
+}
+
+// Fails unless all the runs have the first one's name.
+fn shared_name(indexes: [Index]) -> Text fails OpenError {
+  claim if succeeds {
+    every each in indexes { each.trailer.name == result }
+  }
+
+  first = indexes.first() else fail :missing_worker(0)
+  if indexes.find_where(each => each.trailer.name != first.trailer.name) is some(position) {
+    fail :different_name(position)
+  }
+
+  first.trailer.name
 }
 
 // Fails unless every worker has exactly one run.

@@ -15,7 +15,7 @@ fn encode(position: [F64; 3]) -> List<u8> {
 }
 
 fn save_atoms(worker: Int) -> Run {
-  var writer = Writer.new(worker, workers)
+  var writer = Writer.new(worker, workers, name: "step 100")
   for atom in worker..atoms by workers {
     position = [F64(atom % 100), F64(atom / 100 % 100), F64(atom / 10_000)]
     writer.write(atom * atom_size, encode(position), sequence: 1)
