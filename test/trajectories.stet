@@ -1,5 +1,5 @@
 // Trajectories of real size. Worker w has atoms w, w + workers and so on, and frame t has sequence
-// number t. Every byte is read back.
+// number t + 1. Every byte is read back.
 
 import manywriters { File, IndexSize, Writer }
 import parallel
@@ -11,6 +11,9 @@ const read_size = 8 * 500_009
 
 type Contents = header_first | headers_held_back | positions_and_charges
 
+// The first `workers` take turns to zero the whole file before the frames, with sequence number 0.
+data Fill { chunk_size: Int, workers: Int }
+
 // Each of the first `corrections` workers rewrites an atom at the end, with its bits flipped.
 data Trajectory {
   contents: Contents,
@@ -18,6 +21,7 @@ data Trajectory {
   workers: Int = 512,
   atoms: Int = 51_200,
   corrections: Int = 0,
+  fill: Fill? = none,
 }
 
 fn Trajectory.frame_size(self) -> Int {
@@ -30,10 +34,10 @@ fn Trajectory.corrected_offset(self, worker: Int) -> Int {
 }
 
 // The file holds the 64-bit words 0, 1, 2 and so on.
-fn write_words(edit writer: Writer, offset: Int, size: Int, sequence: Int, flip: u64 = 0) {
+fn write_words(edit writer: Writer, offset: Int, size: Int, frame: Int, flip: u64 = 0) {
   var bytes = [u8(0); header_size]
   for at in 0..size by 8 { bytes.store_le64(at, u64((offset + at) / 8) ^ flip) }
-  writer.write(offset, bytes[..size], sequence)
+  writer.write(offset, bytes[..size], frame + 1)
 }
 
 fn Trajectory.write_array(self, edit writer: Writer, worker: Int, frame: Int, at: Int, size: Int) {
@@ -44,6 +48,13 @@ fn Trajectory.write_array(self, edit writer: Writer, worker: Int, frame: Int, at
 
 fn Trajectory.write(self, worker: Int) -> manywriters.Run {
   var writer = Writer.new(worker, @workers)
+  if @fill is some(fill) and worker < fill.workers {
+    (zeros, end) = (List.filled(fill.chunk_size, u8(0)), @frames * @frame_size())
+    for offset in worker * zeros.size..end by fill.workers * zeros.size {
+      writer.write(offset, zeros.first_items(end - offset), 0)
+    }
+  }
+
   for frame in 0..@frames {
     if @contents == :header_first and worker == 0 {
       write_words(edit writer, frame * @frame_size(), header_size, frame)
@@ -112,5 +123,17 @@ fn main() {
     plain = Trajectory { contents, frames: 800 }
     extents = plain.index_size(983_072_000).extents
     check(Trajectory { ..plain, corrections: 10 }, 983_072_000, 1024, extents + 102_400)
+  }
+
+  for (frames, chunk_size, workers) in [
+    (100, 4096, 512),
+    (400, 4096, 512),
+    (800, 4096, 512),
+    (400, 65_536, 1),
+    (400, 1_048_576, 1),
+    (400, 1_048_576, 512),
+  ] {
+    filled = Trajectory { contents: :header_first, frames, fill: Fill { chunk_size, workers } }
+    check(filled, frames * 1_228_840, 10_753, 10_753)
   }
 }

@@ -1,0 +1,38 @@
+// Files that are filled before their frames are written. Each test checks every byte against the
+// plain version, and so that the fill's own bytes show wherever nothing covers them.
+
+import ./model { Write, expect_same_as_plain }
+
+fn letters(worker: Size, offset: Size, letter: Int, length: Size, sequence: Int) -> Write {
+  Write { worker, offset, bytes: List.filled(length, u8(letter)), sequence }
+}
+
+// Four workers fill the file with their digits. The frames leave gaps, and stop before it ends.
+fn digits_then_frames(fill_sequence: Int) -> List<Write> {
+  var writes = List<Write>()
+  for offset in 0..9078 by 16 {
+    worker = offset / 16 % 4
+    writes.push(letters(worker, offset, Int('0') + worker, min(16, 9078 - offset), fill_sequence))
+  }
+
+  for frame in 0..100 {
+    writes.push(letters(0, 89 * frame, Int('H'), 4, frame + 1))
+    for atom in 0..40 {
+      writes.push(letters(atom % 4, 89 * frame + 4 + 2 * atom, Int('a') + atom % 4, 2, frame + 1))
+    }
+  }
+
+  writes
+}
+
+test "a fill shows between and after the frames, and keeps the index small" {
+  file = expect_same_as_plain(digits_then_frames(0), 4)
+  expect file.size() == 9078
+  expect file.read(171, 13) == "dd22233HHHHaa".bytes and file.read(9070, 9) == "22333333".bytes
+  expect file.index_size.extents <= 85
+}
+
+test "a fill that ties with a frame wins where its worker is the higher" {
+  file = expect_same_as_plain(digits_then_frames(1), 4)
+  expect file.read(0, 40) == "HHHHaabbccddaabbccdd11bbccdd11bbccdd2222".bytes
+}
