@@ -18,6 +18,8 @@ None.
 12. Keeping an index small never changes a byte that I read, or which write wins it.
 13. However many frames of up to eight grids I write, with or without headers, and wherever the cuts fall, the index has at most two entries and two extents for each plane of the workers' blocks in one frame. This covers only frames that are each worker's first writes.
 14. Runs with different names never open as one file.
+15. Under a trajectory of one frame or more, a fill adds at most 20 entries and 20 extents for each worker, whatever its chunks' length and however many frames I write. README.md says what a fill is.
+16. Wherever no later write covers the fill, I read the fill's own bytes.
 
 ## Other rules
 - The regular patterns are strides, strides of strides, up to 16 strides written in turn, grids in blocks, frames of grids, block-cyclic matrices and trajectories. Uneven sequence numbers aren't regular.

@@ -1,6 +1,9 @@
 // Files that are filled before their frames are written. Each test checks every byte against the
 // plain version, and so that the fill's own bytes show wherever nothing covers them.
 
+import random
+
+import ./filling { any_filled }
 import ./model { Write, expect_same_as_plain }
 
 fn letters(worker: Size, offset: Size, letter: Int, length: Size, sequence: Int) -> Write {
@@ -35,4 +38,19 @@ test "a fill shows between and after the frames, and keeps the index small" {
 test "a fill that ties with a frame wins where its worker is the higher" {
   file = expect_same_as_plain(digits_then_frames(1), 4)
   expect file.read(0, 40) == "HHHHaabbccddaabbccdd11bbccdd11bbccdd2222".bytes
+}
+
+fn expect_cheap_fill(fill: [Write], frames: [Write], workers: Size) {
+  bare = expect_same_as_plain(frames, workers).index_size
+  filled = expect_same_as_plain(fill + frames, workers).index_size
+  expect filled.entries <= bare.entries + 20 * workers
+  expect filled.extents <= bare.extents + 20 * workers
+}
+
+test "any fill adds at most 20 entries and 20 extents for each worker" (seed: u64) {
+  var rng = random.new(seed)
+  for _ in 0..5 {
+    drawn = any_filled(edit rng)
+    expect_cheap_fill(drawn.fill, drawn.frames, drawn.workers)
+  }
 }
