@@ -1,5 +1,5 @@
-// The merged index of an open file. Stray writes are laid over the rest of it, so that they don't
-// cut a repetition in two.
+// The merged index of an open file's writes, or of those in one stratum. Stray writes are laid over
+// the rest of it, so that they don't cut a repetition in two.
 
 import ./corrections
 import ./device { Run }
@@ -20,9 +20,6 @@ const small_piece = 4096
 // A single piece that would cost more extents than this for each worker is kept whole.
 const max_cost = 10
 
-// How much of a large read each core takes at a time.
-const share_size = 512 << 10
-
 // Each part is laid over those before it. `base` has the regular strides, and `rosters` the
 // scattered pieces that beat those. The bytes that stray writes win are in `patches`, or in
 // `contested` where a write's bytes had to be shared out with the base. If that would take too many
@@ -42,7 +39,7 @@ pub type Layout {
 }
 
 // Where a byte of the file is, unless nobody wrote it or it's in dispute.
-spec fn Layout.location(self, offset: Int) -> Location? {
+pub spec fn Layout.location(self, offset: Int) -> Location? {
   @stray_location(offset) else roster.location_in(@rosters, offset) else @base.location(offset)
 }
 
@@ -50,12 +47,7 @@ spec fn Layout.stray_location(self, offset: Int) -> Location? {
   @contested.location(offset) else @patches.location(offset)
 }
 
-// Whether these are its bytes from an offset on, with zeros where it has none.
-pub spec fn Layout.gives(self, runs: [Run], offset: Int, bytes: [u8]) -> Bool {
-  every at, byte in bytes {
-    @disputes.cover(offset + at) or byte == shown(runs, @location(offset + at), 0)
-  }
-}
+pub spec fn Layout.is_disputed(self, offset: Int) -> Bool { @disputes.cover(offset) }
 
 // Whether each byte that a short cut has is the one that shows, or else the sieve keeps reads off
 // it.
@@ -265,6 +257,16 @@ fn Layout.add_short_cuts(edit self) {
   }
 
   var marked = Sieve.new(@size, @stray_extents())
+  @mark_strays(edit marked)
+  @near_strays = marked
+}
+
+fn Layout.mark_strays(self, edit marked: Sieve) {
+  claim marked.includes(old marked)
+  claim every offset in 0..1 << 64 {
+    marked.guards(offset) or @stray_location(offset) is none and not @is_disputed(offset)
+  }
+
   for at, each in @disputes.strays {
     invariant every done in @disputes.strays[..at], byte in done.piece.offset..done.end() {
       marked.guards(byte)
@@ -275,7 +277,28 @@ fn Layout.add_short_cuts(edit self) {
 
   @patches.mark(edit marked)
   @contested.mark(edit marked)
-  @near_strays = marked
+}
+
+// Whether a sieve stops every small read of a byte that it has.
+pub spec fn Layout.is_guarded_by(self, marked: Sieve) -> Bool {
+  every offset in 0..1 << 64 {
+    marked.guards(offset) or @location(offset) is none and not @is_disputed(offset)
+  }
+}
+
+pub fn Layout.coverage(self) -> Sieve {
+  claim @is_guarded_by(result)
+
+  var marked = Sieve.new(@size, @base.extent_count() + @rosters.size + @stray_extents())
+  for at, each in @rosters {
+    invariant every done in @rosters[..at], byte in done.offset..done.end { marked.guards(byte) }
+
+    marked.mark(each.offset, each.end)
+  }
+
+  @base.mark(edit marked)
+  @mark_strays(edit marked)
+  marked
 }
 
 // A roster's slot counts as an extent, unless it's empty.
@@ -290,7 +313,13 @@ fn Layout.stray_extents(self) -> Size {
 // Fills `out` if it's small and there's a short cut to its bytes, and says whether it did.
 pub inline fn Layout.read_small(self, runs: [Run], offset: Size, edit out: [u8]) -> Bool {
   proved require @is_sound()
-  claim if result { @gives(runs, offset, out) } else { out == old out }
+  claim if result {
+    out.size <= sieve.max_read and every at, byte in out {
+      @location(offset + at) is some(found) and byte == shown(runs, found, 0)
+    }
+  } else {
+    out == old out
+  }
 
   if not (1 <= out.size <= sieve.max_read) or @near_strays.may_touch(offset) { return false }
   if @lattice.read(runs, offset, edit out) { return true }
@@ -299,35 +328,34 @@ pub inline fn Layout.read_small(self, runs: [Run], offset: Size, edit out: [u8])
   index < @rosters.size and @rosters[index].read(runs, offset, edit out)
 }
 
-// Fills `out` from an offset. The runs have to be in order of worker.
-pub fn Layout.read(self, runs: [Run], offset: Size, edit out: [u8]) {
+// If this is true, it has every byte of the range.
+pub fn Layout.is_solid(self, from: Int, to: Int) -> Bool {
   proved require @is_sound()
-  claim @gives(runs, offset, out)
+  claim if result {
+    every offset in from..to { @location(offset) is not none }
+  }
 
-  if out.is_empty() { return }
-  if out.size < 2 * share_size { return @read_share(runs, offset, edit out) }
-
-  out.parallel_chunks(share_size, (at, edit share) => {
-    @read_share(runs, offset + at, edit share)
-  })
+  roster.within(@rosters, from, to).any(each => each.is_solid(from, to)) or @base.is_solid(from, to)
 }
 
-fn Layout.read_share(self, runs: [Run], offset: Size, edit out: [u8]) {
+// Copies the written bytes from `offset` on into `out`, and leaves the gaps as they are. The runs
+// have to be in order of worker.
+pub fn Layout.copy_written(self, runs: [Run], offset: Size, edit out: [u8]) {
   proved require @is_sound()
-  claim @gives(runs, offset, out)
+  claim every at, byte in out {
+    @is_disputed(offset + at) or byte == shown(runs, @location(offset + at), (old out)[at])
+  }
 
   end = offset + out.size
   rosters = roster.within(@rosters, offset, end)
   if not rosters.any(each => each.is_solid(offset, end)) {
-    // Zeroing a few bytes is quicker than finding out whether they need it.
-    if out.size <= small_piece or not @base.is_solid(offset, end) { out.fill(0) }
     @base.copy_written(runs, offset, edit out)
   }
 
   spec under = out
   prove every at, byte in out {
     roster.location_in(rosters, offset + at) is not none
-      or byte == shown(runs, @base.location(offset + at), 0)
+      or byte == shown(runs, @base.location(offset + at), (old out)[at])
   }
 
   for index, each in rosters {

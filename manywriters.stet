@@ -10,7 +10,7 @@ import ./device { Stream }
 import ./entry { Piece }
 import ./format { Index, Trailer }
 import ./indexer { Indexer }
-import ./layout { Layout }
+import ./strata { Strata }
 
 // One worker's blocks on the simulated device.
 pub type Run = device.Run
@@ -139,13 +139,12 @@ OpenError is Shown {
 pub type File {
   pub readonly name: Text,
   runs: List<Run>,
-  layout: Layout,
+  strata: Strata,
   pub readonly index_size: IndexSize,
 }
-  claim @layout.is_sound()
 
 // Whether these are the bytes that its merged index has from an offset on, with zeros in the gaps.
-spec fn File.has(self, offset: Int, bytes: [u8]) -> Bool { @layout.gives(@runs, offset, bytes) }
+spec fn File.has(self, offset: Int, bytes: [u8]) -> Bool { @strata.gives(@runs, offset, bytes) }
 
 // The entries and bytes of all the workers' indexes on the device, and the extents that they were
 // merged into, which are most of an open file's own memory.
@@ -167,9 +166,9 @@ pub fn File.open(take runs: List<Run>) -> File fails OpenError {
   indexes.sort_by_int(index => index.trailer.worker)
   entries = indexes.sum(index => index.nests.size + index.scatters.size)
   bytes = indexes.sum(index => index.trailer.index_size)
-  merged = Layout.merge(indexes, ordered)
+  merged = Strata.merge(indexes, ordered)
   index_size = IndexSize { entries, bytes, extents: merged.extent_count() }
-  File { name, runs: ordered, layout: merged, index_size }
+  File { name, runs: ordered, strata: merged, index_size }
 }
 
 // A fault is a result here, since a proof can't follow a parallel closure that fails.
@@ -266,7 +265,7 @@ fn in_worker_order(take runs: List<Run>, indexes: [Index]) -> List<Run> fails Op
 }
 
 // Where the last written byte ends.
-pub fn File.size(self) -> Size { @layout.size }
+pub fn File.size(self) -> Size { @strata.size }
 
 // Returns `size` bytes from an offset, or fewer if the file ends first.
 pub fn File.read(self, offset: Size, size: Size) -> List<u8> {
@@ -283,7 +282,7 @@ pub inline fn File.read_into(self, offset: Size, edit out: [u8]) -> Size {
   claim min(out.size, @size() - offset) <= result <= out.size
   claim @has(offset, out[..result]) and out[result..] == (old out)[result..]
 
-  if @layout.read_small(@runs, offset, edit out) { out.size } else { @read_any(offset, edit out) }
+  if @strata.read_small(@runs, offset, edit out) { out.size } else { @read_any(offset, edit out) }
 }
 
 fn File.read_any(self, offset: Size, edit out: [u8]) -> Size {
@@ -291,7 +290,7 @@ fn File.read_any(self, offset: Size, edit out: [u8]) -> Size {
   claim @has(offset, out[..result]) and out[result..] == (old out)[result..]
 
   size = @available(offset, out.size)
-  @layout.read(@runs, offset, edit out[..size])
+  @strata.read(@runs, offset, edit out[..size])
   size
 }
 

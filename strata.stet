@@ -1,0 +1,95 @@
+// The merged index of an open file. A fill and the writes over it are each merged by themselves,
+// since together they'd have no short period, and would take an extent for almost every piece.
+
+import ./device { Run }
+import ./fills
+import ./format { Index }
+import ./layout { Layout }
+import ./location { Location, shown }
+import ./sieve { Sieve }
+
+// How much of a large read each core takes at a time.
+const share_size = 512 << 10
+
+// Zeroing this few bytes is quicker than finding out whether they need it.
+const few_bytes = 4096
+
+// Every piece of `upper` beats every piece of `lower`, which is only there if the file has a fill.
+// Small reads that `covered` lets through can go straight to that.
+pub type Strata { pub readonly size: Size, upper: Layout, lower: Layout?, covered: Sieve }
+  claim @upper.is_sound()
+  claim if @lower is some(lower) { lower.is_sound() and @upper.is_guarded_by(@covered) }
+
+// Where a byte of the file is, unless nobody wrote it or it's in dispute.
+spec fn Strata.location(self, offset: Int) -> Location? {
+  @upper.location(offset) else (try @lower).location(offset)
+}
+
+spec fn Strata.is_disputed(self, offset: Int) -> Bool {
+  @upper.is_disputed(offset) or @lower is some(lower) and lower.is_disputed(offset)
+}
+
+// Whether these are its bytes from an offset on, with zeros where it has none.
+pub spec fn Strata.gives(self, runs: [Run], offset: Int, bytes: [u8]) -> Bool {
+  every at, byte in bytes {
+    @is_disputed(offset + at) or byte == shown(runs, @location(offset + at), 0)
+  }
+}
+
+// The runs and their indexes have to be in order of worker.
+pub fn Strata.merge(take indexes: List<Index>, runs: [Run]) -> Strata {
+  older = fills.take_out(edit indexes)
+  upper = Layout.merge(indexes, runs)
+  filled = take older
+    else return Strata { size: upper.size, upper, lower: none, covered: Sieve.new(0, 0) }
+
+  lower = Layout.merge(filled, runs)
+  Strata { size: max(upper.size, lower.size), covered: upper.coverage(), upper, lower }
+}
+
+pub fn Strata.extent_count(self) -> Size { @upper.extent_count() + (@lower?.extent_count() else 0) }
+
+// Fills `out` if it's small and there's a short cut to its bytes, and says whether it did.
+pub inline fn Strata.read_small(self, runs: [Run], offset: Size, edit out: [u8]) -> Bool {
+  claim if result { @gives(runs, offset, out) } else { out == old out }
+
+  if @lower is some(lower) and not @covered.may_touch(offset) {
+    return lower.read_small(runs, offset, edit out)
+  }
+
+  @upper.read_small(runs, offset, edit out)
+}
+
+// Fills `out` from an offset. The runs have to be in order of worker.
+pub fn Strata.read(self, runs: [Run], offset: Size, edit out: [u8]) {
+  claim @gives(runs, offset, out)
+
+  if out.is_empty() { return }
+  if out.size < 2 * share_size { return @read_share(runs, offset, edit out) }
+
+  out.parallel_chunks(share_size, (at, edit share) => {
+    @read_share(runs, offset + at, edit share)
+  })
+}
+
+fn Strata.read_share(self, runs: [Run], offset: Size, edit out: [u8]) {
+  claim @gives(runs, offset, out)
+
+  if @lower is some(lower) and not @upper.is_solid(offset, offset + out.size) {
+    read_bottom(lower, runs, offset, edit out)
+    @upper.copy_written(runs, offset, edit out)
+  } else {
+    read_bottom(@upper, runs, offset, edit out)
+  }
+}
+
+// Fills `out` with one stratum's bytes, and zeros in its gaps.
+fn read_bottom(stratum: Layout, runs: [Run], offset: Size, edit out: [u8]) {
+  proved require stratum.is_sound()
+  claim every at, byte in out {
+    stratum.is_disputed(offset + at) or byte == shown(runs, stratum.location(offset + at), 0)
+  }
+
+  if out.size <= few_bytes or not stratum.is_solid(offset, offset + out.size) { out.fill(0) }
+  stratum.copy_written(runs, offset, edit out)
+}
