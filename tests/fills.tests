@@ -5,6 +5,7 @@ import random
 
 import ./filling { any_filled }
 import ./model { Write, expect_same_as_plain }
+import ./trajectory { Part, Trajectory }
 
 fn letters(worker: Size, offset: Size, letter: Int, length: Size, sequence: Int) -> Write {
   Write { worker, offset, bytes: List.filled(length, u8(letter)), sequence }
@@ -53,4 +54,20 @@ test "any fill adds at most 20 entries and 20 extents for each worker" (seed: u6
     drawn = any_filled(edit rng)
     expect_cheap_fill(drawn.fill, drawn.frames, drawn.workers)
   }
+}
+
+// Any two rows of one shape make a pair. This pair would leave too few whole frames for a stride.
+test "a fill that's shaped like a frame's first part doesn't change how the frames collapse" {
+  parts: List<Part> = [
+    Part { offset: 84, length: 1, count: 3, step: 1 },
+    Part { offset: 82, length: 1, count: 3, step: 2 },
+    Part { offset: 92, length: 1, count: 4, step: 2 },
+    Part { offset: 90, length: 1 },
+    Part { offset: 98, length: 1, count: 3 },
+    Part { offset: 82, length: 1, count: 20, step: -2 },
+    Part { offset: 88, length: 2, count: 12, step: 4 },
+  ]
+
+  frames = Trajectory { workers: [parts], spacing: 64, frame_sequence_step: each(0, 1) }.writes(3)
+  expect_cheap_fill(List.filled_by(3, at => letters(0, 84 + at, 7, 1, 0)), frames, 1)
 }
