@@ -21,12 +21,22 @@ const min_ratio = 16
 // How many short strides are looked at, to see whether any lie over the others at all.
 const samples = 16
 
+// A stratum has only some of a file's strides. Its longest had at least `longest` pieces before it
+// was parted. If it's the fill, it may have just a few of the file's many corrections.
+pub data Context { longest: Int = 0, is_fill: Bool = false }
+
 // Moves the pieces of such corrections from `strides` to `singles`.
-pub fn take_out(edit strides: List<Stride>, edit singles: List<Stray>, workers: Size) {
+pub fn take_out(
+  edit strides: List<Stride>,
+  edit singles: List<Stray>,
+  workers: Size,
+  context: Context,
+) {
   longest = strides.map(each => each.piece_count()).max() else return
-  worth = min(max(workers, min_worth), longest / min_ratio)
-  cuts = find_cuts(strides, worth)
-  if cuts.size < min_cuts { return }
+  worth = min(max(workers, min_worth), max(longest, context.longest) / min_ratio)
+  fewest = if context.is_fill { 1 } else { min_cuts }
+  cuts = find_cuts(strides, worth, fewest)
+  if cuts.size < fewest { return }
 
   taken = Set.of(cuts.join([]))
   var kept = List<Stride>()
@@ -47,9 +57,9 @@ pub fn take_out(edit strides: List<Stride>, edit singles: List<Stray>, workers: 
 // Returns the positions of the short strides that start in each period of the long ones, unless
 // they have more than `worth` pieces between them. Then they're cheaper as they are, as when every
 // worker writes its part of a frame again.
-fn find_cuts(strides: [Stride], worth: Int) -> List<List<Int>> {
+fn find_cuts(strides: [Stride], worth: Int, fewest: Int) -> List<List<Int>> {
   short = List.filled_by(strides.size, at => at).filter(at => strides[at].piece_count() <= worth)
-  if short.size < min_cuts { return [] }
+  if short.size < fewest { return [] }
 
   var long = strides.filter(each => each.piece_count() > worth)
   starts = List.filled_by(samples, at => strides[short[at * short.size / samples]].start())
@@ -59,11 +69,20 @@ fn find_cuts(strides: [Stride], worth: Int) -> List<List<Int>> {
   under = Layer.of_winners(long, entry.max_size, _ => true)
   var by_period = Map<Int, List<Int>>()
   for at in short {
-    period = under.period_start(strides[at].start()) else continue
+    period = first_period(strides[at], under) else continue
     by_period.get_or_insert(period, []).push(at)
   }
 
   by_period.values().filter(cut => cut.sum(at => strides[at].piece_count()) <= worth)
+}
+
+// A stride's first pieces may lie outside every period, as they do over a fill.
+fn first_period(short: Stride, under: Layer) -> Int? {
+  for index in 0..short.piece_count() {
+    if under.period_start(short.piece(index).offset) is some(start) { return start }
+  }
+
+  none
 }
 
 // An index stores any two rows of one shape as a pair, however far apart they are, and every search

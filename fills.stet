@@ -12,10 +12,13 @@ import ./nest { Nest }
 const max_pieces_for_each = 16
 
 // Of a worker's nests that have pieces up to a sequence number, those pieces and the later ones.
-data Parts { older: List<Nest> = [], newer: List<Nest> = [] }
+data Parts { older: List<Nest> = [], newer: List<Nest> = [], longest_parted: Int = 0 }
 
-// If the file has a fill, removes every piece that's no later than it, and returns their indexes.
-pub fn take_out(edit indexes: [Index]) -> List<Index>? {
+// Each worker's index of a fill, and the most pieces of any nest that it shared with later writes.
+pub data Fill { indexes: List<Index> = [], longest_parted: Int = 0 }
+
+// If the file has a fill, removes and returns every piece that's no later than it.
+pub fn take_out(edit indexes: [Index]) -> Fill? {
   firsts = indexes.filter_map(index => index.nests.min_by(address_of))
   sequence = try firsts.map(nest => nest.starts.first.sequence).min()
 
@@ -26,10 +29,11 @@ pub fn take_out(edit indexes: [Index]) -> List<Index>? {
   for index in indexes { parted.push(try part_all(index.nests, sequence)) }
   if not has_fill(indexes, parted, sequence) { return none }
 
-  var taken = List<Index>()
+  var taken = Fill {}
   for worker, edit index in indexes {
     scatters = index.scatters.filter(each => each.first.sequence <= sequence)
-    taken.push(Index { trailer: index.trailer, nests: parted[worker].older, scatters })
+    taken.longest_parted = max(taken.longest_parted, parted[worker].longest_parted)
+    taken.indexes.push(Index { trailer: index.trailer, nests: parted[worker].older, scatters })
     index.scatters.retain(each => each.first.sequence > sequence)
     index.nests.retain(nest => oldest(nest) > sequence)
     index.nests.extend(parted[worker].newer)
@@ -41,7 +45,7 @@ pub fn take_out(edit indexes: [Index]) -> List<Index>? {
 // Whether the workers' first writes with a sequence number make a fill, and later ones follow.
 fn has_fill(indexes: [Index], parted: [Parts], sequence: Sequence) -> Bool {
   var chunks = List<Nest>(), has_later = false
-  for worker, Parts { older, newer } in parted {
+  for worker, Parts { older, newer, .. } in parted {
     var end = newer.map(address_of).min() else entry.max_size
     for nest in indexes[worker].nests {
       if address_of(nest) < end and oldest(nest) > sequence { end = address_of(nest) }
@@ -77,6 +81,7 @@ fn part_all(nests: [Nest], sequence: Sequence) -> Parts? {
       (older, newer) = try part(nest, sequence)
       parts.older.push(older)
       parts.newer.push(newer)
+      parts.longest_parted = max(parts.longest_parted, nest.piece_count())
     }
   }
 

@@ -1,7 +1,7 @@
 // The merged index of an open file's writes, or of those in one stratum. Stray writes are laid over
 // the rest of it, so that they don't cut a repetition in two.
 
-import ./corrections
+import ./corrections { Context }
 import ./device { Run }
 import ./disputes { Disputes }
 import ./format { Index }
@@ -65,7 +65,11 @@ spec fn Layout.is_safe(self, offset: Int, found: Location?) -> Bool {
 }
 
 // The runs and their indexes have to be in order of worker.
-pub fn Layout.merge(take indexes: List<Index>, runs: [Run]) -> Layout {
+pub fn Layout.merge(
+  take indexes: List<Index>,
+  runs: [Run],
+  context: Context = Context {},
+) -> Layout {
   claim result.is_sound()
 
   var regular = List<Stride>(), singles = List<Stray>(), scatters = List<Scattered>()
@@ -85,7 +89,7 @@ pub fn Layout.merge(take indexes: List<Index>, runs: [Run]) -> Layout {
 
   corrections.part_pairs(edit regular)
   for at, edit each in regular { each.number = at + 1 }
-  corrections.take_out(edit regular, edit singles, workers)
+  corrections.take_out(edit regular, edit singles, workers, context)
   rosters = roster.merge(scatters, runs, edit singles)
   var longest_stray = longest_step(regular, rosters)
   sort_out(edit regular, edit singles, longest_stray)

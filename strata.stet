@@ -1,8 +1,9 @@
 // The merged index of an open file. A fill and the writes over it are each merged by themselves,
 // since together they'd have no short period, and would take an extent for almost every piece.
 
+import ./corrections { Context }
 import ./device { Run }
-import ./fills
+import ./fills { Fill }
 import ./format { Index }
 import ./layout { Layout }
 import ./location { Location, shown }
@@ -38,12 +39,13 @@ pub spec fn Strata.gives(self, runs: [Run], offset: Int, bytes: [u8]) -> Bool {
 
 // The runs and their indexes have to be in order of worker.
 pub fn Strata.merge(take indexes: List<Index>, runs: [Run]) -> Strata {
-  older = fills.take_out(edit indexes)
-  upper = Layout.merge(indexes, runs)
-  filled = take older
-    else return Strata { size: upper.size, upper, lower: none, covered: Sieve.new(0, 0) }
+  Fill { indexes: older, longest_parted: longest } = fills.take_out(edit indexes) else {
+    whole = Layout.merge(indexes, runs)
+    return Strata { size: whole.size, upper: whole, lower: none, covered: Sieve.new(0, 0) }
+  }
 
-  lower = Layout.merge(filled, runs)
+  upper = Layout.merge(indexes, runs, Context { longest })
+  lower = Layout.merge(older, runs, Context { longest, is_fill: true })
   Strata { size: max(upper.size, lower.size), covered: upper.coverage(), upper, lower }
 }
 

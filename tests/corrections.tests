@@ -34,6 +34,19 @@ test "atoms that are corrected as x, y and z cost an extent for each of those" {
   expect extents_of(writes, 32) <= 32 + 3 * 200
 }
 
+// The checkpoint is then a fill, and the few that tie are merged with it and not with the others.
+test "they cost no more if a few of them tie with the checkpoint" {
+  var rng = random.new(1), writes = dealt(32, 1000).writes(1)
+  for at in 0..200 {
+    (atom, sequence) = (rng.below(32_000), if at < 160 { 2 } else { 1 })
+    for axis in 0..3 {
+      writes.push(Write { worker: at % 32, offset: 3 * atom + axis, bytes: [7], sequence })
+    }
+  }
+
+  expect extents_of(writes, 32) <= 32 + 3 * 200
+}
+
 // Each starts in a row of its own. Its pieces are neighbors, or a row, a frame or any distance
 // apart, and they go up or down the file. They may win, tie or lose.
 fn any_corrections(edit rng: random.Rng, drawn: Trajectory, frames: Int) -> List<Write> {
