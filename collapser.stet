@@ -21,9 +21,9 @@ const lookahead = 12 * max_lanes
 pub const decisive = 2 * max_lanes + min_stride_count
 
 // Pieces either extend the open lanes in turn, or wait in `pending` while there are no lanes. The
-// first piece that it's given is at `start` in the run.
+// worker's first piece after any fill is at `start` in the run.
 pub type Collapser {
-  start: Size,
+  pub start: Size,
   lanes: List<Entry> = [],
   turn: Size = 0,
   pending: List<Piece> = [],
@@ -240,12 +240,12 @@ fn entry_of(stride: [Piece]) -> Entry {
 // The number of lanes that the first pieces make, or else the first piece that could start some.
 type Cycle = lanes(Int) | none_before(Int)
 
-// A cycle has to fill the lookahead, or be all that the worker has written. The last frames of a
-// trajectory are then cut up like the others, whatever follows them.
+// A cycle has to fill the lookahead, or be all that the worker has written after any fill. The last
+// frames of a trajectory are then cut up like the others, whatever follows them.
 fn first_cycle(pieces: [Piece], start: Size) -> Cycle {
   claim if result is :lanes(count) { 1 <= count <= pieces.size / min_stride_count }
 
-  is_whole = pieces[0].address == start and pieces.size < lookahead
+  is_whole = pieces[0].address <= start and pieces.size < lookahead
   if pieces.size < lookahead and not is_whole { return :none_before(pieces.size) }
 
   // The search goes backward, since a piece that's out of step rules out every start before it.

@@ -1,5 +1,6 @@
 // Turns one worker's pieces into its index. Each stage passes on what it can't collapse further:
-// the Streak, the Framer, the Scatterer, the Collapser, two Nesters and then the Encoder.
+// the Streak, the Framer, the Scatterer, the Collapser, two Nesters and then the Encoder. A fill
+// goes straight from the first of those to the last.
 
 import ./collapser { Collapser }
 import ./entry { Entry, Piece, in_entries }
@@ -9,11 +10,14 @@ import ./nest { Nest, in_nests }
 import ./nester { Nester }
 import ./scatterer { Scatterer }
 import ./streak { Streak }
+import ./preface
 
 // While the scatterer is running or the collapser is cycling, pieces go straight to it, and the
-// stages before it stay empty. While there's a framer, the stages after it do.
+// stages before it stay empty. While there's a framer, the stages after it do. The worker's first
+// rows wait in `first_rows`, until they show whether they begin with a fill.
 pub type Indexer {
   streak: Streak = Streak.new(),
+  first_rows: List<Entry>? = List<Entry>(),
   framer: Framer? = Framer.new(),
   scatterer: Scatterer = Scatterer.new(),
   collapser: Collapser = Collapser.new(format.header.size),
@@ -38,6 +42,7 @@ type Stacking {
 // How many times its stages hold a piece.
 pub spec fn Indexer.tally(self, piece: Piece) -> Int {
   @streak.tally(piece)
+    + (if @first_rows is some(rows) { in_entries(rows, piece) } else { 0 })
     + (@framer?.tally(piece) else 0)
     + @scatterer.tally(piece)
     + @collapser.tally(piece)
@@ -76,6 +81,8 @@ fn Indexer.add_out_of_step(edit self, piece: Piece) {
   claim @expects(piece.address + piece.length)
   claim every each: Piece { @tally(each) == (old self).tally(each) + Int(each == piece) }
 
+  if @first_rows is not none { return @add_early(piece) }
+
   edit open = @framer else return @collapse(piece)
   @streak.aim_at(piece)
   if @streak.extend(piece.offset, piece.length, piece.sequence) { return }
@@ -85,6 +92,41 @@ fn Indexer.add_out_of_step(edit self, piece: Piece) {
     @add_row(Entry { first: piece })
   } else {
     @streak.restart(piece)
+  }
+}
+
+// Takes a piece that's out of step with one of the first rows. Each has just one sequence number.
+fn Indexer.add_early(edit self, piece: Piece) {
+  proved require @expects(piece.address)
+  claim @expects(piece.address + piece.length)
+  claim every each: Piece { @tally(each) == (old self).tally(each) + Int(each == piece) }
+
+  if piece.sequence == @streak.first.sequence { @streak.aim_at(piece) }
+  if @streak.extend(piece.offset, piece.length, piece.sequence) { return }
+
+  edit rows = @first_rows else panic("the first rows are still waiting")
+  if @streak.end() is some(row) { rows.push(row) }
+  @streak.restart(piece)
+  if rows.size == preface.max_rows { @pass_on_first_rows() }
+}
+
+fn Indexer.pass_on_first_rows(edit self) {
+  claim @first_rows is none and @streak == old @streak
+  claim every piece: Piece { @tally(piece) == (old self).tally(piece) }
+
+  rows = @first_rows.take() else return
+  fill = rows[..preface.fill_size(rows)]
+  if not fill.is_empty() { @collapser.start = rows[fill.size].first.address }
+
+  // One piece may be a first frame's header instead, and then the framer needs it.
+  apart = if preface.is_one_piece(fill) { 0 } else { fill.size }
+  for at, row in rows {
+    invariant every piece: Piece {
+      @tally(piece) + in_entries(rows[at..], piece) == (old self).tally(piece)
+    }
+
+    edit open = @framer else panic("the framer is open until it has had the first rows")
+    if at < apart { @nesting.stacking.encoder.add(Nest.of(row)) } else { _ = open.add(row) }
   }
 }
 
@@ -272,6 +314,8 @@ fn Stacking.add(edit self, layer: Nest) {
 pub fn Indexer.finish(take self) -> Encoder {
   claim every piece: Piece { result.tally(piece) == (old self).tally(piece) }
 
+  if edit @first_rows is some(rows) and @streak.end() is some(row) { rows.push(row) }
+  @pass_on_first_rows()
   @end_framer()
   last = @streak.end() else return @drain()
   corrected = @ending_with_correction(last)
@@ -284,7 +328,7 @@ pub fn Indexer.finish(take self) -> Encoder {
 // The last piece may be a correction that hides a short cycle, or just happens to go on with a
 // stride and makes the last frame differ. This returns the index that keeps it apart.
 fn Indexer.ending_with_correction(self, last: Entry) -> Encoder {
-  require @framer is none and @streak.count == 0
+  require @first_rows is none and @framer is none and @streak.count == 0
   claim every piece: Piece { result.tally(piece) == @tally(piece) + last.tally(piece) }
 
   var indexer = copy self
@@ -296,7 +340,7 @@ fn Indexer.ending_with_correction(self, last: Entry) -> Encoder {
 
 // Empties the stages after the framer into the encoder.
 fn Indexer.drain(take self) -> Encoder {
-  require @framer is none and @streak.count == 0
+  require @first_rows is none and @framer is none and @streak.count == 0
   claim every piece: Piece { result.tally(piece) == (old self).tally(piece) }
 
   @flush_scatterer()
