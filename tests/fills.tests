@@ -71,3 +71,41 @@ test "a fill that's shaped like a frame's first part doesn't change how the fram
   frames = Trajectory { workers: [parts], spacing: 64, frame_sequence_step: each(0, 1) }.writes(3)
   expect_cheap_fill(List.filled_by(3, at => letters(0, 84 + at, 7, 1, 0)), frames, 1)
 }
+
+// The fill shares an entry with that worker's frames, but the other's lie over it.
+test "a fill that's just like a frame before one worker's first is still a fill" {
+  workers: List<List<Part>> = [
+    [Part { offset: 700, length: 7, count: 100, step: 7 }],
+    [
+      Part { offset: 0, length: 1, count: 40, step: 17 },
+      Part { offset: 1, length: 2, count: 50, step: 13 },
+    ],
+  ]
+
+  count = each(1, 2, 5)
+  frames = Trajectory { workers, spacing: 700 }.writes(count)
+  expect_cheap_fill(List.filled_by(100, at => letters(0, 7 * at, at, 7, count - 1)), frames, 2)
+}
+
+test "so is one that's just like every worker's only frame, which covers part of it" {
+  workers = List.filled_by(64, worker => {
+    List.filled(1, Part { offset: 3 * worker, length: 3, count: 200, step: 192 })
+  })
+
+  fill = Trajectory { workers, spacing: 0 }.writes(1)
+  frame = fill.map(write => {
+    Write { ..write, offset: write.offset + 1 + 573 * write.worker, sequence: 2 }
+  })
+
+  expect_cheap_fill(fill, frame, 64)
+}
+
+test "a first frame isn't taken for a fill, whether the next is after it or in its place" {
+  workers = List.filled_by(4, worker => {
+    List.filled(1, Part { offset: 3 * worker, length: 3, count: 50, step: 12 })
+  })
+
+  frames = Trajectory { workers, spacing: each(600, -600, 0) }.writes(each(2, 3, 20))
+  index = expect_same_as_plain(frames, 4).index_size
+  expect index.entries == 4 and index.extents == 4
+}
