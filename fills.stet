@@ -21,13 +21,9 @@ pub data Fill { indexes: List<Index> = [], longest_parted: Int = 0 }
 pub fn take_out(edit indexes: [Index]) -> Fill? {
   firsts = indexes.filter_map(index => index.nests.min_by(address_of))
   sequence = try firsts.map(nest => nest.starts.first.sequence).min()
-
-  // If every worker's chunks share an entry with its later writes, they're just the first frame.
-  if not firsts.any(nest => newest(nest) == sequence) { return none }
-
   var parted = List<Parts>()
   for index in indexes { parted.push(try part_all(index.nests, sequence)) }
-  if not has_fill(indexes, parted, sequence) { return none }
+  if not has_fill(indexes, firsts, parted, sequence) { return none }
 
   var taken = Fill {}
   for worker, edit index in indexes {
@@ -42,32 +38,60 @@ pub fn take_out(edit indexes: [Index]) -> Fill? {
   taken
 }
 
-// Whether the workers' first writes with a sequence number make a fill, and later ones follow.
-fn has_fill(indexes: [Index], parted: [Parts], sequence: Sequence) -> Bool {
-  var chunks = List<Nest>(), has_later = false
-  for worker, Parts { older, newer, .. } in parted {
-    var end = newer.map(address_of).min() else entry.max_size
-    for nest in indexes[worker].nests {
-      if address_of(nest) < end and oldest(nest) > sequence { end = address_of(nest) }
-    }
-
-    if end < entry.max_size { has_later = true }
-    chunks.append(older.filter(nest => address_of(nest) < end and oldest(nest) == sequence))
+// Whether the file begins with a fill of this sequence number. `firsts` are the workers' first
+// nests.
+fn has_fill(indexes: [Index], firsts: [Nest], parted: [Parts], sequence: Sequence) -> Bool {
+  var chunks = List<Nest>()
+  for worker, parts in parted {
+    chunks.append(parts.first_writes(indexes[worker].nests, sequence))
   }
 
-  has_later
-    and are_back_to_back(chunks)
-    and parted.sum(parts => count_in(parts.older)) <= max_pieces_for_each * count_in(chunks)
+  if not are_back_to_back(chunks) { return false }
+  if parted.sum(parts => count_in(parts.older)) > max_pieces_for_each * count_in(chunks) {
+    return false
+  }
+
+  if firsts.any(nest => newest(nest) == sequence) {
+    return indexes.any(index => index.nests.any(nest => newest(nest) > sequence))
+  }
+
+  // The chunks all share their entries with later writes, which is free if nothing lies over them.
+  (start, end) = range_of(chunks)
+  not are_frames(firsts, sequence, end - start) and indexes.any(index => index.nests.any(nest => {
+    (from, to) = range_of([nest])
+    from < end and start < to and (oldest(nest) > sequence or frame_step(nest).abs() < end - start)
+  }))
 }
 
-// Whether all the pieces but one have the same length, and they add up to the stretch they're in.
+// Returns the pieces with a sequence number that a worker wrote before any with a later one.
+fn Parts.first_writes(self, nests: [Nest], sequence: Sequence) -> List<Nest> {
+  var end = @newer.map(address_of).min() else entry.max_size
+  for nest in nests {
+    if address_of(nest) < end and oldest(nest) > sequence { end = address_of(nest) }
+  }
+
+  @older.filter(nest => address_of(nest) < end and oldest(nest) == sequence)
+}
+
+// Whether all the pieces but one have the same length, and they add up to the range they're in.
 fn are_back_to_back(chunks: [Nest]) -> Bool {
-  ends = chunks.flat_map(nest => corners(nest).list())
-  start = ends.map(piece => piece.offset).min() else return false
-  bytes = chunks.sum(nest => nest.piece_count() * nest.starts.first.length)
-  longest = ends.map(piece => piece.length).max()
-  ends.map(piece => piece.offset + piece.length).max() == start + bytes
-    and count_in(chunks.filter(nest => nest.starts.first.length != longest)) <= 1
+  longest = chunks.map(nest => nest.starts.first.length).max() else return false
+  (start, end) = range_of(chunks)
+  chunks.sum(nest => nest.piece_count() * nest.starts.first.length) == end - start
+    and count_in(chunks.filter(nest => nest.starts.first.length < longest)) <= 1
+}
+
+// Whether the nests all start with a frame of this size, and then go on past it or stay in its
+// place.
+fn are_frames(nests: [Nest], sequence: Sequence, size: Int) -> Bool {
+  step = frame_step(nests[0])
+  (step == 0 or step.abs() >= size)
+    and nests.all(nest => nest.starts.first.sequence == sequence and frame_step(nest) == step)
+}
+
+// How far a nest moves in the file when its sequence number changes.
+fn frame_step(nest: Nest) -> Int {
+  if nest.step.sequence == 0 { nest.starts.step.offset } else { nest.step.offset }
 }
 
 fn part_all(nests: [Nest], sequence: Sequence) -> Parts? {
@@ -107,9 +131,17 @@ fn as_stored(nest: Nest) -> Nest {
   if nest.starts.count == 1 { Nest.of(nest.row(0)) } else { nest }
 }
 
-fn corners(nest: Nest) -> [Piece; 4] {
-  (top, bottom) = (nest.row(0), nest.row(nest.starts.count - 1))
-  [top.first, top.last(), bottom.first, bottom.last()]
+// Where the first of some nests' pieces starts in the file, and where the last ends.
+fn range_of(nests: [Nest]) -> (Int, Int) {
+  var start: Int = entry.max_size, end = 0
+  for nest in nests {
+    (top, bottom) = (nest.row(0), nest.row(nest.starts.count - 1))
+    for corner in [top.first, top.last(), bottom.first, bottom.last()] {
+      (start, end) = (min(start, corner.offset), max(end, corner.offset + corner.length))
+    }
+  }
+
+  (start, end)
 }
 
 // The earliest and the latest sequence number of any of a nest's pieces.

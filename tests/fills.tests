@@ -4,7 +4,7 @@
 import random
 
 import ./filling { any_filled }
-import ./model { Write, expect_same_as_plain }
+import ./model { Write, expect_same_as_plain, expect_small_reads_same_as_plain }
 import ./trajectory { Part, Trajectory }
 
 fn letters(worker: Size, offset: Size, letter: Int, length: Size, sequence: Int) -> Write {
@@ -108,4 +108,69 @@ test "a first frame isn't taken for a fill, whether the next is after it or in i
   frames = Trajectory { workers, spacing: each(600, -600, 0) }.writes(each(2, 3, 20))
   index = expect_same_as_plain(frames, 4).index_size
   expect index.entries == 4 and index.extents == 4
+}
+
+test "a correction to a filled file costs at most 20 for each worker, however old it is" (
+  seed: u64,
+) {
+  var rng = random.new(seed)
+  drawn = any_filled(edit rng)
+  writes = drawn.fill + drawn.frames
+  under = writes[rng.below(writes.size)]
+  length = trajectory.one_of(edit rng, [under.bytes.size, 10, 300, 5000])
+  correction = Write {
+    worker: rng.below(drawn.workers),
+    offset: under.offset,
+    bytes: rng.bytes(length),
+    sequence: under.sequence + rng.between(-1, 1),
+  }
+
+  allowed = expect_same_as_plain(writes, drawn.workers).index_size.extents + 20 * drawn.workers
+  expect expect_same_as_plain(writes + [correction], drawn.workers).index_size.extents <= allowed
+}
+
+// The fill may tie with any frame. What follows it may be older or newer, or some of each.
+test "other fills, and strides and scatters of any age over them, read back right" (seed: u64) {
+  var rng = random.new(seed)
+  drawn = any_filled(edit rng)
+  sequence = drawn.fill[0].sequence + trajectory.one_of(edit rng, [0, 0, 0, 1, 2, 5])
+  var writes = drawn.fill.map(write => Write { ..write, sequence }) + drawn.frames
+  for _ in 0..rng.between(1, 3) {
+    (worker, is_even) = (rng.below(drawn.workers), rng.chance(0.6))
+    (first, row) = (sequence + rng.between(-1, 1), trajectory.one_of(edit rng, [1, 4, 1000]))
+    var offset = rng.below(300), others = List<Write>()
+    for at in 0..trajectory.one_of(edit rng, [3, 12, 80]) {
+      others.push(Write { worker, offset, bytes: rng.bytes(2), sequence: first + at / row })
+      offset += if is_even { 6 } else { 2 * rng.between(1, 4) }
+    }
+
+    writes.append(if rng.chance(0.3) { others.reversed() } else { others })
+  }
+
+  _ = expect_same_as_plain(writes, drawn.workers, seed)
+}
+
+test "small reads see the fill only where nothing covers it" {
+  var rng = random.new(1), offset = 7000
+  var writes = digits_then_frames(0).filter(write => write.sequence <= 20)
+  for _ in 0..70 {
+    offset += 2 * rng.between(1, 4)
+    writes.push(Write { worker: 1, offset, bytes: rng.bytes(2), sequence: 50 })
+  }
+
+  writes.extend([letters(2, 4000, 1, 3, 9), letters(3, 5000, 2, 3, 0)])
+  expect_small_reads_same_as_plain(writes, 4)
+}
+
+test "a read that's shared among cores sees the fill in the gaps too" {
+  var rng = random.new(1)
+  fill = List.filled_by(20, at => {
+    Write { worker: at % 2, offset: 70_000 * at, bytes: rng.bytes(70_000), sequence: 0 }
+  })
+
+  workers = List.filled_by(2, worker => {
+    List.filled(1, Part { offset: 1000 * worker, length: 1000, count: 50, step: 2000 })
+  })
+
+  expect_cheap_fill(fill, Trajectory { workers, spacing: each(100_000, 100_007) }.writes(9), 2)
 }
