@@ -3,6 +3,7 @@
 // Parting the pieces at any sequence number gives the same bytes, since a later one beats all the
 // earlier ones. So most of the code here only guesses where that's worth doing, and `part` decides.
 
+import ./collapser { min_stride_count }
 import ./entry { Entry, Piece, Sequence }
 import ./format { Index }
 import ./nest { Nest }
@@ -81,18 +82,23 @@ fn are_back_to_back(chunks: [Nest]) -> Bool {
     and count_in(chunks.filter(nest => nest.starts.first.length < longest)) <= 1
 }
 
-// Whether the nests all start with a frame of this size, and then go on past it or stay in its
-// place.
+// Whether the nests all start with a frame of this size, and move on together. Two that overlap in
+// part may as well be a fill and one frame.
 fn are_frames(nests: [Nest], sequence: Sequence, size: Int) -> Bool {
-  step = frame_step(nests[0])
-  (step == 0 or step.abs() >= size)
-    and nests.all(nest => nest.starts.first.sequence == sequence and frame_step(nest) == step)
+  Entry { step, count, .. } = by_sequence(nests[0]).starts
+  (count >= min_stride_count or step.offset == 0 or step.offset.abs() >= size)
+    and nests.all(
+      nest => nest.starts.first.sequence == sequence and frame_step(nest) == step.offset
+    )
+}
+
+// Returns the same pieces, in rows that have one sequence number each if they can.
+fn by_sequence(nest: Nest) -> Nest {
+  if nest.step.sequence == 0 { nest } else { nest.transposed() }
 }
 
 // How far a nest moves in the file when its sequence number changes.
-fn frame_step(nest: Nest) -> Int {
-  if nest.step.sequence == 0 { nest.starts.step.offset } else { nest.step.offset }
-}
+fn frame_step(nest: Nest) -> Int { by_sequence(nest).starts.step.offset }
 
 fn part_all(nests: [Nest], sequence: Sequence) -> Parts? {
   var parts = Parts {}
@@ -115,7 +121,7 @@ fn part_all(nests: [Nest], sequence: Sequence) -> Parts? {
 // Takes a nest that has pieces up to a sequence number and later ones, and returns those two. It
 // can only cut between rows or between columns.
 fn part(nest: Nest, sequence: Sequence) -> (Nest, Nest)? {
-  rows = if nest.step.sequence == 0 { nest } else { nest.transposed() }
+  rows = by_sequence(nest)
   if rows.step.sequence != 0 { return none }
 
   starts = if rows.starts.step.sequence > 0 { rows.starts } else { rows.starts.reversed() }

@@ -174,3 +174,12 @@ test "a read that's shared among cores sees the fill in the gaps too" {
 
   expect_cheap_fill(fill, Trajectory { workers, spacing: each(100_000, 100_007) }.writes(9), 2)
 }
+
+// With no fill, their first frame mustn't be taken for one, or the two files would merge
+// differently.
+test "a fill is cheap under frames that each look like one, and overlap" {
+  count = each(49..53)
+  workers: List<List<Part>> = [[Part { offset: 0, length: 1, count: 50, step: 1 }]]
+  fill = List.filled_by(5, at => letters(0, 24 * at, at, 24, 0))
+  expect_cheap_fill(fill, Trajectory { workers, spacing: 1 }.writes(count), 1)
+}
