@@ -20,8 +20,14 @@ pub data Fill { indexes: List<Index> = [], longest_parted: Int = 0 }
 
 // If the file has a fill, removes and returns every piece that's no later than it.
 pub fn take_out(edit indexes: [Index]) -> Fill? {
-  firsts = indexes.filter_map(index => index.nests.min_by(address_of))
+  firsts = indexes.filter_map(index => index.nests.first())
   sequence = try firsts.map(nest => nest.starts.first.sequence).min()
+  if not have_one_length(firsts.filter(nest => nest.starts.first.sequence == sequence)) {
+    return none
+  }
+
+  if indexes.all(index => index.nests.all(nest => newest(nest) <= sequence)) { return none }
+
   var parted = List<Parts>()
   for index in indexes { parted.push(try part_all(index.nests, sequence)) }
   if not has_fill(indexes, firsts, parted, sequence) { return none }
@@ -32,6 +38,8 @@ pub fn take_out(edit indexes: [Index]) -> Fill? {
     taken.longest_parted = max(taken.longest_parted, parted[worker].longest_parted)
     taken.indexes.push(Index { trailer: index.trailer, nests: parted[worker].older, scatters })
     index.scatters.retain(each => each.first.sequence > sequence)
+    if parted[worker].older.is_empty() { continue }
+
     index.nests.retain(nest => oldest(nest) > sequence)
     index.nests.extend(parted[worker].newer)
   }
@@ -47,14 +55,12 @@ fn has_fill(indexes: [Index], firsts: [Nest], parted: [Parts], sequence: Sequenc
     chunks.append(parts.first_writes(indexes[worker].nests, sequence))
   }
 
-  if not are_back_to_back(chunks) { return false }
+  if not (have_one_length(chunks) and are_back_to_back(chunks)) { return false }
   if parted.sum(parts => count_in(parts.older)) > max_pieces_for_each * count_in(chunks) {
     return false
   }
 
-  if firsts.any(nest => newest(nest) == sequence) {
-    return indexes.any(index => index.nests.any(nest => newest(nest) > sequence))
-  }
+  if firsts.any(nest => newest(nest) == sequence) { return true }
 
   // The chunks all share their entries with later writes, which is free if nothing lies over them.
   (start, end) = range_of(chunks)
@@ -67,19 +73,23 @@ fn has_fill(indexes: [Index], firsts: [Nest], parted: [Parts], sequence: Sequenc
 // Returns the pieces with a sequence number that a worker wrote before any with a later one.
 fn Parts.first_writes(self, nests: [Nest], sequence: Sequence) -> List<Nest> {
   var end = @newer.map(address_of).min() else entry.max_size
-  for nest in nests {
-    if address_of(nest) < end and oldest(nest) > sequence { end = address_of(nest) }
+  if nests.first_where(nest => oldest(nest) > sequence) is some(later) {
+    end = min(end, address_of(later))
   }
 
   @older.filter(nest => address_of(nest) < end and oldest(nest) == sequence)
 }
 
-// Whether all the pieces but one have the same length, and they add up to the range they're in.
+// Whether there are some nests, and at most one of them has shorter pieces than the rest.
+fn have_one_length(nests: [Nest]) -> Bool {
+  longest = nests.map(nest => nest.starts.first.length).max() else return false
+  nests.count(nest => nest.starts.first.length < longest) <= 1
+}
+
+// Whether the pieces add up to the range that they're in.
 fn are_back_to_back(chunks: [Nest]) -> Bool {
-  longest = chunks.map(nest => nest.starts.first.length).max() else return false
   (start, end) = range_of(chunks)
   chunks.sum(nest => nest.piece_count() * nest.starts.first.length) == end - start
-    and count_in(chunks.filter(nest => nest.starts.first.length < longest)) <= 1
 }
 
 // Whether the nests all start with a frame of this size, and move on together. Two that overlap in
