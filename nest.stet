@@ -116,7 +116,11 @@ pub fn Nest.transposed(self) -> Nest {
 fn Nest.with_rising_rows(self) -> Nest {
   claim result.has_pieces_of(self)
 
-  if @step.offset >= 0 { return self }
+  if @step.offset >= 0 { self } else { @with_rows_reversed() }
+}
+
+pub fn Nest.with_rows_reversed(self) -> Nest {
+  claim result.has_pieces_of(self)
 
   row = @row(0).reversed()
   spec first = point(@starts.first)

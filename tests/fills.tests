@@ -183,3 +183,14 @@ test "a fill is cheap under frames that each look like one, and overlap" {
   fill = List.filled_by(5, at => letters(0, 24 * at, at, 24, 0))
   expect_cheap_fill(fill, Trajectory { workers, spacing: 1 }.writes(count), 1)
 }
+
+// Worker 1's chunk is just where its last part would be, in a frame before the first.
+test "a fill is cheap though one worker's only chunk is in step with its frames" {
+  workers: List<List<Part>> = [
+    [Part { offset: 0, length: 1, count: 40, step: 17 }],
+    [Part { offset: 1000, length: 7 }, Part { offset: 1400, length: 7 }],
+  ]
+
+  fill = List.filled_by(101, at => letters(at / 100, 7 * at, at, 7, 19))
+  expect_cheap_fill(fill, Trajectory { workers, spacing: 700 }.writes(20), 2)
+}

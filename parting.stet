@@ -1,0 +1,168 @@
+// Parts a worker's index into the pieces up to a sequence number, and the later ones.
+
+import ./entry { Entry, Piece, Sequence }
+import ./format { Index }
+import ./nest { Nest, in_nests }
+
+// Of the nests that have pieces up to a sequence number, those pieces and the later ones.
+// `longest_parted` is the most pieces of a nest that had both.
+pub data Parts { older: List<Nest> = [], newer: List<Nest> = [], longest_parted: Int = 0 }
+
+// Whether no piece of those nests is lost, repeated or on the wrong side.
+pub spec fn Parts.are_of(self, nests: [Nest], sequence: Sequence) -> Bool {
+  (every nest in @older { is_up_to(nest, sequence) })
+    and (every nest in @newer { is_after(nest, sequence) })
+    and every piece: Piece {
+      in_nests(@older, piece) + in_nests(@newer, piece) + in_nests(later(nests, sequence), piece)
+        == in_nests(nests, piece)
+    }
+}
+
+spec fn later(nests: [Nest], sequence: Sequence) -> [Nest] {
+  nests.filter(nest => is_after(nest, sequence))
+}
+
+// Whether that's so of each of a nest's pieces.
+spec fn is_up_to(nest: Nest, sequence: Sequence) -> Bool {
+  claim if result {
+    every row in 0..nest.starts.count, at in 0..nest.count {
+      sequence_at(nest, row, at) <= sequence
+    }
+  }
+
+  (bottom, right) = (nest.starts.count - 1, nest.count - 1)
+  max(sequence_at(nest, 0, 0), sequence_at(nest, 0, right)) <= sequence
+    and max(sequence_at(nest, bottom, 0), sequence_at(nest, bottom, right)) <= sequence
+}
+
+spec fn is_after(nest: Nest, sequence: Sequence) -> Bool {
+  claim if result {
+    every row in 0..nest.starts.count, at in 0..nest.count { sequence_at(nest, row, at) > sequence }
+  }
+
+  (bottom, right) = (nest.starts.count - 1, nest.count - 1)
+  min(sequence_at(nest, 0, 0), sequence_at(nest, 0, right)) > sequence
+    and min(sequence_at(nest, bottom, 0), sequence_at(nest, bottom, right)) > sequence
+}
+
+spec fn sequence_at(nest: Nest, row: Int, at: Int) -> Int {
+  nest.starts.first.sequence + row * nest.starts.step.sequence + at * nest.step.sequence
+}
+
+// Returns none if a nest would have to be cut across both its rows and its columns.
+pub fn Parts.of(nests: [Nest], sequence: Sequence) -> Parts? {
+  claim if result is some(found) { found.are_of(nests, sequence) }
+
+  var parts = Parts {}
+  for at, nest in nests {
+    invariant parts.are_of(nests[..at], sequence)
+
+    if oldest(nest) > sequence { continue }
+
+    if newest(nest) <= sequence {
+      parts.older.push(nest)
+    } else {
+      (older, newer) = try part(nest, sequence)
+      parts.older.push(older)
+      parts.newer.push(newer)
+      parts.longest_parted = max(parts.longest_parted, nest.piece_count())
+    }
+  }
+
+  parts
+}
+
+// Leaves only the later pieces in the index that these are parts of, and returns the others.
+pub fn Parts.take_older(self, edit index: Index, sequence: Sequence) -> Index {
+  proved require @are_of(index.nests, sequence)
+  claim every piece: Piece {
+    in_nests(result.nests, piece) + in_nests(index.nests, piece) == in_nests(old index.nests, piece)
+  }
+
+  claim every nest in result.nests { is_up_to(nest, sequence) }
+  claim every nest in index.nests { is_after(nest, sequence) }
+
+  scatters = index.scatters.filter(each => each.first.sequence <= sequence)
+  index.scatters.retain(each => each.first.sequence > sequence)
+  index.nests.retain(nest => oldest(nest) > sequence)
+  prove index.nests == later(old index.nests, sequence)
+  index.nests.extend(@newer)
+  Index { trailer: index.trailer, nests: @older, scatters }
+}
+
+// Takes a nest that has pieces up to a sequence number and later ones, and returns those two. It
+// can only cut between rows or between columns.
+fn part(nest: Nest, sequence: Sequence) -> (Nest, Nest)? {
+  require oldest(nest) <= sequence < newest(nest)
+  claim if result is some((first, second)) {
+    is_up_to(first, sequence) and is_after(second, sequence) and every piece: Piece {
+      first.tally(piece) + second.tally(piece) == nest.tally(piece)
+    }
+  }
+
+  rows = by_sequence(nest)
+  if rows.step.sequence != 0 { return none }
+
+  (older, newer) = cut_rows(oldest_first(rows), sequence)
+  (as_stored(older), as_stored(newer))
+}
+
+fn cut_rows(rows: Nest, sequence: Sequence) -> (Nest, Nest) {
+  require rows.step.sequence == 0 and rows.starts.step.sequence > 0
+  require rows.starts.first.sequence <= sequence
+  claim is_up_to(result.0, sequence) and is_after(result.1, sequence)
+  claim every piece: Piece {
+    result.0.tally(piece) + result.1.tally(piece) == rows.tally(piece)
+  }
+
+  count = (sequence - rows.starts.first.sequence) / rows.starts.step.sequence + 1
+  (Nest { ..rows, starts: rows.starts.slice(0, count) }, rows.rows_from(count))
+}
+
+spec fn have_same_pieces(a: Nest, b: Nest) -> Bool {
+  (every piece: Piece { a.tally(piece) == b.tally(piece) }) and every sequence: Sequence {
+    is_up_to(a, sequence) == is_up_to(b, sequence)
+      and is_after(a, sequence) == is_after(b, sequence)
+  }
+}
+
+fn oldest_first(rows: Nest) -> Nest {
+  claim have_same_pieces(result, rows)
+
+  if rows.starts.step.sequence > 0 { return rows }
+
+  rows.transposed().with_rows_reversed().transposed()
+}
+
+// A nest that's read from an index has no step that it doesn't take, and is never just a column.
+fn as_stored(nest: Nest) -> Nest {
+  claim have_same_pieces(result, nest)
+
+  if nest.is_single() { return Nest.of(Entry { first: nest.starts.first }) }
+  if nest.count == 1 { return Nest.of(nest.starts) }
+  if nest.starts.count == 1 { Nest.of(nest.row(0)) } else { nest }
+}
+
+// Returns the same pieces, in rows that have one sequence number each if they can.
+pub fn by_sequence(nest: Nest) -> Nest {
+  claim have_same_pieces(result, nest)
+
+  if nest.step.sequence == 0 { nest } else { nest.transposed() }
+}
+
+// The earliest and the latest sequence number of any of a nest's pieces.
+pub fn oldest(nest: Nest) -> Int {
+  claim every sequence: Sequence { is_after(nest, sequence) == (result > sequence) }
+
+  nest.starts.first.sequence
+    + min((nest.count - 1) * nest.step.sequence, 0)
+    + min((nest.starts.count - 1) * nest.starts.step.sequence, 0)
+}
+
+pub fn newest(nest: Nest) -> Int {
+  claim every sequence: Sequence { is_up_to(nest, sequence) or result > sequence }
+
+  nest.starts.first.sequence
+    + max((nest.count - 1) * nest.step.sequence, 0)
+    + max((nest.starts.count - 1) * nest.starts.step.sequence, 0)
+}
