@@ -13,7 +13,11 @@ pub fn any_filled(edit rng: random.Rng) -> Filled {
   count = rng.between(1, if rng.chance(0.5) { 4 } else { 30 })
   frames = drawn.writes(count).map(write => Write { ..write, sequence: write.sequence + 2 })
   workers = drawn.workers.size
-  Filled { workers, fill: any_fill(edit rng, frames, workers), frames }
+
+  // A trajectory's frames have a number each. The bound holds with one for each write too, unless
+  // the fill's is in step with those.
+  age = if drawn.write_sequence_step == 1 { 2 } else { rng.between(1, 2) }
+  Filled { workers, fill: any_fill(edit rng, frames, workers, age), frames }
 }
 
 // Some workers have just a part or two, and there may be room for a fill before the first frame.
@@ -28,7 +32,7 @@ fn any_trajectory(edit rng: random.Rng) -> Trajectory {
   drawn
 }
 
-fn any_fill(edit rng: random.Rng, frames: [Write], workers: Size) -> List<Write> {
+fn any_fill(edit rng: random.Rng, frames: [Write], workers: Size, age: Int) -> List<Write> {
   oldest = frames.map(write => write.sequence).min() else panic("there's a frame")
   size = frames.map(write => write.offset + write.bytes.size).max() else panic("there's a frame")
   first = frames[0]
@@ -38,7 +42,7 @@ fn any_fill(edit rng: random.Rng, frames: [Write], workers: Size) -> List<Write>
   reach = one_of(edit rng, [size, size + 9000, rng.between(1, 2 * size), min(short, 30_000)])
 
   count = min(reach.ceil_div(length), 3000)
-  (sequence, owners) = (oldest - rng.between(1, 2), any_owners(edit rng, count, workers))
+  (sequence, owners) = (oldest - age, any_owners(edit rng, count, workers))
   List.filled_by(count, at => {
     bytes = rng.bytes(min(length, reach - at * length))
     Write { worker: owners[at], offset: start + at * length, bytes, sequence }

@@ -194,3 +194,24 @@ test "a fill is cheap though one worker's only chunk is in step with its frames"
   fill = List.filled_by(101, at => letters(at / 100, 7 * at, at, 7, 19))
   expect_cheap_fill(fill, Trajectory { workers, spacing: 700 }.writes(20), 2)
 }
+
+// The chunk then makes the first frame differ from the others.
+test "a lone chunk that's in step with writes that are numbered one by one costs no more with more frames" {
+  parts: List<Part> = [
+    Part { offset: 84, length: 2, count: 3 },
+    Part { offset: 80, length: 1, count: 20, step: 2 },
+    Part { offset: 90, length: 1 },
+    Part { offset: 86, length: 5, count: 3, step: 3 },
+    Part { offset: 100, length: 5, count: 20, step: 2 },
+    Part { offset: 102, length: 2 },
+    Part { offset: 94, length: 1, count: 4, step: -4 },
+  ]
+
+  drawn = Trajectory { workers: [parts], spacing: 200, write_sequence_step: 1 }
+  extents = [3, 30, 90].map(frames => {
+    chunk = letters(0, 84, 7, 2, frames - 1)
+    expect_same_as_plain([chunk] + drawn.writes(frames), 1).index_size.extents
+  })
+
+  expect extents[2] <= extents[1] <= extents[0]
+}
