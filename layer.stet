@@ -10,6 +10,9 @@ import ./sieve { Sieve }
 import ./stride { Rank, Stride }
 import ./sweep { Span }
 
+// A region with more periods than this is marked whole in a sieve.
+const max_marked_periods = 32
+
 // Bytes of the file that lie side by side in one worker's run. In each later period of its region,
 // they're `address_step` further on.
 data Extent { offset: Int, length: Int, worker: Size, address: Int, address_step: Int = 0 }
@@ -185,7 +188,7 @@ pub fn Layer.is_solid(self, from: Int, to: Int) -> Bool {
 
 pub fn Layer.extent_count(self) -> Size { @extents.size }
 
-// Marks the range of each extent, or of its whole region if that repeats.
+// Marks the range of each extent, or of its whole region if that repeats often.
 pub fn Layer.mark(self, edit marked: Sieve) {
   claim marked.includes(old marked)
   claim every offset in 0..1 << 64 { @location(offset) is none or marked.guards(offset) }
@@ -198,16 +201,42 @@ pub fn Layer.mark(self, edit marked: Sieve) {
 }
 
 fn Layer.mark_region(self, region: Region, edit marked: Sieve) {
+  require region.period > 0
   claim marked.includes(old marked) and @is_marked(region, marked)
 
-  if not region.is_plain() { return marked.mark(region.offset, region.end) }
+  periods = (region.end - region.offset).ceil_div(region.period)
+  if periods > max_marked_periods or not region.inner.is_empty() {
+    return marked.mark(region.offset, region.end)
+  }
+
+  for number in 0..periods {
+    invariant marked.includes(old marked)
+    invariant every offset in region.offset..region.end {
+      region.number_at(offset) >= number
+        or @contents().place_in(region, offset) is none
+        or marked.guards(offset)
+    }
+
+    @mark_period(region, number * region.period, edit marked)
+  }
+}
+
+// Marks a region's extents, in the period that's `shift` on from its first.
+fn Layer.mark_period(self, region: Region, shift: Int, edit marked: Sieve) {
+  claim marked.includes(old marked)
+  claim every index in region.first..region.last, offset in region.offset..region.end {
+    not @contents().has(index, offset - shift) or marked.guards(offset)
+  }
 
   for index in region.first..region.last {
     invariant every done in region.first..index, offset in region.offset..region.end {
-      not @contents().has(done, offset) or marked.guards(offset)
+      not @contents().has(done, offset - shift) or marked.guards(offset)
     }
 
-    marked.mark(@extents[index].offset, @extents[index].offset + @extents[index].length)
+    start = @extents[index].offset + shift
+    if start < region.end {
+      marked.mark(start, min(start + @extents[index].length, region.end))
+    }
   }
 }
 

@@ -215,3 +215,9 @@ test "a lone chunk that's in step with writes that are numbered one by one costs
 
   expect extents[2] <= extents[1] <= extents[0]
 }
+
+test "small reads see each piece of a sparse stride over a fill" {
+  fill = digits_then_frames(0).filter(write => write.sequence == 0)
+  over = List.filled_by(9, at => letters(at % 2, 300 + 2000 * (at / 2) + 700 * (at % 2), at, 3, 1))
+  expect_small_reads_same_as_plain(fill + over, 4)
+}
