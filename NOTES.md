@@ -1,7 +1,7 @@
 # Notes
 
 ## Open questions about the spec
-None.
+- **Should rule 15 cover a fill that can't be told from the frames?** Here it doesn't in two cases, which read back right and don't keep growing with the frames. A fill that's exactly a frame before the first costs what that frame would, which can pass 20 extents if the frames overlap each other in part. And where each write has the next sequence number, which I don't count as a trajectory, a worker's only chunk can go on with its first stride. That has cost up to 29 extents for each worker.
 
 ## Rules that must always hold
 1. Each byte that I read is from the write with the latest sequence number that covered it.

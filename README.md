@@ -52,6 +52,7 @@ Where writes overlap, the later sequence number wins, byte by byte. A tie goes t
 | Its blocks of several grids in every frame | At most 1 for each of its planes in one frame, and 1 for the headers |
 | Its part of a block-cyclic matrix | Usually at most 1 for each column of blocks, and a few more |
 | A trajectory | Usually 1 for each part |
+| Its chunks of a fill, before its frames | Usually 1, and 1 for a shorter last chunk |
 | A scatter | 1 for each 512 pieces, and a byte or two for each piece |
 
 **Grids in blocks** are regular wherever the cuts fall, if each block is at least three cells each way and its worker writes it in order, a row as one piece. There can be any number of grids or frames one after another, or up to 16 that are written a row of each in turn. They're evenly spaced and don't overlap, unless they're all in one place, and their sequence numbers are the same or step evenly. Count the planes of every worker's block in one grid. The file has at most twice that many entries, and at most twice that many extents. So 23 frames of side 180 from 512 workers, which have 11,520 planes, take 11,392 entries and 512 extents.
@@ -63,6 +64,10 @@ Count the planes of every worker's block, in all the grids of one frame. However
 A **block-cyclic matrix** is regular if each worker has at least four blocks each way, and writes them down its columns in order, with one sequence number. Count every worker's columns of blocks. The file has at most three times that many entries, and as many extents. One of order 10,000, in blocks of 32 by 32 among 16 by 16 workers, has 5,008 such columns, and takes 4,961 entries and 289 extents.
 
 In a **trajectory,** each worker writes the same parts, up to eight, in the same order in every frame. A part is one piece, such as a header, or three or more evenly spaced pieces of one length. The frames are evenly spaced, and their sequence numbers are the same or step evenly. A part that happens to line up with its neighbor can cost another entry or two, and so can a few short series in turn among other writes.
+
+A **fill** is a stretch of the file that's written in chunks of one length, back to back, of which the last may be shorter. One worker writes them all, or they're dealt to the workers in turn, or each worker has a share of them in a row. Each worker writes its chunks in order, before its frames, and they may hold any bytes. **They all have one sequence number, which is lower than every frame's.** Under a trajectory of one frame or more, a fill adds at most 20 entries and 20 extents for each worker, and usually just one. That holds for any length of chunk and number of frames, and if the frames leave gaps or stop before the fill does. So 800 frames from 512 workers, over zeros in chunks of 4,096 bytes, take 1,026 entries and 1,026 extents, and open in 2 ms.
+
+The writer can't tell a fill that goes exactly in step with the frames. One that's just like a frame before the first, for every worker, may cost what that frame would. And if you number every write and not every frame, a worker's only chunk may line up with its first part, and then costs as much as a first frame that's different.
 
 In a **scatter,** a worker writes 64 or more pieces of one length and one sequence number up the file, at gaps that are multiples of that length, and that mostly differ from the one before. That's what it does if it owns single atoms, or molecules of up to three, by where they are in space. Once the file is open, each such piece is an extent of only 4 bytes, as is each unwritten place among them. That holds as long as the workers' scatters line up, fill an eighth of their stretch of the file, and don't write over it too often: 512 workers can do that up to 127 times. Otherwise each piece is an ordinary extent.
 
@@ -77,7 +82,7 @@ The merged index stays compressed too. Where strides repeat, only one period is 
 
 A frame's worth is an extent for each worker and part, and each plane of a block is a part. So with a header and an array, or two arrays, each of those is under 20 for each worker. In any trajectory, a single piece after the worker's frames costs at most 20 for each worker. So does one as long as a row, after frames of grids. That's tested and not proved, and no exception is known. With many short arrays and few workers, a broken frame may be kept piece by piece. A frame that's different, such as one with no header, costs the same as a correction among the frames. Among frames of several grids, either can cost far more, as the list below says.
 
-A correction of a few pieces has up to 32, or one for each worker if that's more, and at most a sixteenth as many as the longest stride. So 10,240 atoms that are corrected as x, y and z, among 44 million from 512 workers, add 30,720 extents, and the file opens in about 10 ms. With as many corrections of 600 atoms each, it has 5 million extents and takes 8 s. **Write a correction as one piece where you can.**
+A correction of a few pieces has up to 32, or one for each worker if that's more, and at most a sixteenth as many as the longest stride. A longer one costs about an extent for each worker, so 10,240 of them from 512 workers take 5 million extents and 8 s to open. **Write a correction as one piece where you can.** A checkpoint whose pieces lie back to back is a fill itself, so later corrections cost only what they would with nothing under them. With 10,240 of them among 44 million atoms, as x, y and z or of 600 atoms each, the file has under 14,000 extents and opens in about 30 ms.
 
 If sharing out the bytes of corrections would take more than 10 extents for each worker, they're **kept whole**, as one extent each, and every read compares them with the pieces under them. The file then keeps its entries in memory too. Reading 100 MB of such a correction, over pieces of 24 bytes, takes about 140 ms, which is 15 times as long as usual.
 
@@ -87,7 +92,7 @@ If sharing out the bytes of corrections would take more than 10 extents for each
 - Any other frames of several grids may cost entries and extents for each frame, up to an extent for almost every piece. That includes frames with more than eight grids or with a footer, and those that a worker writes something else before or among, even one piece. The same goes for any other pattern that's nested four deep.
 - Pieces at uneven gaps cost an entry each if they come out of order, take turns among several arrays, or differ in length.
 - Molecules of four or more neighboring atoms at uneven gaps aren't a scatter. Each costs an extent and half an entry, so 10 million atoms in fours take 2.5 s to open. **If your molecules are all one size, write each as one piece,** and they're a scatter again.
-- Strides that overlap with no common period cost an extent for each piece. That includes zeroing the file in chunks before writing its frames.
+- Strides that overlap with no common period cost an extent for each piece. That includes a fill that isn't as above, such as one with the first frame's sequence number.
 
 ## Speed
 bench/load.stet has 512 workers write each of four files on four cores. It then opens the file, reads it whole in reads of 4 MiB, and reads 24 bytes at a million random places. Build it with `stet build bench/load.stet -o tmp/load`. These are medians on a shared machine, which can take twice as long when it's busy.
@@ -113,6 +118,7 @@ These are about calls that return. Only decoding is proved not to panic.
 - Decoding a run never panics, whatever its bytes, and an index that's accepted points only into that run's data.
 - A file opens only if every run decodes, and has the name that the file tells. A closed run that decodes has the name that its writer was given. So runs with different names never open as one.
 - The check of the runs' trailers passes only if each worker has exactly one run. That a whole set of runs does open is only tested.
+- Parting a worker's strides and nests into the fill's and the later ones loses and repeats no piece. Each that goes under the others has a lower sequence number than each that stays.
 - When two writes are compared, the later sequence number wins, then the higher worker, and then that worker's later write.
 - Reversing or transposing an entry keeps its pieces, and so does putting a stack back together or in file order. So does cutting either into strides, if no piece overlaps the next along any side. Trimming a series that overlaps itself makes up no byte, and drops only those that another of its pieces has with as good a rank.
 - Among single pieces, the one that's chosen for each byte is the best that covers it.
@@ -120,7 +126,7 @@ These are about calls that return. Only decoding is proved not to panic.
 - Resolving overlaps among strides always ends.
 
 **Reading**
-- Every read gives the bytes that the merged index points to, and zeros where it has none. That holds for every way of reading: the short cuts for small reads, columns, tiles, several cores, and skipping the zeroing. It leaves out the bytes under a correction that's kept whole.
+- Every read gives the bytes that the merged index points to, and zeros where it has none. Where the later writes' part of that index has no byte and the fill's part has one, it gives the fill's. That holds for every way of reading: the short cuts for small reads, columns, tiles, several cores, and skipping the zeroing. It leaves out the bytes under a correction that's kept whole.
 - `read` stops at the file's size, and `read_into` leaves the part of its buffer that it didn't fill as it was. That `read_into` stops there too is only tested.
 
 ## What's checked at run time
@@ -130,8 +136,8 @@ A bug in any of these would panic, and not give a wrong file.
 - The indexes and sums that the compiler couldn't prove.
 
 ## What's only tested
-- **That the merged index has the winner of each byte, and the file's size.** The steps above are proved, but not the whole. Sweeping through strides, finding their repetitions, trimming every row of an entry alike, sharing scatters among cores, cutting a piece down to the bytes that it wins, taking corrections apart, weighing strides, scatters and single pieces against each other, and reading a correction that's kept whole are compared with a plain flat buffer, on generated writes.
-- That regular checkpoints, grids, frames of grids, matrices, trajectories and scatters have small indexes, up to 61 million pieces from 512 workers, and what corrections cost. The bounds for corrections, grids, frames of grids and matrices are also tested on drawn shapes. The time to open is only measured.
+- **That the merged index has the winner of each byte, and the file's size.** The steps above are proved, but not the whole. Sweeping through strides, finding their repetitions, trimming every row of an entry alike, sharing scatters among cores, cutting a piece down to the bytes that it wins, taking corrections apart, parting scatters from a fill, weighing strides, scatters and single pieces against each other, and reading a correction that's kept whole are compared with a plain flat buffer, on generated writes.
+- That regular checkpoints, grids, frames of grids, matrices, trajectories, fills and scatters have small indexes, up to 61 million pieces from 512 workers, and what corrections cost. The bounds for fills, corrections, grids, frames of grids and matrices are also tested on drawn shapes. The time to open is only measured.
 - That runs which each of five earlier versions saved still read the same. tests/saved/ has their strides, trajectories, scatters, grids and frames of grids.
 - That an unfinished run is refused, even one that holds saved runs of any version, apart from the cases below. So is a header, an index or a name with any bit flipped.
 - That a made-up run with a right checksum is refused, or else opens without a panic and reads as its entries say. The drawn ones share data among their pieces, and reach the largest offsets and sequence numbers.
