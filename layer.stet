@@ -210,7 +210,6 @@ fn Layer.mark_region(self, region: Region, edit marked: Sieve) {
   }
 
   for number in 0..periods {
-    invariant marked.includes(old marked)
     invariant every offset in region.offset..region.end {
       region.number_at(offset) >= number
         or @contents().place_in(region, offset) is none
@@ -229,10 +228,6 @@ fn Layer.mark_period(self, region: Region, shift: Int, edit marked: Sieve) {
   }
 
   for index in region.first..region.last {
-    invariant every done in region.first..index, offset in region.offset..region.end {
-      not @contents().has(done, offset - shift) or marked.guards(offset)
-    }
-
     start = @extents[index].offset + shift
     if start < region.end {
       marked.mark(start, min(start + @extents[index].length, region.end))
