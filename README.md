@@ -126,7 +126,7 @@ These are about calls that return. Only decoding is proved not to panic.
 - Resolving overlaps among strides always ends.
 
 **Reading**
-- Every read gives the bytes that the merged index points to, and zeros where it has none. Where the later writes' part of that index has no byte and the fill's part has one, it gives the fill's. That holds for every way of reading: the short cuts for small reads, columns, tiles, several cores, and skipping the zeroing. It leaves out the bytes under a correction that's kept whole.
+- Every read gives the bytes that the merged index points to, and zeros where it has none. Where the later writes' part of that index has no byte and the fill's part has one, it gives the fill's. That holds for every way of reading: the short cuts for small reads, columns, tiles, several cores, and skipping the zeroing. It leaves out the stretch of a correction that's kept whole.
 - `read` stops at the file's size, and `read_into` leaves the part of its buffer that it didn't fill as it was. That `read_into` stops there too is only tested.
 
 ## What's checked at run time

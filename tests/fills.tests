@@ -196,7 +196,7 @@ test "a fill is cheap though one worker's only chunk is in step with its frames"
 }
 
 // The chunk then makes the first frame differ from the others.
-test "a lone chunk that's in step with writes that are numbered one by one costs no more with more frames" {
+test "a lone chunk that's in step with numbered writes costs no more with more frames" {
   parts: List<Part> = [
     Part { offset: 84, length: 2, count: 3 },
     Part { offset: 80, length: 1, count: 20, step: 2 },
