@@ -1,7 +1,7 @@
 // Runs that earlier versions of the package saved. They have to open for as long as it's used.
 
 import codec
-import manywriters { File, Run }
+import manywriters { File, Run, Writer }
 
 import ./model { Write, plain_file }
 import ./saved_writes { saved_run, writes_of }
@@ -74,4 +74,11 @@ test "each kind of file that each version saved still reads the same" {
   }
 
   expect file.index_size.entries == entries
+}
+
+test "a writer that never commits saves just the bytes that the last version did" {
+  worker = each(0, 1)
+  var writer = Writer.new(worker, 2, 16, "md")
+  writer.write(2 * worker, ["aa", "bb"][worker], 1)
+  expect writer.close().bytes == saved_run("v6-aabb-{worker}.run").bytes
 }

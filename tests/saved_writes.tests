@@ -5,8 +5,8 @@ import manywriters { Run }
 import ./model { Write }
 
 // Each was written by that version's own code, and is named for its version, its kind and its
-// worker. Version 2 added trajectories, 3 scatters, 4 uneven grids and 5 frames of grids. A version
-// has no runs here if it saved the same bytes as the one before.
+// worker. Version 2 added trajectories, 3 scatters, 4 uneven grids, 5 frames of grids and 6 names.
+// A version has no runs here if it saved the same bytes as the one before.
 pub const saved = embed "saved/"
 
 pub fn saved_run(name: Str, block_size: Int = 16) -> Run {
