@@ -7,7 +7,7 @@
 import ./collapser { is_stride, min_stride_count }
 import ./entry { Piece }
 import ./nest { Nest, in_nests }
-import ./stack { Stack }
+import ./stack { Stack, in_stacks }
 
 // A frame has up to eight parts. One of three pieces makes two entries, if its first piece happens
 // to continue the stride before it.
@@ -21,15 +21,13 @@ pub type Nester { lanes: List<Stack> = [], turn: Size = 0, pending: List<Nest> =
 
 // How many times it holds a piece.
 pub spec fn Nester.tally(self, piece: Piece) -> Int {
-  in_lanes(@lanes, piece) + in_nests(@pending, piece)
+  in_stacks(@lanes, piece) + in_nests(@pending, piece)
 }
 
 // The same, with the nests that it has passed on.
 pub spec fn Nester.tally_with(self, out: [Nest], piece: Piece) -> Int {
   @tally(piece) + in_nests(out, piece)
 }
-
-spec fn in_lanes(lanes: [Stack], piece: Piece) -> Int { lanes.sum(lane => lane.tally(piece)) }
 
 pub fn Nester.new() -> Nester {
   claim every piece: Piece { result.tally(piece) == 0 }
@@ -64,8 +62,8 @@ pub fn Nester.flush(edit self, edit out: List<Nest>) {
 
 fn Nester.extend_lane(edit self, nest: Nest) -> Bool {
   claim every piece: Piece {
-    in_lanes(@lanes, piece)
-      == in_lanes(old @lanes, piece) + if result { nest.tally(piece) } else { 0 }
+    in_stacks(@lanes, piece)
+      == in_stacks(old @lanes, piece) + if result { nest.tally(piece) } else { 0 }
   }
 
   if not @lanes[@turn].extend(nest) { return false }
@@ -81,7 +79,7 @@ fn Nester.close_lanes(edit self, edit out: List<Nest>) {
 
   for at, lane in @lanes {
     invariant every piece: Piece {
-      in_nests(out, piece) == in_nests(old out, piece) + in_lanes(@lanes[..at], piece)
+      in_nests(out, piece) == in_nests(old out, piece) + in_stacks(@lanes[..at], piece)
     }
 
     lane.cut(edit out)

@@ -6,7 +6,7 @@ part proofs/pile
 import ./collapser { min_stride_count }
 import ./entry { Entry, Length, Piece, Step }
 import ./nest { Nest, in_nests }
-import ./stack { Stack }
+import ./stack { Stack, in_stacks }
 import ./tally { Point, in_block, point }
 
 pub const max_sides = 4
@@ -32,6 +32,33 @@ pub spec fn in_pile(piece: Piece, first: Point, a: Side, b: Side, c: Side, d: St
   in_pile(piece, first, a, b, c, d, n - 1)
     + in_block(piece, first.moved(d, n - 1), a.step, a.count, b.step, b.count, c.step, c.count)
 }
+
+// Returns a pile of the first stacks, for as long as they're alike and evenly spaced.
+pub fn Pile.of_first(stacks: [Stack]) -> Pile {
+  claim result.sides[3].count <= stacks.size and every piece: Piece {
+    result.tally(piece) == in_stacks(stacks[..result.sides[3].count], piece)
+  }
+
+  (row, rows, layers) = sides_of(stacks[0])
+  var starts = Entry { first: stacks[0].starts.first }
+  for at, next in stacks[1..] {
+    invariant starts.count == at + 1 and every piece: Piece {
+      in_pile(piece, point(starts.first), row, rows, layers, starts.step, starts.count)
+        == in_stacks(stacks[..starts.count], piece)
+    }
+
+    if sides_of(next) != (row, rows, layers) or not starts.extend(next.starts.first) { break }
+  }
+
+  Pile { first: starts.first, sides: [row, rows, layers, Side.of(starts)] }
+}
+
+fn sides_of(given: Stack) -> (Side, Side, Side) {
+  row = Side { step: given.bottom.step, count: given.bottom.count }
+  (row, Side.of(given.bottom.starts), Side.of(given.starts))
+}
+
+fn Side.of(series: Entry) -> Side { Side { step: series.step, count: series.count } }
 
 // How many steps a piece is from the first, along each side.
 pub type Place = [Size; max_sides]

@@ -26,6 +26,10 @@ pub spec fn Stack.tally_below(self, layer: Int, piece: Piece) -> Int {
   )
 }
 
+pub spec fn in_stacks(stacks: [Stack], piece: Piece) -> Int {
+  stacks.sum(each => each.tally(piece))
+}
+
 pub fn Stack.of(bottom: Nest) -> Stack {
   claim every piece: Piece { result.tally(piece) == bottom.tally(piece) }
   claim result.starts.count == 1 and result.layer(0) == bottom
