@@ -11,6 +11,10 @@
 // end with the old magic bytes have no header, name or name's size. An address counts from the
 // start of the run.
 //
+// Once a worker has committed, its data has records among it, which record.stet describes, and may
+// have abandoned writes. Its trailer then has other magic bytes, and only such a trailer stores
+// `attempt` and `skipped`, after the name's size. A record has one too, for its own segment.
+//
 // An entry is a Nest or a Scatter. A nest is a series of varints:
 //
 //   the length of a piece, and the count of pieces in a row
@@ -45,8 +49,11 @@ pub const header = "MWF2-RUN"
 
 const magic = "MWF2"
 const old_magic = "MWF1"
+const committed_magic = "MWFC"
+const segment_magic = "MWFE"
 const scatter_mark = 0
 const fields_size = 4 * 8
+const extras_size = 2 * 8
 
 // The end of a trailer, which every version has.
 const fixed_size = fields_size + 4 + magic.size
@@ -54,7 +61,25 @@ const fixed_size = fields_size + 4 + magic.size
 // What the first entry's first piece is measured from.
 const origin = Piece { offset: 0, length: 1, sequence: 0, address: 0 }
 
-pub data Trailer { worker: Size, workers: Size, data_end: Size, index_size: Size, name: Text = "" }
+// `skipped` counts the bytes between the header and `data_end` that the index leaves out. If it
+// `is_segment`, those are all the bytes before that segment.
+pub data Trailer {
+  worker: Size,
+  workers: Size,
+  data_end: Size,
+  index_size: Size,
+  name: Text = "",
+  attempt: Size = 0,
+  skipped: Size = 0,
+  is_segment: Bool = false,
+}
+
+fn Trailer.has_extras(self) -> Bool { @is_segment or @attempt > 0 or @skipped > 0 }
+
+fn Trailer.magic(self) -> Str {
+  if @is_segment { segment_magic } else if @has_extras() { committed_magic } else { magic }
+}
+
 pub type Fault = unfinished | damaged
 
 // A run's index once it's read.
@@ -159,12 +184,17 @@ pub fn encode_trailer(trailer: Trailer, index: [u8]) -> List<u8> {
 
   var out = copy trailer.name.bytes
   out.put_le64(u64(trailer.name.size))
+  if trailer.has_extras() {
+    out.put_le64(u64(trailer.attempt))
+    out.put_le64(u64(trailer.skipped))
+  }
+
   out.put_le64(u64(trailer.worker))
   out.put_le64(u64(trailer.workers))
   out.put_le64(u64(trailer.data_end))
   out.put_le64(u64(trailer.index_size))
   out.put_le32(checksum(index, out))
-  out.extend(magic)
+  out.extend(trailer.magic())
   out
 }
 
@@ -182,11 +212,20 @@ spec fn ends_with_name(bytes: [u8], name: [u8]) -> Bool {
     and bytes[bytes.size - 8 - name.size..bytes.size - 8] == name
 }
 
+spec fn ends_with_name_and_extras(bytes: [u8], trailer: Trailer) -> Bool {
+  if not trailer.has_extras() { return ends_with_name(bytes, trailer.name.bytes) }
+
+  bytes.size >= extras_size
+    and ends_with_name(bytes[..bytes.size - extras_size], trailer.name.bytes)
+    and bytes.load_le64(bytes.size - 16) == trailer.attempt
+    and bytes.load_le64(bytes.size - 8) == trailer.skipped
+}
+
 pub spec fn ends_with_trailer(bytes: [u8], trailer: Trailer) -> Bool {
   bytes.size >= fixed_size
-    and ends_with_name(bytes[..bytes.size - fixed_size], trailer.name.bytes)
+    and ends_with_name_and_extras(bytes[..bytes.size - fixed_size], trailer)
     and has_fields(bytes[bytes.size - fixed_size..], trailer)
-    and bytes.ends_with(magic)
+    and bytes.ends_with(trailer.magic())
 }
 
 // Whether a run ends with this trailer, and has this index where that says.
@@ -205,8 +244,8 @@ pub fn data_start(run: [u8]) -> Size {
 }
 
 // Reads a run's trailer and its index. Anyone can make a run, so even if the checksum is right,
-// nothing here is taken on trust.
-pub fn decode(run: [u8]) -> Index fails Fault {
+// nothing here is taken on trust. If it `is_segment`, the run has to stop at a segment's trailer.
+pub fn decode(run: [u8], is_segment: Bool = false) -> Index fails Fault {
   claim never panics
   claim if succeeds {
     result.trailer.worker < result.trailer.workers and result.trailer.data_end <= run.size
@@ -230,11 +269,57 @@ pub fn decode(run: [u8]) -> Index fails Fault {
     }
   }
 
-  if run.size < fixed_size or not (run.ends_with(magic) or is_old(run)) { fail :unfinished }
+  is_closed = run.ends_with(magic) or run.ends_with(committed_magic) or is_old(run)
+  has_magic = if is_segment { run.ends_with(segment_magic) } else { is_closed }
+  if run.size < fixed_size or not has_magic { fail :unfinished }
   if not (run.starts_with(header) or is_old(run)) { fail :damaged }
 
+  (body_size, trailer) = cut_trailer(run)
+  index_end = trailer.data_end + trailer.index_size
+  if index_end > body_size or trailer.worker >= trailer.workers { fail :damaged }
+
+  index = run[trailer.data_end..index_end]
+  checksum_at = run.size - fixed_size + fields_size
+  if run.load_le32(checksum_at) != checksum(index, run[body_size..checksum_at]) { fail :damaged }
+
+  // Another run's trailer may fit this one's index, and an idle worker's fits any run. Then the
+  // bytes that it doesn't account for are here.
+  if (run[index_end..body_size].max() else 0) != 0 { fail :damaged }
+
+  decode_index(run, trailer.data_end, data_start(run), trailer) catch cursor.Error(_) {
+    fail Fault.damaged
+  }
+}
+
+// Reads an index that isn't in its run yet, and also returns the bytes that have its scatters'
+// gaps.
+pub fn read_back(encoder: Encoder, trailer: Trailer) -> (Index, List<u8>) {
+  proved require trailer.index_size == encoder.bytes.size
+  claim every piece: Piece { result.0.tally(result.1, piece) == encoder.tally(piece) }
+
+  var bytes = copy encoder.bytes
+  bytes.grow_by(fixed_size, 0)
+  index = decode_index(bytes, 0, header.size, trailer) catch _ {
+    panic("a writer's index is valid")
+  }
+
+  (index, bytes)
+}
+
+// Takes a run that ends with some magic bytes, and returns where its trailer starts and what it is.
+fn cut_trailer(run: [u8]) -> (Int, Trailer) fails Fault {
+  require run.size >= fixed_size
+  claim if succeeds { 0 <= result.0 <= run.size - fixed_size }
+  claim every written: Trailer {
+    if succeeds and ends_with_trailer(run, written) { result.1 == written }
+  }
+
   fields_at = run.size - fixed_size
-  (body_size, name) = if is_old(run) { (fields_at, "") } else { cut_name(run[..fields_at]) }
+  is_segment = run.ends_with(segment_magic)
+  has_extras = is_segment or run.ends_with(committed_magic)
+  name_end =
+    Size.of(if has_extras { fields_at - extras_size } else { fields_at }) else fail :damaged
+  (start, name) = if is_old(run) { (fields_at, "") } else { cut_name(run[..name_end]) }
   fields = run[fields_at..fields_at + fields_size]
   trailer = Trailer {
     worker: field_at(fields, 0),
@@ -242,20 +327,12 @@ pub fn decode(run: [u8]) -> Index fails Fault {
     data_end: field_at(fields, 16),
     index_size: field_at(fields, 24),
     name,
+    attempt: if has_extras { field_at(run, name_end) } else { 0 },
+    skipped: if has_extras { field_at(run, name_end + 8) } else { 0 },
+    is_segment,
   }
 
-  index_end = trailer.data_end + trailer.index_size
-  if index_end > body_size or trailer.worker >= trailer.workers { fail :damaged }
-
-  index = run[trailer.data_end..index_end]
-  checksum_at = fields_at + fields_size
-  if run.load_le32(checksum_at) != checksum(index, run[body_size..checksum_at]) { fail :damaged }
-
-  // Another run's trailer may fit this one's index, and an idle worker's fits any run. Then the
-  // bytes that it doesn't account for are here.
-  if (run[index_end..body_size].max() else 0) != 0 { fail :damaged }
-
-  decode_index(run, trailer) catch cursor.Error(_) { fail Fault.damaged }
+  (start, trailer)
 }
 
 // Takes bytes that end with a name and its size, and returns where the name starts and what it is.
@@ -273,43 +350,43 @@ fn field_at(fields: [u8], at: Size) -> Size fails Fault {
   Size.of(fields.load_le64(at)) else fail :damaged
 }
 
-fn decode_index(run: [u8], trailer: Trailer) -> Index {
-  require trailer.data_end + trailer.index_size + fixed_size <= run.size
+// Reads the index that's `at` a place in the run, whose data begins at `start`.
+fn decode_index(run: [u8], at: Size, start: Size, trailer: Trailer) -> Index {
+  require at + trailer.index_size + fixed_size <= run.size
   claim every encoder: Encoder {
-    if succeeds and index_in(run, trailer) == encoder.bytes {
+    if succeeds and run[at..at + trailer.index_size] == encoder.bytes {
       every piece: Piece { result.tally(run, piece) == encoder.tally(piece) }
     }
   }
 
   claim if succeeds { result.trailer == trailer }
   claim if succeeds {
-    every nest in result.nests { is_within(nest, data_start(run), trailer.data_end) }
+    every nest in result.nests { is_within(nest, start, trailer.data_end) }
   }
 
   claim if succeeds {
-    every each in result.scatters { is_scatter_within(each, data_start(run), trailer.data_end) }
+    every each in result.scatters { is_scatter_within(each, start, trailer.data_end) }
   }
 
-  index_end = trailer.data_end + trailer.index_size
-  var input = cursor.new(run[trailer.data_end..index_end])
+  index_end = at + trailer.index_size
+  var input = cursor.new(run[at..index_end])
   var nests = List<Nest>(), scatters = List<Scatter>()
-  start = data_start(run)
   var previous = origin, scattered_end: Int = start
-  var unclaimed = Size.of(trailer.data_end - start) else fail Fault.damaged
+  var unclaimed = Size.of(trailer.data_end - start - trailer.skipped) else fail Fault.damaged
   proof nothing_is_read(run, index_end, input.rest)
   while not input.is_at_end() {
     decreases input.remaining()
     invariant Progress { nests, scatters, previous, rest: input.rest }.is_right(
       run,
       index_end,
-      index_in(run, trailer),
+      run[at..index_end],
     )
 
     spec before = Progress { nests, scatters, previous, rest: input.rest }
     var size: Size? = none
     if input.rest[0] == scatter_mark {
       each = decode_scatter(edit input, previous, run[..index_end + fixed_size])
-      proof scatter_is_read(before, run, index_end, index_in(run, trailer), each, input.rest)
+      proof scatter_is_read(before, run, index_end, run[at..index_end], each, input.rest)
       bytes = data_size_of(each.count, 1, each.first) else fail Fault.damaged
 
       // A roster gives a tie to the later scatter, so that has to be the later write.
@@ -323,7 +400,7 @@ fn decode_index(run: [u8], trailer: Trailer) -> Index {
       scatters.push(each)
     } else {
       nest = decode_nest(edit input, previous)
-      proof nest_is_read(before, run, index_end, index_in(run, trailer), nest, input.rest)
+      proof nest_is_read(before, run, index_end, run[at..index_end], nest, input.rest)
       size = data_size_of(nest.count, nest.starts.count, nest.starts.first)
       previous = nest.starts.first
       nests.push(checked(nest, start, trailer.data_end))
