@@ -54,6 +54,8 @@ const segment_magic = "MWFE"
 const scatter_mark = 0
 const fields_size = 4 * 8
 const extras_size = 2 * 8
+const max_step_size = 3 * 10
+const max_moving_nests = 16
 
 // The end of a trailer, which every version has.
 const fixed_size = fields_size + 4 + magic.size
@@ -179,6 +181,19 @@ fn put_signed(edit out: List<u8>, number: Int) {
   leb128.put_zigzag(edit out, number)
 }
 
+// Returns how many more bytes an index of these nests could take if they were elsewhere in the file
+// and the run. That only allows for a frame's worth of them to move apart from each other.
+pub fn slack_for(nests: [Nest]) -> Size {
+  var steps = List<u8>(), previous = origin
+  counted = nests.first_items(max_moving_nests)
+  for nest in counted {
+    put_step(edit steps, Step.between(previous, nest.starts.first))
+    previous = nest.starts.first
+  }
+
+  Size.of(counted.size * max_step_size - steps.size) else panic("a varint has at most 10 bytes")
+}
+
 pub fn encode_trailer(trailer: Trailer, index: [u8]) -> List<u8> {
   claim ends_with_trailer(result, trailer)
 
@@ -295,6 +310,7 @@ pub fn decode(run: [u8], is_segment: Bool = false) -> Index fails Fault {
 // gaps.
 pub fn read_back(encoder: Encoder, trailer: Trailer) -> (Index, List<u8>) {
   proved require trailer.index_size == encoder.bytes.size
+  claim result.0.trailer == trailer
   claim every piece: Piece { result.0.tally(result.1, piece) == encoder.tally(piece) }
 
   var bytes = copy encoder.bytes

@@ -20,7 +20,7 @@ pub type Indexer {
   first_rows: List<Entry>? = List<Entry>(),
   framer: Framer? = Framer.new(),
   scatterer: Scatterer = Scatterer.new(),
-  collapser: Collapser = Collapser.new(format.header.size),
+  collapser: Collapser,
   nesting: Nesting = Nesting {},
 }
 
@@ -60,11 +60,12 @@ spec fn Stacking.tally(self, piece: Piece) -> Int {
 // Whether the worker's next piece can be at this address in the run.
 pub spec fn Indexer.expects(self, address: Int) -> Bool { @streak.ends_at(address) }
 
-pub fn Indexer.new() -> Indexer {
-  claim result.expects(format.header.size)
+// The first piece will be at `start` in the run.
+pub fn Indexer.new(start: Size = format.header.size) -> Indexer {
+  claim result.expects(start)
   claim every piece: Piece { result.tally(piece) == 0 }
 
-  Indexer {}
+  Indexer { collapser: Collapser.new(start) }
 }
 
 // Takes the worker's next piece, which lies right after the last one in the run.

@@ -8,8 +8,10 @@ pub module
 import parallel
 import ./device { Stream }
 import ./entry { Piece }
-import ./format { Index, Trailer }
+import ./format { Encoder, Index, Trailer }
+import ./history { History }
 import ./indexer { Indexer }
+import ./record { Commit, Record }
 import ./strata { Strata }
 
 // One worker's blocks on the simulated device.
@@ -29,8 +31,32 @@ WriteError is Shown {
   }
 }
 
-pub unique type Writer { worker: Size, workers: Size, name: Text, stream: Stream, indexer: Indexer }
+pub type CommitError = negative_number(Int) | not_higher(number: Int, last: Int)
+
+CommitError is Shown {
+  fn text(self) -> Text {
+    match self {
+      :negative_number(number) => "the commit number {number} is negative"
+      :not_higher(number, last) => "commit {number} isn't higher than the last, which was {last}"
+    }
+  }
+}
+
+// The indexer has the pieces of the open segment, which begins at `segment_start` in the run, and
+// `history` has the earlier ones.
+pub unique type Writer {
+  worker: Size,
+  workers: Size,
+  name: Text,
+  stream: Stream,
+  indexer: Indexer,
+  attempt: Size = 0,
+  last_commit: Commit? = none,
+  segment_start: Size = format.header.size,
+  history: History = History.new(),
+}
   claim @indexer.expects(@stream.size())
+  claim @last_commit is not none or every piece: Piece { @history.tally(piece) == 0 }
 
 // Starts the run of one of the file's workers, which are numbered from 0. Each run records how many
 // workers there are, so that a lost one can't pass for a gap in the file. It records the file's
@@ -84,7 +110,42 @@ pub inline fn Writer.write(edit self, offset: Int, bytes: [u8], sequence: Int) f
 // The blocks that have reached the device so far. The last partial block and the index haven't.
 pub fn Writer.run(self) -> read Run { @stream.run }
 
-// Appends the last of the data and the index, and returns the finished run.
+// Puts all the writes so far on the device, with a record that they can be recovered from. A file
+// is recovered as of a number that every worker has committed, such as a step.
+pub fn Writer.commit(edit self, number: Int) fails CommitError {
+  claim succeeds == (number >= 0 and number > (old @last_commit?.number else -1))
+  claim if fails { identical(self, old self) } else { @last_commit?.number == number }
+  claim @run().bytes.starts_with(if fails { (old self).run().bytes } else { (old self).written() })
+  claim every piece: Piece { @tally(piece) == (old self).tally(piece) }
+
+  if number < 0 { fail :negative_number(number) }
+  if @last_commit is some(last) and number <= last.number { fail :not_higher(number, last.number) }
+
+  encoder = replace(edit @indexer, Indexer.new(@stream.size())).finish()
+  (segment, bytes) = format.read_back(encoder, @segment_trailer(encoder))
+  made = Record { number, previous: @last_commit?.end else 0, segment }
+  end = made.append_to(edit @stream, encoder.bytes)
+  _ = @history.add(made.segment, bytes)
+  @last_commit = Commit { number, attempt: @attempt, end }
+  @segment_start = @stream.size()
+  @indexer = Indexer.new(@segment_start)
+}
+
+// The trailer for an index of the open segment.
+fn Writer.segment_trailer(self, index: Encoder) -> Trailer {
+  Trailer {
+    worker: @worker,
+    workers: @workers,
+    data_end: @stream.size(),
+    index_size: index.bytes.size,
+    name: @name,
+    attempt: @attempt,
+    skipped: @segment_start - format.header.size,
+    is_segment: true,
+  }
+}
+
+// Appends the last of the data and the index, and returns the finished run. This isn't a commit.
 pub fn Writer.close(take self) -> Run {
   claim result.bytes.starts_with((old self).written())
 
@@ -93,14 +154,22 @@ pub fn Writer.close(take self) -> Run {
     index.trailer.worker == old @worker
       and index.trailer.workers == old @workers
       and index.trailer.name == old @name
+      and index.trailer.attempt == old @attempt
       and every piece: Piece { index.tally(result.bytes, piece) == (old self).tally(piece) }
   }
 
-  Writer { worker, workers, name, stream: open_stream, indexer } = take self
-  var stream = open_stream
-  encoder = indexer.finish()
+  var encoder = replace(edit @indexer, Indexer.new(@stream.size())).finish()
+  var trailer = Trailer { ..@segment_trailer(encoder), is_segment: false }
+  if @last_commit is not none {
+    (segment, bytes) = format.read_back(encoder, trailer)
+    _ = @history.add(segment, bytes)
+    trailer.skipped = trailer.data_end - format.header.size - @history.data_size
+    encoder = (take @history).finish().1
+    trailer.index_size = encoder.bytes.size
+  }
+
+  var stream = take @stream
   encoded = encoder.bytes
-  trailer = Trailer { worker, workers, data_end: stream.size(), index_size: encoded.size, name }
   stream.write(encoded)
   run = stream.finish(format.encode_trailer(trailer, encoded))
   prove format.is_run_of(run.bytes, trailer, encoder.bytes)
@@ -111,7 +180,7 @@ pub fn Writer.close(take self) -> Run {
 pub spec fn Writer.written(self) -> [u8] { @stream.written() }
 
 // How many times its index has a piece.
-spec fn Writer.tally(self, piece: Piece) -> Int { @indexer.tally(piece) }
+spec fn Writer.tally(self, piece: Piece) -> Int { @history.tally(piece) + @indexer.tally(piece) }
 
 // A position is a place in the list of runs, since a broken run can't say whose it is.
 pub type OpenError =

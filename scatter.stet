@@ -132,6 +132,13 @@ pub inline fn Scatter.packed(self, run: [u8]) -> [u8] {
   run[@gaps_at..][..packed_size(@count, @bits) + 8]
 }
 
+pub fn Scatter.unpack(self, run: [u8]) -> List<Size> {
+  claim result == @gaps(run)
+
+  packed = @packed(run)
+  List.filled_by(@count - 1, index => Size(gap_after(packed, @bits, index)))
+}
+
 pub fn Scatter.prefetch(self, run: [u8]) {
   for at in 0..packed_size(@count, @bits) + 63 by 64 { run.prefetch(@gaps_at + at) }
 }

@@ -1,0 +1,91 @@
+// What a commit adds to a run, after the data of its segment:
+//
+//   index    the entries for that segment alone
+//   padding  zeros, so that the footer ends a block
+//   trailer  a segment's, as in format.stet
+//   footer   the commit's number, where the last commit's record ends and where this one does, as
+//            64-bit numbers, a CRC-32C of those, and the magic bytes
+//
+// A saved run that's among the data lies at least a header further on than it did, so its records
+// aren't where they say that they are.
+
+must only panic explicitly
+
+import crc
+
+import ./device { BlockSize, Stream }
+import ./format { Fault, Index, Trailer }
+
+const magic = "MWFR"
+const fields_size = 3 * 8
+const footer_size = fields_size + 4 + magic.size
+
+pub type Number = Int where it >= 0
+
+// `previous` is where the record of the commit before it ends, or 0 if there's none.
+pub data Record { number: Number, previous: Size, segment: Index }
+
+// One worker's commit, whose record ends at `end` in its run.
+pub data Commit { number: Number, attempt: Size, end: Size }
+
+// Writes the record after its segment's data, and returns where it ends. `index` is the segment's,
+// encoded.
+//
+// Like segments have to be evenly spaced in the run, or their entries couldn't be joined. So their
+// records are of one size, and each segment begins as far into a block as the first did.
+pub fn Record.append_to(self, edit stream: Stream, index: [u8]) -> Size {
+  proved require @segment.trailer.data_end == stream.size()
+  claim stream.run.bytes.starts_with((old stream).written())
+
+  stream.write(@encode(index, stream.run.block_size))
+  stream.write(List.filled(format.header.size % stream.run.block_size, u8(0)))
+  stream.run.bytes.size
+}
+
+fn Record.encode(self, index: [u8], block_size: BlockSize) -> List<u8> {
+  claim (@segment.trailer.data_end + result.size) % block_size == 0
+
+  trailer = format.encode_trailer(@segment.trailer, index)
+  slack = format.slack_for(@segment.nests)
+  unpadded_end = @segment.trailer.data_end + index.size + slack + trailer.size + footer_size
+  padding = (-unpadded_end).floor_mod(block_size)
+  footer = encode_footer(@number, @previous, unpadded_end + padding)
+  concat([index, List.filled(slack + padding, u8(0)), trailer, footer])
+}
+
+fn encode_footer(number: Number, previous: Size, end: Number) -> List<u8> {
+  var out = List<u8>()
+  out.put_le64(u64(number))
+  out.put_le64(u64(previous))
+  out.put_le64(u64(end))
+  out.put_le32(crc.crc32c(0, out))
+  out.extend(magic)
+  out
+}
+
+// Whether a run ends with a footer of its own, which may be damaged.
+fn is_sealed(run: [u8]) -> Bool {
+  run.size >= footer_size and run.ends_with(magic) and run.load_le64(run.size - 16) == run.size
+}
+
+// Reads the record that a run ends with.
+pub fn decode(run: [u8]) -> Record fails Fault {
+  claim never panics
+  claim if succeeds { result.previous < run.size }
+
+  if not is_sealed(run) { fail :damaged }
+
+  (body, footer) = (run[..run.size - footer_size], run[run.size - footer_size..])
+  if footer.load_le32(fields_size) != crc.crc32c(0, footer[..fields_size]) { fail :damaged }
+
+  number = Number.of(footer.load_le64(0)) else fail :damaged
+  previous = Size.of(footer.load_le64(8)) else fail :damaged
+  segment = format.decode(body, is_segment: true)
+
+  // As in one index, no byte may count for two segments, and scatters have to be in order.
+  start = format.header.size + segment.trailer.skipped
+  first_scattered = segment.scatters.first()?.first.address else segment.trailer.data_end
+  if previous > min(start, first_scattered) { fail :damaged }
+
+  Record { number, previous, segment }
+}
