@@ -306,6 +306,15 @@ pub fn decode(run: [u8], is_segment: Bool = false) -> Index fails Fault {
   }
 }
 
+// Whether a run was closed by a worker that never committed. An earlier version's has no header, so
+// a saved run among its data may have records that are just where they say.
+pub fn is_closed_with_no_commit(run: [u8]) -> Bool {
+  if run.ends_with(committed_magic) { return false }
+
+  _ = decode(run) catch _ { return false }
+  true
+}
+
 // Reads an index that isn't in its run yet, and also returns the bytes that have its scatters'
 // gaps.
 pub fn read_back(encoder: Encoder, trailer: Trailer) -> (Index, List<u8>) {

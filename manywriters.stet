@@ -5,6 +5,8 @@
 
 pub module
 
+part recovering
+
 import parallel
 import ./device { Stream }
 import ./entry { Piece }
@@ -182,7 +184,8 @@ pub spec fn Writer.written(self) -> [u8] { @stream.written() }
 // How many times its index has a piece.
 spec fn Writer.tally(self, piece: Piece) -> Int { @history.tally(piece) + @indexer.tally(piece) }
 
-// A position is a place in the list of runs, since a broken run can't say whose it is.
+// A position is a place in the list of runs, since a broken run can't say whose it is. Only
+// recovering gives the last two.
 pub type OpenError =
   | unfinished_run(position: Size)
   | damaged_index(position: Size)
@@ -190,6 +193,8 @@ pub type OpenError =
   | different_worker_count(position: Size)
   | repeated_worker(worker: Size)
   | missing_worker(worker: Size)
+  | no_commit(position: Size)
+  | no_shared_commit
 
 OpenError is Shown {
   fn text(self) -> Text {
@@ -200,6 +205,8 @@ OpenError is Shown {
       :different_worker_count(position) => "runs 0 and {position} disagree on the number of workers"
       :repeated_worker(worker) => "worker {worker} has more than one run"
       :missing_worker(worker) => "the run of worker {worker} is missing"
+      :no_commit(position) => "run {position} has no commit"
+      :no_shared_commit => "the runs share no commit that can be recovered"
     }
   }
 }
@@ -230,20 +237,28 @@ pub fn File.open(take runs: List<Run>) -> File fails OpenError {
   }
 
   var indexes = decode_all(runs)
-  name = shared_name(indexes)
-  ordered = in_worker_order(runs, indexes)
+  trailers = indexes.map(index => index.trailer)
+  name = shared_name(trailers)
+  ordered = in_worker_order(runs, trailers)
   indexes.sort_by_int(index => index.trailer.worker)
+  File.merge(name, ordered, indexes)
+}
+
+// The runs and their indexes have to be in order of worker.
+fn File.merge(take name: Text, take runs: List<Run>, take indexes: List<Index>) -> File {
+  claim result.name == old name and result.runs == old runs
+
   entries = indexes.sum(index => index.nests.size + index.scatters.size)
   bytes = indexes.sum(index => index.trailer.index_size)
-  merged = Strata.merge(indexes, ordered)
+  merged = Strata.merge(indexes, runs)
   index_size = IndexSize { entries, bytes, extents: merged.extent_count() }
-  File { name, runs: ordered, strata: merged, index_size }
+  File { name, runs, strata: merged, index_size }
 }
 
 // A fault is a result here, since a proof can't follow a parallel closure that fails.
-type Decoded = accepted(Index) | refused(format.Fault)
+type Decoded<Found, Fault> = accepted(Found) | refused(Fault)
 
-fn decode(run: Run) -> Decoded {
+fn decode(run: Run) -> Decoded<Index, format.Fault> {
   :accepted(format.decode(run.bytes) catch fault { return :refused(fault) })
 }
 
@@ -272,37 +287,36 @@ fn decode_all(runs: [Run]) -> List<Index> fails OpenError {
 }
 
 // Fails unless all the runs have the first one's name.
-fn shared_name(indexes: [Index]) -> Text fails OpenError {
+fn shared_name(trailers: [Trailer]) -> Text fails OpenError {
   claim if succeeds {
-    every each in indexes { each.trailer.name == result }
+    every each in trailers { each.name == result }
   }
 
-  first = indexes.first() else fail :missing_worker(0)
-  if indexes.find_where(each => each.trailer.name != first.trailer.name) is some(position) {
+  first = trailers.first() else fail :missing_worker(0)
+  if trailers.find_where(each => each.name != first.name) is some(position) {
     fail :different_name(position)
   }
 
-  first.trailer.name
+  first.name
 }
 
 // Fails unless every worker has exactly one run.
-fn in_worker_order(take runs: List<Run>, indexes: [Index]) -> List<Run> fails OpenError {
-  require runs.size == indexes.size
+fn in_worker_order(take runs: List<Run>, trailers: [Trailer]) -> List<Run> fails OpenError {
+  require runs.size == trailers.size
   claim if succeeds {
-    result.size == indexes.size and every position, each in indexes {
-      each.trailer.workers <= result.size
-        and result.get(each.trailer.worker) == (old runs)[position]
+    result.size == trailers.size and every position, each in trailers {
+      each.workers <= result.size and result.get(each.worker) == (old runs)[position]
     }
   }
 
   claim if succeeds {
-    every worker in 0..indexes.size {
-      any each in indexes { each.trailer.worker == worker }
+    every worker in 0..trailers.size {
+      any each in trailers { each.worker == worker }
     }
   }
 
-  workers = indexes.first()?.trailer.workers else fail :missing_worker(0)
-  if indexes.find_where(each => each.trailer.workers != workers) is some(position) {
+  workers = trailers.first()?.workers else fail :missing_worker(0)
+  if trailers.find_where(each => each.workers != workers) is some(position) {
     fail :different_worker_count(position)
   }
 
@@ -310,10 +324,10 @@ fn in_worker_order(take runs: List<Run>, indexes: [Index]) -> List<Run> fails Op
   for position, run in take runs {
     invariant numbered.size == position
     invariant every at, each in numbered {
-      each.0 == indexes[at].trailer.worker and each.1 == (old runs)[at]
+      each.0 == trailers[at].worker and each.1 == (old runs)[at]
     }
 
-    numbered.push((indexes[position].trailer.worker, run))
+    numbered.push((trailers[position].worker, run))
   }
 
   numbered.sort_by_int(each => each.0)

@@ -68,6 +68,23 @@ fn is_sealed(run: [u8]) -> Bool {
   run.size >= footer_size and run.ends_with(magic) and run.load_le64(run.size - 16) == run.size
 }
 
+// Returns where a run's last whole record ends.
+pub fn find_last(run: [u8]) -> Size? {
+  claim if result is some(end) { end <= run.size and is_sealed(run[..end]) }
+  claim every end in (result else 0) + 1..=run.size { not is_sealed(run[..end]) }
+
+  var limit = run.size
+  while run[..limit].find_last(magic[magic.size - 1]) is some(last) {
+    decreases limit
+    invariant limit <= run.size and every end in limit + 1..=run.size { not is_sealed(run[..end]) }
+
+    if is_sealed(run[..=last]) { return last + 1 }
+    limit = last
+  }
+
+  none
+}
+
 // Reads the record that a run ends with.
 pub fn decode(run: [u8]) -> Record fails Fault {
   claim never panics

@@ -3,6 +3,7 @@
 import manywriters { CommitError, File, Writer }
 import random
 
+import ./crashed { close_all }
 import ./model { plain_file }
 import ./saved_writes { writes_of }
 
@@ -45,7 +46,5 @@ test "commits change no byte of a closed file, wherever they fall" (seed: u64) {
     if rng.chance(rate) { writers[rng.below(2)].commit(at) }
   }
 
-  var runs = List<manywriters.Run>()
-  for writer in take writers { runs.push(writer.close()) }
-  expect File.open(runs).read(0, 10_000) == plain_file(writes)
+  expect File.open(close_all(writers)).read(0, 10_000) == plain_file(writes)
 }

@@ -1,0 +1,95 @@
+// Finds the commits in a run, which may have been cut anywhere, and the highest that runs share.
+//
+// Only the last record is searched for. Each one says where the one before it ends, so the data
+// between them is never read.
+
+import ./format { Index, Trailer }
+import ./history { History }
+import ./record { Commit }
+
+pub type Fault = damaged | no_commit
+
+// `trailer` is the last record's, which says whose run it is.
+pub type Journal { pub readonly trailer: Trailer, pub readonly commits: List<Commit> }
+  claim every later in 0..@commits.size, earlier in 0..later {
+    @commits[earlier].number < @commits[later].number
+  }
+
+pub fn Journal.read(run: [u8]) -> Journal fails Fault {
+  if format.is_closed_with_no_commit(run) { fail :no_commit }
+
+  var end = record.find_last(run) else fail :no_commit
+  trailer = (record.decode(run[..end]) catch _ { fail :damaged }).segment.trailer
+  var commits = List<Commit>()
+  while end > 0 {
+    decreases end
+    invariant every earlier in 0..commits.size, later in 0..earlier {
+      commits[earlier].number < commits[later].number
+    }
+
+    found = record.decode(run[..end]) catch _ { fail :damaged }
+    if commits.last() is some(later) and later.number <= found.number { fail :damaged }
+    if not are_of_one_writer(found.segment.trailer, trailer) { fail :damaged }
+
+    commits.push(Commit { number: found.number, attempt: found.segment.trailer.attempt, end })
+    end = found.previous
+  }
+
+  Journal { trailer, commits: commits.reversed() }
+}
+
+fn are_of_one_writer(a: Trailer, b: Trailer) -> Bool {
+  a.worker == b.worker and a.workers == b.workers and a.name == b.name
+}
+
+// Whether it has a commit of this number that was made in this attempt.
+pub spec fn Journal.has(self, number: Int, attempt: Int) -> Bool {
+  any each in @commits { each.number == number and each.attempt == attempt }
+}
+
+pub spec fn is_shared(journals: [Journal], number: Int, attempt: Int) -> Bool {
+  every each in journals { each.has(number, attempt) }
+}
+
+// Returns the place of its own commit that has the number and attempt of another worker's.
+fn Journal.find(self, wanted: Commit) -> Size? {
+  claim (result is not none) == @has(wanted.number, wanted.attempt)
+
+  at = @commits.partition_point(each => each.number < wanted.number)
+  found = try @commits.get(at)
+  if found.number == wanted.number and found.attempt == wanted.attempt { at } else { none }
+}
+
+// Returns the first worker's part of the highest shared commit that's no higher than a ceiling.
+pub fn highest_shared(journals: [Journal], ceiling: Int) -> Commit? {
+  require not journals.is_empty()
+  claim if result is some(found) {
+    found.number <= ceiling and is_shared(journals, found.number, found.attempt)
+  }
+
+  claim every number: Int, attempt: Int {
+    if number <= ceiling and is_shared(journals, number, attempt) {
+      result is some(found) and found.number >= number
+    }
+  }
+
+  journals[0].commits.last_where(commit => {
+    commit.number <= ceiling and journals.all(each => each.find(commit) is not none)
+  })
+}
+
+// Joins the segments up to a shared commit. This has to be the run that the journal was read from.
+pub fn Journal.replay(self, run: [u8], shared: Commit) -> Index {
+  last = @find(shared) else panic("every worker has a shared commit")
+  var history = History.new(), index = Index { trailer: @trailer, nests: [], scatters: [] }
+  for commit in @commits[..=last] {
+    found = record.decode(run[..commit.end]) catch _ { panic("this record has been read before") }
+    index.nests.append(history.add(found.segment, run))
+    index.scatters.extend(found.segment.scatters)
+  }
+
+  (nests, encoder) = history.finish()
+  index.nests.append(nests)
+  index.trailer.index_size = encoder.bytes.size
+  index
+}
