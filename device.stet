@@ -45,7 +45,14 @@ pub type Stream { pub readonly run: Run, block: List<u8>, filled: Size = 0 }
 pub fn Stream.new(block_size: BlockSize) -> Stream {
   claim result.run.block_size == block_size and result.size() == 0
 
-  Stream { run: Run.new(block_size), block: List.filled(block_size, u8(0)) }
+  Stream.after(Run.new(block_size))
+}
+
+// Goes on from the end of a run.
+pub fn Stream.after(take run: Run) -> Stream {
+  claim result.run == old run and result.written() == (old run).bytes
+
+  Stream { block: List.filled(run.block_size, u8(0)), run }
 }
 
 // How many bytes have been written, including those that wait for their block to fill.

@@ -9,7 +9,8 @@ import ./record { Commit }
 
 pub type Fault = damaged | no_commit
 
-// `trailer` is the last record's, which says whose run it is.
+// `trailer` is the last record's, which says whose run it is, and its latest attempt. The
+// commits are those that it hasn't abandoned.
 pub type Journal { pub readonly trailer: Trailer, pub readonly commits: List<Commit> }
   claim every later in 0..@commits.size, earlier in 0..later {
     @commits[earlier].number < @commits[later].number
@@ -18,9 +19,9 @@ pub type Journal { pub readonly trailer: Trailer, pub readonly commits: List<Com
 pub fn Journal.read(run: [u8]) -> Journal fails Fault {
   if format.is_closed_with_no_commit(run) { fail :no_commit }
 
-  var end = record.find_last(run) else fail :no_commit
-  trailer = (record.decode(run[..end]) catch _ { fail :damaged }).segment.trailer
-  var commits = List<Commit>()
+  last_end = record.find_last(run) else fail :no_commit
+  trailer = (record.decode(run[..last_end]) catch _ { fail :damaged }).segment.trailer
+  var commits = List<Commit>(), end = last_end
   while end > 0 {
     decreases end
     invariant every earlier in 0..commits.size, later in 0..earlier {
@@ -28,6 +29,12 @@ pub fn Journal.read(run: [u8]) -> Journal fails Fault {
     }
 
     found = record.decode(run[..end]) catch _ { fail :damaged }
+
+    // The last record was a resume's if it repeats this one's number.
+    if commits is [only] and only.end == last_end and only.number == found.number {
+      commits.clear()
+    }
+
     if commits.last() is some(later) and later.number <= found.number { fail :damaged }
     if not are_of_one_writer(found.segment.trailer, trailer) { fail :damaged }
 
@@ -78,8 +85,14 @@ pub fn highest_shared(journals: [Journal], ceiling: Int) -> Commit? {
   })
 }
 
+// A worker's index as of one of its commits, and the history that a writer could go on with.
+pub data Replay { index: Index, progress: Progress }
+pub data Progress { commit: Commit, history: History }
+
 // Joins the segments up to a shared commit. This has to be the run that the journal was read from.
-pub fn Journal.replay(self, run: [u8], shared: Commit) -> Index {
+pub fn Journal.replay(self, run: [u8], shared: Commit) -> Replay {
+  claim result.progress.commit.number == shared.number
+
   last = @find(shared) else panic("every worker has a shared commit")
   var history = History.new(), index = Index { trailer: @trailer, nests: [], scatters: [] }
   for commit in @commits[..=last] {
@@ -91,5 +104,5 @@ pub fn Journal.replay(self, run: [u8], shared: Commit) -> Index {
   (nests, encoder) = history.finish()
   index.nests.append(nests)
   index.trailer.index_size = encoder.bytes.size
-  index
+  Replay { index, progress: Progress { commit: @commits[last], history } }
 }

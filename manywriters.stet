@@ -45,7 +45,7 @@ CommitError is Shown {
 }
 
 // The indexer has the pieces of the open segment, which begins at `segment_start` in the run, and
-// `history` has the earlier ones.
+// `history` has those of any earlier ones.
 pub unique type Writer {
   worker: Size,
   workers: Size,
@@ -55,10 +55,9 @@ pub unique type Writer {
   attempt: Size = 0,
   last_commit: Commit? = none,
   segment_start: Size = format.header.size,
-  history: History = History.new(),
+  history: History? = none,
 }
   claim @indexer.expects(@stream.size())
-  claim @last_commit is not none or every piece: Piece { @history.tally(piece) == 0 }
 
 // Starts the run of one of the file's workers, which are numbered from 0. Each run records how many
 // workers there are, so that a lost one can't pass for a gap in the file. It records the file's
@@ -123,14 +122,25 @@ pub fn Writer.commit(edit self, number: Int) fails CommitError {
   if number < 0 { fail :negative_number(number) }
   if @last_commit is some(last) and number <= last.number { fail :not_higher(number, last.number) }
 
+  end = @end_segment(number)
+  @last_commit = Commit { number, attempt: @attempt, end }
+}
+
+// Appends a record of the open segment, and returns where that ends.
+fn Writer.end_segment(edit self, number: record.Number) -> Size {
+  claim @run().bytes.starts_with((old self).written())
+  claim every piece: Piece { @tally(piece) == (old self).tally(piece) }
+
   encoder = replace(edit @indexer, Indexer.new(@stream.size())).finish()
   (segment, bytes) = format.read_back(encoder, @segment_trailer(encoder))
   made = Record { number, previous: @last_commit?.end else 0, segment }
   end = made.append_to(edit @stream, encoder.bytes)
-  _ = @history.add(made.segment, bytes)
-  @last_commit = Commit { number, attempt: @attempt, end }
+  var earlier = @history.take() else History.new()
+  _ = earlier.add(made.segment, bytes)
+  @history = earlier
   @segment_start = @stream.size()
   @indexer = Indexer.new(@segment_start)
+  end
 }
 
 // The trailer for an index of the open segment.
@@ -162,11 +172,11 @@ pub fn Writer.close(take self) -> Run {
 
   var encoder = replace(edit @indexer, Indexer.new(@stream.size())).finish()
   var trailer = Trailer { ..@segment_trailer(encoder), is_segment: false }
-  if @last_commit is not none {
+  if edit @history is some(earlier) {
     (segment, bytes) = format.read_back(encoder, trailer)
-    _ = @history.add(segment, bytes)
-    trailer.skipped = trailer.data_end - format.header.size - @history.data_size
-    encoder = (take @history).finish().1
+    _ = earlier.add(segment, bytes)
+    trailer.skipped = trailer.data_end - format.header.size - earlier.data_size
+    encoder = replace(edit earlier, History.new()).finish().1
     trailer.index_size = encoder.bytes.size
   }
 
@@ -182,7 +192,9 @@ pub fn Writer.close(take self) -> Run {
 pub spec fn Writer.written(self) -> [u8] { @stream.written() }
 
 // How many times its index has a piece.
-spec fn Writer.tally(self, piece: Piece) -> Int { @history.tally(piece) + @indexer.tally(piece) }
+spec fn Writer.tally(self, piece: Piece) -> Int {
+  (@history?.tally(piece) else 0) + @indexer.tally(piece)
+}
 
 // A position is a place in the list of runs, since a broken run can't say whose it is. Only
 // recovering gives the last two.
@@ -193,6 +205,7 @@ pub type OpenError =
   | different_worker_count(position: Size)
   | repeated_worker(worker: Size)
   | missing_worker(worker: Size)
+  | different_attempt(position: Size)
   | no_commit(position: Size)
   | no_shared_commit
 
@@ -205,6 +218,7 @@ OpenError is Shown {
       :different_worker_count(position) => "runs 0 and {position} disagree on the number of workers"
       :repeated_worker(worker) => "worker {worker} has more than one run"
       :missing_worker(worker) => "the run of worker {worker} is missing"
+      :different_attempt(position) => "runs 0 and {position} were closed in different attempts"
       :no_commit(position) => "run {position} has no commit"
       :no_shared_commit => "the runs share no commit that can be recovered"
     }
@@ -236,10 +250,23 @@ pub fn File.open(take runs: List<Run>) -> File fails OpenError {
     }
   }
 
+  // Nor do runs that were closed in different attempts.
+  claim if succeeds {
+    every a in old runs, b in old runs {
+      format.decode(a.bytes) returns first
+        and format.decode(b.bytes) returns second
+        and first.trailer.attempt == second.trailer.attempt
+    }
+  }
+
   var indexes = decode_all(runs)
   trailers = indexes.map(index => index.trailer)
   name = shared_name(trailers)
   ordered = in_worker_order(runs, trailers)
+  if trailers.find_where(each => each.attempt != trailers[0].attempt) is some(position) {
+    fail :different_attempt(position)
+  }
+
   indexes.sort_by_int(index => index.trailer.worker)
   File.merge(name, ordered, indexes)
 }

@@ -6,6 +6,9 @@
 //   footer   the commit's number, where the last commit's record ends and where this one does, as
 //            64-bit numbers, a CRC-32C of those, and the magic bytes
 //
+// Resuming adds a record with no pieces, which repeats the number of the commit that it goes on
+// from. It points back to that commit, as the next one does, so all that's between is abandoned.
+//
 // A saved run that's among the data lies at least a header further on than it did, so its records
 // aren't where they say that they are.
 
@@ -14,6 +17,7 @@ must only panic explicitly
 import crc
 
 import ./device { BlockSize, Stream }
+import ./entry
 import ./format { Fault, Index, Trailer }
 
 const magic = "MWFR"
@@ -46,7 +50,9 @@ fn Record.encode(self, index: [u8], block_size: BlockSize) -> List<u8> {
   claim (@segment.trailer.data_end + result.size) % block_size == 0
 
   trailer = format.encode_trailer(@segment.trailer, index)
-  slack = format.slack_for(@segment.nests)
+
+  // A resume's record begins with a zero, so that it can't complete one that a crash cut short.
+  slack = 1 + format.slack_for(@segment.nests)
   unpadded_end = @segment.trailer.data_end + index.size + slack + trailer.size + footer_size
   padding = (-unpadded_end).floor_mod(block_size)
   footer = encode_footer(@number, @previous, unpadded_end + padding)
@@ -103,6 +109,9 @@ pub fn decode(run: [u8]) -> Record fails Fault {
   start = format.header.size + segment.trailer.skipped
   first_scattered = segment.scatters.first()?.first.address else segment.trailer.data_end
   if previous > min(start, first_scattered) { fail :damaged }
+
+  // There has to be a next attempt.
+  if segment.trailer.attempt == entry.max_size { fail :damaged }
 
   Record { number, previous, segment }
 }

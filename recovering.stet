@@ -1,11 +1,16 @@
-// Recovers a file from its workers' commits.
+// Recovers a file from its workers' commits, and resumes writing it.
 
 part of manywriters
 
-import ./journal { Journal }
+import ./journal { Journal, Progress }
 
-// A file as it was at a commit.
-pub type Recovered { pub readonly file: File, pub readonly commit: Int }
+// A file as it was at a commit. `latest_attempt` is the highest that any of its runs has begun.
+pub type Recovered {
+  pub readonly file: File,
+  pub readonly commit: Int,
+  latest_attempt: Size,
+  workers: List<Progress>,
+}
 
 // Takes every worker's run, in any order, closed or not. It gives the file as of the highest commit
 // that they all made in one attempt, and that's no higher than the ceiling.
@@ -17,8 +22,44 @@ pub fn File.recover(take runs: List<Run>, ceiling: Int = Int.max_value()) -> Rec
   ordered = in_worker_order(runs, trailers)
   shared = journal.highest_shared(journals, ceiling) else fail :no_shared_commit
   journals.sort_by_int(each => each.trailer.worker)
-  indexes = parallel.filled_by(ordered.size, at => journals[at].replay(ordered[at].bytes, shared))
-  Recovered { file: File.merge(name, ordered, indexes), commit: shared.number }
+  replays = parallel.filled_by(ordered.size, at => journals[at].replay(ordered[at].bytes, shared))
+
+  var indexes = List<Index>(), workers = List<Progress>()
+  for each in take replays {
+    indexes.push(take each.index)
+    workers.push(take each.progress)
+  }
+
+  latest_attempt = trailers.map(each => each.attempt).max() else panic("a file has a worker")
+  file = File.merge(name, ordered, indexes)
+  Recovered { file, commit: shared.number, latest_attempt, workers }
+}
+
+// Begins a new attempt, and returns a writer for each worker, in order. Each appends to its old
+// run, where whatever came after the recovered commit is now abandoned.
+pub fn Recovered.resume(take self) -> List<Writer> {
+  (workers, attempt) = (@workers.size, @latest_attempt + 1)
+  var writers = List<Writer>()
+  for worker, run in take @file.runs {
+    Progress { commit, history } = @workers[worker]
+    var writer = Writer {
+      worker,
+      workers,
+      name: @file.name,
+      attempt,
+      last_commit: commit,
+      history,
+      segment_start: run.bytes.size,
+      indexer: Indexer.new(run.bytes.size),
+      stream: Stream.after(run),
+    }
+
+    // With just one record, damage that hid it would bring the abandoned commits back.
+    for _ in 0..2 { _ = writer.end_segment(commit.number) }
+    writers.push(writer)
+  }
+
+  writers
 }
 
 fn read_journal(run: Run) -> Decoded<Journal, journal.Fault> {

@@ -9,6 +9,12 @@ pub fn cut(run: Run, blocks: Int) -> Run {
 
 pub fn save(writer: Writer) -> Run { cut(writer.run(), writer.run().block_count()) }
 
+pub fn flipped(run: Run, at: Int, bit: Int = 0) -> Run {
+  var bytes = copy run.bytes
+  bytes[at] ^= u8(1 << bit)
+  Run.from_bytes(bytes, run.block_size) else panic("whole")
+}
+
 pub fn close_all(take writers: List<Writer>) -> List<Run> {
   var runs = List<Run>()
   for writer in take writers { runs.push(writer.close()) }
@@ -33,6 +39,10 @@ pub fn crashed_job(block_size: Int = 4096) -> Job {
   first.write(1, "XX", 9)
   first.write(8, "ee", 3)
   first.commit(30)
+  committed = save(first)
+  for number in [30, 25] { expect first.commit(number) fails :not_higher(_, 30) }
+  expect first.commit(-1) fails :negative_number(-1)
+  expect first.run().bytes == committed.bytes
 
   second.write(2, "bb", 1)
   second.commit(10)
@@ -42,4 +52,21 @@ pub fn crashed_job(block_size: Int = 4096) -> Job {
   at_20 = second.run().block_count()
   second.write(10, "f".repeat(5000), 3)
   Job { runs: [save(first), save(second)], blocks_at: [at_10, at_20] }
+}
+
+// That job is resumed at 20. Both commit 30, and close.
+pub fn resumed_job(block_size: Int = 4096) -> Job {
+  Job { runs, blocks_at } = crashed_job(block_size)
+  var writers = File.recover(runs).resume()
+  writers[0].write(8, "gg", 3)
+  writers[0].write(4, "C", 2)
+  writers[0].write(0, "Z", 0)
+  writers[1].write(10, "hh", 3)
+  for edit writer in writers {
+    expect writer.commit(20) fails :not_higher(20, 20)
+    writer.commit(30)
+  }
+
+  at_30 = writers[1].run().block_count()
+  Job { runs: close_all(writers), blocks_at: blocks_at + [at_30] }
 }

@@ -2,7 +2,7 @@
 
 import manywriters { File, Run, Writer }
 
-import ./crashed { crashed_job, cut, save, told }
+import ./crashed { crashed_job, cut, flipped, save, told }
 import ./saved_writes { saved, saved_run }
 
 test "a crashed job doesn't open, and recovers in either order at its highest shared commit" {
@@ -54,12 +54,6 @@ test "no run that an earlier version saved has a commit" {
   for (name, _) in saved {
     expect File.recover([first, saved_run(name, 1)]) fails :no_commit(1)
   }
-}
-
-fn flipped(run: Run, at: Int, bit: Int = 0) -> Run {
-  var bytes = copy run.bytes
-  bytes[at] ^= u8(1 << bit)
-  Run.from_bytes(bytes, run.block_size) else panic("whole")
 }
 
 test "the first run that's damaged or has no commit is the one that's reported" {
