@@ -20,7 +20,7 @@ pub type Indexer {
   first_rows: List<Entry>? = List<Entry>(),
   framer: Framer? = Framer.new(),
   scatterer: Scatterer = Scatterer.new(),
-  collapser: Collapser,
+  collapser: Collapser = Collapser.new(format.header.size),
   nesting: Nesting = Nesting {},
 }
 
@@ -60,12 +60,11 @@ spec fn Stacking.tally(self, piece: Piece) -> Int {
 // Whether the worker's next piece can be at this address in the run.
 pub spec fn Indexer.expects(self, address: Int) -> Bool { @streak.ends_at(address) }
 
-// The first piece will be at `start` in the run.
-pub fn Indexer.new(start: Size = format.header.size) -> Indexer {
-  claim result.expects(start)
+pub fn Indexer.new() -> Indexer {
+  claim every address: Int { result.expects(address) }
   claim every piece: Piece { result.tally(piece) == 0 }
 
-  Indexer { collapser: Collapser.new(start) }
+  Indexer {}
 }
 
 // Takes the worker's next piece, which lies right after the last one in the run.
@@ -311,12 +310,15 @@ fn Stacking.add(edit self, layer: Nest) {
   @encoder.add_all(nests)
 }
 
-// Returns the encoder, once it has the whole index.
-pub fn Indexer.finish(take self) -> Encoder {
+// Returns the encoder, once it has the whole index. That `is_segment` if the worker has committed.
+pub fn Indexer.finish(take self, is_segment: Bool = false) -> Encoder {
   claim every piece: Piece { result.tally(piece) == (old self).tally(piece) }
 
   if edit @first_rows is some(rows) and @streak.end() is some(row) { rows.push(row) }
   @pass_on_first_rows()
+
+  // A segment isn't all that the worker writes, so its few short frames mustn't pass for a cycle.
+  if is_segment { @collapser.start = 0 }
   @end_framer()
   last = @streak.end() else return @drain()
   corrected = @ending_with_correction(last)

@@ -101,7 +101,7 @@ pub fn Journal.replay(self, run: [u8], shared: Commit) -> Replay {
     index.scatters.extend(found.segment.scatters)
   }
 
-  (nests, encoder) = history.finish()
+  (nests, encoder) = (copy history).finish()
   index.nests.append(nests)
   index.trailer.index_size = encoder.bytes.size
   Replay { index, progress: Progress { commit: @commits[last], history } }

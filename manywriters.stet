@@ -131,7 +131,7 @@ fn Writer.end_segment(edit self, number: record.Number) -> Size {
   claim @run().bytes.starts_with((old self).written())
   claim every piece: Piece { @tally(piece) == (old self).tally(piece) }
 
-  encoder = replace(edit @indexer, Indexer.new(@stream.size())).finish()
+  encoder = replace(edit @indexer, Indexer.new()).finish(is_segment: true)
   (segment, bytes) = format.read_back(encoder, @segment_trailer(encoder))
   made = Record { number, previous: @last_commit?.end else 0, segment }
   end = made.append_to(edit @stream, encoder.bytes)
@@ -139,7 +139,6 @@ fn Writer.end_segment(edit self, number: record.Number) -> Size {
   _ = earlier.add(made.segment, bytes)
   @history = earlier
   @segment_start = @stream.size()
-  @indexer = Indexer.new(@segment_start)
   end
 }
 
@@ -170,7 +169,8 @@ pub fn Writer.close(take self) -> Run {
       and every piece: Piece { index.tally(result.bytes, piece) == (old self).tally(piece) }
   }
 
-  var encoder = replace(edit @indexer, Indexer.new(@stream.size())).finish()
+  is_segment = @history is not none
+  var encoder = replace(edit @indexer, Indexer.new()).finish(is_segment)
   var trailer = Trailer { ..@segment_trailer(encoder), is_segment: false }
   if edit @history is some(earlier) {
     (segment, bytes) = format.read_back(encoder, trailer)

@@ -50,7 +50,7 @@ pub fn Recovered.resume(take self) -> List<Writer> {
       last_commit: commit,
       history,
       segment_start: run.bytes.size,
-      indexer: Indexer.new(run.bytes.size),
+      indexer: Indexer.new(),
       stream: Stream.after(run),
     }
 

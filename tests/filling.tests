@@ -6,7 +6,8 @@ import random
 import ./model { Write }
 import ./trajectory { Trajectory, one_of }
 
-pub data Filled { workers: Size, fill: List<Write>, frames: List<Write> }
+// `count` is of the frames.
+pub data Filled { workers: Size, fill: List<Write>, frames: List<Write>, count: Int }
 
 pub fn any_filled(edit rng: random.Rng) -> Filled {
   drawn = any_trajectory(edit rng)
@@ -17,7 +18,7 @@ pub fn any_filled(edit rng: random.Rng) -> Filled {
   // A trajectory's frames have a number each. The bound holds with one for each write too, unless
   // the fill's is in step with those.
   age = if drawn.write_sequence_step == 1 { 2 } else { rng.between(1, 2) }
-  Filled { workers, fill: any_fill(edit rng, frames, workers, age), frames }
+  Filled { workers, fill: any_fill(edit rng, frames, workers, age), frames, count }
 }
 
 // Some workers have just a part or two, and there may be room for a fill before the first frame.

@@ -1,0 +1,141 @@
+// Each test checks the bytes of a file that's written with commits, closed and recovered, and then
+// the size of its index.
+
+import manywriters { File, IndexSize, Writer }
+import random
+
+import ./blocks { Frames, Grids, Header }
+import ./crashed { close_all, save }
+import ./filling
+import ./model { Write, expect_same_as_plain, plain_file }
+import ./trajectory { one_of }
+
+const max_pieces = 10_000
+
+// Parts each worker's writes evenly among some steps.
+fn in_steps(writes: [Write], steps: Int) -> List<List<Write>> {
+  var parted = List.filled(steps, List<Write>())
+  for _, own in writes.group_by(write => write.worker) {
+    for at, write in own { parted[at * steps / own.size].push(write) }
+  }
+
+  parted
+}
+
+// Every worker commits after each step.
+fn index_of(steps: [List<Write>], workers: Size, block_size: Int) -> IndexSize {
+  var writers = List.filled_by(workers, worker => Writer.new(worker, workers, block_size))
+  for number, writes in steps {
+    for write in writes {
+      writers[write.worker].write(write.offset, write.bytes, write.sequence)
+    }
+
+    for edit writer in writers { writer.commit(number) }
+  }
+
+  recovered = File.recover(writers.map(save))
+  closed = File.open(close_all(writers))
+  expected = plain_file(steps.join([]))
+  expect closed.read(0, expected.size + 1) == expected
+  expect recovered.file.read(0, expected.size + 1) == expected
+  expect recovered.file.index_size == closed.index_size
+  closed.index_size
+}
+
+fn any_block_size(edit rng: random.Rng) -> Int { one_of(edit rng, [1, 1, 7, 16, 512]) }
+
+test "a trajectory that commits every frame has at most 32 entries for each worker" (seed: u64) {
+  var rng = random.new(seed)
+  drawn = trajectory.either(edit rng)
+  (frames, workers) = (rng.between(1, one_of(edit rng, [12, 200])), drawn.workers.size)
+  index = index_of(in_steps(drawn.writes(frames), frames), workers, any_block_size(edit rng))
+  expect index.entries <= 32 * workers
+}
+
+test "an orderly one has at most 32 extents for each worker" (seed: u64) {
+  var rng = random.new(seed)
+  drawn = trajectory.orderly(edit rng)
+  (frames, workers) = (rng.between(1, 40), drawn.workers.size)
+  index = index_of(in_steps(drawn.writes(frames), frames), workers, any_block_size(edit rng))
+  expect index.extents <= 32 * workers
+}
+
+test "three times the committed frames don't make a trajectory's index larger" (seed: u64) {
+  set_time_limit(120s)
+  var rng = random.new(seed)
+  drawn = trajectory.either(edit rng)
+  (frames, workers) = (drawn.settled_frames() + rng.below(10), drawn.workers.size)
+  block_size = any_block_size(edit rng)
+  fewer = index_of(in_steps(drawn.writes(frames), frames), workers, block_size)
+  more = index_of(in_steps(drawn.writes(3 * frames), 3 * frames), workers, block_size)
+  expect more.extents <= fewer.extents + 4 * workers
+}
+
+test "series that are written in turn are at most an entry each, however short the frames" {
+  (series, rounds) = (each(2, 3, 16), each(1, 3, 10, 100))
+  writes = List.filled_by(20 * rounds * series, at => {
+    (lane, length) = (at % series, 1 + at % series % 2)
+    offset = 5000 * lane + lane * lane + at / series * length
+    Write { worker: 0, offset, bytes: List.filled(length, u8.wrap(at)), sequence: 1 }
+  })
+
+  index = index_of(in_steps(writes, 20), 1, 16)
+  expect index.entries <= series and index.extents <= 2 * series
+}
+
+test "committed grids have at most two entries and two extents for each plane" (seed: u64) {
+  var rng = random.new(seed)
+  grids = blocks.any_grids(edit rng, max_pieces)
+  steps = in_steps(grids.writes(), if grids.is_in_turn { 1 } else { grids.count })
+  index = index_of(steps, grids.workers(), any_block_size(edit rng))
+  expect index.entries <= 2 * grids.planes() and index.extents <= 2 * grids.planes()
+}
+
+fn expect_small_frames(frames: Frames, block_size: Int) {
+  index = index_of(in_steps(frames.writes(), frames.count), frames.workers(), block_size)
+  expect index.entries <= 2 * frames.planes() and index.extents <= 2 * frames.planes()
+}
+
+test "so do committed frames of grids" (seed: u64) {
+  var rng = random.new(seed)
+  expect_small_frames(blocks.any_frames(edit rng, max_pieces), any_block_size(edit rng))
+}
+
+test "any other commit in a trajectory costs at most five frames' worth" (seed: u64) {
+  var rng = random.new(seed)
+  drawn = trajectory.orderly(edit rng)
+  (frames, commits) = (rng.between(1, 40), rng.between(1, 10))
+  writes = drawn.writes(if rng.chance(0.5) { frames.round_up(commits) } else { frames })
+  plain = expect_same_as_plain(writes, drawn.workers.size).index_size
+  index = index_of(in_steps(writes, commits), drawn.workers.size, any_block_size(edit rng))
+  allowed = 5 * commits * drawn.workers.sum(parts => parts.size)
+  expect index.entries <= plain.entries + allowed and index.extents <= plain.extents + allowed
+}
+
+// Each segment used to be taken for nine series that are written in turn.
+test "commits partway through short frames don't cut the frames across" {
+  atoms = trajectory.Part { offset: 0, length: 2, count: 9, step: 2 }
+  writes = trajectory.Trajectory { workers: [[atoms]], spacing: -18 }.writes(23)
+  expect index_of(in_steps(writes, 7), 1, 16).extents <= 3 * 7
+}
+
+test "any other commit among grids costs at most five frames' worth" (seed: u64) {
+  var rng = random.new(seed)
+  drawn = blocks.any_grids(edit rng, max_pieces / 2)
+  commits = rng.between(1, min(drawn.count, 10))
+  count = if rng.chance(0.7) { drawn.count.round_up(commits) } else { drawn.count }
+  grids = Grids { ..drawn, count, is_in_turn: false }
+  index = index_of(in_steps(grids.writes(), commits), grids.workers(), any_block_size(edit rng))
+  allowed = (2 + 5 * commits) * grids.planes()
+  expect index.entries <= allowed and index.extents <= allowed
+}
+
+test "a committed fill adds at most 20 for each worker to committed frames" (seed: u64) {
+  var rng = random.new(seed)
+  filling.Filled { workers, fill, frames, count } = filling.any_filled(edit rng)
+  (steps, block_size) = (in_steps(frames, count), any_block_size(edit rng))
+  bare = index_of(steps, workers, block_size)
+  index = index_of([fill] + steps, workers, block_size)
+  expect index.entries <= bare.entries + 20 * workers
+  expect index.extents <= bare.extents + 20 * workers
+}
