@@ -56,6 +56,24 @@ test "no run that an earlier version saved has a commit" {
   }
 }
 
+test "nor has one whose data is a committed run, just where that run began" {
+  archive = saved_run("v5-archive-of-commits-0.run")
+  expect File.recover([archive]) fails :no_commit(0)
+
+  held = Run.from_bytes(File.open([archive]).read(0, 1000), 16) else panic("whole")
+  expect archive.bytes.starts_with(held.bytes) and told(File.recover([held])) == (1, "new")
+}
+
+test "damage to a closing index doesn't stop a run's commits from being recovered" {
+  var writer = Writer.new(0, 1)
+  writer.write(0, "aa", 1)
+  writer.commit(1)
+  closed = writer.close()
+  damaged = flipped(closed, closed.bytes.size - 5)
+  expect File.open([damaged]) fails :damaged_index(0)
+  expect told(File.recover([damaged])) == (1, "aa")
+}
+
 test "the first run that's damaged or has no commit is the one that's reported" {
   runs = crashed_job().runs
   name_at = runs[1].bytes.find_bytes("md") else panic("a record has the name")
