@@ -119,6 +119,19 @@ pub fn Writer.commit(edit self, number: Int) fails CommitError {
   claim @run().bytes.starts_with(if fails { (old self).run().bytes } else { (old self).written() })
   claim every piece: Piece { @tally(piece) == (old self).tally(piece) }
 
+  // Its record is on the device, and the next one will point back to it.
+  claim if succeeds {
+    @last_commit?.end == @run().bytes.size and record.find_last(@run().bytes) == @run().bytes.size
+  }
+
+  claim if succeeds and record.decode(@run().bytes) returns found {
+    found.number == number and (old self).is_recorded_by(found, @run().bytes)
+  }
+
+  claim if succeeds {
+    every piece: Piece { @indexer.tally(piece) == 0 }
+  }
+
   if number < 0 { fail :negative_number(number) }
   if @last_commit is some(last) and number <= last.number { fail :not_higher(number, last.number) }
 
@@ -129,7 +142,15 @@ pub fn Writer.commit(edit self, number: Int) fails CommitError {
 // Appends a record of the open segment, and returns where that ends.
 fn Writer.end_segment(edit self, number: record.Number) -> Size {
   claim @run().bytes.starts_with((old self).written())
-  claim every piece: Piece { @tally(piece) == (old self).tally(piece) }
+  claim @run().block_size == (old self).run().block_size
+  claim every piece: Piece {
+    @tally(piece) == (old self).tally(piece) and @indexer.tally(piece) == 0
+  }
+
+  claim result == @run().bytes.size and record.find_last(@run().bytes) == result
+  claim if record.decode(@run().bytes) returns found {
+    found.number == number and (old self).is_recorded_by(found, @run().bytes)
+  }
 
   encoder = replace(edit @indexer, Indexer.new()).finish(is_segment: true)
   (segment, bytes) = format.read_back(encoder, @segment_trailer(encoder))
@@ -140,6 +161,13 @@ fn Writer.end_segment(edit self, number: record.Number) -> Size {
   @history = earlier
   @segment_start = @stream.size()
   end
+}
+
+// Whether the record that ends a run follows its last commit, and has just the pieces since then.
+spec fn Writer.is_recorded_by(self, found: Record, run: [u8]) -> Bool {
+  found.previous == (@last_commit?.end else 0)
+    and found.segment.trailer.attempt == @attempt
+    and every piece: Piece { found.tally(run, piece) == @indexer.tally(piece) }
 }
 
 // The trailer for an index of the open segment.

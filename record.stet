@@ -17,8 +17,8 @@ must only panic explicitly
 import crc
 
 import ./device { BlockSize, Stream }
-import ./entry
-import ./format { Fault, Index, Trailer }
+import ./entry { Piece }
+import ./format { Encoder, Fault, Index, Trailer }
 
 const magic = "MWFR"
 const fields_size = 3 * 8
@@ -28,6 +28,27 @@ pub type Number = Int where it >= 0
 
 // `previous` is where the record of the commit before it ends, or 0 if there's none.
 pub data Record { number: Number, previous: Size, segment: Index }
+
+// How many times it stands for a piece, in the run that it ends.
+pub spec fn Record.tally(self, run: [u8], piece: Piece) -> Int {
+  @segment.tally(without_footer(run), piece)
+}
+
+spec fn without_footer(run: [u8]) -> [u8] { run[..max(run.size - footer_size, 0)] }
+
+// Whether a run ends with it, and has this index where its trailer says.
+pub spec fn Record.ends(self, run: [u8], index: [u8]) -> Bool {
+  ends_with_footer(run, @number, @previous, run.size)
+    and format.is_run_of(without_footer(run), @segment.trailer, index)
+}
+
+spec fn ends_with_footer(bytes: [u8], number: Int, previous: Int, end: Int) -> Bool {
+  bytes.size >= footer_size
+    and bytes.load_le64(bytes.size - 32) == number
+    and bytes.load_le64(bytes.size - 24) == previous
+    and bytes.load_le64(bytes.size - 16) == end
+    and bytes.ends_with(magic)
+}
 
 // One worker's commit, whose record ends at `end` in its run.
 pub data Commit { number: Number, attempt: Size, end: Size }
@@ -39,7 +60,10 @@ pub data Commit { number: Number, attempt: Size, end: Size }
 // records are of one size, and each segment begins as far into a block as the first did.
 pub fn Record.append_to(self, edit stream: Stream, index: [u8]) -> Size {
   proved require @segment.trailer.data_end == stream.size()
+  proved require @segment.trailer.index_size == index.size
   claim stream.run.bytes.starts_with((old stream).written())
+  claim stream.run.block_size == old stream.run.block_size
+  claim result == stream.run.bytes.size and @ends(stream.run.bytes, index)
 
   stream.write(@encode(index, stream.run.block_size))
   stream.write(List.filled(format.header.size % stream.run.block_size, u8(0)))
@@ -48,6 +72,9 @@ pub fn Record.append_to(self, edit stream: Stream, index: [u8]) -> Size {
 
 fn Record.encode(self, index: [u8], block_size: BlockSize) -> List<u8> {
   claim (@segment.trailer.data_end + result.size) % block_size == 0
+  claim ends_with_footer(result, @number, @previous, @segment.trailer.data_end + result.size)
+  claim without_footer(result).starts_with(index)
+  claim format.ends_with_trailer(without_footer(result), @segment.trailer)
 
   trailer = format.encode_trailer(@segment.trailer, index)
 
@@ -60,6 +87,8 @@ fn Record.encode(self, index: [u8], block_size: BlockSize) -> List<u8> {
 }
 
 fn encode_footer(number: Number, previous: Size, end: Number) -> List<u8> {
+  claim result.size == footer_size and ends_with_footer(result, number, previous, end)
+
   var out = List<u8>()
   out.put_le64(u64(number))
   out.put_le64(u64(previous))
@@ -72,6 +101,13 @@ fn encode_footer(number: Number, previous: Size, end: Number) -> List<u8> {
 // Whether a run ends with a footer of its own, which may be damaged.
 fn is_sealed(run: [u8]) -> Bool {
   run.size >= footer_size and run.ends_with(magic) and run.load_le64(run.size - 16) == run.size
+}
+
+// A saved run's footer never passes for that of a run which holds it.
+pub proof fn held_footers_are_ignored(run: [u8], held_at: Size) {
+  require 0 < held_at <= run.size and is_sealed(run[held_at..])
+
+  claim not is_sealed(run)
 }
 
 // Returns where a run's last whole record ends.
@@ -95,6 +131,15 @@ pub fn find_last(run: [u8]) -> Size? {
 pub fn decode(run: [u8]) -> Record fails Fault {
   claim never panics
   claim if succeeds { result.previous < run.size }
+
+  // Decoding gives back the record that was written.
+  claim every written: Record, encoder: Encoder {
+    if succeeds and written.ends(run, encoder.bytes) {
+      (result.number, result.previous) == (written.number, written.previous)
+        and result.segment.trailer == written.segment.trailer
+        and every piece: Piece { result.tally(run, piece) == encoder.tally(piece) }
+    }
+  }
 
   if not is_sealed(run) { fail :damaged }
 

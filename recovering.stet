@@ -16,6 +16,18 @@ pub type Recovered {
 // that they all made in one attempt, and that's no higher than the ceiling.
 pub fn File.recover(take runs: List<Run>, ceiling: Int = Int.max_value()) -> Recovered
     fails OpenError {
+  // Every run has the commit that's told, from one attempt, and the file's name.
+  claim if succeeds {
+    result.commit <= ceiling and any attempt: Int {
+      every run in old runs {
+        Journal.read(run.bytes) returns found
+          and found.has(result.commit, attempt)
+          and found.trailer.name == result.file.name
+          and found.trailer.attempt <= result.latest_attempt
+      }
+    }
+  }
+
   var journals = read_journals(runs)
   trailers = journals.map(each => each.trailer)
   name = shared_name(trailers)
@@ -38,9 +50,23 @@ pub fn File.recover(take runs: List<Run>, ceiling: Int = Int.max_value()) -> Rec
 // Begins a new attempt, and returns a writer for each worker, in order. Each appends to its old
 // run, where whatever came after the recovered commit is now abandoned.
 pub fn Recovered.resume(take self) -> List<Writer> {
+  claim result.size == old @file.runs.size and every worker, writer in result {
+    writer.worker == worker
+      and writer.name == old @file.name
+      and writer.attempt > old @latest_attempt
+      and writer.goes_on_from(old @file.runs[worker])
+  }
+
   (workers, attempt) = (@workers.size, @latest_attempt + 1)
   var writers = List<Writer>()
   for worker, run in take @file.runs {
+    invariant writers.size == worker and every at, done in writers {
+      done.worker == at
+        and done.name == old @file.name
+        and done.attempt == attempt
+        and done.goes_on_from(old @file.runs[at])
+    }
+
     Progress { commit, history } = @workers[worker]
     var writer = Writer {
       worker,
@@ -49,17 +75,22 @@ pub fn Recovered.resume(take self) -> List<Writer> {
       attempt,
       last_commit: commit,
       history,
-      segment_start: run.bytes.size,
       indexer: Indexer.new(),
+      segment_start: run.bytes.size,
       stream: Stream.after(run),
     }
 
     // With just one record, damage that hid it would bring the abandoned commits back.
-    for _ in 0..2 { _ = writer.end_segment(commit.number) }
+    _ = writer.end_segment(commit.number)
+    _ = writer.end_segment(commit.number)
     writers.push(writer)
   }
 
   writers
+}
+
+spec fn Writer.goes_on_from(self, run: Run) -> Bool {
+  @run().bytes.starts_with(run.bytes) and @run().block_size == run.block_size
 }
 
 fn read_journal(run: Run) -> Decoded<Journal, journal.Fault> {
