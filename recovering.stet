@@ -4,8 +4,9 @@ part of manywriters
 
 import ./journal { Journal, Progress }
 
-// A file as it was at a commit. `latest_attempt` is the highest that any of its runs has begun.
-pub type Recovered {
+// A file as it was at a commit. `latest_attempt` is the highest that any of its runs has begun. It
+// can't be copied, since each copy would resume as the same attempt.
+pub unique type Recovered {
   pub readonly file: File,
   pub readonly commit: Int,
   latest_attempt: Size,
