@@ -1,5 +1,5 @@
 # manywriters
-A file layer for checkpoints in which hundreds of workers write small, interleaved pieces of one file. Each worker appends its pieces to its own run of simulated blocks, and notes where they belong in an index that collapses strides. Opening the file merges those indexes and resolves overlaps.
+A file layer for checkpoints in which hundreds of workers write small, interleaved pieces of one file. Each worker appends its pieces to its own run of simulated blocks, and notes where they belong in an index that collapses strides. Opening the file merges those indexes and resolves overlaps. Workers that commit as they go can recover from a crash, and resume.
 
 Add it to a program with `stet add PATH_TO_THIS_FOLDER lab/manywriters`. Then:
 
@@ -29,9 +29,13 @@ Writers share nothing, so each can run on its own core, as in demo/main.stet. Bu
 |-|-|
 | `Writer.new(worker, workers, block_size = 4096, name = "")` | Starts the run of one worker. They're numbered from 0. The name is the file's, and is any text. |
 | `writer.write(offset, bytes, sequence)` | Appends a piece. Fails if the offset or the sequence number is negative, or the piece would end past 2^56. |
-| `writer.close()` | Appends the index, and returns the `Run`. Every worker has to close, even if it wrote nothing. |
+| `writer.commit(number)` | Puts its writes so far on the device, so that they can be recovered. Fails if the number is negative, or no higher than its last. |
+| `writer.close()` | Appends the index, and returns the `Run`. Every worker has to close before the file can be opened, even if it wrote nothing. It isn't a commit. |
+| `writer.run()` | The blocks that have reached the device so far. |
 | `run.bytes`, `Run.from_bytes(bytes, block_size = 4096)` | The device is in memory. These take a run off it to save, and put it back. |
-| `File.open(runs)` | Takes the runs in any order. Fails if one is missing, repeated or unfinished, its index or its name is damaged, or their names differ. |
+| `File.open(runs)` | Takes the runs in any order. Fails if one is missing, repeated or unfinished, its index or its name is damaged, their names differ, or they were closed in different attempts. |
+| `File.recover(runs)`, `File.recover(runs, ceiling)` | Takes the runs in any order, closed or not. Its result has the highest shared `commit` that's no higher than any ceiling, and the `file` as of then. |
+| `recovered.resume()` | Begins a new attempt from that commit, and returns a writer for each worker, in order. |
 | `file.name` | The name that its writers were given. It's empty if they had none, or were of an earlier version. |
 | `file.read(offset, size)`, `file.read_into(offset, edit out)` | Read up to the end of the file, which is `file.size()`. |
 | `file.index_size` | The entries and bytes of the indexes on the device, and the extents of the merged one. The name doesn't count. |
@@ -39,6 +43,51 @@ Writers share nothing, so each can run on its own core, as in demo/main.stet. Bu
 **Give each checkpoint a name of its own, since runs with one name can still be mixed,** and so can runs with none. If a job may save one step twice, put the attempt in the name too. Names have to be exactly the same, or `different_name` gives the position of the first run whose name isn't the first run's. An unfinished or damaged run is reported before that. A different number of workers, or a repeated or missing worker, is reported after it.
 
 Where writes overlap, the later sequence number wins, byte by byte. A tie goes to the higher worker, and then to that worker's later write. Gaps read as zeros.
+
+## Surviving a crash
+This job commits after every step. Worker 1 dies in step 2, and the job restarts from what was on the device.
+
+```stet
+import lab/manywriters { File, Run, Writer }
+
+fn write_step(edit writer: Writer, worker: Int, step: Int, text: Str) {
+  writer.write(2 * step + worker, text, sequence: step)
+  writer.commit(step)
+}
+
+fn crash() -> List<Run> {
+  var first = Writer.new(0, 2, name: "md"), second = Writer.new(1, 2, name: "md")
+  for step in 0..3 { write_step(edit first, 0, step, "a") }
+  for step in 0..2 { write_step(edit second, 1, step, "b") }
+  [first.run(), second.run()]
+}
+
+fn main() {
+  recovered = File.recover(crash())
+  next = recovered.commit + 1  // 2
+  Console.print(recovered.file.read(0, 99).utf8_lossy())  // abab
+
+  var writers = recovered.resume()
+  for worker, edit writer in writers {
+    for step in next..4 { write_step(edit writer, worker, step, ["C", "D"][worker]) }
+  }
+
+  var runs = List<Run>()
+  for writer in take writers { runs.push(writer.close()) }
+  Console.print(File.open(runs).read(0, 99).utf8_lossy())  // ababCDCD
+}
+```
+
+A commit is **shared** if every worker made one of that number in the same attempt, and none has abandoned it. The recovered file has just the writes that each worker made before it, whatever their sequence numbers. To read a trajectory while it's being written, recover copies of its runs. To extend a finished one, recover and resume it. **Commit before you close,** or resuming will abandon the last writes.
+
+Recovering reports the first run that's damaged or has no commit, as `damaged_index` or `no_commit`. It then checks names and workers as opening does, and last gives `no_shared_commit`. Runs that earlier versions saved have no commits.
+
+Resuming abandons, for good, every write and commit that came after the recovered one, and their numbers may be used again. That's on the device when it returns. Earlier commits can still be recovered, with a ceiling. A resumed run is unfinished until it's closed again, and opening then gives every write that wasn't abandoned, committed or not. If runs were closed in different attempts, `different_attempt` gives the position of the first whose attempt isn't the first run's, after every other error.
+
+### What commits cost
+- **Blocks.** A commit adds a record, and fills up its last block. The record has 97 bytes, the name, an index of just the writes since the last commit, and up to 27 spare bytes for each of that index's first 16 entries. So a frame of 2,400 bytes and its commit take five blocks of 512, or one of 4,096. A resume adds two records, and abandoned writes keep their blocks.
+- **The index.** With a commit after every frame, trajectories, grids and frames of grids keep the bounds below, closed or recovered. 800 frames from 512 workers take 513 entries and 513 extents, as they do with no commits. Any other commit, and each resume, may cost what a correction among the frames does, so one resume makes those 1,026. Commit a fill by itself, before the first frame. `index_size` doesn't count the records.
+- **Time.** A commit's time depends on the writes since the last, and not on how many commits came before. Those 409,600 commits take about 3 µs of a core each, which is over twice as long for the whole job, and irregular pieces take a little over twice as long too. Recovering reads every record that isn't abandoned, and searches what comes after the last. It neither reads nor moves the data that it keeps. That trajectory recovers in about 100 ms with blocks of 512, or 200 ms with 4,096, and opens in 1 ms once it's closed.
 
 ## What collapses
 **Give a whole checkpoint one sequence number, or numbers that step evenly.** An entry has to reproduce precedence exactly, so numbers from a clock or a raced-for counter cost an entry for each piece. So does any other irregular piece that isn't in the table below, and the file is still right.
@@ -107,16 +156,17 @@ bench/load.stet has 512 workers write each of four files on four cores. It then 
 Small reads are quickest through `read_into` with an array, in a scatter or where pieces of one length repeat with no gaps. Elsewhere, as in a grid that doesn't divide evenly, they take two or more times as long, and ten times among millions of irregular pieces. bench/main.stet times other patterns, in a file of as many MiB as its argument says. Its 4 million pieces with irregular sequence numbers take 1.6 s to open.
 
 ## What's proved
-These are about calls that return. Only decoding is proved not to panic.
+These are about calls that return. Only decoding a run or a record is proved not to panic.
 
 **Writing**
 - Writing is sequential. A run holds only whole blocks, a written block never changes, and each write's bytes go right after those of the last.
 - A write is refused exactly when it's out of range, and then it changes nothing.
-- If a closed run's index is accepted, it has each piece that was written exactly once, with its offset, length, sequence number and place in the run, and it has no others. That covers every stage from `write` to decoding: frames and their headers, strides, cycles, scatters and their packed gaps, cutting, and the second index that closing tries. That it's accepted is only tested.
+- If a closed run's index is accepted, it has each piece that was written exactly once, with its offset, length, sequence number and place in the run, and it has no others. That covers every stage from `write` to decoding: frames and their headers, strides, cycles, scatters and their packed gaps, cutting, the second index that closing tries, and joining the indexes of its commits. A resumed writer is taken to begin with the pieces that recovering gave it. That it's accepted is only tested.
 
 **Opening**
 - Decoding a run never panics, whatever its bytes, and an index that's accepted points only into that run's data.
 - A file opens only if every run decodes, and has the name that the file tells. A closed run that decodes has the name that its writer was given. So runs with different names never open as one.
+- A file opens only if all its runs have one attempt, and a closed run that decodes has its writer's.
 - The check of the runs' trailers passes only if each worker has exactly one run. That a whole set of runs does open is only tested.
 - Parting a worker's strides and nests into the fill's and the later ones loses and repeats no piece. Each that goes under the others has a lower sequence number than each that stays.
 - When two writes are compared, the later sequence number wins, then the higher worker, and then that worker's later write.
@@ -124,6 +174,13 @@ These are about calls that return. Only decoding is proved not to panic.
 - Among single pieces, the one that's chosen for each byte is the best that covers it.
 - Scattered pieces that line up are numbered in the order of who wins, and entering one in its slot leaves the larger number there.
 - Resolving overlaps among strides always ends.
+
+**Committing, recovering and resuming**
+- A commit is refused exactly when its number is negative or no higher than the last, and then it changes nothing.
+- When a commit returns, all the worker's data is on the device, and the search for the run's last record finds this one. If that's accepted, it has the commit's number and attempt, points to the last commit's record, and has each piece since then exactly once. That it's accepted is only tested.
+- That search never takes the record of a whole saved run that's further on in the run, as any among today's data is.
+- A recovered commit is no higher than the ceiling. It's among the commits that were found in every run, with one attempt, and every run has the file's name. Choosing among the commits that were found gives the highest such one. Following the records to find them is only tested.
+- Each resumed writer has its worker's number, the file's name, and its old run's block size and bytes. Its attempt is later than that of any run's last record.
 
 **Reading**
 - Every read gives the bytes that the merged index points to, and zeros where it has none. Where the later writes' part of that index has no byte and the fill's part has one, it gives the fill's. That holds for every way of reading: the short cuts for small reads, columns, tiles, several cores, and skipping the zeroing. It leaves out the stretch of a correction that's kept whole.
@@ -133,20 +190,26 @@ These are about calls that return. Only decoding is proved not to panic.
 A bug in any of these would panic, and not give a wrong file.
 - Pieces that are handed back from a worker's first loops come in order, wherever a stride is made of them.
 - The merged index is in order, and has no gaps where it says that it has none. Scatters are in order of precedence before they're numbered. Each open checks these.
+- A commit's index decodes, and adds up to the data since the last one, before it's written.
 - The indexes and sums that the compiler couldn't prove.
 
 ## What's only tested
 - **That the merged index has the winner of each byte, and the file's size.** The steps above are proved, but not the whole. Sweeping through strides, finding their repetitions, trimming every row of an entry alike, sharing scatters among cores, cutting a piece down to the bytes that it wins, taking corrections apart, parting scatters from a fill, weighing strides, scatters and single pieces against each other, and reading a correction that's kept whole are compared with a plain flat buffer, on generated writes.
 - That regular checkpoints, grids, frames of grids, matrices, trajectories, fills and scatters have small indexes, up to 61 million pieces from 512 workers, and what corrections cost. The bounds for fills, corrections, grids, frames of grids and matrices are also tested on drawn shapes. The time to open is only measured.
-- That runs which each of five earlier versions saved still read the same. tests/saved/ has their strides, trajectories, scatters, grids and frames of grids.
+- **That a recovered file has just the writes before its commit, that no crash loses a shared commit, and that abandoned writes stay so.** Generated jobs are cut at random blocks and resumed up to six times, and compared with a plain version. What commits cost in blocks and in the index is tested too, and their time is only measured.
+- That runs which each of five earlier versions saved still read the same. tests/saved/ has their strides, trajectories, scatters, grids and frames of grids. A writer that never commits still saves the bytes that the sixth did.
 - That an unfinished run is refused, even one that holds saved runs of any version, apart from the cases below. So is a header, an index or a name with any bit flipped.
 - That a made-up run with a right checksum is refused, or else opens without a panic and reads as its entries say. The drawn ones share data among their pieces, and reach the largest offsets and sequence numbers.
 
-## What opening can't notice
+## What opening and recovering can't notice
 Each of these gives wrong bytes and no error.
 - **Damaged data.** The checksum covers the index and the name, and not the data, so that opening needn't read the data.
 - **A run of another file** that has the same name and as many workers.
 - **An unfinished run that has the very bytes of a closed one.** A run begins with a header of 8 bytes, so writing whole saved runs doesn't do that. It takes data that was made to pass for the rest of a run, such as a saved run with its header cut off, and a crash just where that ends. Data can be forged to do so from inside a saved run too.
 - **An unfinished run that an earlier version left,** if all that it holds is another saved run. It has no header, and opens as that one.
+- **Data that's forged to pass for a commit.** A record says where in its run it is, so whole saved runs never do. It takes a record that lands just where it says, as one from part of a saved run can, with no real commit after it. That may also be reported as damage, until the run is cut back. An earlier version's unfinished run that begins with a committed one recovers as that.
+- **Runs from two copies that were each resumed.** Attempts are just counted, so both copies may begin the same one, and their runs can then be mixed. Resume only one copy, or keep their runs apart.
 
-The layout of a run is at the top of format.stet. Earlier versions refuse today's runs, as unfinished.
+A run that has lost its end looks like one that crashed sooner, and so may one whose last record is damaged. Recovering then gives the exact file of an earlier commit, and tells that. In the same way, a resume is undone if every run loses all that it wrote.
+
+The layout of a run is at the top of format.stet, and a record's is in record.stet. Earlier versions refuse a run that has commits, as unfinished, and those from before names refuse all of today's.

@@ -2,6 +2,7 @@
 //
 // Each worker has a Writer, which shares nothing with the others. It appends the pieces to a run of
 // blocks, and ends the run with an index of where they belong. File.open merges those indexes.
+// A worker may also commit as it goes, and File.recover then needs no run to be closed.
 
 pub module
 
