@@ -139,3 +139,17 @@ test "a committed fill adds at most 20 for each worker to committed frames" (see
   expect index.entries <= bare.entries + 20 * workers
   expect index.extents <= bare.extents + 20 * workers
 }
+
+test "a fill that's committed with the first frame also costs a correction's worth" (seed: u64) {
+  var rng = random.new(seed)
+  filling.Filled { workers, fill, frames, count } = filling.any_filled(edit rng)
+  (steps, block_size) = (in_steps(frames, count), any_block_size(edit rng))
+  corrections = List.filled_by(workers, worker => {
+    Write { worker, offset: 0, bytes: List.filled(600, u8(1)), sequence: 1_000_000 }
+  })
+
+  corrected = index_of([steps[0] + corrections] + steps[1..], workers, block_size)
+  index = index_of([fill + steps[0]] + steps[1..], workers, block_size)
+  expect index.entries <= corrected.entries + 20 * workers
+  expect index.extents <= corrected.extents + 20 * workers
+}

@@ -131,9 +131,7 @@ fn expect_same_as_plain(edit rng: random.Rng) {
   }
 }
 
-test "however a job crashes and resumes, its files have just the writes that they should" (
-  seed: u64,
-) {
+test "however a job crashes and resumes, its files have just the right writes" (seed: u64) {
   var rng = random.new(seed)
   for _ in 0..5 { expect_same_as_plain(edit rng) }
 }
