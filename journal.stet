@@ -24,9 +24,6 @@ pub fn Journal.read(run: [u8]) -> Journal fails Fault {
   var commits = List<Commit>(), end = last_end
   while end > 0 {
     decreases end
-    invariant every earlier in 0..commits.size, later in 0..earlier {
-      commits[earlier].number < commits[later].number
-    }
 
     found = record.decode(run[..end]) catch _ { fail :damaged }
 

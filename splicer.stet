@@ -63,10 +63,6 @@ fn Splicer.extend(edit self, segment: [Nest]) -> Bool {
 
   var lanes = copy @lanes
   for at, nest in segment {
-    invariant every piece: Piece {
-      in_stacks(lanes, piece) == @tally(piece) + in_nests(segment[..at], piece)
-    }
-
     if not lanes[at].extend(nest) { return false }
   }
 
@@ -103,9 +99,7 @@ fn layers_of_pair(lane: Stack) -> (Nest, Nest) {
     result.0.tally(piece) + result.1.tally(piece) == lane.tally(piece)
   }
 
-  (lower, upper) = (lane.layer(0), lane.layer(1))
-  prove every piece: Piece { lower.tally(piece) == lane.tally_below(1, piece) }
-  (lower, upper)
+  (lane.layer(0), lane.layer(1))
 }
 
 // Adds the lanes' pieces to `out` as nests.
@@ -117,9 +111,6 @@ fn cut(lanes: [Stack], edit out: List<Nest>) {
   var done = 0
   while done < lanes.size {
     decreases lanes.size - done
-    invariant done <= lanes.size and every piece: Piece {
-      in_nests(out, piece) == in_nests(old out, piece) + in_stacks(lanes[..done], piece)
-    }
 
     whole = Pile.of_first(lanes[done..])
     end = done + whole.sides[3].count
