@@ -87,7 +87,7 @@ Resuming abandons, for good, every write and commit that came after the recovere
 ### What commits cost
 - **Blocks.** A commit adds a record, and fills up its last block. The record has 97 bytes, the name, an index of just the writes since the last commit, and up to 27 spare bytes for each of that index's first 16 entries. So a frame of 2,400 bytes and its commit take five blocks of 512, or one of 4,096. A resume adds two records, and abandoned writes keep their blocks.
 - **The index.** With a commit after every frame, trajectories, grids and frames of grids keep the bounds below, closed or recovered. 800 frames from 512 workers take 513 entries and 513 extents, as they do with no commits. Any other commit, and each resume, may cost what a correction among the frames does, so one resume makes those 1,026. Commit a fill by itself, before the first frame. `index_size` doesn't count the records.
-- **Time.** A commit's time depends on the writes since the last, and not on how many commits came before. Those 409,600 commits take about 3 µs of a core each, which is over twice as long for the whole job, and irregular pieces take a little over twice as long too. Recovering reads every record that isn't abandoned, and searches what comes after the last. It neither reads nor moves the data that it keeps. That trajectory recovers in about 100 ms with blocks of 512, or 200 ms with 4,096, and opens in 1 ms once it's closed.
+- **Time.** A commit's time depends on the writes since the last, and not on how many commits came before. Those 409,600 commits take about 4 µs of a core each, so writing takes two or three times as long as with none. So does writing irregular pieces, with a commit after every 100. Recovering reads every record that isn't abandoned, and searches what comes after the last. It neither reads nor moves the data that it keeps. That trajectory recovers in about 100 ms with blocks of 512, or 200 ms with 4,096, and opens in 1 ms once it's closed.
 
 ## What collapses
 **Give a whole checkpoint one sequence number, or numbers that step evenly.** An entry has to reproduce precedence exactly, so numbers from a clock or a raced-for counter cost an entry for each piece. So does any other irregular piece that isn't in the table below, and the file is still right.
@@ -161,7 +161,7 @@ These are about calls that return. Only decoding a run or a record is proved not
 **Writing**
 - Writing is sequential. A run holds only whole blocks, a written block never changes, and each write's bytes go right after those of the last.
 - A write is refused exactly when it's out of range, and then it changes nothing.
-- If a closed run's index is accepted, it has each piece that was written exactly once, with its offset, length, sequence number and place in the run, and it has no others. That covers every stage from `write` to decoding: frames and their headers, strides, cycles, scatters and their packed gaps, cutting, the second index that closing tries, and joining the indexes of its commits. A resumed writer is taken to begin with the pieces that recovering gave it. That it's accepted is only tested.
+- If a closed run's index is accepted, it has each piece that was written exactly once, with its offset, length, sequence number and place in the run, and it has no others. That covers every stage from `write` to decoding: frames and their headers, strides, cycles, scatters and their packed gaps, cutting, the second index that closing tries, and joining the indexes of its commits. That it's accepted is only tested, and so is that a resumed writer begins with just the recovered pieces.
 
 **Opening**
 - Decoding a run never panics, whatever its bytes, and an index that's accepted points only into that run's data.
