@@ -49,7 +49,7 @@ test "a run with no commit is reported first, whatever its name" {
   expect File.recover([first, idle_run(1, [10], "other"), bare, bare]) fails :no_commit(2)
 }
 
-test "no run that an earlier version saved has a commit" {
+test "no run that was saved before version 7 has a commit" {
   first = crashed_job().runs[0]
   for (name, _) in saved {
     expect File.recover([first, saved_run(name, 1)]) fails :no_commit(1)

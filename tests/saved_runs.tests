@@ -3,8 +3,10 @@
 import codec
 import manywriters { File, Run, Writer }
 
+import ./branched { base_runs, go_on }
+import ./crashed { text_of, told }
 import ./model { Write, plain_file }
-import ./saved_writes { saved_run, writes_of }
+import ./saved_writes { committed_runs, saved_run, writes_of }
 
 // Worker 0 writes frames with a header, which version 1 stored as two entries each. Worker 1
 // writes them backward, as a stride of strides, and then makes a correction.
@@ -81,4 +83,18 @@ test "a writer that never commits saves just the bytes that the last version did
   var writer = Writer.new(worker, 2, 16, "md")
   writer.write(2 * worker, ["aa", "bb"][worker], 1)
   expect writer.close().bytes == saved_run("v6-aabb-{worker}.run").bytes
+}
+
+test "runs that were saved with commits still open and recover the same" {
+  expect told(File.recover(committed_runs("base"))) == (20, "aabbccdd")
+  expect told(File.recover(committed_runs("resumed"))) == (30, "aabbccddeeff")
+  expect text_of(File.open(committed_runs("resumed"))) == "aabbccddeeff"
+}
+
+test "committing and resuming save just the bytes that version 7 did" {
+  base = base_runs(16)
+  expect base.map(run => run.bytes) == committed_runs("base").map(run => run.bytes)
+
+  resumed = go_on(File.recover(base).resume(), "eeff")
+  expect resumed.map(run => run.bytes) == committed_runs("resumed").map(run => run.bytes)
 }

@@ -14,6 +14,17 @@ pub fn saved_run(name: Str, block_size: Int = 16) -> Run {
   Run.from_bytes(copy bytes, block_size) else panic("whole")
 }
 
+// Version 7 added commits. These are the base runs of branched.tests, before and after a resume.
+const committed = embed "committed/"
+
+pub fn committed_runs(kind: Str) -> List<Run> {
+  List.filled_by(workers, worker => {
+    name = "v7-{kind}-{worker}.run"
+    (_, bytes) = committed.first_where(each => each.0 == name) else panic("it was saved")
+    Run.from_bytes(copy bytes, 16) else panic("whole")
+  })
+}
+
 const workers = 2
 
 pub fn writes_of(kind: Str) -> List<Write> {
