@@ -9,9 +9,17 @@ import ./record { Commit }
 
 pub type Fault = damaged | no_commit
 
+// `name` is the one that the file had throughout the attempt.
+pub data Attempt { number: Size, name: Text }
+
 // `trailer` is the last record's, which says whose run it is, and its latest attempt. The
-// commits are those that it hasn't abandoned.
-pub type Journal { pub readonly trailer: Trailer, pub readonly commits: List<Commit> }
+// commits are those that it hasn't abandoned. `attempts` has the latest, and then those of the
+// commits, going back.
+pub type Journal {
+  pub readonly trailer: Trailer,
+  pub readonly commits: List<Commit>,
+  pub readonly attempts: List<Attempt>,
+}
   claim every later in 0..@commits.size, earlier in 0..later {
     @commits[earlier].number < @commits[later].number
   }
@@ -21,7 +29,7 @@ pub fn Journal.read(run: [u8]) -> Journal fails Fault {
 
   last_end = record.find_last(run) else fail :no_commit
   trailer = (record.decode(run[..last_end]) catch _ { fail :damaged }).segment.trailer
-  var commits = List<Commit>(), end = last_end
+  var commits = List<Commit>(), attempts = List<Attempt>(), end = last_end
   while end > 0 {
     decreases end
 
@@ -35,15 +43,41 @@ pub fn Journal.read(run: [u8]) -> Journal fails Fault {
     if commits.last() is some(later) and later.number <= found.number { fail :damaged }
     if not are_of_one_writer(found.segment.trailer, trailer) { fail :damaged }
 
+    add_attempt(edit attempts, found.segment.trailer)
     commits.push(Commit { number: found.number, attempt: found.segment.trailer.attempt, end })
     end = found.previous
   }
 
-  Journal { trailer, commits: commits.reversed() }
+  Journal { trailer, commits: commits.reversed(), attempts }
 }
 
 fn are_of_one_writer(a: Trailer, b: Trailer) -> Bool {
-  a.worker == b.worker and a.workers == b.workers and a.name == b.name
+  a.worker == b.worker and a.workers == b.workers
+}
+
+// Takes the trailers of a run's records, from the last back. Only a resume can change the name.
+fn add_attempt(edit attempts: List<Attempt>, trailer: Trailer) fails Fault {
+  if attempts.last() is some(later) and later.number <= trailer.attempt {
+    if later.number != trailer.attempt or later.name != trailer.name { fail :damaged }
+    return
+  }
+
+  attempts.push(Attempt { number: trailer.attempt, name: trailer.name })
+}
+
+// Returns the position of the first that has another name for some attempt than one before it does.
+//
+// It wouldn't do to compare their latest names, since a crash may leave a new one in only some of a
+// file's runs. But every run has a commit from attempt 0, which tells unrelated files apart.
+pub fn find_different_name(journals: [Journal]) -> Size? {
+  var names = Map<Size, Text>()
+  for position, each in journals {
+    for attempt in each.attempts {
+      if names.get_or_insert(attempt.number, attempt.name) != attempt.name { return position }
+    }
+  }
+
+  none
 }
 
 // Whether it has a commit of this number that was made in this attempt.

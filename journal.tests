@@ -63,3 +63,29 @@ test "only the last record may repeat a number, as a resume's does" {
   expect Journal.read(run_of([first, first]).bytes).commits.size == 1
   expect Journal.read(run_of([first, first, next]).bytes) fails :damaged
 }
+
+// The first worker's commit in an attempt, or the second's.
+fn named(number: Size, attempt: Size, name: Str, worker: Size = 0) -> Made {
+  Made { number, trailer: Trailer { ..usual, worker, workers: 2, attempt, name } }
+}
+
+test "a run's name may change from one attempt to a later one" {
+  made = [named(1, 0, "a"), named(2, 0, "a"), named(3, 2, "b"), named(4, 3, "a")]
+  attempts = Journal.read(run_of(made).bytes).attempts
+  expect attempts.map(each => "{each.number}{each.name}") == ["3a", "2b", "0a"]
+}
+
+test "a run's attempts never go back" {
+  run = run_of([named(1, 2, "a"), named(2, 1, each("a", "b"))])
+  expect Journal.read(run.bytes) fails :damaged
+}
+
+test "runs recover under their latest name, unless they have two for one attempt" {
+  first = run_of([named(1, 0, "a"), named(2, 1, "b")])
+  expect File.recover([first, run_of([named(1, 0, "a", 1)])]).file.name == "b"
+  expect File.recover([first, run_of([named(1, 0, "a", 1), named(2, 2, "c", 1)])]).file.name == "c"
+
+  (origin, next) = each(("a", "c"), ("c", "b"))
+  second = run_of([named(1, 0, origin, 1), named(2, 1, next, 1), named(3, 2, "b", 1)])
+  expect File.recover([first, second]) fails :different_name(1)
+}

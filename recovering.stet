@@ -2,7 +2,7 @@
 
 part of manywriters
 
-import ./journal { Journal, Progress }
+import ./journal { Attempt, Journal, Progress }
 
 // A file as it was at a commit. `latest_attempt` is the highest that any of its runs has begun. It
 // can't be copied, since each copy would resume as the same attempt.
@@ -14,24 +14,35 @@ pub unique type Recovered {
 }
 
 // Takes every worker's run, in any order, closed or not. It gives the file as of the highest commit
-// that they all made in one attempt, and that's no higher than the ceiling.
+// that they all made in one attempt, and that's no higher than the ceiling. The file has the name
+// that it had in the latest attempt that any of them has begun.
 pub fn File.recover(take runs: List<Run>, ceiling: Int = Int.max_value()) -> Recovered
     fails OpenError {
-  // Every run has the commit that's told, from one attempt, and the file's name.
+  // Every run has the commit that's told, from one attempt, in which they all had one name.
   claim if succeeds {
-    result.commit <= ceiling and any attempt: Int {
+    result.commit <= ceiling and any attempt: Attempt {
       every run in old runs {
         Journal.read(run.bytes) returns found
-          and found.has(result.commit, attempt)
-          and found.trailer.name == result.file.name
+          and found.has(result.commit, attempt.number)
+          and found.attempts.has(attempt)
           and found.trailer.attempt <= result.latest_attempt
       }
     }
   }
 
+  // The file's name is from the latest attempt.
+  claim if succeeds {
+    any run in old runs {
+      Journal.read(run.bytes) returns found
+        and found.trailer.attempt == result.latest_attempt
+        and found.trailer.name == result.file.name
+    }
+  }
+
   var journals = read_journals(runs)
   trailers = journals.map(each => each.trailer)
-  name = shared_name(trailers)
+  if journal.find_different_name(journals) is some(position) { fail :different_name(position) }
+
   ordered = in_worker_order(runs, trailers)
   shared = journal.highest_shared(journals, ceiling) else fail :no_shared_commit
   journals.sort_by_int(each => each.trailer.worker)
@@ -43,9 +54,9 @@ pub fn File.recover(take runs: List<Run>, ceiling: Int = Int.max_value()) -> Rec
     workers.push(take each.progress)
   }
 
-  latest_attempt = trailers.map(each => each.attempt).max() else panic("a file has a worker")
-  file = File.merge(name, ordered, indexes)
-  Recovered { file, commit: shared.number, latest_attempt, workers }
+  latest = trailers.max_by(each => each.attempt) else panic("a file has a worker")
+  file = File.merge(latest.name, ordered, indexes)
+  Recovered { file, commit: shared.number, latest_attempt: latest.attempt, workers }
 }
 
 // Begins a new attempt, and returns a writer for each worker, in order. Each appends to its old
