@@ -8,6 +8,7 @@
 //
 // Resuming adds a record with no pieces, which repeats the number of the commit that it goes on
 // from. It points back to that commit, as the next one does, so all that's between is abandoned.
+// Each record has the name that the file had when it was written, which a resume may change.
 //
 // A saved run that's among the data lies at least a header further on than it did, so its records
 // aren't where they say that they are.

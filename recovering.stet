@@ -61,10 +61,13 @@ pub fn File.recover(take runs: List<Run>, ceiling: Int = Int.max_value()) -> Rec
 
 // Begins a new attempt, and returns a writer for each worker, in order. Each appends to its old
 // run, where whatever came after the recovered commit is now abandoned.
-pub fn Recovered.resume(take self) -> List<Writer> {
+//
+// The file keeps its name unless it's given a new one. Give each copy of a file its own, so that
+// their runs can't be mixed.
+pub fn Recovered.resume(take self, name: Str? = none) -> List<Writer> {
   claim result.size == old @file.runs.size and every worker, writer in result {
     writer.worker == worker
-      and writer.name == old @file.name
+      and writer.name == (name else old @file.name)
       and writer.attempt > old @latest_attempt
       and writer.goes_on_from(old @file.runs[worker])
   }
@@ -74,7 +77,7 @@ pub fn Recovered.resume(take self) -> List<Writer> {
   for worker, run in take @file.runs {
     invariant writers.size == worker and every at, done in writers {
       done.worker == at
-        and done.name == old @file.name
+        and done.name == (name else old @file.name)
         and done.attempt == attempt
         and done.goes_on_from(old @file.runs[at])
     }
@@ -83,7 +86,7 @@ pub fn Recovered.resume(take self) -> List<Writer> {
     var writer = Writer {
       worker,
       workers,
-      name: @file.name,
+      name: name else @file.name,
       attempt,
       last_commit: commit,
       history,

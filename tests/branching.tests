@@ -1,0 +1,104 @@
+// Resuming copies of a file under new names.
+
+import manywriters { File, Run, Writer }
+
+import ./branched { base_runs, go_on }
+import ./crashed { close_all, save, text_of, told }
+import ./saved_writes { committed_runs }
+
+fn branch(name: Str, text: Str) -> List<Run> { go_on(File.recover(base_runs()).resume(name), text) }
+
+fn expect_opens(runs: List<Run>, name: Str, text: Str) {
+  file = File.open(runs)
+  expect file.name == name and text_of(file) == text
+}
+
+fn expect_recovers(runs: List<Run>, name: Str, commit: Int, text: Str, ceiling: Int = 99) {
+  recovered = File.recover(runs, ceiling)
+  expect recovered.file.name == name and told(recovered) == (commit, text)
+}
+
+test "resumed runs have their new name at once, with any ceiling" {
+  runs = File.recover(base_runs()).resume("hot").map(save)
+  expect File.open(runs) fails :unfinished_run(0)
+
+  ordered = each(runs, runs.reversed())
+  expect_recovers(ordered, "hot", 20, "aabbccdd")
+  expect_recovers(ordered, "hot", 10, "aabb", ceiling: 19)
+}
+
+test "each branch has its own name and writes, and the commits from before it" {
+  (name, text) = each(("hot", "eeff"), ("cold", "gghh"))
+  runs = branch(name, text)
+  expect_opens(runs, name, "aabbccdd{text}")
+  expect_recovers(runs, name, 30, "aabbccdd{text}")
+  expect_recovers(runs, name, 20, "aabbccdd", ceiling: 29)
+  expect_recovers(runs, name, 10, "aabb", ceiling: 19)
+}
+
+test "runs of two branches neither open nor recover together" {
+  mixed: List<Run> = [branch("hot", "eeff")[0], branch(each("cold", "md", ""), "gghh")[1]]
+  runs = each(mixed, mixed.reversed())
+  expect File.open(runs) fails :different_name(1)
+  expect File.recover(runs, each(20, 30)) fails :different_name(1)
+}
+
+test "a later resume keeps the name, unless it's given another, which may be an old one" {
+  kept = close_all(File.recover(branch("hot", "eeff")).resume())
+  expect_opens(kept, "hot", "aabbccddeeff")
+
+  var writers = File.recover(kept, ceiling: 10).resume("md")
+  writers[0].write(4, "k", 2)
+  runs = close_all(writers)
+  expect_opens(runs, "md", "aabbk")
+  expect_recovers(runs, "md", 10, "aabb")
+}
+
+test "the name is kept even by a resume from a commit that had another" {
+  runs = close_all(File.recover(branch("hot", "eeff"), ceiling: 10).resume())
+  expect_opens(runs, "hot", "aabb")
+}
+
+fn renamed(take runs: List<Run>, name: Str) -> List<Run> {
+  closed = close_all(File.recover(runs).resume(name))
+  expect_opens(closed, name, "aabbccdd")
+  expect_recovers(closed, name, 20, "aabbccdd")
+  closed
+}
+
+test "a new name may be empty, or longer than a block" {
+  block_size = each(1, 16, 4096)
+  runs = renamed(renamed(base_runs(block_size), ""), "x".repeat(5000))
+  expect runs.all(run => run.block_size == block_size)
+}
+
+test "any new name is told back" (name: Text) { _ = renamed(base_runs(16), name) }
+
+test "resuming under the file's own name is just like resuming with none" {
+  base = base_runs(each(1, 16, 4096))
+  (runs, name) = each((base, "md"), (renamed(base, "hot"), "hot"))
+  unnamed = close_all(File.recover(runs).resume())
+  expect renamed(runs, name).map(run => run.bytes) == unnamed.map(run => run.bytes)
+}
+
+fn unrelated_run(name: Str) -> Run {
+  var writer = Writer.new(1, 2, name: name)
+  for number in [10, 20, 30] { writer.commit(number) }
+  writer.close()
+}
+
+test "a branch's run doesn't go with an unrelated file's, even one that has the branch's name" {
+  hot = branch("hot", "eeff")[0]
+  expect File.open([hot, unrelated_run("other")]) fails :different_name(1)
+  expect File.open([hot, unrelated_run("hot")]) fails :different_attempt(1)
+  expect File.recover([hot, unrelated_run(each("other", "hot"))]) fails :different_name(1)
+}
+
+test "runs that version 7 saved can be resumed under a new name" {
+  writers = File.recover(committed_runs("base")).resume("cold")
+  expect_opens(go_on(writers, "gghh"), "cold", "aabbccddgghh")
+
+  runs = close_all(File.recover(committed_runs("resumed")).resume("hot"))
+  expect_opens(runs, "hot", "aabbccddeeff")
+  expect_recovers(runs, "hot", 10, "aabb", ceiling: 10)
+}
