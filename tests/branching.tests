@@ -3,7 +3,7 @@
 import manywriters { File, Run, Writer }
 
 import ./branched { base_runs, go_on }
-import ./crashed { close_all, save, text_of, told }
+import ./crashed { close_all, cut, flipped, save, text_of, told }
 import ./saved_writes { committed_runs }
 
 fn branch(name: Str, text: Str) -> List<Run> { go_on(File.recover(base_runs()).resume(name), text) }
@@ -101,4 +101,46 @@ test "runs that version 7 saved can be resumed under a new name" {
   runs = close_all(File.recover(committed_runs("resumed")).resume("hot"))
   expect_opens(runs, "hot", "aabbccddeeff")
   expect_recovers(runs, "hot", 10, "aabb", ceiling: 10)
+}
+
+// Returns how many blocks each run needs for the first record of its resume.
+fn blocks_for_resume(before: [Run], after: [Run]) -> List<Int> {
+  List.filled_by(2, at => (before[at].block_count() + after[at].block_count()) / 2)
+}
+
+test "a crash in a resume loses no commit, and the new name counts once either run has it" {
+  base = base_runs(each(16, 4096))
+  name = each("hot", "")
+  resumed = File.recover(base).resume(name).map(save)
+  needed = blocks_for_resume(base, resumed)
+  for first in base[0].block_count()..=resumed[0].block_count() {
+    for second in base[1].block_count()..=resumed[1].block_count() {
+      runs: List<Run> = [cut(resumed[0], first), cut(resumed[1], second)]
+      expected = if first >= needed[0] or second >= needed[1] { name } else { "md" }
+      expect_recovers(runs, expected, 20, "aabbccdd")
+      expect_recovers(runs.reversed(), expected, 10, "aabb", ceiling: 10)
+      expect_opens(go_on(File.recover(runs).resume(), "eeff"), expected, "aabbccddeeff")
+    }
+  }
+}
+
+test "nor do two crashes, which leave each run with a different one of two new names" {
+  once: List<Run> = [save(File.recover(base_runs()).resume("hot")[0]), base_runs()[1]]
+  twice: List<Run> = [once[0], save(File.recover(once).resume("cold")[1])]
+  expect_recovers(each(twice, twice.reversed()), "cold", 20, "aabbccdd")
+}
+
+test "a flipped bit in what resuming wrote never gives another name" {
+  var writer = Writer.new(0, 1, 1, "md")
+  writer.commit(1)
+  before = save(writer)
+  run = save(File.recover([before]).resume("hot")[0])
+  for at in before.bytes.size..run.bytes.size {
+    recovered = File.recover([flipped(run, at, at % 8)]) catch error {
+      expect error == :damaged_index(0)
+      continue
+    }
+
+    expect recovered.file.name == "hot"
+  }
 }

@@ -8,7 +8,8 @@ import ./crashed { close_all, cut }
 import ./model { Write, plain_file }
 
 data Commit { number: Int, attempt: Int }
-type Event = wrote(Write) | committed(Commit) | resumed(Commit)
+data Resume { from: Commit, attempt: Int, name: Text }
+type Event = wrote(Write) | committed(Commit) | resumed(Resume)
 
 // All that a worker did, each with the bytes that its run has to have for that to count.
 type Log = List<(Event, Int)>
@@ -17,8 +18,8 @@ type Log = List<(Event, Int)>
 fn kept(log: Log) -> List<Event> {
   var events = List<Event>()
   for (event, _) in log {
-    if event is :resumed(from) {
-      events.truncate(1 + (events.find(:committed(from)) else panic("it was shared")))
+    if event is :resumed(resume) {
+      events.truncate(1 + (events.find(:committed(resume.from)) else panic("it was shared")))
     } else {
       events.push(event)
     }
@@ -33,6 +34,12 @@ fn highest_shared(logs: [Log], ceiling: Int) -> Commit? {
     .filter_map(event => if event is :committed(commit) { commit } else { none })
     .filter(commit => commit.number <= ceiling and all.all(each => each.has(:committed(commit))))
     .max_by(commit => commit.number)
+}
+
+// The name from the last resume that any run still has.
+fn name_of(logs: [Log]) -> Text {
+  resumes = logs.join([]).filter_map(each => if each.0 is :resumed(resume) { resume } else { none })
+  resumes.max_by(resume => resume.attempt)?.name else "md"
 }
 
 // The file as of a commit, or with every write that's kept.
@@ -101,7 +108,8 @@ fn expect_same_as_plain(edit rng: random.Rng) {
   for attempt in 0..6 {
     work(edit rng, edit writers, edit logs, next, attempt)
     closed = close_all(writers)
-    expect File.open(closed).read(0, 9999) == file_at(logs, none)
+    opened = File.open(closed)
+    expect opened.read(0, 9999) == file_at(logs, none) and opened.name == name_of(logs)
 
     runs = List.filled_by(workers, worker => crash(edit rng, closed[worker], edit logs[worker]))
     if logs.find_where(log => not log.any(each => each.0 is :committed(_))) is some(position) {
@@ -116,22 +124,27 @@ fn expect_same_as_plain(edit rng: random.Rng) {
     ceiling = if rng.chance(0.3) { rng.below(next + 8) } else { Int.max_value() }
     shared = highest_shared(logs, ceiling) else panic("every worker has commit 0")
     recovered = File.recover(runs.reversed(), ceiling)
-    expect recovered.commit == shared.number
+    expect recovered.commit == shared.number and recovered.file.name == name_of(logs)
     expect recovered.file.read(0, 9999) == file_at(logs, shared)
 
-    writers = recovered.resume()
+    names: List<Text> = ["md", "", "hot", "x".repeat(600)]
+    given: Text? = if rng.chance(0.5) { names[rng.below(4)] } else { none }
+    resume = Resume { from: shared, attempt: attempt + 1, name: given else name_of(logs) }
+    writers = recovered.resume(given)
     next = shared.number + 1
     for worker, run in runs {
       added = writers[worker].run().bytes.strip_prefix(run.bytes) else panic("a block was changed")
 
       // A resume that's cut short counts once its first record is whole.
       record_size = 4 + (added.find_bytes("MWFR") else panic("the resume is on the device"))
-      logs[worker].push((:resumed(shared), run.bytes.size + record_size))
+      logs[worker].push((:resumed(resume), run.bytes.size + record_size))
     }
   }
 }
 
-test "however a job crashes and resumes, its files have just the right writes" (seed: u64) {
+test "however a job crashes and resumes, its files have just the right writes and name" (
+  seed: u64,
+) {
   var rng = random.new(seed)
   for _ in 0..5 { expect_same_as_plain(edit rng) }
 }
