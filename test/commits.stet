@@ -94,16 +94,37 @@ fn check_crash() {
   check_sizes(recovered.file, 860_188_000, 3078)
   check_words(recovered.file, 860_188_000)
 
+  closed_and_recovered(rewrite_from(recovered.resume(), 700), 799, file => {
+    check_sizes(file, 983_072_000, 6156)
+    check_words(file, 860_188_000)
+  })
+}
+
+fn rewrite_from(take writers: List<Writer>, frame: Int) -> List<Run> {
   var runs = List<Run>()
-  for worker, resumed in take recovered.resume() {
+  for worker, resumed in take writers {
     var writer = resumed
-    commit_frames(edit writer, worker, 700, 800, u64.max_value())
+    commit_frames(edit writer, worker, frame, 800, u64.max_value())
     runs.push(writer.close())
   }
 
-  closed_and_recovered(runs, 799, file => {
+  runs
+}
+
+fn branch(name: Str?) -> List<Run> {
+  rewrite_from(File.recover(write_trajectory(800), ceiling: 399).resume(name), 400)
+}
+
+fn check_branch() {
+  unnamed = File.open(branch(none)).index_size
+  closed_and_recovered(branch("md at 350 K"), 799, file => {
+    if file.name != "md at 350 K" { panic("the branch is named {file.name}") }
+    if (file.index_size.entries, file.index_size.extents) != (unnamed.entries, unnamed.extents) {
+      panic("with no name, the index was {unnamed}")
+    }
+
     check_sizes(file, 983_072_000, 6156)
-    check_words(file, 860_188_000)
+    check_words(file, 400 * frame_size)
   })
 }
 
@@ -175,6 +196,7 @@ fn check_irregular() {
 fn main() {
   for frames in [100, 400, 800] { check_trajectory(frames) }
   check_crash()
+  check_branch()
   check_grids()
   check_irregular()
 }

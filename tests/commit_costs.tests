@@ -23,16 +23,23 @@ fn in_steps(writes: [Write], steps: Int) -> List<List<Write>> {
 }
 
 // Every worker commits after each step.
-fn index_of(steps: [List<Write>], workers: Size, block_size: Int) -> IndexSize {
-  var writers = List.filled_by(workers, worker => Writer.new(worker, workers, block_size))
-  for number, writes in steps {
-    for write in writes {
+fn commit_steps(edit writers: [Writer], steps: [List<Write>], from: Int = 0) {
+  for number in from..steps.size {
+    for write in steps[number] {
       writers[write.worker].write(write.offset, write.bytes, write.sequence)
     }
 
     for edit writer in writers { writer.commit(number) }
   }
+}
 
+fn index_of(steps: [List<Write>], workers: Size, block_size: Int) -> IndexSize {
+  var writers = List.filled_by(workers, worker => Writer.new(worker, workers, block_size))
+  commit_steps(edit writers, steps)
+  checked_index(writers, steps)
+}
+
+fn checked_index(take writers: List<Writer>, steps: [List<Write>]) -> IndexSize {
   recovered = File.recover(writers.map(save))
   closed = File.open(close_all(writers))
   expected = plain_file(steps.join([]))
@@ -152,4 +159,33 @@ test "a fill that's committed with the first frame also costs a correction's wor
   index = index_of([fill + steps[0]] + steps[1..], workers, block_size)
   expect index.entries <= corrected.entries + 20 * workers
   expect index.extents <= corrected.extents + 20 * workers
+}
+
+// The steps are all written, and those after a drawn one are then written again.
+fn expect_new_name_is_free(edit rng: random.Rng, steps: [List<Write>], workers: Size) {
+  (block_size, ceiling) = (any_block_size(edit rng), rng.below(steps.size))
+  var first = List.filled_by(workers, worker => Writer.new(worker, workers, block_size, "md"))
+  commit_steps(edit first, steps[..rng.between(ceiling + 1, steps.size)])
+
+  names: List<Text?> = [none, "x".repeat(one_of(edit rng, [0, 1, 11, 700]))]
+  sizes = names.map(name => {
+    var writers = File.recover(first.map(save), ceiling).resume(name)
+    commit_steps(edit writers, steps, ceiling + 1)
+    index = checked_index(writers, steps)
+    (index.entries, index.extents)
+  })
+
+  expect sizes[0] == sizes[1]
+}
+
+test "a new name changes neither a trajectory's entries nor its extents" (seed: u64) {
+  var rng = random.new(seed)
+  (drawn, frames) = (trajectory.either(edit rng), rng.between(1, 30))
+  expect_new_name_is_free(edit rng, in_steps(drawn.writes(frames), frames), drawn.workers.size)
+}
+
+test "nor those of frames of grids" (seed: u64) {
+  var rng = random.new(seed)
+  frames = blocks.any_frames(edit rng, max_pieces / 2)
+  expect_new_name_is_free(edit rng, in_steps(frames.writes(), frames.count), frames.workers())
 }
