@@ -24,7 +24,16 @@ pub type Journal {
     @commits[earlier].number < @commits[later].number
   }
 
+  claim every commit in @commits {
+    any each in @attempts { each.number == commit.attempt }
+  }
+
 pub fn Journal.read(run: [u8]) -> Journal fails Fault {
+  // Each commit's attempt is listed, with the name that's in its record.
+  claim if succeeds {
+    every commit in result.commits { is_listed(commit, run, result.attempts) }
+  }
+
   if format.is_closed_with_no_commit(run) { fail :no_commit }
 
   last_end = record.find_last(run) else fail :no_commit
@@ -32,6 +41,7 @@ pub fn Journal.read(run: [u8]) -> Journal fails Fault {
   var commits = List<Commit>(), attempts = List<Attempt>(), end = last_end
   while end > 0 {
     decreases end
+    invariant every commit in commits { is_listed(commit, run, attempts) }
 
     found = record.decode(run[..end]) catch _ { fail :damaged }
 
@@ -51,12 +61,23 @@ pub fn Journal.read(run: [u8]) -> Journal fails Fault {
   Journal { trailer, commits: commits.reversed(), attempts }
 }
 
+spec fn is_listed(commit: Commit, run: [u8], attempts: [Attempt]) -> Bool {
+  commit.end <= run.size
+    and record.decode(run[..commit.end]) returns found
+    and attempts.has(Attempt { number: commit.attempt, name: found.segment.trailer.name })
+}
+
 fn are_of_one_writer(a: Trailer, b: Trailer) -> Bool {
   a.worker == b.worker and a.workers == b.workers
 }
 
 // Takes the trailers of a run's records, from the last back. Only a resume can change the name.
 fn add_attempt(edit attempts: List<Attempt>, trailer: Trailer) fails Fault {
+  claim every each in old attempts { attempts.has(each) }
+  claim if succeeds {
+    attempts.has(Attempt { number: trailer.attempt, name: trailer.name })
+  }
+
   if attempts.last() is some(later) and later.number <= trailer.attempt {
     if later.number != trailer.attempt or later.name != trailer.name { fail :damaged }
     return
@@ -65,14 +86,34 @@ fn add_attempt(edit attempts: List<Attempt>, trailer: Trailer) fails Fault {
   attempts.push(Attempt { number: trailer.attempt, name: trailer.name })
 }
 
+pub spec fn Journal.agrees_with(self, other: Journal) -> Bool {
+  every a in @attempts, b in other.attempts { a.number != b.number or a.name == b.name }
+}
+
+spec fn is_named(journals: [Journal], number: Int, name: Str) -> Bool {
+  any each in journals, attempt in each.attempts {
+    attempt.number == number and attempt.name == name
+  }
+}
+
 // Returns the position of the first that has another name for some attempt than one before it does.
 //
 // It wouldn't do to compare their latest names, since a crash may leave a new one in only some of a
 // file's runs. But every run has a commit from attempt 0, which tells unrelated files apart.
 pub fn find_different_name(journals: [Journal]) -> Size? {
+  claim (result is none) == every a in journals, b in journals { a.agrees_with(b) }
+
   var names = Map<Size, Text>()
   for position, each in journals {
+    invariant every done in journals[..position], attempt in done.attempts {
+      names.get(attempt.number) == attempt.name
+    }
+
+    invariant every number, name in names { is_named(journals, number, name) }
+
     for attempt in each.attempts {
+      invariant every number, name in names { is_named(journals, number, name) }
+
       if names.get_or_insert(attempt.number, attempt.name) != attempt.name { return position }
     }
   }

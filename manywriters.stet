@@ -168,6 +168,7 @@ fn Writer.end_segment(edit self, number: record.Number) -> Size {
 spec fn Writer.is_recorded_by(self, found: Record, run: [u8]) -> Bool {
   found.previous == (@last_commit?.end else 0)
     and found.segment.trailer.attempt == @attempt
+    and found.segment.trailer.name == @name
     and every piece: Piece { found.tally(run, piece) == @indexer.tally(piece) }
 }
 

@@ -45,6 +45,11 @@ pub fn File.recover(take runs: List<Run>, ceiling: Int = Int.max_value()) -> Rec
 
   ordered = in_worker_order(runs, trailers)
   shared = journal.highest_shared(journals, ceiling) else fail :no_shared_commit
+  spec made_in = journals[0].attempts.first_where(each => each.number == shared.attempt)
+  prove made_in is some(attempt) and every each in journals {
+    each.has(shared.number, attempt.number) and each.attempts.has(attempt)
+  }
+
   journals.sort_by_int(each => each.trailer.worker)
   replays = parallel.filled_by(ordered.size, at => journals[at].replay(ordered[at].bytes, shared))
 
@@ -72,6 +77,11 @@ pub fn Recovered.resume(take self, name: Str? = none) -> List<Writer> {
       and writer.goes_on_from(old @file.runs[worker])
   }
 
+  // The name is on the device, and has no bearing on the pieces that each writer begins with.
+  claim every worker, writer in result {
+    writer.has_saved_name() and writer.begins_with((old @workers)[worker].history)
+  }
+
   (workers, attempt) = (@workers.size, @latest_attempt + 1)
   var writers = List<Writer>()
   for worker, run in take @file.runs {
@@ -80,6 +90,10 @@ pub fn Recovered.resume(take self, name: Str? = none) -> List<Writer> {
         and done.name == (name else old @file.name)
         and done.attempt == attempt
         and done.goes_on_from(old @file.runs[at])
+    }
+
+    invariant writers.size <= workers and every at, done in writers {
+      done.has_saved_name() and done.begins_with((old @workers)[at].history)
     }
 
     Progress { commit, history } = @workers[worker]
@@ -106,6 +120,14 @@ pub fn Recovered.resume(take self, name: Str? = none) -> List<Writer> {
 
 spec fn Writer.goes_on_from(self, run: Run) -> Bool {
   @run().bytes.starts_with(run.bytes) and @run().block_size == run.block_size
+}
+
+spec fn Writer.has_saved_name(self) -> Bool {
+  if record.decode(@run().bytes) returns found { found.segment.trailer.name == @name }
+}
+
+spec fn Writer.begins_with(self, history: History) -> Bool {
+  every piece: Piece { @tally(piece) == history.tally(piece) }
 }
 
 fn read_journal(run: Run) -> Decoded<Journal, journal.Fault> {
