@@ -1,5 +1,5 @@
 # manywriters
-A file layer for checkpoints in which hundreds of workers write small, interleaved pieces of one file. Each worker appends its pieces to its own run of simulated blocks, and notes where they belong in an index that collapses strides. Opening the file merges those indexes and resolves overlaps. Workers that commit as they go can recover from a crash, and resume.
+A file layer for checkpoints in which hundreds of workers write small, interleaved pieces of one file. Each worker appends its pieces to its own run of simulated blocks, and notes where they belong in an index that collapses strides. Opening the file merges those indexes and resolves overlaps. Workers that commit as they go can recover from a crash, and resume, under a new name if it's a branch.
 
 Add it to a program with `stet add PATH_TO_THIS_FOLDER lab/manywriters`. Then:
 
@@ -35,8 +35,8 @@ Writers share nothing, so each can run on its own core, as in demo/main.stet. Bu
 | `run.bytes`, `Run.from_bytes(bytes, block_size = 4096)` | The device is in memory. These take a run off it to save, and put it back. |
 | `File.open(runs)` | Takes the runs in any order. Fails if one is missing, repeated or unfinished, its index or its name is damaged, their names differ, or they were closed in different attempts. |
 | `File.recover(runs)`, `File.recover(runs, ceiling)` | Takes the runs in any order, closed or not. Its result has the highest shared `commit` that's no higher than any ceiling, and the `file` as of then. |
-| `recovered.resume()` | Begins a new attempt from that commit, and returns a writer for each worker, in order. |
-| `file.name` | The name that its writers were given. It's empty if they had none, or were of an earlier version. |
+| `recovered.resume()`, `recovered.resume(name)` | Begins a new attempt from that commit, and returns a writer for each worker, in order. The file keeps its name unless it's given a new one. |
+| `file.name` | The name that its writers were last given. It's empty if they had none, or were from before names. |
 | `file.read(offset, size)`, `file.read_into(offset, edit out)` | Read up to the end of the file, which is `file.size()`. |
 | `file.index_size` | The entries and bytes of the indexes on the device, and the extents of the merged one. The name doesn't count. |
 
@@ -80,13 +80,51 @@ fn main() {
 
 A commit is **shared** if every worker made one of that number in the same attempt, and none has abandoned it. The recovered file has just the writes that each worker made before it, whatever their sequence numbers. To read a trajectory while it's being written, recover copies of its runs. To extend a finished one, recover and resume it. **Commit before you close,** or resuming will abandon the last writes.
 
-Recovering reports the first run that's damaged or has no commit, as `damaged_index` or `no_commit`. It then checks names and workers as opening does, and last gives `no_shared_commit`. Runs that earlier versions saved have no commits.
+Recovering reports the first run that's damaged or has no commit, as `damaged_index` or `no_commit`. It then checks names, as below, and workers as opening does, and last gives `no_shared_commit`.
 
 Resuming abandons, for good, every write and commit that came after the recovered one, and their numbers may be used again. That's on the device when it returns. Earlier commits can still be recovered, with a ceiling. A resumed run is unfinished until it's closed again, and opening then gives every write that wasn't abandoned, committed or not. If runs were closed in different attempts, `different_attempt` gives the position of the first whose attempt isn't the first run's, after every other error.
 
+### Branching a job
+Copy the runs, and resume each copy under a name of its own. This job goes on from one commit at two temperatures.
+
+```stet
+import lab/manywriters { File, Run, Writer }
+
+fn finish(take writers: List<Writer>, step: Int, text: Str) -> List<Run> {
+  var runs = List<Run>()
+  for worker, given in take writers {
+    var writer = given
+    writer.write(2 * step + worker, text, sequence: step)
+    writer.commit(step)
+    runs.push(writer.close())
+  }
+
+  runs
+}
+
+fn main() {
+  base = finish(List.filled_by(2, worker => Writer.new(worker, 2, name: "md")), 0, "e")
+
+  // Each call gets its own copy of the runs.
+  hot = finish(File.recover(base).resume("md at 350 K"), 1, "H")
+  cold = finish(File.recover(base).resume("md at 250 K"), 1, "C")
+
+  file = File.open(hot)
+  Console.print("{file.name}: {file.read(0, 99).utf8_lossy()}")  // md at 350 K: eeHH
+
+  _ = File.open([hot[0], cold[1]]) catch error {
+    Console.print("{error}")  // runs 0 and 1 are of files with different names
+  }
+}
+```
+
+The new name is any text, even the empty one, and is on the device when `resume` returns. Opening and recovering then tell it, with any ceiling, and later resumes keep it unless they're given another. It changes no byte of the file. Runs that the last version saved with commits can be branched too.
+
+A crash may leave the new name in only some of the runs. They still recover, and have the new name. So recovering doesn't ask for one name, as opening does, but for **one name in each attempt** that the runs show: their first, their latest, and those of the commits that they've kept. `different_name` gives the position of the first run that disagrees with one before it. A mix of two branches either gets that error, or recovers at a commit from before they parted, under the name of the later attempt.
+
 ### What commits cost
 - **Blocks.** A commit adds a record, and fills up its last block. The record has 97 bytes, the name, an index of just the writes since the last commit, and up to 27 spare bytes for each of that index's first 16 entries. So a frame of 2,400 bytes and its commit take five blocks of 512, or one of 4,096. A resume adds two records, and abandoned writes keep their blocks.
-- **The index.** With a commit after every frame, trajectories, grids and frames of grids keep the bounds below, closed or recovered. 800 frames from 512 workers take 513 entries and 513 extents, as they do with no commits. Any other commit, and each resume, may cost what a correction among the frames does, so one resume makes those 1,026. Commit a fill by itself, before the first frame. `index_size` doesn't count the records.
+- **The index.** With a commit after every frame, trajectories, grids and frames of grids keep the bounds below, closed or recovered. 800 frames from 512 workers take 513 entries and 513 extents, as they do with no commits. Any other commit, and each resume, may cost what a correction among the frames does, so one resume makes those 1,026. Commit a fill by itself, before the first frame. `index_size` doesn't count the records. A resume under a new name costs the entries and extents that one with none does. But a name of another length moves the later data, which can change the index's bytes a little, and can part frames that were evenly spaced across several resumes.
 - **Time.** A commit's time depends on the writes since the last, and not on how many commits came before. Those 409,600 commits take about 4 µs of a core each, so writing takes two or three times as long as with none. So does writing irregular pieces, with a commit after every 100. Recovering reads every record that isn't abandoned, and searches what comes after the last. It neither reads nor moves the data that it keeps. That trajectory recovers in about 100 ms with blocks of 512, or 200 ms with 4,096, and opens in 1 ms once it's closed.
 
 ## What collapses
@@ -161,7 +199,7 @@ These are about calls that return. Only decoding a run or a record is proved not
 **Writing**
 - Writing is sequential. A run holds only whole blocks, a written block never changes, and each write's bytes go right after those of the last.
 - A write is refused exactly when it's out of range, and then it changes nothing.
-- If a closed run's index is accepted, it has each piece that was written exactly once, with its offset, length, sequence number and place in the run, and it has no others. That covers every stage from `write` to decoding: frames and their headers, strides, cycles, scatters and their packed gaps, cutting, the second index that closing tries, and joining the indexes of its commits. That it's accepted is only tested, and so is that a resumed writer begins with just the recovered pieces.
+- If a closed run's index is accepted, it has each piece that was written exactly once, with its offset, length, sequence number and place in the run, and it has no others. That covers every stage from `write` to decoding: frames and their headers, strides, cycles, scatters and their packed gaps, cutting, the second index that closing tries, and joining the indexes of its commits. That it's accepted is only tested.
 
 **Opening**
 - Decoding a run never panics, whatever its bytes, and an index that's accepted points only into that run's data.
@@ -177,10 +215,12 @@ These are about calls that return. Only decoding a run or a record is proved not
 
 **Committing, recovering and resuming**
 - A commit is refused exactly when its number is negative or no higher than the last, and then it changes nothing.
-- When a commit returns, all the worker's data is on the device, and the search for the run's last record finds this one. If that's accepted, it has the commit's number and attempt, points to the last commit's record, and has each piece since then exactly once. That it's accepted is only tested.
+- When a commit returns, all the worker's data is on the device, and the search for the run's last record finds this one. If that's accepted, it has the commit's number, attempt and name, points to the last commit's record, and has each piece since then exactly once. That it's accepted is only tested.
 - That search never takes the record of a whole saved run that's further on in the run, as any among today's data is.
-- A recovered commit is no higher than the ceiling. It's among the commits that were found in every run, with one attempt, and every run has the file's name. Choosing among the commits that were found gives the highest such one. Following the records to find them is only tested.
-- Each resumed writer has its worker's number, the file's name, and its old run's block size and bytes. Its attempt is later than that of any run's last record.
+- A recovered commit is no higher than the ceiling. It's among the commits that were found in every run, with one attempt, and its records in all the runs have one name. The file has the name from the latest attempt that was found. Choosing among the commits that were found gives the highest such one. Following the records to find them is only tested.
+- Recovering's check of names passes exactly when no attempt was found with two. Which position it gives is only tested.
+- Each resumed writer has its worker's number, the new name or else the file's, and its old run's block size and bytes. Its attempt is later than that of any run's last record. If the record that now ends its run is accepted, that has its name.
+- Whatever the name, a resumed writer begins with just the pieces that recovering kept for it. That those are the recovered file's is only tested.
 
 **Reading**
 - Every read gives the bytes that the merged index points to, and zeros where it has none. Where the later writes' part of that index has no byte and the fill's part has one, it gives the fill's. That holds for every way of reading: the short cuts for small reads, columns, tiles, several cores, and skipping the zeroing. It leaves out the stretch of a correction that's kept whole.
@@ -197,19 +237,20 @@ A bug in any of these would panic, and not give a wrong file.
 - **That the merged index has the winner of each byte, and the file's size.** The steps above are proved, but not the whole. Sweeping through strides, finding their repetitions, trimming every row of an entry alike, sharing scatters among cores, cutting a piece down to the bytes that it wins, taking corrections apart, parting scatters from a fill, weighing strides, scatters and single pieces against each other, and reading a correction that's kept whole are compared with a plain flat buffer, on generated writes.
 - That regular checkpoints, grids, frames of grids, matrices, trajectories, fills and scatters have small indexes, up to 61 million pieces from 512 workers, and what corrections cost. The bounds for fills, corrections, grids, frames of grids and matrices are also tested on drawn shapes. The time to open is only measured.
 - **That a recovered file has just the writes before its commit, that no crash loses a shared commit, and that abandoned writes stay so.** Generated jobs are cut at random blocks and resumed up to six times, and compared with a plain version. What commits cost in blocks and in the index is tested too, and their time is only measured.
-- That runs which each of five earlier versions saved still read the same. tests/saved/ has their strides, trajectories, scatters, grids and frames of grids. A writer that never commits still saves the bytes that the sixth did.
+- **That no mix of runs has new writes from two copies that have names of their own,** on jobs that branch at random. The jobs that crash at random take new names too. That a new name changes no byte that's read, and adds no entry or extent, is compared with a resume that has none.
+- That runs which each of five earlier versions saved still read the same. tests/saved/ has their strides, trajectories, scatters, grids and frames of grids. A writer that never commits still saves the bytes that the sixth did. tests/committed/ has the seventh's runs with commits, which a job that takes no new name still saves.
 - That an unfinished run is refused, even one that holds saved runs of any version, apart from the cases below. So is a header, an index or a name with any bit flipped.
 - That a made-up run with a right checksum is refused, or else opens without a panic and reads as its entries say. The drawn ones share data among their pieces, and reach the largest offsets and sequence numbers.
 
 ## What opening and recovering can't notice
 Each of these gives wrong bytes and no error.
 - **Damaged data.** The checksum covers the index and the name, and not the data, so that opening needn't read the data.
-- **A run of another file** that has the same name and as many workers.
+- **A run of another file** that has the same name and as many workers. For recovering, it's enough that the two files began with the same name, if no later attempt shows two.
 - **An unfinished run that has the very bytes of a closed one.** A run begins with a header of 8 bytes, so writing whole saved runs doesn't do that. It takes data that was made to pass for the rest of a run, such as a saved run with its header cut off, and a crash just where that ends. Data can be forged to do so from inside a saved run too.
 - **An unfinished run that an earlier version left,** if all that it holds is another saved run. It has no header, and opens as that one.
 - **Data that's forged to pass for a commit.** A record says where in its run it is, so whole saved runs never do. It takes a record that lands just where it says, as one from part of a saved run can, with no real commit after it. That may also be reported as damage, until the run is cut back. An earlier version's unfinished run that begins with a committed one recovers as that.
-- **Runs from two copies that were each resumed.** Attempts are just counted, so both copies may begin the same one, and their runs can then be mixed. Resume only one copy, or keep their runs apart.
+- **Runs from two copies that were each resumed under the same name.** Attempts are just counted, so both copies may begin the same one, and only names tell them apart. **Give each copy a name of its own at its first resume, and never reuse a name.** No mix of runs then gives a file with new writes from two copies. What's left is that nothing checks that you did: copies that both keep the old name, or take or go back to the same one, can still be mixed, and a later name doesn't protect what they committed before it. A mix of runs that you recover and resume is a new copy too, and needs its own name.
 
-A run that has lost its end looks like one that crashed sooner, and so may one whose last record is damaged. Recovering then gives the exact file of an earlier commit, and tells that. In the same way, a resume is undone if every run loses all that it wrote.
+A run that has lost its end looks like one that crashed sooner, and so may one whose last record is damaged. Recovering then gives the exact file of an earlier commit, and tells that. In the same way, a resume is undone if every run loses all that it wrote, and so is its new name. So give a branch its name again whenever you restart it, which does no harm if it has that already.
 
-The layout of a run is at the top of format.stet, and a record's is in record.stet. Earlier versions refuse a run that has commits, as unfinished, and those from before names refuse all of today's.
+The layout of a run is at the top of format.stet, and a record's is in record.stet. The last version opens a closed run that has had a new name, but recovering it there may give `damaged_index`. Versions from before commits refuse a run that has any, as unfinished, and their own runs have none. Those from before names refuse all of today's.
