@@ -41,6 +41,10 @@ pub fn Journal.read(run: [u8]) -> Journal fails Fault {
   var commits = List<Commit>(), attempts = List<Attempt>(), end = last_end
   while end > 0 {
     decreases end
+    invariant every earlier in 0..commits.size, later in 0..earlier {
+      commits[earlier].number < commits[later].number
+    }
+
     invariant every commit in commits { is_listed(commit, run, attempts) }
 
     found = record.decode(run[..end]) catch _ { fail :damaged }
