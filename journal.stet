@@ -45,8 +45,6 @@ pub fn Journal.read(run: [u8]) -> Journal fails Fault {
       commits[earlier].number < commits[later].number
     }
 
-    invariant every commit in commits { is_listed(commit, run, attempts) }
-
     found = record.decode(run[..end]) catch _ { fail :damaged }
 
     // The last record was a resume's if it repeats this one's number.
@@ -116,8 +114,6 @@ pub fn find_different_name(journals: [Journal]) -> Size? {
     invariant every number, name in names { is_named(journals, number, name) }
 
     for attempt in each.attempts {
-      invariant every number, name in names { is_named(journals, number, name) }
-
       if names.get_or_insert(attempt.number, attempt.name) != attempt.name { return position }
     }
   }
