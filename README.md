@@ -194,36 +194,47 @@ bench/load.stet has 512 workers write each of four files on four cores. It then 
 Small reads are quickest through `read_into` with an array, in a scatter or where pieces of one length repeat with no gaps. Elsewhere, as in a grid that doesn't divide evenly, they take two or more times as long, and ten times among millions of irregular pieces. bench/main.stet times other patterns, in a file of as many MiB as its argument says. Its 4 million pieces with irregular sequence numbers take 1.6 s to open.
 
 ## What's proved
-These are about calls that return. Only decoding a run or a record is proved not to panic.
+It's proved that a closed run's index has just what its worker wrote, and that a read gives what the merged index says. **The merging between those is proved only in parts, so it's only tested that each byte you read is from the winning write.**
+
+Three more gaps apply to all the rules below.
+- It's only tested that good runs do open and recover. The proofs say what's true when they do.
+- The rules are about calls that return. Only decoding a run or a commit's record is proved not to panic.
+- No proof limits time, memory or the size of an index.
 
 **Writing**
 - Writing is sequential. A run holds only whole blocks, a written block never changes, and each write's bytes go right after those of the last.
-- A write is refused exactly when it's out of range, and then it changes nothing.
-- If a closed run's index is accepted, it has each piece that was written exactly once, with its offset, length, sequence number and place in the run, and it has no others. That covers every stage from `write` to decoding: frames and their headers, strides, cycles, scatters and their packed gaps, cutting, the second index that closing tries, and joining the indexes of its commits. That it's accepted is only tested.
+- A write is refused exactly when it's outside 0 to 2^56 or its sequence number is negative, and then it changes nothing.
+- Collapsing loses nothing. A closed run's index has each piece that was written exactly once, with its offset, length, sequence number and place in the run, and it has no others. That holds for every pattern, with or without commits.
 
 **Opening**
 - Decoding a run never panics, whatever its bytes, and an index that's accepted points only into that run's data.
-- A file opens only if every run decodes, and has the name that the file tells. A closed run that decodes has the name that its writer was given. So runs with different names never open as one.
-- A file opens only if all its runs have one attempt, and a closed run that decodes has its writer's.
-- The check of the runs' trailers passes only if each worker has exactly one run. That a whole set of runs does open is only tested.
-- Parting a worker's strides and nests into the fill's and the later ones loses and repeats no piece. Each that goes under the others has a lower sequence number than each that stays.
+- A closed run has its writer's name and attempt. Runs that differ in either never open as one file, and the file tells that name.
+- The check for missing and repeated workers passes only if each worker has exactly one run.
+
+**Parts of merging**
 - When two writes are compared, the later sequence number wins, then the higher worker, and then that worker's later write.
-- Reversing or transposing an entry keeps its pieces, and so does putting a stack back together or in file order. So does cutting either into strides, if no piece overlaps the next along any side. Trimming a series that overlaps itself makes up no byte, and drops only those that another of its pieces has with as good a rank.
-- Among single pieces, the one that's chosen for each byte is the best that covers it.
-- Scattered pieces that line up are numbered in the order of who wins, and entering one in its slot leaves the larger number there.
+- Among lone pieces of up to 4 KB, the best one is chosen for each byte. For longer pieces that's only tested.
+- Where scatters line up, the best of their pieces is chosen for each place.
+- Parting a fill from the later writes loses and repeats no piece of a stride, and puts only lower sequence numbers underneath.
+- Putting an entry's pieces in file order loses and repeats none, if none overlaps its neighbors. Where the pieces of one stride do overlap, trimming them makes up no byte, and drops only bytes that lose.
 - Resolving overlaps among strides always ends.
 
-**Committing, recovering and resuming**
+**Committing**
 - A commit is refused exactly when its number is negative or no higher than the last, and then it changes nothing.
-- When a commit returns, all the worker's data is on the device, and the search for the run's last record finds this one. If that's accepted, it has the commit's number, attempt and name, points to the last commit's record, and has each piece since then exactly once. That it's accepted is only tested.
-- That search never takes the record of a whole saved run that's further on in the run, as any among today's data is.
-- A recovered commit is no higher than the ceiling. It's among the commits that were found in every run, with one attempt, and its records in all the runs have one name. The file has the name from the latest attempt that was found. Choosing among the commits that were found gives the highest such one. Following the records to find them is only tested.
-- Recovering's check of names passes exactly when no attempt was found with two. Which position it gives is only tested.
-- Each resumed writer has its worker's number, the new name or else the file's, and its old run's block size and bytes. Its attempt is later than that of any run's last record. If the record that now ends its run is accepted, that has its name.
-- Whatever the name, a resumed writer begins with just the pieces that recovering kept for it. That those are the recovered file's is only tested.
+- When a commit returns, all the worker's data is on the device, and the search for the run's last record finds this commit's. That record has its number, attempt and name, points to the commit before, and has each piece since then exactly once.
+- If you write a whole saved run as data, that search never mistakes its records for the worker's own.
+
+**Recovering and resuming**
+
+These rules start from the commits that were found in each run. It's only tested that the right ones are found, and that the recovered file and the resumed writers have just the writes before the recovered commit.
+- The recovered commit is no higher than the ceiling, and every run has it, from one attempt and under one name. The step that chooses it takes the highest that qualifies.
+- The recovered file has the name from the latest attempt that any run has begun.
+- The check of names passes exactly when no attempt has two. Which position it reports is only tested.
+- Each resumed writer has its worker's number, and goes on from its old run's bytes, with the same block size. Its attempt is later than that of any run's last record.
+- It has the new name, or else the file's, and has saved that in its run. The name has no effect on which pieces it begins with.
 
 **Reading**
-- Every read gives the bytes that the merged index points to, and zeros where it has none. Where the later writes' part of that index has no byte and the fill's part has one, it gives the fill's. That holds for every way of reading: the short cuts for small reads, columns, tiles, several cores, and skipping the zeroing. It leaves out the stretch of a correction that's kept whole.
+- Every read, however small or large, gives the bytes that the merged index points to, and zeros where it has none. A fill shows only where the later writes have no byte. Reading the stretch of a correction that's kept whole is only tested.
 - `read` stops at the file's size, and `read_into` leaves the part of its buffer that it didn't fill as it was. That `read_into` stops there too is only tested.
 
 ## What's checked at run time
