@@ -7,6 +7,12 @@ pub fn cut(run: Run, blocks: Int) -> Run {
   Run.from_bytes(copy run.bytes[..blocks * run.block_size], run.block_size) else panic("whole")
 }
 
+// A bad copy of a run, which lacks some blocks from the first of these on.
+pub fn without_blocks(run: Run, first: Int, count: Int = 1) -> Run {
+  (from, to) = (first * run.block_size, (first + count) * run.block_size)
+  Run.from_bytes(concat([run.bytes[..from], run.bytes[to..]]), run.block_size) else panic("whole")
+}
+
 pub fn save(writer: Writer) -> Run { cut(writer.run(), writer.run().block_count()) }
 
 pub fn flipped(run: Run, at: Int, bit: Int = 0) -> Run {
