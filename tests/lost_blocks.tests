@@ -1,6 +1,7 @@
 // Recovering runs that a bad copy has dropped blocks from.
 
 import manywriters { File, Run, Writer }
+import random
 
 import ./crashed { close_all, save, told, without_blocks }
 
@@ -87,4 +88,49 @@ test "nor is a saved run that was resumed after a loss" {
   writer.write(1, held.bytes, 1)
   writer.write(100_000, "x".repeat(8192), 1)
   expect told(File.recover([save(writer)])) == (0, "a")
+}
+
+// What recovering gives once a run has this many bytes.
+data Point { size: Int, commit: Int, file: List<u8> }
+
+// Each step adds some bytes to the file, and perhaps a copy of the run before them. Returns how
+// many blocks the run had before its last record.
+fn work(edit rng: random.Rng, edit writer: Writer, edit points: List<Point>) -> Int {
+  var blocks = 0
+  for _ in 0..rng.between(2, 6) {
+    var (number, file) = points.last().map(last => (last.commit + 1, last.file)) else (0, [])
+    var bytes = rng.bytes(rng.between(1, 300))
+    if rng.chance(0.2) and writer.run().bytes.size < 20_000 { bytes = writer.run().bytes + bytes }
+    writer.write(file.size, bytes, number)
+    file.extend(bytes)
+    blocks = writer.run().block_count()
+    writer.commit(number)
+    points.push(Point { size: writer.run().bytes.size, commit: number, file })
+  }
+
+  blocks
+}
+
+test "whichever blocks a run loses before a commit, only a ceiling takes it back" (seed: u64) {
+  var rng = random.new(seed), points = List<Point>()
+  var writer = Writer.new(0, 1, [16, 100, 512][rng.below(3)])
+  for _ in 0..4 {
+    blocks = work(edit rng, edit writer, edit points)
+    whole = if rng.chance(0.5) { writer.close() } else { writer.run() }
+    first = rng.below(blocks)
+    count = if rng.chance(0.5) { 1 } else { rng.between(1, blocks - first) }
+    run = without_blocks(whole, first, count)
+    expect File.recover([whole]).commit == points.last()?.commit
+    expect File.recover([run]) fails :damaged_index(0)
+
+    points.retain(point => point.size <= first * run.block_size)
+    last = points.last() else return
+    expect File.recover([run], last.commit + 1) fails :damaged_index(0)
+
+    recovered = File.recover([run], last.commit)
+    expect recovered.commit == last.commit and recovered.file.read(0, 1 << 20) == last.file
+
+    writer = recovered.resume().pop() else panic("there's one")
+    expect File.recover([save(writer)]).commit == last.commit
+  }
 }
