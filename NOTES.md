@@ -30,6 +30,7 @@ None.
 24. If each copy has a name of its own from its first resume on, and I never reuse a name, no mix of runs gives me a file with new writes from two copies.
 25. A new name changes no byte of the file.
 26. Resumed runs have their new name at once, with any ceiling, until a later resume gives them another. Resuming with no name, or with the file's own, saves the bytes that it did before there were new names.
+27. If a run has lost blocks from before a commit whose record is still whole, I'm never taken back to an earlier commit without an error, unless my ceiling asks for that.
 
 ## Other rules
 - The regular patterns are strides, strides of strides, up to 16 strides written in turn, grids in blocks, frames of grids, block-cyclic matrices and trajectories. Uneven sequence numbers aren't regular.
@@ -39,6 +40,7 @@ None.
 - A run has no fixed capacity, and the workers of one file may use different block sizes.
 - A run that has no commit can't be read until its worker closes it, and can't be resumed.
 - Recovering doesn't use a run's closing index, so damage there doesn't stop it. A damaged record of a commit that isn't abandoned does stop it, even above the ceiling.
+- A resume's record shows lost blocks as a commit's does, and so does a record of which only the last 32 bytes are whole. A run that lost blocks from before its first commit is damaged with any ceiling.
 - A resumed writer has the block size that its run was put back with.
 - If a crash leaves a new name in only some runs, they recover under that name, since one run is enough for a resume to count. So a recovered file has the name of the latest attempt that any of its runs has begun.
 - Recovering refuses runs that show two names for one attempt, which no crash can cause. The position is that of the first run that disagrees with one before it.

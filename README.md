@@ -82,6 +82,8 @@ A commit is **shared** if every worker made one of that number in the same attem
 
 Recovering reports the first run that's damaged or has no commit, as `damaged_index` or `no_commit`. It then checks names, as below, and workers as opening does, and last gives `no_shared_commit`.
 
+**A run that has lost blocks from before one of its commits is damaged,** as long as that commit's record is still whole. Put back a good copy of it, and nothing is lost. If you have none, give a ceiling that's no higher than its last commit before the loss. That recovers as usual, and once you've resumed, the run needs no ceiling.
+
 Resuming abandons, for good, every write and commit that came after the recovered one, and their numbers may be used again. That's on the device when it returns. Earlier commits can still be recovered, with a ceiling. A resumed run is unfinished until it's closed again, and opening then gives every write that wasn't abandoned, committed or not. If runs were closed in different attempts, `different_attempt` gives the position of the first whose attempt isn't the first run's, after every other error.
 
 ### Branching a job
@@ -228,6 +230,7 @@ Three more gaps apply to all the rules below.
 
 These rules start from the commits that were found in each run. It's only tested that the right ones are found, and that the recovered file and the resumed writers have just the writes before the recovered commit.
 - The recovered commit is no higher than the ceiling, and every run has it, from one attempt and under one name. The step that chooses it takes the highest that qualifies.
+- Losing any bytes from before the end of a record leaves it earlier than it says. If a run has such a record after its last good one, and not inside a saved run, it only recovers with a ceiling that's no higher than one of the commits that it has kept.
 - The recovered file has the name from the latest attempt that any run has begun.
 - The check of names passes exactly when no attempt has two. Which position it reports is only tested.
 - Each resumed writer has its worker's number, and goes on from its old run's bytes, with the same block size. Its attempt is later than that of any run's last record.
@@ -248,6 +251,7 @@ A bug in any of these would panic, and not give a wrong file.
 - **That the merged index has the winner of each byte, and the file's size.** The steps above are proved, but not the whole. Sweeping through strides, finding their repetitions, trimming every row of an entry alike, sharing scatters among cores, cutting a piece down to the bytes that it wins, taking corrections apart, parting scatters from a fill, weighing strides, scatters and single pieces against each other, and reading a correction that's kept whole are compared with a plain flat buffer, on generated writes.
 - That regular checkpoints, grids, frames of grids, matrices, trajectories, fills and scatters have small indexes, up to 61 million pieces from 512 workers, and what corrections cost. The bounds for fills, corrections, grids, frames of grids and matrices are also tested on drawn shapes. The time to open is only measured.
 - **That a recovered file has just the writes before its commit, that no crash loses a shared commit, and that abandoned writes stay so.** Generated jobs are cut at random blocks and resumed up to six times, and compared with a plain version. What commits cost in blocks and in the index is tested too, and their time is only measured.
+- That a ceiling does take a run back past lost blocks, and that whole saved runs among the data aren't taken for a loss, on jobs that lose blocks at random and resume.
 - **That no mix of runs has new writes from two copies that have names of their own,** on jobs that branch at random. The jobs that crash at random take new names too. That a new name changes no byte that's read, and adds no entry or extent, is compared with a resume that has none.
 - That runs which each of five earlier versions saved still read the same. tests/saved/ has their strides, trajectories, scatters, grids and frames of grids. A writer that never commits still saves the bytes that the sixth did. tests/committed/ has the seventh's runs with commits, which a job that takes no new name still saves.
 - That an unfinished run is refused, even one that holds saved runs of any version, apart from the cases below. So is a header, an index or a name with any bit flipped.
@@ -262,6 +266,11 @@ Each of these gives wrong bytes and no error.
 - **Data that's forged to pass for a commit.** A record says where in its run it is, so whole saved runs never do. It takes a record that lands just where it says, as one from part of a saved run can, with no real commit after it. That may also be reported as damage, until the run is cut back. An earlier version's unfinished run that begins with a committed one recovers as that.
 - **Runs from two copies that were each resumed under the same name.** Attempts are just counted, so both copies may begin the same one, and only names tell them apart. **Give each copy a name of its own at its first resume, and never reuse a name.** No mix of runs then gives a file with new writes from two copies. What's left is that nothing checks that you did: copies that both keep the old name, or take or go back to the same one, can still be mixed, and a later name doesn't protect what they committed before it. A mix of runs that you recover and resume is a new copy too, and needs its own name.
 
-A run that has lost its end looks like one that crashed sooner, and so may one whose last record is damaged. Recovering then gives the exact file of an earlier commit, and tells that. In the same way, a resume is undone if every run loses all that it wrote, and so is its new name. So give a branch its name again whenever you restart it, which does no harm if it has that already.
+A run that has lost its end looks like one that crashed sooner, and so may one whose last record is damaged or lost, even if it was closed. Recovering then gives the exact file of an earlier commit, and tells that. In the same way, a resume is undone if every run loses all that it wrote, and so is its new name. So give a branch its name again whenever you restart it, which does no harm if it has that already.
+
+Lost blocks only show because a record after them is earlier in the run than it says. So these still can't be told apart:
+- **Blocks that are there twice, or any others that were added,** look like a saved run among the data, since the records after them are later than they say. Recovering gives the last commit before them, with no error. That's so if you append all of `writer.run()` to a saved copy each time, and not just its new blocks. **Check the commit that's told before you resume.**
+- **As many blocks added as were lost** leave the later records in place, and are like any other damage there.
+- **Part of a saved run among the data,** after the last commit, may look like a loss. That includes a saved run that has lost blocks itself, and one that was resumed after that, if a crash cut it short. The run is then reported as damaged, and recovers with its last commit as the ceiling.
 
 The layout of a run is at the top of format.stet, and a record's is in record.stet. The last version opens a closed run that has had a new name, but recovering it there may give `damaged_index`. Versions from before commits refuse a run that has any, as unfinished, and their own runs have none. Those from before names refuse all of today's.

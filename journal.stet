@@ -14,11 +14,12 @@ pub data Attempt { number: Size, name: Text }
 
 // `trailer` is the last record's, which says whose run it is, and its latest attempt. The
 // commits are those that it hasn't abandoned. `attempts` has the latest, and then those of the
-// commits, going back.
+// commits, going back. If it `has_lost_blocks`, later records couldn't be used.
 pub type Journal {
   pub readonly trailer: Trailer,
   pub readonly commits: List<Commit>,
   pub readonly attempts: List<Attempt>,
+  has_lost_blocks: Bool,
 }
   claim every later in 0..@commits.size, earlier in 0..later {
     @commits[earlier].number < @commits[later].number
@@ -34,9 +35,18 @@ pub fn Journal.read(run: [u8]) -> Journal fails Fault {
     every commit in result.commits { is_listed(commit, run, result.attempts) }
   }
 
+  claim if succeeds and record.shows_loss(run, record.find_last(run) else 0) {
+    result.has_lost_blocks
+  }
+
   if format.is_closed_with_no_commit(run) { fail :no_commit }
 
-  last_end = record.find_last(run) else fail :no_commit
+  last_end = record.find_last(run) else 0
+  has_lost_blocks = record.has_lost_blocks(run, last_end)
+  if last_end == 0 {
+    fail if has_lost_blocks { Fault.damaged } else { :no_commit }
+  }
+
   trailer = (record.decode(run[..last_end]) catch _ { fail :damaged }).segment.trailer
   var commits = List<Commit>(), attempts = List<Attempt>(), end = last_end
   while end > 0 {
@@ -60,7 +70,12 @@ pub fn Journal.read(run: [u8]) -> Journal fails Fault {
     end = found.previous
   }
 
-  Journal { trailer, commits: commits.reversed(), attempts }
+  Journal { trailer, commits: commits.reversed(), attempts, has_lost_blocks }
+}
+
+// Whether lost blocks may have cost it a commit that's no higher than a ceiling.
+pub fn Journal.may_lack_commit(self, ceiling: Int) -> Bool {
+  @has_lost_blocks and @commits.all(commit => commit.number < ceiling)
 }
 
 spec fn is_listed(commit: Commit, run: [u8], attempts: [Attempt]) -> Bool {

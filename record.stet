@@ -11,7 +11,8 @@
 // Each record has the name that the file had when it was written, which a resume may change.
 //
 // A saved run that's among the data lies at least a header further on than it did, so its records
-// aren't where they say that they are.
+// aren't where they say that they are. They're later than that, and a record that's earlier shows
+// that blocks were lost before it.
 
 must only panic explicitly
 
@@ -128,6 +129,73 @@ pub fn find_last(run: [u8]) -> Size? {
   none
 }
 
+// Returns where the footer that some bytes end with says that it ends, if it's whole.
+fn stated_end(bytes: [u8]) -> u64? {
+  if bytes.size < footer_size or not bytes.ends_with(magic) { return none }
+
+  footer = bytes[bytes.size - footer_size..]
+  is_whole = footer.load_le32(fields_size) == crc.crc32c(0, footer[..fields_size])
+  if is_whole { footer.load_le64(16) } else { none }
+}
+
+// Whether a whole footer ends here, and was written further on.
+spec fn is_early(run: [u8], end: Int) -> Bool {
+  0 <= end <= run.size and stated_end(run[..end]) is some(stated) and stated > end
+}
+
+// Returns where a saved run starts, if one has a record that ends here.
+fn held_start(run: [u8], end: Size) -> Size? {
+  require end <= run.size
+
+  stated = try Size.of(try stated_end(run[..end]))
+  start = try Size.of(end - stated)
+  if run[start..end].starts_with(format.header) { start } else { none }
+}
+
+// Whether a place is inside a saved run that starts after `from`.
+spec fn is_held(run: [u8], from: Int, place: Int) -> Bool {
+  any end in max(place, 0)..=run.size {
+    held_start(run, end) is some(start) and from <= start < place
+  }
+}
+
+// Whether blocks were lost from before a record that comes after `from`.
+pub spec fn shows_loss(run: [u8], from: Int) -> Bool {
+  any end in from + 1..=run.size { is_early(run, end) and not is_held(run, from, end) }
+}
+
+// Looks for a record after `from` that's earlier than it says. A saved run that was resumed after a
+// loss has such records too, so those among the data are passed over.
+pub fn has_lost_blocks(run: [u8], from: Size) -> Bool {
+  require from <= run.size
+  claim if shows_loss(run, from) { result }
+  claim if result {
+    any end in from + 1..=run.size { is_early(run, end) }
+  }
+
+  var limit = run.size
+  while run[from..limit].find_last(magic[magic.size - 1]) is some(last) {
+    decreases limit
+    invariant from <= limit <= run.size
+      and every end in limit + 1..=run.size { not is_early(run, end) or is_held(run, from, end) }
+
+    end = from + last + 1
+    if stated_end(run[..end]) is some(stated) and stated > end { return true }
+    limit = if held_start(run, end) is some(start) and start >= from { start } else { end - 1 }
+  }
+
+  false
+}
+
+// Whichever bytes a run loses from before a whole footer, that footer is then early.
+pub proof fn losses_make_footers_early(run: [u8], kept: [u8]) {
+  require is_sealed(run) and stated_end(run) is not none
+  require footer_size <= kept.size < run.size
+  require kept[kept.size - footer_size..] == run[run.size - footer_size..]
+
+  claim is_early(kept, kept.size)
+}
+
 // Reads the record that a run ends with.
 pub fn decode(run: [u8]) -> Record fails Fault {
   claim never panics
@@ -142,11 +210,9 @@ pub fn decode(run: [u8]) -> Record fails Fault {
     }
   }
 
-  if not is_sealed(run) { fail :damaged }
+  if not is_sealed(run) or stated_end(run) is none { fail :damaged }
 
   (body, footer) = (run[..run.size - footer_size], run[run.size - footer_size..])
-  if footer.load_le32(fields_size) != crc.crc32c(0, footer[..fields_size]) { fail :damaged }
-
   number = Number.of(footer.load_le64(0)) else fail :damaged
   previous = Size.of(footer.load_le64(8)) else fail :damaged
   segment = format.decode(body, is_segment: true)

@@ -16,6 +16,9 @@ pub unique type Recovered {
 // Takes every worker's run, in any order, closed or not. It gives the file as of the highest commit
 // that they all made in one attempt, and that's no higher than the ceiling. The file has the name
 // that it had in the latest attempt that any of them has begun.
+//
+// A run that has lost blocks from before a commit is damaged, unless the ceiling is no higher than
+// its last commit before them.
 pub fn File.recover(take runs: List<Run>, ceiling: Int = Int.max_value()) -> Recovered
     fails OpenError {
   // Every run has the commit that's told, from one attempt, in which they all had one name.
@@ -39,7 +42,17 @@ pub fn File.recover(take runs: List<Run>, ceiling: Int = Int.max_value()) -> Rec
     }
   }
 
-  var journals = read_journals(runs)
+  // Only a ceiling goes back past lost blocks.
+  claim if succeeds {
+    every run in old runs {
+      if record.shows_loss(run.bytes, record.find_last(run.bytes) else 0) {
+        Journal.read(run.bytes) returns found
+          and any kept in found.commits { ceiling <= kept.number }
+      }
+    }
+  }
+
+  var journals = read_journals(runs, ceiling)
   trailers = journals.map(each => each.trailer)
   if journal.find_different_name(journals) is some(position) { fail :different_name(position) }
 
@@ -134,10 +147,12 @@ fn read_journal(run: Run) -> Decoded<Journal, journal.Fault> {
   :accepted(Journal.read(run.bytes) catch fault { return :refused(fault) })
 }
 
-fn read_journals(runs: [Run]) -> List<Journal> fails OpenError {
+fn read_journals(runs: [Run], ceiling: Int) -> List<Journal> fails OpenError {
   claim if succeeds {
     result.size == runs.size and every position, run in runs {
-      Journal.read(run.bytes) returns found and found == result[position]
+      Journal.read(run.bytes) returns found
+        and found == result[position]
+        and not found.may_lack_commit(ceiling)
     }
   }
 
@@ -145,10 +160,12 @@ fn read_journals(runs: [Run]) -> List<Journal> fails OpenError {
   spec all = decoded
   var journals = List<Journal>()
   for position, each in take decoded {
-    invariant journals.size == position
-      and every at, found in journals { all[at] == :accepted(found) }
+    invariant journals.size == position and every at, found in journals {
+      all[at] == :accepted(found) and not found.may_lack_commit(ceiling)
+    }
 
     match take each {
+      :accepted(found) if found.may_lack_commit(ceiling) => fail :damaged_index(position)
       :accepted(found) => journals.push(found)
       :refused(:damaged) => fail :damaged_index(position)
       :refused(:no_commit) => fail :no_commit(position)
