@@ -144,3 +144,30 @@ test "a flipped bit in what resuming wrote never gives another name" {
     expect recovered.file.name == "hot"
   }
 }
+
+// Three workers of "md" each write a byte, and commit 0.
+fn three_runs() -> List<Run> {
+  List.filled_by(3, worker => {
+    var writer = Writer.new(worker, 3, name: "md")
+    writer.write(worker, "a", 0)
+    writer.commit(0)
+    save(writer)
+  })
+}
+
+fn resumed(take runs: List<Run>, name: Str) -> List<Run> {
+  File.recover(runs).resume(name).map(save)
+}
+
+test "a stranger between two runs of one branch doesn't get those two blamed" {
+  (hot, cold) = (resumed(three_runs(), "hot"), resumed(three_runs(), "cold"))
+  latest = resumed(hot, "hot")
+  expect_recovers([latest[0], hot[1], hot[2]], "hot", 0, "aaa")
+
+  _ = File.recover([latest[0], cold[1], hot[2]]) catch error {
+    expect error == :different_name(2) and not "{error}".contains("runs 0 and 2")
+    return
+  }
+
+  panic("two branches were recovered together")
+}
