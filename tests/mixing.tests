@@ -1,7 +1,7 @@
 // Jobs that branch at random, and mixes of all the runs that they ever had. In each step, every
 // worker writes one byte, which says which job it is. So a step's bytes differ only in a bad mix.
 
-import manywriters { File, Run, Writer }
+import manywriters { File, OpenError, Run, Writer }
 import random
 
 import ./crashed { close_all, cut }
@@ -59,5 +59,37 @@ test "no mix of runs has new writes from two copies, if each has a name of its o
     runs = any_mix(edit rng, sets)
     expect is_unmixed(File.open(runs)) catch _ { true }
     expect is_unmixed(File.recover(runs).file) catch _ { true }
+  }
+}
+
+fn error_of(take runs: List<Run>, is_opening: Bool) -> OpenError? {
+  _ = (if is_opening { File.open(runs) } else { File.recover(runs).file }) catch error {
+    return error
+  }
+
+  none
+}
+
+test "an error never says that two runs' names differ when they agree" (seed: u64) {
+  var rng = random.new(seed)
+  first = List.filled_by(workers, worker => Writer.new(worker, workers, 64, "md"))
+  var sets: List<List<Run>> = [work(edit rng, first, 0, 1)]
+  for _ in 0..8 {
+    name = ["md", "hot", "cold"][rng.below(3)]
+    sets.push(close_all(File.recover(sets[rng.below(sets.size)]).resume(name)))
+  }
+
+  for _ in 0..50 {
+    runs = List.filled_by(workers, worker => sets[rng.below(sets.size)][worker])
+    is_opening = rng.chance(0.2)
+    error = error_of(runs, is_opening) else continue
+    :different_name(position) = error else continue
+
+    // It has to be true of the two runs that it names, or else of this one and an earlier one.
+    named = "{error}".words().filter_map(word => word.to_int())
+    others = if named.size > 1 { named } else { List.filled_by(position, at => at) }
+    expect named.has(position) and others.any(other => {
+      error_of([runs[other], runs[position]], is_opening) == :different_name(1)
+    })
   }
 }
