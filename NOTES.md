@@ -31,6 +31,7 @@ None.
 25. A new name changes no byte of the file.
 26. Resumed runs have their new name at once, with any ceiling, until a later resume gives them another. Resuming with no name, or with the file's own, saves the bytes that it did before there were new names.
 27. If a run has lost blocks from before a commit whose record is still whole, I'm never taken back to an earlier commit without an error, unless my ceiling asks for that.
+28. An error never says that two runs differ when they agree.
 
 ## Other rules
 - The regular patterns are strides, strides of strides, up to 16 strides written in turn, grids in blocks, frames of grids, block-cyclic matrices and trajectories. Uneven sequence numbers aren't regular.

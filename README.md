@@ -115,14 +115,14 @@ fn main() {
   Console.print("{file.name}: {file.read(0, 99).utf8_lossy()}")  // md at 350 K: eeHH
 
   _ = File.open([hot[0], cold[1]]) catch error {
-    Console.print("{error}")  // runs 0 and 1 are of files with different names
+    Console.print("{error}")  // run 1 and an earlier run disagree on the file's name
   }
 }
 ```
 
 The new name is any text, even the empty one, and is on the device when `resume` returns. Opening and recovering then tell it, with any ceiling, and later resumes keep it unless they're given another. It changes no byte of the file. Runs that the last version saved with commits can be branched too.
 
-A crash may leave the new name in only some of the runs. They still recover, and have the new name. So recovering doesn't ask for one name, as opening does, but for **one name in each attempt** that the runs show: their first, their latest, and those of the commits that they've kept. `different_name` gives the position of the first run that disagrees with one before it. A mix of two branches either gets that error, or recovers at a commit from before they parted, under the name of the later attempt.
+A crash may leave the new name in only some of the runs. They still recover, and have the new name. So recovering doesn't ask for one name, as opening does, but for **one name in each attempt** that the runs show: their first, their latest, and those of the commits that they've kept. `different_name` gives the position of the first run that disagrees with one before it. Either of those two may be the stranger, and the other needn't be run 0. A mix of two branches either gets that error, or recovers at a commit from before they parted, under the name of the later attempt.
 
 ### What commits cost
 - **Blocks.** A commit adds a record, and fills up its last block. The record has 97 bytes, the name, an index of just the writes since the last commit, and up to 27 spare bytes for each of that index's first 16 entries. So a frame of 2,400 bytes and its commit take five blocks of 512, or one of 4,096. A resume adds two records, and abandoned writes keep their blocks.

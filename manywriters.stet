@@ -244,7 +244,7 @@ OpenError is Shown {
     match self {
       :unfinished_run(position) => "run {position} wasn't closed, or has lost its end"
       :damaged_index(position) => "the index of run {position} is damaged"
-      :different_name(position) => "runs 0 and {position} are of files with different names"
+      :different_name(position) => "run {position} and an earlier run disagree on the file's name"
       :different_worker_count(position) => "runs 0 and {position} disagree on the number of workers"
       :repeated_worker(worker) => "worker {worker} has more than one run"
       :missing_worker(worker) => "the run of worker {worker} is missing"

@@ -63,7 +63,7 @@ test "a scatter with any byte forged under a right checksum is refused or safe t
 test "errors say what's wrong, and with which run" {
   expect "{WriteError.negative_sequence(-3)}" == "the sequence number -3 is negative"
   expect "{OpenError.missing_worker(7)}" == "the run of worker 7 is missing"
-  expect "{OpenError.different_name(2)}" == "runs 0 and 2 are of files with different names"
+  expect "{OpenError.different_name(2)}" == "run 2 and an earlier run disagree on the file's name"
   expect "{OpenError.different_attempt(2)}" == "runs 0 and 2 were closed in different attempts"
   expect "{OpenError.no_commit(3)}" == "run 3 has no commit"
 }
