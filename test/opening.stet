@@ -1,0 +1,81 @@
+// Layouts of real size that have to open quickly. Every byte is read back.
+
+import manywriters { File, Run, Writer }
+import parallel
+import random
+
+const workers = 512
+
+fn open_within(limit: Duration, name: Str, take runs: List<Run>) -> File {
+  start = Clock.monotonic()
+  file = File.open(runs)
+  took = Clock.monotonic() - start
+  Console.print("{name}: {took}, {file.index_size}")
+  if took > limit { panic("{name} took {took} to open") }
+  file
+}
+
+// Checks a file of atoms, all of whose bytes are alike.
+fn check_atoms(file: File, atoms: Int, atom_size: Int, byte_of: fn(Int) -> u8) {
+  if file.size() != atoms * atom_size { panic("the file has {file.size()} bytes") }
+
+  for first in 0..atoms by 100_003 {
+    for at, atom in file.read(first * atom_size, 100_003 * atom_size).chunks(atom_size) {
+      expected = byte_of(first + at)
+      if atom.any(byte => byte != expected) { panic("atom {first + at} is wrong") }
+    }
+  }
+}
+
+fn correct(edit writer: Writer, atom: Int, atom_size: Int, sequence: Int) {
+  (bytes, length) = ([u8(255); 8], atom_size / 3)
+  for axis in 0..3 {
+    writer.write(atom * atom_size + axis * length, bytes[..length], sequence)
+  }
+}
+
+// Each worker writes its atoms as one piece in each of 10 frames. Some are then corrected as x, y
+// and z, from one of the frames on.
+fn check_corrected_frames(own: Int, corrections: Int) {
+  atoms = workers * own
+  corrected = List.filled_by(corrections, k => (7919 * k * k % atoms, k % 10))
+  runs = parallel.filled_by(workers, worker => {
+    var writer = Writer.new(worker, workers)
+    for frame in 0..10 {
+      writer.write(12 * (frame * atoms + worker * own), List.filled(12 * own, u8(frame + 1)), frame)
+    }
+
+    for (atom, first) in corrected.filter(each => each.0 / own == worker) {
+      for frame in first..10 { correct(edit writer, frame * atoms + atom, 12, 10) }
+    }
+
+    writer.close()
+  })
+
+  var since = List.filled(atoms, u8(10))
+  for (atom, first) in corrected { since[atom] = min(since[atom], u8(first)) }
+  check_atoms(open_within(2s, "corrected frames", runs), 10 * atoms, 12, at => {
+    if at / atoms >= since[at % atoms] { 255 } else { u8(at / atoms + 1) }
+  })
+}
+
+// The same in one frame, which doesn't divide evenly.
+fn check_corrected_frame(atoms: Int, corrections: Int) {
+  var rng = random.new(1), expected = List.filled(atoms, u8(1))
+  corrected = List.filled_by(corrections, _ => rng.below(atoms))
+  runs = parallel.filled_by(workers, worker => {
+    var writer = Writer.new(worker, workers)
+    (from, to) = (atoms * worker / workers, atoms * (worker + 1) / workers)
+    writer.write(24 * from, List.filled(24 * (to - from), u8(1)), 1)
+    for at in worker..corrections by workers { correct(edit writer, corrected[at], 24, 2) }
+    writer.close()
+  })
+
+  for atom in corrected { expected[atom] = 255 }
+  check_atoms(open_within(3s, "corrected frame", runs), atoms, 24, atom => expected[atom])
+}
+
+fn main() {
+  check_corrected_frames(16_000, 6000)
+  check_corrected_frame(44_000_000, 400_000)
+}
