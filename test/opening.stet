@@ -75,7 +75,31 @@ fn check_corrected_frame(atoms: Int, corrections: Int) {
   check_atoms(open_within(3s, "corrected frame", runs), atoms, 24, atom => expected[atom])
 }
 
+// Each worker has a block of 2^top + 1 cells, and writes it at strides of 1, 2, 4 and so on.
+fn check_levels(owners: Int, top: Int, is_coarse_first: Bool, limit: Duration) {
+  cells = (1 << top) + 1
+  runs = parallel.filled_by(owners, worker => {
+    var writer = Writer.new(worker, owners)
+    for pass in 0..=top {
+      for cell in 0..cells by 1 << (if is_coarse_first { top - pass } else { pass }) {
+        writer.write(8 * (worker * cells + cell), [u8(pass + 1); 8], pass)
+      }
+    }
+
+    writer.close()
+  })
+
+  check_atoms(open_within(limit, "{owners} x {top} levels", runs), owners * cells, 8, at => {
+    u8(1 + if is_coarse_first { top } else { min(u64(at % cells).trailing_zeros(), top) })
+  })
+}
+
 fn main() {
   check_corrected_frames(16_000, 6000)
   check_corrected_frame(44_000_000, 400_000)
+  for is_coarse_first in [true, false] {
+    check_levels(1, 22, is_coarse_first, 4s)
+    check_levels(workers, 13, is_coarse_first, 4s)
+    check_levels(workers, 16, is_coarse_first, 30s)
+  }
 }
