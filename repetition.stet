@@ -42,9 +42,10 @@ pub fn resolve(
     worthwhile = 2 * sweep.active.size + min_worthwhile
     misses += 1
     if find(sweep, to) is some(found) {
-      if found.piece_count() >= worthwhile {
+      saved = sweep.pieces_until(found.end)
+      if saved >= worthwhile {
         misses = 0
-      } else if found.periods() >= min_stride_count and found.piece_count() >= sweep.active.size {
+      } else if found.periods() >= min_stride_count and saved >= sweep.active.size {
         // The rows of a thin block are few, but a regular file may have nothing else. They pay for
         // this search and one more, such as for a short piece after them.
         misses = max(misses - 2, 0)
@@ -72,16 +73,6 @@ pub fn resolve(
 
 fn flush(edit spans: List<Span>, emit: fn(Stretch)) {
   if not spans.is_empty() { emit(:once(replace(edit spans, []))) }
-}
-
-// About how many pieces the repetition saves resolving.
-fn Repetition.piece_count(self) -> Int {
-  in_a_period = @first.sum(stretch => match stretch {
-    :once(spans) => Int(spans.size)
-    :repeated(inner) => inner.piece_count()
-  })
-
-  in_a_period * @periods()
 }
 
 // How many whole periods it has.

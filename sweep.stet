@@ -72,12 +72,26 @@ pub fn Sweep.repeats_until(self, period: Int, limit: Int) -> Int? {
   if end - @position > period { end } else { none }
 }
 
+// Returns the numbers of the strides that haven't ended, and start before an offset.
+fn Sweep.started_before(self, offset: Int) -> List<Size> {
+  started = @strides.partition_point(stride => stride.start() < offset)
+  @active + List.filled_by(max(started - @upcoming, 0), at => @upcoming + at)
+}
+
+// How many pieces end between the position and a later offset.
+pub fn Sweep.pieces_until(self, end: Int) -> Int {
+  @started_before(end).sum(at => {
+    stride = @strides[at]
+    passed = if end < stride.end() { stride.index_from(end) } else { stride.piece_count() }
+    passed - stride.index_from(@position)
+  })
+}
+
 // Returns the strides cut down to a range that's at or after the position, and the number that each
 // has here. Those that start before the range come first, and the rest are in order.
 pub fn Sweep.strides_within(self, from: Int, to: Int) -> (List<Stride>, List<Size>) {
-  started = @strides.partition_point(stride => stride.start() < to)
   var found = List<(Stride, Size)>()
-  for origin in @active + List.filled_by(max(started - @upcoming, 0), at => @upcoming + at) {
+  for origin in @started_before(to) {
     var stride = @strides[origin].within(from, to) else continue
     stride.number = @strides[origin].number
     found.push((stride, origin))
