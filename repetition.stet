@@ -96,6 +96,10 @@ fn find(sweep: Sweep, limit: Int) -> Repetition? {
   offset = sweep.position
   first = winners(sweep, offset, period)
 
+  // Checking the later periods takes as long again for each, and so would triple the time for each
+  // level of repetitions inside them.
+  if sweep.has_fixed_order(end) { return Repetition { offset, end, period, first } }
+
   // Pieces that overlap can still change places, if their sequence numbers rise at different rates.
   // But each part of a rank is linear in the period's number, so a stride that wins a byte in two
   // periods also wins it in all those between them.

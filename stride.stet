@@ -237,14 +237,45 @@ pub spec fn Stride.size(self) -> Int { @layers * @nest.size() }
 fn Stride.layer_size(self) -> Int { @nest.starts.count * @nest.count }
 
 // The latest sequence number of any of its pieces.
-pub fn Stride.newest(self) -> Int {
-  (top, bottom) = (@nest.row(0), @nest.row(@nest.starts.count - 1))
-  in_first_layer = max(
-    max(top.first.sequence, top.last().sequence),
-    max(bottom.first.sequence, bottom.last().sequence),
-  )
+pub fn Stride.newest(self) -> Int { @rank_range().1.sequence }
 
-  in_first_layer + max((@layers - 1) * @between_layers.sequence, 0)
+// Returns the lowest and the highest rank that any of its pieces can have.
+pub fn Stride.rank_range(self) -> (Rank, Rank) {
+  claim every layer in 0..@layers, row in 0..@nest.starts.count, at in 0..@nest.count {
+    is_between(
+      point(@nest.starts.first)
+        .moved(@between_layers, layer)
+        .moved(@nest.starts.step, row)
+        .moved(@nest.step, at),
+      result,
+    )
+  }
+
+  first = Rank.of(@worker, @nest.starts.first)
+  in_a_row = widened((first, first), @nest.step, @nest.count)
+  widened(widened(in_a_row, @nest.starts.step, @nest.starts.count), @between_layers, @layers)
+}
+
+spec fn is_between(given: Point, range: (Rank, Rank)) -> Bool {
+  range.0.sequence <= given.sequence <= range.1.sequence
+    and range.0.address <= given.address <= range.1.address
+}
+
+// Takes the range of some pieces' ranks, and returns that of several copies, a step apart.
+fn widened(range: (Rank, Rank), step: Step, count: Length) -> (Rank, Rank) {
+  claim every index in 0..count {
+    every given: Point {
+      not is_between(given, range) or is_between(given.moved(step, index), result)
+    }
+  }
+
+  (sequence, address) = ((count - 1) * step.sequence, (count - 1) * step.address)
+  var (low, high) = range
+  low.sequence += min(sequence, 0)
+  low.address += min(address, 0)
+  high.sequence += max(sequence, 0)
+  high.address += max(address, 0)
+  (low, high)
 }
 
 // Returns the piece at an index, which counts up the file from 0.

@@ -87,6 +87,14 @@ pub fn Sweep.pieces_until(self, end: Int) -> Int {
   })
 }
 
+// Whether the strides up to an offset have an order, in which each beats all those before it with
+// every piece.
+pub fn Sweep.has_fixed_order(self, end: Int) -> Bool {
+  var ranges = @started_before(end).map(at => @strides[at].rank_range())
+  ranges.sort_with((a, b) => b.0.beats(a.0))
+  every at in 1..ranges.size { ranges[at].0.beats(ranges[at - 1].1) }
+}
+
 // Returns the strides cut down to a range that's at or after the position, and the number that each
 // has here. Those that start before the range come first, and the rest are in order.
 pub fn Sweep.strides_within(self, from: Int, to: Int) -> (List<Stride>, List<Size>) {

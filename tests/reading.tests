@@ -127,6 +127,28 @@ test "overlapping strides read back as the plain version says" (seed: u64) {
   _ = expect_same_as_plain(writes, 3, seed)
 }
 
+// Each level's sequence numbers may be its own, tie with another's or cross them.
+test "strides of many levels read back as the plain version says" (seed: u64) {
+  var rng = random.new(seed), writes = List<Write>()
+  (base, cells, most_rate) = (rng.between(2, 3), rng.between(20, 1100), rng.below(2))
+  for level in 0..rng.between(2, 10) {
+    (worker, sequence, rate) =
+      (rng.below(2), 2000 + rng.below(6), rng.between(-most_rate, most_rate))
+    (length, shift) = (if rng.chance(0.8) { 2 } else { 3 }, rng.below(2) * rng.below(cells))
+    for cell in 0..cells by base.pow(level) {
+      bytes = rng.bytes(length)
+      writes.push(Write {
+        worker,
+        offset: 2 * cell,
+        bytes,
+        sequence: sequence + rate * (cell - shift),
+      })
+    }
+  }
+
+  _ = expect_same_as_plain(writes, 2, seed)
+}
+
 test "overlapping strides of strides read back as the plain version says" (seed: u64) {
   var rng = random.new(seed), writes = List<Write>()
   for _ in 0..rng.between(1, 3) {
