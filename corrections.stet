@@ -3,6 +3,7 @@
 // Each is a stride, and one that's left among the others cuts their repetition in two. That takes
 // an extent for each of them, where laying it over them takes one for each of its own pieces.
 
+import ./effort { Effort }
 import ./entry
 import ./layer { Layer }
 import ./strays { Stray }
@@ -31,11 +32,12 @@ pub fn take_out(
   edit singles: List<Stray>,
   workers: Size,
   context: Context,
+  edit effort: Effort,
 ) {
   longest = strides.map(each => each.piece_count()).max() else return
   worth = min(max(workers, min_worth), max(longest, context.longest) / min_ratio)
   fewest = if context.is_fill { 1 } else { min_cuts }
-  cuts = find_cuts(strides, worth, fewest)
+  cuts = find_cuts(strides, worth, fewest, edit effort)
   if cuts.size < fewest { return }
 
   taken = Set.of(cuts.join([]))
@@ -57,7 +59,7 @@ pub fn take_out(
 // Returns the positions of the short strides that start in each period of the long ones, unless
 // they have more than `worth` pieces between them. Then they're cheaper as they are, as when every
 // worker writes its part of a frame again.
-fn find_cuts(strides: [Stride], worth: Int, fewest: Int) -> List<List<Int>> {
+fn find_cuts(strides: [Stride], worth: Int, fewest: Int, edit effort: Effort) -> List<List<Int>> {
   short = List.filled_by(strides.size, at => at).filter(at => strides[at].piece_count() <= worth)
   if short.size < fewest { return [] }
 
@@ -66,7 +68,7 @@ fn find_cuts(strides: [Stride], worth: Int, fewest: Int) -> List<List<Int>> {
   if not starts.any(at => long.any(each => each.within(at, at + 1) is not none)) { return [] }
 
   long.sort_by_int(each => each.start())
-  under = Layer.of_winners(long, entry.max_size, _ => true)
+  under = Layer.try_winners(long, entry.max_size, _ => true, edit effort) else return []
   var by_period = Map<Int, List<Int>>()
   for at in short {
     period = first_period(strides[at], under) else continue

@@ -3,6 +3,7 @@
 
 part copying, regularity, soundness, proofs/copying, proofs/regularity
 
+import ./effort { Effort, Spent }
 import ./entry { Piece }
 import ./location { Location, shown }
 import ./repetition { Repetition, Stretch }
@@ -49,14 +50,33 @@ pub type Layer {
 
 pub fn Layer.new() -> Layer { Layer {} }
 
-// Returns the bytes that the wanted strides win. The strides have to be sorted by their starts.
-pub fn Layer.of_winners(strides: [Stride], size: Size, is_wanted: fn(Stride) -> Bool) -> Layer {
+// Returns the bytes that the strides win. They have to be sorted by their starts.
+pub fn Layer.of_winners(strides: [Stride], size: Size, edit effort: Effort) -> Layer {
   var layer = Layer {}, regions = List<Region>()
-  repetition.resolve(strides, 0, size, is_wanted, stretch => {
+  repetition.resolve_all(strides, size, edit effort, stretch => {
     claim terminates
 
     layer.add(edit regions, strides, stretch)
   })
+
+  layer.with_regions(regions)
+}
+
+// The same for just the wanted strides, but this gives up if the effort is spent.
+pub fn Layer.try_winners(
+  strides: [Stride],
+  size: Size,
+  is_wanted: fn(Stride) -> Bool,
+  edit effort: Effort,
+) -> Layer? {
+  var layer = Layer {}, regions = List<Region>()
+  repetition.resolve(strides, 0, size, is_wanted, edit effort, stretch => {
+    claim terminates
+
+    layer.add(edit regions, strides, stretch)
+  }) catch Spent {
+    return none
+  }
 
   layer.with_regions(regions)
 }

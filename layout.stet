@@ -4,6 +4,7 @@
 import ./corrections { Context }
 import ./device { Run }
 import ./disputes { Disputes }
+import ./effort { Effort }
 import ./format { Index }
 import ./lattice { Lattice }
 import ./layer { Layer }
@@ -68,6 +69,7 @@ spec fn Layout.is_safe(self, offset: Int, found: Location?) -> Bool {
 pub fn Layout.merge(
   take indexes: List<Index>,
   runs: [Run],
+  edit effort: Effort,
   context: Context = Context {},
 ) -> Layout {
   claim result.is_sound()
@@ -89,7 +91,7 @@ pub fn Layout.merge(
 
   corrections.part_pairs(edit regular)
   for at, edit each in regular { each.number = at + 1 }
-  corrections.take_out(edit regular, edit singles, workers, context)
+  corrections.take_out(edit regular, edit singles, workers, context, edit effort)
   rosters = roster.merge(scatters, runs, edit singles)
   var longest_stray = longest_step(regular, rosters)
   sort_out(edit regular, edit singles, longest_stray)
@@ -97,9 +99,9 @@ pub fn Layout.merge(
   for each in regular { size = max(size, each.end()) }
   for each in singles { size = max(size, each.end()) }
 
-  var base = Layer.of_winners(regular, size, _ => true)
-  if without_long_pieces(base, regular, size, allowance) is some(smaller) {
-    (base, longest_stray) = (smaller, size)
+  (base, has_long_pieces) = base_of(regular, size, allowance, edit effort)
+  if not has_long_pieces {
+    longest_stray = size
     sort_out(edit regular, edit singles, longest_stray)
   }
 
@@ -107,7 +109,7 @@ pub fn Layout.merge(
   newest = regular.map(each => each.newest()).max() else -1
   layout.clear_beaten_slots(regular, newest, edit singles)
   undecided = layout.add_patches(regular, newest, singles)
-  layout.add_undecided(regular, undecided, longest_stray, allowance)
+  layout.add_undecided(regular, undecided, longest_stray, allowance, edit effort)
   if layout.disputes.strays.is_empty() { layout.base.forget_owners() }
   layout.add_short_cuts()
   layout
@@ -125,13 +127,17 @@ fn longest_step(regular: [Stride], rosters: [Roster]) -> Int {
   longest
 }
 
-// Returns the base without its single pieces, if those cost it more than their allowance each.
-fn without_long_pieces(base: Layer, regular: [Stride], size: Size, allowance: Int) -> Layer? {
+// Returns the base, and whether it has all the single pieces. It has none of them if they'd cost
+// more than their allowance each, or the rest of the effort.
+fn base_of(regular: [Stride], size: Size, allowance: Int, edit effort: Effort) -> (Layer, Bool) {
   pieces = regular.count(each => each.piece_count() == 1)
-  if pieces == 0 or base.extent_count() / pieces <= allowance { return none }
+  if pieces == 0 { return (Layer.of_winners(regular, size, edit effort), true) }
 
-  rest = Layer.of_winners(regular.filter(each => each.piece_count() > 1), size, _ => true)
-  if (base.extent_count() - rest.extent_count()) / pieces > allowance { rest } else { none }
+  // These go first, so that a correction can't leave too little effort for the frames under it.
+  rest = Layer.of_winners(regular.filter(each => each.piece_count() > 1), size, edit effort)
+  whole = Layer.try_winners(regular, size, _ => true, edit effort) else return (rest, false)
+  is_dear = (whole.extent_count() - rest.extent_count()) / pieces > allowance
+  if is_dear { (rest, false) } else { (whole, true) }
 }
 
 // Leaves the single pieces up to the longest in `singles`, and all the rest in `regular`, in order.
@@ -193,25 +199,27 @@ fn Layout.add_patches(
 }
 
 // Shares out the bytes of some stray writes with the base, unless that takes more than their
-// allowance of extents. No single piece of the base is as short as `longest`.
+// allowance of extents, or the rest of the effort. No single piece of the base is as short as
+// `longest`.
 fn Layout.add_undecided(
   edit self,
   take regular: List<Stride>,
   take undecided: List<Stray>,
   longest: Int,
   allowance: Int,
+  edit effort: Effort,
 ) {
   if undecided.is_empty() { return }
 
   var strides = regular + undecided.map(each => Stride.single(each.worker, each.piece))
   strides.sort_by_int(each => each.start())
-  var contested = Layer.of_winners(strides, @size, each => is_stray(each, longest))
-  contested.forget_owners()
+  found = Layer.try_winners(strides, @size, each => is_stray(each, longest), edit effort)
 
   // The small ones share an allowance, since a trajectory's own overlaps may leave a few.
   shares = max(undecided.count(each => each.piece.length > small_piece), 1)
-  if (contested.extent_count() - undecided.size) / shares <= allowance {
-    @contested = contested
+  if take found is some(won) and (won.extent_count() - undecided.size) / shares <= allowance {
+    @contested = won
+    @contested.forget_owners()
   } else {
     @disputes = Disputes { strays: undecided, rivals: regular }
   }

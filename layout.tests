@@ -2,6 +2,11 @@ import ./entry { Entry, Piece, Step }
 import ./format { Trailer }
 import ./nest { Nest }
 
+fn merged(take indexes: List<Index>) -> Layout {
+  var allowed = Effort.new(indexes)
+  Layout.merge(indexes, [], edit allowed)
+}
+
 // Two workers take turns with pieces of 8 bytes, in three rows.
 fn layout_of(piece_step: Int, row_step: Int) -> Layout {
   indexes = List.filled_by(2, worker => {
@@ -12,7 +17,7 @@ fn layout_of(piece_step: Int, row_step: Int) -> Layout {
     Index { trailer, nests: [nest], scatters: [] }
   })
 
-  Layout.merge(indexes, [])
+  merged(indexes)
 }
 
 test "rows that are filled evenly have a lattice, unless they're too far apart for its numbers" {
@@ -31,7 +36,7 @@ test "a checkpoint of any size has an extent for each worker, and a lattice if i
     Index { trailer, nests: [nest], scatters: [] }
   })
 
-  layout = Layout.merge(indexes, [])
+  layout = merged(indexes)
   expect layout.size == 16 * count and layout.extent_count() == 2
   expect layout.lattice.cells.size == if count < 1 << 31 { 2 } else { 0 }
 }

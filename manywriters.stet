@@ -10,6 +10,7 @@ part recovering
 
 import parallel
 import ./device { Stream }
+import ./effort { Effort }
 import ./entry { Piece }
 import ./format { Encoder, Index, Trailer }
 import ./history { History }
@@ -307,7 +308,8 @@ fn File.merge(take name: Text, take runs: List<Run>, take indexes: List<Index>) 
 
   entries = indexes.sum(index => index.nests.size + index.scatters.size)
   bytes = indexes.sum(index => index.trailer.index_size)
-  merged = Strata.merge(indexes, runs)
+  var allowed = Effort.new(indexes)
+  merged = Strata.merge(indexes, runs, edit allowed)
   index_size = IndexSize { entries, bytes, extents: merged.extent_count() }
   File { name, runs, strata: merged, index_size }
 }

@@ -3,6 +3,7 @@
 // a frame holds atoms.
 
 import ./collapser { min_stride_count }
+import ./effort { Effort, Spent }
 import ./stride { Stride }
 import ./sweep { Span, Sweep }
 
@@ -13,10 +14,65 @@ const min_worthwhile = 64
 // several if the parts overlap, and two such frames are searched as one.
 const max_misses = 128
 
+// What a search costs, and what cutting out a period does, for each stride. With few strides,
+// either costs as much as a few more would.
+const search_steps = 4
+const cutting_steps = 10
+const overhead = 4
+
+// With no searches between them, pieces are resolved in batches of at least this many.
+const min_batch = 1024
+
 pub type Stretch = once(List<Span>) | repeated(Repetition)
 
 // `first` holds the winners of the first period. The last period may be cut short by the end.
 pub data Repetition { offset: Int, end: Int, period: Int, first: List<Stretch> }
+
+// Emits all the winners up to an offset, in order. Whenever the effort is spent, it goes on for a
+// while with no search, and then tries again with what that has earned. So a stretch that's hard
+// doesn't cost a regular one after it an extent for each piece.
+pub fn resolve_all(strides: [Stride], to: Int, edit effort: Effort, emit: fn(Stretch)) {
+  claim terminates
+
+  var reached = 0, pieces = 0
+  while reached < to {
+    decreases to - reached
+
+    resolve(strides, reached, to, _ => true, edit effort, stretch => {
+      reached = max(reached, stretch.end())
+      emit(stretch)
+    }) catch Spent {
+      pieces = 2 * pieces + strides.size + min_batch
+      reached = resolve_plainly(strides, reached, to, pieces, emit)
+      effort = Effort.earned_by(pieces)
+      continue
+    }
+
+    return
+  }
+}
+
+// Emits the winners of about this many pieces with no search, and returns how far that is.
+fn resolve_plainly(strides: [Stride], from: Int, to: Int, pieces: Int, emit: fn(Stretch)) -> Int {
+  claim result >= from + Int(from < to and pieces > 0)
+
+  var sweep = Sweep.new(strides, from), spans = List<Span>(), met = 0
+  while sweep.position < to and met < pieces {
+    decreases to - sweep.position
+
+    met += sweep.advance(to, 8 * sweep.active.size + min_batch, _ => true, edit spans)
+    flush(edit spans, emit)
+  }
+
+  sweep.position
+}
+
+fn Stretch.end(self) -> Int {
+  match self {
+    :once(spans) => spans[spans.size - 1].offset + spans[spans.size - 1].length
+    :repeated(repeated) => repeated.end
+  }
+}
 
 // Emits the winners of a range in order. It may leave out the bytes that an unwanted stride wins.
 // The strides have to be in the order that a Sweep needs.
@@ -26,8 +82,9 @@ pub fn resolve(
   from: Int,
   to: Int,
   is_wanted: fn(Stride) -> Bool,
+  edit effort: Effort,
   emit: fn(Stretch),
-) {
+) fails Spent {
   // A period, or a lone frame, is shorter than its range.
   decreases 4 * max(to - from, 0) + 1
   claim terminates
@@ -41,7 +98,7 @@ pub fn resolve(
     // of pieces in proportion is resolved, so an irregular file costs little more than they do.
     worthwhile = 2 * sweep.active.size + min_worthwhile
     misses += 1
-    if find(sweep, to) is some(found) {
+    if find(sweep, to, edit effort) is some(found) {
       saved = sweep.pieces_until(found.end)
       if saved >= worthwhile {
         misses = 0
@@ -57,14 +114,17 @@ pub fn resolve(
       if misses <= max_misses { continue }
     }
 
-    if misses > max_misses and lone_frame(sweep, from, to, is_wanted) is some(frame) {
+    if misses > max_misses and lone_frame(sweep, from, to, is_wanted, edit effort) is some(frame) {
       sweep.move_to(frame.end)
       flush(edit spans, emit)
       emit(:repeated(frame))
       continue
     }
 
-    sweep.advance(to, if misses <= max_misses { 1 } else { worthwhile }, is_wanted, edit spans)
+    // Each piece goes through heaps, which take a step for each of their levels.
+    (batch, active) = (if misses <= max_misses { 1 } else { worthwhile }, sweep.active.size)
+    met = sweep.advance(to, batch, is_wanted, edit spans)
+    effort.spend(met * (2 + u64(max(active, sweep.active.size)).bit_width()))
     if spans.size >= worthwhile { flush(edit spans, emit) }
   }
 
@@ -87,14 +147,14 @@ pub fn Repetition.spans(self) -> List<Span> {
 }
 
 // Returns a repetition that starts at the sweep's position. It may have just one period.
-fn find(sweep: Sweep, limit: Int) -> Repetition? {
+fn find(sweep: Sweep, limit: Int, edit effort: Effort) -> Repetition? fails Spent {
   decreases 4 * max(limit - sweep.position, 0)
-  claim if result is some(found) { found.end > sweep.position }
+  claim if succeeds and result is some(found) { found.end > sweep.position }
 
-  (period, end) = try repeating_shape(sweep, limit)
+  (period, end) = try repeating_shape(sweep, limit, edit effort)
   prove 0 < period < end - sweep.position and end <= limit
   offset = sweep.position
-  first = winners(sweep, offset, period)
+  first = winners(sweep, offset, period, edit effort)
 
   // Checking the later periods takes as long again for each, and so would triple the time for each
   // level of repetitions inside them.
@@ -108,7 +168,7 @@ fn find(sweep: Sweep, limit: Int) -> Repetition? {
   while confirmed + 1 < refuted {
     decreases refuted - confirmed
 
-    if has_winners(sweep, first, (tried - 1) * period, period) {
+    if has_winners(sweep, first, (tried - 1) * period, period, edit effort) {
       confirmed = tried
     } else {
       refuted = tried
@@ -119,17 +179,24 @@ fn find(sweep: Sweep, limit: Int) -> Repetition? {
 
   whole = confirmed * period
   rest = end - offset - whole
-  has_rest = confirmed == count and has_winners(sweep, winners(sweep, offset, rest), whole, rest)
+  has_rest = confirmed == count
+    and has_winners(sweep, winners(sweep, offset, rest, edit effort), whole, rest, edit effort)
   Repetition { offset, end: if has_rest { end } else { offset + whole }, period, first }
 }
 
 // Resolves the next frame as a period by itself, if most of the active strides have frames and the
 // range is longer than one. A stride is then only active where its row lies, and not all through
 // the frame, so that searches can pay again.
-fn lone_frame(sweep: Sweep, from: Int, to: Int, is_wanted: fn(Stride) -> Bool) -> Repetition? {
+fn lone_frame(
+  sweep: Sweep,
+  from: Int,
+  to: Int,
+  is_wanted: fn(Stride) -> Bool,
+  edit effort: Effort,
+) -> Repetition? fails Spent {
   require sweep.position <= to
   decreases 4 * max(to - from, 0)
-  claim if result is some(found) { found.end > sweep.position }
+  claim if succeeds and result is some(found) { found.end > sweep.position }
 
   // A period keeps every winner, so it would lay unwanted bytes over what's under this layer.
   if not sweep.active.all(stride => is_wanted(sweep.strides[stride])) { return none }
@@ -138,7 +205,8 @@ fn lone_frame(sweep: Sweep, from: Int, to: Int, is_wanted: fn(Stride) -> Bool) -
   if step >= to - from or sweep.position == to { return none }
 
   (offset, period) = (sweep.position, min(step, to - sweep.position))
-  Repetition { offset, end: offset + period, period, first: winners(sweep, offset, period) }
+  first = winners(sweep, offset, period, edit effort)
+  Repetition { offset, end: offset + period, period, first }
 }
 
 fn usual_frame_step(sweep: Sweep) -> Int? {
@@ -157,12 +225,13 @@ fn usual_frame_step(sweep: Sweep) -> Int? {
 
 // Resolves some bytes at or after the sweep's position. Only the pieces that touch them have a say,
 // so two periods with the same winners are described in the same way.
-fn winners(sweep: Sweep, from: Int, length: Int) -> List<Stretch> {
+fn winners(sweep: Sweep, from: Int, length: Int, edit effort: Effort) -> List<Stretch> fails Spent {
   decreases 4 * max(length, 0) + 2
 
   (strides, origins) = sweep.strides_within(from, from + length)
+  effort.spend(cutting_steps * (max(sweep.active.size, strides.size) + overhead))
   var stretches = List<Stretch>()
-  resolve(strides, from, from + length, _ => true, stretch => stretches.push(stretch))
+  resolve(strides, from, from + length, _ => true, edit effort, each => stretches.push(each))
   renumbered(stretches, origins)
 }
 
@@ -176,10 +245,11 @@ fn renumbered(stretches: [Stretch], origins: [Size]) -> List<Stretch> {
 }
 
 // Whether the bytes that are `shift` further on have the same winners, in the same places.
-fn has_winners(sweep: Sweep, first: [Stretch], shift: Int, length: Int) -> Bool {
+fn has_winners(sweep: Sweep, first: [Stretch], shift: Int, length: Int, edit effort: Effort) -> Bool
+    fails Spent {
   decreases 4 * max(length, 0) + 3
 
-  are_alike(first, winners(sweep, sweep.position + shift, length), shift)
+  are_alike(first, winners(sweep, sweep.position + shift, length, edit effort), shift)
 }
 
 fn are_alike(first: [Stretch], later: [Stretch], shift: Int) -> Bool {
@@ -215,16 +285,19 @@ fn have_same_winners(first: [Span], later: [Span], shift: Int) -> Bool {
 // The strides with the shortest steps make the period, and the next edge of any other ends the
 // stretch. Of those splits, this takes the one that goes furthest, since a long period can still
 // have short ones inside it.
-fn repeating_shape(sweep: Sweep, limit: Int) -> (Int, Int)? {
-  claim if result is some((length, end)) { 0 < length < end - sweep.position and end <= limit }
+fn repeating_shape(sweep: Sweep, limit: Int, edit effort: Effort) -> (Int, Int)? {
+  claim if succeeds and result is some((length, end)) {
+    0 < length < end - sweep.position and end <= limit
+  }
 
+  effort.spend(search_steps * (sweep.active.size + overhead))
   of_pieces = common_periods(sweep.active.filter_map(stride => sweep.strides[stride].piece_step()))
   of_rows = common_periods(sweep.active.filter_map(stride => sweep.strides[stride].row_step()))
   of_layers = common_periods(sweep.active.filter_map(stride => sweep.strides[stride].layer_step()))
 
   var best: (Int, Int)? = none, furthest = 0
   for period in of_pieces + of_rows.filter(each => not of_pieces.has(each)) + of_layers {
-    end = sweep.repeats_until(period, limit) else continue
+    end = sweep.repeats_until(period, limit, edit effort) else continue
     if end > furthest { (best, furthest) = ((period, end), end) }
   }
 

@@ -3,6 +3,7 @@
 
 import ./corrections { Context }
 import ./device { Run }
+import ./effort { Effort }
 import ./fills { Fill }
 import ./format { Index }
 import ./layout { Layout }
@@ -38,14 +39,15 @@ pub spec fn Strata.gives(self, runs: [Run], offset: Int, bytes: [u8]) -> Bool {
 }
 
 // The runs and their indexes have to be in order of worker.
-pub fn Strata.merge(take indexes: List<Index>, runs: [Run]) -> Strata {
+pub fn Strata.merge(take indexes: List<Index>, runs: [Run], edit effort: Effort) -> Strata {
   Fill { indexes: older, longest_parted: longest } = fills.take_out(edit indexes) else {
-    whole = Layout.merge(indexes, runs)
+    whole = Layout.merge(indexes, runs, edit effort)
     return Strata { size: whole.size, upper: whole, lower: none, covered: Sieve.new(0, 0) }
   }
 
-  upper = Layout.merge(indexes, runs, Context { longest })
-  lower = Layout.merge(older, runs, Context { longest, is_fill: true })
+  // The fill goes first, since it needs little effort, and may have most of the pieces.
+  lower = Layout.merge(older, runs, edit effort, Context { longest, is_fill: true })
+  upper = Layout.merge(indexes, runs, edit effort, Context { longest })
   Strata { size: max(upper.size, lower.size), covered: upper.coverage(), upper, lower }
 }
 

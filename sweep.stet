@@ -1,5 +1,6 @@
 // Moves up the file, and finds which piece wins each byte.
 
+import ./effort { Effort }
 import ./stride { Rank, Stride }
 
 // Bytes that one stride wins, and that lie side by side in its worker's run.
@@ -53,12 +54,13 @@ pub fn Sweep.skip_to(edit self, is_wanted: fn(Stride) -> Bool) -> Bool {
 
 // Returns how far each stride goes on covering the same bytes of every period, up to `limit`, or
 // none if that's no more than one period.
-pub fn Sweep.repeats_until(self, period: Int, limit: Int) -> Int? {
+pub fn Sweep.repeats_until(self, period: Int, limit: Int, edit effort: Effort) -> Int? {
   require period > 0
-  claim if result is some(end) { @position + period < end <= limit }
+  claim if succeeds and result is some(end) { @position + period < end <= limit }
 
   var end = limit
   for stride in @active {
+    effort.spend(1)
     end = min(end, @strides[stride].repeats_until(@position, period))
     if end - @position <= period { return none }
   }
@@ -66,6 +68,7 @@ pub fn Sweep.repeats_until(self, period: Int, limit: Int) -> Int? {
   for stride in @strides[@upcoming..] {
     if stride.start() >= end { break }
 
+    effort.spend(1)
     end = min(end, stride.repeats_until(@position, period))
   }
 
@@ -110,14 +113,14 @@ pub fn Sweep.strides_within(self, from: Int, to: Int) -> (List<Stride>, List<Siz
 }
 
 // Moves on to `to`, or stops sooner once it has met `max_pieces` pieces. It adds the bytes that
-// wanted strides win on the way to `spans`.
+// wanted strides win on the way to `spans`, and returns how many pieces it met.
 pub fn Sweep.advance(
   edit self,
   to: Int,
   max_pieces: Int,
   is_wanted: fn(Stride) -> Bool,
   edit spans: List<Span>,
-) {
+) -> Int {
   claim @position >= old @position + Int(old @position < to and max_pieces > 0)
 
   strides = @strides
@@ -158,6 +161,7 @@ pub fn Sweep.advance(
   }
 
   @move_to(at)
+  front.reached
 }
 
 fn add_span(edit spans: List<Span>, span: Span) {
