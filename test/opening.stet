@@ -94,7 +94,19 @@ fn check_levels(owners: Int, top: Int, is_coarse_first: Bool, limit: Duration) {
   })
 }
 
+// Irregular pieces of 4 KB lie between the rows of a later write, whose own pieces are tiny.
+fn check_pieces_between_rows(pieces: Int) {
+  var writer = Writer.new(0, 1), rng = random.new(1)
+  for row in 0..3 {
+    for at in 0..4096 by 2 { writer.write(4096 * row * pieces / 2 + at, [u8(1)], 9) }
+  }
+
+  for at in 0..=pieces { writer.write(4096 * at, [u8(1); 4096], 1 + rng.below(8)) }
+  check_atoms(open_within(1s, "pieces between rows", [writer.close()]), pieces + 1, 4096, _ => 1)
+}
+
 fn main() {
+  check_pieces_between_rows(100_000)
   check_corrected_frames(16_000, 6000)
   check_corrected_frame(44_000_000, 400_000)
   for is_coarse_first in [true, false] {
