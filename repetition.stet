@@ -110,7 +110,9 @@ pub fn resolve(
 
       sweep.move_to(found.end)
       flush(edit spans, emit)
-      emit(:repeated(found))
+
+      // A gap repeats with any period, but each later look at it would go through them all.
+      if not found.first.is_empty() { emit(:repeated(found)) }
       if misses <= max_misses { continue }
     }
 
