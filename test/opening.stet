@@ -105,7 +105,38 @@ fn check_pieces_between_rows(pieces: Int) {
   check_atoms(open_within(1s, "pieces between rows", [writer.close()]), pieces + 1, 4096, _ => 1)
 }
 
+// 44 million atoms are dealt in turn, and each worker corrects 600 in a row, 20 times. Those are
+// its own atoms, or else neighbors in the file.
+fn check_long_corrections(are_own: Bool) {
+  (atoms, step) = (44_000_000, if are_own { workers } else { 1 })
+  var rng = random.new(1), expected = List.filled(atoms, u8(1))
+  firsts = List.filled_by(20 * workers, at => {
+    workers * rng.below(atoms / workers - 600) + at % workers
+  })
+
+  runs = parallel.filled_by(workers, worker => {
+    var writer = Writer.new(worker, workers)
+    for atom in worker..atoms by workers { writer.write(24 * atom, [u8(1); 24], 1) }
+    for at in worker..firsts.size by workers {
+      for later in 0..600 {
+        writer.write(24 * (firsts[at] + later * step), [u8(255); 24], 2)
+      }
+    }
+
+    writer.close()
+  })
+
+  for first in firsts {
+    for later in 0..600 { expected[first + later * step] = 255 }
+  }
+
+  file = open_within(1s, "long corrections", runs)
+  if file.index_size.extents >= 14_000 { panic("the index has grown") }
+  check_atoms(file, atoms, 24, atom => expected[atom])
+}
+
 fn main() {
+  for are_own in [false, true] { check_long_corrections(are_own) }
   check_pieces_between_rows(100_000)
   check_corrected_frames(16_000, 6000)
   check_corrected_frame(44_000_000, 400_000)
