@@ -120,3 +120,34 @@ test "hundreds of longer corrections cost at most two extents for each worker" (
 
   expect extents_of(writes, workers) <= workers + 400 * 2 * workers
 }
+
+// Each rewrites some of one worker's atoms in a row, up or down the file. It may be another worker
+// that writes it.
+fn own_corrections(edit rng: random.Rng, workers: Int, rows: Int, start: Int) -> List<Write> {
+  var writes = List<Write>()
+  (usual, latest) = (rng.between(40, 60), rng.between(2, 4))
+  for _ in 0..rng.between(150, 200) {
+    (owner, count) = (rng.below(workers), if rng.chance(0.8) { usual } else { rng.between(40, 60) })
+    (first, sequence) = (rng.below(rows - count), rng.between(2, latest))
+    worker = if rng.chance(0.9) { owner } else { rng.below(workers) }
+    var pieces = List.filled_by(count, at => {
+      offset = start + ((first + at) * workers + owner) * atom_size
+      Write { worker, offset, bytes: rng.bytes(atom_size), sequence }
+    })
+
+    if rng.chance(0.1) { pieces.reverse() }
+    writes.append(pieces)
+  }
+
+  writes
+}
+
+test "corrections to each worker's own atoms cost at most two extents each" (seed: u64) {
+  var rng = random.new(seed)
+  (workers, rows, start) = (rng.between(24, 40), rng.between(400, 600), rng.below(100))
+  checkpoint = dealt(workers, rows)
+    .writes(1)
+    .map(each => Write { ..each, offset: start + each.offset, sequence: 1 })
+  writes = checkpoint + own_corrections(edit rng, workers, rows, start)
+  expect expect_same_as_plain(writes, workers, seed).index_size.extents <= workers + 2 * 200
+}
