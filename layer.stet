@@ -1,7 +1,7 @@
 // Says where some of a file's bytes are in the runs. It stays compressed: a stretch that repeats is
 // kept as one period.
 
-part copying, regularity, soundness, proofs/copying, proofs/regularity
+part confinement, copying, regularity, soundness, proofs/copying, proofs/regularity
 
 import ./effort { Effort, Spent }
 import ./entry { Piece }

@@ -9,6 +9,7 @@ import ./format { Index }
 import ./layout { Layout }
 import ./location { Location, shown }
 import ./sieve { Sieve }
+import ./tracks { Tracks }
 
 // How much of a large read each core takes at a time.
 const share_size = 512 << 10
@@ -16,15 +17,23 @@ const share_size = 512 << 10
 // Zeroing this few bytes is quicker than finding out whether they need it.
 const few_bytes = 4096
 
-// Every piece of `upper` beats every piece of `lower`, which is only there if the file has a fill.
-// Small reads that `covered` lets through can go straight to that.
-pub type Strata { pub readonly size: Size, upper: Layout, lower: Layout?, covered: Sieve }
+// Every piece of `upper` beats every piece of `middle`, and those beat every piece of `lower`. Only
+// a file that has a fill has the last two. Small reads that `covered` lets through can go straight
+// to them.
+pub type Strata {
+  pub readonly size: Size,
+  upper: Layout,
+  middle: Tracks = Tracks.empty(),
+  lower: Layout?,
+  covered: Sieve,
+}
   claim @upper.is_sound()
   claim if @lower is some(lower) { lower.is_sound() and @upper.is_guarded_by(@covered) }
 
 // Where a byte of the file is, unless nobody wrote it or it's in dispute.
 spec fn Strata.location(self, offset: Int) -> Location? {
-  @upper.location(offset) else (try @lower).location(offset)
+  lower = @lower else return @upper.location(offset)
+  @upper.location(offset) else @middle.location(offset) else lower.location(offset)
 }
 
 spec fn Strata.is_disputed(self, offset: Int) -> Bool {
@@ -47,18 +56,25 @@ pub fn Strata.merge(take indexes: List<Index>, runs: [Run], edit effort: Effort)
 
   // The fill goes first, since it needs little effort, and may have most of the pieces.
   lower = Layout.merge(older, runs, edit effort, Context { longest, is_fill: true })
+  middle = tracks.take_out(edit indexes, edit effort) else Tracks.empty()
   upper = Layout.merge(indexes, runs, edit effort, Context { longest })
-  Strata { size: max(upper.size, lower.size), covered: upper.coverage(), upper, lower }
+  size = max(max(upper.size, middle.size), lower.size)
+  Strata { size, covered: upper.coverage(), upper, middle, lower }
 }
 
-pub fn Strata.extent_count(self) -> Size { @upper.extent_count() + (@lower?.extent_count() else 0) }
+pub fn Strata.extent_count(self) -> Size {
+  @upper.extent_count() + @middle.extent_count() + (@lower?.extent_count() else 0)
+}
 
 // Fills `out` if it's small and there's a short cut to its bytes, and says whether it did.
 pub inline fn Strata.read_small(self, runs: [Run], offset: Size, edit out: [u8]) -> Bool {
   claim if result { @gives(runs, offset, out) } else { out == old out }
 
   if @lower is some(lower) and not @covered.may_touch(offset) {
-    return lower.read_small(runs, offset, edit out)
+    if not lower.read_small(runs, offset, edit out) { return false }
+
+    @middle.copy_written(runs, offset, edit out)
+    return true
   }
 
   @upper.read_small(runs, offset, edit out)
@@ -81,6 +97,7 @@ fn Strata.read_share(self, runs: [Run], offset: Size, edit out: [u8]) {
 
   if @lower is some(lower) and not @upper.is_solid(offset, offset + out.size) {
     read_bottom(lower, runs, offset, edit out)
+    @middle.copy_written(runs, offset, edit out)
     @upper.copy_written(runs, offset, edit out)
   } else {
     read_bottom(@upper, runs, offset, edit out)

@@ -3,7 +3,7 @@
 
 import random
 
-import ./model { Write, expect_same_as_plain }
+import ./model { Write, expect_same_as_plain, expect_small_reads_same_as_plain }
 import ./trajectory { Part, Trajectory }
 
 const atom_size = 3
@@ -142,12 +142,55 @@ fn own_corrections(edit rng: random.Rng, workers: Int, rows: Int, start: Int) ->
   writes
 }
 
+// A checkpoint that starts anywhere, and those corrections to it.
+fn with_own_corrections(edit rng: random.Rng, workers: Int, start: Int) -> List<Write> {
+  rows = rng.between(400, 600)
+  checkpoint = dealt(workers, rows).writes(1)
+  moved = checkpoint.map(each => Write { ..each, offset: start + each.offset, sequence: 1 })
+  moved + own_corrections(edit rng, workers, rows, start)
+}
+
 test "corrections to each worker's own atoms cost at most two extents each" (seed: u64) {
   var rng = random.new(seed)
-  (workers, rows, start) = (rng.between(24, 40), rng.between(400, 600), rng.below(100))
-  checkpoint = dealt(workers, rows)
-    .writes(1)
-    .map(each => Write { ..each, offset: start + each.offset, sequence: 1 })
-  writes = checkpoint + own_corrections(edit rng, workers, rows, start)
+  workers = rng.between(24, 40)
+  writes = with_own_corrections(edit rng, workers, rng.below(100))
   expect expect_same_as_plain(writes, workers, seed).index_size.extents <= workers + 2 * 200
+}
+
+// Each is within an atom or across several, and may be past the checkpoint's end. They're earlier
+// than some of the long corrections, or later than all.
+fn other_corrections(edit rng: random.Rng, workers: Int, start: Int) -> List<Write> {
+  var writes = List<Write>()
+  for _ in 0..rng.between(1, 8) {
+    (worker, sequence, rate) = (rng.below(workers), rng.between(1, 6), Int(rng.chance(0.1)))
+    (count, length) = (trajectory.one_of(edit rng, [1, 1, 3, 20]), rng.between(1, atom_size))
+    step = atom_size * trajectory.one_of(edit rng, [0, 1, workers, workers, 2 * workers])
+    offset = start + atom_size * rng.below(650 * workers) + Int(rng.chance(0.2))
+    for at in 0..count {
+      bytes = rng.bytes(length)
+      writes.push(Write {
+        worker,
+        offset: offset + at * step,
+        bytes,
+        sequence: sequence + at * rate,
+      })
+    }
+  }
+
+  writes
+}
+
+test "other corrections among those read back as the plain version says" (seed: u64) {
+  var rng = random.new(seed)
+  (workers, start) = (rng.between(12, 24), rng.below(100))
+  writes = with_own_corrections(edit rng, workers, start)
+  _ = expect_same_as_plain(writes + other_corrections(edit rng, workers, start), workers, seed)
+}
+
+test "small reads of such corrections, and of a later one over them, are as the plain version says" {
+  var rng = random.new(1)
+  later = Write { worker: 0, offset: 5000, bytes: rng.bytes(100), sequence: 9 }
+  writes = with_own_corrections(edit rng, 12, 7) + [later]
+  expect extents_of(writes, 12) <= 12 + 2 * 200
+  expect_small_reads_same_as_plain(writes, 12)
 }
