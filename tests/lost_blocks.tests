@@ -90,6 +90,16 @@ test "nor is a saved run that was resumed after a loss" {
   expect told(File.recover([save(writer)])) == (0, "a")
 }
 
+test "a loss is noticed even if it leaves a saved run just where the run itself began" {
+  var held = Writer.new(0, 1, 8), writer = Writer.new(0, 1, 8)
+  held.commit(7)
+  writer.write(0, held.run().bytes, 0)
+  writer.commit(0)
+  run = without_blocks(writer.run(), 0)
+  expect run.bytes.starts_with(held.run().bytes)
+  expect File.recover([run]) fails :damaged_index(0)
+}
+
 // What recovering gives once a run has this many bytes.
 data Point { size: Int, commit: Int, file: List<u8> }
 
@@ -111,6 +121,12 @@ fn work(edit rng: random.Rng, edit writer: Writer, edit points: List<Point>) -> 
   blocks
 }
 
+// A loss can move a record of a saved run to just where it says that it is. As README.md says, that
+// passes for a commit or for damage, with any ceiling.
+fn has_record_in_place(run: Run, from: Int) -> Bool {
+  run.bytes.find_all_bytes("MWFR").any(at => at >= from and run.bytes.le64(at - 12) == u64(at + 4))
+}
+
 test "whichever blocks a run loses before a commit, only a ceiling takes it back" (seed: u64) {
   var rng = random.new(seed), points = List<Point>()
   var writer = Writer.new(0, 1, [16, 100, 512][rng.below(3)])
@@ -125,6 +141,8 @@ test "whichever blocks a run loses before a commit, only a ceiling takes it back
 
     points.retain(point => point.size <= first * run.block_size)
     last = points.last() else return
+    if has_record_in_place(run, first * run.block_size) { return }
+
     expect File.recover([run], last.commit + 1) fails :damaged_index(0)
 
     recovered = File.recover([run], last.commit)
