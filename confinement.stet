@@ -1,5 +1,4 @@
-// Checks that a layer keeps to one part of every period, so that a read of another part can skip
-// it.
+// Checks that a layer keeps to one part of every period, so that a read of another can skip it.
 
 part of layer
 

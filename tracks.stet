@@ -65,11 +65,14 @@ pub fn take_out(edit indexes: [Index], edit effort: Effort) -> Tracks? {
   if not are_long_rows(indexes, latest) { return none }
 
   strides = rows_up_to(indexes, latest)
-  if not cut_each_other_often(strides, period) { return none }
-
   model = try strides.first_where(each => each.piece_step() == period)
   cycle = Cycle { period, shift: (-model.start()).floor_mod(period) }
-  found = try Tracks.of(strides, cycle, edit effort)
+  parts = parts_of(strides, cycle)
+  if parts.any(part => part.1 > period) or not would_save(strides, period, parts.size) {
+    return none
+  }
+
+  found = try Tracks.of(strides, cycle, parts, edit effort)
   for edit index in indexes { index.nests.retain(nest => oldest(nest) > latest) }
   found
 }
@@ -122,22 +125,20 @@ fn rows_up_to(indexes: [Index], latest: Int) -> List<Stride> {
   strides
 }
 
-// Merged together, they'd take an extent for each piece of a period wherever one of them starts.
-fn cut_each_other_often(strides: [Stride], period: Length) -> Bool {
+// Merged together, they'd take an extent for each part of a period that's in use, wherever one of
+// them starts.
+fn would_save(strides: [Stride], period: Length, parts: Size) -> Bool {
   long = strides.filter(each => each.piece_step() == period)
   cuts = long.chunks_by(each => each.start() / period).size
   if cuts < min_cuts { return false }
 
   periods = ((long.map(each => each.end()).max() else 0) - long[0].start()).ceil_div(period)
-  side_by_side = long.sum(each => i128(each.piece_count())) / i128(periods)
+  side_by_side = min(long.sum(each => i128(each.piece_count())) / i128(periods), i128(parts))
   i128(cuts) * side_by_side >= min_saving * i128(strides.size)
 }
 
-// Returns none if the strides don't keep to parts of the period, or the effort is spent.
-fn Tracks.of(strides: [Stride], cycle: Cycle, edit effort: Effort) -> Tracks? {
-  parts = parts_of(strides, cycle)
-  if parts.size < min_saving or parts.any(part => part.1 > cycle.period) { return none }
-
+// Returns none if a part repeats in some other way than with the period, or the effort is spent.
+fn Tracks.of(strides: [Stride], cycle: Cycle, parts: [(Int, Int)], edit effort: Effort) -> Tracks? {
   var members = List.filled(parts.size, List<Stride>()), size: Size = 0
   for each in strides {
     members[parts.partition_point(part => part.1 <= cycle.place(each.start()))].push(each)
