@@ -99,7 +99,8 @@ pub fn resolve(
     worthwhile = 2 * sweep.active.size + min_worthwhile
     misses += 1
     if find(sweep, to, edit effort) is some(found) {
-      saved = sweep.pieces_until(found.end)
+      // A long piece has a span in every period, but only takes more where another interrupts it.
+      saved = min(found.span_count(), 2 * sweep.pieces_until(found.end))
       if saved >= worthwhile {
         misses = 0
       } else if found.periods() >= min_stride_count and saved >= sweep.active.size {
@@ -135,6 +136,16 @@ pub fn resolve(
 
 fn flush(edit spans: List<Span>, emit: fn(Stretch)) {
   if not spans.is_empty() { emit(:once(replace(edit spans, []))) }
+}
+
+// How many spans all its periods have.
+fn Repetition.span_count(self) -> Int {
+  in_a_period = @first.sum(stretch => match stretch {
+    :once(spans) => Int(spans.size)
+    :repeated(inner) => inner.span_count()
+  })
+
+  in_a_period * @periods()
 }
 
 // How many whole periods it has.
