@@ -32,10 +32,12 @@ None.
 26. Resumed runs have their new name at once, with any ceiling, until a later resume gives them another. Resuming with no name, or with the file's own, saves the bytes that it did before there were new names.
 27. If a run has lost blocks from before a commit whose record is still whole, I'm never taken back to an earlier commit without an error, unless my ceiling asks for that.
 28. An error never says that two runs differ when they agree.
+29. No layout takes more than about five times as long to open as the same number of irregular pieces would, or a second if that's more.
 
 ## Other rules
 - The regular patterns are strides, strides of strides, up to 16 strides written in turn, grids in blocks, frames of grids, block-cyclic matrices and trajectories. Uneven sequence numbers aren't regular.
 - `index_size` counts a scatter as one entry, and each scattered piece that shows in the open file as one extent.
+- Opening limits its work by counting steps and not time, so a file always has the same extents. Trajectories of a few frames whose parts overlap can reach that limit with thousands of workers, and then take more extents.
 - A file ends at its last written byte. An empty write doesn't extend it, though it's still refused if it's out of range.
 - `read_into` leaves the part of its buffer that's past the end of the file as it was.
 - A run has no fixed capacity, and the workers of one file may use different block sizes.

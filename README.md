@@ -171,9 +171,11 @@ The merged index stays compressed too. Where strides repeat, only one period is 
 
 A frame's worth is an extent for each worker and part, and each plane of a block is a part. So with a header and an array, or two arrays, each of those is under 20 for each worker. In any trajectory, a single piece after the worker's frames costs at most 20 for each worker. So does one as long as a row, after frames of grids. That's tested and not proved, and no exception is known. With many short arrays and few workers, a broken frame may be kept piece by piece. A frame that's different, such as one with no header, costs the same as a correction among the frames. Among frames of several grids, either can cost far more, as the list below says.
 
-A correction of a few pieces has up to 32, or one for each worker if that's more, and at most a sixteenth as many as the longest stride. A longer one costs about an extent for each worker, so 10,240 of them from 512 workers take 5 million extents and 8 s to open. **Write a correction as one piece where you can.** A checkpoint whose pieces lie back to back is a fill itself, so later corrections cost only what they would with nothing under them. With 10,240 of them among 44 million atoms, as x, y and z or of 600 atoms each, the file has under 14,000 extents and opens in about 30 ms.
+A correction of a few pieces has up to 32, or one for each worker if that's more, and at most a sixteenth as many as the longest stride. A longer one costs about an extent for each worker, so 10,240 of them from 512 workers take 5 million extents and 8 s to open. **Write a correction as one piece where you can.** A checkpoint whose pieces lie back to back is a fill itself, so later corrections cost no more than they would with nothing under them. With 10,240 of them among 44 million atoms, as x, y and z or of 600 atoms each, the file has under 14,000 extents and opens in about 30 ms.
 
-If sharing out the bytes of corrections would take more than 10 extents for each worker, they're **kept whole**, as one extent each, and every read compares them with the pieces under them. The file then keeps its entries in memory too. Reading 100 MB of such a correction, over pieces of 24 bytes, takes about 140 ms, which is 15 times as long as usual.
+Those 600 may be neighbors in the file, or **a worker's own atoms in a row,** which are 512 apart. The second kind usually costs an extent each, and another where two overlap, if there are well over 100 and eight or more lie side by side on average. Reading them takes about twice as long as the first kind. They have to be over a fill, and any other correction has to lie within one atom, or have a later sequence number than them all. Otherwise each costs about two extents for every other that it lies beside, so those 10,240 would take 1.1 million extents and a second to open.
+
+If sharing out the bytes of corrections would take more than 10 extents for each worker, or too long, they're **kept whole**, as one extent each, and every read compares them with the pieces under them. The file then keeps its entries in memory too. Reading 100 MB of such a correction, over pieces of 24 bytes, takes about 140 ms, which is 15 times as long as usual.
 
 **These still don't collapse,** though they read back right:
 - Uneven sequence numbers, or frames that are unevenly spaced or change their shape, cost entries for each piece or frame.
@@ -194,6 +196,18 @@ bench/load.stet has 512 workers write each of four files on four cores. It then 
 | 10 million atoms with random owners | 229 MiB | 15 MB | 80 ms | 26 ms | 42 ms | 222 ms | 313 MiB |
 
 Small reads are quickest through `read_into` with an array, in a scatter or where pieces of one length repeat with no gaps. Elsewhere, as in a grid that doesn't divide evenly, they take two or more times as long, and ten times among millions of irregular pieces. bench/main.stet times other patterns, in a file of as many MiB as its argument says. Its 4 million pieces with irregular sequence numbers take 1.6 s to open.
+
+**No layout takes more than about five times as long to open as that many irregular pieces would,** or a second if that's more. Opening limits its search for repetitions to make sure of it, so a layout that's very hard to merge may take an extent for each piece. These usually take far less time than that.
+
+| Layout | Pieces | Extents | Open |
+|-|-:|-:|-:|
+| Ten frames in long pieces, and 6,000 atoms corrected as x, y and z | 104,000 | 71,000 | 30 ms |
+| One such frame, and 400,000 atoms corrected | 1.2 million | 795,000 | 0.4 s |
+| An array saved at strides of 1, 2, 4 and so on, in 23 levels | 8 million | 22,000 | 30 ms |
+| The same in 17 levels, from each of 512 workers | 67 million | 625,000 | 0.8 s |
+| The 23 levels, if each piece's sequence number is its cell's | 8 million | 4 million | 1.8 s |
+
+That table is from a quicker machine, which opens the 4 million irregular pieces in 0.6 s.
 
 ## What's proved
 It's proved that a closed run's index has just what its worker wrote, and that a read gives what the merged index says. **The merging between those is proved only in parts, so it's only tested that each byte you read is from the winning write.**
@@ -230,7 +244,7 @@ Three more gaps apply to all the rules below.
 
 These rules start from the commits that were found in each run. It's only tested that the right ones are found, and that the recovered file and the resumed writers have just the writes before the recovered commit.
 - The recovered commit is no higher than the ceiling, and every run has it, from one attempt and under one name. The step that chooses it takes the highest that qualifies.
-- Losing any bytes from before the end of a record leaves it earlier than it says. If a run has such a record after its last good one, and not inside a saved run, it only recovers with a ceiling that's no higher than one of the commits that it has kept.
+- Losing any bytes from before a whole record leaves it earlier than it says. If a run has such a record after the last that's in place, and not inside a saved run, it only recovers with a ceiling that's no higher than one of the commits that were found. Telling which records are whole, and which are inside saved runs, is only tested.
 - The recovered file has the name from the latest attempt that any run has begun.
 - The check of names passes exactly when no attempt has two. Which position it reports is only tested.
 - Each resumed writer has its worker's number, and goes on from its old run's bytes, with the same block size. Its attempt is later than that of any run's last record.
@@ -243,13 +257,14 @@ These rules start from the commits that were found in each run. It's only tested
 ## What's checked at run time
 A bug in any of these would panic, and not give a wrong file.
 - Pieces that are handed back from a worker's first loops come in order, wherever a stride is made of them.
-- The merged index is in order, and has no gaps where it says that it has none. Scatters are in order of precedence before they're numbered. Each open checks these.
+- The merged index is in order, as are the parts of a period that corrections are sorted into, and it has no gaps where it says that it has none. Scatters are in order of precedence before they're numbered. Each open checks these.
 - A commit's index decodes, and adds up to the data since the last one, before it's written.
 - The indexes and sums that the compiler couldn't prove.
 
 ## What's only tested
-- **That the merged index has the winner of each byte, and the file's size.** The steps above are proved, but not the whole. Sweeping through strides, finding their repetitions, trimming every row of an entry alike, sharing scatters among cores, cutting a piece down to the bytes that it wins, taking corrections apart, parting scatters from a fill, weighing strides, scatters and single pieces against each other, and reading a correction that's kept whole are compared with a plain flat buffer, on generated writes.
-- That regular checkpoints, grids, frames of grids, matrices, trajectories, fills and scatters have small indexes, up to 61 million pieces from 512 workers, and what corrections cost. The bounds for fills, corrections, grids, frames of grids and matrices are also tested on drawn shapes. The time to open is only measured.
+- **That the merged index has the winner of each byte, and the file's size.** The steps above are proved, but not the whole. Sweeping through strides, finding their repetitions, trimming every row of an entry alike, sharing scatters among cores, cutting a piece down to the bytes that it wins, going on once the search has reached its limit, taking corrections apart, sorting out those that lie side by side, parting scatters from a fill, weighing strides, scatters and single pieces against each other, and reading a correction that's kept whole are compared with a plain flat buffer, on generated writes.
+- That regular checkpoints, grids, frames of grids, matrices, trajectories, fills and scatters have small indexes, up to 61 million pieces from 512 workers, and what corrections cost. The bounds for fills, corrections, grids, frames of grids and matrices are also tested on drawn shapes.
+- The time to open, for the first four layouts in the last table, and for 60 drawn ones. Since the tests share a machine, they allow twice what the rule does. The other times are only measured.
 - **That a recovered file has just the writes before its commit, that no crash loses a shared commit, and that abandoned writes stay so.** Generated jobs are cut at random blocks and resumed up to six times, and compared with a plain version. What commits cost in blocks and in the index is tested too, and their time is only measured.
 - That a ceiling does take a run back past lost blocks, and that whole saved runs among the data aren't taken for a loss, on jobs that lose blocks at random and resume.
 - **That no mix of runs has new writes from two copies that have names of their own,** on jobs that branch at random. The jobs that crash at random take new names too. That a new name changes no byte that's read, and adds no entry or extent, is compared with a resume that has none.
@@ -263,7 +278,7 @@ Each of these gives wrong bytes and no error.
 - **A run of another file** that has the same name and as many workers. For recovering, it's enough that the two files began with the same name, if no later attempt shows two.
 - **An unfinished run that has the very bytes of a closed one.** A run begins with a header of 8 bytes, so writing whole saved runs doesn't do that. It takes data that was made to pass for the rest of a run, such as a saved run with its header cut off, and a crash just where that ends. Data can be forged to do so from inside a saved run too.
 - **An unfinished run that an earlier version left,** if all that it holds is another saved run. It has no header, and opens as that one.
-- **Data that's forged to pass for a commit.** A record says where in its run it is, so whole saved runs never do. It takes a record that lands just where it says, as one from part of a saved run can, with no real commit after it. That may also be reported as damage, until the run is cut back. An earlier version's unfinished run that begins with a committed one recovers as that.
+- **Data that's forged to pass for a commit.** A record says where in its run it is, so whole saved runs never do. It takes a record that lands just where it says, as one from part of a saved run can, or from one that lost blocks have moved, with no real commit after it. That may also be reported as damage, until the run is cut back. An earlier version's unfinished run that begins with a committed one recovers as that.
 - **Runs from two copies that were each resumed under the same name.** Attempts are just counted, so both copies may begin the same one, and only names tell them apart. **Give each copy a name of its own at its first resume, and never reuse a name.** No mix of runs then gives a file with new writes from two copies. What's left is that nothing checks that you did: copies that both keep the old name, or take or go back to the same one, can still be mixed, and a later name doesn't protect what they committed before it. A mix of runs that you recover and resume is a new copy too, and needs its own name.
 
 A run that has lost its end looks like one that crashed sooner, and so may one whose last record is damaged or lost, even if it was closed. Recovering then gives the exact file of an earlier commit, and tells that. In the same way, a resume is undone if every run loses all that it wrote, and so is its new name. So give a branch its name again whenever you restart it, which does no harm if it has that already.
