@@ -264,7 +264,7 @@ A bug in any of these would panic, and not give a wrong file.
 ## What's only tested
 - **That the merged index has the winner of each byte, and the file's size.** The steps above are proved, but not the whole. Sweeping through strides, finding their repetitions, trimming every row of an entry alike, sharing scatters among cores, cutting a piece down to the bytes that it wins, going on once the search has reached its limit, taking corrections apart, sorting out those that lie side by side, parting scatters from a fill, weighing strides, scatters and single pieces against each other, and reading a correction that's kept whole are compared with a plain flat buffer, on generated writes.
 - That regular checkpoints, grids, frames of grids, matrices, trajectories, fills and scatters have small indexes, up to 61 million pieces from 512 workers, and what corrections cost. The bounds for fills, corrections, grids, frames of grids and matrices are also tested on drawn shapes.
-- The time to open, for the first four layouts in the last table, and for 60 drawn ones. Since the tests share a machine, they allow twice what the rule does. The other times are only measured.
+- The time to open. The first four layouts in the last table have to take under 2, 3, 4 and 30 s, and the corrections of 600 atoms under 1 s. 60 drawn layouts are timed against irregular pieces, and are allowed twice what the rule gives, since the tests share a machine. The other times are only measured.
 - **That a recovered file has just the writes before its commit, that no crash loses a shared commit, and that abandoned writes stay so.** Generated jobs are cut at random blocks and resumed up to six times, and compared with a plain version. What commits cost in blocks and in the index is tested too, and their time is only measured.
 - That a ceiling does take a run back past lost blocks, and that whole saved runs among the data aren't taken for a loss, on jobs that lose blocks at random and resume.
 - **That no mix of runs has new writes from two copies that have names of their own,** on jobs that branch at random. The jobs that crash at random take new names too. That a new name changes no byte that's read, and adds no entry or extent, is compared with a resume that has none.
