@@ -76,3 +76,16 @@ pub fn resumed_job(block_size: Int = 4096) -> Job {
   at_30 = writers[1].run().block_count()
   Job { runs: close_all(writers), blocks_at: blocks_at + [at_30] }
 }
+
+// Two workers that take turns with the file's bytes. They commit each step, in a block each.
+pub fn stepped_writers(steps: Int, letter: Str = "a", name: Str = "md") -> List<Writer> {
+  var writers = List.filled_by(2, worker => Writer.new(worker, 2, name: name))
+  for step in 0..steps {
+    for worker, edit writer in writers {
+      writer.write(2 * step + worker, letter, step)
+      writer.commit(step)
+    }
+  }
+
+  writers
+}

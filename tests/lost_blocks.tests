@@ -3,19 +3,10 @@
 import manywriters { File, Run, Writer }
 import random
 
-import ./crashed { close_all, save, told, without_blocks }
+import ./crashed { close_all, save, stepped_writers, told, without_blocks }
 
-// Two workers commit 0 to 4, in a block each.
 fn five_steps(is_closed: Bool) -> List<Run> {
-  var writers = List.filled_by(2, worker => Writer.new(worker, 2, name: "md"))
-  for step in 0..5 {
-    for worker, edit writer in writers {
-      writer.write(2 * step + worker, "a", step)
-      writer.commit(step)
-    }
-  }
-
-  if is_closed { close_all(writers) } else { writers.map(save) }
+  if is_closed { close_all(stepped_writers(5)) } else { stepped_writers(5).map(save) }
 }
 
 test "a run that lost a block before a commit is damaged, unless the ceiling is before the loss" {
