@@ -100,8 +100,7 @@ pub fn part_pairs(edit strides: List<Stride>) {
 
   for at in 0..strides.size {
     if strides[at].pair_step() is some(step) and uses.get(step) == 1 {
-      strides.push(strides[at].row(1))
-      strides[at] = strides[at].row(0)
+      stride.part_pair(edit strides, at)
     }
   }
 }

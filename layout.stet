@@ -90,7 +90,6 @@ pub fn Layout.merge(
   }
 
   corrections.part_pairs(edit regular)
-  for at, edit each in regular { each.number = at + 1 }
   corrections.take_out(edit regular, edit singles, workers, context, edit effort)
   rosters = roster.merge(scatters, runs, edit singles)
   var longest_stray = longest_step(regular, rosters)

@@ -36,11 +36,12 @@ pub proof fn ranks_are_ordered(a: Rank, b: Rank, c: Rank) {
 // series of pieces has one in each row. The nest may be the first of several layers, each of which
 // comes after the last.
 //
-// In a made-up run, two strides may have pieces of the very same rank. `number` then decides, so
-// that the same one wins however they've been cut.
+// In a made-up run, two strides may have pieces of the very same rank. The higher `number` then
+// wins. A stride gets that as it's added to a list, and its parts keep it, so that the same one
+// wins however they've been cut.
 pub type Stride {
   pub readonly worker: Size,
-  pub number: Size = 0,
+  pub readonly number: Size = 0,
   nest: Nest,
   layers: Length = 1,
   between_layers: Step = Step {},
@@ -58,6 +59,21 @@ fn Stride.of(worker: Size, series: Entry) -> Stride {
 
 pub fn Stride.single(worker: Size, piece: Piece) -> Stride {
   Stride.of(worker, Entry { first: piece })
+}
+
+fn add(edit strides: List<Stride>, given: Stride) {
+  claim every piece: Piece {
+    in_strides(strides, piece) == in_strides(old strides, piece) + given.tally(piece)
+  }
+
+  strides.push(Stride { ..given, number: strides.size + 1 })
+}
+
+// Leaves a stride of two rows with just the first, and adds the second as a stride of its own.
+pub fn part_pair(edit strides: List<Stride>, at: Size) {
+  pair = strides[at]
+  strides[at] = Stride { ..Stride.of(pair.worker, pair.nest.row(0)), number: pair.number }
+  add(edit strides, Stride.of(pair.worker, pair.nest.row(1)))
 }
 
 // Adds strides that cover what a nest covers, with the same bytes.
@@ -98,7 +114,7 @@ pub fn add_stack(edit strides: List<Stride>, worker: Size, written: Stack) {
   if nest.step.offset >= nest.starts.first.length
       and nest.starts.step.offset >= span_of(nest.row(0))
       and starts.step.offset >= span_of(outline_of(nest)) {
-    strides.push(Stride { worker, nest, layers: starts.count, between_layers: starts.step })
+    add(edit strides, Stride { worker, nest, layers: starts.count, between_layers: starts.step })
   } else {
     for index in 0..written.starts.count {
       invariant if is_spread {
@@ -125,8 +141,8 @@ fn add_rows(edit strides: List<Stride>, worker: Size, nest: Nest) {
 
   if nest.count == 1 {
     (series, whole) = without_overlaps(worker, nest.starts)
-    strides.push(Stride.of(worker, series))
-    if whole is some(first) { strides.push(Stride.single(worker, first)) }
+    add(edit strides, Stride.of(worker, series))
+    if whole is some(first) { add(edit strides, Stride.single(worker, first)) }
     return
   }
 
@@ -143,7 +159,7 @@ fn add_rows(edit strides: List<Stride>, worker: Size, nest: Nest) {
       }
 
       end = min(column + width, nest.count)
-      strides.push(Stride { worker, nest: nest.with_row(nest.row(0).slice(column, end)) })
+      add(edit strides, Stride { worker, nest: nest.with_row(nest.row(0).slice(column, end)) })
       proof columns_split(nest, column, end)
       column = end
     }
@@ -153,7 +169,7 @@ fn add_rows(edit strides: List<Stride>, worker: Size, nest: Nest) {
         in_strides(strides, piece) == in_strides(old strides, piece) + nest.tally_above(row, piece)
       }
 
-      strides.push(Stride.of(worker, nest.row(row)))
+      add(edit strides, Stride.of(worker, nest.row(row)))
     }
   }
 }
@@ -208,11 +224,8 @@ fn Stride.layer_outline(self) -> Entry {
 
 fn Stride.layer(self, index: Int) -> Stride {
   starts = Entry { first: @nest.starts.first, step: @between_layers, count: @layers }
-  Stride { worker: @worker, nest: Stack { starts, bottom: @nest }.layer(index) }
+  Stride { worker: @worker, number: @number, nest: Stack { starts, bottom: @nest }.layer(index) }
 }
-
-// Returns a row of its first layer.
-pub fn Stride.row(self, index: Int) -> Stride { Stride.of(@worker, @nest.row(index)) }
 
 // How far apart the layers are, the rows, and the pieces of a row, where there are several.
 pub fn Stride.layer_step(self) -> Int? { step_of(@layer_outline()) }
@@ -351,15 +364,13 @@ pub fn Stride.within(self, from: Int, to: Int) -> Stride? {
 fn Stride.layer_within(self, from: Int, to: Int) -> Stride? {
   (first, last) = try touching(outline_of(@nest), from, to)
   if last - first > 1 {
-    return Stride {
-      worker: @worker,
-      nest: Nest { ..@nest, starts: @nest.starts.slice(first, last) },
-    }
+    nest = Nest { ..@nest, starts: @nest.starts.slice(first, last) }
+    return Stride { worker: @worker, number: @number, nest }
   }
 
   row = @nest.row(first)
   (left, right) = try touching(row, from, to)
-  Stride.of(@worker, row.slice(left, right))
+  Stride { ..Stride.of(@worker, row.slice(left, right)), number: @number }
 }
 
 // The functions below take a series, which is an entry whose pieces go up the file and don't

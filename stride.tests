@@ -97,3 +97,10 @@ test "a block in several frames is one stride, in whichever order it was written
   add_stack(edit strides, 0, stack_of(a, b, c, 1))
   expect strides.size == 1
 }
+
+test "strides are numbered in the order that they're added, and their parts keep the number" {
+  var strides = List<Stride>()
+  for _ in 0..3 { add_stack(edit strides, 0, stack_of(3, 10, 28, 1)) }
+  expect strides.map(stride => Int(stride.number)) == [1, 2, 3]
+  expect strides[1].within(500, each(501, 515, 560))?.number == 2
+}

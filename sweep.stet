@@ -103,9 +103,7 @@ pub fn Sweep.has_fixed_order(self, end: Int) -> Bool {
 pub fn Sweep.strides_within(self, from: Int, to: Int) -> (List<Stride>, List<Size>) {
   var found = List<(Stride, Size)>()
   for origin in @started_before(to) {
-    var stride = @strides[origin].within(from, to) else continue
-    stride.number = @strides[origin].number
-    found.push((stride, origin))
+    if @strides[origin].within(from, to) is some(stride) { found.push((stride, origin)) }
   }
 
   found.sort_by_int(((stride, _)) => max(stride.start(), from))

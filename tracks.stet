@@ -120,7 +120,6 @@ fn rows_up_to(indexes: [Index], latest: Int) -> List<Stride> {
     }
   }
 
-  for at, edit each in strides { each.number = at + 1 }
   strides.sort_by_int(each => each.start())
   strides
 }
