@@ -1,15 +1,12 @@
 // Says where some of a file's bytes are in the runs. It stays compressed: a stretch that repeats is
 // kept as one period.
 
-part confinement, copying, regularity, soundness, proofs/copying, proofs/regularity
+part building, confinement, copying, regularity, soundness, proofs/copying, proofs/regularity
 
-import ./effort { Effort, Spent }
-import ./entry { Piece }
+import ./entry
 import ./location { Location, shown }
-import ./repetition { Repetition, Stretch }
 import ./sieve { Sieve }
 import ./stride { Rank, Stride }
-import ./sweep { Span }
 
 // A region with more periods than this is marked whole in a sieve.
 const max_marked_periods = 32
@@ -49,123 +46,6 @@ pub type Layer {
   )
 
 pub fn Layer.new() -> Layer { Layer {} }
-
-// Returns the bytes that the strides win. They have to be sorted by their starts.
-pub fn Layer.of_winners(strides: [Stride], size: Size, edit effort: Effort) -> Layer {
-  var layer = Layer {}, regions = List<Region>()
-  repetition.resolve_all(strides, size, edit effort, stretch => {
-    claim terminates
-
-    layer.add(edit regions, strides, stretch)
-  })
-
-  layer.with_regions(regions)
-}
-
-// The same for just the wanted strides, but this gives up if the effort is spent.
-pub fn Layer.try_winners(
-  strides: [Stride],
-  size: Size,
-  is_wanted: fn(Stride) -> Bool,
-  edit effort: Effort,
-) -> Layer? {
-  var layer = Layer {}, regions = List<Region>()
-  repetition.resolve(strides, 0, size, is_wanted, edit effort, stretch => {
-    claim terminates
-
-    layer.add(edit regions, strides, stretch)
-  }) catch Spent {
-    return none
-  }
-
-  layer.with_regions(regions)
-}
-
-pub fn Layer.forget_owners(edit self) { @owners = [] }
-
-// Adds bytes that come after all the others. The layer can't be read until it's `finished`.
-pub fn Layer.push(edit self, worker: Size, piece: Piece) {
-  require @regions.is_empty()
-
-  Piece { offset, length, address, .. } = piece
-  @extents.push(Extent { offset, length, worker, address })
-}
-
-pub fn Layer.finished(take self) -> Layer {
-  last = @extents.last() else return self
-  region =
-    Region.plain(@extents[0].offset, last.offset + last.length, 0, @extents.size, has_gaps: true)
-  @with_regions([region])
-}
-
-// Adds a stretch's extents to the layer, and its region to `regions`.
-fn Layer.add(edit self, edit regions: List<Region>, strides: [Stride], stretch: Stretch) {
-  require @regions.is_empty()
-
-  region = match stretch {
-    :once(spans) => @add_spans(strides, spans)
-    :repeated(repeated) => @add_repetition(strides, repeated)
-  }
-
-  add_region(edit regions, region)
-}
-
-fn add_region(edit regions: List<Region>, take region: Region) {
-  if edit regions.last() is some(previous) and previous.is_plain() and region.is_plain() {
-    has_gaps = previous.has_gaps or region.has_gaps or previous.end < region.offset
-    previous = Region.plain(previous.offset, region.end, previous.first, region.last, has_gaps)
-  } else {
-    regions.push(region)
-  }
-}
-
-fn Layer.add_spans(edit self, strides: [Stride], spans: [Span]) -> Region {
-  require @regions.is_empty()
-
-  first = @extents.size
-  for span in spans {
-    Span { offset, length, stride, address } = span
-    @extents.push(Extent { offset, length, worker: strides[stride].worker, address })
-    @owners.push(stride)
-  }
-
-  (offset, last) = (spans[0].offset, spans[spans.size - 1])
-  end = last.offset + last.length
-  has_gaps = spans.sum(span => span.length) < end - offset
-  Region.plain(offset, end, first, @extents.size, has_gaps)
-}
-
-fn Layer.add_repetition(edit self, strides: [Stride], repeated: Repetition) -> Region {
-  require @regions.is_empty()
-
-  (offset, end, period) = (repeated.offset, repeated.end, repeated.period)
-  first = @extents.size
-  var inner = List<Region>()
-  for stretch in repeated.first { @add(edit inner, strides, stretch) }
-
-  // A span that has no later period needs no step.
-  steps = repeated.spans().map(span => {
-    next = span.offset + period
-    if next < end { strides[span.stride].address_of(next) - span.address } else { 0 }
-  })
-
-  has_gaps = not @are_solid(inner, offset, offset + period)
-  region = Region { offset, end, period, first, last: @extents.size, has_gaps }
-  if inner.any(each => not each.is_plain()) {
-    first_step = @outer_steps.size
-    @outer_steps.extend(steps)
-    return Region { ..region, inner, first_step }
-  }
-
-  // If the periods lie side by side in one run too, a read can copy them all at once.
-  if steps == [period] and @extents[first].length == period {
-    @extents[first].length = end - offset
-    return Region.plain(offset, end, first, region.last, has_gaps)
-  }
-
-  for at, step in steps { @extents[first + at].address_step = step }
-  region
-}
 
 // A region that has just one period, and no inner regions.
 fn Region.plain(offset: Int, end: Int, first: Size, last: Size, has_gaps: Bool) -> Region {
