@@ -26,10 +26,10 @@ const samples = 16
 // was parted. If it's the fill, it may have just a few of the file's many corrections.
 pub data Context { longest: Int = 0, is_fill: Bool = false }
 
-// Moves the pieces of such corrections from `strides` to `singles`.
+// Moves the pieces of such corrections from `strides` to `strays`.
 pub fn take_out(
   edit strides: List<Stride>,
-  edit singles: List<Stray>,
+  edit strays: List<Stray>,
   workers: Size,
   context: Context,
   edit effort: Effort,
@@ -49,7 +49,7 @@ pub fn take_out(
     }
 
     for index in 0..each.piece_count() {
-      singles.push(Stray { worker: each.worker, piece: each.piece(index) })
+      strays.push(Stray { worker: each.worker, piece: each.piece(index) })
     }
   }
 

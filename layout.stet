@@ -1,30 +1,28 @@
-// The merged index of an open file's writes, or of those in one stratum. Stray writes are laid over
+// The merged index of an open file's writes, or of those in one stratum. Strays are laid over
 // the rest of it, so that they don't cut a repetition in two.
 
 import ./corrections { Context }
 import ./device { Run }
-import ./disputes { Disputes }
 import ./effort { Effort }
 import ./format { Index }
 import ./lattice { Lattice }
 import ./layer { Layer }
 import ./location { Location, shown }
+import ./overlay { Overlay }
 import ./restacking
 import ./roster { Roster, Scattered }
 import ./sieve { Sieve }
-import ./strays { Stray }
+import ./strays { Stray, each_winner }
 import ./stride { Stride }
 
-// A single piece of up to this size is always a stray write.
+// A single piece of up to this size is always a stray.
 const small_piece = 4096
 
 // A single piece that would cost more extents than this for each worker is kept whole.
 const max_cost = 10
 
-// Each part is laid over those before it. `base` has the regular strides, and `rosters` the
-// scattered pieces that beat those. The bytes that stray writes win are in `patches`, or in
-// `contested` where a write's bytes had to be shared out with the base. If that would take too many
-// extents, those writes are in `disputes` instead.
+// Each part is laid over those before it. `base` has the regular strides, `rosters` the scattered
+// pieces that beat those, and `overlay` the bytes that strays win.
 //
 // `lattice` is a short cut into the base. Small reads that `near_strays` lets through go straight
 // to that or to a roster.
@@ -32,23 +30,17 @@ pub type Layout {
   pub readonly size: Size,
   base: Layer,
   rosters: List<Roster>,
-  patches: Layer = Layer.new(),
-  contested: Layer = Layer.new(),
-  disputes: Disputes = Disputes {},
+  overlay: Overlay = Overlay {},
   lattice: Lattice = Lattice.empty(),
   near_strays: Sieve = Sieve.new(0, 0),
 }
 
-// Where a byte of the file is, unless nobody wrote it or it's in dispute.
+// Where a byte of the file is, unless nobody wrote it or a stray that's kept whole has it.
 pub spec fn Layout.location(self, offset: Int) -> Location? {
-  @stray_location(offset) else roster.location_in(@rosters, offset) else @base.location(offset)
+  @overlay.location(offset) else roster.location_in(@rosters, offset) else @base.location(offset)
 }
 
-spec fn Layout.stray_location(self, offset: Int) -> Location? {
-  @contested.location(offset) else @patches.location(offset)
-}
-
-pub spec fn Layout.is_disputed(self, offset: Int) -> Bool { @disputes.cover(offset) }
+pub spec fn Layout.is_kept_whole(self, offset: Int) -> Bool { @overlay.is_kept_whole(offset) }
 
 // Whether each byte that a short cut has is the one that shows, or else the sieve keeps reads off
 // it.
@@ -62,7 +54,7 @@ pub spec fn Layout.is_sound(self) -> Bool {
 spec fn Layout.is_safe(self, offset: Int, found: Location?) -> Bool {
   found is none
     or @near_strays.guards(offset)
-    or found == @location(offset) and not @disputes.cover(offset)
+    or found == @location(offset) and not @overlay.is_kept_whole(offset)
 }
 
 // The runs and their indexes have to be in order of worker.
@@ -74,8 +66,8 @@ pub fn Layout.merge(
 ) -> Layout {
   claim result.is_sound()
 
-  var regular = List<Stride>(), singles = List<Stray>(), scatters = List<Scattered>()
-  singles.reserve_exact(indexes.sum(index => index.nests.size))
+  var regular = List<Stride>(), strays = List<Stray>(), scatters = List<Scattered>()
+  strays.reserve_exact(indexes.sum(index => index.nests.size))
   scatters.reserve_exact(indexes.sum(index => index.scatters.size))
   steps = restacking.steps_of(indexes)
   workers = indexes.size
@@ -83,33 +75,33 @@ pub fn Layout.merge(
   for worker, index in take indexes {
     for scatter in index.scatters { scatters.push(Scattered { worker, scatter }) }
     for nest in index.nests {
-      if nest.is_single() { singles.push(Stray { worker, piece: nest.starts.first }) }
+      if nest.is_single() { strays.push(Stray { worker, piece: nest.starts.first }) }
     }
 
     restacking.add_strides(edit regular, worker, index.nests, steps)
   }
 
   corrections.part_pairs(edit regular)
-  corrections.take_out(edit regular, edit singles, workers, context, edit effort)
-  rosters = roster.merge(scatters, runs, edit singles)
+  corrections.take_out(edit regular, edit strays, workers, context, edit effort)
+  rosters = roster.merge(scatters, runs, edit strays)
   var longest_stray = longest_step(regular, rosters)
-  sort_out(edit regular, edit singles, longest_stray)
+  sort_out(edit regular, edit strays, longest_stray)
   var size = rosters.last()?.end else 0
   for each in regular { size = max(size, each.end()) }
-  for each in singles { size = max(size, each.end()) }
+  for each in strays { size = max(size, each.end()) }
 
   (base, has_long_pieces) = base_of(regular, size, allowance, edit effort)
   if not has_long_pieces {
     longest_stray = size
-    sort_out(edit regular, edit singles, longest_stray)
+    sort_out(edit regular, edit strays, longest_stray)
   }
 
   var layout = Layout { size, base, rosters }
   newest = regular.map(each => each.newest()).max() else -1
-  layout.clear_beaten_slots(regular, newest, edit singles)
-  undecided = layout.add_patches(regular, newest, singles)
-  layout.add_undecided(regular, undecided, longest_stray, allowance, edit effort)
-  if layout.disputes.strays.is_empty() { layout.base.forget_owners() }
+  layout.clear_beaten_slots(regular, newest, edit strays)
+  contested = layout.add_winners(regular, newest, strays)
+  layout.add_contested(regular, contested, longest_stray, allowance, edit effort)
+  if layout.overlay.kept_whole.is_empty() { layout.base.forget_owners() }
   layout.add_short_cuts()
   layout
 }
@@ -139,20 +131,20 @@ fn base_of(regular: [Stride], size: Size, allowance: Int, edit effort: Effort) -
   if is_dear { (rest, false) } else { (whole, true) }
 }
 
-// Leaves the single pieces up to the longest in `singles`, and all the rest in `regular`, in order.
-fn sort_out(edit regular: List<Stride>, edit singles: List<Stray>, longest: Int) {
+// Leaves the single pieces up to the longest in `strays`, and all the rest in `regular`, in order.
+fn sort_out(edit regular: List<Stride>, edit strays: List<Stray>, longest: Int) {
   for each in regular {
     if is_stray(each, longest) {
-      singles.push(Stray { worker: each.worker, piece: each.piece(0) })
+      strays.push(Stray { worker: each.worker, piece: each.piece(0) })
     }
   }
 
   regular.retain(each => not is_stray(each, longest))
-  for each in singles {
+  for each in strays {
     if each.piece.length > longest { regular.push(Stride.single(each.worker, each.piece)) }
   }
 
-  singles.retain(each => each.piece.length <= longest)
+  strays.retain(each => each.piece.length <= longest)
   regular.sort_by_int(each => each.start())
 }
 
@@ -161,70 +153,70 @@ fn is_stray(given: Stride, longest: Int) -> Bool {
 }
 
 // Leaves the rosters only the pieces that beat the base, whose latest sequence number is `newest`.
-fn Layout.clear_beaten_slots(edit self, regular: [Stride], newest: Int, edit singles: List<Stray>) {
+fn Layout.clear_beaten_slots(edit self, regular: [Stride], newest: Int, edit strays: List<Stray>) {
   claim if roster.are_in_order(old @rosters) { roster.are_in_order(@rosters) }
 
   for edit each in @rosters {
     if each.oldest() > newest { continue }
 
     @base.each_piece(regular, each.offset, each.end, (from, to, rank) => {
-      each.yield_to(from, to, rank, edit singles)
+      each.yield_to(from, to, rank, edit strays)
     })
   }
 }
 
-// Resolves the stray writes among themselves and with the rosters, and adds each winner that beats
+// Resolves the strays among themselves and with the rosters, and adds each winner that beats
 // the base too. Returns those that may beat it only in part.
-fn Layout.add_patches(
+fn Layout.add_winners(
   edit self,
   regular: [Stride],
   newest: Int,
-  take singles: List<Stray>,
+  take strays: List<Stray>,
 ) -> List<Stray> {
-  var parts = List<Stray>(), undecided = List<Stray>(), patches = Layer.new()
-  strays.each_winner(singles, winner => {
+  var parts = List<Stray>(), contested = List<Stray>(), won = Layer.new()
+  each_winner(strays, winner => {
     @find_parts_over_rosters(winner, edit parts)
     for part in parts {
       match if part.piece.sequence > newest { Outcome.wins } else { @outcome(regular, part) } {
-        :wins => patches.push(part.worker, part.piece)
+        :wins => won.push(part.worker, part.piece)
         :loses => {}
-        :unknown => undecided.push(part)
+        :contested => contested.push(part)
       }
     }
   })
 
-  @patches = patches.finished()
-  undecided
+  @overlay.won = won.finished()
+  contested
 }
 
-// Shares out the bytes of some stray writes with the base, unless that takes more than their
+// Shares out the bytes of some strays with the base, unless that takes more than their
 // allowance of extents, or the rest of the effort. No single piece of the base is as short as
 // `longest`.
-fn Layout.add_undecided(
+fn Layout.add_contested(
   edit self,
   take regular: List<Stride>,
-  take undecided: List<Stray>,
+  take contested: List<Stray>,
   longest: Int,
   allowance: Int,
   edit effort: Effort,
 ) {
-  if undecided.is_empty() { return }
+  if contested.is_empty() { return }
 
-  var strides = regular + undecided.map(each => Stride.single(each.worker, each.piece))
+  var strides = regular + contested.map(each => Stride.single(each.worker, each.piece))
   strides.sort_by_int(each => each.start())
   found = Layer.try_winners(strides, @size, each => is_stray(each, longest), edit effort)
 
   // The small ones share an allowance, since a trajectory's own overlaps may leave a few.
-  shares = max(undecided.count(each => each.piece.length > small_piece), 1)
-  if take found is some(won) and (won.extent_count() - undecided.size) / shares <= allowance {
-    @contested = won
-    @contested.forget_owners()
+  shares = max(contested.count(each => each.piece.length > small_piece), 1)
+  if take found is some(won) and (won.extent_count() - contested.size) / shares <= allowance {
+    @overlay.shared = won
+    @overlay.shared.forget_owners()
   } else {
-    @disputes = Disputes { strays: undecided, rivals: regular }
+    (@overlay.kept_whole, @overlay.rivals) = (contested, regular)
   }
 }
 
-// Sets `parts` to what's left of a stray write once the rosters have taken the bytes that they win.
+// Sets `parts` to what's left of a stray once the rosters have taken the bytes that they win.
 fn Layout.find_parts_over_rosters(self, stray: Stray, edit parts: List<Stray>) {
   parts.clear()
   var at = stray.piece.offset
@@ -240,19 +232,19 @@ fn Layout.find_parts_over_rosters(self, stray: Stray, edit parts: List<Stray>) {
   if at < stray.end() { parts.push(stray.between(at, stray.end())) }
 }
 
-type Outcome = wins | loses | unknown
+type Outcome = wins | loses | contested
 
-// Compares a stray write with each piece of the base that's under it, unless it's too long for
+// Compares a stray with each piece of the base that's under it, unless it's too long for
 // that.
 fn Layout.outcome(self, regular: [Stride], stray: Stray) -> Outcome {
-  if stray.piece.length > small_piece { return :unknown }
+  if stray.piece.length > small_piece { return :contested }
 
   var lost = 0
   @base.each_piece(regular, stray.piece.offset, stray.end(), (from, to, rank) => {
     if rank.beats(stray.rank()) { lost += to - from }
   })
 
-  if lost == 0 { :wins } else if lost == stray.piece.length { :loses } else { :unknown }
+  if lost == 0 { :wins } else if lost == stray.piece.length { :loses } else { :contested }
 }
 
 fn Layout.add_short_cuts(edit self) {
@@ -267,40 +259,22 @@ fn Layout.add_short_cuts(edit self) {
     return
   }
 
-  var marked = Sieve.new(@size, @stray_extents())
-  @mark_strays(edit marked)
+  var marked = Sieve.new(@size, @overlay.extent_count())
+  @overlay.mark(edit marked)
   @near_strays = marked
-}
-
-fn Layout.mark_strays(self, edit marked: Sieve) {
-  claim marked.includes(old marked)
-  claim every offset in 0..1 << 64 {
-    marked.guards(offset) or @stray_location(offset) is none and not @is_disputed(offset)
-  }
-
-  for at, each in @disputes.strays {
-    invariant every done in @disputes.strays[..at], byte in done.piece.offset..done.end() {
-      marked.guards(byte)
-    }
-
-    marked.mark(each.piece.offset, each.end())
-  }
-
-  @patches.mark(edit marked)
-  @contested.mark(edit marked)
 }
 
 // Whether a sieve stops every small read of a byte that it has.
 pub spec fn Layout.is_guarded_by(self, marked: Sieve) -> Bool {
   every offset in 0..1 << 64 {
-    marked.guards(offset) or @location(offset) is none and not @is_disputed(offset)
+    marked.guards(offset) or @location(offset) is none and not @is_kept_whole(offset)
   }
 }
 
 pub fn Layout.coverage(self) -> Sieve {
   claim @is_guarded_by(result)
 
-  var marked = Sieve.new(@size, @base.extent_count() + @rosters.size + @stray_extents())
+  var marked = Sieve.new(@size, @base.extent_count() + @rosters.size + @overlay.extent_count())
   for at, each in @rosters {
     invariant every done in @rosters[..at], byte in done.offset..done.end { marked.guards(byte) }
 
@@ -308,17 +282,13 @@ pub fn Layout.coverage(self) -> Sieve {
   }
 
   @base.mark(edit marked)
-  @mark_strays(edit marked)
+  @overlay.mark(edit marked)
   marked
 }
 
 // A roster's slot counts as an extent, unless it's empty.
 pub fn Layout.extent_count(self) -> Size {
-  @base.extent_count() + @rosters.sum(each => each.filled) + @stray_extents()
-}
-
-fn Layout.stray_extents(self) -> Size {
-  @patches.extent_count() + @contested.extent_count() + @disputes.strays.size
+  @base.extent_count() + @rosters.sum(each => each.filled) + @overlay.extent_count()
 }
 
 // Fills `out` if it's small and there's a short cut to its bytes, and says whether it did.
@@ -354,7 +324,7 @@ pub fn Layout.is_solid(self, from: Int, to: Int) -> Bool {
 pub fn Layout.copy_written(self, runs: [Run], offset: Size, edit out: [u8]) {
   proved require @is_sound()
   claim every at, byte in out {
-    @is_disputed(offset + at) or byte == shown(runs, @location(offset + at), (old out)[at])
+    @is_kept_whole(offset + at) or byte == shown(runs, @location(offset + at), (old out)[at])
   }
 
   end = offset + out.size
@@ -377,7 +347,5 @@ pub fn Layout.copy_written(self, runs: [Run], offset: Size, edit out: [u8]) {
     each.copy_written(runs, offset, edit out)
   }
 
-  @patches.copy_written(runs, offset, edit out)
-  @contested.copy_written(runs, offset, edit out)
-  if not @disputes.strays.is_empty() { @disputes.copy_won(@base, runs, offset, edit out) }
+  @overlay.copy_written(@base, runs, offset, edit out)
 }

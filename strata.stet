@@ -30,20 +30,20 @@ pub type Strata {
   claim @upper.is_sound()
   claim if @lower is some(lower) { lower.is_sound() and @upper.is_guarded_by(@covered) }
 
-// Where a byte of the file is, unless nobody wrote it or it's in dispute.
+// Where a byte of the file is, unless nobody wrote it or a stray that's kept whole has it.
 spec fn Strata.location(self, offset: Int) -> Location? {
   lower = @lower else return @upper.location(offset)
   @upper.location(offset) else @middle.location(offset) else lower.location(offset)
 }
 
-spec fn Strata.is_disputed(self, offset: Int) -> Bool {
-  @upper.is_disputed(offset) or @lower is some(lower) and lower.is_disputed(offset)
+spec fn Strata.is_kept_whole(self, offset: Int) -> Bool {
+  @upper.is_kept_whole(offset) or @lower is some(lower) and lower.is_kept_whole(offset)
 }
 
 // Whether these are its bytes from an offset on, with zeros where it has none.
 pub spec fn Strata.gives(self, runs: [Run], offset: Int, bytes: [u8]) -> Bool {
   every at, byte in bytes {
-    @is_disputed(offset + at) or byte == shown(runs, @location(offset + at), 0)
+    @is_kept_whole(offset + at) or byte == shown(runs, @location(offset + at), 0)
   }
 }
 
@@ -108,7 +108,7 @@ fn Strata.read_share(self, runs: [Run], offset: Size, edit out: [u8]) {
 fn read_bottom(stratum: Layout, runs: [Run], offset: Size, edit out: [u8]) {
   proved require stratum.is_sound()
   claim every at, byte in out {
-    stratum.is_disputed(offset + at) or byte == shown(runs, stratum.location(offset + at), 0)
+    stratum.is_kept_whole(offset + at) or byte == shown(runs, stratum.location(offset + at), 0)
   }
 
   if out.size <= few_bytes or not stratum.is_solid(offset, offset + out.size) { out.fill(0) }

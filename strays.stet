@@ -1,5 +1,6 @@
-// Single pieces, and which of them wins each byte. A Sweep could say that too, but an irregular
-// file has millions of these, and they take under half the room of strides.
+// A stray is a piece that's merged by itself, and not as part of a stride or a scatter. This finds
+// which of them wins each byte. A Sweep could say that too, but an irregular file has millions of
+// these, and they take under half the room of strides.
 
 import ./entry { Piece }
 import ./stride { Rank }
