@@ -8,6 +8,7 @@ import ./entry { Entry, Sequence }
 import ./format { Index }
 import ./nest { Nest }
 import ./parting { Parts, by_sequence, newest, oldest }
+import ./stratum { Stratum }
 
 // Any other piece that's no later than a fill goes with it. If that makes more than this many for
 // each chunk, those are more likely just the writes that came first.
@@ -16,11 +17,8 @@ const max_pieces_for_each = 16
 // If every worker has more entries than this, a fill of just one piece isn't worth parting them.
 const max_regular_entries = 256
 
-// Each worker's index of a fill, and the most pieces of any nest that it shared with later writes.
-pub data Fill { indexes: List<Index> = [], longest_parted: Int = 0 }
-
 // If the file has a fill, removes and returns every piece that's no later than it.
-pub fn take_out(edit indexes: [Index]) -> Fill? {
+pub fn split_off(edit indexes: [Index]) -> Stratum? {
   firsts = indexes.filter_map(index => index.nests.first())
   sequence = try firsts.map(nest => nest.starts.first.sequence).min()
   if not may_have_fill(indexes, firsts, sequence) { return none }
@@ -29,7 +27,7 @@ pub fn take_out(edit indexes: [Index]) -> Fill? {
   for index in indexes { parted.push(try Parts.of(index.nests, sequence)) }
   if not has_fill(indexes, firsts, parted, sequence) { return none }
 
-  var taken = Fill {}
+  var taken = Stratum { indexes: [], is_fill: true }
   for worker, edit index in indexes {
     taken.longest_parted = max(taken.longest_parted, parted[worker].longest_parted)
     taken.indexes.push(parted[worker].take_older(edit index, sequence))

@@ -1,22 +1,17 @@
 // The merged index of an open file's writes, or of those in one stratum. Strays are laid over
 // the rest of it, so that they don't cut a repetition in two.
 
-import ./corrections { Context }
 import ./device { Run }
 import ./effort { Effort }
-import ./format { Index }
 import ./lattice { Lattice }
 import ./layer { Layer }
 import ./location { Location, shown }
 import ./overlay { Overlay }
-import ./restacking
-import ./roster { Roster, Scattered }
+import ./roster { Roster }
 import ./sieve { Sieve }
-import ./strays { Stray, each_winner }
+import ./stratum { Sorted, Stratum }
+import ./strays { Stray, each_winner, small_piece }
 import ./stride { Stride }
-
-// A single piece of up to this size is always a stray.
-const small_piece = 4096
 
 // A single piece that would cost more extents than this for each worker is kept whole.
 const max_cost = 10
@@ -57,65 +52,31 @@ spec fn Layout.is_safe(self, offset: Int, found: Location?) -> Bool {
     or found == @location(offset) and not @overlay.is_kept_whole(offset)
 }
 
-// The runs and their indexes have to be in order of worker.
-pub fn Layout.merge(
-  take indexes: List<Index>,
-  runs: [Run],
-  edit effort: Effort,
-  context: Context = Context {},
-) -> Layout {
+// The runs have to be in order of worker.
+pub fn Layout.merge(take stratum: Stratum, runs: [Run], edit effort: Effort) -> Layout {
   claim result.is_sound()
 
-  var regular = List<Stride>(), strays = List<Stray>(), scatters = List<Scattered>()
-  strays.reserve_exact(indexes.sum(index => index.nests.size))
-  scatters.reserve_exact(indexes.sum(index => index.scatters.size))
-  steps = restacking.steps_of(indexes)
-  workers = indexes.size
-  allowance = max_cost * workers
-  for worker, index in take indexes {
-    for scatter in index.scatters { scatters.push(Scattered { worker, scatter }) }
-    for nest in index.nests {
-      if nest.is_single() { strays.push(Stray { worker, piece: nest.starts.first }) }
-    }
-
-    restacking.add_strides(edit regular, worker, index.nests, steps)
-  }
-
-  corrections.part_pairs(edit regular)
-  corrections.take_out(edit regular, edit strays, workers, context, edit effort)
-  rosters = roster.merge(scatters, runs, edit strays)
-  var longest_stray = longest_step(regular, rosters)
-  sort_out(edit regular, edit strays, longest_stray)
-  var size = rosters.last()?.end else 0
-  for each in regular { size = max(size, each.end()) }
-  for each in strays { size = max(size, each.end()) }
-
+  allowance = max_cost * stratum.indexes.size
+  sorted = stratum.sort_out(runs, edit effort)
+  size = sorted.size()
+  var Sorted { strides: regular, rosters, strays } = take sorted
   (base, has_long_pieces) = base_of(regular, size, allowance, edit effort)
   if not has_long_pieces {
-    longest_stray = size
-    sort_out(edit regular, edit strays, longest_stray)
+    for each in regular {
+      if each.piece_count() == 1 { strays.push(Stray.of(each, 0)) }
+    }
+
+    regular.retain(each => each.piece_count() > 1)
   }
 
   var layout = Layout { size, base, rosters }
   newest = regular.map(each => each.newest()).max() else -1
   layout.clear_beaten_slots(regular, newest, edit strays)
   contested = layout.add_winners(regular, newest, strays)
-  layout.add_contested(regular, contested, longest_stray, allowance, edit effort)
+  layout.add_contested(regular, contested, allowance, edit effort)
   if layout.overlay.kept_whole.is_empty() { layout.base.forget_owners() }
   layout.add_short_cuts()
   layout
-}
-
-// A piece that's longer than this may hide whole periods. As a patch, it would leave reads to copy
-// all of those first.
-fn longest_step(regular: [Stride], rosters: [Roster]) -> Int {
-  var longest = small_piece
-  for each in regular {
-    longest = max(longest, each.layer_step() else each.row_step() else 0)
-  }
-
-  for each in rosters { longest = max(longest, each.length) }
-  longest
 }
 
 // Returns the base, and whether it has all the single pieces. It has none of them if they'd cost
@@ -129,27 +90,6 @@ fn base_of(regular: [Stride], size: Size, allowance: Int, edit effort: Effort) -
   whole = Layer.try_winners(regular, size, _ => true, edit effort) else return (rest, false)
   is_dear = (whole.extent_count() - rest.extent_count()) / pieces > allowance
   if is_dear { (rest, false) } else { (whole, true) }
-}
-
-// Leaves the single pieces up to the longest in `strays`, and all the rest in `regular`, in order.
-fn sort_out(edit regular: List<Stride>, edit strays: List<Stray>, longest: Int) {
-  for each in regular {
-    if is_stray(each, longest) {
-      strays.push(Stray { worker: each.worker, piece: each.piece(0) })
-    }
-  }
-
-  regular.retain(each => not is_stray(each, longest))
-  for each in strays {
-    if each.piece.length > longest { regular.push(Stride.single(each.worker, each.piece)) }
-  }
-
-  strays.retain(each => each.piece.length <= longest)
-  regular.sort_by_int(each => each.start())
-}
-
-fn is_stray(given: Stride, longest: Int) -> Bool {
-  given.piece_count() == 1 and given.end() - given.start() <= longest
 }
 
 // Leaves the rosters only the pieces that beat the base, whose latest sequence number is `newest`.
@@ -190,21 +130,20 @@ fn Layout.add_winners(
 }
 
 // Shares out the bytes of some strays with the base, unless that takes more than their
-// allowance of extents, or the rest of the effort. No single piece of the base is as short as
-// `longest`.
+// allowance of extents, or the rest of the effort.
 fn Layout.add_contested(
   edit self,
   take regular: List<Stride>,
   take contested: List<Stray>,
-  longest: Int,
   allowance: Int,
   edit effort: Effort,
 ) {
-  if contested.is_empty() { return }
+  // Only their own bytes are wanted, and any lone piece of the base is longer than they are.
+  longest = contested.map(each => each.piece.length).max() else return
 
-  var strides = regular + contested.map(each => Stride.single(each.worker, each.piece))
+  var strides = regular + contested.map(each => each.as_stride())
   strides.sort_by_int(each => each.start())
-  found = Layer.try_winners(strides, @size, each => is_stray(each, longest), edit effort)
+  found = Layer.try_winners(strides, @size, each => each.is_piece_up_to(longest), edit effort)
 
   // The small ones share an allowance, since a trajectory's own overlaps may leave a few.
   shares = max(contested.count(each => each.piece.length > small_piece), 1)

@@ -1,10 +1,10 @@
 import ./entry { Entry, Piece, Step }
-import ./format { Trailer }
+import ./format { Index, Trailer }
 import ./nest { Nest }
 
 fn merged(take indexes: List<Index>) -> Layout {
   var allowed = Effort.new(indexes)
-  Layout.merge(indexes, [], edit allowed)
+  Layout.merge(Stratum { indexes }, [], edit allowed)
 }
 
 // Two workers take turns with pieces of 8 bytes, in three rows.

@@ -1,14 +1,14 @@
 // The merged index of an open file. A fill and the writes over it are each merged by themselves,
 // since together they'd have no short period, and would take an extent for almost every piece.
 
-import ./corrections { Context }
 import ./device { Run }
 import ./effort { Effort }
-import ./fills { Fill }
+import ./fills
 import ./format { Index }
 import ./layout { Layout }
 import ./location { Location, shown }
 import ./sieve { Sieve }
+import ./stratum { Stratum }
 import ./tracks { Tracks }
 
 // How much of a large read each core takes at a time.
@@ -49,15 +49,16 @@ pub spec fn Strata.gives(self, runs: [Run], offset: Int, bytes: [u8]) -> Bool {
 
 // The runs and their indexes have to be in order of worker.
 pub fn Strata.merge(take indexes: List<Index>, runs: [Run], edit effort: Effort) -> Strata {
-  Fill { indexes: older, longest_parted: longest } = fills.take_out(edit indexes) else {
-    whole = Layout.merge(indexes, runs, edit effort)
+  fill = fills.split_off(edit indexes) else {
+    whole = Layout.merge(Stratum { indexes }, runs, edit effort)
     return Strata { size: whole.size, upper: whole, lower: none, covered: Sieve.new(0, 0) }
   }
 
   // The fill goes first, since it needs little effort, and may have most of the pieces.
-  lower = Layout.merge(older, runs, edit effort, Context { longest, is_fill: true })
+  longest_parted = fill.longest_parted
+  lower = Layout.merge(fill, runs, edit effort)
   middle = tracks.take_out(edit indexes, edit effort) else Tracks.empty()
-  upper = Layout.merge(indexes, runs, edit effort, Context { longest })
+  upper = Layout.merge(Stratum { indexes, longest_parted }, runs, edit effort)
   size = max(max(upper.size, middle.size), lower.size)
   Strata { size, covered: upper.coverage(), upper, middle, lower }
 }

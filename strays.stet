@@ -3,9 +3,19 @@
 // these, and they take under half the room of strides.
 
 import ./entry { Piece }
-import ./stride { Rank }
+import ./stride { Rank, Stride }
+
+// A lone piece of up to this size is always a stray. A longer one may be merged as a stride.
+pub const small_piece = 4096
 
 pub data Stray { worker: Size, piece: Piece }
+
+// One of a stride's pieces.
+pub fn Stray.of(stride: Stride, index: Int) -> Stray {
+  Stray { worker: stride.worker, piece: stride.piece(index) }
+}
+
+pub fn Stray.as_stride(self) -> Stride { Stride.single(@worker, @piece) }
 
 pub fn Stray.end(self) -> Int { @piece.offset + @piece.length }
 

@@ -245,6 +245,11 @@ pub fn Stride.pair_step(self) -> Int? {
 
 pub fn Stride.piece_count(self) -> Int { @layers * @layer_size() }
 
+// Whether it's just one piece, of at most this length.
+pub fn Stride.is_piece_up_to(self, length: Int) -> Bool {
+  @piece_count() == 1 and @end() - @start() <= length
+}
+
 pub spec fn Stride.size(self) -> Int { @layers * @nest.size() }
 
 fn Stride.layer_size(self) -> Int { @nest.starts.count * @nest.count }

@@ -1,7 +1,7 @@
-// Finds corrections that were written as a few evenly spaced pieces, such as an atom's x, y and z.
+// Finds the short strides that are cheaper as strays, such as a correction of an atom's x, y and z.
 //
-// Each is a stride, and one that's left among the others cuts their repetition in two. That takes
-// an extent for each of them, where laying it over them takes one for each of its own pieces.
+// One that's left among the long strides cuts their repetition in two. That takes an extent for
+// each of them, where laying it over them takes one for each of its own pieces.
 
 import ./effort { Effort }
 import ./entry
@@ -10,33 +10,31 @@ import ./strays { Stray }
 import ./stride { Stride }
 
 // Fewer cuts than this cost too little to look for.
-const min_cuts = 64
+pub const min_cuts = 64
 
 // A cut costs about an extent for each worker. With few workers it's still worth this many pieces,
-// since a correction's pieces may be far apart, and every search between them has to visit it.
+// since a stride's pieces may be far apart, and every search between them has to visit it.
 const min_worth = 32
 
-// How many times shorter than the longest stride a correction is, at least.
+// How many times shorter than the longest stride a short one is, at least.
 const min_ratio = 16
 
 // How many short strides are looked at, to see whether any lie over the others at all.
 const samples = 16
 
-// A stratum has only some of a file's strides. Its longest had at least `longest` pieces before it
-// was parted. If it's the fill, it may have just a few of the file's many corrections.
-pub data Context { longest: Int = 0, is_fill: Bool = false }
+// The most pieces that a cut is worth, where the longest stride has this many.
+pub fn worth_of_cut(workers: Size, longest: Int) -> Int {
+  min(max(workers, min_worth), longest / min_ratio)
+}
 
-// Moves the pieces of such corrections from `strides` to `strays`.
-pub fn take_out(
+// Moves the pieces of such strides to `strays`, unless they make fewer cuts than `fewest`.
+pub fn break_up(
   edit strides: List<Stride>,
   edit strays: List<Stray>,
-  workers: Size,
-  context: Context,
+  worth: Int,
+  fewest: Int,
   edit effort: Effort,
 ) {
-  longest = strides.map(each => each.piece_count()).max() else return
-  worth = min(max(workers, min_worth), max(longest, context.longest) / min_ratio)
-  fewest = if context.is_fill { 1 } else { min_cuts }
   cuts = find_cuts(strides, worth, fewest, edit effort)
   if cuts.size < fewest { return }
 
@@ -48,9 +46,7 @@ pub fn take_out(
       continue
     }
 
-    for index in 0..each.piece_count() {
-      strays.push(Stray { worker: each.worker, piece: each.piece(index) })
-    }
+    for index in 0..each.piece_count() { strays.push(Stray.of(each, index)) }
   }
 
   strides = kept
