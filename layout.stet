@@ -1,20 +1,13 @@
-// The merged index of an open file's writes, or of those in one stratum. Strays are laid over
-// the rest of it, so that they don't cut a repetition in two.
+// The merged index of one stratum. Strays are laid over the rest of it, so that they don't cut a
+// repetition in two.
 
 import ./device { Run }
-import ./effort { Effort }
 import ./lattice { Lattice }
 import ./layer { Layer }
 import ./location { Location, shown }
 import ./overlay { Overlay }
 import ./roster { Roster }
 import ./sieve { Sieve }
-import ./stratum { Sorted, Stratum }
-import ./strays { Stray, each_winner, small_piece }
-import ./stride { Stride }
-
-// A single piece that would cost more extents than this for each worker is kept whole.
-const max_cost = 10
 
 // Each part is laid over those before it. `base` has the regular strides, `rosters` the scattered
 // pieces that beat those, and `overlay` the bytes that strays win.
@@ -25,7 +18,7 @@ pub type Layout {
   pub readonly size: Size,
   base: Layer,
   rosters: List<Roster>,
-  overlay: Overlay = Overlay {},
+  overlay: Overlay,
   lattice: Lattice = Lattice.empty(),
   near_strays: Sieve = Sieve.new(0, 0),
 }
@@ -52,138 +45,18 @@ spec fn Layout.is_safe(self, offset: Int, found: Location?) -> Bool {
     or found == @location(offset) and not @overlay.is_kept_whole(offset)
 }
 
-// The runs have to be in order of worker.
-pub fn Layout.merge(take stratum: Stratum, runs: [Run], edit effort: Effort) -> Layout {
+pub fn Layout.new(
+  size: Size,
+  take base: Layer,
+  take rosters: List<Roster>,
+  take overlay: Overlay,
+) -> Layout {
+  proved require roster.are_in_order(rosters)
   claim result.is_sound()
 
-  allowance = max_cost * stratum.indexes.size
-  sorted = stratum.sort_out(runs, edit effort)
-  size = sorted.size()
-  var Sorted { strides: regular, rosters, strays } = take sorted
-  (base, has_long_pieces) = base_of(regular, size, allowance, edit effort)
-  if not has_long_pieces {
-    for each in regular {
-      if each.piece_count() == 1 { strays.push(Stray.of(each, 0)) }
-    }
-
-    regular.retain(each => each.piece_count() > 1)
-  }
-
-  var layout = Layout { size, base, rosters }
-  newest = regular.map(each => each.newest()).max() else -1
-  layout.clear_beaten_slots(regular, newest, edit strays)
-  contested = layout.add_winners(regular, newest, strays)
-  layout.add_contested(regular, contested, allowance, edit effort)
-  if layout.overlay.kept_whole.is_empty() { layout.base.forget_owners() }
+  var layout = Layout { size, base, rosters, overlay }
   layout.add_short_cuts()
   layout
-}
-
-// Returns the base, and whether it has all the single pieces. It has none of them if they'd cost
-// more than their allowance each, or the rest of the effort.
-fn base_of(regular: [Stride], size: Size, allowance: Int, edit effort: Effort) -> (Layer, Bool) {
-  pieces = regular.count(each => each.piece_count() == 1)
-  if pieces == 0 { return (Layer.of_winners(regular, size, edit effort), true) }
-
-  // These go first, so that a correction can't leave too little effort for the frames under it.
-  rest = Layer.of_winners(regular.filter(each => each.piece_count() > 1), size, edit effort)
-  whole = Layer.try_winners(regular, size, _ => true, edit effort) else return (rest, false)
-  is_dear = (whole.extent_count() - rest.extent_count()) / pieces > allowance
-  if is_dear { (rest, false) } else { (whole, true) }
-}
-
-// Leaves the rosters only the pieces that beat the base, whose latest sequence number is `newest`.
-fn Layout.clear_beaten_slots(edit self, regular: [Stride], newest: Int, edit strays: List<Stray>) {
-  claim if roster.are_in_order(old @rosters) { roster.are_in_order(@rosters) }
-
-  for edit each in @rosters {
-    if each.oldest() > newest { continue }
-
-    @base.each_piece(regular, each.offset, each.end, (from, to, rank) => {
-      each.yield_to(from, to, rank, edit strays)
-    })
-  }
-}
-
-// Resolves the strays among themselves and with the rosters, and adds each winner that beats
-// the base too. Returns those that may beat it only in part.
-fn Layout.add_winners(
-  edit self,
-  regular: [Stride],
-  newest: Int,
-  take strays: List<Stray>,
-) -> List<Stray> {
-  var parts = List<Stray>(), contested = List<Stray>(), won = Layer.new()
-  each_winner(strays, winner => {
-    @find_parts_over_rosters(winner, edit parts)
-    for part in parts {
-      match if part.piece.sequence > newest { Outcome.wins } else { @outcome(regular, part) } {
-        :wins => won.push(part.worker, part.piece)
-        :loses => {}
-        :contested => contested.push(part)
-      }
-    }
-  })
-
-  @overlay.won = won.finished()
-  contested
-}
-
-// Shares out the bytes of some strays with the base, unless that takes more than their
-// allowance of extents, or the rest of the effort.
-fn Layout.add_contested(
-  edit self,
-  take regular: List<Stride>,
-  take contested: List<Stray>,
-  allowance: Int,
-  edit effort: Effort,
-) {
-  // Only their own bytes are wanted, and any lone piece of the base is longer than they are.
-  longest = contested.map(each => each.piece.length).max() else return
-
-  var strides = regular + contested.map(each => each.as_stride())
-  strides.sort_by_int(each => each.start())
-  found = Layer.try_winners(strides, @size, each => each.is_piece_up_to(longest), edit effort)
-
-  // The small ones share an allowance, since a trajectory's own overlaps may leave a few.
-  shares = max(contested.count(each => each.piece.length > small_piece), 1)
-  if take found is some(won) and (won.extent_count() - contested.size) / shares <= allowance {
-    @overlay.shared = won
-    @overlay.shared.forget_owners()
-  } else {
-    (@overlay.kept_whole, @overlay.rivals) = (contested, regular)
-  }
-}
-
-// Sets `parts` to what's left of a stray once the rosters have taken the bytes that they win.
-fn Layout.find_parts_over_rosters(self, stray: Stray, edit parts: List<Stray>) {
-  parts.clear()
-  var at = stray.piece.offset
-  for each in roster.within(@rosters, at, stray.end()) {
-    if each.newest() < stray.piece.sequence { continue }
-
-    each.each_better(stray.piece.offset, stray.end(), stray.rank(), (from, to) => {
-      if from > at { parts.push(stray.between(at, from)) }
-      at = to
-    })
-  }
-
-  if at < stray.end() { parts.push(stray.between(at, stray.end())) }
-}
-
-type Outcome = wins | loses | contested
-
-// Compares a stray with each piece of the base that's under it, unless it's too long for
-// that.
-fn Layout.outcome(self, regular: [Stride], stray: Stray) -> Outcome {
-  if stray.piece.length > small_piece { return :contested }
-
-  var lost = 0
-  @base.each_piece(regular, stray.piece.offset, stray.end(), (from, to, rank) => {
-    if rank.beats(stray.rank()) { lost += to - from }
-  })
-
-  if lost == 0 { :wins } else if lost == stray.piece.length { :loses } else { :contested }
 }
 
 fn Layout.add_short_cuts(edit self) {

@@ -1,10 +1,13 @@
+import ./effort { Effort }
 import ./entry { Entry, Piece, Step }
 import ./format { Index, Trailer }
+import ./merge
 import ./nest { Nest }
+import ./stratum { Stratum }
 
 fn merged(take indexes: List<Index>) -> Layout {
   var allowed = Effort.new(indexes)
-  Layout.merge(Stratum { indexes }, [], edit allowed)
+  merge.layout_of(Stratum { indexes }, [], edit allowed)
 }
 
 // Two workers take turns with pieces of 8 bytes, in three rows.

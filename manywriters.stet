@@ -15,6 +15,7 @@ import ./entry { Piece }
 import ./format { Encoder, Index, Trailer }
 import ./history { History }
 import ./indexer { Indexer }
+import ./merge
 import ./record { Commit, Record }
 import ./strata { Strata }
 
@@ -309,7 +310,7 @@ fn File.merge(take name: Text, take runs: List<Run>, take indexes: List<Index>) 
   entries = indexes.sum(index => index.nests.size + index.scatters.size)
   bytes = indexes.sum(index => index.trailer.index_size)
   var allowed = Effort.new(indexes)
-  merged = Strata.merge(indexes, runs, edit allowed)
+  merged = merge.strata_of(indexes, runs, edit allowed)
   index_size = IndexSize { entries, bytes, extents: merged.extent_count() }
   File { name, runs, strata: merged, index_size }
 }

@@ -2,13 +2,9 @@
 // since together they'd have no short period, and would take an extent for almost every piece.
 
 import ./device { Run }
-import ./effort { Effort }
-import ./fills
-import ./format { Index }
 import ./layout { Layout }
 import ./location { Location, shown }
 import ./sieve { Sieve }
-import ./stratum { Stratum }
 import ./tracks { Tracks }
 
 // How much of a large read each core takes at a time.
@@ -47,18 +43,15 @@ pub spec fn Strata.gives(self, runs: [Run], offset: Int, bytes: [u8]) -> Bool {
   }
 }
 
-// The runs and their indexes have to be in order of worker.
-pub fn Strata.merge(take indexes: List<Index>, runs: [Run], edit effort: Effort) -> Strata {
-  fill = fills.split_off(edit indexes) else {
-    whole = Layout.merge(Stratum { indexes }, runs, edit effort)
-    return Strata { size: whole.size, upper: whole, lower: none, covered: Sieve.new(0, 0) }
-  }
+pub fn Strata.with_no_fill(take whole: Layout) -> Strata {
+  proved require whole.is_sound()
 
-  // The fill goes first, since it needs little effort, and may have most of the pieces.
-  longest_parted = fill.longest_parted
-  lower = Layout.merge(fill, runs, edit effort)
-  middle = tracks.take_out(edit indexes, edit effort) else Tracks.empty()
-  upper = Layout.merge(Stratum { indexes, longest_parted }, runs, edit effort)
+  Strata { size: whole.size, upper: whole, lower: none, covered: Sieve.new(0, 0) }
+}
+
+pub fn Strata.with_fill(take lower: Layout, take middle: Tracks, take upper: Layout) -> Strata {
+  proved require lower.is_sound() and upper.is_sound()
+
   size = max(max(upper.size, middle.size), lower.size)
   Strata { size, covered: upper.coverage(), upper, middle, lower }
 }

@@ -34,7 +34,7 @@ test "however soon the effort is spent, the file reads as the plain version says
   (runs, expected) = (write_runs(writes, 3), plain_file(writes))
   for most in [1, 100, 1000, 10_000, 100_000] {
     var allowed = Effort.of_steps(rng.below(most)), out = List.filled(expected.size, u8(0xee))
-    merged = Strata.merge(runs.map(run => format.decode(run.bytes)), runs, edit allowed)
+    merged = strata_of(runs.map(run => format.decode(run.bytes)), runs, edit allowed)
     merged.read(runs, 0, edit out)
     expect merged.size == expected.size and out == expected
   }
@@ -45,6 +45,6 @@ test "a regular stretch still collapses after the effort has been spent" {
     List.filled_by(100_000, at => Write { worker: at % 4, offset: at, bytes: [1], sequence: 1 })
   runs = write_runs(writes, 4)
   var allowed = Effort.of_steps(0)
-  merged = Strata.merge(runs.map(run => format.decode(run.bytes)), runs, edit allowed)
+  merged = strata_of(runs.map(run => format.decode(run.bytes)), runs, edit allowed)
   expect 1000 < merged.extent_count() < 2000
 }
