@@ -14,12 +14,6 @@ const min_worthwhile = 64
 // several if the parts overlap, and two such frames are searched as one.
 const max_misses = 128
 
-// What a search costs, and what cutting out a period does, for each stride. With few strides,
-// either costs as much as a few more would.
-const search_steps = 4
-const cutting_steps = 10
-const overhead = 4
-
 // With no searches between them, pieces are resolved in batches of at least this many.
 const min_batch = 1024
 
@@ -124,10 +118,9 @@ pub fn resolve(
       continue
     }
 
-    // Each piece goes through heaps, which take a step for each of their levels.
     (batch, active) = (if misses <= max_misses { 1 } else { worthwhile }, sweep.active.size)
     met = sweep.advance(to, batch, is_wanted, edit spans)
-    effort.spend(met * (2 + u64(max(active, sweep.active.size)).bit_width()))
+    effort.pay_for_pieces(met, max(active, sweep.active.size))
     if spans.size >= worthwhile { flush(edit spans, emit) }
   }
 
@@ -242,7 +235,7 @@ fn winners(sweep: Sweep, from: Int, length: Int, edit effort: Effort) -> List<St
   decreases 4 * max(length, 0) + 2
 
   (strides, origins) = sweep.strides_within(from, from + length)
-  effort.spend(cutting_steps * (max(sweep.active.size, strides.size) + overhead))
+  effort.pay_for_cutting(max(sweep.active.size, strides.size))
   var stretches = List<Stretch>()
   resolve(strides, from, from + length, _ => true, edit effort, each => stretches.push(each))
   renumbered(stretches, origins)
@@ -303,7 +296,7 @@ fn repeating_shape(sweep: Sweep, limit: Int, edit effort: Effort) -> (Int, Int)?
     0 < length < end - sweep.position and end <= limit
   }
 
-  effort.spend(search_steps * (sweep.active.size + overhead))
+  effort.pay_for_search(sweep.active.size)
   of_pieces = common_periods(sweep.active.filter_map(stride => sweep.strides[stride].piece_step()))
   of_rows = common_periods(sweep.active.filter_map(stride => sweep.strides[stride].row_step()))
   of_layers = common_periods(sweep.active.filter_map(stride => sweep.strides[stride].layer_step()))

@@ -60,7 +60,7 @@ pub fn Sweep.repeats_until(self, period: Int, limit: Int, edit effort: Effort) -
 
   var end = limit
   for stride in @active {
-    effort.spend(1)
+    effort.pay_for_look()
     end = min(end, @strides[stride].repeats_until(@position, period))
     if end - @position <= period { return none }
   }
@@ -68,7 +68,7 @@ pub fn Sweep.repeats_until(self, period: Int, limit: Int, edit effort: Effort) -
   for stride in @strides[@upcoming..] {
     if stride.start() >= end { break }
 
-    effort.spend(1)
+    effort.pay_for_look()
     end = min(end, stride.repeats_until(@position, period))
   }
 
