@@ -5,11 +5,12 @@ part of layer
 import ./effort { Effort, Spent }
 import ./entry { Piece }
 import ./repetition { Repetition, Stretch }
+import ./resolving
 import ./sweep { Span }
 
 // Returns the bytes that the strides win. They have to be sorted by their starts.
 pub fn Layer.of_winners(strides: [Stride], size: Size, edit effort: Effort) -> Layer {
-  Layer.of(strides, emit => repetition.resolve_all(strides, size, edit effort, emit))
+  Layer.of(strides, emit => resolving.resolve_all(strides, size, edit effort, emit))
 }
 
 // The same for just the wanted strides, but this gives up if the effort is spent.
@@ -21,7 +22,7 @@ pub fn Layer.try_winners(
 ) -> Layer? {
   Layer.of(
     strides,
-    emit => repetition.resolve(strides, 0, size, is_wanted, edit effort, emit),
+    emit => resolving.resolve(strides, 0, size, is_wanted, edit effort, emit),
   ) catch Spent {
     return none
   }
