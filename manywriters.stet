@@ -291,7 +291,7 @@ pub fn File.open(take runs: List<Run>) -> File fails OpenError {
     }
   }
 
-  var indexes = decode_all(runs)
+  var indexes = all_accepted(parallel.filled_by(runs.size, at => read_index(runs[at], at)))
   trailers = indexes.map(index => index.trailer)
   name = shared_name(trailers)
   ordered = in_worker_order(runs, trailers)
@@ -315,35 +315,40 @@ fn File.merge(take name: Text, take runs: List<Run>, take indexes: List<Index>) 
   File { name, runs, strata: merged, index_size }
 }
 
-// A fault is a result here, since a proof can't follow a parallel closure that fails.
-type Decoded<Found, Fault> = accepted(Found) | refused(Fault)
+// What came of reading one run. An error is a result here, since a proof can't follow a parallel
+// closure that fails.
+type Reading<Found> = accepted(Found) | refused(OpenError)
 
-fn decode(run: Run) -> Decoded<Index, format.Fault> {
-  :accepted(format.decode(run.bytes) catch fault { return :refused(fault) })
-}
-
-fn decode_all(runs: [Run]) -> List<Index> fails OpenError {
+// Returns what was found in each run, or fails with the first error.
+fn all_accepted<Found: Owned>(take readings: List<Reading<Found>>) -> List<Found> fails OpenError {
   claim if succeeds {
-    result.size == runs.size and every position, run in runs {
-      format.decode(run.bytes) returns index and index == result[position]
-    }
+    result.size == old readings.size
+      and every at, found in result { identical((old readings)[at], :accepted(found)) }
   }
 
-  decoded = parallel.filled_by(runs.size, position => decode(runs[position]))
-  spec all = decoded
-  var indexes = List<Index>()
-  for position, each in take decoded {
-    invariant indexes.size == position
-      and every at, index in indexes { all[at] == :accepted(index) }
+  var accepted = List<Found>()
+  for position, each in take readings {
+    invariant accepted.size == position
+      and every at, found in accepted { identical((old readings)[at], :accepted(found)) }
 
     match take each {
-      :accepted(index) => indexes.push(index)
-      :refused(:unfinished) => fail :unfinished_run(position)
-      :refused(:damaged) => fail :damaged_index(position)
+      :accepted(found) => accepted.push(found)
+      :refused(error) => fail error
     }
   }
 
-  indexes
+  accepted
+}
+
+fn read_index(run: Run, position: Size) -> Reading<Index> {
+  claim if result is :accepted(found) { format.decode(run.bytes) returns index and index == found }
+
+  :accepted(format.decode(run.bytes) catch fault {
+    return :refused(match fault {
+      :unfinished => OpenError.unfinished_run(position)
+      :damaged => :damaged_index(position)
+    })
+  })
 }
 
 // Fails unless all the runs have the first one's name.

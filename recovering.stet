@@ -52,7 +52,8 @@ pub fn File.recover(take runs: List<Run>, ceiling: Int = Int.max_value()) -> Rec
     }
   }
 
-  var journals = read_journals(runs, ceiling)
+  var journals =
+    all_accepted(parallel.filled_by(runs.size, at => read_journal(runs[at], at, ceiling)))
   trailers = journals.map(each => each.trailer)
   if journal.find_different_name(journals) is some(position) { fail :different_name(position) }
 
@@ -143,34 +144,19 @@ spec fn Writer.begins_with(self, history: History) -> Bool {
   every piece: Piece { @tally(piece) == history.tally(piece) }
 }
 
-fn read_journal(run: Run) -> Decoded<Journal, journal.Fault> {
-  :accepted(Journal.read(run.bytes) catch fault { return :refused(fault) })
-}
-
-fn read_journals(runs: [Run], ceiling: Int) -> List<Journal> fails OpenError {
-  claim if succeeds {
-    result.size == runs.size and every position, run in runs {
-      Journal.read(run.bytes) returns found
-        and found == result[position]
-        and not found.may_lack_commit(ceiling)
-    }
+fn read_journal(run: Run, position: Size, ceiling: Int) -> Reading<Journal> {
+  claim if result is :accepted(accepted) {
+    Journal.read(run.bytes) returns found
+      and found == accepted
+      and not found.may_lack_commit(ceiling)
   }
 
-  decoded = parallel.filled_by(runs.size, position => read_journal(runs[position]))
-  spec all = decoded
-  var journals = List<Journal>()
-  for position, each in take decoded {
-    invariant journals.size == position and every at, found in journals {
-      all[at] == :accepted(found) and not found.may_lack_commit(ceiling)
-    }
-
-    match take each {
-      :accepted(found) if found.may_lack_commit(ceiling) => fail :damaged_index(position)
-      :accepted(found) => journals.push(found)
-      :refused(:damaged) => fail :damaged_index(position)
-      :refused(:no_commit) => fail :no_commit(position)
-    }
+  found = Journal.read(run.bytes) catch fault {
+    return :refused(match fault {
+      :no_commit => OpenError.no_commit(position)
+      :damaged => :damaged_index(position)
+    })
   }
 
-  journals
+  if found.may_lack_commit(ceiling) { :refused(:damaged_index(position)) } else { :accepted(found) }
 }
