@@ -20,10 +20,11 @@ pub fn Layer.try_winners(
   is_wanted: fn(Stride) -> Bool,
   edit effort: Effort,
 ) -> Layer? {
-  Layer.of(
-    strides,
-    emit => resolving.resolve(strides, 0, size, is_wanted, edit effort, emit),
-  ) catch Spent {
+  claim terminates
+
+  Layer.of(strides, emit => {
+    resolving.resolve(strides, 0, size, is_wanted, edit effort, emit)
+  }) catch Spent {
     return none
   }
 }
