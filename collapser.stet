@@ -21,9 +21,11 @@ const lookahead = 12 * max_lanes
 pub const decisive = 2 * max_lanes + min_stride_count
 
 // Pieces either extend the open lanes in turn, or wait in `pending` while there are no lanes. The
-// worker's first piece after any fill is at `start` in the run.
+// worker's first piece after any fill is at `start` in the run. Unless it `takes_short_cycles`,
+// even one that begins there has to fill the lookahead.
 pub type Collapser {
-  pub start: Size,
+  start: Size,
+  takes_short_cycles: Bool = true,
   lanes: List<Entry> = [],
   turn: Size = 0,
   pending: List<Piece> = [],
@@ -44,6 +46,12 @@ pub fn Collapser.new(start: Size) -> Collapser {
 
   Collapser { start }
 }
+
+// Says that the worker began with a fill, which ends at this address in the run.
+pub fn Collapser.start_after_fill(edit self, address: Size) { @start = address }
+
+// Says that its pieces aren't all that the worker writes.
+pub fn Collapser.refuse_short_cycles(edit self) { @takes_short_cycles = false }
 
 // Takes the worker's next pieces, and adds any entries that can't grow further to `out`. The piece
 // after these mustn't continue their stride, or it may cost another entry.
@@ -185,7 +193,8 @@ fn Collapser.settle(edit self, keep: Size, edit out: List<Entry>) {
     // Where no cycle starts, the pieces are one stride or one piece.
     var lane_count = 1
     if done >= next_try {
-      match first_cycle(@pending[done..], @start) {
+      may_be_short = @takes_short_cycles and @pending[done].address <= @start
+      match first_cycle(@pending[done..], may_be_short) {
         :lanes(count) => lane_count = count
         :none_before(at) => next_try = done + at
       }
@@ -240,13 +249,13 @@ fn entry_of(stride: [Piece]) -> Entry {
 // The number of lanes that the first pieces make, or else the first piece that could start some.
 type Cycle = lanes(Int) | none_before(Int)
 
-// A cycle has to fill the lookahead, or be all that the worker has written after any fill. The last
-// frames of a trajectory are then cut up like the others, whatever follows them.
-fn first_cycle(pieces: [Piece], start: Size) -> Cycle {
+// A cycle has to fill the lookahead, and only `may_be_short` if it's all that the worker has
+// written after any fill. The last frames of a trajectory are then cut up like the others, whatever
+// follows them.
+fn first_cycle(pieces: [Piece], may_be_short: Bool) -> Cycle {
   claim if result is :lanes(count) { 1 <= count <= pieces.size / min_stride_count }
 
-  is_whole = pieces[0].address <= start and pieces.size < lookahead
-  if pieces.size < lookahead and not is_whole { return :none_before(pieces.size) }
+  if pieces.size < lookahead and not may_be_short { return :none_before(pieces.size) }
 
   // The search goes backward, since a piece that's out of step rules out every start before it.
   window = pieces.first_items(lookahead)

@@ -50,7 +50,7 @@ pub const header = "MWF2-RUN"
 const magic = "MWF2"
 const old_magic = "MWF1"
 const committed_magic = "MWFC"
-const segment_magic = "MWFE"
+const record_magic = "MWFE"
 const scatter_mark = 0
 const fields_size = 4 * 8
 const extras_size = 2 * 8
@@ -64,7 +64,8 @@ const fixed_size = fields_size + 4 + magic.size
 const origin = Piece { offset: 0, length: 1, sequence: 0, address: 0 }
 
 // `skipped` counts the bytes between the header and `data_end` that the index leaves out. If it
-// `is_segment`, those are all the bytes before that segment.
+// `is_in_record`, and not at the end of a closed run, those are all the bytes before that record's
+// segment.
 pub data Trailer {
   worker: Size,
   workers: Size,
@@ -73,13 +74,13 @@ pub data Trailer {
   name: Text = "",
   attempt: Size = 0,
   skipped: Size = 0,
-  is_segment: Bool = false,
+  is_in_record: Bool = false,
 }
 
-fn Trailer.has_extras(self) -> Bool { @is_segment or @attempt > 0 or @skipped > 0 }
+fn Trailer.has_extras(self) -> Bool { @is_in_record or @attempt > 0 or @skipped > 0 }
 
 fn Trailer.magic(self) -> Str {
-  if @is_segment { segment_magic } else if @has_extras() { committed_magic } else { magic }
+  if @is_in_record { record_magic } else if @has_extras() { committed_magic } else { magic }
 }
 
 pub type Fault = unfinished | damaged
@@ -259,8 +260,8 @@ pub fn data_start(run: [u8]) -> Size {
 }
 
 // Reads a run's trailer and its index. Anyone can make a run, so even if the checksum is right,
-// nothing here is taken on trust. If it `is_segment`, the run has to stop at a segment's trailer.
-pub fn decode(run: [u8], is_segment: Bool = false) -> Index fails Fault {
+// nothing here is taken on trust. If it `is_in_record`, the run has to stop at a record's trailer.
+pub fn decode(run: [u8], is_in_record: Bool = false) -> Index fails Fault {
   claim never panics
   claim if succeeds {
     result.trailer.worker < result.trailer.workers and result.trailer.data_end <= run.size
@@ -285,7 +286,7 @@ pub fn decode(run: [u8], is_segment: Bool = false) -> Index fails Fault {
   }
 
   is_closed = run.ends_with(magic) or run.ends_with(committed_magic) or is_old(run)
-  has_magic = if is_segment { run.ends_with(segment_magic) } else { is_closed }
+  has_magic = if is_in_record { run.ends_with(record_magic) } else { is_closed }
   if run.size < fixed_size or not has_magic { fail :unfinished }
   if not (run.starts_with(header) or is_old(run)) { fail :damaged }
 
@@ -340,8 +341,8 @@ fn cut_trailer(run: [u8]) -> (Int, Trailer) fails Fault {
   }
 
   fields_at = run.size - fixed_size
-  is_segment = run.ends_with(segment_magic)
-  has_extras = is_segment or run.ends_with(committed_magic)
+  is_in_record = run.ends_with(record_magic)
+  has_extras = is_in_record or run.ends_with(committed_magic)
   name_end =
     Size.of(if has_extras { fields_at - extras_size } else { fields_at }) else fail :damaged
   (start, name) = if is_old(run) { (fields_at, "") } else { cut_name(run[..name_end]) }
@@ -354,7 +355,7 @@ fn cut_trailer(run: [u8]) -> (Int, Trailer) fails Fault {
     name,
     attempt: if has_extras { field_at(run, name_end) } else { 0 },
     skipped: if has_extras { field_at(run, name_end + 8) } else { 0 },
-    is_segment,
+    is_in_record,
   }
 
   (start, trailer)

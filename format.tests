@@ -65,19 +65,19 @@ test "any flipped bit in the header, the index or the trailer is noticed" {
 }
 
 // The samples' data is followed by five bytes that the index leaves out.
-fn run_with_extras(attempt: Size, skipped: Size, is_segment: Bool) -> (List<u8>, Trailer) {
+fn run_with_extras(attempt: Size, skipped: Size, is_in_record: Bool) -> (List<u8>, Trailer) {
   index = encode(samples)
   plain = Trailer { worker: 1, workers: 2, data_end: sample_data_end + 5, index_size: index.size }
-  trailer = Trailer { ..plain, name: "md", attempt, skipped, is_segment }
+  trailer = Trailer { ..plain, name: "md", attempt, skipped, is_in_record }
   data = List.filled(sample_data_size + 5, u8('d'))
   (concat([header, data, index, encode_trailer(trailer, index)]), trailer)
 }
 
-test "a trailer's extras read back, and a segment's trailer never passes for a run's" {
-  is_segment = each(false, true)
-  (run, trailer) = run_with_extras(each(0, 3), 5, is_segment)
-  expect decode(run, is_segment).trailer == trailer
-  expect decode(run, not is_segment) fails :unfinished
+test "a trailer's extras read back, and a record's trailer never passes for a run's" {
+  is_in_record = each(false, true)
+  (run, trailer) = run_with_extras(each(0, 3), 5, is_in_record)
+  expect decode(run, is_in_record).trailer == trailer
+  expect decode(run, not is_in_record) fails :unfinished
 }
 
 test "an index has to account for all the data that isn't skipped" {
@@ -85,13 +85,13 @@ test "an index has to account for all the data that isn't skipped" {
 }
 
 test "any flipped bit in a trailer with extras is noticed" {
-  is_segment = each(false, true)
-  (run, trailer) = run_with_extras(3, 5, is_segment)
+  is_in_record = each(false, true)
+  (run, trailer) = run_with_extras(3, 5, is_in_record)
   for bit in 8 * trailer.data_end..8 * run.size {
     var damaged = copy run
     damaged[bit / 8] ^= u8(1 << (bit % 8))
-    expect decode(damaged, is_segment: false) fails :damaged | :unfinished
-    expect decode(damaged, is_segment: true) fails :damaged | :unfinished
+    expect decode(damaged, is_in_record: false) fails :damaged | :unfinished
+    expect decode(damaged, is_in_record: true) fails :damaged | :unfinished
   }
 }
 

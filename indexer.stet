@@ -116,7 +116,7 @@ fn Indexer.pass_on_first_rows(edit self) {
 
   rows = @first_rows.take() else return
   fill = rows[..preface.fill_size(rows)]
-  if not fill.is_empty() { @collapser.start = rows[fill.size].first.address }
+  if not fill.is_empty() { @collapser.start_after_fill(rows[fill.size].first.address) }
 
   // One piece may be a first frame's header instead, and then the framer needs it.
   apart = if preface.is_one_piece(fill) { 0 } else { fill.size }
@@ -310,15 +310,21 @@ fn Stacking.add(edit self, layer: Nest) {
   @encoder.add_all(nests)
 }
 
-// Returns the encoder, once it has the whole index. That `is_segment` if the worker has committed.
-pub fn Indexer.finish(take self, is_segment: Bool = false) -> Encoder {
+// Returns the encoder, once it has the index of a segment. That isn't all that the worker writes,
+// so its few short frames mustn't pass for a cycle.
+pub fn Indexer.finish_segment(take self) -> Encoder {
+  claim every piece: Piece { result.tally(piece) == (old self).tally(piece) }
+
+  @collapser.refuse_short_cycles()
+  @finish()
+}
+
+// Returns the encoder, once it has the whole index.
+pub fn Indexer.finish(take self) -> Encoder {
   claim every piece: Piece { result.tally(piece) == (old self).tally(piece) }
 
   if edit @first_rows is some(rows) and @streak.end() is some(row) { rows.push(row) }
   @pass_on_first_rows()
-
-  // A segment isn't all that the worker writes, so its few short frames mustn't pass for a cycle.
-  if is_segment { @collapser.start = 0 }
   @end_framer()
   last = @streak.end() else return @drain()
   corrected = @ending_with_correction(last)

@@ -6,7 +6,7 @@ import ./format { Encoder }
 import ./manywriters { File }
 import ./record { Record }
 
-const usual = Trailer { worker: 0, workers: 1, data_end: 0, index_size: 0, is_segment: true }
+const usual = Trailer { worker: 0, workers: 1, data_end: 0, index_size: 0, is_in_record: true }
 
 // A segment that has a scatter of two bytes, which may say that it's elsewhere in the run.
 data Made { number: Size, trailer: Trailer = usual, previous: Size? = none, address: Size? = none }
@@ -52,7 +52,7 @@ test "a record that can't follow the one before it is refused" {
     Made { ..next, trailer: Trailer { ..usual, name: "other" } },
     Made { ..next, trailer: Trailer { ..usual, workers: 2 } },
     Made { ..next, trailer: Trailer { ..usual, attempt: entry.max_size } },
-    Made { ..next, trailer: Trailer { ..usual, is_segment: false } },
+    Made { ..next, trailer: Trailer { ..usual, is_in_record: false } },
   )
 
   expect Journal.read(run_of([Made { number: 5 }, forged]).bytes) fails :damaged

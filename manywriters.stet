@@ -155,15 +155,28 @@ fn Writer.end_segment(edit self, number: record.Number) -> Size {
     found.number == number and (old self).is_recorded_by(found, @run().bytes)
   }
 
-  encoder = replace(edit @indexer, Indexer.new()).finish(is_segment: true)
-  (segment, bytes) = format.read_back(encoder, @segment_trailer(encoder))
+  (segment, encoder) = @move_segment_to_history()
   made = Record { number, previous: @last_commit?.end else 0, segment }
   end = made.append_to(edit @stream, encoder.bytes)
-  var earlier = @history.take() else History.new()
-  _ = earlier.add(made.segment, bytes)
-  @history = earlier
   @segment_start = @stream.size()
   end
+}
+
+// Empties the indexer into the history, and returns the open segment's index, decoded and encoded.
+fn Writer.move_segment_to_history(edit self) -> (Index, Encoder) {
+  claim every piece: Piece {
+    @tally(piece) == (old self).tally(piece)
+      and @indexer.tally(piece) == 0
+      and result.1.tally(piece) == (old @indexer).tally(piece)
+  }
+
+  encoder = replace(edit @indexer, Indexer.new()).finish_segment()
+  trailer = @trailer(encoder, skipped: @segment_start - format.header.size)
+  (segment, bytes) = format.read_back(encoder, Trailer { ..trailer, is_in_record: true })
+  var earlier = @history.take() else History.new()
+  _ = earlier.add(segment, bytes)
+  @history = earlier
+  (segment, encoder)
 }
 
 // Whether the record that ends a run follows its last commit, and has just the pieces since then.
@@ -174,8 +187,8 @@ spec fn Writer.is_recorded_by(self, found: Record, run: [u8]) -> Bool {
     and every piece: Piece { found.tally(run, piece) == @indexer.tally(piece) }
 }
 
-// The trailer for an index of the open segment.
-fn Writer.segment_trailer(self, index: Encoder) -> Trailer {
+// The trailer for an index of all its data so far, but for `skipped` bytes.
+fn Writer.trailer(self, index: Encoder, skipped: Size) -> Trailer {
   Trailer {
     worker: @worker,
     workers: @workers,
@@ -183,8 +196,7 @@ fn Writer.segment_trailer(self, index: Encoder) -> Trailer {
     index_size: index.bytes.size,
     name: @name,
     attempt: @attempt,
-    skipped: @segment_start - format.header.size,
-    is_segment: true,
+    skipped,
   }
 }
 
@@ -201,23 +213,26 @@ pub fn Writer.close(take self) -> Run {
       and every piece: Piece { index.tally(result.bytes, piece) == (old self).tally(piece) }
   }
 
-  is_segment = @history is not none
-  var encoder = replace(edit @indexer, Indexer.new()).finish(is_segment)
-  var trailer = Trailer { ..@segment_trailer(encoder), is_segment: false }
-  if edit @history is some(earlier) {
-    (segment, bytes) = format.read_back(encoder, trailer)
-    _ = earlier.add(segment, bytes)
-    trailer.skipped = trailer.data_end - format.header.size - earlier.data_size
-    encoder = replace(edit earlier, History.new()).finish().1
-    trailer.index_size = encoder.bytes.size
-  }
-
+  (encoder, skipped) = @take_whole_index()
+  trailer = @trailer(encoder, skipped)
   var stream = take @stream
-  encoded = encoder.bytes
-  stream.write(encoded)
-  run = stream.finish(format.encode_trailer(trailer, encoded))
+  stream.write(encoder.bytes)
+  run = stream.finish(format.encode_trailer(trailer, encoder.bytes))
   prove format.is_run_of(run.bytes, trailer, encoder.bytes)
   run
+}
+
+// Returns the index of all its pieces, and how many bytes of records and abandoned writes lie among
+// them.
+fn Writer.take_whole_index(edit self) -> (Encoder, Size) {
+  claim every piece: Piece { result.0.tally(piece) == (old self).tally(piece) }
+
+  if @history is none { return (replace(edit @indexer, Indexer.new()).finish(), 0) }
+
+  _ = @move_segment_to_history()
+  whole = @history.take() else panic("the history has just had a segment")
+  skipped = @stream.size() - format.header.size - whole.data_size
+  (whole.finish().1, skipped)
 }
 
 // The run's header, and then all the bytes that the worker has written, in order.

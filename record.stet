@@ -215,7 +215,7 @@ pub fn decode(run: [u8]) -> Record fails Fault {
   (body, footer) = (run[..run.size - footer_size], run[run.size - footer_size..])
   number = Number.of(footer.load_le64(0)) else fail :damaged
   previous = Size.of(footer.load_le64(8)) else fail :damaged
-  segment = format.decode(body, is_segment: true)
+  segment = format.decode(body, is_in_record: true)
 
   // As in one index, no byte may count for two segments, and scatters have to be in order.
   start = format.header.size + segment.trailer.skipped
