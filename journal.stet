@@ -5,7 +5,7 @@
 
 import ./format { Index, Trailer }
 import ./history { History }
-import ./record { Commit }
+import ./record { Commit, Tail }
 
 pub type Fault = damaged | no_commit
 
@@ -35,14 +35,13 @@ pub fn Journal.read(run: [u8]) -> Journal fails Fault {
     every commit in result.commits { is_listed(commit, run, result.attempts) }
   }
 
-  claim if succeeds and record.shows_loss(run, record.find_last(run) else 0) {
+  claim if succeeds and record.shows_loss(run, record.search(run).last_end) {
     result.has_lost_blocks
   }
 
   if format.is_closed_with_no_commit(run) { fail :no_commit }
 
-  last_end = record.find_last(run) else 0
-  has_lost_blocks = record.has_lost_blocks(run, last_end)
+  Tail { last_end, has_lost_blocks } = record.search(run)
   if last_end == 0 {
     fail if has_lost_blocks { Fault.damaged } else { :no_commit }
   }

@@ -124,7 +124,8 @@ pub fn Writer.commit(edit self, number: Int) fails CommitError {
 
   // Its record is on the device, and the next one will point back to it.
   claim if succeeds {
-    @last_commit?.end == @run().bytes.size and record.find_last(@run().bytes) == @run().bytes.size
+    @last_commit?.end == @run().bytes.size
+      and record.search(@run().bytes).last_end == @run().bytes.size
   }
 
   claim if succeeds and record.decode(@run().bytes) returns found {
@@ -150,7 +151,7 @@ fn Writer.end_segment(edit self, number: record.Number) -> Size {
     @tally(piece) == (old self).tally(piece) and @indexer.tally(piece) == 0
   }
 
-  claim result == @run().bytes.size and record.find_last(@run().bytes) == result
+  claim result == @run().bytes.size and record.search(@run().bytes).last_end == result
   claim if record.decode(@run().bytes) returns found {
     found.number == number and (old self).is_recorded_by(found, @run().bytes)
   }

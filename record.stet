@@ -112,23 +112,6 @@ pub proof fn held_footers_are_ignored(run: [u8], held_at: Size) {
   claim not is_sealed(run)
 }
 
-// Returns where a run's last whole record ends.
-pub fn find_last(run: [u8]) -> Size? {
-  claim if result is some(end) { end <= run.size and is_sealed(run[..end]) }
-  claim every end in (result else 0) + 1..=run.size { not is_sealed(run[..end]) }
-
-  var limit = run.size
-  while run[..limit].find_last(magic[magic.size - 1]) is some(last) {
-    decreases limit
-    invariant limit <= run.size and every end in limit + 1..=run.size { not is_sealed(run[..end]) }
-
-    if is_sealed(run[..=last]) { return last + 1 }
-    limit = last
-  }
-
-  none
-}
-
 // Returns where the footer that some bytes end with says that it ends, if it's whole.
 fn stated_end(bytes: [u8]) -> u64? {
   if bytes.size < footer_size or not bytes.ends_with(magic) { return none }
@@ -164,24 +147,67 @@ pub spec fn shows_loss(run: [u8], from: Int) -> Bool {
   any end in from + 1..=run.size { is_early(run, end) and not is_held(run, from, end) }
 }
 
-// Looks for a record after `from` that's earlier than it says. A saved run that was resumed after a
-// loss has such records too, so those among the data are passed over.
-pub fn has_lost_blocks(run: [u8], from: Size) -> Bool {
-  require from <= run.size
+// `last_end` is where a run's last record that's in place ends, or 0 if there's none. If it
+// `has_lost_blocks`, a record after that is earlier than it says.
+pub data Tail { last_end: Size, has_lost_blocks: Bool }
+
+// Searches a run from its end, as far back as its last record.
+pub fn search(run: [u8]) -> Tail {
+  claim result.last_end <= run.size and (result.last_end == 0 or is_sealed(run[..result.last_end]))
+  claim every end in result.last_end + 1..=run.size { not is_sealed(run[..end]) }
+  claim if shows_loss(run, result.last_end) { result.has_lost_blocks }
+  claim if result.has_lost_blocks {
+    any end in result.last_end + 1..=run.size { is_early(run, end) }
+  }
+
+  (last_end, misplaced) = find_footers(run)
+  Tail { last_end, has_lost_blocks: any_is_early(run, last_end, misplaced) }
+}
+
+// Returns where the last footer that's in place ends, or 0, and where each whole one after it does.
+fn find_footers(run: [u8]) -> (Size, List<Size>) {
+  claim result.0 <= run.size and (result.0 == 0 or is_sealed(run[..result.0]))
+  claim every end in result.0 + 1..=run.size { not is_sealed(run[..end]) }
+  claim are_footers_after(run, result.0, result.1)
+
+  var limit = run.size, misplaced = List<Size>()
+  while run[..limit].find_last(magic[magic.size - 1]) is some(last) {
+    decreases limit
+    invariant limit <= run.size and every end in limit + 1..=run.size { not is_sealed(run[..end]) }
+    invariant are_footers_after(run, limit, misplaced)
+
+    if is_sealed(run[..=last]) { return (last + 1, misplaced) }
+    if stated_end(run[..=last]) is not none { misplaced.push(last + 1) }
+    limit = last
+  }
+
+  (0, misplaced)
+}
+
+// Whether these are the ends of all the whole footers after `from`, from the last back.
+spec fn are_footers_after(run: [u8], from: Size, ends: [Size]) -> Bool {
+  (every end in ends { from < end <= run.size })
+    and (every at in 0..ends.size, before in 0..at { ends[at] < ends[before] })
+    and every end in from + 1..=run.size { stated_end(run[..end]) is none or ends.has(end) }
+}
+
+// Whether one of those is earlier than it says. A saved run that was resumed after a loss has such
+// footers too, so those among the data are passed over.
+fn any_is_early(run: [u8], from: Size, ends: [Size]) -> Bool {
+  proved require are_footers_after(run, from, ends)
   claim if shows_loss(run, from) { result }
   claim if result {
     any end in from + 1..=run.size { is_early(run, end) }
   }
 
   var limit = run.size
-  while run[from..limit].find_last(magic[magic.size - 1]) is some(last) {
-    decreases limit
-    invariant from <= limit <= run.size
-      and every end in limit + 1..=run.size { not is_early(run, end) or is_held(run, from, end) }
+  for at, end in ends {
+    invariant every done in ends[..at] { not is_early(run, done) or is_held(run, from, done) }
+    invariant every next in ends[at..] { next <= limit or is_held(run, from, next) }
 
-    end = from + last + 1
+    if end > limit { continue }
     if stated_end(run[..end]) is some(stated) and stated > end { return true }
-    limit = if held_start(run, end) is some(start) and start >= from { start } else { end - 1 }
+    if held_start(run, end) is some(start) and start >= from { limit = start }
   }
 
   false

@@ -45,7 +45,7 @@ pub fn File.recover(take runs: List<Run>, ceiling: Int = Int.max_value()) -> Rec
   // Only a ceiling goes back past lost blocks.
   claim if succeeds {
     every run in old runs {
-      if record.shows_loss(run.bytes, record.find_last(run.bytes) else 0) {
+      if record.shows_loss(run.bytes, record.search(run.bytes).last_end) {
         Journal.read(run.bytes) returns found
           and any kept in found.commits { ceiling <= kept.number }
       }
