@@ -1,6 +1,6 @@
 import random
 
-import ./tests/model { Write, plain_file, write_runs }
+import ./tests/helpers/model { Write, plain_file, write_runs }
 
 // Strides of several steps, whose sequence numbers may cross, and some long pieces among them.
 fn any_writes(edit rng: random.Rng) -> List<Write> {

@@ -2,7 +2,7 @@
 
 import manywriters { Run, Writer }
 
-import ./crashed { close_all, save }
+import ./helpers/jobs { close_all, save }
 
 // They recover as "aabbccdd", at commit 20.
 pub fn base_runs(block_size: Int = 4096) -> List<Run> {

@@ -3,8 +3,8 @@
 import manywriters { File, Run, Writer }
 
 import ./branched { base_runs, go_on }
-import ./crashed { close_all, cut, flipped, save, text_of, told }
-import ./saved_writes { committed_runs }
+import ./helpers/jobs { close_all, cut, flipped, save, text_of, told }
+import ./helpers/old_runs { committed_runs }
 
 fn branch(name: Str, text: Str) -> List<Run> { go_on(File.recover(base_runs()).resume(name), text) }
 

@@ -4,11 +4,11 @@
 import manywriters { File, IndexSize, Writer }
 import random
 
-import ./blocks { Frames, Grids, Header }
-import ./crashed { close_all, save }
-import ./filling
-import ./model { Write, expect_same_as_plain, plain_file }
-import ./trajectory { one_of }
+import ./helpers/drawn_grids { Frames, Grids, Header }
+import ./helpers/jobs { close_all, save }
+import ./helpers/drawn_fills
+import ./helpers/model { Write, expect_same_as_plain, plain_file }
+import ./helpers/drawn_trajectories { one_of }
 
 const max_pieces = 10_000
 
@@ -53,7 +53,7 @@ fn any_block_size(edit rng: random.Rng) -> Int { one_of(edit rng, [1, 1, 7, 16, 
 
 test "a trajectory that commits every frame has at most 32 entries for each worker" (seed: u64) {
   var rng = random.new(seed)
-  drawn = trajectory.either(edit rng)
+  drawn = drawn_trajectories.either(edit rng)
   (frames, workers) = (rng.between(1, one_of(edit rng, [12, 200])), drawn.workers.size)
   index = index_of(in_steps(drawn.writes(frames), frames), workers, any_block_size(edit rng))
   expect index.entries <= 32 * workers
@@ -61,7 +61,7 @@ test "a trajectory that commits every frame has at most 32 entries for each work
 
 test "an orderly one has at most 32 extents for each worker" (seed: u64) {
   var rng = random.new(seed)
-  drawn = trajectory.orderly(edit rng)
+  drawn = drawn_trajectories.orderly(edit rng)
   (frames, workers) = (rng.between(1, 40), drawn.workers.size)
   index = index_of(in_steps(drawn.writes(frames), frames), workers, any_block_size(edit rng))
   expect index.extents <= 32 * workers
@@ -70,7 +70,7 @@ test "an orderly one has at most 32 extents for each worker" (seed: u64) {
 test "three times the committed frames don't make a trajectory's index larger" (seed: u64) {
   set_time_limit(120s)
   var rng = random.new(seed)
-  drawn = trajectory.either(edit rng)
+  drawn = drawn_trajectories.either(edit rng)
   (frames, workers) = (drawn.settled_frames() + rng.below(10), drawn.workers.size)
   block_size = any_block_size(edit rng)
   fewer = index_of(in_steps(drawn.writes(frames), frames), workers, block_size)
@@ -92,7 +92,7 @@ test "series that are written in turn are at most an entry each, however short t
 
 test "committed grids have at most two entries and two extents for each plane" (seed: u64) {
   var rng = random.new(seed)
-  grids = blocks.any_grids(edit rng, max_pieces)
+  grids = drawn_grids.any_grids(edit rng, max_pieces)
   steps = in_steps(grids.writes(), if grids.is_in_turn { 1 } else { grids.count })
   index = index_of(steps, grids.workers(), any_block_size(edit rng))
   expect index.entries <= 2 * grids.planes() and index.extents <= 2 * grids.planes()
@@ -105,12 +105,12 @@ fn expect_small_frames(frames: Frames, block_size: Int) {
 
 test "so do committed frames of grids" (seed: u64) {
   var rng = random.new(seed)
-  expect_small_frames(blocks.any_frames(edit rng, max_pieces), any_block_size(edit rng))
+  expect_small_frames(drawn_grids.any_frames(edit rng, max_pieces), any_block_size(edit rng))
 }
 
 test "any other commit in a trajectory costs at most five frames' worth" (seed: u64) {
   var rng = random.new(seed)
-  drawn = trajectory.orderly(edit rng)
+  drawn = drawn_trajectories.orderly(edit rng)
   (frames, commits) = (rng.between(1, 40), rng.between(1, 10))
   writes = drawn.writes(if rng.chance(0.5) { frames.round_up(commits) } else { frames })
   plain = expect_same_as_plain(writes, drawn.workers.size).index_size
@@ -121,14 +121,14 @@ test "any other commit in a trajectory costs at most five frames' worth" (seed: 
 
 // Each segment used to be taken for nine series that are written in turn.
 test "commits partway through short frames don't cut the frames across" {
-  atoms = trajectory.Part { offset: 0, length: 2, count: 9, step: 2 }
-  writes = trajectory.Trajectory { workers: [[atoms]], spacing: -18 }.writes(23)
+  atoms = drawn_trajectories.Part { offset: 0, length: 2, count: 9, step: 2 }
+  writes = drawn_trajectories.Trajectory { workers: [[atoms]], spacing: -18 }.writes(23)
   expect index_of(in_steps(writes, 7), 1, 16).extents <= 3 * 7
 }
 
 test "any other commit among grids costs at most five frames' worth" (seed: u64) {
   var rng = random.new(seed)
-  drawn = blocks.any_grids(edit rng, max_pieces / 2)
+  drawn = drawn_grids.any_grids(edit rng, max_pieces / 2)
   commits = rng.between(1, min(drawn.count, 10))
   count = if rng.chance(0.7) { drawn.count.round_up(commits) } else { drawn.count }
   grids = Grids { ..drawn, count, is_in_turn: false }
@@ -139,7 +139,7 @@ test "any other commit among grids costs at most five frames' worth" (seed: u64)
 
 test "a committed fill adds at most 20 for each worker to committed frames" (seed: u64) {
   var rng = random.new(seed)
-  filling.Filled { workers, fill, frames, count } = filling.any_filled(edit rng)
+  drawn_fills.Filled { workers, fill, frames, count } = drawn_fills.any_filled(edit rng)
   (steps, block_size) = (in_steps(frames, count), any_block_size(edit rng))
   bare = index_of(steps, workers, block_size)
   index = index_of([fill] + steps, workers, block_size)
@@ -149,7 +149,7 @@ test "a committed fill adds at most 20 for each worker to committed frames" (see
 
 test "a fill that's committed with the first frame also costs a correction's worth" (seed: u64) {
   var rng = random.new(seed)
-  filling.Filled { workers, fill, frames, count } = filling.any_filled(edit rng)
+  drawn_fills.Filled { workers, fill, frames, count } = drawn_fills.any_filled(edit rng)
   (steps, block_size) = (in_steps(frames, count), any_block_size(edit rng))
   corrections = List.filled_by(workers, worker => {
     Write { worker, offset: 0, bytes: List.filled(600, u8(1)), sequence: 1_000_000 }
@@ -180,12 +180,12 @@ fn expect_new_name_is_free(edit rng: random.Rng, steps: [List<Write>], workers: 
 
 test "a new name changes neither a trajectory's entries nor its extents" (seed: u64) {
   var rng = random.new(seed)
-  (drawn, frames) = (trajectory.either(edit rng), rng.between(1, 30))
+  (drawn, frames) = (drawn_trajectories.either(edit rng), rng.between(1, 30))
   expect_new_name_is_free(edit rng, in_steps(drawn.writes(frames), frames), drawn.workers.size)
 }
 
 test "nor those of frames of grids" (seed: u64) {
   var rng = random.new(seed)
-  frames = blocks.any_frames(edit rng, max_pieces / 2)
+  frames = drawn_grids.any_frames(edit rng, max_pieces / 2)
   expect_new_name_is_free(edit rng, in_steps(frames.writes(), frames.count), frames.workers())
 }

@@ -3,9 +3,9 @@
 import manywriters { CommitError, File, Writer }
 import random
 
-import ./crashed { close_all }
-import ./model { plain_file }
-import ./saved_writes { writes_of }
+import ./helpers/jobs { close_all }
+import ./helpers/model { plain_file }
+import ./helpers/old_runs { writes_of }
 
 test "a number that's negative, or no higher than the last, is refused and changes nothing" {
   var tried = Writer.new(0, 1), control = Writer.new(0, 1)

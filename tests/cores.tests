@@ -1,7 +1,7 @@
 import cores
 import manywriters { File, Writer }
 
-import ./model { Write, plain_file }
+import ./helpers/model { Write, plain_file }
 
 const workers = 6
 

@@ -4,8 +4,8 @@
 import manywriters { File, Run, Writer }
 import random
 
-import ./crashed { close_all, cut }
-import ./model { Write, plain_file }
+import ./helpers/jobs { close_all, cut }
+import ./helpers/model { Write, plain_file }
 
 data Commit { number: Int, attempt: Int }
 data Resume { from: Commit, attempt: Int, name: Text }

@@ -3,8 +3,10 @@
 
 import manywriters { File, Run, Writer, max_file_size }
 
-import ./crashed { close_all, cut, flipped, save, stepped_writers, text_of, told, without_blocks }
-import ./model { Write, expect_same_as_plain }
+import ./helpers/jobs {
+  close_all, cut, flipped, save, stepped_writers, text_of, told, without_blocks,
+}
+import ./helpers/model { Write, expect_same_as_plain }
 
 fn write_error(edit writer: Writer, offset: Int, text: Str, sequence: Int) -> Text {
   writer.write(offset, text, sequence) catch error { return "{error}" }

@@ -3,8 +3,8 @@
 import manywriters { IndexSize }
 import random
 
-import ./model { Write, expect_same_as_plain, expect_small_reads_same_as_plain }
-import ./trajectory { Part, Trajectory }
+import ./helpers/model { Write, expect_same_as_plain, expect_small_reads_same_as_plain }
+import ./helpers/drawn_trajectories { Part, Trajectory }
 
 fn index_of(drawn: Trajectory, writes: [Write]) -> IndexSize {
   expect_same_as_plain(writes, drawn.workers.size).index_size
@@ -12,7 +12,7 @@ fn index_of(drawn: Trajectory, writes: [Write]) -> IndexSize {
 
 test "a trajectory has at most 32 entries for each worker, however many frames" (seed: u64) {
   var rng = random.new(seed)
-  drawn = trajectory.either(edit rng)
+  drawn = drawn_trajectories.either(edit rng)
   for frames in [rng.between(1, 12), 40 + drawn.frames_for(rng.below(1000))] {
     expect index_of(drawn, drawn.writes(frames)).entries <= 32 * drawn.workers.size
   }
@@ -20,7 +20,7 @@ test "a trajectory has at most 32 entries for each worker, however many frames" 
 
 test "three times the frames don't make a trajectory's open index larger" (seed: u64) {
   var rng = random.new(seed)
-  drawn = trajectory.either(edit rng)
+  drawn = drawn_trajectories.either(edit rng)
   frames = drawn.settled_frames() + rng.below(10)
   fewer = index_of(drawn, drawn.writes(frames))
   expect index_of(drawn, drawn.writes(3 * frames)).extents <= fewer.extents + 4 * drawn.workers.size
@@ -28,14 +28,14 @@ test "three times the frames don't make a trajectory's open index larger" (seed:
 
 test "an orderly trajectory has at most 32 extents for each worker" (seed: u64) {
   var rng = random.new(seed)
-  drawn = trajectory.orderly(edit rng)
+  drawn = drawn_trajectories.orderly(edit rng)
   writes = drawn.writes(rng.between(1, 40))
   expect index_of(drawn, writes).extents <= 32 * drawn.workers.size
 }
 
 test "each correction to any trajectory costs at most 20 extents for each worker" (seed: u64) {
   var rng = random.new(seed)
-  drawn = trajectory.either(edit rng)
+  drawn = drawn_trajectories.either(edit rng)
   workers = drawn.workers.size
   writes = drawn.writes(rng.between(1, 40))
   corrections = List.filled_by(rng.between(1, 4), _ => {
@@ -149,7 +149,7 @@ test "a correction that goes on with the last part costs at most 20 where frames
 test "any such correction to a tangled trajectory costs at most 20 for each worker" (seed: u64) {
   var rng = random.new(seed)
   for _ in 0..3 {
-    drawn = trajectory.tangled(edit rng)
+    drawn = drawn_trajectories.tangled(edit rng)
     writes = drawn.writes(rng.between(2, 20))
     worker = rng.below(drawn.workers.size)
     [before, last] = writes.filter(write => write.worker == worker).last_items(2).list()
@@ -189,10 +189,10 @@ test "small reads see just the bytes that such a correction wins" {
 
 test "a correction of any length to any trajectory costs at most 20 for each worker" (seed: u64) {
   var rng = random.new(seed)
-  drawn = trajectory.either(edit rng)
+  drawn = drawn_trajectories.either(edit rng)
   writes = drawn.writes(rng.between(1, 40))
   under = writes[rng.below(writes.size)]
-  length = trajectory.one_of(edit rng, [10, 50, 300, 5000])
+  length = drawn_trajectories.one_of(edit rng, [10, 50, 300, 5000])
   correction = Write {
     worker: rng.below(drawn.workers.size),
     offset: under.offset,

@@ -3,8 +3,8 @@
 
 import random
 
-import ./blocks { Frames, Grids, Header }
-import ./model { Write, expect_same_as_plain }
+import ./helpers/drawn_grids { Frames, Grids, Header }
+import ./helpers/model { Write, expect_same_as_plain }
 
 const max_pieces = 20_000
 
@@ -15,7 +15,7 @@ fn expect_small_frames(frames: Frames) {
 
 test "any frames of grids have at most two entries and two extents for each plane" (seed: u64) {
   var rng = random.new(seed)
-  expect_small_frames(blocks.any_frames(edit rng, max_pieces))
+  expect_small_frames(drawn_grids.any_frames(edit rng, max_pieces))
 }
 
 // Eight workers write ten frames of three grids of side 33. Each fills its rows with its letter.
@@ -74,7 +74,7 @@ test "just two frames of many thin slabs stay small, though their headers don't 
 // It may win all its bytes, some or none, or go on with its worker's last stride.
 test "a row's correction after any frames of grids costs at most 20 for each worker" (seed: u64) {
   var rng = random.new(seed)
-  frames = blocks.any_frames(edit rng, max_pieces / 4)
+  frames = drawn_grids.any_frames(edit rng, max_pieces / 4)
   (writes, workers) = (frames.writes(), frames.workers())
   worker = rng.below(workers)
   [before, last] = writes.filter(write => write.worker == worker).last_items(2).list()

@@ -3,8 +3,8 @@
 
 import random
 
-import ./blocks { Dealt, Grids, Matrix }
-import ./model { Write, expect_same_as_plain, expect_small_reads_same_as_plain }
+import ./helpers/drawn_grids { Dealt, Grids, Matrix }
+import ./helpers/model { Write, expect_same_as_plain, expect_small_reads_same_as_plain }
 
 const max_pieces = 20_000
 
@@ -20,12 +20,12 @@ fn expect_small_matrix(matrix: Matrix) {
 
 test "any grids in blocks have at most two entries and two extents for each plane" (seed: u64) {
   var rng = random.new(seed)
-  expect_small_grids(blocks.any_grids(edit rng, max_pieces))
+  expect_small_grids(drawn_grids.any_grids(edit rng, max_pieces))
 }
 
 test "any block-cyclic matrix has at most three of each for a column of blocks" (seed: u64) {
   var rng = random.new(seed)
-  expect_small_matrix(blocks.any_matrix(edit rng, max_pieces))
+  expect_small_matrix(drawn_grids.any_matrix(edit rng, max_pieces))
 }
 
 test "six frames of side 33 stay small, with or without a correction that wins half its bytes" {
@@ -82,7 +82,7 @@ test "small reads of such blocks are as the plain version says" {
 // Their sequence numbers step at different rates, so the winners change places between frames.
 test "grids that overlap and cross each other read back as the plain version says" (seed: u64) {
   var rng = random.new(seed), writes = List<Write>()
-  drawn = blocks.any_grids(edit rng, max_pieces / 4)
+  drawn = drawn_grids.any_grids(edit rng, max_pieces / 4)
   for _ in 0..rng.between(1, 3) {
     spacing = if rng.chance(0.7) { drawn.spacing } else { rng.below(drawn.spacing.abs() + 2) }
     crossing = Grids { ..drawn, spacing, sequence_step: rng.between(-1, 2) }
@@ -102,7 +102,7 @@ test "grids that overlap and cross each other read back as the plain version say
 // Their sequence numbers are among the grids', so each may win all its bytes, some or none.
 test "stray writes over grids read back as the plain version says" (seed: u64) {
   var rng = random.new(seed)
-  drawn = blocks.any_grids(edit rng, max_pieces / 2)
+  drawn = drawn_grids.any_grids(edit rng, max_pieces / 2)
   var writes = drawn.writes()
   for _ in 0..rng.between(1, 400) {
     under = writes[rng.below(writes.size)]

@@ -3,7 +3,7 @@
 import manywriters { IndexSize }
 import random
 
-import ./model { Write, expect_same_as_plain, grids }
+import ./helpers/model { Write, expect_same_as_plain, grids }
 
 const workers = 8
 const piece_size = 4

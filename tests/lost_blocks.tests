@@ -3,7 +3,7 @@
 import manywriters { File, Run, Writer }
 import random
 
-import ./crashed { close_all, save, stepped_writers, told, without_blocks }
+import ./helpers/jobs { close_all, save, stepped_writers, told, without_blocks }
 
 fn five_steps(is_closed: Bool) -> List<Run> {
   if is_closed { close_all(stepped_writers(5)) } else { stepped_writers(5).map(save) }

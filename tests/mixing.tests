@@ -4,7 +4,7 @@
 import manywriters { File, OpenError, Run, Writer }
 import random
 
-import ./crashed { close_all, cut }
+import ./helpers/jobs { close_all, cut }
 
 const workers = 3
 

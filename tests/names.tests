@@ -2,7 +2,7 @@
 
 import manywriters { File, Run, Writer }
 
-import ./saved_writes { saved_run }
+import ./helpers/old_runs { saved_run }
 
 // One of two workers, who write two bytes each.
 fn run_of(name: Str, worker: Size, text: Str) -> Run {

@@ -3,8 +3,8 @@
 import manywriters { File, Run, Writer }
 import random
 
-import ./model { Write, write_runs }
-import ./saved_writes { saved, saved_run }
+import ./helpers/model { Write, write_runs }
+import ./helpers/old_runs { saved, saved_run }
 
 fn expect_to_open_only_whole(closed: Run, contents: [u8]) {
   expect File.open([closed]).read(0, contents.size + 1) == contents

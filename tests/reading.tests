@@ -1,8 +1,8 @@
 import manywriters { File, Run, Writer }
 import random
 
-import ./model { Write, expect_same_as_plain, plain_file, write_runs }
-import ./trajectory { Trajectory }
+import ./helpers/model { Write, expect_same_as_plain, plain_file, write_runs }
+import ./helpers/drawn_trajectories { Trajectory }
 
 fn text_of(writes: [Write]) -> Text {
   file = expect_same_as_plain(writes, 2)
@@ -171,9 +171,9 @@ test "overlapping strides of strides read back as the plain version says" (seed:
 // Their sequence numbers step at different rates, so the winners change places between frames.
 test "trajectories that cross each other read back as the plain version says" (seed: u64) {
   var rng = random.new(seed), writes = List<Write>()
-  drawn = trajectory.either(edit rng)
+  drawn = drawn_trajectories.either(edit rng)
   for _ in 0..rng.between(2, 3) {
-    shape = if rng.chance(0.7) { drawn } else { trajectory.either(edit rng) }
+    shape = if rng.chance(0.7) { drawn } else { drawn_trajectories.either(edit rng) }
     crossing = Trajectory { ..shape, frame_sequence_step: rng.between(-1, 2) }
     (offset, sequence) = (rng.below(3), rng.below(20))
     for each in crossing.writes(rng.between(1, 25)) {
@@ -193,7 +193,7 @@ test "trajectories that cross each other read back as the plain version says" (s
 // Their sequence numbers are among the frames', so each may win all its bytes, some or none.
 test "stray writes over a trajectory read back as the plain version says" (seed: u64) {
   var rng = random.new(seed)
-  drawn = trajectory.either(edit rng)
+  drawn = drawn_trajectories.either(edit rng)
   var writes = drawn.writes(rng.between(1, 30))
   pieces = writes.size
   for _ in 0..rng.between(1, 40) {

@@ -2,8 +2,8 @@
 
 import manywriters { File, Run, Writer }
 
-import ./crashed { crashed_job, cut, flipped, save, told }
-import ./saved_writes { saved, saved_run }
+import ./helpers/jobs { crashed_job, cut, flipped, save, told }
+import ./helpers/old_runs { saved, saved_run }
 
 test "a crashed job doesn't open, and recovers in either order at its highest shared commit" {
   runs = crashed_job().runs

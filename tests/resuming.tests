@@ -2,7 +2,7 @@
 
 import manywriters { File, Writer }
 
-import ./crashed { close_all, crashed_job, cut, flipped, resumed_job, save, text_of, told }
+import ./helpers/jobs { close_all, crashed_job, cut, flipped, resumed_job, save, text_of, told }
 
 test "a resumed job appends to its old runs, and its file has none of the abandoned writes" {
   block_size = each(1, 16, 4096)

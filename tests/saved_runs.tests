@@ -4,9 +4,9 @@ import codec
 import manywriters { File, Run, Writer }
 
 import ./branched { base_runs, go_on }
-import ./crashed { text_of, told }
-import ./model { Write, plain_file }
-import ./saved_writes { committed_runs, saved_run, writes_of }
+import ./helpers/jobs { text_of, told }
+import ./helpers/model { Write, plain_file }
+import ./helpers/old_runs { committed_runs, saved_run, writes_of }
 
 // Worker 0 writes frames with a header, which version 1 stored as two entries each. Worker 1
 // writes them backward, as a stride of strides, and then makes a correction.

@@ -4,7 +4,7 @@
 import manywriters { File }
 import random
 
-import ./model { Write, expect_same_as_plain, expect_small_reads_same_as_plain, write_runs }
+import ./helpers/model { Write, expect_same_as_plain, expect_small_reads_same_as_plain, write_runs }
 
 const workers = 5
 

@@ -2,8 +2,8 @@
 
 import random
 
-import ./model { Write, expect_small_reads_same_as_plain, grids }
-import ./trajectory
+import ./helpers/model { Write, expect_small_reads_same_as_plain, grids }
+import ./helpers/drawn_trajectories
 
 // The workers take turns with atoms of one size, after a header in each frame.
 fn frames(count: Int, header: Int, atoms: Int, size: Int) -> List<Write> {
@@ -38,6 +38,6 @@ test "a small read sees a stray write, however little of it the read touches" {
 
 test "small reads of any trajectory are as the plain version says" (seed: u64) {
   var rng = random.new(seed)
-  drawn = trajectory.orderly(edit rng)
+  drawn = drawn_trajectories.orderly(edit rng)
   expect_small_reads_same_as_plain(drawn.writes(rng.between(1, 6)), drawn.workers.size)
 }

@@ -7,7 +7,7 @@ import ./model { Write }
 // Each was written by that version's own code, and is named for its version, its kind and its
 // worker. Version 2 added trajectories, 3 scatters, 4 uneven grids, 5 frames of grids and 6 names.
 // A version has no runs here if it saved the same bytes as the one before.
-pub const saved = embed "saved/"
+pub const saved = embed "../saved/"
 
 pub fn saved_run(name: Str, block_size: Int = 16) -> Run {
   (_, bytes) = saved.first_where(each => each.0 == name) else panic("it was saved")
@@ -15,7 +15,7 @@ pub fn saved_run(name: Str, block_size: Int = 16) -> Run {
 }
 
 // Version 7 added commits. These are the base runs of branched.tests, before and after a resume.
-const committed = embed "committed/"
+const committed = embed "../committed/"
 
 pub fn committed_runs(kind: Str) -> List<Run> {
   List.filled_by(workers, worker => {

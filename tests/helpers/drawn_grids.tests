@@ -3,7 +3,7 @@
 import random
 
 import ./model { Write }
-import ./trajectory { one_of }
+import ./drawn_trajectories { one_of }
 
 // Each axis lists where it's cut, from 0 to its length. A cell is a byte. The grids are written one
 // after another, or a row of each in turn.

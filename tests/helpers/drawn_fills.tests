@@ -4,7 +4,7 @@
 import random
 
 import ./model { Write }
-import ./trajectory { Trajectory, one_of }
+import ./drawn_trajectories { Trajectory, one_of }
 
 // `count` is of the frames.
 pub data Filled { workers: Size, fill: List<Write>, frames: List<Write>, count: Int }
@@ -23,7 +23,7 @@ pub fn any_filled(edit rng: random.Rng) -> Filled {
 
 // Some workers have just a part or two, and there may be room for a fill before the first frame.
 fn any_trajectory(edit rng: random.Rng) -> Trajectory {
-  var drawn = trajectory.either(edit rng)
+  var drawn = drawn_trajectories.either(edit rng)
   shift = one_of(edit rng, [0, 0, 1, drawn.spacing.abs()])
   for edit parts in drawn.workers {
     if rng.chance(0.3) { parts.truncate(rng.between(1, 2)) }
