@@ -2,8 +2,8 @@
 
 import manywriters { File, Run, Writer }
 
-import ./branched { base_runs, go_on }
-import ./helpers/jobs { close_all, cut, flipped, save, text_of, told }
+import ./helpers/jobs { base_runs, go_on }
+import ./helpers/runs { close_all, cut, flipped, save, text_of, told }
 import ./helpers/old_runs { committed_runs }
 
 fn branch(name: Str, text: Str) -> List<Run> { go_on(File.recover(base_runs()).resume(name), text) }

@@ -5,7 +5,7 @@ import manywriters { File, IndexSize, Writer }
 import random
 
 import ./helpers/drawn_grids { Frames, Grids, Header }
-import ./helpers/jobs { close_all, save }
+import ./helpers/runs { close_all, save }
 import ./helpers/drawn_fills
 import ./helpers/model { Write, expect_same_as_plain, plain_file }
 import ./helpers/drawn_trajectories { one_of }

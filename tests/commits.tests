@@ -3,7 +3,7 @@
 import manywriters { CommitError, File, Writer }
 import random
 
-import ./helpers/jobs { close_all }
+import ./helpers/runs { close_all }
 import ./helpers/model { plain_file }
 import ./helpers/old_runs { writes_of }
 

@@ -4,7 +4,7 @@
 import manywriters { File, Run, Writer }
 import random
 
-import ./helpers/jobs { close_all, cut }
+import ./helpers/runs { close_all, cut }
 import ./helpers/model { Write, plain_file }
 
 data Commit { number: Int, attempt: Int }

@@ -3,9 +3,8 @@
 
 import manywriters { File, Run, Writer, max_file_size }
 
-import ./helpers/jobs {
-  close_all, cut, flipped, save, stepped_writers, text_of, told, without_blocks,
-}
+import ./helpers/jobs { stepped_writers }
+import ./helpers/runs { close_all, cut, flipped, save, text_of, told, without_blocks }
 import ./helpers/model { Write, expect_same_as_plain }
 
 fn write_error(edit writer: Writer, offset: Int, text: Str, sequence: Int) -> Text {

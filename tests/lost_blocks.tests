@@ -3,7 +3,8 @@
 import manywriters { File, Run, Writer }
 import random
 
-import ./helpers/jobs { close_all, save, stepped_writers, told, without_blocks }
+import ./helpers/jobs { stepped_writers }
+import ./helpers/runs { close_all, save, told, without_blocks }
 
 fn five_steps(is_closed: Bool) -> List<Run> {
   if is_closed { close_all(stepped_writers(5)) } else { stepped_writers(5).map(save) }

@@ -4,7 +4,7 @@
 import manywriters { File, OpenError, Run, Writer }
 import random
 
-import ./helpers/jobs { close_all, cut }
+import ./helpers/runs { close_all, cut }
 
 const workers = 3
 

@@ -2,7 +2,8 @@
 
 import manywriters { File, Run, Writer }
 
-import ./helpers/jobs { crashed_job, cut, flipped, save, told }
+import ./helpers/jobs { crashed_job }
+import ./helpers/runs { cut, flipped, save, told }
 import ./helpers/old_runs { saved, saved_run }
 
 test "a crashed job doesn't open, and recovers in either order at its highest shared commit" {

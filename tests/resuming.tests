@@ -2,7 +2,8 @@
 
 import manywriters { File, Writer }
 
-import ./helpers/jobs { close_all, crashed_job, cut, flipped, resumed_job, save, text_of, told }
+import ./helpers/jobs { crashed_job, resumed_job }
+import ./helpers/runs { close_all, cut, flipped, save, text_of, told }
 
 test "a resumed job appends to its old runs, and its file has none of the abandoned writes" {
   block_size = each(1, 16, 4096)

@@ -3,8 +3,8 @@
 import codec
 import manywriters { File, Run, Writer }
 
-import ./branched { base_runs, go_on }
-import ./helpers/jobs { text_of, told }
+import ./helpers/jobs { base_runs, go_on }
+import ./helpers/runs { text_of, told }
 import ./helpers/model { Write, plain_file }
 import ./helpers/old_runs { committed_runs, saved_run, writes_of }
 

@@ -1,49 +1,22 @@
-// The job of two workers that the tests of recovering and resuming start from.
+// The jobs of two workers that the tests of recovering, resuming and branching start from.
 
-import manywriters { File, Recovered, Run, Writer }
+import manywriters { File, Run, Writer }
 
-// Saves a run's first blocks, and puts them back.
-pub fn cut(run: Run, blocks: Int) -> Run {
-  Run.from_bytes(copy run.bytes[..blocks * run.block_size], run.block_size) else panic("whole")
-}
-
-// A bad copy of a run, which lacks some blocks from the first of these on.
-pub fn without_blocks(run: Run, first: Int, count: Int = 1) -> Run {
-  (from, to) = (first * run.block_size, (first + count) * run.block_size)
-  Run.from_bytes(concat([run.bytes[..from], run.bytes[to..]]), run.block_size) else panic("whole")
-}
-
-pub fn save(writer: Writer) -> Run { cut(writer.run(), writer.run().block_count()) }
-
-pub fn flipped(run: Run, at: Int, bit: Int = 0) -> Run {
-  var bytes = copy run.bytes
-  bytes[at] ^= u8(1 << bit)
-  Run.from_bytes(bytes, run.block_size) else panic("whole")
-}
-
-pub fn close_all(take writers: List<Writer>) -> List<Run> {
-  var runs = List<Run>()
-  for writer in take writers { runs.push(writer.close()) }
-  runs
-}
-
-pub fn text_of(file: File) -> Text { file.read(0, file.size() + 1).utf8_lossy() }
-
-// The commit and the whole file.
-pub fn told(recovered: Recovered) -> (Int, Text) { (recovered.commit, text_of(recovered.file)) }
+import ./runs { close_all, save }
 
 // `blocks_at` has the blocks of worker 1's run as each of its commits returned.
 pub data Job { runs: List<Run>, blocks_at: List<Int> }
 
-// Only worker 0 commits 30, and neither closes.
-pub fn crashed_job(block_size: Int = 4096) -> Job {
+// They recover as "aabbccdd", at commit 20. Only worker 0 commits 30, and neither closes. If it
+// `goes_further`, each has also written past the end of that file.
+pub fn crashed_job(block_size: Int = 4096, goes_further: Bool = true) -> Job {
   var first = Writer.new(0, 2, block_size, "md"), second = Writer.new(1, 2, block_size, "md")
   first.write(0, "aa", 1)
   first.commit(10)
   first.write(4, "cc", 2)
   first.commit(20)
   first.write(1, "XX", 9)
-  first.write(8, "ee", 3)
+  if goes_further { first.write(8, "ee", 3) }
   first.commit(30)
   committed = save(first)
   for number in [30, 25] { expect first.commit(number) fails :not_higher(_, 30) }
@@ -56,11 +29,26 @@ pub fn crashed_job(block_size: Int = 4096) -> Job {
   second.write(6, "dd", 2)
   second.commit(20)
   at_20 = second.run().block_count()
-  second.write(10, "f".repeat(5000), 3)
+  if goes_further { second.write(10, "f".repeat(5000), 3) }
   Job { runs: [save(first), save(second)], blocks_at: [at_10, at_20] }
 }
 
-// That job is resumed at 20. Both commit 30, and close.
+// That job's runs as they're in saved/, where each ends with a commit.
+pub fn base_runs(block_size: Int = 4096) -> List<Run> {
+  crashed_job(block_size, goes_further: false).runs
+}
+
+// Each resumed worker adds two bytes of the text to the file, commits 30, and closes.
+pub fn go_on(take writers: List<Writer>, text: Str) -> List<Run> {
+  for worker, edit writer in writers {
+    writer.write(8 + 2 * worker, text.bytes[2 * worker..][..2], 3)
+    writer.commit(30)
+  }
+
+  close_all(writers)
+}
+
+// The crashed job is resumed at 20. Both commit 30, and close.
 pub fn resumed_job(block_size: Int = 4096) -> Job {
   Job { runs, blocks_at } = crashed_job(block_size)
   var writers = File.recover(runs).resume()

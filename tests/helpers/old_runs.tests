@@ -14,7 +14,7 @@ pub fn saved_run(name: Str, block_size: Int = 16) -> Run {
   Run.from_bytes(copy bytes, block_size) else panic("whole")
 }
 
-// Version 7 added commits. These are the base runs of branched.tests, before and after a resume.
+// Version 7 added commits. These are the base runs of jobs.tests, before and after a resume.
 const committed = embed "../committed/"
 
 pub fn committed_runs(kind: Str) -> List<Run> {
