@@ -1,6 +1,7 @@
 import random
 
 import ./format { Trailer }
+import ./tests/helpers/pieces { pieces_of }
 
 data Write { offset: Int, length: Int = 1, sequence: Int }
 
@@ -19,10 +20,7 @@ fn indexed(writes: [Write]) -> List<Nest> {
   data = List.filled(address - format.header.size, u8(0))
   run = concat([format.header, data, encoded, format.encode_trailer(trailer, encoded)])
   index = format.decode(run)
-  var found = index.nests.flat_map(nest => {
-    List.filled_by(nest.piece_count(), number => nest.row_from(number).first)
-  })
-
+  var found = index.nests.flat_map(pieces_of)
   for each in index.scatters { found.append(each.pieces(run)) }
   expect found.sorted_by(piece => piece.address) == pieces
   index.nests

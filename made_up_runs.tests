@@ -7,10 +7,10 @@ import ./manywriters { File, Run, max_file_size }
 import ./entry { Entry, Piece, Step }
 import ./format { Encoder, Trailer, header }
 import ./nest { Nest }
+import ./tests/helpers/chance { one_of }
+import ./tests/helpers/pieces { pieces_of }
 
 type Made = nest(Nest) | scatter(Piece, List<Size>)
-
-fn one_of(edit rng: random.Rng, choices: [Int]) -> Int { choices[rng.below(choices.size)] }
 
 // One of a piece's three numbers, and its steps along a row, between rows and between layers.
 data Axis { first: Int, steps: List<Int> }
@@ -89,9 +89,9 @@ fn Shape.any_entries(self, edit rng: random.Rng, data_size: Int, is_far: Bool) -
   })
 }
 
-fn pieces_of(made: Made) -> List<Piece> {
-  match made {
-    :nest(nest) => List.filled_by(nest.piece_count(), number => nest.row_from(number).first)
+fn Made.pieces(self) -> List<Piece> {
+  match self {
+    :nest(nest) => pieces_of(nest)
     :scatter(first, gaps) => List.filled_by(gaps.size + 1, at => Piece {
       ..first,
       offset: first.offset + (at + gaps[..at].sum()) * first.length,
@@ -164,12 +164,16 @@ fn expect_made_up_file(seed: u64) {
     data = rng.bytes(shapes.sum(shape => shape.data_size()))
     entries = shapes.flat_map(shape => shape.any_entries(edit rng, data.size, is_far))
     runs.push(run_of(worker, workers, data, entries))
-    if not are_in_order(entries.filter(each => each is :scatter(_, _)).flat_map(pieces_of)) {
+    if not are_in_order(
+      entries.filter(each => each is :scatter(_, _)).flat_map(each => each.pieces())
+    ) {
       expect File.open(runs) fails :damaged_index(_)
       return
     }
 
-    for piece in entries.flat_map(pieces_of) { paint(edit expected, worker, piece, data) }
+    for piece in entries.flat_map(each => each.pieces()) {
+      paint(edit expected, worker, piece, data)
+    }
   }
 
   (file, offsets) = (File.open(runs), expected.keys())

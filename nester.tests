@@ -1,15 +1,9 @@
 import ./entry { Entry, Piece, Step }
+import ./tests/helpers/pieces { sorted_pieces }
 
 fn row(offset: Int, count: Int) -> Entry {
   step = if count > 1 { Step { offset: 2 } } else { Step {} }
   Entry { first: Piece { offset, length: 1, sequence: 0, address: offset }, step, count }
-}
-
-fn pieces_of(nests: [Nest]) -> List<Piece> {
-  nests
-    .flat_map(nest => List.filled_by(nest.starts.count, index => nest.row(index)))
-    .flat_map(each => List.filled_by(each.count, index => each.piece(index)))
-    .sorted_by(piece => (piece.address, piece.offset))
 }
 
 // Nests the entries, and checks that the nests stand for exactly those.
@@ -17,7 +11,7 @@ fn nested(entries: [Entry]) -> List<Nest> {
   var nester = Nester.new(), nests = List<Nest>()
   for entry in entries { nester.add(Nest.of(entry), edit nests) }
   nester.flush(edit nests)
-  expect pieces_of(nests) == pieces_of(entries.map(entry => Nest.of(entry)))
+  expect sorted_pieces(nests) == sorted_pieces(entries.map(entry => Nest.of(entry)))
   nests
 }
 
@@ -62,6 +56,6 @@ test "many nests of one shape are cut along their shortest side" {
   var nester = Nester.new(), nests = List<Nest>()
   for each in given { nester.add(each, edit nests) }
   nester.flush(edit nests)
-  expect pieces_of(nests) == pieces_of(given)
+  expect sorted_pieces(nests) == sorted_pieces(given)
   expect nests.size == min(layers, min(rows, count))
 }

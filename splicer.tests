@@ -1,6 +1,7 @@
 import random
 
 import ./entry { Entry, Step }
+import ./tests/helpers/pieces { sorted_pieces }
 
 fn row(offset: Int, count: Int = 1) -> Nest {
   step = if count > 1 { Step { offset: 2, address: 1 } } else { Step {} }
@@ -12,18 +13,12 @@ fn plane(offset: Int, count: Int, rows: Int) -> Nest {
   Nest { ..top, starts: Entry { ..top.starts, step: Step { offset: 100 }, count: rows } }
 }
 
-fn pieces_of(nests: [Nest]) -> List<Piece> {
-  nests
-    .flat_map(nest => List.filled_by(nest.piece_count(), number => nest.row_from(number).first))
-    .sorted_by(piece => (piece.address, piece.offset))
-}
-
 // Splices the segments, and checks that the nests stand for exactly their pieces.
 fn spliced(segments: [List<Nest>]) -> List<Nest> {
   var splicer = Splicer.new(), nests = List<Nest>()
   for segment in segments { nests.append(splicer.add(segment)) }
   nests.append(splicer.flush())
-  expect pieces_of(nests) == pieces_of(segments.join([]))
+  expect sorted_pieces(nests) == sorted_pieces(segments.join([]))
   nests
 }
 

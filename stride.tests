@@ -1,3 +1,5 @@
+import ./tests/helpers/pieces { pieces_of }
+
 test "a tie goes to the higher worker, and then to the later write" {
   rank = Rank { sequence: 5, worker: 1, address: 10 }
   expect Rank { sequence: 6, worker: 0, address: 0 }.beats(rank)
@@ -15,13 +17,6 @@ fn paint(pieces: [Piece]) -> Map<Int, (Int, Int)> {
   }
 
   bytes
-}
-
-fn pieces_of(nest: Nest) -> List<Piece> {
-  List.filled_by(
-    nest.starts.count * nest.count,
-    at => nest.row(at / nest.count).piece(at % nest.count),
-  )
 }
 
 test "an entry's strides hold just the bytes that survive its own overlaps" {

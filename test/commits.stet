@@ -5,6 +5,8 @@ import manywriters { File, Run, Writer }
 import parallel
 import random
 
+import ../tests/helpers/runs { close_all }
+
 const read_size = 8 * 500_009
 
 const header_size = 40
@@ -101,14 +103,11 @@ fn check_crash() {
 }
 
 fn rewrite_from(take writers: List<Writer>, frame: Int) -> List<Run> {
-  var runs = List<Run>()
-  for worker, resumed in take writers {
-    var writer = resumed
+  for worker, edit writer in writers {
     commit_frames(edit writer, worker, frame, 800, u64.max_value())
-    runs.push(writer.close())
   }
 
-  runs
+  close_all(writers)
 }
 
 fn branch(name: Str?) -> List<Run> {

@@ -4,6 +4,9 @@
 import manywriters { File, Run, Writer }
 import random
 
+import ../tests/helpers/chance { one_of }
+import ../tests/helpers/runs { close_all }
+
 const layouts = 60
 
 // The rule is five times as long, or a second. The scripts share a machine, so this allows twice
@@ -23,13 +26,7 @@ fn Job.write(edit self, turn: Int, offset: Int, bytes: [u8], sequence: Int) {
   @pieces += 1
 }
 
-fn Job.close(take self) -> List<Run> {
-  var runs = List<Run>()
-  for writer in take @writers { runs.push(writer.close()) }
-  runs
-}
-
-fn one_of(edit rng: random.Rng, choices: [Int]) -> Int { choices[rng.below(choices.size)] }
+fn Job.close(take self) -> List<Run> { close_all(take @writers) }
 
 // Any number up to the most, with each order of size as likely as the next.
 fn up_to(edit rng: random.Rng, most: Int) -> Int {

@@ -4,11 +4,12 @@
 import manywriters { File, IndexSize, Writer }
 import random
 
+import ./helpers/chance { one_of }
 import ./helpers/drawn_grids { Frames, Grids, Header }
 import ./helpers/runs { close_all, save }
 import ./helpers/drawn_fills
 import ./helpers/model { Write, expect_same_as_plain, plain_file }
-import ./helpers/drawn_trajectories { one_of }
+import ./helpers/drawn_trajectories
 
 const max_pieces = 10_000
 

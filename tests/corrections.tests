@@ -3,6 +3,7 @@
 
 import random
 
+import ./helpers/chance { one_of }
 import ./helpers/model { Write, expect_same_as_plain, expect_small_reads_same_as_plain }
 import ./helpers/drawn_trajectories { Part, Trajectory }
 
@@ -58,7 +59,7 @@ fn any_corrections(edit rng: random.Rng, drawn: Trajectory, frames: Int) -> List
     first = row * workers + rng.below(workers)
     count = if rng.chance(0.9) { usual } else { rng.between(3, 6) }
     widest = (atoms - 1 - first) / (count - 1)
-    step = min(drawn_trajectories.one_of(edit rng, [1, 1, workers, atoms / frames, atoms]), widest)
+    step = min(one_of(edit rng, [1, 1, workers, atoms / frames, atoms]), widest)
     (worker, sequence) = (rng.below(workers), frames + rng.below(2 * frames))
     var pieces = List.filled_by(count, at => {
       Write { worker, offset: (first + at * step) * atom_size, bytes: rng.bytes(3), sequence }
@@ -73,7 +74,7 @@ fn any_corrections(edit rng: random.Rng, drawn: Trajectory, frames: Int) -> List
 
 test "hundreds of short corrections cost at most an extent for each of their pieces" (seed: u64) {
   var rng = random.new(seed)
-  (workers, frames) = (rng.between(2, 24), drawn_trajectories.one_of(edit rng, [1, 2, 5, 30]))
+  (workers, frames) = (rng.between(2, 24), one_of(edit rng, [1, 2, 5, 30]))
   drawn = dealt(workers, rng.between(600, 800) / frames)
   (writes, corrections) = (drawn.writes(frames), any_corrections(edit rng, drawn, frames))
   allowed = extents_of(writes, workers) + corrections.size
@@ -163,9 +164,8 @@ fn other_corrections(edit rng: random.Rng, workers: Int, start: Int) -> List<Wri
   var writes = List<Write>()
   for _ in 0..rng.between(1, 8) {
     (worker, sequence, rate) = (rng.below(workers), rng.between(1, 6), Int(rng.chance(0.1)))
-    (count, length) =
-      (drawn_trajectories.one_of(edit rng, [1, 1, 3, 20]), rng.between(1, atom_size))
-    step = atom_size * drawn_trajectories.one_of(edit rng, [0, 1, workers, workers, 2 * workers])
+    (count, length) = (one_of(edit rng, [1, 1, 3, 20]), rng.between(1, atom_size))
+    step = atom_size * one_of(edit rng, [0, 1, workers, workers, 2 * workers])
     offset = start + atom_size * rng.below(650 * workers) + Int(rng.chance(0.2))
     for at in 0..count {
       bytes = rng.bytes(length)

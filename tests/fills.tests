@@ -3,6 +3,7 @@
 
 import random
 
+import ./helpers/chance { one_of }
 import ./helpers/drawn_fills { any_filled }
 import ./helpers/model { Write, expect_same_as_plain, expect_small_reads_same_as_plain }
 import ./helpers/drawn_trajectories { Part, Trajectory }
@@ -117,7 +118,7 @@ test "a correction to a filled file costs at most 20 for each worker, however ol
   drawn = any_filled(edit rng)
   writes = drawn.fill + drawn.frames
   under = writes[rng.below(writes.size)]
-  length = drawn_trajectories.one_of(edit rng, [under.bytes.size, 10, 300, 5000])
+  length = one_of(edit rng, [under.bytes.size, 10, 300, 5000])
   correction = Write {
     worker: rng.below(drawn.workers),
     offset: under.offset,
@@ -133,14 +134,13 @@ test "a correction to a filled file costs at most 20 for each worker, however ol
 test "other fills, and strides and scatters of any age over them, read back right" (seed: u64) {
   var rng = random.new(seed)
   drawn = any_filled(edit rng)
-  sequence = drawn.fill[0].sequence + drawn_trajectories.one_of(edit rng, [0, 0, 0, 1, 2, 5])
+  sequence = drawn.fill[0].sequence + one_of(edit rng, [0, 0, 0, 1, 2, 5])
   var writes = drawn.fill.map(write => Write { ..write, sequence }) + drawn.frames
   for _ in 0..rng.between(1, 3) {
     (worker, is_even) = (rng.below(drawn.workers), rng.chance(0.6))
-    (first, row) =
-      (sequence + rng.between(-1, 1), drawn_trajectories.one_of(edit rng, [1, 4, 1000]))
+    (first, row) = (sequence + rng.between(-1, 1), one_of(edit rng, [1, 4, 1000]))
     var offset = rng.below(300), others = List<Write>()
-    for at in 0..drawn_trajectories.one_of(edit rng, [3, 12, 80]) {
+    for at in 0..one_of(edit rng, [3, 12, 80]) {
       others.push(Write { worker, offset, bytes: rng.bytes(2), sequence: first + at / row })
       offset += if is_even { 6 } else { 2 * rng.between(1, 4) }
     }

@@ -3,6 +3,7 @@
 import manywriters { IndexSize }
 import random
 
+import ./helpers/chance { one_of }
 import ./helpers/model { Write, expect_same_as_plain, expect_small_reads_same_as_plain }
 import ./helpers/drawn_trajectories { Part, Trajectory }
 
@@ -192,7 +193,7 @@ test "a correction of any length to any trajectory costs at most 20 for each wor
   drawn = drawn_trajectories.either(edit rng)
   writes = drawn.writes(rng.between(1, 40))
   under = writes[rng.below(writes.size)]
-  length = drawn_trajectories.one_of(edit rng, [10, 50, 300, 5000])
+  length = one_of(edit rng, [10, 50, 300, 5000])
   correction = Write {
     worker: rng.below(drawn.workers.size),
     offset: under.offset,

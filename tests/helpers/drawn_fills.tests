@@ -3,8 +3,9 @@
 
 import random
 
+import ./chance { one_of }
 import ./model { Write }
-import ./drawn_trajectories { Trajectory, one_of }
+import ./drawn_trajectories { Trajectory }
 
 // `count` is of the frames.
 pub data Filled { workers: Size, fill: List<Write>, frames: List<Write>, count: Int }

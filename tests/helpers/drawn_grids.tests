@@ -2,8 +2,8 @@
 
 import random
 
+import ./chance { one_of }
 import ./model { Write }
-import ./drawn_trajectories { one_of }
 
 // Each axis lists where it's cut, from 0 to its length. A cell is a byte. The grids are written one
 // after another, or a row of each in turn.

@@ -3,6 +3,7 @@
 
 import random
 
+import ./chance { one_of }
 import ./model { Write }
 
 // One piece, or three or more evenly spaced ones. The offset is from the start of the frame.
@@ -45,8 +46,6 @@ pub fn Trajectory.settled_frames(self) -> Int {
   fewest = @workers.map(parts => parts.sum(part => part.count)).min() else panic("it has workers")
   400.ceil_div(fewest) + 400 / max(@spacing.abs(), 1) + 4
 }
-
-pub fn one_of(edit rng: random.Rng, choices: [Int]) -> Int { choices[rng.below(choices.size)] }
 
 // Frames that follow each other up or down the file. Each holds headers, which one worker writes,
 // and arrays, whose atoms are dealt out to the workers in turn or in blocks.

@@ -3,6 +3,8 @@
 import manywriters { File, Writer }
 import random
 
+import ./runs { close_all }
+
 pub data Write { worker: Size, offset: Size, bytes: List<u8>, sequence: Int }
 
 // Applies the writes to one flat buffer, from the earliest sequence number to the latest. The sort
@@ -25,9 +27,7 @@ pub fn write_runs(writes: [Write], workers: Size, block_size: Int = 16) -> List<
     writers[write.worker].write(write.offset, write.bytes, write.sequence)
   }
 
-  var runs = List<manywriters.Run>()
-  for writer in take writers { runs.push(writer.close()) }
-  runs
+  close_all(writers)
 }
 
 // Writes and opens a file, and compares all of it and some random parts with the plain version.
