@@ -53,6 +53,8 @@ test "a run with no commit is reported first, whatever its name" {
 test "no run that was saved before version 7 has a commit" {
   first = crashed_job().runs[0]
   for (name, _) in saved {
+    if name.starts_with("v7-") { continue }
+
     expect File.recover([first, saved_run(name, 1)]) fails :no_commit(1)
   }
 }

@@ -33,7 +33,7 @@ pub fn crashed_job(block_size: Int = 4096, goes_further: Bool = true) -> Job {
   Job { runs: [save(first), save(second)], blocks_at: [at_10, at_20] }
 }
 
-// That job's runs as they're in saved/, where each ends with a commit.
+// That job's runs as version 7 saved them, where each ends with a commit.
 pub fn base_runs(block_size: Int = 4096) -> List<Run> {
   crashed_job(block_size, goes_further: false).runs
 }

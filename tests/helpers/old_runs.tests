@@ -1,12 +1,13 @@
-// The files that each version saved in saved/. These writes can't change, since the runs can't.
+// The files that each version saved in tests/saved/. These writes can't change, since the runs
+// can't.
 
 import manywriters { Run }
 
 import ./model { Write }
 
 // Each was written by that version's own code, and is named for its version, its kind and its
-// worker. Version 2 added trajectories, 3 scatters, 4 uneven grids, 5 frames of grids and 6 names.
-// A version has no runs here if it saved the same bytes as the one before.
+// worker. Version 2 added trajectories, 3 scatters, 4 uneven grids, 5 frames of grids, 6 names
+// and 7 commits. A version has no runs here if it saved the same bytes as the one before.
 pub const saved = embed "../saved/"
 
 pub fn saved_run(name: Str, block_size: Int = 16) -> Run {
@@ -14,15 +15,9 @@ pub fn saved_run(name: Str, block_size: Int = 16) -> Run {
   Run.from_bytes(copy bytes, block_size) else panic("whole")
 }
 
-// Version 7 added commits. These are the base runs of jobs.tests, before and after a resume.
-const committed = embed "../committed/"
-
+// The base runs of jobs.tests, before a resume ("base") and after it ("resumed").
 pub fn committed_runs(kind: Str) -> List<Run> {
-  List.filled_by(workers, worker => {
-    name = "v7-{kind}-{worker}.run"
-    (_, bytes) = committed.first_where(each => each.0 == name) else panic("it was saved")
-    Run.from_bytes(copy bytes, 16) else panic("whole")
-  })
+  List.filled_by(workers, worker => saved_run("v7-{kind}-{worker}.run"))
 }
 
 const workers = 2
@@ -88,4 +83,20 @@ fn add_frames(edit writes: List<Write>) {
       add_grid(edit writes, 280 * frame + 4 + 90 * grid, frame + 1)
     }
   }
+}
+
+// Worker 0 writes frames with a header, which version 1 stored as two entries each. Worker 1
+// writes them backward, as a stride of strides, and then makes a correction.
+pub fn mirrored_writes() -> List<Write> {
+  var writes = List<Write>()
+  for frame in 0..5 {
+    writes.push(Write { worker: 0, offset: 42 * frame, bytes: [1, u8(frame)], sequence: frame })
+    for atom in 0..20 {
+      bytes: List<u8> = [u8(20 * frame + atom)]
+      writes.push(Write { worker: 0, offset: 42 * frame + 2 + 2 * atom, bytes, sequence: frame })
+      writes.push(Write { worker: 1, offset: 209 - 42 * frame - 2 * atom, bytes, sequence: 2 })
+    }
+  }
+
+  writes + [Write { worker: 1, offset: 123, bytes: List.filled(8, u8(0xff)), sequence: 2 }]
 }
