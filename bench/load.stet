@@ -6,6 +6,8 @@ import manywriters { File, Run, Writer }
 import parallel
 import random
 
+import ../tests/helpers/words
+
 const workers = 512
 const read_size = 4 << 20
 const small_reads = 1_000_000
@@ -34,16 +36,10 @@ table Load   | size: Int {
   scattered  | scattered_atoms * atom_size
 }
 
-// The right contents of the file are the 64-bit words 0, 1, 2 and so on.
-fn fill(offset: Size, edit out: [u8]) {
-  for word in 0..out.size / 8 { out.store_le64(8 * word, u64(offset / 8 + word)) }
-}
-
 fn write_checkpoint(edit writer: Writer, worker: Int) {
   var atom = [u8(0); atom_size]
   for index in worker..checkpoint_atoms by workers {
-    fill(index * atom_size, edit atom)
-    writer.write(index * atom_size, atom, sequence: 1)
+    words.write(edit writer, index * atom_size, edit atom, sequence: 1)
   }
 }
 
@@ -51,22 +47,19 @@ fn write_trajectory(edit writer: Writer, worker: Int) {
   var header = [u8(0); header_size], atom = [u8(0); atom_size]
   for frame in 0..frames {
     if worker == 0 {
-      fill(frame * frame_size, edit header)
-      writer.write(frame * frame_size, header, sequence: frame)
+      words.write(edit writer, frame * frame_size, edit header, sequence: frame)
     }
 
     for index in worker..frame_atoms by workers {
       offset = frame * frame_size + header_size + index * atom_size
-      fill(offset, edit atom)
-      writer.write(offset, atom, sequence: frame)
+      words.write(edit writer, offset, edit atom, sequence: frame)
     }
   }
 
   var rng = random.new(worker)
   for _ in 0..corrections {
     offset = rng.below(frames) * frame_size + header_size + rng.below(frame_atoms) * atom_size
-    fill(offset, edit atom)
-    writer.write(offset, atom, sequence: frames)
+    words.write(edit writer, offset, edit atom, sequence: frames)
   }
 }
 
@@ -79,8 +72,7 @@ fn write_grids(edit writer: Writer, worker: Int) {
     for y in top..top + block_side {
       for grid in 0..grids {
         offset = 8 * (((grid * grid_side + z) * grid_side + y) * grid_side + left)
-        fill(offset, edit row)
-        writer.write(offset, row, sequence: 1)
+        words.write(edit writer, offset, edit row, sequence: 1)
       }
     }
   }
@@ -89,8 +81,7 @@ fn write_grids(edit writer: Writer, worker: Int) {
 fn write_owned(edit writer: Writer, owned: [u32]) {
   var atom = [u8(0); atom_size]
   for index in owned {
-    fill(Int(index) * atom_size, edit atom)
-    writer.write(Int(index) * atom_size, atom, sequence: 1)
+    words.write(edit writer, Int(index) * atom_size, edit atom, sequence: 1)
   }
 }
 
@@ -113,38 +104,6 @@ fn write_run(load: Load, worker: Int, owned: [u32]) -> Run {
   writer.close()
 }
 
-// Returns the time that the reads took.
-fn read_all(file: File) -> Duration {
-  var out = List.filled(read_size, u8(0)), took = 0s
-  for offset in 0..file.size() by read_size {
-    start = Clock.monotonic()
-    size = file.read_into(offset, edit out)
-    took += Clock.monotonic() - start
-    for word in 0..size / 8 {
-      if out.load_le64(8 * word) != u64(offset / 8 + word) {
-        panic("a word from {offset} is wrong")
-      }
-    }
-  }
-
-  took
-}
-
-// The places are multiples of 8, so most reads take in parts of two atoms.
-fn read_at_random(file: File) -> Duration {
-  var rng = random.new(1), out = [u8(0); atom_size], expected = [u8(0); atom_size]
-  start = Clock.monotonic()
-  for _ in 0..small_reads {
-    offset = 8 * rng.below((file.size() - atom_size) / 8 + 1)
-    fill(offset, edit expected)
-    if file.read_into(offset, edit out) != atom_size or out != expected {
-      panic("the bytes at {offset} are wrong")
-    }
-  }
-
-  Clock.monotonic() - start
-}
-
 fn run(load: Load) {
   owned = deal_at_random(if load == :scattered { scattered_atoms } else { 0 })
   start = Clock.monotonic()
@@ -152,9 +111,11 @@ fn run(load: Load) {
   written = Clock.monotonic()
   file = File.open(runs)
   opened = Clock.monotonic()
-  if file.size() != load.size { panic("the file has {file.size()} bytes") }
+  whole = words.check(file, load.size, read_size: read_size)
 
-  (whole, small) = (read_all(file), read_at_random(file))
+  // The places are multiples of 8, so most reads take in parts of two atoms.
+  var atom = [u8(0); atom_size]
+  small = words.check_at_random(file, small_reads, edit atom)
   times = [written - start, opened - written, whole, small, opened - start + whole + small]
   ms = times.map(time => (1000.0 * time.float_seconds()).to_fixed(1))
   Console.print(

@@ -6,8 +6,7 @@ import parallel
 import random
 
 import ../tests/helpers/runs { close_all }
-
-const read_size = 8 * 500_009
+import ../tests/helpers/words
 
 const header_size = 40
 const atom_size = 24
@@ -15,24 +14,22 @@ const atoms = 51_200
 const workers = 512
 const frame_size = header_size + atoms * atom_size
 
-// The file holds the 64-bit words 0, 1, 2 and so on, but a second attempt flips their bits.
-fn write_words(edit writer: Writer, offset: Int, size: Int, frame: Int, flip: u64) {
-  var bytes = [u8(0); header_size]
-  for at in 0..size by 8 { bytes.store_le64(at, u64((offset + at) / 8) ^ flip) }
-  writer.write(offset, bytes[..size], frame)
-}
-
-fn write_frame(edit writer: Writer, worker: Int, frame: Int, atom_count: Int, flip: u64 = 0) {
+// A second attempt flips the bits of its words.
+fn write_frame(edit writer: Writer, worker: Int, frame: Int, count: Int, is_flipped: Bool = false) {
+  var header = [u8(0); header_size], bytes = [u8(0); atom_size]
   start = frame * frame_size
-  if worker == 0 { write_words(edit writer, start, header_size, frame, flip) }
-  for atom in worker..atom_count by workers {
-    write_words(edit writer, start + header_size + atom * atom_size, atom_size, frame, flip)
+  if worker == 0 {
+    words.write(edit writer, start, edit header, frame, is_flipped)
+  }
+
+  for atom in worker..count by workers {
+    words.write(edit writer, start + header_size + atom * atom_size, edit bytes, frame, is_flipped)
   }
 }
 
-fn commit_frames(edit writer: Writer, worker: Int, from: Int, to: Int, flip: u64 = 0) {
+fn commit_frames(edit writer: Writer, worker: Int, from: Int, to: Int, is_flipped: Bool = false) {
   for frame in from..to {
-    write_frame(edit writer, worker, frame, atoms, flip)
+    write_frame(edit writer, worker, frame, atoms, is_flipped)
     writer.commit(frame)
   }
 }
@@ -50,14 +47,7 @@ fn write_trajectory(frames: Int, dying: Int? = none) -> List<Run> {
 }
 
 fn check_words(file: File, flipped_from: Int) {
-  for offset in 0..file.size() by read_size {
-    bytes = file.read(offset, read_size)
-    for at in 0..bytes.size by 8 {
-      word = u64((offset + at) / 8)
-      expected = if offset + at < flipped_from { word } else { ~word }
-      if bytes.load_le64(at) != expected { panic("the word at {offset + at} is wrong") }
-    }
-  }
+  _ = words.check(file, file.size(), flipped: [(flipped_from, file.size())])
 }
 
 // `limit` is for both the entries and the extents.
@@ -104,7 +94,7 @@ fn check_crash() {
 
 fn rewrite_from(take writers: List<Writer>, frame: Int) -> List<Run> {
   for worker, edit writer in writers {
-    commit_frames(edit writer, worker, frame, 800, u64.max_value())
+    commit_frames(edit writer, worker, frame, 800, is_flipped: true)
   }
 
   close_all(writers)

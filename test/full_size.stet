@@ -3,14 +3,16 @@
 import manywriters { File, Writer }
 import parallel
 
+import ../tests/helpers/words
+
 const workers = 512
 const pieces = 1 << 24
 const words_in_a_read = 100_003
 
 fn main() {
   runs = parallel.filled_by(workers, worker => {
-    var writer = Writer.new(worker, workers)
-    for piece in worker..pieces by workers { writer.write(8 * piece, u64(piece).le_bytes(), piece) }
+    var writer = Writer.new(worker, workers), word = [u8(0); 8]
+    for piece in worker..pieces by workers { words.write(edit writer, 8 * piece, edit word, piece) }
     writer.close()
   })
 
@@ -20,10 +22,5 @@ fn main() {
     panic("the index has grown to {index}")
   }
 
-  for first in 0..pieces by words_in_a_read {
-    bytes = file.read(8 * first, 8 * words_in_a_read)
-    for piece in first..min(first + words_in_a_read, pieces) {
-      if bytes.le64(8 * (piece - first)) != u64(piece) { panic("piece {piece} is wrong") }
-    }
-  }
+  _ = words.check(file, 8 * pieces, read_size: 8 * words_in_a_read)
 }

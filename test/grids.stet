@@ -4,8 +4,9 @@
 import manywriters { File, Writer }
 import parallel
 
+import ../tests/helpers/words
+
 const cell_size = 8
-const read_size = 8 * 500_009
 
 // Frames that lie back to back, each with a header of some cells and then `count` cubes. There are
 // `across` workers along each axis, and the first writes the headers. Frame t has sequence
@@ -17,12 +18,6 @@ data Grids {
   header: Int = 0,
   count: Int = 1,
   is_in_turn: Bool = false,
-}
-
-// The file holds the 64-bit words 0, 1, 2 and so on.
-fn write_cells(edit writer: Writer, first: Int, sequence: Int, edit bytes: [u8]) {
-  for at in 0..bytes.size / cell_size { bytes.store_le64(cell_size * at, u64(first + at)) }
-  writer.write(cell_size * first, bytes, sequence)
 }
 
 fn Grids.share(self, place: Int) -> (Int, Int) {
@@ -39,13 +34,16 @@ fn Grids.write(self, worker: Int) -> manywriters.Run {
   var row = List.filled(cell_size * (right - left), u8(0))
   for frame in 0..@frames {
     start = frame * @frame_cells()
-    if worker == 0 { write_cells(edit writer, start, frame, edit header) }
+    if worker == 0 {
+      words.write(edit writer, cell_size * start, edit header, frame)
+    }
+
     for pass in 0..passes {
       for z in front..back {
         for y in top..bottom {
           for grid in pass..pass + turns {
             cell = ((grid * @side + z) * @side + y) * @side + left
-            write_cells(edit writer, start + @header + cell, frame, edit row)
+            words.write(edit writer, cell_size * (start + @header + cell), edit row, frame)
           }
         }
       }
@@ -72,7 +70,7 @@ fn Matrix.write(self, worker: Int) -> manywriters.Run {
 
     for row in worker % @across * @block..@order by @across * @block {
       size = cell_size * min(@block, @order - row)
-      write_cells(edit writer, column * @order + row, 1, edit bytes[..size])
+      words.write(edit writer, cell_size * (column * @order + row), edit bytes[..size], 1)
     }
   }
 
@@ -89,17 +87,7 @@ fn check_file(name: Str, take runs: List<manywriters.Run>, size: Int, limit: Int
   start = Clock.monotonic()
   file = File.open(runs)
   Console.print("{name}: {file.index_size}, opened in {(Clock.monotonic() - start).ms()} ms")
-  if file.size() != size { panic("{name} has {file.size()} bytes") }
-
-  var bytes = List.filled(read_size, u8(0))
-  for offset in 0..size by read_size {
-    for at in 0..file.read_into(offset, edit bytes) by cell_size {
-      if bytes.load_le64(at) != u64((offset + at) / cell_size) {
-        panic("{name} is wrong at {offset + at}")
-      }
-    }
-  }
-
+  _ = words.check(file, size)
   if max(file.index_size.entries, file.index_size.extents) > limit {
     panic("{name} has an index of {file.index_size}")
   }

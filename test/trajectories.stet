@@ -4,10 +4,11 @@
 import manywriters { File, IndexSize, Writer }
 import parallel
 
+import ../tests/helpers/words
+
 const header_size = 40
 const position_size = 24
 const charge_size = 8
-const read_size = 8 * 500_009
 
 type Contents = header_first | headers_held_back | positions_and_charges
 
@@ -33,16 +34,16 @@ fn Trajectory.corrected_offset(self, worker: Int) -> Int {
   (80 * worker + 1) * @frame_size() + header_size + 777 * position_size
 }
 
-// The file holds the 64-bit words 0, 1, 2 and so on.
-fn write_words(edit writer: Writer, offset: Int, size: Int, frame: Int, flip: u64 = 0) {
-  var bytes = [u8(0); header_size]
-  for at in 0..size by 8 { bytes.store_le64(at, u64((offset + at) / 8) ^ flip) }
-  writer.write(offset, bytes[..size], frame + 1)
+fn Trajectory.write_header(self, edit writer: Writer, frame: Int) {
+  var header = [u8(0); header_size]
+  words.write(edit writer, frame * @frame_size(), edit header, frame + 1)
 }
 
 fn Trajectory.write_array(self, edit writer: Writer, worker: Int, frame: Int, at: Int, size: Int) {
+  var bytes = [u8(0); position_size]
   for atom in worker..@atoms by @workers {
-    write_words(edit writer, frame * @frame_size() + at + atom * size, size, frame)
+    offset = frame * @frame_size() + at + atom * size
+    words.write(edit writer, offset, edit bytes[..size], frame + 1)
   }
 }
 
@@ -56,9 +57,7 @@ fn Trajectory.write(self, worker: Int) -> manywriters.Run {
   }
 
   for frame in 0..@frames {
-    if @contents == :header_first and worker == 0 {
-      write_words(edit writer, frame * @frame_size(), header_size, frame)
-    }
+    if @contents == :header_first and worker == 0 { @write_header(edit writer, frame) }
 
     if @contents == :positions_and_charges {
       @write_array(edit writer, worker, frame, 0, position_size)
@@ -69,13 +68,12 @@ fn Trajectory.write(self, worker: Int) -> manywriters.Run {
   }
 
   if @contents == :headers_held_back and worker == 0 {
-    for frame in 0..@frames {
-      write_words(edit writer, frame * @frame_size(), header_size, frame)
-    }
+    for frame in 0..@frames { @write_header(edit writer, frame) }
   }
 
   if worker < @corrections {
-    write_words(edit writer, @corrected_offset(worker), position_size, @frames, u64.max_value())
+    var atom = [u8(0); position_size]
+    words.write(edit writer, @corrected_offset(worker), edit atom, @frames + 1, is_flipped: true)
   }
 
   writer.close()
@@ -84,20 +82,8 @@ fn Trajectory.write(self, worker: Int) -> manywriters.Run {
 // Writes and opens the file, checks all its bytes, and returns the size of its index.
 fn Trajectory.index_size(self, file_size: Int) -> IndexSize {
   file = File.open(parallel.filled_by(@workers, worker => @write(worker)))
-  if file.size() != file_size { panic("{self} has {file.size()} bytes") }
-
-  for offset in 0..file_size by read_size {
-    var bytes = file.read(offset, read_size)
-    for worker in 0..@corrections {
-      start = @corrected_offset(worker) - offset
-      for at in max(start, 0)..min(start + position_size, bytes.size) { bytes[at] = ~bytes[at] }
-    }
-
-    for at in 0..min(read_size, file_size - offset) by 8 {
-      if bytes.le64(at) != u64((offset + at) / 8) { panic("{self} is wrong at {offset + at}") }
-    }
-  }
-
+  corrected = List.filled_by(@corrections, worker => @corrected_offset(worker))
+  _ = words.check(file, file_size, flipped: corrected.map(start => (start, start + position_size)))
   Console.print("{self}: {file.index_size}")
   file.index_size
 }
