@@ -1,7 +1,7 @@
 // Trajectories of real size. Worker w has atoms w, w + workers and so on, and frame t has sequence
 // number t + 1. Every byte is read back.
 
-import manywriters { File, IndexSize, Writer }
+import manywriters { File, Writer }
 import parallel
 
 import ../tests/helpers/words
@@ -79,36 +79,35 @@ fn Trajectory.write(self, worker: Int) -> manywriters.Run {
   writer.close()
 }
 
-// Writes and opens the file, checks all its bytes, and returns the size of its index.
-fn Trajectory.index_size(self, file_size: Int) -> IndexSize {
+// Writes and opens the file, and checks all its bytes. `limit` is for both its entries and its
+// extents.
+fn Trajectory.check(self, file_size: Int, limit: Int) {
   file = File.open(parallel.filled_by(@workers, worker => @write(worker)))
   corrected = List.filled_by(@corrections, worker => @corrected_offset(worker))
   _ = words.check(file, file_size, flipped: corrected.map(start => (start, start + position_size)))
-  Console.print("{self}: {file.index_size}")
-  file.index_size
+
+  index = file.index_size
+  Console.print("{self}: {index}")
+  if max(index.entries, index.extents) > limit { panic("the index has grown to {index}") }
 }
 
-fn check(trajectory: Trajectory, file_size: Int, entries: Int, extents: Int) {
-  index = trajectory.index_size(file_size)
-  if index.entries > entries or index.extents > extents { panic("the index has grown to {index}") }
-}
-
+// Each limit is one for each part that a worker writes, and one for each correction. A fill adds
+// one for each worker that writes it, and one for its shorter last chunk.
 fn main() {
   for frames in [100, 101, 800] {
-    check(Trajectory { contents: :header_first, frames }, frames * 1_228_840, 1024, 250_000)
+    Trajectory { contents: :header_first, frames }.check(frames * 1_228_840, 513)
   }
 
   for frames in [200, 2000] {
-    small = Trajectory { contents: :header_first, frames, workers: 8, atoms: 800 }
-    check(small, frames * 19_240, 32, 5000)
+    Trajectory { contents: :header_first, frames, workers: 8, atoms: 800 }.check(frames * 19_240, 9)
   }
 
-  check(Trajectory { contents: :positions_and_charges, frames: 600 }, 983_040_000, 2048, 500_000)
+  Trajectory { contents: :positions_and_charges, frames: 600 }.check(983_040_000, 1024)
 
   for contents in [Contents.headers_held_back, :header_first] {
-    plain = Trajectory { contents, frames: 800 }
-    extents = plain.index_size(983_072_000).extents
-    check(Trajectory { ..plain, corrections: 10 }, 983_072_000, 1024, extents + 102_400)
+    for corrections in [0, 10] {
+      Trajectory { contents, frames: 800, corrections }.check(983_072_000, 513 + corrections)
+    }
   }
 
   for (frames, chunk_size, workers) in [
@@ -120,6 +119,6 @@ fn main() {
     (400, 1_048_576, 512),
   ] {
     filled = Trajectory { contents: :header_first, frames, fill: Fill { chunk_size, workers } }
-    check(filled, frames * 1_228_840, 10_753, 10_753)
+    filled.check(frames * 1_228_840, 513 + workers + 1)
   }
 }
