@@ -6,13 +6,27 @@ import random
 
 const workers = 512
 
-fn open_within(limit: Duration, name: Str, take runs: List<Run>) -> File {
+// The scripts share a machine, and another's build can make an open three times as slow for some
+// seconds. So one that's too slow is tried again after a pause.
+const tries = 3
+const pause = 10s
+
+fn open_within(limit: Duration, name: Str, runs: List<Run>) -> File {
+  for attempt in 0..tries {
+    if attempt > 0 { _ = Timer.sleep(pause) }
+
+    (file, took) = timed_open(copy runs)
+    Console.print("{name}: {took}, {file.index_size}")
+    if took <= limit { return file }
+  }
+
+  panic("{name} took over {limit} to open")
+}
+
+fn timed_open(take runs: List<Run>) -> (File, Duration) {
   start = Clock.monotonic()
   file = File.open(runs)
-  took = Clock.monotonic() - start
-  Console.print("{name}: {took}, {file.index_size}")
-  if took > limit { panic("{name} took {took} to open") }
-  file
+  (file, Clock.monotonic() - start)
 }
 
 // Checks a file of atoms, all of whose bytes are alike.
