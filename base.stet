@@ -1,7 +1,7 @@
 // The winners among a stratum's strides, and how its rosters and strays fare against them.
 
 import ./effort { Effort }
-import ./layer { Layer }
+import ./extent_map { ExtentMap }
 import ./overlay { Overlay }
 import ./roster { Roster }
 import ./strays { Stray, each_winner, small_piece }
@@ -10,9 +10,9 @@ import ./stride { Stride }
 // A lone piece may cost this many extents for each worker, before it's merged in a cheaper way.
 const max_cost = 10
 
-// The layer was made of the strides, whose latest sequence number is `newest`. `allowance` is how
+// The map was made of the strides, whose latest sequence number is `newest`. `allowance` is how
 // many extents a lone piece may cost.
-pub type Base { layer: Layer, strides: List<Stride>, size: Size, newest: Int, allowance: Int }
+pub type Base { map: ExtentMap, strides: List<Stride>, size: Size, newest: Int, allowance: Int }
 
 // Takes strides that are sorted by their starts, and end by `size`. Those that are lone pieces are
 // left out, and returned as strays, if they'd cost more than their allowance or the rest of the
@@ -26,13 +26,16 @@ pub fn Base.of(
   allowance = max_cost * workers
   lone = strides.filter_map(each => if each.piece_count() == 1 { Stray.of(each, 0) } else { none })
   if lone.is_empty() {
-    return (Base.new(Layer.of_winners(strides, size, edit effort), strides, size, allowance), [])
+    return (
+      Base.new(ExtentMap.of_winners(strides, size, edit effort), strides, size, allowance),
+      [],
+    )
   }
 
   // These go first, so that a correction can't leave too little effort for the frames under it.
   others = strides.filter(each => each.piece_count() > 1)
-  without = Layer.of_winners(others, size, edit effort)
-  if take Layer.try_winners(strides, size, _ => true, edit effort) is some(whole)
+  without = ExtentMap.of_winners(others, size, edit effort)
+  if take ExtentMap.try_winners(strides, size, _ => true, edit effort) is some(whole)
       and (whole.extent_count() - without.extent_count()) / lone.size <= allowance {
     return (Base.new(whole, strides, size, allowance), [])
   }
@@ -40,9 +43,9 @@ pub fn Base.of(
   (Base.new(without, others, size, allowance), lone)
 }
 
-fn Base.new(take layer: Layer, take strides: List<Stride>, size: Size, allowance: Int) -> Base {
+fn Base.new(take map: ExtentMap, take strides: List<Stride>, size: Size, allowance: Int) -> Base {
   newest = strides.map(each => each.newest()).max() else -1
-  Base { layer, strides, size, newest, allowance }
+  Base { map, strides, size, newest, allowance }
 }
 
 // Leaves the rosters only the pieces that beat it. Returns those that may still win some bytes.
@@ -53,7 +56,7 @@ pub fn Base.clear_beaten_slots(self, edit rosters: List<Roster>) -> List<Stray> 
   for edit each in rosters {
     if each.oldest() > @newest { continue }
 
-    @layer.each_piece(@strides, each.offset, each.end, (from, to, rank) => {
+    @map.each_piece(@strides, each.offset, each.end, (from, to, rank) => {
       each.yield_to(from, to, rank, edit displaced)
     })
   }
@@ -61,25 +64,25 @@ pub fn Base.clear_beaten_slots(self, edit rosters: List<Roster>) -> List<Stray> 
   displaced
 }
 
-// Returns its own layer, and the bytes that strays win against each other, the rosters and that.
+// Returns its own map, and the bytes that strays win against each other, the rosters and that.
 pub fn Base.finish(
   take self,
   take strays: List<Stray>,
   rosters: [Roster],
   edit effort: Effort,
-) -> (Layer, Overlay) {
+) -> (ExtentMap, Overlay) {
   (won, contested) = @judge(strays, rosters)
   shared = @share_out(contested, edit effort)
-    else return (take @layer, Overlay { won, kept_whole: contested, rivals: take @strides })
+    else return (take @map, Overlay { won, kept_whole: contested, rivals: take @strides })
 
-  @layer.forget_owners()
-  (take @layer, Overlay { won, shared })
+  @map.forget_owners()
+  (take @map, Overlay { won, shared })
 }
 
 // Of the parts of strays that beat each other and the rosters, returns those that beat the base
 // outright, and those that are contested.
-fn Base.judge(self, take strays: List<Stray>, rosters: [Roster]) -> (Layer, List<Stray>) {
-  var parts = List<Stray>(), contested = List<Stray>(), won = Layer.new()
+fn Base.judge(self, take strays: List<Stray>, rosters: [Roster]) -> (ExtentMap, List<Stray>) {
+  var parts = List<Stray>(), contested = List<Stray>(), won = ExtentMap.new()
   each_winner(strays, winner => {
     find_parts_over_rosters(winner, rosters, edit parts)
     for part in parts {
@@ -117,7 +120,7 @@ fn Base.outcome(self, stray: Stray) -> Outcome {
   if stray.piece.length > small_piece { return :contested }
 
   var lost = 0
-  @layer.each_piece(@strides, stray.piece.offset, stray.end(), (from, to, rank) => {
+  @map.each_piece(@strides, stray.piece.offset, stray.end(), (from, to, rank) => {
     if rank.beats(stray.rank()) { lost += to - from }
   })
 
@@ -126,14 +129,14 @@ fn Base.outcome(self, stray: Stray) -> Outcome {
 
 // Returns the bytes that contested strays win, unless those take more than their allowance of
 // extents, or the rest of the effort.
-fn Base.share_out(self, contested: [Stray], edit effort: Effort) -> Layer? {
-  longest = contested.map(each => each.piece.length).max() else return Layer.new()
+fn Base.share_out(self, contested: [Stray], edit effort: Effort) -> ExtentMap? {
+  longest = contested.map(each => each.piece.length).max() else return ExtentMap.new()
   var strides = @strides + contested.map(each => each.as_stride())
   strides.sort_by_int(each => each.start())
 
   // Only the strays' own bytes are wanted, and any lone piece of the base is longer than they are.
   var shared =
-    try Layer.try_winners(strides, @size, each => each.is_piece_up_to(longest), edit effort)
+    try ExtentMap.try_winners(strides, @size, each => each.is_piece_up_to(longest), edit effort)
   shared.forget_owners()
 
   // The small ones share an allowance, since a trajectory's own overlaps may leave a few.

@@ -1,6 +1,6 @@
-// Makes a layer out of the winners among some strides, or out of pieces that don't overlap.
+// Makes an extent map out of the winners among some strides, or out of pieces that don't overlap.
 
-part of layer
+part of extent_map
 
 import ./effort { Effort, Spent }
 import ./entry { Piece }
@@ -9,57 +9,57 @@ import ./resolving
 import ./sweep { Span }
 
 // Returns the bytes that the strides win. They have to be sorted by their starts.
-pub fn Layer.of_winners(strides: [Stride], size: Size, edit effort: Effort) -> Layer {
-  Layer.of(strides, emit => resolving.resolve_all(strides, size, edit effort, emit))
+pub fn ExtentMap.of_winners(strides: [Stride], size: Size, edit effort: Effort) -> ExtentMap {
+  ExtentMap.of(strides, emit => resolving.resolve_all(strides, size, edit effort, emit))
 }
 
 // The same for just the wanted strides, but this gives up if the effort is spent.
-pub fn Layer.try_winners(
+pub fn ExtentMap.try_winners(
   strides: [Stride],
   size: Size,
   is_wanted: fn(Stride) -> Bool,
   edit effort: Effort,
-) -> Layer? {
+) -> ExtentMap? {
   claim terminates
 
-  Layer.of(strides, emit => {
+  ExtentMap.of(strides, emit => {
     resolving.resolve(strides, 0, size, is_wanted, edit effort, emit)
   }) catch Spent {
     return none
   }
 }
 
-// Makes a layer of the stretches that `resolve` emits.
-fn Layer.of<E>(strides: [Stride], resolve: fn(fn(Stretch)) fails E) -> Layer fails E {
-  var layer = Layer {}, regions = List<Region>()
+// Makes an extent map of the stretches that `resolve` emits.
+fn ExtentMap.of<E>(strides: [Stride], resolve: fn(fn(Stretch)) fails E) -> ExtentMap fails E {
+  var map = ExtentMap {}, regions = List<Region>()
   resolve(stretch => {
     claim terminates
 
-    layer.add(edit regions, strides, stretch)
+    map.add(edit regions, strides, stretch)
   })
 
-  layer.with_regions(regions)
+  map.with_regions(regions)
 }
 
-pub fn Layer.forget_owners(edit self) { @owners = [] }
+pub fn ExtentMap.forget_owners(edit self) { @owners = [] }
 
-// Adds bytes that come after all the others. The layer can't be read until it's `finished`.
-pub fn Layer.push(edit self, worker: Size, piece: Piece) {
+// Adds bytes that come after all the others. The map can't be read until it's `finished`.
+pub fn ExtentMap.push(edit self, worker: Size, piece: Piece) {
   require @regions.is_empty()
 
   Piece { offset, length, address, .. } = piece
   @extents.push(Extent { offset, length, worker, address })
 }
 
-pub fn Layer.finished(take self) -> Layer {
+pub fn ExtentMap.finished(take self) -> ExtentMap {
   last = @extents.last() else return self
   region =
     Region.plain(@extents[0].offset, last.offset + last.length, 0, @extents.size, has_gaps: true)
   @with_regions([region])
 }
 
-// Adds a stretch's extents to the layer, and its region to `regions`.
-fn Layer.add(edit self, edit regions: List<Region>, strides: [Stride], stretch: Stretch) {
+// Adds a stretch's extents to the map, and its region to `regions`.
+fn ExtentMap.add(edit self, edit regions: List<Region>, strides: [Stride], stretch: Stretch) {
   require @regions.is_empty()
 
   region = match stretch {
@@ -79,7 +79,7 @@ fn add_region(edit regions: List<Region>, take region: Region) {
   }
 }
 
-fn Layer.add_spans(edit self, strides: [Stride], spans: [Span]) -> Region {
+fn ExtentMap.add_spans(edit self, strides: [Stride], spans: [Span]) -> Region {
   require @regions.is_empty()
 
   first = @extents.size
@@ -95,7 +95,7 @@ fn Layer.add_spans(edit self, strides: [Stride], spans: [Span]) -> Region {
   Region.plain(offset, end, first, @extents.size, has_gaps)
 }
 
-fn Layer.add_repetition(edit self, strides: [Stride], repeated: Repetition) -> Region {
+fn ExtentMap.add_repetition(edit self, strides: [Stride], repeated: Repetition) -> Region {
   require @regions.is_empty()
 
   (offset, end, period) = (repeated.offset, repeated.end, repeated.period)

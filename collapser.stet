@@ -247,12 +247,12 @@ fn entry_of(stride: [Piece]) -> Entry {
 }
 
 // The number of lanes that the first pieces make, or else the first piece that could start some.
-type Cycle = lanes(Int) | none_before(Int)
+type CycleSearch = lanes(Int) | none_before(Int)
 
 // A cycle has to fill the lookahead, and only `may_be_short` if it's all that the worker has
 // written after any fill. The last frames of a trajectory are then cut up like the others, whatever
 // follows them.
-fn first_cycle(pieces: [Piece], may_be_short: Bool) -> Cycle {
+fn first_cycle(pieces: [Piece], may_be_short: Bool) -> CycleSearch {
   claim if result is :lanes(count) { 1 <= count <= pieces.size / min_stride_count }
 
   if pieces.size < lookahead and not may_be_short { return :none_before(pieces.size) }

@@ -1,6 +1,6 @@
-// Copies a layer's bytes out of the runs.
+// Copies an extent map's bytes out of the runs.
 
-part of layer
+part of extent_map
 
 import ./columns { Column, Goal, band_size, copy_band }
 import ./device { Run }
@@ -16,7 +16,7 @@ const min_column_periods = 4
 
 // Copies the written bytes from `offset` on into `out`, and leaves the gaps as they are. The runs
 // have to be in order of worker.
-pub inline fn Layer.copy_written(self, runs: [Run], offset: Int, edit out: [u8]) {
+pub inline fn ExtentMap.copy_written(self, runs: [Run], offset: Int, edit out: [u8]) {
   claim every at in 0..out.size {
     out[at] == shown(runs, @location(offset + at), (old out)[at])
   }
@@ -32,7 +32,7 @@ pub inline fn Layer.copy_written(self, runs: [Run], offset: Int, edit out: [u8])
 data Lap { number: Int, to_step: Int }
 
 // `offset` is where `out` would start if each of the laps were its region's first.
-fn Layer.copy_regions(
+fn ExtentMap.copy_regions(
   self,
   regions: [Region],
   edit laps: List<Lap>,
@@ -67,7 +67,7 @@ fn Layer.copy_regions(
 }
 
 // Returns where an extent's bytes are, in a period of its own region and of each around that.
-fn Layer.address(self, index: Size, number: Int, laps: [Lap]) -> Int {
+fn ExtentMap.address(self, index: Size, number: Int, laps: [Lap]) -> Int {
   claim index < @extents.size
     and result
       == @extents[index].address
@@ -80,7 +80,7 @@ fn Layer.address(self, index: Size, number: Int, laps: [Lap]) -> Int {
   address
 }
 
-fn Layer.copy_outer_region(
+fn ExtentMap.copy_outer_region(
   self,
   region: Region,
   edit laps: List<Lap>,
@@ -119,7 +119,14 @@ fn Layer.copy_outer_region(
 }
 
 // Copies a region that has no inner ones.
-fn Layer.copy_region(self, region: Region, laps: [Lap], runs: [Run], offset: Int, edit out: [u8]) {
+fn ExtentMap.copy_region(
+  self,
+  region: Region,
+  laps: [Lap],
+  runs: [Run],
+  offset: Int,
+  edit out: [u8],
+) {
   spec job = Job { contents: @contents(), laps, runs, offset, under: old out }
 
   proved require @contents().is_sound(region) and region.inner.is_empty()
@@ -141,7 +148,7 @@ fn Layer.copy_region(self, region: Region, laps: [Lap], runs: [Run], offset: Int
 }
 
 // The same, for a read that's within some periods from `first` on.
-inline fn Layer.copy_columns(
+inline fn ExtentMap.copy_columns(
   self,
   region: Region,
   first: Size,
@@ -198,7 +205,14 @@ fn Region.is_short(self) -> Bool {
 }
 
 // `offset` is where the output would start if the period with this number were the first.
-fn Layer.column(self, index: Size, number: Int, laps: [Lap], runs: [Run], offset: Int) -> Column {
+fn ExtentMap.column(
+  self,
+  index: Size,
+  number: Int,
+  laps: [Lap],
+  runs: [Run],
+  offset: Int,
+) -> Column {
   extent = @extents[index]
   Column {
     source: runs[extent.worker].bytes,
@@ -211,7 +225,7 @@ fn Layer.column(self, index: Size, number: Int, laps: [Lap], runs: [Run], offset
 
 // Copies `count` periods whose inner regions are all short, one extent of every period and then the
 // next. The last lap is the first of them.
-fn Layer.copy_outer_tile(
+fn ExtentMap.copy_outer_tile(
   self,
   region: Region,
   count: Int,
@@ -255,7 +269,7 @@ fn Layer.copy_outer_tile(
 
 // Copies what `out` holds of one period. `offset` is where `out` would start if this were the
 // first.
-fn Layer.copy_period(
+fn ExtentMap.copy_period(
   self,
   region: Region,
   number: Int,

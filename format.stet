@@ -402,13 +402,13 @@ fn decode_index(run: [u8], at: Size, start: Size, trailer: Trailer) -> Index {
   proof nothing_is_read(run, index_end, input.rest)
   while not input.is_at_end() {
     decreases input.remaining()
-    invariant Progress { nests, scatters, previous, rest: input.rest }.is_right(
+    invariant PartlyDecoded { nests, scatters, previous, rest: input.rest }.is_right(
       run,
       index_end,
       run[at..index_end],
     )
 
-    spec before = Progress { nests, scatters, previous, rest: input.rest }
+    spec before = PartlyDecoded { nests, scatters, previous, rest: input.rest }
     var size: Size? = none
     if input.rest[0] == scatter_mark {
       each = decode_scatter(edit input, previous, run[..index_end + fixed_size])

@@ -172,12 +172,12 @@ pub fn highest_shared(journals: [Journal], ceiling: Int) -> Commit? {
 }
 
 // A worker's index as of one of its commits, and the history that a writer could go on with.
-pub data Replay { index: Index, progress: Progress }
-pub data Progress { commit: Commit, history: History }
+pub data Replay { index: Index, resume_point: ResumePoint }
+pub data ResumePoint { commit: Commit, history: History }
 
 // Joins the segments up to a shared commit. This has to be the run that the journal was read from.
 pub fn Journal.replay(self, run: [u8], shared: Commit) -> Replay {
-  claim result.progress.commit.number == shared.number
+  claim result.resume_point.commit.number == shared.number
 
   last = @find(shared) else panic("every worker has a shared commit")
   var history = History.new(), index = Index { trailer: @trailer, nests: [], scatters: [] }
@@ -190,5 +190,5 @@ pub fn Journal.replay(self, run: [u8], shared: Commit) -> Replay {
   (nests, encoder) = (copy history).finish()
   index.nests.append(nests)
   index.trailer.index_size = encoder.bytes.size
-  Replay { index, progress: Progress { commit: @commits[last], history } }
+  Replay { index, resume_point: ResumePoint { commit: @commits[last], history } }
 }

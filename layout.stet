@@ -3,7 +3,7 @@
 
 import ./device { Run }
 import ./lattice { Lattice }
-import ./layer { Layer }
+import ./extent_map { ExtentMap }
 import ./location { Location, shown }
 import ./overlay { Overlay }
 import ./roster { Roster }
@@ -16,7 +16,7 @@ import ./sieve { Sieve }
 // to that or to a roster.
 pub type Layout {
   pub readonly size: Size,
-  base: Layer,
+  base: ExtentMap,
   rosters: List<Roster>,
   overlay: Overlay,
   lattice: Lattice = Lattice.empty(),
@@ -47,7 +47,7 @@ spec fn Layout.is_safe(self, offset: Int, found: Location?) -> Bool {
 
 pub fn Layout.new(
   size: Size,
-  take base: Layer,
+  take base: ExtentMap,
   take rosters: List<Roster>,
   take overlay: Overlay,
 ) -> Layout {

@@ -36,6 +36,6 @@ pub fn layout_of(take stratum: Stratum, runs: [Run], edit effort: Effort) -> Lay
   (base, left_out) = Base.of(strides, size, workers, edit effort)
   strays.append(left_out)
   strays.append(base.clear_beaten_slots(edit rosters))
-  (layer, overlay) = base.finish(strays, rosters, edit effort)
-  Layout.new(size, layer, rosters, overlay)
+  (map, overlay) = base.finish(strays, rosters, edit effort)
+  Layout.new(size, map, rosters, overlay)
 }

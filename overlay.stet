@@ -6,7 +6,7 @@
 // compares it with the base instead.
 
 import ./device { Run }
-import ./layer { Layer }
+import ./extent_map { ExtentMap }
 import ./location { Location, shown }
 import ./sieve { Sieve }
 import ./strays { Stray }
@@ -16,8 +16,8 @@ import ./stride { Rank, Stride }
 // `shared`, or else are in `kept_whole`, in order and with no overlaps. `rivals` are then the
 // strides that the base was made of.
 pub data Overlay {
-  won: Layer = Layer.new(),
-  shared: Layer = Layer.new(),
+  won: ExtentMap = ExtentMap.new(),
+  shared: ExtentMap = ExtentMap.new(),
   kept_whole: List<Stray> = [],
   rivals: List<Stride> = [],
 }
@@ -57,7 +57,13 @@ pub fn Overlay.mark(self, edit marked: Sieve) {
 
 // Copies the bytes from `offset` on that the strays win into `out`. If any are kept whole, the base
 // needs its owners.
-pub inline fn Overlay.copy_written(self, base: Layer, runs: [Run], offset: Size, edit out: [u8]) {
+pub inline fn Overlay.copy_written(
+  self,
+  base: ExtentMap,
+  runs: [Run],
+  offset: Size,
+  edit out: [u8],
+) {
   claim every at, byte in out {
     @is_kept_whole(offset + at) or byte == shown(runs, @location(offset + at), (old out)[at])
   }
@@ -67,7 +73,7 @@ pub inline fn Overlay.copy_written(self, base: Layer, runs: [Run], offset: Size,
   if not @kept_whole.is_empty() { @copy_kept_whole(base, runs, offset, edit out) }
 }
 
-fn Overlay.copy_kept_whole(self, base: Layer, runs: [Run], offset: Size, edit out: [u8]) {
+fn Overlay.copy_kept_whole(self, base: ExtentMap, runs: [Run], offset: Size, edit out: [u8]) {
   claim every at in 0..out.size { @is_kept_whole(offset + at) or out[at] == (old out)[at] }
 
   end = offset + out.size
@@ -81,7 +87,7 @@ fn Overlay.copy_kept_whole(self, base: Layer, runs: [Run], offset: Size, edit ou
 }
 
 // Copies what a part of a write of this rank wins into `out`, which is just as long.
-fn Overlay.settle(self, part: Stray, rank: Rank, base: Layer, runs: [Run], edit out: [u8]) {
+fn Overlay.settle(self, part: Stray, rank: Rank, base: ExtentMap, runs: [Run], edit out: [u8]) {
   bytes = runs[part.worker].bytes[part.piece.address..][..out.size]
   start = part.piece.offset
   var done = 0

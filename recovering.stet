@@ -2,7 +2,7 @@
 
 part of manywriters
 
-import ./journal { Attempt, Journal, Progress }
+import ./journal { Attempt, Journal, ResumePoint }
 
 // A file as it was at a commit. `latest_attempt` is the highest that any of its runs has begun. It
 // can't be copied, since each copy would resume as the same attempt.
@@ -10,7 +10,7 @@ pub unique type Recovered {
   pub readonly file: File,
   pub readonly commit: Int,
   latest_attempt: Size,
-  workers: List<Progress>,
+  workers: List<ResumePoint>,
 }
 
 // Takes every worker's run, in any order, closed or not. It gives the file as of the highest commit
@@ -67,10 +67,10 @@ pub fn File.recover(take runs: List<Run>, ceiling: Int = Int.max_value()) -> Rec
   journals.sort_by_int(each => each.trailer.worker)
   replays = parallel.filled_by(ordered.size, at => journals[at].replay(ordered[at].bytes, shared))
 
-  var indexes = List<Index>(), workers = List<Progress>()
+  var indexes = List<Index>(), workers = List<ResumePoint>()
   for each in take replays {
     indexes.push(take each.index)
-    workers.push(take each.progress)
+    workers.push(take each.resume_point)
   }
 
   latest = trailers.max_by(each => each.attempt) else panic("a file has a worker")
@@ -110,7 +110,7 @@ pub fn Recovered.resume(take self, name: Str? = none) -> List<Writer> {
       done.has_saved_name() and done.begins_with((old @workers)[at].history)
     }
 
-    Progress { commit, history } = @workers[worker]
+    ResumePoint { commit, history } = @workers[worker]
     var writer = Writer {
       worker,
       workers,

@@ -1,25 +1,25 @@
-// Finds the part of a layer that a Lattice can stand for.
+// Finds the part of an extent map that a Lattice can stand for.
 
-part of layer
+part of extent_map
 
 import ./lattice { Cell, Count, Lattice, Level, Move, Origin, Width, hit }
 
-// Whether each byte that a lattice has is where the layer has it.
-pub spec fn Layer.agrees_with(self, given: Lattice) -> Bool {
+// Whether each byte that a lattice has is where the map has it.
+pub spec fn ExtentMap.agrees_with(self, given: Lattice) -> Bool {
   every offset in 0..1 << 64 {
     given.location(offset) is none or given.location(offset) == @location(offset)
   }
 }
 
 // Returns the lattice for the longest row of repetitions, if that's regular enough to have one.
-pub fn Layer.lattice(self) -> Lattice? {
+pub fn ExtentMap.lattice(self) -> Lattice? {
   claim if result is some(found) { found.is_even() and @agrees_with(found) }
 
   blocks = try longest_row(@regions)
   if blocks[0].inner.is_empty() { @flat_lattice(blocks) } else { @nested_lattice(blocks) }
 }
 
-fn Layer.flat_lattice(self, blocks: [Region]) -> Lattice? {
+fn ExtentMap.flat_lattice(self, blocks: [Region]) -> Lattice? {
   proved require is_row(blocks, @regions)
   claim if result is some(found) { found.is_even() and @agrees_with(found) }
 
@@ -41,7 +41,7 @@ fn Layer.flat_lattice(self, blocks: [Region]) -> Lattice? {
   built
 }
 
-fn Layer.nested_lattice(self, blocks: [Region]) -> Lattice? {
+fn ExtentMap.nested_lattice(self, blocks: [Region]) -> Lattice? {
   proved require is_row(blocks, @regions)
   claim if result is some(found) { found.is_even() and @agrees_with(found) }
 
@@ -133,7 +133,7 @@ fn level_of(blocks: [Region], origin: Int, cells: Int) -> Level? {
   }
 }
 
-fn Layer.is_filled_evenly(self, region: Region, cells: Count, length: Width) -> Bool {
+fn ExtentMap.is_filled_evenly(self, region: Region, cells: Count, length: Width) -> Bool {
   claim if result { @contents().is_even(region, cells, length) }
 
   extents = @extents[region.first..region.last]

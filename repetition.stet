@@ -97,7 +97,7 @@ pub fn lone_frame(
   decreases (max(to - from, 0), 0)
   claim if succeeds and result is some(found) { found.end > sweep.position }
 
-  // A period keeps every winner, so it would lay unwanted bytes over what's under this layer.
+  // A period keeps every winner, so it would lay unwanted bytes over what's under this map.
   if not sweep.active.all(stride => is_wanted(sweep.strides[stride])) { return none }
 
   step = try usual_frame_step(sweep)

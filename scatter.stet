@@ -11,7 +11,7 @@ import ./tally { Point, point }
 pub const max_count = 512
 
 pub type Count = Int where 1 <= it <= max_count
-pub type Index = Int where 0 <= it < max_count
+pub type PieceNumber = Int where 0 <= it < max_count
 pub type Bits = Int where 0 <= it <= 56
 
 // Stands for `count` pieces of one length and one sequence number, which lie side by side in the
@@ -100,7 +100,7 @@ inline fn store_gap(gap: Size, bits: Bits, position: Size, edit word: u64, edit 
 }
 
 // Returns the gap that follows a piece. There have to be 8 bytes to spare, as a trailer ensures.
-pub inline fn gap_after(packed: [u8], bits: Bits, index: Index) -> u64 {
+pub inline fn gap_after(packed: [u8], bits: Bits, index: PieceNumber) -> u64 {
   proved require index * bits / 8 + 8 <= packed.size
   claim result < 1 << 56
   claim result == number_at(packed, index * bits, bits) by {

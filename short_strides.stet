@@ -5,7 +5,7 @@
 
 import ./effort { Effort }
 import ./entry
-import ./layer { Layer }
+import ./extent_map { ExtentMap }
 import ./strays { Stray }
 import ./stride { Stride }
 
@@ -64,7 +64,7 @@ fn find_cuts(strides: [Stride], worth: Int, fewest: Int, edit effort: Effort) ->
   if not starts.any(at => long.any(each => each.within(at, at + 1) is not none)) { return [] }
 
   long.sort_by_int(each => each.start())
-  under = Layer.try_winners(long, entry.max_size, _ => true, edit effort) else return []
+  under = ExtentMap.try_winners(long, entry.max_size, _ => true, edit effort) else return []
   var by_period = Map<Int, List<Int>>()
   for at in short {
     period = first_period(strides[at], under) else continue
@@ -75,7 +75,7 @@ fn find_cuts(strides: [Stride], worth: Int, fewest: Int, edit effort: Effort) ->
 }
 
 // A stride's first pieces may lie outside every period, as they do over a fill.
-fn first_period(short: Stride, under: Layer) -> Int? {
+fn first_period(short: Stride, under: ExtentMap) -> Int? {
   for index in 0..short.piece_count() {
     if under.period_start(short.piece(index).offset) is some(start) { return start }
   }

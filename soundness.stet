@@ -1,20 +1,20 @@
-// What a layer means, and the order that every way of reading it relies on. Opening checks that
-// order once, in time that's in proportion to the extents.
+// What an extent map means, and the order that every way of reading it relies on. Opening checks
+// that order once, in time that's in proportion to the extents.
 
-part of layer
+part of extent_map
 
 // One of the extents, and where it has a byte.
 spec data Place { extent: Int, address: Int }
 
 // Where it has a byte of the file, if it does.
-pub spec fn Layer.location(self, offset: Int) -> Location? {
+pub spec fn ExtentMap.location(self, offset: Int) -> Location? {
   @contents().located(@contents().place(@regions, offset), [])
 }
 
-// All that a layer's regions refer to.
+// All that an extent map's regions refer to.
 spec data Contents { extents: List<Extent>, outer_steps: List<Int> }
 
-spec fn Layer.contents(self) -> Contents {
+spec fn ExtentMap.contents(self) -> Contents {
   Contents { extents: @extents, outer_steps: @outer_steps }
 }
 
@@ -122,14 +122,16 @@ spec fn Contents.are_in_order(self, first: Int, last: Int, from: Int, to: Int) -
   }
 }
 
-// Gives a layer that has all its extents their regions.
-fn Layer.with_regions(take self, take regions: List<Region>) -> Layer {
-  if not @are_sound(regions, 0, entry.max_size) { panic("the winners of a layer are in order") }
+// Gives an extent map that has all its extents their regions.
+fn ExtentMap.with_regions(take self, take regions: List<Region>) -> ExtentMap {
+  if not @are_sound(regions, 0, entry.max_size) {
+    panic("the winners of an extent map are in order")
+  }
 
-  Layer { ..self, regions }
+  ExtentMap { ..self, regions }
 }
 
-fn Layer.are_sound(self, regions: [Region], from: Int, to: Int) -> Bool {
+fn ExtentMap.are_sound(self, regions: [Region], from: Int, to: Int) -> Bool {
   claim if result { @contents().are_sound(regions, from, to) }
 
   var reached = from
@@ -143,7 +145,7 @@ fn Layer.are_sound(self, regions: [Region], from: Int, to: Int) -> Bool {
   reached <= to
 }
 
-fn Layer.is_sound(self, region: Region) -> Bool {
+fn ExtentMap.is_sound(self, region: Region) -> Bool {
   claim if result { region.offset < region.end and @contents().is_sound(region) }
 
   (from, to) = (region.offset, region.offset + region.period)
@@ -158,7 +160,7 @@ fn Layer.is_sound(self, region: Region) -> Bool {
   is_sound
 }
 
-fn Layer.has_extents_in_order(self, region: Region) -> Bool {
+fn ExtentMap.has_extents_in_order(self, region: Region) -> Bool {
   spec contents = @contents()
   spec end = region.offset + region.period
 

@@ -8,7 +8,7 @@ import ./device { Run }
 import ./effort { Effort }
 import ./entry { Length }
 import ./format { Index }
-import ./layer { Cycle, Layer }
+import ./extent_map { Periods, ExtentMap }
 import ./location { Location, shown }
 import ./nest { Nest }
 import ./parting { newest, oldest }
@@ -23,12 +23,16 @@ const min_saving = 8
 // An index may store a few corrections as the rows of one nest. More than this for each are frames.
 const max_rows_for_each = 4
 
-// Its layer has no bytes but those from `from` up to `to` in each period.
-data Track { from: Int, to: Int, layer: Layer }
+// Its map has no bytes but those from `from` up to `to` in each period.
+data Track { from: Int, to: Int, map: ExtentMap }
 
-pub type Tracks { cycle: Cycle = Cycle {}, tracks: List<Track> = [], pub readonly size: Size = 0 }
+pub type Tracks {
+  periods: Periods = Periods {},
+  tracks: List<Track> = [],
+  pub readonly size: Size = 0,
+}
   claim are_in_order(@tracks)
-  claim every each in @tracks { each.layer.is_confined(@cycle, each.from, each.to) }
+  claim every each in @tracks { each.map.is_confined(@periods, each.from, each.to) }
 
 spec fn are_in_order(tracks: [Track]) -> Bool {
   every later in 0..tracks.size, at in 0..later {
@@ -41,12 +45,12 @@ pub spec fn Tracks.location(self, offset: Int) -> Location? { location_in(@track
 
 spec fn location_in(tracks: [Track], offset: Int) -> Location? {
   claim if result is none {
-    every each in tracks { each.layer.location(offset) is none }
+    every each in tracks { each.map.location(offset) is none }
   } else {
-    any each in tracks { each.layer.location(offset) == result }
+    any each in tracks { each.map.location(offset) == result }
   }
 
-  (try tracks.last()).layer.location(offset) else location_in(tracks[..tracks.size - 1], offset)
+  (try tracks.last()).map.location(offset) else location_in(tracks[..tracks.size - 1], offset)
 }
 
 pub fn Tracks.empty() -> Tracks { Tracks {} }
@@ -66,13 +70,13 @@ pub fn take_out(edit indexes: [Index], edit effort: Effort) -> Tracks? {
 
   strides = rows_up_to(indexes, latest)
   model = try strides.first_where(each => each.piece_step() == period)
-  cycle = Cycle { period, shift: (-model.start()).floor_mod(period) }
-  parts = parts_of(strides, cycle)
+  periods = Periods { length: period, shift: (-model.start()).floor_mod(period) }
+  parts = parts_of(strides, periods)
   if parts.any(part => part.1 > period) or not would_save(strides, period, parts.size) {
     return none
   }
 
-  found = try Tracks.of(strides, cycle, parts, edit effort)
+  found = try Tracks.of(strides, periods, parts, edit effort)
   for edit index in indexes { index.nests.retain(nest => oldest(nest) > latest) }
   found
 }
@@ -131,43 +135,48 @@ fn would_save(strides: [Stride], period: Length, parts: Size) -> Bool {
   cuts = long.chunks_by(each => each.start() / period).size
   if cuts < min_cuts { return false }
 
-  periods = ((long.map(each => each.end()).max() else 0) - long[0].start()).ceil_div(period)
-  side_by_side = min(long.sum(each => i128(each.piece_count())) / i128(periods), i128(parts))
+  crossed = ((long.map(each => each.end()).max() else 0) - long[0].start()).ceil_div(period)
+  side_by_side = min(long.sum(each => i128(each.piece_count())) / i128(crossed), i128(parts))
   i128(cuts) * side_by_side >= min_saving * i128(strides.size)
 }
 
 // Returns none if a part repeats in some other way than with the period, or the effort is spent.
-fn Tracks.of(strides: [Stride], cycle: Cycle, parts: [(Int, Int)], edit effort: Effort) -> Tracks? {
+fn Tracks.of(
+  strides: [Stride],
+  periods: Periods,
+  parts: [(Int, Int)],
+  edit effort: Effort,
+) -> Tracks? {
   var members = List.filled(parts.size, List<Stride>()), size: Size = 0
   for each in strides {
-    members[parts.partition_point(part => part.1 <= cycle.place(each.start()))].push(each)
+    members[parts.partition_point(part => part.1 <= periods.place(each.start()))].push(each)
     size = max(size, each.end())
   }
 
   var tracks = List<Track>()
   for at, (from, to) in parts {
     invariant are_in_order(tracks) and every each in tracks {
-      each.from <= each.to and each.layer.is_confined(cycle, each.from, each.to)
+      each.from <= each.to and each.map.is_confined(periods, each.from, each.to)
     }
 
-    var layer = try Layer.try_winners(members[at], size, _ => true, edit effort)
-    layer.forget_owners()
+    var map = try ExtentMap.try_winners(members[at], size, _ => true, edit effort)
+    map.forget_owners()
     if not ((tracks.last()?.to else 0) <= from <= to) {
       panic("the parts of a period are in order")
     }
 
-    if not layer.keeps_to(cycle, from, to) { return none }
-    tracks.push(Track { from, to, layer })
+    if not map.keeps_to(periods, from, to) { return none }
+    tracks.push(Track { from, to, map })
   }
 
-  Tracks { cycle, tracks, size }
+  Tracks { periods, tracks, size }
 }
 
 // Returns the ranges of a period that the strides cover, in order. Those that overlap are joined.
-fn parts_of(strides: [Stride], cycle: Cycle) -> List<(Int, Int)> {
+fn parts_of(strides: [Stride], periods: Periods) -> List<(Int, Int)> {
   var ranges = strides.map(each => {
-    is_in_step = each.piece_step() is some(step) and step % cycle.period == 0
-    from = cycle.place(each.start())
+    is_in_step = each.piece_step() is some(step) and step % periods.length == 0
+    from = periods.place(each.start())
     (from, from + if is_in_step { each.piece(0).length } else { each.end() - each.start() })
   })
 
@@ -184,7 +193,7 @@ fn parts_of(strides: [Stride], cycle: Cycle) -> List<(Int, Int)> {
   parts
 }
 
-pub fn Tracks.extent_count(self) -> Size { @tracks.sum(each => each.layer.extent_count()) }
+pub fn Tracks.extent_count(self) -> Size { @tracks.sum(each => each.map.extent_count()) }
 
 // Copies the written bytes from `offset` on into `out`, and leaves the gaps as they are. The runs
 // have to be in order of worker.
@@ -199,7 +208,7 @@ pub inline fn Tracks.copy_written(self, runs: [Run], offset: Size, edit out: [u8
       byte == shown(runs, location_in(touched[..index], offset + at), (old out)[at])
     }
 
-    each.layer.copy_written(runs, offset, edit out)
+    each.map.copy_written(runs, offset, edit out)
   }
 }
 
@@ -207,8 +216,8 @@ pub inline fn Tracks.copy_written(self, runs: [Run], offset: Size, edit out: [u8
 fn Tracks.touching(self, offset: Size, size: Size) -> [Track] {
   claim every at in 0..size { location_in(result, offset + at) == @location(offset + at) }
 
-  from = @cycle.place(offset)
-  if from + size > @cycle.period { return @tracks }
+  from = @periods.place(offset)
+  if from + size > @periods.length { return @tracks }
 
   later = @tracks[@tracks.partition_point(each => each.to <= from)..]
   later[..later.partition_point(each => each.from < from + size)]

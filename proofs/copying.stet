@@ -1,6 +1,6 @@
-// Why each way of copying a layer gives just the bytes that it has.
+// Why each way of copying an extent map gives just the bytes that it has.
 
-part of layer
+part of extent_map
 
 // A read from `offset` on, into a buffer that held `under`.
 spec data Job { contents: Contents, laps: List<Lap>, runs: List<Run>, offset: Int, under: List<u8> }

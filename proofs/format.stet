@@ -164,9 +164,14 @@ spec fn reads_scatter(
 }
 
 // What has been decoded so far, and the bytes that are left.
-spec data Progress { nests: List<Nest>, scatters: List<Scatter>, previous: Piece, rest: List<u8> }
+spec data PartlyDecoded {
+  nests: List<Nest>,
+  scatters: List<Scatter>,
+  previous: Piece,
+  rest: List<u8>,
+}
 
-spec fn Progress.follows(self, run: [u8], end: Int, stored: [Stored]) -> Bool {
+spec fn PartlyDecoded.follows(self, run: [u8], end: Int, stored: [Stored]) -> Bool {
   done = @nests.size + @scatters.size
   done <= stored.size
     and @previous == last_start(stored[..done])
@@ -178,7 +183,7 @@ spec fn Progress.follows(self, run: [u8], end: Int, stored: [Stored]) -> Bool {
     }
 }
 
-spec fn Progress.is_right(self, run: [u8], end: Int, index: [u8]) -> Bool {
+spec fn PartlyDecoded.is_right(self, run: [u8], end: Int, index: [u8]) -> Bool {
   opaque
 
   every encoder: Encoder { encoder.bytes != index or @follows(run, end, encoder.stored) }
@@ -186,7 +191,7 @@ spec fn Progress.is_right(self, run: [u8], end: Int, index: [u8]) -> Bool {
 
 proof fn nothing_is_read(run: [u8], end: Int, index: [u8]) {
   require appears_at(run, index, end - index.size)
-  claim Progress { nests: [], scatters: [], previous: origin, rest: index }.is_right(
+  claim PartlyDecoded { nests: [], scatters: [], previous: origin, rest: index }.is_right(
     run, end, index,
   )
 
@@ -195,8 +200,15 @@ proof fn nothing_is_read(run: [u8], end: Int, index: [u8]) {
   }
 }
 
-proof fn nest_is_read(before: Progress, run: [u8], end: Int, index: [u8], found: Nest, rest: [u8]) {
-  spec after = Progress {
+proof fn nest_is_read(
+  before: PartlyDecoded,
+  run: [u8],
+  end: Int,
+  index: [u8],
+  found: Nest,
+  rest: [u8],
+) {
+  spec after = PartlyDecoded {
     ..before,
     nests: before.nests + [found],
     previous: found.starts.first,
@@ -219,14 +231,14 @@ proof fn nest_is_read(before: Progress, run: [u8], end: Int, index: [u8], found:
 }
 
 proof fn scatter_is_read(
-  before: Progress,
+  before: PartlyDecoded,
   run: [u8],
   end: Int,
   index: [u8],
   found: Scatter,
   rest: [u8],
 ) {
-  spec after = Progress {
+  spec after = PartlyDecoded {
     ..before,
     scatters: before.scatters + [found],
     previous: found.first,

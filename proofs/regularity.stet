@@ -1,6 +1,6 @@
-// Why a lattice has each byte where its layer does.
+// Why a lattice has each byte where its map does.
 
-part of layer
+part of extent_map
 
 // Whether some of the regions are alike and lie side by side, as a level's blocks do.
 spec fn is_row(blocks: [Region], regions: [Region]) -> Bool {
@@ -33,8 +33,8 @@ spec fn Contents.is_even(self, region: Region, cells: Int, length: Int) -> Bool 
     }
 }
 
-proof fn row_is_in_period(layer: Layer, block: Region, rows: [Region]) {
-  require layer.regions.has(block) and is_row(rows, block.inner)
+proof fn row_is_in_period(map: ExtentMap, block: Region, rows: [Region]) {
+  require map.regions.has(block) and is_row(rows, block.inner)
   claim rows[0].offset + rows.size * (rows[0].end - rows[0].offset) <= block.offset + block.period
 }
 
@@ -92,14 +92,14 @@ proof fn even_region_has_place(
   )
 }
 
-// Whether a cell would have its bytes where the layer does, as a lattice's next.
-spec fn Layer.is_next_cell(self, built: Lattice, cell: Cell, offset: Int) -> Bool {
+// Whether a cell would have its bytes where the map does, as a lattice's next.
+spec fn ExtentMap.is_next_cell(self, built: Lattice, cell: Cell, offset: Int) -> Bool {
   found = hit(built.outer, built.inner, built.length, offset) else return true
   found.cell != built.cells.size or @location(offset) == cell.location(found, built.inner_step)
 }
 
 proof fn flat_cell_agrees(
-  layer: Layer,
+  map: ExtentMap,
   built: Lattice,
   blocks: [Region],
   number: Size,
@@ -108,31 +108,30 @@ proof fn flat_cell_agrees(
 ) {
   spec outer = built.outer
 
-  require is_row(blocks, layer.regions) and is_level_of(outer, blocks, 0) and built.inner is none
-  require number < blocks.size
-    and layer.contents().is_even(blocks[number], outer.cells, built.length)
+  require is_row(blocks, map.regions) and is_level_of(outer, blocks, 0) and built.inner is none
+  require number < blocks.size and map.contents().is_even(blocks[number], outer.cells, built.length)
   require at < outer.cells and built.cells.size == number * outer.cells + at
 
-  spec extent = layer.extents[blocks[number].first + at]
+  spec extent = map.extents[blocks[number].first + at]
 
   require cell.worker == extent.worker and cell.outer_step == extent.address_step
   require cell.address == extent.address - number * outer.periods * cell.outer_step
 
-  claim every offset in 0..1 << 64 { layer.is_next_cell(built, cell, offset) } by {
+  claim every offset in 0..1 << 64 { map.is_next_cell(built, cell, offset) } by {
     if outer.part(offset) is some(frame)
         and frame.block * outer.cells + frame.rest / built.length == built.cells.size {
-      level_finds_block(layer.contents(), layer.regions, blocks, outer, 0, offset)
+      level_finds_block(map.contents(), map.regions, blocks, outer, 0, offset)
       quotient_bound(frame.rest, built.length, outer.cells)
       index_splits(frame.block, frame.rest / built.length, outer.cells)
       index_splits(number, at, outer.cells)
       prove frame.block == number and frame.rest / built.length == at
-      even_region_has_place(layer.contents(), blocks[number], outer.cells, built.length, offset)
+      even_region_has_place(map.contents(), blocks[number], outer.cells, built.length, offset)
     }
   }
 }
 
 proof fn nested_cell_agrees(
-  layer: Layer,
+  map: ExtentMap,
   built: Lattice,
   blocks: [Region],
   number: Size,
@@ -144,7 +143,7 @@ proof fn nested_cell_agrees(
   spec outer = built.outer
   spec inner = built.inner else outer
 
-  require is_row(blocks, layer.regions) and is_level_of(outer, blocks, 0) and number < blocks.size
+  require is_row(blocks, map.regions) and is_level_of(outer, blocks, 0) and number < blocks.size
   require is_row(rows, blocks[number].inner) and is_level_of(inner, rows, blocks[number].offset)
   require built.inner is not none
     and outer.cells == rows.size * inner.cells
@@ -153,21 +152,21 @@ proof fn nested_cell_agrees(
   spec block = blocks[number]
   spec at = index - rows[row_number].first
 
-  require layer.contents().is_even(rows[row_number], inner.cells, built.length)
+  require map.contents().is_even(rows[row_number], inner.cells, built.length)
     and 0 <= at < inner.cells
   require built.cells.size == number * outer.cells + row_number * inner.cells + at
 
-  spec extent = layer.extents[index]
+  spec extent = map.extents[index]
 
   require cell.worker == extent.worker and built.inner_step == extent.address_step
-  require cell.outer_step == layer.contents().outer_step(block.first_step + index - block.first)
+  require cell.outer_step == map.contents().outer_step(block.first_step + index - block.first)
   require cell.address
     == extent.address
       - number * outer.periods * cell.outer_step
       - row_number * inner.periods * built.inner_step
 
-  claim every offset in 0..1 << 64 { layer.is_next_cell(built, cell, offset) } by {
-    (contents, length) = (layer.contents(), built.length)
+  claim every offset in 0..1 << 64 { map.is_next_cell(built, cell, offset) } by {
+    (contents, length) = (map.contents(), built.length)
     if outer.part(offset) is some(frame)
         and inner.part(frame.rest) is some(row)
         and frame.block * outer.cells + row.block * inner.cells + row.rest / length
@@ -175,7 +174,7 @@ proof fn nested_cell_agrees(
       in_first = block.offset + frame.rest
       prove contents.is_sound(block)
       first_period_is_inner(contents, block)
-      level_finds_block(contents, layer.regions, blocks, outer, 0, offset)
+      level_finds_block(contents, map.regions, blocks, outer, 0, offset)
       level_finds_block(contents, block.inner, rows, inner, block.offset, in_first)
 
       // A cell's number can only be made in one way.

@@ -33,7 +33,7 @@ data Region {
 
 // The regions are in order of offset, and don't overlap. `owners` has the stride that each extent
 // came from, and is only kept while the file is being opened.
-pub type Layer {
+pub type ExtentMap {
   regions: List<Region> = [],
   extents: List<Extent> = [],
   outer_steps: List<Int> = [],
@@ -45,7 +45,7 @@ pub type Layer {
     entry.max_size,
   )
 
-pub fn Layer.new() -> Layer { Layer {} }
+pub fn ExtentMap.new() -> ExtentMap { ExtentMap {} }
 
 // A region that has just one period, and no inner regions.
 fn Region.plain(offset: Int, end: Int, first: Size, last: Size, has_gaps: Bool) -> Region {
@@ -55,7 +55,7 @@ fn Region.plain(offset: Int, end: Int, first: Size, last: Size, has_gaps: Bool) 
 fn Region.is_plain(self) -> Bool { @period == @end - @offset and @inner.is_empty() }
 
 // Whether the regions that touch a range leave no gaps, in it or in themselves.
-fn Layer.are_solid(self, regions: [Region], from: Int, to: Int) -> Bool {
+fn ExtentMap.are_solid(self, regions: [Region], from: Int, to: Int) -> Bool {
   spec is_sound = @contents().are_all_sound(regions)
 
   claim if result and is_sound {
@@ -77,8 +77,8 @@ fn Layer.are_solid(self, regions: [Region], from: Int, to: Int) -> Bool {
   at >= to
 }
 
-// If this is true, the layer has every byte of the range.
-pub fn Layer.is_solid(self, from: Int, to: Int) -> Bool {
+// If this is true, the map has every byte of the range.
+pub fn ExtentMap.is_solid(self, from: Int, to: Int) -> Bool {
   claim if result {
     every offset in from..to { @location(offset) is not none }
   }
@@ -86,10 +86,10 @@ pub fn Layer.is_solid(self, from: Int, to: Int) -> Bool {
   @are_solid(@regions, from, to)
 }
 
-pub fn Layer.extent_count(self) -> Size { @extents.size }
+pub fn ExtentMap.extent_count(self) -> Size { @extents.size }
 
 // Marks the range of each extent, or of its whole region if that repeats often.
-pub fn Layer.mark(self, edit marked: Sieve) {
+pub fn ExtentMap.mark(self, edit marked: Sieve) {
   claim marked.includes(old marked)
   claim every offset in 0..1 << 64 { @location(offset) is none or marked.guards(offset) }
 
@@ -100,7 +100,7 @@ pub fn Layer.mark(self, edit marked: Sieve) {
   }
 }
 
-fn Layer.mark_region(self, region: Region, edit marked: Sieve) {
+fn ExtentMap.mark_region(self, region: Region, edit marked: Sieve) {
   require region.period > 0
   claim marked.includes(old marked) and @is_marked(region, marked)
 
@@ -121,7 +121,7 @@ fn Layer.mark_region(self, region: Region, edit marked: Sieve) {
 }
 
 // Marks a region's extents, in the period that's `shift` on from its first.
-fn Layer.mark_period(self, region: Region, shift: Int, edit marked: Sieve) {
+fn ExtentMap.mark_period(self, region: Region, shift: Int, edit marked: Sieve) {
   claim marked.includes(old marked)
   claim every index in region.first..region.last, offset in region.offset..region.end {
     not @contents().has(index, offset - shift) or marked.guards(offset)
@@ -135,15 +135,21 @@ fn Layer.mark_period(self, region: Region, shift: Int, edit marked: Sieve) {
   }
 }
 
-spec fn Layer.is_marked(self, region: Region, marked: Sieve) -> Bool {
+spec fn ExtentMap.is_marked(self, region: Region, marked: Sieve) -> Bool {
   every offset in region.offset..region.end {
     @contents().place_in(region, offset) is none or marked.guards(offset)
   }
 }
 
 // Visits the part of each piece that shows in a range, in order, with the piece's rank. The strides
-// have to be those that the layer was made of.
-pub fn Layer.each_piece(self, strides: [Stride], from: Int, to: Int, visit: fn(Int, Int, Rank)) {
+// have to be those that the map was made of.
+pub fn ExtentMap.each_piece(
+  self,
+  strides: [Stride],
+  from: Int,
+  to: Int,
+  visit: fn(Int, Int, Rank),
+) {
   var at = from
   while at < to {
     (length, extent) = @find(@regions, at, to)
@@ -159,9 +165,9 @@ pub fn Layer.each_piece(self, strides: [Stride], from: Int, to: Int, visit: fn(I
   }
 }
 
-// Returns where the innermost period around a byte starts, if the layer has that byte and repeats
+// Returns where the innermost period around a byte starts, if the map has that byte and repeats
 // there.
-pub fn Layer.period_start(self, offset: Int) -> Int? {
+pub fn ExtentMap.period_start(self, offset: Int) -> Int? {
   if @find(@regions, offset, offset + 1).1 is none { none } else { start_in(@regions, offset) }
 }
 
@@ -174,7 +180,7 @@ fn start_in(regions: [Region], offset: Int) -> Int? {
 }
 
 // Returns how far the extent or the gap at an offset goes on, up to `limit`, and which it is.
-fn Layer.find(self, regions: [Region], offset: Int, limit: Int) -> (Int, Size?) {
+fn ExtentMap.find(self, regions: [Region], offset: Int, limit: Int) -> (Int, Size?) {
   region = regions.get(regions.partition_point(each => each.end <= offset))
     else return (limit - offset, none)
   if region.offset > offset { return (min(limit, region.offset) - offset, none) }
@@ -193,7 +199,7 @@ fn Layer.find(self, regions: [Region], offset: Int, limit: Int) -> (Int, Size?) 
 }
 
 // Returns the first of a region's extents that ends after an offset in its first period.
-fn Layer.first_extent_from(self, region: Region, offset: Int) -> Size {
+fn ExtentMap.first_extent_from(self, region: Region, offset: Int) -> Size {
   claim region.first <= result <= region.last
   claim if @contents().is_sound(region) and region.inner.is_empty() {
     every index in region.first..result {
