@@ -3,13 +3,10 @@
 // A worker may take turns among several arrays, as in x, y, z, x, y, z. Each is then a lane with a
 // stride of its own. The code here only guesses where the strides are, and Entry.extend decides.
 
-import ./entry { Entry, Piece, in_entries }
+import ./entry { Entry, Piece, in_entries, min_stride_count }
 import ./nest { Nest }
 
 pub const max_lanes = 16
-
-// Any two pieces of one length are a stride, so it takes three to show one.
-pub const min_stride_count = 3
 
 // Enough to tell the longest cycle from a stride within it. If x, y and z are evenly spaced, they
 // look like a stride until the second x arrives. It's also enough to tell a cycle from the eight

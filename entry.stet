@@ -5,6 +5,9 @@ import ./tally { in_row, point }
 // No file or run is larger than this, which is the largest Size.
 pub const max_size = 1 << 56
 
+// Any two pieces of one length are a stride, so it takes three to show one.
+pub const min_stride_count = 3
+
 pub type Length = Size where it >= 1
 pub type Sequence = Int where it >= 0
 

@@ -3,11 +3,10 @@
 // Parting the pieces at any sequence number gives the same bytes, since a later one beats all the
 // earlier ones. So the code here only guesses where that's worth doing, and Parts decides.
 
-import ./collapser { min_stride_count }
-import ./entry { Entry, Sequence }
+import ./entry { Entry, Sequence, min_stride_count }
 import ./format { Index }
 import ./nest { Nest }
-import ./parting { Parts, by_sequence, newest, oldest }
+import ./parting { Parts, by_sequence }
 import ./stratum { Stratum }
 
 // Any other piece that's no later than a fill goes with it. If that makes more than this many for
@@ -42,7 +41,7 @@ fn may_have_fill(indexes: [Index], firsts: [Nest], sequence: Sequence) -> Bool {
   is_irregular = indexes.all(index => index.nests.size > max_regular_entries)
   have_one_length(earliest)
     and not (is_irregular and count_in(earliest) == 1)
-    and indexes.any(index => index.nests.any(nest => newest(nest) > sequence))
+    and indexes.any(index => index.nests.any(nest => nest.newest() > sequence))
 }
 
 // Whether the file begins with a fill of this sequence number. `firsts` are the workers' first
@@ -58,24 +57,24 @@ fn has_fill(indexes: [Index], firsts: [Nest], parted: [Parts], sequence: Sequenc
     return false
   }
 
-  if firsts.any(nest => newest(nest) == sequence) { return true }
+  if firsts.any(nest => nest.newest() == sequence) { return true }
 
   // The chunks all share their entries with later writes, which is free if nothing lies over them.
   (start, end) = range_of(chunks)
   not are_frames(firsts, sequence, end - start) and indexes.any(index => index.nests.any(nest => {
     (from, to) = range_of([nest])
-    from < end and start < to and (oldest(nest) > sequence or frame_step(nest).abs() < end - start)
+    from < end and start < to and (nest.oldest() > sequence or frame_step(nest).abs() < end - start)
   }))
 }
 
 // Returns the pieces with a sequence number that a worker wrote before any with a later one.
 fn first_writes(parts: Parts, nests: [Nest], sequence: Sequence) -> List<Nest> {
   var end = parts.newer.map(address_of).min() else entry.max_size
-  if nests.first_where(nest => oldest(nest) > sequence) is some(later) {
+  if nests.first_where(nest => nest.oldest() > sequence) is some(later) {
     end = min(end, address_of(later))
   }
 
-  parts.older.filter(nest => address_of(nest) < end and oldest(nest) == sequence)
+  parts.older.filter(nest => address_of(nest) < end and nest.oldest() == sequence)
 }
 
 // Whether there are some nests, and at most one of them has shorter pieces than the rest.

@@ -6,6 +6,7 @@ import ./effort { Effort }
 import ./fills
 import ./format { Index }
 import ./layout { Layout }
+import ./side_by_side
 import ./strata { Strata }
 import ./stratum { Sorted, Stratum }
 import ./tracks { Tracks }
@@ -18,7 +19,7 @@ pub fn strata_of(take indexes: List<Index>, runs: [Run], edit effort: Effort) ->
   // The fill goes first, since it needs little effort, and may have most of the pieces.
   longest_parted = fill.longest_parted
   lower = layout_of(fill, runs, edit effort)
-  middle = tracks.take_out(edit indexes, edit effort) else Tracks.empty()
+  middle = side_by_side.move_to_tracks(edit indexes, edit effort) else Tracks.empty()
   upper = layout_of(Stratum { indexes, longest_parted }, runs, edit effort)
   Strata.with_fill(lower, middle, upper)
 }

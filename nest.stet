@@ -1,6 +1,6 @@
 // A stride of strides, such as a worker's block of a 3D grid, or its atoms in frame after frame.
 
-import ./entry { Entry, Length, Piece, Step }
+import ./entry { Entry, Length, Piece, Sequence, Step }
 import ./tally { Point, in_block, in_plane, point }
 
 // Stands for a row of `count` pieces, `step` apart, from each of the pieces of `starts`.
@@ -144,4 +144,47 @@ pub fn Nest.has_shape_of(self, other: Nest) -> Bool {
     and @step == other.step
     and @starts.count == other.starts.count
     and @starts.step == other.starts.step
+}
+
+// The earliest and the latest sequence number of any of its pieces.
+pub fn Nest.oldest(self) -> Int {
+  claim every sequence: Sequence { @is_after(sequence) == (result > sequence) }
+
+  @starts.first.sequence
+    + min((@count - 1) * @step.sequence, 0)
+    + min((@starts.count - 1) * @starts.step.sequence, 0)
+}
+
+pub fn Nest.newest(self) -> Int {
+  claim every sequence: Sequence { @is_up_to(sequence) or result > sequence }
+
+  @starts.first.sequence
+    + max((@count - 1) * @step.sequence, 0)
+    + max((@starts.count - 1) * @starts.step.sequence, 0)
+}
+
+// Whether each of its pieces has at most this sequence number.
+pub spec fn Nest.is_up_to(self, sequence: Sequence) -> Bool {
+  claim if result {
+    every row in 0..@starts.count, at in 0..@count { @sequence_at(row, at) <= sequence }
+  }
+
+  (bottom, right) = (@starts.count - 1, @count - 1)
+  max(@sequence_at(0, 0), @sequence_at(0, right)) <= sequence
+    and max(@sequence_at(bottom, 0), @sequence_at(bottom, right)) <= sequence
+}
+
+// Whether each has a later one.
+pub spec fn Nest.is_after(self, sequence: Sequence) -> Bool {
+  claim if result {
+    every row in 0..@starts.count, at in 0..@count { @sequence_at(row, at) > sequence }
+  }
+
+  (bottom, right) = (@starts.count - 1, @count - 1)
+  min(@sequence_at(0, 0), @sequence_at(0, right)) > sequence
+    and min(@sequence_at(bottom, 0), @sequence_at(bottom, right)) > sequence
+}
+
+spec fn Nest.sequence_at(self, row: Int, at: Int) -> Int {
+  @starts.first.sequence + row * @starts.step.sequence + at * @step.sequence
 }

@@ -4,8 +4,8 @@
 // Each is then a lane, with a layer for every frame. The code here only guesses where the lanes
 // are, and Stack.extend decides.
 
-import ./collapser { is_stride, min_stride_count }
-import ./entry { Piece }
+import ./collapser { is_stride }
+import ./entry { Piece, min_stride_count }
 import ./nest { Nest, in_nests }
 import ./stack { Stack, in_stacks }
 

@@ -10,8 +10,8 @@ pub data Parts { older: List<Nest> = [], newer: List<Nest> = [], longest_parted:
 
 // Whether no piece of those nests is lost, repeated or on the wrong side.
 pub spec fn Parts.are_of(self, nests: [Nest], sequence: Sequence) -> Bool {
-  (every nest in @older { is_up_to(nest, sequence) })
-    and (every nest in @newer { is_after(nest, sequence) })
+  (every nest in @older { nest.is_up_to(sequence) })
+    and (every nest in @newer { nest.is_after(sequence) })
     and every piece: Piece {
       in_nests(@older, piece) + in_nests(@newer, piece) + in_nests(later(nests, sequence), piece)
         == in_nests(nests, piece)
@@ -19,34 +19,7 @@ pub spec fn Parts.are_of(self, nests: [Nest], sequence: Sequence) -> Bool {
 }
 
 spec fn later(nests: [Nest], sequence: Sequence) -> [Nest] {
-  nests.filter(nest => is_after(nest, sequence))
-}
-
-// Whether that's so of each of a nest's pieces.
-spec fn is_up_to(nest: Nest, sequence: Sequence) -> Bool {
-  claim if result {
-    every row in 0..nest.starts.count, at in 0..nest.count {
-      sequence_at(nest, row, at) <= sequence
-    }
-  }
-
-  (bottom, right) = (nest.starts.count - 1, nest.count - 1)
-  max(sequence_at(nest, 0, 0), sequence_at(nest, 0, right)) <= sequence
-    and max(sequence_at(nest, bottom, 0), sequence_at(nest, bottom, right)) <= sequence
-}
-
-spec fn is_after(nest: Nest, sequence: Sequence) -> Bool {
-  claim if result {
-    every row in 0..nest.starts.count, at in 0..nest.count { sequence_at(nest, row, at) > sequence }
-  }
-
-  (bottom, right) = (nest.starts.count - 1, nest.count - 1)
-  min(sequence_at(nest, 0, 0), sequence_at(nest, 0, right)) > sequence
-    and min(sequence_at(nest, bottom, 0), sequence_at(nest, bottom, right)) > sequence
-}
-
-spec fn sequence_at(nest: Nest, row: Int, at: Int) -> Int {
-  nest.starts.first.sequence + row * nest.starts.step.sequence + at * nest.step.sequence
+  nests.filter(nest => nest.is_after(sequence))
 }
 
 // Returns none if a nest would have to be cut across both its rows and its columns.
@@ -57,9 +30,9 @@ pub fn Parts.of(nests: [Nest], sequence: Sequence) -> Parts? {
   for at, nest in nests {
     invariant parts.are_of(nests[..at], sequence)
 
-    if oldest(nest) > sequence { continue }
+    if nest.oldest() > sequence { continue }
 
-    if newest(nest) <= sequence {
+    if nest.newest() <= sequence {
       parts.older.push(nest)
     } else {
       (older, newer) = try part(nest, sequence)
@@ -79,12 +52,12 @@ pub fn Parts.take_older(self, edit index: Index, sequence: Sequence) -> Index {
     in_nests(result.nests, piece) + in_nests(index.nests, piece) == in_nests(old index.nests, piece)
   }
 
-  claim every nest in result.nests { is_up_to(nest, sequence) }
-  claim every nest in index.nests { is_after(nest, sequence) }
+  claim every nest in result.nests { nest.is_up_to(sequence) }
+  claim every nest in index.nests { nest.is_after(sequence) }
 
   scatters = index.scatters.filter(each => each.first.sequence <= sequence)
   index.scatters.retain(each => each.first.sequence > sequence)
-  index.nests.retain(nest => oldest(nest) > sequence)
+  index.nests.retain(nest => nest.oldest() > sequence)
   prove index.nests == later(old index.nests, sequence)
   index.nests.extend(@newer)
   Index { trailer: index.trailer, nests: @older, scatters }
@@ -93,9 +66,9 @@ pub fn Parts.take_older(self, edit index: Index, sequence: Sequence) -> Index {
 // Takes a nest that has pieces up to a sequence number and later ones, and returns those two. It
 // can only cut between rows or between columns.
 fn part(nest: Nest, sequence: Sequence) -> (Nest, Nest)? {
-  require oldest(nest) <= sequence < newest(nest)
+  require nest.oldest() <= sequence < nest.newest()
   claim if result is some((first, second)) {
-    is_up_to(first, sequence) and is_after(second, sequence) and every piece: Piece {
+    first.is_up_to(sequence) and second.is_after(sequence) and every piece: Piece {
       first.tally(piece) + second.tally(piece) == nest.tally(piece)
     }
   }
@@ -110,7 +83,7 @@ fn part(nest: Nest, sequence: Sequence) -> (Nest, Nest)? {
 fn cut_rows(rows: Nest, sequence: Sequence) -> (Nest, Nest) {
   require rows.step.sequence == 0 and rows.starts.step.sequence > 0
   require rows.starts.first.sequence <= sequence
-  claim is_up_to(result.0, sequence) and is_after(result.1, sequence)
+  claim result.0.is_up_to(sequence) and result.1.is_after(sequence)
   claim every piece: Piece {
     result.0.tally(piece) + result.1.tally(piece) == rows.tally(piece)
   }
@@ -121,8 +94,7 @@ fn cut_rows(rows: Nest, sequence: Sequence) -> (Nest, Nest) {
 
 spec fn have_same_pieces(a: Nest, b: Nest) -> Bool {
   (every piece: Piece { a.tally(piece) == b.tally(piece) }) and every sequence: Sequence {
-    is_up_to(a, sequence) == is_up_to(b, sequence)
-      and is_after(a, sequence) == is_after(b, sequence)
+    a.is_up_to(sequence) == b.is_up_to(sequence) and a.is_after(sequence) == b.is_after(sequence)
   }
 }
 
@@ -148,21 +120,4 @@ pub fn by_sequence(nest: Nest) -> Nest {
   claim have_same_pieces(result, nest)
 
   if nest.step.sequence == 0 { nest } else { nest.transposed() }
-}
-
-// The earliest and the latest sequence number of any of a nest's pieces.
-pub fn oldest(nest: Nest) -> Int {
-  claim every sequence: Sequence { is_after(nest, sequence) == (result > sequence) }
-
-  nest.starts.first.sequence
-    + min((nest.count - 1) * nest.step.sequence, 0)
-    + min((nest.starts.count - 1) * nest.starts.step.sequence, 0)
-}
-
-pub fn newest(nest: Nest) -> Int {
-  claim every sequence: Sequence { is_up_to(nest, sequence) or result > sequence }
-
-  nest.starts.first.sequence
-    + max((nest.count - 1) * nest.step.sequence, 0)
-    + max((nest.starts.count - 1) * nest.starts.step.sequence, 0)
 }

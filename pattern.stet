@@ -6,8 +6,7 @@
 
 part proofs/pattern
 
-import ./collapser { min_stride_count }
-import ./entry { Entry, Piece, Step }
+import ./entry { Entry, Piece, Step, min_stride_count }
 import ./nest { Nest, in_nests }
 import ./numbering { Loops, Spot, counter, laps }
 import ./pile { Pile, Place, max_sides }

@@ -3,8 +3,7 @@
 
 part proofs/pile
 
-import ./collapser { min_stride_count }
-import ./entry { Entry, Length, Piece, Step }
+import ./entry { Entry, Length, Piece, Step, min_stride_count }
 import ./nest { Nest, in_nests }
 import ./stack { Stack, in_stacks }
 import ./tally { Point, in_block, point }

@@ -5,8 +5,7 @@
 // a slice doesn't repeat in the direction that it was cut. So if anyone's strides go that way, the
 // stack has to be whole, or it would break their repetition at every step.
 
-import ./collapser { min_stride_count }
-import ./entry { Piece }
+import ./entry { Piece, min_stride_count }
 import ./format { Index }
 import ./nest { Nest, in_nests }
 import ./stack { Stack }

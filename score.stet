@@ -1,7 +1,7 @@
 // Keeps score of whether searching for repetitions pays. A search visits every active stride, so it
 // has to save about as much work as that.
 
-import ./collapser { min_stride_count }
+import ./entry { min_stride_count }
 import ./repetition { Repetition }
 import ./sweep { Sweep }
 

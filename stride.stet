@@ -2,8 +2,7 @@
 
 part proofs/stride
 
-import ./collapser { min_stride_count }
-import ./entry { Entry, Length, Piece, Step }
+import ./entry { Entry, Length, Piece, Step, min_stride_count }
 import ./nest { Nest }
 import ./stack { Stack }
 import ./tally { Point, in_plane, point }
