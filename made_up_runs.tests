@@ -4,9 +4,9 @@
 import random
 import ./manywriters { File, Run, max_file_size }
 
-import ./entry { Entry, Piece, Step }
-import ./format { Encoder, Trailer, header }
-import ./nest { Nest }
+import ./entries/entry { Entry, Piece, Step }
+import ./entries/nest { Nest }
+import ./storage/format { Encoder, Trailer, header }
 import ./tests/helpers/chance { one_of }
 import ./tests/helpers/pieces { pieces_of }
 

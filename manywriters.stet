@@ -6,18 +6,18 @@
 
 pub module
 
-part recovering
+part recovery/recovering
 
 import parallel
-import ./device { Stream }
-import ./effort { Effort }
-import ./entry { Piece }
-import ./format { Encoder, Index, Trailer }
-import ./history { History }
-import ./indexer { Indexer }
-import ./merge
-import ./record { Commit, Record }
-import ./strata { Strata }
+import ./entries/entry { Piece }
+import ./merging/effort { Effort }
+import ./merging/merge
+import ./reading/strata { Strata }
+import ./recovery/history { History }
+import ./storage/device { Stream }
+import ./storage/format { Encoder, Index, Trailer }
+import ./storage/record { Commit, Record }
+import ./writing/indexer { Indexer }
 
 // One worker's blocks on the simulated device.
 pub type Run = device.Run

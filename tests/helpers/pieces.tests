@@ -1,7 +1,7 @@
 // Lists the pieces that entries stand for, by plain arithmetic.
 
-import /entry { Piece }
-import /nest { Nest }
+import /entries/entry { Piece }
+import /entries/nest { Nest }
 
 // Row after row.
 pub fn pieces_of(nest: Nest) -> List<Piece> {
