@@ -1,9 +1,11 @@
-// Tells, with one bit, that a small read is nowhere near a stray write.
+// Tells, with one bit, that a small read is nowhere near the bytes that were marked, so that it can
+// go straight to what lies under them. A layout marks its strays. A file that has a fill also marks
+// the whole stratum over it.
 
 // The longest read that it can answer for.
 pub const max_read = 128
 
-// With this many bits for each stray write, under one read in a hundred is a false alarm.
+// With this many bits for each extent that's marked, under one read in a hundred is a false alarm.
 const bits_for_each = 256
 
 type Shift = Int where 0 <= it <= 56
@@ -22,10 +24,10 @@ pub spec fn Sieve.includes(self, earlier: Sieve) -> Bool {
   every offset: Size { not earlier.may_touch(offset) or @may_touch(offset) }
 }
 
-pub fn Sieve.new(file_size: Size, strays: Size) -> Sieve {
-  if strays == 0 { return Sieve { shift: 0, words: [] } }
+pub fn Sieve.new(file_size: Size, extents: Size) -> Sieve {
+  if extents == 0 { return Sieve { shift: 0, words: [] } }
 
-  shift = u64(max(file_size / bits_for_each / strays, max_read / 2)).bit_width()
+  shift = u64(max(file_size / bits_for_each / extents, max_read / 2)).bit_width()
   Sieve { shift, words: List.filled((file_size >> shift) / 64 + 1, u64(0)) }
 }
 

@@ -1,5 +1,7 @@
-// The merged index of an open file. A fill and the writes over it are each merged by themselves,
-// since together they'd have no short period, and would take an extent for almost every piece.
+// The merged index of an open file, in up to three strata. From the bottom, those are a fill, the
+// tracks of corrections that run side by side over it, and all the later writes. Each is merged by
+// itself, since together they'd have no short period, and would take an extent for almost every
+// piece.
 
 import ../storage/device { Run }
 import ./layout { Layout }
