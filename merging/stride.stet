@@ -15,9 +15,7 @@ pub fn Rank.of(worker: Size, piece: Piece) -> Rank {
 }
 
 pub fn Rank.beats(self, other: Rank) -> Bool {
-  claim if @sequence != other.sequence { result == (@sequence > other.sequence) }
-
-  // A tie goes to the higher worker, and then to that worker's later write.
+  // The later sequence number wins, then the higher worker, and then that worker's later write.
   claim result == ((@sequence, @worker, @address) > (other.sequence, other.worker, other.address))
 
   if @sequence != other.sequence { return @sequence > other.sequence }

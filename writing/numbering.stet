@@ -79,12 +79,6 @@ pub proof fn counter_is_unique(value: Int, limit: Int, lap: Int) {
   claim value + limit * lap >= 0
 }
 
-pub proof fn steps_split(steps: Int, limit: Int) {
-  require steps >= 0
-  claim is_counter(counter(steps, limit), limit, laps(steps, limit))
-  claim counter(steps, limit) + limit * laps(steps, limit) == steps
-}
-
 pub proof fn spot_has_number(loops: Loops, spot: Spot) {
   require loops.reach(spot)
   claim loops.number(spot) >= 0 and loops.nth(loops.number(spot)) == loops.at(spot)
