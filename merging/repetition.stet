@@ -51,7 +51,6 @@ pub fn find(sweep: Sweep, limit: Int, edit effort: Effort) -> Repetition? fails 
   claim if succeeds and result is some(found) { found.end > sweep.position }
 
   (period, end) = try repeating_shape(sweep, limit, edit effort)
-  prove 0 < period < end - sweep.position and end <= limit
   offset = sweep.position
   first = winners(sweep, offset, period, edit effort)
 

@@ -146,10 +146,6 @@ pub fn Layout.copy_written(self, runs: [Run], offset: Size, edit out: [u8]) {
   }
 
   spec under = out
-  prove every at, byte in out {
-    roster.location_in(rosters, offset + at) is not none
-      or byte == shown(runs, @base.location(offset + at), (old out)[at])
-  }
 
   for index, each in rosters {
     invariant every at, byte in out {

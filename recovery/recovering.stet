@@ -106,10 +106,6 @@ pub fn Recovered.resume(take self, name: Str? = none) -> List<Writer> {
         and done.goes_on_from(old @file.runs[at])
     }
 
-    invariant writers.size <= workers and every at, done in writers {
-      done.has_saved_name() and done.begins_with((old @workers)[at].history)
-    }
-
     ResumePoint { commit, history } = @workers[worker]
     var writer = Writer {
       worker,

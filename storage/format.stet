@@ -402,6 +402,8 @@ fn decode_index(run: [u8], at: Size, start: Size, trailer: Trailer) -> Index {
   proof nothing_is_read(run, index_end, input.rest)
   while not input.is_at_end() {
     decreases input.remaining()
+
+    // The prover finds this by itself, but it's what each step below keeps true.
     invariant PartlyDecoded { nests, scatters, previous, rest: input.rest }.is_right(
       run,
       index_end,

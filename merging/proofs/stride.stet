@@ -39,11 +39,6 @@ proof fn columns_split(nest: Nest, from: Int, to: Int) {
     in_columns(nest, 0, to, piece)
       == in_columns(nest, 0, from, piece) + in_columns(nest, from, to, piece)
   }
-
-  (first, rows) = (point(nest.starts.first), nest.starts)
-  tally.plane_transposes(first, nest.step, to, rows.step, rows.count)
-  tally.plane_transposes(first.moved(nest.step, from), nest.step, to - from, rows.step, rows.count)
-  tally.plane_splits(first, rows.step, rows.count, nest.step, from, to)
 }
 
 spec fn nth(entry: Entry, index: Int) -> Point { point(entry.first).moved(entry.step, index) }

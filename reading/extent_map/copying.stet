@@ -175,8 +175,6 @@ inline fn ExtentMap.copy_columns(
       job.is_column(each, region, region.first + at, first)
     }
 
-    invariant every each in done { goal.is_met(out, each, 0, periods) }
-
     next.clear()
     for index in start..min(start + band_size, region.last) {
       invariant next.size == index - start

@@ -55,8 +55,6 @@ fn ExtentMap.nested_lattice(self, blocks: [Region]) -> Lattice? {
 
   var built = Lattice { outer, inner, inner_step, length, cells: [] }
   for number, block in blocks {
-    invariant number == 0 or inner.period == inner.cells * length
-
     rows = try longest_row(block.inner)
     if rows.size != model.size or level_of(rows, block.offset, row_cells) != inner { return none }
 

@@ -33,10 +33,6 @@ proof fn next_bytes_are_near(given: Lattice, offset: Int, rest: Int, size: Int) 
     (outer, length) = (given.outer, given.length)
     in_frame = (offset - outer.start) % outer.period
     index_splits((offset - outer.start) / outer.period, in_frame + at, outer.period)
-
-    if length <= rest % length + at < 2 * length {
-      index_splits(rest / length + 1, rest % length + at - length, length)
-    }
   }
 }
 

@@ -249,7 +249,6 @@ proof fn new_side_changes_nothing(before: Pattern, after: Pattern) {
   (these, those) = (before.order().loops, after.order().loops)
   count = these.number(spot_of(before.next))
   prove every number in 0..count { these.nth(number) == those.nth(number) } by {
-    is_in_earlier_layer(before, these.spot(number))
     numbering.spot_has_number(those, these.spot(number))
   }
 }
@@ -339,7 +338,6 @@ proof fn headers_come_apart(given: Pattern, count: Int, piece: Piece) {
   if count > 0 {
     headers_come_apart(given, count - 1, piece)
     if order.headers is not none { header_starts_frame(order, count - 1) }
-    prove counter(count - 1, order.period) == 0 or headers < count
   }
 }
 

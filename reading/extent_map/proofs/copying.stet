@@ -234,8 +234,6 @@ proof fn row_is_tiled(
 
   claim job.has_tiled(region, count, next, after)
 
-  period_has_places(job.contents, inner, stage.row)
-  mul_nonnegative(stage.row, inner.period)
   prove region.offset <= start and start + column.length <= region.offset + region.period
   prove every at in 0..after.size { after[at] == job.tiled_byte(region, count, next, at) } by {
     (number, in_first) = (region.number_at(job.offset + at), region.in_first(job.offset + at))

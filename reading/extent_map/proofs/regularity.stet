@@ -64,7 +64,6 @@ proof fn level_finds_block(
     } else {
       prove size == periods * period
       quotient_bound(offset - blocks[0].offset, period, blocks.size * periods)
-      mul_monotonic(own.number % periods + 1, periods, period)
     }
 
     region = blocks[own.block]
