@@ -4,7 +4,7 @@
 None.
 
 ## Rules that must always hold
-README.md defines the regular patterns, and gives each bound with its conditions.
+LIMITS.md defines the regular patterns, and gives each bound with its conditions.
 
 **Bytes**
 
