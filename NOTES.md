@@ -38,7 +38,7 @@ LIMITS.md defines the regular patterns, and gives each bound with its conditions
 ## Other rules
 - A file ends at its last written byte. An empty write doesn't extend it, though it's still refused if its offset or its sequence number is out of range.
 - A write whose offset and sequence number are both out of range gets the error for its offset.
-- A run has no fixed capacity, and the workers of one file may use different block sizes. A resumed writer has the block size that its run was put back with.
+- A run has no fixed capacity, and the workers of one file may use different block sizes.
 - Opening limits its work by counting steps and not time, so a file always has the same extents. Trajectories of a few frames whose parts overlap can reach that limit with thousands of workers, and then take more extents.
 - Recovering doesn't use a run's closing index, so damage there doesn't stop it. A damaged record of a commit that isn't abandoned does stop it, even above the ceiling.
 - A resume's record shows lost blocks as a commit's does, and so does a record of which only the last 32 bytes are whole. A run that lost blocks from before its first commit is damaged with any ceiling.
