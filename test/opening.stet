@@ -3,30 +3,25 @@
 import manywriters { File, Run, Writer }
 import parallel
 import random
+import unix
 
 const workers = 512
 
-// The scripts share a machine, and another's build can make an open three times as slow for some
-// seconds. So one that's too slow is tried again after a pause.
-const tries = 3
-const pause = 10s
-
-fn open_within(limit: Duration, name: Str, runs: List<Run>) -> File {
-  for attempt in 0..tries {
-    if attempt > 0 { _ = Timer.sleep(pause) }
-
-    (file, took) = timed_open(copy runs)
-    Console.print("{name}: {took}, {file.index_size}")
-    if took <= limit { return file }
-  }
-
-  panic("{name} took over {limit} to open")
+// The scripts share a machine, and the others can make an open take three times as long by the
+// clock. The processor time of all its threads leaves that out, and is no less than it would take
+// alone. So it's enough for either to be within the limit.
+fn open_within(limit: Duration, name: Str, take runs: List<Run>) -> File {
+  (start, worked_before) = (Clock.monotonic(), processor_time())
+  file = File.open(runs)
+  (took, worked) = (Clock.monotonic() - start, processor_time() - worked_before)
+  Console.print("{name}: {took}, {worked} of processor time, {file.index_size}")
+  if min(took, worked) > limit { panic("{name} took {took} to open") }
+  file
 }
 
-fn timed_open(take runs: List<Run>) -> (File, Duration) {
-  start = Clock.monotonic()
-  file = File.open(runs)
-  (file, Clock.monotonic() - start)
+fn processor_time() -> Duration {
+  :ok(user, system, _) = unix.Process.resource_usage() else panic("a process has a usage")
+  Duration.from_ms((user + system) / 1000)
 }
 
 // Checks a file of atoms, all of whose bytes are alike.
