@@ -90,7 +90,7 @@ bench/load.stet has 512 workers write each of four files on four cores. It then 
 
 Small reads are quickest through `read_into` with an array, in a scatter or where pieces of one length repeat with no gaps. Elsewhere, as in a grid that doesn't divide evenly, they take two or more times as long, and ten times among millions of irregular pieces. bench/main.stet times other patterns, in a file of as many MiB as its argument says. Its 4 million pieces with irregular sequence numbers take 1.4 s to open.
 
-**No layout takes more than about five times as long to open as that many irregular pieces would,** or a second if that's more. Opening limits its search for repetitions to make sure of it, so a layout that's very hard to merge may take an extent for each piece. These usually take far less time than that.
+**No layout takes more than about five times as long to open as that many irregular pieces would,** or a second if that's more. Opening limits its search for repetitions to make sure of it, so a layout that's very hard to merge may take an extent for each piece. These usually take far less time than that, and bench/opening.stet times the first four.
 
 | Layout | Pieces | Extents | Open |
 |-|-:|-:|-:|

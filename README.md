@@ -235,7 +235,7 @@ A bug in any of these would panic, and not give a wrong file.
 - A made-up run with a right checksum is refused, or else opens without a panic and reads as its entries say.
 - Runs that earlier versions saved, which are in tests/saved/, still read and recover the same. A writer still saves the same bytes as the first version that had names did, or as the first with commits if it commits and takes no new name.
 - Regular files have small indexes, up to 61 million pieces from 512 workers. The bounds in LIMITS.md for fills, corrections, grids, matrices and commits are also tested on generated shapes.
-- Opening is quick. The first four layouts in the table of hard ones in LIMITS.md have to open in under 2, 3, 4 and 30 s, and the corrections of 600 atoms in under 1 s, by the clock or in processor time. 60 generated layouts are timed against irregular pieces, and are allowed twice what the rule gives, since the tests share a machine. All the other times are only measured.
+- Opening is quick. The first four layouts in the table of hard ones in LIMITS.md have to open in under 2, 3, 4 and 30 s, and the corrections of 600 atoms in under 1 s, by the clock or in processor time, in an optimized build. 60 generated layouts are timed against irregular pieces, and are allowed twice what the rule gives, since the tests share a machine. All the other times are only measured.
 
 ## Finding your way in the source
 Start with manywriters.stet, which has `Writer` and `File`, and recovery/recovering.stet, which has the rest of the calls. Each file begins by saying what it's for.

@@ -7,9 +7,9 @@ import unix
 
 const workers = 512
 
-// The scripts share a machine, and the others can make an open take three times as long by the
-// clock. The processor time of all its threads leaves that out, and is no less than it would take
-// alone. So it's enough for either to be within the limit.
+// The scripts share a machine, and the others can make an open take twice as long by the clock. The
+// processor time of all its threads leaves that out, and is no less than it would take alone. So
+// it's enough for either to be within the limit.
 fn open_within(limit: Duration, name: Str, take runs: List<Run>) -> File {
   (start, worked_before) = (Clock.monotonic(), processor_time())
   file = File.open(runs)
